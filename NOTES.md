@@ -1,0 +1,39 @@
+# Notes
+
+## Open questions
+The brief is silent on these. Each says what the app does today.
+
+- **How close is consistent?** A judge's *gap* is the difference between their two scores for a repeated oil, averaged over the repeats. Out of 20, a gap of up to 1 point earns three votes, up to 3 points earns two, and more earns one.
+- **A judge who gives every glass the same score** has no gap, and gets three votes. The brief's rule requires that. Such a card adds the same to every oil, so it can't change their order.
+- **Does the steward see a judge's consistency?** No. "Privately" is taken to mean that judge alone, so the steward doesn't see scores either. On a very small panel, people who compare their own cards with the ranking could still work out something about the rest.
+- **Who sees the ranking?** Everyone who is signed in, since a grower may join only after the contest.
+- **Can a contest change stewards?** No, since two people would then know the glasses. If its steward is demoted or disabled, it waits until they're restored.
+
+## Rules that always hold
+
+### Who may do what
+- **An admin** makes people stewards, and is one too. Being an admin shows them nothing of another steward's contest.
+- **A steward** starts a contest, and is the only one who can run it: register oils, choose the repeats, seat judges, open the tasting and close it.
+- **A judge** is anyone whom the steward has seated. They score the coded glasses, and hand in their card.
+- **A grower** whose account is named on an oil sees that it's entered, and after closing what the panel noticed in it.
+- **Anyone signed in** sees which contests there are, and the ranking of a closed one. A visitor sees nothing.
+
+### Secrets
+1. Before closing, only the contest's steward knows which glass holds which oil, or which oils are poured twice.
+2. Nobody sees a ranking before closing.
+3. Only a judge sees their own scores, consistency and votes, and they see the last two only after closing.
+4. Faults that the panel found in an oil are shown only to its grower and the steward.
+
+### The tasting
+5. The steward can't judge their own contest. Nor can a grower who has an oil in it.
+6. Every oil is poured once or twice, and no two glasses share a code.
+7. A tasting opens with at least two oils, one repeat and two judges. From then on no oil is added or withdrawn, and no glass changes.
+8. Only a seated judge scores, only in their own name, and only while the tasting is open and they hold their card.
+9. A card is handed in only with every glass scored, and the steward can't then throw it out.
+10. A contest closes only when every judge on the panel has handed in, and there are at least two.
+11. Nothing about a closed contest ever changes.
+
+### The count
+12. Every judge has one, two or three votes, and a more consistent judge never has fewer than a less consistent one.
+13. An oil poured twice counts once, at the average of its two scores.
+14. An oil's score is the average of the judges' scores, weighted by their votes. A higher score always places higher, and equal scores share a place.
