@@ -1,0 +1,74 @@
+// The first screen lists every contest.
+import editing { Draft }
+import icons { Icon }
+import widgets/dialog
+import ../../src/account
+import ../../src/contests { Details, Summary }
+import ./contest_parts { Byline, ContestFields, StageBadge }
+import ./drawings { Sprig }
+import ./layout { Shell }
+
+view HomeScreen() at "/" in Shell {
+  live all = await Server.contests.list()
+  live is_steward = await Server.account.is_steward()
+  var is_adding = false
+
+  <header>
+    <h1>"Contests"</h1>
+    if @is_steward {
+      <button class="primary" on.click={@is_adding = true}>
+        <Icon name={icons.plus}/>
+        "New contest"
+      </button>
+    }
+  </header>
+  if @all.is_empty() {
+    <div class="empty">
+      <Sprig/>
+      <p>
+        if @is_steward {
+          "There are no contests yet. Start one, and then register the growers' oils."
+        } else {
+          "There are no contests yet. They'll appear here when a steward starts one."
+        }
+      </p>
+    </div>
+  }
+  <ul class="contest-cards">
+    for contest in @all { <ContestCard contest={contest}/> }
+  </ul>
+  if @is_adding { <NewContestDialog on.close={@is_adding = false}/> }
+}
+
+view ContestCard(contest: Summary) {
+  <li class="card contest-card">
+    <div class="row">
+      <h2>{contest.details.name}</h2>
+      <StageBadge stage={contest.stage}/>
+    </div>
+    <Byline contest={contest}/>
+  </li>
+}
+
+view NewContestDialog(on.close) {
+  var draft = Draft<Details>.blank()
+
+  <dialog.Dialog aria-label="Start a contest" on.close={on.close()}>
+    <form
+      edits={edit @draft}
+      key={1}
+      on.submit={
+        _ = await Server.contests.start(form)
+        on.close()
+      }
+    >
+      <h2>"Start a contest"</h2>
+      <p class="muted">"You'll be its steward, so you'll know the glasses, and can't judge."</p>
+      <ContestFields details={edit @draft}/>
+      <footer>
+        <button type="button" on.click={on.close()}>"Cancel"</button>
+        <button class="primary">"Start the contest"</button>
+      </footer>
+    </form>
+  </dialog.Dialog>
+}
