@@ -1,0 +1,12 @@
+// The numbers that the server counts with, and that the page explains to people.
+
+// Glasses are scored out of 20, as schoolwork is in Tunisia.
+pub const top_score = 20
+
+// The widest average gap between a judge's two scores for the same oil that earns each weight.
+pub const gap_for_three_votes = 1
+pub const gap_for_two_votes = 3
+
+pub type Score = Int where 0 <= it <= top_score, "Give a score from 0 to 20."
+pub type Votes = Int where 1 <= it <= 3
+pub type Average = Decimal(2)
