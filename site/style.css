@@ -18,6 +18,7 @@
 h1 { font-size: 2rem }
 h2 { font-size: 1.3rem }
 h1, h2, h3 { overflow-wrap: anywhere }
+h1, h2 { font-family: var(--font-heading) }
 .shell > main { max-width: 66rem }
 .brand { font-family: var(--font-heading); font-size: 1.2rem }
 .badge.cobalt { background: var(--cobalt-soft); color: var(--cobalt-text) }
@@ -58,3 +59,20 @@ fieldset[name=code] { display: contents }
 /* The list of contests */
 .contest-cards { display: grid; gap: 1rem; padding: 0; list-style: none }
 .contest-card { position: relative; display: grid; gap: .4rem; margin: 0 }
+.contest-card:hover { border-color: var(--primary) }
+.contest-card h2 a { color: inherit; text-decoration: none }
+.contest-card h2 a::after { content: ""; position: absolute; inset: 0 }
+
+/* One contest */
+.contest-nav { display: flex; gap: 1.5rem; overflow-x: auto; border-bottom: 1px solid var(--border) }
+.contest-nav a {
+  padding: .6rem 0; border-bottom: 3px solid transparent; border-radius: 0;
+  color: var(--muted-foreground); font-weight: 500; text-decoration: none; white-space: nowrap;
+}
+.contest-nav a:hover { color: var(--foreground) }
+.contest-nav a[aria-current] { border-color: var(--primary); color: var(--foreground) }
+.explainer .columns { --column-width: 14rem }
+.explainer h3 { display: flex; gap: .5rem; align-items: center; margin-bottom: .3rem }
+.explainer h3 svg { color: var(--primary-text) }
+.explainer p { color: var(--muted-foreground) }
+.cancel-card { align-self: start; align-items: start }

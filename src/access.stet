@@ -3,9 +3,51 @@
 import calls
 import server/backend { User }
 import ./roles { Role }
+import ./state { Contest, State }
 
 pub fn may_start_contests(user: User) -> Bool { user.role >= Role.steward.rank() }
 
 pub fn check_may_start_contests(user: User) {
   if not may_start_contests(user) { fail calls.forbidden("Only a steward can start a contest.") }
+}
+
+// ## Contests
+
+// What someone has to do with one contest.
+pub type Part = steward | onlooker
+
+pub fn part_in(user: User, contest: Contest) -> Part {
+  if is_steward_of(user, contest) { :steward } else { :onlooker }
+}
+
+fn is_steward_of(user: User, contest: Contest) -> Bool {
+  contest.steward_id == user.id and may_start_contests(user)
+}
+
+// Anyone who is signed in may see a contest's own row.
+pub fn contest(db: State, id: Str) -> Contest {
+  db.contests.get(id)
+    else fail calls.not_found("There's no such contest. It may have been canceled.")
+}
+
+// Returns the contest if the user runs it. An admin is refused like anyone else.
+pub fn as_steward(db: State, user: User, id: Str) -> Contest {
+  claim if succeeds { db.contests.row(id)?.steward_id == user.id }
+
+  found = contest(db, id)
+  if not is_steward_of(user, found) {
+    fail calls.forbidden("That's only for this contest's steward.")
+  }
+
+  found
+}
+
+// The same, for a change that can be made at any time before closing.
+pub fn until_closed(db: State, user: User, id: Str) -> Contest {
+  found = as_steward(db, user, id)
+  if found.stage is :closed {
+    fail calls.invalid("This contest has closed, so it can't change.")
+  }
+
+  found
 }

@@ -2,6 +2,7 @@ import server/access_test { Customer }
 import server/scenarios { anonymous }
 import server/two_worlds
 import ./account { joined, signed_in }
+import ./contests { details }
 import ./main { play }
 import ./people { invited }
 
@@ -13,6 +14,7 @@ test "each route keeps users apart" with scenarios {
     :shared("/_calls/account/join"),
     :shared("/_calls/reset/*"),
     :shared("/_calls/contests/list"),
+    :shared("/_calls/contests/get"),
   ])
 }
 
@@ -31,6 +33,8 @@ test "only staff can tell what a member's email address is" with scenarios {
   })
 }
 
+const only_for_stewards = "/_calls/contests/* except /_calls/contests/list /_calls/contests/get"
+
 // List what a lower role may use after `except`, so that a route that's added later is refused too.
 const only_for_admins = """
   /_calls/people/* except /_calls/people/list /_calls/people/invite /_calls/people/withdraw
@@ -44,10 +48,11 @@ fn set_up_users(name: Str) -> Customer {
   expect signed_out.post("/_calls/sign_out", "").status() == 204
   ((clerk, _), (leaver, leaver_id)) =
     (invited("clerk-{name}", :steward), invited("left-{name}", :steward))
+  _ = admin.send(Server.contests.start(details("Prize")))
   Customer {
     people: [user],
     staff: [copy admin, copy clerk],  // They may see every user's data.
-    staff_only: ["/_calls/people/*", "/_calls/contests/start"],
+    staff_only: ["/_calls/people/*", only_for_stewards],
     refused: [(signed_out, "/_calls/account/my_name"), (clerk, only_for_admins)],
     leavers: [(leaver, admin.new_call(Server.people.set_disabled(leaver_id, true)))],
   }

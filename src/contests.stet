@@ -1,30 +1,39 @@
-// The contests, as everyone who is signed in sees them, and how a steward starts one.
+// The contests, as everyone who is signed in sees them, and how a steward starts, corrects or
+// cancels one.
+import calls { Edit, Seen }
 import time
 import server/backend { Tx, User }
-import ./access
+import ./access { Part }
 import ./account
 import ./state { Contest, Name, Stage, State }
 
 pub data Details { name: Name, press: Name, day: time.Date }
-pub data Summary { key id: Text, details: Details, stage: Stage, steward: Text }
+
+// `part` is the caller's.
+pub data Summary { key id: Text, details: Details, stage: Stage, steward: Text, part: Part }
 
 fn Details.new(contest: Contest) -> Details {
   Details { name: contest.name, press: contest.press, day: contest.day }
 }
 
-fn summary(db: State, id: Str, contest: Contest) -> Summary {
+fn summary(db: State, user: User, id: Str, contest: Contest) -> Summary {
   Summary {
     id,
     details: Details(contest),
     stage: contest.stage,
     steward: account.name_of(db, contest.steward_id),
+    part: access.part_in(user, contest),
   }
 }
 
 // The latest day comes first.
-export query list(_user: User, db: State) -> List<Summary> {
-  summaries = db.contests.all().map(row => summary(db, row.key(), row.value()))
+export query list(user: User, db: State) -> List<Summary> {
+  summaries = db.contests.all().map(row => summary(db, user, row.key(), row.value()))
   summaries.sorted_by(it => it.details.day).reversed()
+}
+
+export query get(user: User, db: State, id: Text) -> Summary {
+  summary(db, user, id, access.contest(db, id))
 }
 
 export mutation start(user: User, edit db: State, edit tx: Tx, details: Details) -> Text {
@@ -33,4 +42,19 @@ export mutation start(user: User, edit db: State, edit tx: Tx, details: Details)
   id = tx.new_id()
   db.contests.insert(id, Contest { name, press, day, steward_id: user.id, stage: :preparing })
   id
+}
+
+export mutation correct(user: User, edit db: State, id: Text, change: Edit<Details>) -> Details {
+  saved = access.until_closed(db, user, id)
+  Details { name, press, day } = change.over(Details(saved))
+  corrected = Contest { ..saved, name, press, day }
+  db.contests.put(id, corrected)
+  Details(corrected)
+}
+
+// The steward sees no scores, so they can't cancel a contest because of who is winning.
+export mutation cancel(user: User, edit db: State, seen: Seen<Summary>) {
+  id = seen.value.id
+  seen.check_unchanged(summary(db, user, id, access.until_closed(db, user, id)))
+  db.contests.remove(id)
 }

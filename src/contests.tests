@@ -2,6 +2,7 @@ import test_tabs { css, open_tab }
 import server/scenarios { anonymous }
 import ./account { join_by_form, joined, signed_in }
 import ./main { play }
+import ./people { invited }
 
 with scenarios
 
@@ -43,5 +44,49 @@ test "a member can't start a contest, and a visitor can't list them" {
     expect joined("ali").send(Server.contests.start(details("Mine"))) fails e
       and e.message == "Only a steward can start a contest."
     expect anonymous().send(Server.contests.list()) fails e and e.kind is :signed_out
+  })
+}
+
+test "the steward corrects a contest, and then calls it off" with test_tabs {
+  play(() => {
+    admin = signed_in("admin")
+    id = admin.send(Server.contests.start(details("Harvest Prise")))
+    tab = admin.open_tab("/contests/{id}")
+    tab.click("Settings")
+    tab.type("Name", "Harvest Prize")
+    tab.click("Save")
+    expect tab.texts(css("h1")) == ["Harvest Prize"]
+
+    tab.click("Settings")
+    tab.click("Delete this contest")
+    tab.click("Delete it")
+    expect tab.address() == "/" and tab.count(css(".contest-card")) == 0
+    tab.visit("/contests/{id}")
+    expect tab.is_visible("There's no such contest. It may have been canceled.")
+  })
+}
+
+test "not even an admin can change another steward's contest" with test_tabs {
+  play(() => {
+    ((salma, _), admin) = (invited("salma", :steward), signed_in("admin"))
+    id = salma.send(Server.contests.start(details("Prize")))
+    expect not admin.open_tab("/contests/{id}").is_visible("Settings")
+
+    seen = admin.send(Server.contests.get(id))
+    expect admin.send(Server.contests.cancel(Seen.of(seen))) fails e and e.kind is :forbidden
+    expect admin.send(Server.contests.correct(id, Edit.of(seen.details, details("Mine")))) fails e
+      and e.message == "That's only for this contest's steward."
+  })
+}
+
+test "a steward who is demoted can't run their contest until they're restored" {
+  play(() => {
+    ((salma, salma_id), admin) = (invited("salma", :steward), signed_in("admin"))
+    id = salma.send(Server.contests.start(details("Prize")))
+    renaming = Server.contests.correct(id, Edit.of(details("Prize"), details("Cup")))
+    admin.send(Server.people.set_role(salma_id, :member))
+    expect salma.send(renaming) fails e and e.kind is :forbidden
+    admin.send(Server.people.set_role(salma_id, :steward))
+    expect salma.send(renaming).name == "Cup"
   })
 }

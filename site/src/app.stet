@@ -5,8 +5,10 @@ import site
 import ./layout { Layout }
 import ./account_screen
 import ./home_screen
+import ./overview_screen
 import ./people_screen
 import ./reset_screens
+import ./settings_screen
 import ./welcome { Welcome }
 
 const config = site.Config {}

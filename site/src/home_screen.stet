@@ -1,6 +1,7 @@
 // The first screen lists every contest.
 import editing { Draft }
 import icons { Icon }
+import router
 import widgets/dialog
 import ../../src/account
 import ../../src/contests { Details, Summary }
@@ -43,7 +44,7 @@ view HomeScreen() at "/" in Shell {
 view ContestCard(contest: Summary) {
   <li class="card contest-card">
     <div class="row">
-      <h2>{contest.details.name}</h2>
+      <h2><a href="/contests/{contest.id}">{contest.details.name}</a></h2>
       <StageBadge stage={contest.stage}/>
     </div>
     <Byline contest={contest}/>
@@ -58,8 +59,8 @@ view NewContestDialog(on.close) {
       edits={edit @draft}
       key={1}
       on.submit={
-        _ = await Server.contests.start(form)
-        on.close()
+        id = await Server.contests.start(form)
+        router.push("/contests/{id}")
       }
     >
       <h2>"Start a contest"</h2>
