@@ -2,6 +2,8 @@
 // test the user themselves.
 import calls
 import server/backend { User }
+import server/private_rows { Private }
+import ./glasses { Pour }
 import ./roles { Role }
 import ./state { Contest, State }
 
@@ -9,6 +11,16 @@ pub fn may_start_contests(user: User) -> Bool { user.role >= Role.steward.rank()
 
 pub fn check_may_start_contests(user: User) {
   if not may_start_contests(user) { fail calls.forbidden("Only a steward can start a contest.") }
+}
+
+// This is the only way that a query can look inside a private row. It returns none if the row is
+// someone else's.
+pub fn own<T>(user: User, stored: Private<T>) -> read T? {
+  from stored
+
+  claim if result is not none { stored.owner == user.id }
+
+  stored.read(private_rows.read_as(user.id))
 }
 
 // ## Contests
@@ -50,4 +62,23 @@ pub fn until_closed(db: State, user: User, id: Str) -> Contest {
   }
 
   found
+}
+
+// The same, for a change to what's poured.
+pub fn while_preparing(db: State, user: User, id: Str) -> Contest {
+  found = until_closed(db, user, id)
+  if found.stage is :tasting {
+    fail calls.invalid("The tasting has opened, so the glasses can't change.")
+  }
+
+  found
+}
+
+// ## Glasses
+
+// Which oil is in which glass.
+pub fn pours(db: State, user: User, contest_id: Str) -> List<Pour> {
+  _ = as_steward(db, user, contest_id)
+  stored = db.pours.all().under(contest_id).values()
+  stored.map(row => own(user, row) else panic("a contest's pours belong to its steward"))
 }

@@ -5,6 +5,7 @@ import ./account { joined, signed_in }
 import ./contests { details }
 import ./main { play }
 import ./people { invited }
+import ./village { Prize }
 
 // This fails if a user can see or change what's another's, or use what's only for staff. It finds
 // each export by itself, so only what the app means to share is listed.
@@ -33,7 +34,9 @@ test "only staff can tell what a member's email address is" with scenarios {
   })
 }
 
-const only_for_stewards = "/_calls/contests/* except /_calls/contests/list /_calls/contests/get"
+const only_for_stewards = """
+  /_calls/contests/* /_calls/oils/* except /_calls/contests/list /_calls/contests/get
+  """
 
 // List what a lower role may use after `except`, so that a route that's added later is refused too.
 const only_for_admins = """
@@ -48,7 +51,15 @@ fn set_up_users(name: Str) -> Customer {
   expect signed_out.post("/_calls/sign_out", "").status() == 204
   ((clerk, _), (leaver, leaver_id)) =
     (invited("clerk-{name}", :steward), invited("left-{name}", :steward))
-  _ = admin.send(Server.contests.start(details("Prize")))
+  prize = Prize {
+    id: admin.send(Server.contests.start(details("Prize"))),
+    steward: admin,
+    steward_id: "",
+  }
+
+  _ = prize.register("Amber", is_repeat: true)
+  spare_id = admin.send(Server.contests.start(details("Spare")))
+  admin.send(Server.contests.cancel(calls.Seen.of(admin.send(Server.contests.get(spare_id)))))
   Customer {
     people: [user],
     staff: [copy admin, copy clerk],  // They may see every user's data.

@@ -57,4 +57,6 @@ export mutation cancel(user: User, edit db: State, seen: Seen<Summary>) {
   id = seen.value.id
   seen.check_unchanged(summary(db, user, id, access.until_closed(db, user, id)))
   db.contests.remove(id)
+  _ = db.oils.remove_range(:under(id))
+  _ = db.pours.remove_range(:under(id))
 }

@@ -2,5 +2,31 @@
 
 pub type Code = Int where 100 <= it <= 999
 
+// There are enough codes for this many oils, even if every one is poured twice.
+pub const max_oils = 450
+
 // The glass that an oil is poured into, and a second one if it's a repeat.
 pub data Pour { oil_id: Text, first: Code, second: Code? } where second != first
+
+pub fn Pour.codes(self) -> List<Code> {
+  if @second is some(second) { [@first, second] } else { [@first] }
+}
+
+// Glasses are served in the order of their codes. Those are drawn at random, so the order says
+// nothing about when an oil was registered, or where its repeat is.
+pub fn serving_order(pours: [Pour]) -> List<Code> { pours.flat_map(pour => pour.codes()).sorted() }
+
+// Picks one of the codes that aren't in use, by a random number.
+pub fn unused_code(pours: [Pour], lot: Size) -> Code {
+  claim every pour in pours { result != pour.first and result != pour.second }
+
+  var unused = List<Code>()
+  for code in 100..=999 {
+    if pours.all(pour => pour.first != code and pour.second != code) { unused.push(code) }
+  }
+
+  unused[lot % unused.size]
+}
+
+// This is so much larger than the number of codes that each is as good as equally likely.
+pub fn draw_lot() -> Size { Random.below(1 << 50) }

@@ -2,8 +2,11 @@
 // synced to a log on disk before the reply is sent.
 import time
 import server/members
+import server/private_rows { Private }
 import server/saved_state
 import server/store
+import ../share/varieties { Variety }
+import ./glasses { Pour }
 import ./roles { Role }
 import ./rules
 
@@ -17,10 +20,20 @@ pub type Stage = preparing | tasting | closed
 // `day` is only shown. The steward opens and closes the tasting by hand.
 pub data Contest { name: Name, press: Name, day: time.Date, steward_id: Text, stage: Stage }
 
+// `grower_id` is the grower's account, if they have one.
+pub data Oil { name: Name, variety: Variety, grower: Name, grower_id: Text? }
+
+// A contest's id and an oil's.
+pub type OilKey = (Text, Text)
+
 pub type State {
   // By user id. Show these to others, and not email addresses.
   pub names: store.Table<Text, Name> = store.Table(),
   pub contests: store.Table<Text, Contest> = store.Table(),  // by id
+  pub oils: store.Table<OilKey, Oil> = store.Table(),
+
+  // These belong to the contest's steward.
+  pub pours: store.Table<OilKey, Private<Pour>> = store.Table(),
 }
 
 pub State is store.Tables
@@ -45,7 +58,7 @@ pub State is saved_state.Stored {
   // no mutation can break one that's followed by `proved require`. rules.stet spells each one out.
   fn rules(before: State, after: State, edit tx: saved_state.Tx) {
     // A new table won't compile until it's listed here, as a reminder to give it rules.
-    State { names, contests: _ } = after
+    State { names, contests: _, oils: _, pours: _ } = after
 
     only_own_name = names.all_changes(before.names, (member_id, _, _) => member_id == tx.user_id)
     tx.guard_rule(
@@ -58,5 +71,11 @@ pub State is saved_state.Stored {
       rules.only_its_steward_runs_it(before, after, tx.user_id),
     )
     proved require kept_steward
+
+    kept_pours =
+      tx.keeps_rule("every oil is poured, in secret", rules.every_oil_is_poured(before, after))
+    proved require kept_pours
+
+    tx.guard_rule("no two glasses share a code", rules.codes_are_distinct(before, after))
   }
 }

@@ -6,12 +6,25 @@ fn contest_at(stage: Stage, steward_id: Str = "salma") -> Contest {
   Contest { name: "Prize", press: "Press", day, steward_id, stage }
 }
 
-// Salma runs the contest "c".
+// Salma runs the contest "c". Its oil "a" is in glasses 100 and 101, and "b" is in 102.
 fn state_at(stage: Stage) -> State {
   var sample = State {}
   sample.contests.insert("c", contest_at(stage))
+  add_oil(edit sample, Pour { oil_id: "a", first: 100, second: 101 })
+  add_oil(edit sample, Pour { oil_id: "b", first: 102, second: none })
   sample
 }
+
+fn oil_of(grower_id: Text?) -> Oil {
+  Oil { name: "Oil", variety: :blend, grower: "Ali", grower_id }
+}
+
+fn add_oil(edit db: State, pour: Pour, owner: Str = "salma") {
+  db.oils.put(("c", pour.oil_id), oil_of(none))
+  db.pours.put(("c", pour.oil_id), Private(owner, pour))
+}
+
+fn new_pour(code: glasses.Code = 103) -> Pour { Pour { oil_id: "new", first: code, second: none } }
 
 // Returns the name of the first rule that this edit breaks, or "" if it's allowed.
 fn broken_by(user_id: Str, before: State, role: Int = 0, make_edit: fn(edit State)) -> Text {
@@ -33,7 +46,25 @@ test "only its steward runs a contest" {
   expect broken_by("salma", before, db => db.contests.remove("c")) == ""
   expect broken_by("ali", before, db => db.contests.remove("c")) == rule
   expect broken_by("ali", before, db => db.contests.put("d", contest_at(:preparing))) == rule
+  expect broken_by("ali", before, db => db.oils.put(("c", "a"), oil_of("ali"))) == rule
+  expect broken_by("ali", before, db => db.pours.put(("c", "b"), Private("salma", new_pour())))
+    == rule
 
   handed_over = contest_at(:preparing, "ali")
   expect broken_by(each("salma", "ali"), before, db => db.contests.put("c", handed_over)) == rule
+}
+
+test "every oil is poured, in secret" {
+  (rule, before) = ("every oil is poured, in secret", state_at(:preparing))
+  expect broken_by("salma", before, db => add_oil(edit db, new_pour())) == ""
+  expect broken_by("salma", before, db => add_oil(edit db, new_pour(), owner: "ali")) == rule
+  expect broken_by("salma", before, db => db.oils.put(("c", "new"), oil_of(none))) == rule
+  expect broken_by("salma", before, db => db.oils.remove(("c", "a"))) == rule
+  expect broken_by("salma", before, db => db.pours.remove(("c", "a"))) == rule
+}
+
+test "no two glasses share a code" {
+  pour = new_pour(each(100, 101, 102))
+  expect broken_by("salma", state_at(:preparing), db => add_oil(edit db, pour))
+    == "no two glasses share a code"
 }

@@ -1,0 +1,120 @@
+// The steward's register of oils, and the choice of which to pour twice.
+import calls { Edit, Seen }
+import server/backend { After, Tx, User }
+import server/private_rows { Private }
+import ../share/varieties { Variety }
+import ./access
+import ./glasses { Code, max_oils, Pour }
+import ./state { Name, Oil, State }
+
+pub data Entry { name: Name, variety: Variety = :chemlali, grower: Name, grower_id: Text? }
+pub data Registered { key id: Text, entry: Entry, codes: List<Code> }
+
+fn Entry.new(oil: Oil) -> Entry {
+  Entry { name: oil.name, variety: oil.variety, grower: oil.grower, grower_id: oil.grower_id }
+}
+
+fn Entry.to_oil(self) -> Oil {
+  Oil { name: @name, variety: @variety, grower: @grower, grower_id: @grower_id }
+}
+
+fn registered(db: State, contest_id: Str, pour: Pour) -> Registered {
+  oil = db.oils.get((contest_id, pour.oil_id)) else panic("every pour is of an oil")
+  Registered { id: pour.oil_id, entry: Entry(oil), codes: pour.codes() }
+}
+
+fn find_pour(pours: [Pour], id: Str) -> Pour {
+  pours.first_where(pour => pour.oil_id == id) else fail withdrawn()
+}
+
+fn withdrawn() -> calls.CallError { calls.not_found("That oil has been withdrawn.") }
+
+fn check_grower(db: State, grower_id: Text?) {
+  id = grower_id else return
+  if not db.names.has(id) { fail calls.invalid("That account no longer exists.") }
+}
+
+// The oils come in the order that they were registered.
+export query list(user: User, db: State, contest_id: Text) -> List<Registered> {
+  access.pours(db, user, contest_id).map(pour => registered(db, contest_id, pour))
+}
+
+// A transaction can't draw a random number, so this draws one and leaves the rest to `save`.
+export mutation register(_user: User, contest_id: Text, entry: Entry) -> After<Registration, Text> {
+  After(Registration { contest_id, entry, lot: glasses.draw_lot() })
+}
+
+data Registration { contest_id: Text, entry: Entry, lot: Size }
+
+Registration is backend.Change {
+  fn save(self, user: User, edit db: State, edit tx: Tx) -> Text {
+    _ = access.while_preparing(db, user, @contest_id)
+    pours = access.pours(db, user, @contest_id)
+    if pours.size >= max_oils {
+      fail calls.invalid("There are no glass codes left for more oils.")
+    }
+
+    check_grower(db, @entry.grower_id)
+
+    id = tx.new_id()
+    pour = Pour { oil_id: id, first: glasses.unused_code(pours, @lot), second: none }
+    db.oils.put((@contest_id, id), @entry.to_oil())
+    db.pours.put((@contest_id, id), Private(user.id, pour))
+    id
+  }
+}
+
+export mutation set_repeat(
+  _user: User,
+  contest_id: Text,
+  id: Text,
+  is_repeat: Bool,
+) -> After<RepeatChoice, ()> {
+  After(RepeatChoice { contest_id, id, is_repeat, lot: glasses.draw_lot() })
+}
+
+data RepeatChoice { contest_id: Text, id: Text, is_repeat: Bool, lot: Size }
+
+RepeatChoice is backend.Change {
+  fn save(self, user: User, edit db: State, edit _tx: Tx) {
+    _ = access.while_preparing(db, user, @contest_id)
+    if not db.oils.has((@contest_id, @id)) { fail withdrawn() }
+    pours = access.pours(db, user, @contest_id)
+    pour = find_pour(pours, @id)
+
+    // A repeat keeps the code that it has, since its glasses may be labeled already.
+    second: Code? = if @is_repeat {
+      pour.second else glasses.unused_code(pours, @lot)
+    } else {
+      none
+    }
+
+    db.pours.put((@contest_id, @id), Private(user.id, Pour { ..pour, second }))
+  }
+}
+
+// A misspelled name can still be put right during the tasting.
+export mutation correct(
+  user: User,
+  edit db: State,
+  contest_id: Text,
+  id: Text,
+  change: Edit<Entry>,
+) -> Entry {
+  _ = access.until_closed(db, user, contest_id)
+  saved = db.oils.get((contest_id, id)) else fail withdrawn()
+  entry = change.over(Entry(saved))
+  if entry.grower_id != saved.grower_id { check_grower(db, entry.grower_id) }
+  db.oils.put((contest_id, id), entry.to_oil())
+  entry
+}
+
+export mutation withdraw(user: User, edit db: State, contest_id: Text, seen: Seen<Registered>) {
+  id = seen.value.id
+  _ = access.while_preparing(db, user, contest_id)
+  seen.check_unchanged(
+    registered(db, contest_id, find_pour(access.pours(db, user, contest_id), id))
+  )
+  db.oils.remove((contest_id, id))
+  db.pours.remove((contest_id, id))
+}

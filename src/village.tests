@@ -1,0 +1,26 @@
+// The people and the oils that the scenes share.
+import server/scenarios { TestClient }
+import ./contests { details }
+import ./oils { Entry }
+import ./people { invited }
+
+// A contest, and the client of the steward who runs it.
+pub data Prize { id: Text, steward: TestClient, steward_id: Text }
+
+pub fn empty_prize() -> Prize {
+  (steward, steward_id) = invited("Salma", :steward)
+  Prize { id: steward.send(Server.contests.start(details("Harvest Prize"))), steward, steward_id }
+}
+
+pub fn entry(name: Str, grower_id: Text? = none) -> Entry {
+  Entry { name, grower: "{name}'s grower", grower_id }
+}
+
+// Returns the new oil's id.
+pub fn Prize.register(self, name: Str, is_repeat: Bool = false, grower_id: Text? = none) -> Text {
+  oil_id = @steward.send(Server.oils.register(@id, entry(name, grower_id)))
+  if is_repeat { @steward.send(Server.oils.set_repeat(@id, oil_id, true)) }
+  oil_id
+}
+
+pub fn Prize.listed_oils(self) -> List<oils.Registered> { @steward.send(Server.oils.list(@id)) }
