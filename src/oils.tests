@@ -1,8 +1,10 @@
 import tasks
+import test_tabs { css, role }
 import server/scenarios
 import ./account { joined, signed_in }
 import ./main { play }
-import ./village { empty_prize, entry }
+import ./people { invited }
+import ./village { column, empty_prize, entry }
 
 with scenarios
 
@@ -67,5 +69,58 @@ test "an oil can't name an account that doesn't exist" {
   play(() => {
     expect empty_prize().register("Amber", grower_id: "nobody") fails e
       and e.message == "That account no longer exists."
+  })
+}
+
+// ## Through the page
+
+test "the steward registers oils, picks a repeat, corrects one and withdraws another"
+    with test_tabs {
+  play(() => {
+    (prize, (_, habib_id)) = (empty_prize(), invited("Habib"))
+    _ = prize.register("Amber")
+    tab = prize.open(prize.steward, "/oils")
+    tab.click("Register an oil")
+    tab.type("Oil", "Zituna")
+    tab.type("Variety", "chetoui")
+    tab.type("Grower", "Habib")
+    tab.type("Grower's account", "hab")
+    tab.click(role(:option, "Habib (habib@example.com)"))
+    tab.click("Register")
+    tab.click("Pour Zituna twice")
+    expect tab.is_visible("2 oils in 3 glasses, with 1 repeat")
+    expect tab.is_checked("Pour Zituna twice") and not tab.is_checked("Pour Amber twice")
+
+    tab.click("Correct Zituna")
+    tab.type("Oil", "Zitouna")
+    tab.click("Save")
+    expect column(tab, 1) == ["Amber", "Zitouna"] and column(tab, 2) == ["Amber's grower", "Habib"]
+    expect column(tab, 3) == ["Chemlali", "Chetoui"]
+    expect prize.listed_oils().map(oil => oil.entry.grower_id) == [none, some(habib_id)]
+
+    tab.click("Withdraw Amber")
+    tab.click("Withdraw")
+    expect column(tab, 1) == ["Zitouna"] and tab.is_visible("1 oil in 2 glasses, with 1 repeat")
+  })
+}
+
+test "an oil is registered once, whatever the network does" with test_tabs {
+  play(() => {
+    prize = empty_prize()
+    tab = prize.open(prize.steward, "/oils")
+    tab.click("Register an oil")
+    tab.type("Oil", "Amber")
+    tab.type("Grower", "Habib")
+    tab.set_network(each(:lost_request(1), :lost_reply(1), :repeat(5s)))
+    tab.click("Register")
+    scenarios.wait(45s)
+    expect prize.listed_oils().size == 1 and column(tab, 1) == ["Amber"]
+  })
+}
+
+test "someone else who opens the register is told that it isn't theirs" with test_tabs {
+  play(() => {
+    tab = empty_prize().open(signed_in("admin"), "/oils")
+    expect tab.is_visible("That's only for this contest's steward.")
   })
 }

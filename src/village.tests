@@ -1,4 +1,5 @@
 // The people and the oils that the scenes share.
+import test_tabs { BrowserTab, css }
 import server/scenarios { TestClient }
 import ./contests { details }
 import ./oils { Entry }
@@ -24,3 +25,13 @@ pub fn Prize.register(self, name: Str, is_repeat: Bool = false, grower_id: Text?
 }
 
 pub fn Prize.listed_oils(self) -> List<oils.Registered> { @steward.send(Server.oils.list(@id)) }
+
+// Opens one of the contest's screens, as in `prize.open(ali, "/card")`.
+pub fn Prize.open(self, person: TestClient, screen: Str = "") -> BrowserTab {
+  person.open_tab("/contests/{@id}{screen}")
+}
+
+// The cells of a table's column, where the first is 1.
+pub fn column(tab: BrowserTab, number: Int) -> List<Text> {
+  tab.texts(css("tbody tr > :nth-child({number})"))
+}

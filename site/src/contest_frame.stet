@@ -17,6 +17,9 @@ pub view ContestFrame(id: Text, children: view()) at "/contests/{id}" in Shell {
   </hgroup>
   <nav class="contest-nav" aria-label="This contest">
     <PageLink to="/contests/{id}" section="" label="Overview"/>
+    if @contest.part is :steward {
+      <PageLink to="/contests/{id}/oils" section="oils" label="Oils"/>
+    }
     if @contest.part is :steward and @contest.stage is not :closed {
       <PageLink to="/contests/{id}/settings" section="settings" label="Settings"/>
     }
