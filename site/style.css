@@ -76,3 +76,8 @@ fieldset[name=code] { display: contents }
 .explainer h3 svg { color: var(--primary-text) }
 .explainer p { color: var(--muted-foreground) }
 .cancel-card { align-self: start; align-items: start }
+
+/* The panel */
+.seat-form .row { flex-wrap: wrap; align-items: start }
+.seat-form .row > div { flex: 1 1 14rem; max-width: 28rem }
+.seat-form input { width: 100% }

@@ -26,10 +26,12 @@ pub fn own<T>(user: User, stored: Private<T>) -> read T? {
 // ## Contests
 
 // What someone has to do with one contest.
-pub type Part = steward | onlooker
+pub type Part = steward | judge | grower | onlooker
 
-pub fn part_in(user: User, contest: Contest) -> Part {
-  if is_steward_of(user, contest) { :steward } else { :onlooker }
+pub fn part_in(db: State, user: User, id: Str, contest: Contest) -> Part {
+  if is_steward_of(user, contest) { return :steward }
+  if db.seats.has((id, user.id)) { return :judge }
+  if db.has_oil_in(id, user.id) { :grower } else { :onlooker }
 }
 
 fn is_steward_of(user: User, contest: Contest) -> Bool {

@@ -35,7 +35,8 @@ test "only staff can tell what a member's email address is" with scenarios {
 }
 
 const only_for_stewards = """
-  /_calls/contests/* /_calls/oils/* except /_calls/contests/list /_calls/contests/get
+  /_calls/contests/* /_calls/oils/* /_calls/panel/*
+  except /_calls/contests/list /_calls/contests/get
   """
 
 // List what a lower role may use after `except`, so that a route that's added later is refused too.
@@ -57,7 +58,8 @@ fn set_up_users(name: Str) -> Customer {
     steward_id: "",
   }
 
-  _ = prize.register("Amber", is_repeat: true)
+  _ = prize.register("Amber", is_repeat: true, grower_id: invited("grower-{name}").1)
+  _ = prize.seat("judge-{name}")
   spare_id = admin.send(Server.contests.start(details("Spare")))
   admin.send(Server.contests.cancel(calls.Seen.of(admin.send(Server.contests.get(spare_id)))))
   Customer {

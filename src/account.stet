@@ -8,7 +8,13 @@ import ./state { database, State }
 
 pub type UserName = state.Name
 
-pub fn name_of(db: State, user_id: Str) -> Text { db.names.get(user_id) else "" }
+pub fn name_of(db: State, user_id: Str) -> Text {
+  db.names.get(user_id) else "A withdrawn invitation"
+}
+
+pub fn check_exists(db: State, user_id: Str) {
+  if not db.names.has(user_id) { fail calls.invalid("That account no longer exists.") }
+}
 
 export query my_name(user: User, db: State) -> Text { name_of(db, user.id) }
 

@@ -22,7 +22,7 @@ fn summary(db: State, user: User, id: Str, contest: Contest) -> Summary {
     details: Details(contest),
     stage: contest.stage,
     steward: account.name_of(db, contest.steward_id),
-    part: access.part_in(user, contest),
+    part: access.part_in(db, user, id, contest),
   }
 }
 
@@ -58,5 +58,6 @@ export mutation cancel(user: User, edit db: State, seen: Seen<Summary>) {
   seen.check_unchanged(summary(db, user, id, access.until_closed(db, user, id)))
   db.contests.remove(id)
   _ = db.oils.remove_range(:under(id))
+  _ = db.seats.remove_range(:under(id))
   _ = db.pours.remove_range(:under(id))
 }

@@ -4,6 +4,7 @@ import server/backend { After, Tx, User }
 import server/private_rows { Private }
 import ../share/varieties { Variety }
 import ./access
+import ./account
 import ./glasses { Code, max_oils, Pour }
 import ./state { Name, Oil, State }
 
@@ -29,9 +30,12 @@ fn find_pour(pours: [Pour], id: Str) -> Pour {
 
 fn withdrawn() -> calls.CallError { calls.not_found("That oil has been withdrawn.") }
 
-fn check_grower(db: State, grower_id: Text?) {
-  id = grower_id else return
-  if not db.names.has(id) { fail calls.invalid("That account no longer exists.") }
+fn check_grower(db: State, contest_id: Str, entry: Entry) {
+  id = entry.grower_id else return
+  account.check_exists(db, id)
+  if db.seats.has((contest_id, id)) {
+    fail calls.invalid("They're on the panel, so they can't have an oil in this contest.")
+  }
 }
 
 // The oils come in the order that they were registered.
@@ -54,7 +58,7 @@ Registration is backend.Change {
       fail calls.invalid("There are no glass codes left for more oils.")
     }
 
-    check_grower(db, @entry.grower_id)
+    check_grower(db, @contest_id, @entry)
 
     id = tx.new_id()
     pour = Pour { oil_id: id, first: glasses.unused_code(pours, @lot), second: none }
@@ -104,7 +108,7 @@ export mutation correct(
   _ = access.until_closed(db, user, contest_id)
   saved = db.oils.get((contest_id, id)) else fail withdrawn()
   entry = change.over(Entry(saved))
-  if entry.grower_id != saved.grower_id { check_grower(db, entry.grower_id) }
+  check_grower(db, contest_id, entry)
   db.oils.put((contest_id, id), entry.to_oil())
   entry
 }

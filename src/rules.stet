@@ -12,6 +12,7 @@ pub fn only_its_steward_runs_it(before: State, after: State, user_id: Str) -> Bo
   })
     and after.oils.all_changes(before.oils, (key, _, _) => is_run_by(before, key.0, user_id))
     and after.pours.all_changes(before.pours, (key, _, _) => is_run_by(before, key.0, user_id))
+    and after.seats.all_changes(before.seats, (key, _, _) => is_run_by(before, key.0, user_id))
 }
 
 fn is_run_by(db: State, contest_id: Str, user_id: Str) -> Bool {
@@ -36,4 +37,21 @@ pub fn codes_are_distinct(before: State, after: State) -> Bool {
     codes = glasses.serving_order(sealed.pours(after, key.0))
     Set.of(codes).size == codes.size
   })
+}
+
+pub fn steward_is_not_seated(before: State, after: State) -> Bool {
+  after.seats.all_changes(before.seats, (key, old_seat, new_seat) => {
+    old_seat is not none or new_seat is none or not is_run_by(after, key.0, key.1)
+  })
+}
+
+// This could be broken by seating a grower, or by naming a judge on an oil.
+pub fn growers_are_not_seated(before: State, after: State) -> Bool {
+  after.seats.all_changes(before.seats, (key, old_seat, new_seat) => {
+    old_seat is not none or new_seat is none or not after.has_oil_in(key.0, key.1)
+  })
+    and after.oils.all_changes(before.oils, (key, _, oil) => {
+      grower_id = oil?.grower_id else return true
+      not after.seats.has((key.0, grower_id))
+    })
 }

@@ -26,17 +26,41 @@ pub data Oil { name: Name, variety: Variety, grower: Name, grower_id: Text? }
 // A contest's id and an oil's.
 pub type OilKey = (Text, Text)
 
+// An oil is found by its contest's id and its grower's.
+pub data OilIndexes { grower: store.Index<(Text, Text)> }
+
+pub OilIndexes is store.Indexes<OilKey, Oil> {
+  fn add_keys(edit self, key: OilKey, oil: Oil) {
+    if oil.grower_id is some(grower_id) { @grower.add((key.0, grower_id)) }
+  }
+}
+
+// A judge's place on a contest's panel.
+pub data Seat { has_handed_in: Bool = false }
+
+// A contest's id and a judge's.
+pub type SeatKey = (Text, Text)
+
 pub type State {
   // By user id. Show these to others, and not email addresses.
   pub names: store.Table<Text, Name> = store.Table(),
   pub contests: store.Table<Text, Contest> = store.Table(),  // by id
-  pub oils: store.Table<OilKey, Oil> = store.Table(),
+  pub oils: store.Table<OilKey, Oil, store.InMemory, OilIndexes> = store.Table(),
+  pub seats: store.Table<SeatKey, Seat> = store.Table(),
 
   // These belong to the contest's steward.
   pub pours: store.Table<OilKey, Private<Pour>> = store.Table(),
 }
 
 pub State is store.Tables
+
+pub fn State.judge_ids(self, contest_id: Str) -> List<Text> {
+  @seats.all().under(contest_id).keys().map(key => key.1)
+}
+
+pub fn State.has_oil_in(self, contest_id: Str, user_id: Str) -> Bool {
+  @oils.count_by(it => it.grower, (contest_id, user_id)) > 0
+}
 
 pub const database = saved_state.Database<State>.new()
 
@@ -58,7 +82,7 @@ pub State is saved_state.Stored {
   // no mutation can break one that's followed by `proved require`. rules.stet spells each one out.
   fn rules(before: State, after: State, edit tx: saved_state.Tx) {
     // A new table won't compile until it's listed here, as a reminder to give it rules.
-    State { names, contests: _, oils: _, pours: _ } = after
+    State { names, contests: _, oils: _, seats: _, pours: _ } = after
 
     only_own_name = names.all_changes(before.names, (member_id, _, _) => member_id == tx.user_id)
     tx.guard_rule(
@@ -77,5 +101,13 @@ pub State is saved_state.Stored {
     proved require kept_pours
 
     tx.guard_rule("no two glasses share a code", rules.codes_are_distinct(before, after))
+
+    kept_steward_out =
+      tx.keeps_rule("the steward can't judge", rules.steward_is_not_seated(before, after))
+    proved require kept_steward_out
+
+    kept_growers_out =
+      tx.keeps_rule("a grower can't judge", rules.growers_are_not_seated(before, after))
+    proved require kept_growers_out
   }
 }

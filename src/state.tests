@@ -6,12 +6,15 @@ fn contest_at(stage: Stage, steward_id: Str = "salma") -> Contest {
   Contest { name: "Prize", press: "Press", day, steward_id, stage }
 }
 
-// Salma runs the contest "c". Its oil "a" is in glasses 100 and 101, and "b" is in 102.
+// Salma runs the contest "c". Its oil "a" is in glasses 100 and 101, and Habib's oil "b" is in
+// 102. Ali and Bechir are the judges.
 fn state_at(stage: Stage) -> State {
   var sample = State {}
   sample.contests.insert("c", contest_at(stage))
   add_oil(edit sample, Pour { oil_id: "a", first: 100, second: 101 })
   add_oil(edit sample, Pour { oil_id: "b", first: 102, second: none })
+  sample.oils.put(("c", "b"), oil_of("habib"))
+  for judge_id in ["ali", "bechir"] { sample.seats.put(("c", judge_id), Seat {}) }
   sample
 }
 
@@ -49,6 +52,8 @@ test "only its steward runs a contest" {
   expect broken_by("ali", before, db => db.oils.put(("c", "a"), oil_of("ali"))) == rule
   expect broken_by("ali", before, db => db.pours.put(("c", "b"), Private("salma", new_pour())))
     == rule
+  expect broken_by("cyrine", before, db => db.seats.put(("c", "cyrine"), Seat {})) == rule
+  expect broken_by("ali", before, db => db.seats.remove(("c", "bechir"))) == rule
 
   handed_over = contest_at(:preparing, "ali")
   expect broken_by(each("salma", "ali"), before, db => db.contests.put("c", handed_over)) == rule
@@ -67,4 +72,15 @@ test "no two glasses share a code" {
   pour = new_pour(each(100, 101, 102))
   expect broken_by("salma", state_at(:preparing), db => add_oil(edit db, pour))
     == "no two glasses share a code"
+}
+
+test "neither the steward nor a grower can judge" {
+  before = state_at(:preparing)
+  expect broken_by("salma", before, db => db.seats.put(("c", "cyrine"), Seat {})) == ""
+  expect broken_by("salma", before, db => db.seats.put(("c", "salma"), Seat {}))
+    == "the steward can't judge"
+  expect broken_by("salma", before, db => db.seats.put(("c", "habib"), Seat {}))
+    == "a grower can't judge"
+  expect broken_by("salma", before, db => db.oils.put(("c", "a"), oil_of("ali")))
+    == "a grower can't judge"
 }

@@ -4,6 +4,7 @@ import server/scenarios { TestClient }
 import ./contests { details }
 import ./oils { Entry }
 import ./people { invited }
+import ./panel
 
 // A contest, and the client of the steward who runs it.
 pub data Prize { id: Text, steward: TestClient, steward_id: Text }
@@ -25,6 +26,15 @@ pub fn Prize.register(self, name: Str, is_repeat: Bool = false, grower_id: Text?
 }
 
 pub fn Prize.listed_oils(self) -> List<oils.Registered> { @steward.send(Server.oils.list(@id)) }
+
+pub data Taster { id: Text, client: TestClient }
+
+// Invites someone, and puts them on the panel.
+pub fn Prize.seat(self, name: Str) -> Taster {
+  (client, id) = invited(name)
+  @steward.send(Server.panel.seat(@id, id))
+  Taster { id, client }
+}
 
 // Opens one of the contest's screens, as in `prize.open(ali, "/card")`.
 pub fn Prize.open(self, person: TestClient, screen: Str = "") -> BrowserTab {

@@ -7,6 +7,7 @@ import ./account_screen
 import ./home_screen
 import ./oils_screen
 import ./overview_screen
+import ./panel_screen
 import ./people_screen
 import ./reset_screens
 import ./settings_screen

@@ -19,6 +19,7 @@ pub view ContestFrame(id: Text, children: view()) at "/contests/{id}" in Shell {
     <PageLink to="/contests/{id}" section="" label="Overview"/>
     if @contest.part is :steward {
       <PageLink to="/contests/{id}/oils" section="oils" label="Oils"/>
+      <PageLink to="/contests/{id}/panel" section="panel" label="Panel"/>
     }
     if @contest.part is :steward and @contest.stage is not :closed {
       <PageLink to="/contests/{id}/settings" section="settings" label="Settings"/>

@@ -1,0 +1,34 @@
+// The judges of a contest, as its steward sees and chooses them.
+import calls
+import server/backend { User }
+import ./access
+import ./account
+import ./state { Seat, State }
+
+pub data Judge { key id: Text, name: Text }
+
+export query list(user: User, db: State, contest_id: Text) -> List<Judge> {
+  _ = access.as_steward(db, user, contest_id)
+  judges = db.judge_ids(contest_id).map(id => Judge { id, name: account.name_of(db, id) })
+  judges.sorted_by(judge => judge.name)
+}
+
+// A judge who arrives late can still be seated during the tasting.
+export mutation seat(user: User, edit db: State, contest_id: Text, judge_id: Text) {
+  contest = access.until_closed(db, user, contest_id)
+  if judge_id == contest.steward_id {
+    fail calls.invalid("You know what's in the glasses, so you can't judge.")
+  }
+
+  account.check_exists(db, judge_id)
+  if db.has_oil_in(contest_id, judge_id) {
+    fail calls.invalid("They have an oil in this contest, so they can't judge it.")
+  }
+
+  if not db.seats.has((contest_id, judge_id)) { db.seats.put((contest_id, judge_id), Seat {}) }
+}
+
+export mutation excuse(user: User, edit db: State, contest_id: Text, judge_id: Text) {
+  _ = access.until_closed(db, user, contest_id)
+  db.seats.remove((contest_id, judge_id))
+}
