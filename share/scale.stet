@@ -7,6 +7,11 @@ pub const top_score = 20
 pub const gap_for_three_votes = 1
 pub const gap_for_two_votes = 3
 
+pub const min_oils = 2
+
+// With only one judge, the ranking would be a copy of their card.
+pub const min_judges = 2
+
 pub type Score = Int where 0 <= it <= top_score, "Give a score from 0 to 20."
 pub type Votes = Int where 1 <= it <= 3
 pub type Average = Decimal(2)

@@ -81,3 +81,21 @@ fieldset[name=code] { display: contents }
 .seat-form .row { flex-wrap: wrap; align-items: start }
 .seat-form .row > div { flex: 1 1 14rem; max-width: 28rem }
 .seat-form input { width: 100% }
+
+/* The steward's desk */
+.checklist li > svg { color: var(--muted-foreground) }
+.checklist .done > svg { color: var(--success) }
+.checklist a { color: inherit }
+.code {
+  padding: .15em .5em; border-radius: .5em; background: var(--cobalt); color: white;
+  font-weight: 700; font-variant-numeric: tabular-nums; print-color-adjust: exact;
+}
+.labels {
+  display: grid; grid-template-columns: repeat(auto-fill, minmax(5rem, 1fr));
+  gap: 0; padding: 0; list-style: none; break-inside: avoid;
+}
+.labels li {
+  margin: 0; padding: .9rem 0; border: 1px dashed var(--input);
+  font-size: 1.5rem; font-weight: 700; text-align: center;
+}
+@media print { .screen-only, .contest-nav { display: none } }

@@ -1,11 +1,13 @@
 import server/access_test { Customer }
-import server/scenarios { anonymous }
+import server/scenarios { TestClient, anonymous }
 import server/two_worlds
 import ./account { joined, signed_in }
 import ./contests { details }
 import ./main { play }
 import ./people { invited }
+import ./state { Stage }
 import ./village { Prize }
+import ./panel
 
 // This fails if a user can see or change what's another's, or use what's only for staff. It finds
 // each export by itself, so only what the app means to share is listed.
@@ -35,7 +37,7 @@ test "only staff can tell what a member's email address is" with scenarios {
 }
 
 const only_for_stewards = """
-  /_calls/contests/* /_calls/oils/* /_calls/panel/*
+  /_calls/contests/* /_calls/oils/* /_calls/panel/* /_calls/tasting/*
   except /_calls/contests/list /_calls/contests/get
   """
 
@@ -52,16 +54,7 @@ fn set_up_users(name: Str) -> Customer {
   expect signed_out.post("/_calls/sign_out", "").status() == 204
   ((clerk, _), (leaver, leaver_id)) =
     (invited("clerk-{name}", :steward), invited("left-{name}", :steward))
-  prize = Prize {
-    id: admin.send(Server.contests.start(details("Prize"))),
-    steward: admin,
-    steward_id: "",
-  }
-
-  _ = prize.register("Amber", is_repeat: true, grower_id: invited("grower-{name}").1)
-  _ = prize.seat("judge-{name}")
-  spare_id = admin.send(Server.contests.start(details("Spare")))
-  admin.send(Server.contests.cancel(calls.Seen.of(admin.send(Server.contests.get(spare_id)))))
+  set_up_contests(admin, name)
   Customer {
     people: [user],
     staff: [copy admin, copy clerk],  // They may see every user's data.
@@ -69,4 +62,25 @@ fn set_up_users(name: Str) -> Customer {
     refused: [(signed_out, "/_calls/account/my_name"), (clerk, only_for_admins)],
     leavers: [(leaver, admin.new_call(Server.people.set_disabled(leaver_id, true)))],
   }
+}
+
+// Leaves a contest at each stage, so that every export has something to work on.
+fn set_up_contests(steward: TestClient, name: Str) {
+  (grower_id, judge_ids) =
+    (invited("grower-{name}").1, [invited("a-{name}").1, invited("b-{name}").1])
+  for stage in [Stage.preparing, :tasting] {
+    prize = Prize {
+      id: steward.send(Server.contests.start(details("Prize"))),
+      steward,
+      steward_id: "",
+    }
+
+    _ = prize.register("Amber", is_repeat: true, grower_id: grower_id)
+    _ = prize.register("Baraka")
+    for id in judge_ids { steward.send(Server.panel.seat(prize.id, id)) }
+    if stage is not :preparing { prize.open_tasting() }
+  }
+
+  spare_id = steward.send(Server.contests.start(details("Spare")))
+  steward.send(Server.contests.cancel(calls.Seen.of(steward.send(Server.contests.get(spare_id)))))
 }

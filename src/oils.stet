@@ -20,8 +20,7 @@ fn Entry.to_oil(self) -> Oil {
 }
 
 fn registered(db: State, contest_id: Str, pour: Pour) -> Registered {
-  oil = db.oils.get((contest_id, pour.oil_id)) else panic("every pour is of an oil")
-  Registered { id: pour.oil_id, entry: Entry(oil), codes: pour.codes() }
+  Registered { id: pour.oil_id, entry: Entry(db.oil_in(contest_id, pour)), codes: pour.codes() }
 }
 
 fn find_pour(pours: [Pour], id: Str) -> Pour {

@@ -1,8 +1,9 @@
 // The tests that `State.rules` puts every change through. Each compares the State before the change
 // with the State after it, and reads only the rows that changed.
+import ../share/scale { min_judges, min_oils }
 import ./glasses
 import ./sealed
-import ./state { OilKey, State }
+import ./state { OilKey, Stage, State }
 
 // A contest never changes hands, since two people would then know its glasses.
 pub fn only_its_steward_runs_it(before: State, after: State, user_id: Str) -> Bool {
@@ -53,5 +54,41 @@ pub fn growers_are_not_seated(before: State, after: State) -> Bool {
     and after.oils.all_changes(before.oils, (key, _, oil) => {
       grower_id = oil?.grower_id else return true
       not after.seats.has((key.0, grower_id))
+    })
+}
+
+pub fn stages_are_in_order(before: State, after: State) -> Bool {
+  after.contests.all_changes(before.contests, (_, old_contest, new_contest) => {
+    match (old_contest?.stage, new_contest?.stage) {
+      (none, some(:preparing))
+        | (some(:preparing), some(:tasting))
+        | (some(:tasting), some(:closed)) => true
+      (_, none) => true
+      (old_stage, new_stage) => old_stage == new_stage
+    }
+  })
+}
+
+fn stage_of(db: State, contest_id: Str) -> Stage? { db.contests.get(contest_id)?.stage }
+
+pub fn opens_when_ready(before: State, after: State) -> Bool {
+  after.contests.all_changes(before.contests, (id, old_contest, new_contest) => {
+    if old_contest?.stage != :preparing or new_contest?.stage != :tasting { return true }
+    pours = sealed.pours(after, id)
+    new_contest?.codes == glasses.serving_order(pours)
+      and pours.size >= min_oils
+      and pours.any(pour => pour.second is not none)
+      and after.seats.count_under(id) >= min_judges
+  })
+}
+
+// A pour's contest is gone if it's being canceled.
+pub fn glasses_are_fixed(before: State, after: State) -> Bool {
+  after.pours.all_changes(before.pours, (key, _, _) => {
+    stage_of(after, key.0) is none | some(:preparing)
+  })
+    and after.contests.all_changes(before.contests, (_, old_contest, new_contest) => {
+      (some(was), some(now)) = (old_contest, new_contest) else return true
+      was.stage is :preparing or now.codes == was.codes
     })
 }

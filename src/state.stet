@@ -6,7 +6,7 @@ import server/private_rows { Private }
 import server/saved_state
 import server/store
 import ../share/varieties { Variety }
-import ./glasses { Pour }
+import ./glasses { Code, Pour }
 import ./roles { Role }
 import ./rules
 
@@ -17,8 +17,14 @@ pub type Name = Text
 // A contest moves through these in order, and never goes back.
 pub type Stage = preparing | tasting | closed
 
-// `day` is only shown. The steward opens and closes the tasting by hand.
-pub data Contest { name: Name, press: Name, day: time.Date, steward_id: Text, stage: Stage }
+pub data Contest {
+  name: Name,
+  press: Name,
+  day: time.Date,  // This is only shown. The steward opens and closes the tasting by hand.
+  steward_id: Text,
+  stage: Stage,
+  codes: List<Code> = [],  // Once the tasting opens, these are its glasses in serving order.
+}
 
 // `grower_id` is the grower's account, if they have one.
 pub data Oil { name: Name, variety: Variety, grower: Name, grower_id: Text? }
@@ -56,6 +62,10 @@ pub State is store.Tables
 
 pub fn State.judge_ids(self, contest_id: Str) -> List<Text> {
   @seats.all().under(contest_id).keys().map(key => key.1)
+}
+
+pub fn State.oil_in(self, contest_id: Str, pour: Pour) -> Oil {
+  @oils.get((contest_id, pour.oil_id)) else panic("every pour is of an oil")
 }
 
 pub fn State.has_oil_in(self, contest_id: Str, user_id: Str) -> Bool {
@@ -109,5 +119,19 @@ pub State is saved_state.Stored {
     kept_growers_out =
       tx.keeps_rule("a grower can't judge", rules.growers_are_not_seated(before, after))
     proved require kept_growers_out
+
+    kept_stages = tx.keeps_rule(
+      "a contest goes through its stages in order",
+      rules.stages_are_in_order(before, after),
+    )
+    proved require kept_stages
+
+    tx.guard_rule("a tasting opens with all that it needs", rules.opens_when_ready(before, after))
+
+    kept_glasses = tx.keeps_rule(
+      "the glasses are fixed once the tasting opens",
+      rules.glasses_are_fixed(before, after),
+    )
+    proved require kept_glasses
   }
 }

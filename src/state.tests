@@ -3,7 +3,14 @@
 
 fn contest_at(stage: Stage, steward_id: Str = "salma") -> Contest {
   day = time.Date.parse("2027-03-06") else panic("that's a date")
-  Contest { name: "Prize", press: "Press", day, steward_id, stage }
+  Contest {
+    name: "Prize",
+    press: "Press",
+    day,
+    steward_id,
+    stage,
+    codes: if stage is :preparing { [] } else { [100, 101, 102] },
+  }
 }
 
 // Salma runs the contest "c". Its oil "a" is in glasses 100 and 101, and Habib's oil "b" is in
@@ -83,4 +90,44 @@ test "neither the steward nor a grower can judge" {
     == "a grower can't judge"
   expect broken_by("salma", before, db => db.oils.put(("c", "a"), oil_of("ali")))
     == "a grower can't judge"
+}
+
+test "a contest goes through its stages in order" {
+  rule = "a contest goes through its stages in order"
+  (from, to): (Stage, Stage) =
+    each((:preparing, :closed), (:tasting, :preparing), (:closed, :tasting))
+  expect broken_by("salma", state_at(from), db => db.contests.put("c", contest_at(to))) == rule
+  expect broken_by("salma", State {}, db => db.contests.put("c", contest_at(:tasting))) == rule
+}
+
+test "a tasting opens with all that it needs" {
+  rule = "a tasting opens with all that it needs"
+  expect broken_by_opening(state_at(:preparing), [100, 101, 102]) == ""
+  expect broken_by_opening(state_at(:preparing), each([100, 102], [102, 100, 101])) == rule
+
+  var one_judge = state_at(:preparing)
+  var no_repeat = state_at(:preparing)
+  var one_oil = state_at(:preparing)
+  one_judge.seats.remove(("c", "ali"))
+  add_oil(edit no_repeat, Pour { oil_id: "a", first: 100, second: none })
+  one_oil.pours.remove(("c", "b"))
+  expect broken_by_opening(one_judge, [100, 101, 102]) == rule
+  expect broken_by_opening(no_repeat, [100, 102]) == rule
+  expect broken_by_opening(one_oil, [100, 101]) == rule
+}
+
+fn broken_by_opening(before: State, codes: List<Code>) -> Text {
+  broken_by("salma", before, db => db.contests.put("c", Contest { ..contest_at(:tasting), codes }))
+}
+
+test "the glasses are fixed once the tasting opens" {
+  (rule, before) = ("the glasses are fixed once the tasting opens", state_at(:tasting))
+  expect broken_by("salma", before, db => add_oil(edit db, new_pour())) == rule
+  expect broken_by("salma", before, db => add_oil(edit db, Pour {
+    oil_id: "a",
+    first: 100,
+    second: none,
+  })) == rule
+
+  expect broken_by_opening(before, [100, 102]) == rule
 }

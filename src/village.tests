@@ -1,9 +1,11 @@
 // The people and the oils that the scenes share.
+import calls { Seen }
 import test_tabs { BrowserTab, css }
 import server/scenarios { TestClient }
 import ./contests { details }
 import ./oils { Entry }
 import ./people { invited }
+import ./tasting
 import ./panel
 
 // A contest, and the client of the steward who runs it.
@@ -34,6 +36,19 @@ pub fn Prize.seat(self, name: Str) -> Taster {
   (client, id) = invited(name)
   @steward.send(Server.panel.seat(@id, id))
   Taster { id, client }
+}
+
+// Amber is poured twice, and Baraka and Chams once. Ali and Bechir are the judges.
+pub fn ready_prize() -> (Prize, Taster, Taster) {
+  prize = empty_prize()
+  for name in ["Amber", "Baraka", "Chams"] { _ = prize.register(name, is_repeat: name == "Amber") }
+  (ali, bechir) = (prize.seat("Ali"), prize.seat("Bechir"))
+  (prize, ali, bechir)
+}
+
+pub fn Prize.open_tasting(self) {
+  codes = @steward.send(Server.tasting.lineup(@id)).codes
+  @steward.send(Server.tasting.open(@id, Seen.of(codes)))
 }
 
 // Opens one of the contest's screens, as in `prize.open(ali, "/card")`.

@@ -9,6 +9,7 @@ import ./oils_screen
 import ./overview_screen
 import ./panel_screen
 import ./people_screen
+import ./pouring_screens
 import ./reset_screens
 import ./settings_screen
 import ./welcome { Welcome }

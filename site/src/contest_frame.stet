@@ -20,6 +20,7 @@ pub view ContestFrame(id: Text, children: view()) at "/contests/{id}" in Shell {
     if @contest.part is :steward {
       <PageLink to="/contests/{id}/oils" section="oils" label="Oils"/>
       <PageLink to="/contests/{id}/panel" section="panel" label="Panel"/>
+      <PageLink to="/contests/{id}/pouring" section="pouring" label="Pouring"/>
     }
     if @contest.part is :steward and @contest.stage is not :closed {
       <PageLink to="/contests/{id}/settings" section="settings" label="Settings"/>

@@ -1,0 +1,55 @@
+// How the steward pours the glasses and opens the tasting.
+import calls { Seen }
+import server/backend { User }
+import ../share/scale { min_judges, min_oils }
+import ./access
+import ./glasses { Code }
+import ./state { Contest, State }
+import ./votes
+
+// One line of the pouring sheet. `twin` is the other glass that has the same oil.
+pub data Glass { key code: Code, oil: Text, grower: Text, twin: Code? }
+
+// The glasses come in the order that they're served.
+export query pouring_sheet(user: User, db: State, contest_id: Text) -> List<Glass> {
+  var sheet = List<Glass>()
+  for pour in access.pours(db, user, contest_id) {
+    oil = db.oil_in(contest_id, pour)
+    for code in pour.codes() {
+      twin = pour.codes().first_where(other => other != code)
+      sheet.push(Glass { code, oil: oil.name, grower: oil.grower, twin })
+    }
+  }
+
+  sheet.sorted_by(glass => glass.code)
+}
+
+// What a tasting would open with.
+pub data Lineup { contest_id: Text, codes: List<Code>, oils: Int, repeats: Int, judges: Int }
+
+fn lineup_of(db: State, user: User, contest_id: Str) -> Lineup {
+  pours = access.pours(db, user, contest_id)
+  Lineup {
+    contest_id,
+    codes: glasses.serving_order(pours),
+    oils: pours.size,
+    repeats: votes.repeat_count(pours),
+    judges: db.judge_ids(contest_id).size,
+  }
+}
+
+export query lineup(user: User, db: State, contest_id: Text) -> Lineup {
+  lineup_of(db, user, contest_id)
+}
+
+// `seen_codes` are the glasses that the steward was shown, and so may have poured.
+export mutation open(user: User, edit db: State, id: Text, seen_codes: Seen<List<Code>>) {
+  contest = access.until_closed(db, user, id)
+  if contest.stage is :tasting { fail calls.invalid("The tasting is already open.") }
+  current = lineup_of(db, user, id)
+  seen_codes.check_unchanged(current.codes)
+  if current.oils < min_oils { fail calls.invalid("Register at least two oils first.") }
+  if current.repeats == 0 { fail calls.invalid("Choose at least one oil to pour twice.") }
+  if current.judges < min_judges { fail calls.invalid("Seat at least two judges first.") }
+  db.contests.put(id, Contest { ..contest, stage: :tasting, codes: current.codes })
+}
