@@ -3,9 +3,10 @@
 import calls
 import server/backend { User }
 import server/private_rows { Private }
-import ./glasses { Pour }
+import ../share/scale { Score }
+import ./glasses { Code, Pour }
 import ./roles { Role }
-import ./state { Contest, State }
+import ./state { Contest, Seat, State }
 
 pub fn may_start_contests(user: User) -> Bool { user.role >= Role.steward.rank() }
 
@@ -83,4 +84,44 @@ pub fn pours(db: State, user: User, contest_id: Str) -> List<Pour> {
   _ = as_steward(db, user, contest_id)
   stored = db.pours.all().under(contest_id).values()
   stored.map(row => own(user, row) else panic("a contest's pours belong to its steward"))
+}
+
+// ## Judges
+
+pub fn seat(db: State, user: User, contest_id: Str) -> Seat {
+  _ = contest(db, contest_id)
+  db.seats.get((contest_id, user.id))
+    else fail calls.forbidden("You aren't on this contest's panel.")
+}
+
+// Returns the contest if the user is on its panel, and the tasting is open.
+pub fn while_judging(db: State, user: User, id: Str) -> Contest {
+  _ = seat(db, user, id)
+  found = contest(db, id)
+  match found.stage {
+    :preparing => fail calls.invalid("The tasting hasn't opened yet.")
+    :tasting => found
+    :closed => fail calls.invalid("This contest has closed, so your card can't change.")
+  }
+}
+
+pub fn check_may_mark(db: State, user: User, contest_id: Str, code: Code) {
+  // The rules would all hold if every score were refused, so this says exactly when one is taken.
+  claim succeeds
+    == (db.contests.row(contest_id) is some(found)
+      and found.stage is :tasting
+      and found.codes.has(code)
+      and db.seats.row((contest_id, user.id))?.has_handed_in == false)
+
+  if not while_judging(db, user, contest_id).codes.has(code) {
+    fail calls.invalid("There's no glass {code} in this tasting.")
+  }
+
+  if seat(db, user, contest_id).has_handed_in {
+    fail calls.invalid("You've handed in your card. Take it back to change it.")
+  }
+}
+
+pub fn own_score(db: State, user: User, contest_id: Str, code: Code) -> Score? {
+  own(user, try db.scores.get((contest_id, user.id, code)))
 }

@@ -6,8 +6,10 @@ import ./contests { details }
 import ./main { play }
 import ./people { invited }
 import ./state { Stage }
-import ./village { Prize }
+import ./village { Prize, entry, taster }
 import ./panel
+import ./scoring
+import ./oils
 
 // This fails if a user can see or change what's another's, or use what's only for staff. It finds
 // each export by itself, so only what the app means to share is listed.
@@ -54,9 +56,8 @@ fn set_up_users(name: Str) -> Customer {
   expect signed_out.post("/_calls/sign_out", "").status() == 204
   ((clerk, _), (leaver, leaver_id)) =
     (invited("clerk-{name}", :steward), invited("left-{name}", :steward))
-  set_up_contests(admin, name)
   Customer {
-    people: [user],
+    people: set_up_contests(admin, name) + [user],
     staff: [copy admin, copy clerk],  // They may see every user's data.
     staff_only: ["/_calls/people/*", only_for_stewards],
     refused: [(signed_out, "/_calls/account/my_name"), (clerk, only_for_admins)],
@@ -65,22 +66,25 @@ fn set_up_users(name: Str) -> Customer {
 }
 
 // Leaves a contest at each stage, so that every export has something to work on.
-fn set_up_contests(steward: TestClient, name: Str) {
-  (grower_id, judge_ids) =
-    (invited("grower-{name}").1, [invited("a-{name}").1, invited("b-{name}").1])
+fn set_up_contests(steward: TestClient, name: Str) -> List<TestClient> {
+  judges = ["first", "second"].map(which => taster("{which}-{name}"))
+  grower = taster("grower-{name}")
   for stage in [Stage.preparing, :tasting] {
-    prize = Prize {
-      id: steward.send(Server.contests.start(details("Prize"))),
-      steward,
-      steward_id: "",
-    }
-
-    _ = prize.register("Amber", is_repeat: true, grower_id: grower_id)
-    _ = prize.register("Baraka")
-    for id in judge_ids { steward.send(Server.panel.seat(prize.id, id)) }
-    if stage is not :preparing { prize.open_tasting() }
+    id = steward.send(Server.contests.start(details("Prize")))
+    prize = Prize { id, steward, steward_id: "" }
+    _ = prize.register("Amber", is_repeat: true, grower_id: grower.id)
+    oil_id = prize.register("Baraka")
+    _ = steward.send(
+      Server.oils.correct(id, oil_id, calls.Edit.of(entry("Baraka"), entry("Chams")))
+    )
+    for judge in judges { steward.send(Server.panel.seat(id, judge.id)) }
+    if stage is :preparing { continue }
+    prize.open_tasting()
+    for judge in judges { prize.hand_in(judge, [12, 13, 15]) }
+    judges[0].client.send(Server.scoring.take_back(id))
   }
 
   spare_id = steward.send(Server.contests.start(details("Spare")))
   steward.send(Server.contests.cancel(calls.Seen.of(steward.send(Server.contests.get(spare_id)))))
+  [judges[0].client, grower.client]
 }

@@ -60,4 +60,5 @@ export mutation cancel(user: User, edit db: State, seen: Seen<Summary>) {
   _ = db.oils.remove_range(:under(id))
   _ = db.seats.remove_range(:under(id))
   _ = db.pours.remove_range(:under(id))
+  _ = db.scores.remove_range(:under(id))
 }

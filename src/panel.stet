@@ -28,7 +28,13 @@ export mutation seat(user: User, edit db: State, contest_id: Text, judge_id: Tex
   if not db.seats.has((contest_id, judge_id)) { db.seats.put((contest_id, judge_id), Seat {}) }
 }
 
+// A judge who has to leave mustn't hold up the result. Their scores are kept in case they come
+// back, and otherwise aren't counted.
 export mutation excuse(user: User, edit db: State, contest_id: Text, judge_id: Text) {
   _ = access.until_closed(db, user, contest_id)
+  if db.seats.get((contest_id, judge_id))?.has_handed_in == true {
+    fail calls.invalid("They've handed in their card, so it has to count.")
+  }
+
   db.seats.remove((contest_id, judge_id))
 }

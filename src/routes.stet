@@ -8,6 +8,7 @@ import ./oils
 import ./panel
 import ./people
 import ./reset
+import ./scoring
 import ./state { database }
 import ./tasting
 
@@ -26,6 +27,7 @@ pub fn add(edit router: backend.Router) {
   panel.add_routes(edit router)
   people.add_routes(edit router)
   reset.add_routes(edit router)
+  scoring.add_routes(edit router)
   tasting.add_routes(edit router)
   backend.add_sign_out(edit router, database)
   router.background(() => account_mail.send_codes(database))

@@ -1,9 +1,11 @@
 // The tests that `State.rules` puts every change through. Each compares the State before the change
 // with the State after it, and reads only the rows that changed.
+import server/private_rows { Private }
+import server/store
 import ../share/scale { min_judges, min_oils }
 import ./glasses
 import ./sealed
-import ./state { OilKey, Stage, State }
+import ./state { MarkKey, OilKey, Stage, State }
 
 // A contest never changes hands, since two people would then know its glasses.
 pub fn only_its_steward_runs_it(before: State, after: State, user_id: Str) -> Bool {
@@ -13,7 +15,9 @@ pub fn only_its_steward_runs_it(before: State, after: State, user_id: Str) -> Bo
   })
     and after.oils.all_changes(before.oils, (key, _, _) => is_run_by(before, key.0, user_id))
     and after.pours.all_changes(before.pours, (key, _, _) => is_run_by(before, key.0, user_id))
-    and after.seats.all_changes(before.seats, (key, _, _) => is_run_by(before, key.0, user_id))
+    and after.seats.all_changes(before.seats, (key, old_seat, new_seat) => {
+      (old_seat is none) == (new_seat is none) or is_run_by(before, key.0, user_id)
+    })
 }
 
 fn is_run_by(db: State, contest_id: Str, user_id: Str) -> Bool {
@@ -91,4 +95,38 @@ pub fn glasses_are_fixed(before: State, after: State) -> Bool {
       (some(was), some(now)) = (old_contest, new_contest) else return true
       was.stage is :preparing or now.codes == was.codes
     })
+}
+
+// A mark is removed only along with its contest.
+pub fn only_its_judge_marks<T: Copy + Owned + Equal>(
+  before: State,
+  after: State,
+  user_id: Str,
+  old_marks: store.Table<MarkKey, Private<T>>,
+  new_marks: store.Table<MarkKey, Private<T>>,
+) -> Bool {
+  new_marks.all_changes(old_marks, ((contest_id, judge_id, code), _, new_mark) => {
+    contest = after.contests.get(contest_id) else return new_mark is none
+    judge_id == user_id
+      and new_mark?.owner == user_id
+      and contest.stage is :tasting
+      and contest.codes.any(it => it == code)
+      and before.seats.get((contest_id, judge_id))?.has_handed_in == false
+  })
+}
+
+pub fn cards_are_handed_in_full(before: State, after: State, user_id: Str) -> Bool {
+  after.seats.all_changes(before.seats, ((contest_id, judge_id), old_seat, new_seat) => {
+    seat = new_seat else return true
+    if seat.has_handed_in == (old_seat?.has_handed_in else false) { return true }
+    contest = after.contests.get(contest_id) else return false
+    is_full = contest.codes.all(code => after.scores.has((contest_id, judge_id, code)))
+    judge_id == user_id and contest.stage is :tasting and (is_full or not seat.has_handed_in)
+  })
+}
+
+pub fn cards_are_kept(before: State, after: State) -> Bool {
+  after.seats.all_changes(before.seats, (key, old_seat, new_seat) => {
+    old_seat?.has_handed_in != true or new_seat is not none or not after.contests.has(key.0)
+  })
 }

@@ -5,6 +5,7 @@ import server/members
 import server/private_rows { Private }
 import server/saved_state
 import server/store
+import ../share/scale { Score }
 import ../share/varieties { Variety }
 import ./glasses { Code, Pour }
 import ./roles { Role }
@@ -47,6 +48,9 @@ pub data Seat { has_handed_in: Bool = false }
 // A contest's id and a judge's.
 pub type SeatKey = (Text, Text)
 
+// A contest's id, a judge's and a glass's code.
+pub type MarkKey = (Text, Text, Int)
+
 pub type State {
   // By user id. Show these to others, and not email addresses.
   pub names: store.Table<Text, Name> = store.Table(),
@@ -56,6 +60,9 @@ pub type State {
 
   // These belong to the contest's steward.
   pub pours: store.Table<OilKey, Private<Pour>> = store.Table(),
+
+  // These belong to the judge. That a row is there shows only that a glass has been scored.
+  pub scores: store.Table<MarkKey, Private<Score>> = store.Table(),
 }
 
 pub State is store.Tables
@@ -92,7 +99,7 @@ pub State is saved_state.Stored {
   // no mutation can break one that's followed by `proved require`. rules.stet spells each one out.
   fn rules(before: State, after: State, edit tx: saved_state.Tx) {
     // A new table won't compile until it's listed here, as a reminder to give it rules.
-    State { names, contests: _, oils: _, seats: _, pours: _ } = after
+    State { names, contests: _, oils: _, seats: _, pours: _, scores: _ } = after
 
     only_own_name = names.all_changes(before.names, (member_id, _, _) => member_id == tx.user_id)
     tx.guard_rule(
@@ -133,5 +140,23 @@ pub State is saved_state.Stored {
       rules.glasses_are_fixed(before, after),
     )
     proved require kept_glasses
+
+    kept_own_scores = tx.keeps_rule(
+      "a judge marks only their own card, while they hold it",
+      rules.only_its_judge_marks(before, after, tx.user_id, before.scores, after.scores),
+    )
+    proved require kept_own_scores
+
+    kept_hand_ins = tx.keeps_rule(
+      "only its judge hands in a card, with every glass scored",
+      rules.cards_are_handed_in_full(before, after, tx.user_id),
+    )
+    proved require kept_hand_ins
+
+    kept_cards = tx.keeps_rule(
+      "a card that's been handed in isn't thrown out",
+      rules.cards_are_kept(before, after),
+    )
+    proved require kept_cards
   }
 }

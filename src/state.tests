@@ -131,3 +131,53 @@ test "the glasses are fixed once the tasting opens" {
 
   expect broken_by_opening(before, [100, 102]) == rule
 }
+
+fn mark(edit db: State, judge_id: Str, code: Int, owner: Str? = none) {
+  db.scores.put(("c", judge_id, code), Private(owner else judge_id, 12))
+}
+
+fn hand_in(edit db: State, judge_id: Str) {
+  db.seats.put(("c", judge_id), Seat { has_handed_in: true })
+}
+
+// Both judges have scored every glass, and Bechir has handed in.
+fn scored_state(stage: Stage = :tasting) -> State {
+  var sample = state_at(stage)
+  for judge_id in ["ali", "bechir"] {
+    for code in 100..=102 { mark(edit sample, judge_id, code) }
+  }
+
+  hand_in(edit sample, "bechir")
+  sample
+}
+
+test "a judge marks only their own card, while they hold it" {
+  (rule, before) = ("a judge marks only their own card, while they hold it", state_at(:tasting))
+  expect broken_by("ali", before, db => mark(edit db, "ali", 100)) == ""
+  expect broken_by("ali", before, db => mark(edit db, "bechir", 100, owner: "ali")) == rule
+  expect broken_by("ali", before, db => mark(edit db, "ali", 100, owner: "salma")) == rule
+  expect broken_by("ali", before, db => mark(edit db, "ali", 999)) == rule
+  expect broken_by("salma", before, db => mark(edit db, "salma", 100)) == rule
+  expect broken_by("ali", state_at(:closed), db => mark(edit db, "ali", 100)) == rule
+  expect broken_by("ali", scored_state(), db => db.scores.remove(("c", "ali", 100))) == rule
+  expect broken_by(
+    "bechir",
+    scored_state(),
+    db => db.scores.put(("c", "bechir", 100), Private("bechir", 3)),
+  ) == rule
+}
+
+test "only its judge hands in a card, with every glass scored" {
+  rule = "only its judge hands in a card, with every glass scored"
+  expect broken_by("ali", scored_state(), db => hand_in(edit db, "ali")) == ""
+  expect broken_by("ali", state_at(:tasting), db => hand_in(edit db, "ali")) == rule
+  expect broken_by("ali", state_at(:preparing), db => hand_in(edit db, "ali")) == rule
+  expect broken_by("salma", scored_state(), db => hand_in(edit db, each("ali", "cyrine"))) == rule
+  expect broken_by("salma", scored_state(), db => db.seats.put(("c", "bechir"), Seat {})) == rule
+}
+
+test "a card that's been handed in isn't thrown out" {
+  expect broken_by("salma", scored_state(), db => db.seats.remove(("c", "ali"))) == ""
+  expect broken_by("salma", scored_state(), db => db.seats.remove(("c", "bechir")))
+    == "a card that's been handed in isn't thrown out"
+}

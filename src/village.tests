@@ -2,9 +2,12 @@
 import calls { Seen }
 import test_tabs { BrowserTab, css }
 import server/scenarios { TestClient }
+import ../share/scale { Score }
 import ./contests { details }
+import ./glasses
 import ./oils { Entry }
 import ./people { invited }
+import ./scoring
 import ./tasting
 import ./panel
 
@@ -31,11 +34,16 @@ pub fn Prize.listed_oils(self) -> List<oils.Registered> { @steward.send(Server.o
 
 pub data Taster { id: Text, client: TestClient }
 
+pub fn taster(name: Str) -> Taster {
+  (client, id) = invited(name)
+  Taster { id, client }
+}
+
 // Invites someone, and puts them on the panel.
 pub fn Prize.seat(self, name: Str) -> Taster {
-  (client, id) = invited(name)
-  @steward.send(Server.panel.seat(@id, id))
-  Taster { id, client }
+  judge = taster(name)
+  @steward.send(Server.panel.seat(@id, judge.id))
+  judge
 }
 
 // Amber is poured twice, and Baraka and Chams once. Ali and Bechir are the judges.
@@ -46,9 +54,25 @@ pub fn ready_prize() -> (Prize, Taster, Taster) {
   (prize, ali, bechir)
 }
 
-pub fn Prize.open_tasting(self) {
-  codes = @steward.send(Server.tasting.lineup(@id)).codes
-  @steward.send(Server.tasting.open(@id, Seen.of(codes)))
+// The same, once its tasting has opened.
+pub fn open_prize() -> (Prize, Taster, Taster) {
+  (prize, ali, bechir) = ready_prize()
+  prize.open_tasting()
+  (prize, ali, bechir)
+}
+
+// The glasses, in serving order.
+pub fn Prize.codes(self) -> List<glasses.Code> { @steward.send(Server.tasting.lineup(@id)).codes }
+
+pub fn Prize.open_tasting(self) { @steward.send(Server.tasting.open(@id, Seen.of(@codes()))) }
+
+// `scores` goes oil by oil, in the order that they were registered, with two for a repeat.
+pub fn Prize.hand_in(self, judge: Taster, scores: [Score]) {
+  for i, code in @listed_oils().flat_map(oil => oil.codes) {
+    judge.client.send(Server.scoring.score(@id, code, scores[i]))
+  }
+
+  judge.client.send(Server.scoring.hand_in(@id))
 }
 
 // Opens one of the contest's screens, as in `prize.open(ali, "/card")`.

@@ -1,0 +1,40 @@
+// A judge's own card. Nothing here reads what's in the glasses, so no reply can give that away.
+import calls
+import server/backend { User }
+import server/private_rows { Private }
+import ../share/scale { Score }
+import ./access
+import ./glasses { Code }
+import ./state { Seat, State }
+
+pub data Mark { key code: Code, score: Score? }
+
+// `marks` is in serving order, and is empty until the tasting opens.
+pub data Scorecard { marks: List<Mark>, has_handed_in: Bool }
+
+export query card(user: User, db: State, contest_id: Text) -> Scorecard {
+  seat = access.seat(db, user, contest_id)
+  codes = access.contest(db, contest_id).codes
+  marks = codes.map(code => Mark { code, score: access.own_score(db, user, contest_id, code) })
+  Scorecard { marks, has_handed_in: seat.has_handed_in }
+}
+
+export mutation score(user: User, edit db: State, contest_id: Text, code: Code, score: Score) {
+  access.check_may_mark(db, user, contest_id, code)
+  db.scores.put((contest_id, user.id, code), Private(user.id, score))
+}
+
+export mutation hand_in(user: User, edit db: State, contest_id: Text) {
+  contest = access.while_judging(db, user, contest_id)
+  if contest.codes.first_where(it => not db.scores.has((contest_id, user.id, it))) is some(code) {
+    fail calls.invalid("Glass {code} still needs a score.")
+  }
+
+  db.seats.put((contest_id, user.id), Seat { has_handed_in: true })
+}
+
+// A judge has learned nothing by handing in, so they may think again until the contest closes.
+export mutation take_back(user: User, edit db: State, contest_id: Text) {
+  _ = access.while_judging(db, user, contest_id)
+  db.seats.put((contest_id, user.id), Seat { has_handed_in: false })
+}

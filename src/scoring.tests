@@ -1,0 +1,99 @@
+import tasks
+import server/scenarios { kill, start }
+import ./account { signed_in }
+import ./main { play }
+import ./panel
+import ./village { Prize, Taster, open_prize, ready_prize }
+
+with scenarios
+
+fn scores_of(prize: Prize, judge: Taster) -> List<Score?> {
+  judge.client.send(Server.scoring.card(prize.id)).marks.map(mark => mark.score)
+}
+
+test "there's nothing to score until the tasting opens" {
+  play(() => {
+    (prize, ali, _) = ready_prize()
+    expect scores_of(prize, ali) == []
+    expect ali.client.send(Server.scoring.score(prize.id, prize.codes()[0], 12)) fails e
+      and e.message == "The tasting hasn't opened yet."
+    expect ali.client.send(Server.scoring.hand_in(prize.id)) fails e
+      and e.message == "The tasting hasn't opened yet."
+  })
+}
+
+test "only a judge can score, and only a glass that's in the tasting" {
+  play(() => {
+    (prize, ali, _) = open_prize()
+    codes = prize.codes()
+    for other in [copy prize.steward, signed_in("admin")] {
+      expect other.send(Server.scoring.score(prize.id, codes[0], 12)) fails e
+        and e.message == "You aren't on this contest's panel."
+      expect other.send(Server.scoring.card(prize.id)) fails e and e.kind is :forbidden
+      expect other.send(Server.scoring.hand_in(prize.id)) fails e and e.kind is :forbidden
+      expect other.send(Server.scoring.take_back(prize.id)) fails e and e.kind is :forbidden
+    }
+
+    unused = [100, 101, 102, 103, 104].first_where(code => not codes.has(code)) else never
+    expect ali.client.send(Server.scoring.score(prize.id, unused, 12)) fails e
+      and e.message == "There's no glass {unused} in this tasting."
+
+    too_high = "\{\"contest_id\":\"{prize.id}\",\"code\":{codes[0]},\"score\":21}"
+    reply = ali.client.with_header("idempotency-key", "k").post("/_calls/scoring/score", too_high)
+    expect reply.contains("Give a score from 0 to 20.")
+  })
+}
+
+test "a card is handed in only when it's full, and then can't change unless it's taken back" {
+  play(() => {
+    (prize, Taster { client: ali, .. }, _) = open_prize()
+    codes = prize.codes()
+    for code in codes[1..] { ali.send(Server.scoring.score(prize.id, code, 0)) }
+    expect ali.send(Server.scoring.hand_in(prize.id)) fails e
+      and e.message == "Glass {codes[0]} still needs a score."
+
+    ali.send(Server.scoring.score(prize.id, codes[0], 0))
+    ali.send(Server.scoring.hand_in(prize.id))
+    expect ali.send(Server.scoring.score(prize.id, codes[0], 20)) fails e
+      and e.message == "You've handed in your card. Take it back to change it."
+    ali.send(Server.scoring.take_back(prize.id))
+    ali.send(Server.scoring.score(prize.id, codes[0], 20))
+  })
+}
+
+test "judges who score at once each keep their own card, through a restart" {
+  play(() => {
+    (prize, ali, bechir) = open_prize()
+    (judges, codes) = ([copy ali, copy bechir], prize.codes())
+    _ = tasks.map_index(8, i => {
+      judges[i % 2].client.send(Server.scoring.score(prize.id, codes[i / 2], i))
+    })
+
+    kill()
+    start([])
+    expect scores_of(prize, ali) == [0, 2, 4, 6] and scores_of(prize, bechir) == [1, 3, 5, 7]
+  })
+}
+
+test "an excused judge can't score, but finds their card as it was if they're seated again" {
+  play(() => {
+    (prize, ali, _) = open_prize()
+    scoring = Server.scoring.score(prize.id, prize.codes()[0], 12)
+    ali.client.send(scoring)
+    prize.steward.send(Server.panel.excuse(prize.id, ali.id))
+    expect ali.client.send(scoring) fails e and e.message == "You aren't on this contest's panel."
+    prize.steward.send(Server.panel.seat(prize.id, ali.id))
+    expect scores_of(prize, ali) == [some(12), none, none, none]
+  })
+}
+
+test "the steward can't throw out a card that's been handed in, or undo it by seating again" {
+  play(() => {
+    (prize, ali, _) = open_prize()
+    prize.hand_in(ali, [10, 10, 12, 14])
+    expect prize.steward.send(Server.panel.excuse(prize.id, ali.id)) fails e
+      and e.message == "They've handed in their card, so it has to count."
+    prize.steward.send(Server.panel.seat(prize.id, ali.id))
+    expect ali.client.send(Server.scoring.card(prize.id)).has_handed_in
+  })
+}
