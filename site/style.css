@@ -99,3 +99,36 @@ fieldset[name=code] { display: contents }
   font-size: 1.5rem; font-weight: 700; text-align: center;
 }
 @media print { .screen-only, .contest-nav { display: none } }
+
+/* A judge's scorecard */
+.hand-in { display: flex; gap: 1rem; align-items: center; justify-content: space-between }
+.hand-in > div { flex: 0 1 22rem }
+.hand-in progress { width: 100% }
+.hand-in button { flex: none }
+.scorecard {
+  display: grid; grid-template-columns: minmax(0, 1fr) minmax(0, 30rem);
+  gap: 1.5rem; align-items: start;
+}
+.scorecard > .card { margin: 0; outline: none }
+.tray { display: grid; grid-template-columns: repeat(auto-fill, minmax(5.5rem, 1fr)); gap: .5rem }
+.tray button {
+  display: grid; gap: .25rem; justify-items: center; justify-content: center; padding: .6rem .4rem;
+  border: 2px solid transparent; border-radius: var(--radius);
+}
+.tray button[aria-pressed=true] { border-color: var(--cobalt); background: var(--cobalt-soft) }
+.tray-score { font-size: 1.15rem; font-weight: 700 }
+.tray-score.blank { color: var(--muted-foreground); font-weight: 400 }
+.given-score { color: var(--muted-foreground) }
+.given-score strong { color: var(--foreground); font: 700 1.8rem/1 var(--font-heading) }
+.keypad { display: grid; grid-template-columns: repeat(7, 1fr); gap: .15rem .3rem }
+.keypad small { grid-column: 1 / -1 }
+.keypad button { min-width: 0; height: 2.9rem; padding: 0; font-size: 1.1rem }
+.keypad button[aria-pressed=true] {
+  background: var(--primary); color: var(--primary-foreground); opacity: 1;
+}
+@media (max-width: 52rem) {
+  .scorecard { grid-template-columns: minmax(0, 1fr); gap: .75rem }
+  .tray { display: flex; gap: .1rem; overflow-x: auto }
+  .tray button { flex: none; width: auto; padding: .35rem }
+  .tray .glass { width: 3.1rem }
+}

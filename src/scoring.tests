@@ -1,5 +1,6 @@
 import tasks
-import server/scenarios { kill, start }
+import test_tabs { BrowserTab, css }
+import server/scenarios { kill, start, wait }
 import ./account { signed_in }
 import ./main { play }
 import ./panel
@@ -95,5 +96,65 @@ test "the steward can't throw out a card that's been handed in, or undo it by se
       and e.message == "They've handed in their card, so it has to count."
     prize.steward.send(Server.panel.seat(prize.id, ali.id))
     expect ali.client.send(Server.scoring.card(prize.id)).has_handed_in
+  })
+}
+
+// ## Through the page
+
+fn tray(tab: BrowserTab) -> List<Text> { tab.texts(css(".tray-score")) }
+
+test "a judge waits for the glasses, scores them all, and hands in" with test_tabs {
+  play(() => {
+    (prize, ali, _) = ready_prize()
+    tab = prize.open(ali.client, "/card")
+    expect tab.has_text(css(".empty"), "The glasses will appear here")
+    prize.open_tasting()
+    wait(2s)
+
+    codes = prize.codes()
+    expect tab.texts(css(".tray text")) == codes.map(code => Text("{code}"))
+    for i, score in [14, 0, 20] {
+      expect tab.is_visible("Glass {codes[i]}")
+      tab.click("Score {score}")
+      tab.click("Next glass")
+    }
+
+    expect tray(tab) == ["14", "0", "20", "–"] and tab.is_visible("3 of 4 glasses scored")
+    expect tab.is_disabled("Hand in my card") and tab.is_disabled("Next glass")
+    tab.reload()
+    expect tab.is_visible("Glass {codes[3]}")
+    tab.click("Score 9")
+    tab.click("Hand in my card")
+    expect tab.is_disabled("Score 10") and tab.is_visible("9 / 20")
+
+    wait(1s)
+    tab.click("Take it back")
+    tab.click("Glass {codes[0]}, scored 14")
+    tab.click("Score 15")
+    expect scores_of(prize, ali) == [15, 0, 20, 9]
+  })
+}
+
+test "on a bad connection, the last score that was tapped is the one that's saved" with test_tabs {
+  play(() => {
+    (prize, ali, _) = open_prize()
+    tab = prize.open(ali.client, "/card")
+    tab.set_network(each(:lost_request(1), :lost_reply(1), :repeat(5s), :late_request(3s)))
+    tab.click("Score 8")
+    tab.click("Score 17")
+    expect tray(tab) == ["17", "–", "–", "–"]
+    wait(45s)
+    expect scores_of(prize, ali) == [some(17), none, none, none]
+  })
+}
+
+test "a score that can't be saved goes back, and the judge is told" with test_tabs {
+  play(() => {
+    (prize, ali, _) = open_prize()
+    tab = prize.open(ali.client, "/card")
+    tab.set_network(:offline)
+    tab.click("Score 8")
+    wait(1m)
+    expect tray(tab)[0] == "–" and tab.has_text(css("body"), "The server can't be reached")
   })
 }

@@ -4,6 +4,7 @@ import calls { CallError }
 import site
 import ./layout { Layout }
 import ./account_screen
+import ./card_screen
 import ./home_screen
 import ./oils_screen
 import ./overview_screen

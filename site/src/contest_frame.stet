@@ -22,6 +22,9 @@ pub view ContestFrame(id: Text, children: view()) at "/contests/{id}" in Shell {
       <PageLink to="/contests/{id}/panel" section="panel" label="Panel"/>
       <PageLink to="/contests/{id}/pouring" section="pouring" label="Pouring"/>
     }
+    if @contest.part is :judge {
+      <PageLink to="/contests/{id}/card" section="card" label="My scorecard"/>
+    }
     if @contest.part is :steward and @contest.stage is not :closed {
       <PageLink to="/contests/{id}/settings" section="settings" label="Settings"/>
     }

@@ -1,0 +1,106 @@
+// A judge's scorecard, which is made to be used with one hand on a phone.
+import icons { Icon }
+import ../../src/contests
+import ../../src/scoring { Mark }
+import ./contest_frame { ContestFrame }
+import ./drawings { Glass }
+import ./glass_panel { GlassPanel }
+
+view CardScreen(id: Text) at "/contests/{id}/card" in ContestFrame {
+  live card = await Server.scoring.card(id)
+  live contest = await Server.contests.get(id)
+
+  // A score shows as soon as it's tapped, and goes back if it can't be saved.
+  live marks = @card.marks.map(mark => {
+    saving = Server.scoring.score.pending.last_where(
+      call => call.args.contest_id == id and call.args.code == mark.code
+    )
+    Mark { ..mark, score: if saving is some(call) { call.args.score } else { mark.score } }
+  })
+
+  if @contest.stage is :preparing {
+    <div class="empty">
+      <Glass label="?"/>
+      <p>"You're on the panel. The glasses will appear here when the steward opens the tasting."</p>
+    </div>
+  } else {
+    if @contest.stage is :tasting {
+      <HandIn contest_id={id} marks={@marks} has_handed_in={@card.has_handed_in}/>
+    }
+    <Tray contest_id={id} marks={@marks} is_locked={@card.has_handed_in}/>
+  }
+}
+
+view HandIn(contest_id: Text, marks: List<Mark>, has_handed_in: Bool) {
+  live scored = marks.count(mark => mark.score is not none)
+
+  <div class="hand-in">
+    if has_handed_in {
+      <p role="status">
+        <strong>"Handed in."</strong> " The results come when the steward closes."
+      </p>
+      <button on.click={await Server.scoring.take_back(contest_id)}>"Take it back"</button>
+    } else {
+      <div>
+        <p role="status">"{@scored} of {marks.size} glasses scored"</p>
+        <progress value={@scored} max={marks.size} aria-label="Glasses scored"></progress>
+      </div>
+      <button
+        class.primary={@scored == marks.size}
+        disabled={@scored < marks.size}
+        on.click={await Server.scoring.hand_in(contest_id)}
+      >
+        "Hand in my card"
+      </button>
+    }
+  </div>
+}
+
+// All the glasses, and the one that's being tasted. It starts at the first that has no score.
+view Tray(contest_id: Text, marks: List<Mark>, is_locked: Bool) {
+  var position = marks.find_where(mark => mark.score is none) else 0
+
+  action turn_to(next: Size) {
+    @position = next
+    Window.scroll_into_view("glass-{next}")
+    Window.focus("tasting")
+  }
+
+  <div class="scorecard">
+    <div class="tray" role="group" aria-label="Glasses">
+      for i, mark in marks {
+        <button
+          id="glass-{i}"
+          class="plain"
+          aria-label="Glass {mark.code}, {mark.score.map(it => Text("scored {it}")) else "not scored"}"
+          aria-pressed={i == @position}
+          on.click={@position = i}
+        >
+          <Glass label="{mark.code}"/>
+          <span class="tray-score" class.blank={mark.score is none}>
+            if mark.score is some(score) { "{score}" } else { "–" }
+          </span>
+        </button>
+      }
+    </div>
+    if marks.get(@position) is some(mark) {
+      <div id="tasting" class="card stack" tabindex="-1">
+        <GlassPanel contest_id={contest_id} mark={mark} is_locked={is_locked}/>
+        <div class="row">
+          <button disabled={@position == 0} on.click={turn_to(@position - 1)}>
+            <Icon name={icons.arrow_left}/>
+            "Previous"
+          </button>
+          <button
+            class="end"
+            disabled={@position + 1 == marks.size}
+            on.click={turn_to(@position + 1)}
+          >
+            "Next glass"
+            <Icon name={icons.arrow_right}/>
+          </button>
+        </div>
+      </div>
+    }
+  </div>
+}
