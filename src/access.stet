@@ -6,7 +6,8 @@ import server/private_rows { Private }
 import ../share/scale { Score }
 import ./glasses { Code, Pour }
 import ./roles { Role }
-import ./state { Contest, Seat, State }
+import ./state { Contest, Oil, Seat, State }
+import ./tally { Placing }
 
 pub fn may_start_contests(user: User) -> Bool { user.role >= Role.steward.rank() }
 
@@ -125,3 +126,14 @@ pub fn check_may_mark(db: State, user: User, contest_id: Str, code: Code) {
 pub fn own_score(db: State, user: User, contest_id: Str, code: Code) -> Score? {
   own(user, try db.scores.get((contest_id, user.id, code)))
 }
+
+// ## Results
+
+// Anyone who is signed in may see a closed contest's ranking.
+pub fn ranking(db: State, contest_id: Str) -> List<Placing> {
+  _ = contest(db, contest_id)
+  db.rankings.get(contest_id)
+    else fail calls.forbidden("There are no results until the steward closes the contest.")
+}
+
+pub fn is_grower_of(user: User, oil: Oil) -> Bool { oil.grower_id == user.id }

@@ -20,6 +20,7 @@ test "each route keeps users apart" with scenarios {
     :shared("/_calls/reset/*"),
     :shared("/_calls/contests/list"),
     :shared("/_calls/contests/get"),
+    :shared("/_calls/results/ranking"),
   ])
 }
 
@@ -39,7 +40,7 @@ test "only staff can tell what a member's email address is" with scenarios {
 }
 
 const only_for_stewards = """
-  /_calls/contests/* /_calls/oils/* /_calls/panel/* /_calls/tasting/*
+  /_calls/contests/* /_calls/oils/* /_calls/panel/* /_calls/tasting/* /_calls/closing/*
   except /_calls/contests/list /_calls/contests/get
   """
 
@@ -69,7 +70,7 @@ fn set_up_users(name: Str) -> Customer {
 fn set_up_contests(steward: TestClient, name: Str) -> List<TestClient> {
   judges = ["first", "second"].map(which => taster("{which}-{name}"))
   grower = taster("grower-{name}")
-  for stage in [Stage.preparing, :tasting] {
+  for stage in Stage.all {
     id = steward.send(Server.contests.start(details("Prize")))
     prize = Prize { id, steward, steward_id: "" }
     _ = prize.register("Amber", is_repeat: true, grower_id: grower.id)
@@ -81,7 +82,11 @@ fn set_up_contests(steward: TestClient, name: Str) -> List<TestClient> {
     if stage is :preparing { continue }
     prize.open_tasting()
     for judge in judges { prize.hand_in(judge, [12, 13, 15]) }
-    judges[0].client.send(Server.scoring.take_back(id))
+    if stage is :closed {
+      prize.close()
+    } else {
+      judges[0].client.send(Server.scoring.take_back(id))
+    }
   }
 
   spare_id = steward.send(Server.contests.start(details("Spare")))

@@ -13,13 +13,14 @@ import server/http
 import server/private_rows
 import server/saved_state
 import ./access
+import ./closing
 import ./people
 import ./routes
 import ./state { database }
 
-// A query can look inside a private row only for its owner. The rules read them all, and show them
-// to nobody.
-claim never uses private_rows.read_as except [access.own, state.State.rules]
+// A query can look inside a private row only for its owner. The rules and closing read them all,
+// and return nothing.
+claim never uses private_rows.read_as except [access.own, state.State.rules, closing.close]
 
 fn main() {
   system.private_file_modes()  // so that this machine's other users can't read what it saves

@@ -3,11 +3,13 @@ import server/backend
 import server/http
 import ./account
 import ./account_mail
+import ./closing
 import ./contests
 import ./oils
 import ./panel
 import ./people
 import ./reset
+import ./results
 import ./scoring
 import ./state { database }
 import ./tasting
@@ -22,11 +24,13 @@ pub fn config() -> http.Config {
 // A file's add_routes serves its queries and mutations.
 pub fn add(edit router: backend.Router) {
   account.add_routes(edit router)
+  closing.add_routes(edit router)
   contests.add_routes(edit router)
   oils.add_routes(edit router)
   panel.add_routes(edit router)
   people.add_routes(edit router)
   reset.add_routes(edit router)
+  results.add_routes(edit router)
   scoring.add_routes(edit router)
   tasting.add_routes(edit router)
   backend.add_sign_out(edit router, database)

@@ -130,3 +130,31 @@ pub fn cards_are_kept(before: State, after: State) -> Bool {
     old_seat?.has_handed_in != true or new_seat is not none or not after.contests.has(key.0)
   })
 }
+
+pub fn closes_with_every_card(before: State, after: State) -> Bool {
+  after.contests.all_changes(before.contests, (id, _, new_contest) => {
+    if new_contest?.stage != :closed { return true }
+    seats = after.seats.all().under(id).to_list()
+    seats.size >= min_judges
+      and seats.all(((_, seat)) => seat.has_handed_in)
+      and after.rankings.has(id)
+  })
+    and after.rankings.all_changes(before.rankings, (id, _, _) => {
+      stage_of(before, id) == :tasting and stage_of(after, id) == :closed
+    })
+}
+
+pub fn ranking_is_the_count(before: State, after: State) -> Bool {
+  after.rankings.all_changes(before.rankings, (id, _, ranking) => {
+    stage_of(after, id) != :closed or ranking == sealed.count(after, id)
+  })
+}
+
+pub fn closed_is_final(before: State, after: State) -> Bool {
+  after.contests.all_changes(before.contests, (id, _, _) => stage_of(before, id) != :closed)
+    and after.oils.all_changes(before.oils, (key, _, _) => stage_of(before, key.0) != :closed)
+    and after.seats.all_changes(before.seats, (key, _, _) => stage_of(before, key.0) != :closed)
+    and after.pours.all_changes(before.pours, (key, _, _) => stage_of(before, key.0) != :closed)
+    and after.scores.all_changes(before.scores, (key, _, _) => stage_of(before, key.0) != :closed)
+    and after.rankings.all_changes(before.rankings, (id, _, _) => stage_of(before, id) != :closed)
+}

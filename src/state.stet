@@ -10,6 +10,7 @@ import ../share/varieties { Variety }
 import ./glasses { Code, Pour }
 import ./roles { Role }
 import ./rules
+import ./tally { Placing }
 
 // A form shows the message that follows each `where`.
 pub type Name = Text
@@ -63,6 +64,9 @@ pub type State {
 
   // These belong to the judge. That a row is there shows only that a glass has been scored.
   pub scores: store.Table<MarkKey, Private<Score>> = store.Table(),
+
+  // By contest id. A row is saved at closing, and tells everyone what was in the glasses.
+  pub rankings: store.Table<Text, List<Placing>> = store.Table(),
 }
 
 pub State is store.Tables
@@ -99,7 +103,7 @@ pub State is saved_state.Stored {
   // no mutation can break one that's followed by `proved require`. rules.stet spells each one out.
   fn rules(before: State, after: State, edit tx: saved_state.Tx) {
     // A new table won't compile until it's listed here, as a reminder to give it rules.
-    State { names, contests: _, oils: _, seats: _, pours: _, scores: _ } = after
+    State { names, contests: _, oils: _, seats: _, pours: _, scores: _, rankings: _ } = after
 
     only_own_name = names.all_changes(before.names, (member_id, _, _) => member_id == tx.user_id)
     tx.guard_rule(
@@ -158,5 +162,17 @@ pub State is saved_state.Stored {
       rules.cards_are_kept(before, after),
     )
     proved require kept_cards
+
+    kept_closing = tx.keeps_rule(
+      "a contest closes with every card in, and only then has a ranking",
+      rules.closes_with_every_card(before, after),
+    )
+    proved require kept_closing
+
+    tx.guard_rule("a ranking is the count of the cards", rules.ranking_is_the_count(before, after))
+
+    kept_closed =
+      tx.keeps_rule("a closed contest never changes", rules.closed_is_final(before, after))
+    proved require kept_closed
   }
 }

@@ -1,5 +1,6 @@
 // These tests break each rule in `State.rules` on purpose. The mutations never do, so nothing else
 // would notice if a rule were weakened or removed.
+import ./sealed
 
 fn contest_at(stage: Stage, steward_id: Str = "salma") -> Contest {
   day = time.Date.parse("2027-03-06") else panic("that's a date")
@@ -180,4 +181,46 @@ test "a card that's been handed in isn't thrown out" {
   expect broken_by("salma", scored_state(), db => db.seats.remove(("c", "ali"))) == ""
   expect broken_by("salma", scored_state(), db => db.seats.remove(("c", "bechir")))
     == "a card that's been handed in isn't thrown out"
+}
+
+fn close(edit db: State) {
+  db.rankings.put("c", sealed.count(db, "c"))
+  db.contests.put("c", contest_at(:closed))
+}
+
+fn all_handed_in() -> State {
+  var sample = scored_state()
+  hand_in(edit sample, "ali")
+  sample
+}
+
+test "a contest closes with every card in, and only then has a ranking" {
+  (rule, before) =
+    ("a contest closes with every card in, and only then has a ranking", all_handed_in())
+  expect broken_by("salma", before, db => close(edit db)) == ""
+  expect broken_by("salma", scored_state(), db => close(edit db)) == rule
+  expect broken_by("salma", before, db => db.contests.put("c", contest_at(:closed))) == rule
+  expect broken_by("salma", before, db => db.rankings.put("c", sealed.count(db, "c"))) == rule
+
+  var one_judge = scored_state()
+  one_judge.seats.remove(("c", "ali"))
+  expect broken_by("salma", one_judge, db => close(edit db)) == rule
+}
+
+test "a ranking is the count of the cards" {
+  broken = broken_by("salma", all_handed_in(), db => {
+    close(edit db)
+    _ = db.rankings.update("c", placings => { placings[0].place = 2 })
+  })
+
+  expect broken == "a ranking is the count of the cards"
+}
+
+test "a closed contest never changes" {
+  rule = "a closed contest never changes"
+  var before = all_handed_in()
+  close(edit before)
+  expect broken_by("salma", before, db => db.contests.remove("c")) == rule
+  expect broken_by("salma", before, db => db.oils.put(("c", "b"), oil_of(none))) == rule
+  expect broken_by("salma", before, db => db.seats.put(("c", "cyrine"), Seat {})) == rule
 }

@@ -3,6 +3,7 @@ import calls { Seen }
 import test_tabs { BrowserTab, css }
 import server/scenarios { TestClient }
 import ../share/scale { Score }
+import ./closing
 import ./contests { details }
 import ./glasses
 import ./oils { Entry }
@@ -60,6 +61,18 @@ pub fn open_prize() -> (Prize, Taster, Taster) {
   prize.open_tasting()
   (prize, ali, bechir)
 }
+
+// The same, once it has closed. Ali's two scores for Amber are 1 apart, which earns three votes,
+// and Bechir's are 6 apart, which earns one.
+pub fn closed_prize() -> (Prize, Taster, Taster) {
+  (prize, ali, bechir) = open_prize()
+  prize.hand_in(ali, [14, 13, 17, 12])
+  prize.hand_in(bechir, [9, 15, 10, 18])
+  prize.close()
+  (prize, ali, bechir)
+}
+
+pub fn Prize.close(self) { @steward.send(Server.closing.close(@id)) }
 
 // The glasses, in serving order.
 pub fn Prize.codes(self) -> List<glasses.Code> { @steward.send(Server.tasting.lineup(@id)).codes }

@@ -1,0 +1,44 @@
+// What a closed contest shows.
+import server/backend { User }
+import ../share/scale { Average }
+import ../share/varieties { Variety }
+import ./access
+import ./glasses { Code }
+import ./state { State }
+import ./tally { Placing }
+
+pub data Standing {
+  key id: Text,
+  place: Int,
+  score: Average,
+  oil: Text,
+  variety: Variety,
+  grower: Text,
+  codes: List<Code>,
+  is_mine: Bool,
+}
+
+pub data Ranking { standings: List<Standing>, judges: Int }
+
+fn standing(db: State, user: User, contest_id: Str, placing: Placing) -> Standing {
+  oil = db.oil_in(contest_id, placing.pour)
+  Standing {
+    id: placing.pour.oil_id,
+    place: placing.place,
+    score: placing.score,
+    oil: oil.name,
+    variety: oil.variety,
+    grower: oil.grower,
+    codes: placing.pour.codes().sorted(),
+    is_mine: access.is_grower_of(user, oil),
+  }
+}
+
+// The winner comes first, and oils that tie are in the order of their names.
+export query ranking(user: User, db: State, contest_id: Text) -> Ranking {
+  standings = access.ranking(db, contest_id).map(it => standing(db, user, contest_id, it))
+  Ranking {
+    standings: standings.sorted_by(it => (it.place, it.oil[..])),
+    judges: db.judge_ids(contest_id).size,
+  }
+}
