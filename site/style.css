@@ -75,11 +75,15 @@ fieldset[name=code] { display: contents }
 .explainer h3 { display: flex; gap: .5rem; align-items: center; margin-bottom: .3rem }
 .explainer h3 svg { color: var(--primary-text) }
 .explainer p { color: var(--muted-foreground) }
+.notice { display: flex; flex-wrap: wrap; gap: 1rem 1.25rem; align-items: center }
+.notice > div { display: grid; flex: 1 1 13rem; gap: .25rem }
+.notice .sprig { width: 4rem; height: 4rem }
 .cancel-card { align-self: start; align-items: start }
 
 /* The panel */
 .seat-form .row { flex-wrap: wrap; align-items: start }
 .seat-form .row > div { flex: 1 1 14rem; max-width: 28rem }
+.judges progress { width: 10rem }
 .seat-form input { width: 100% }
 
 /* The steward's desk */

@@ -87,6 +87,11 @@ pub fn pours(db: State, user: User, contest_id: Str) -> List<Pour> {
   stored.map(row => own(user, row) else panic("a contest's pours belong to its steward"))
 }
 
+// A grower may know that their oil is entered, but not how it's poured.
+pub fn own_oils(db: State, user: User, contest_id: Str) -> List<Oil> {
+  db.oils.all_with_key(it => it.grower, (contest_id, user.id)).values()
+}
+
 // ## Judges
 
 pub fn seat(db: State, user: User, contest_id: Str) -> Seat {

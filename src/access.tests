@@ -20,6 +20,7 @@ test "each route keeps users apart" with scenarios {
     :shared("/_calls/reset/*"),
     :shared("/_calls/contests/list"),
     :shared("/_calls/contests/get"),
+    :shared("/_calls/overview/get"),
     :shared("/_calls/results/ranking"),
   ])
 }

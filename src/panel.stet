@@ -5,11 +5,19 @@ import ./access
 import ./account
 import ./state { Seat, State }
 
-pub data Judge { key id: Text, name: Text }
+// The judge has scored `scored` of the tasting's `glasses`.
+pub data Judge { key id: Text, name: Text, scored: Int, glasses: Int, has_handed_in: Bool }
 
 export query list(user: User, db: State, contest_id: Text) -> List<Judge> {
-  _ = access.as_steward(db, user, contest_id)
-  judges = db.judge_ids(contest_id).map(id => Judge { id, name: account.name_of(db, id) })
+  contest = access.as_steward(db, user, contest_id)
+  judges = db.seats.all().under(contest_id).map(row => Judge {
+    id: row.key().1,
+    name: account.name_of(db, row.key().1),
+    scored: db.scores.count_under(row.key()),
+    glasses: contest.codes.size,
+    has_handed_in: row.value().has_handed_in,
+  })
+
   judges.sorted_by(judge => judge.name)
 }
 

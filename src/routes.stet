@@ -6,6 +6,7 @@ import ./account_mail
 import ./closing
 import ./contests
 import ./oils
+import ./overview
 import ./panel
 import ./people
 import ./reset
@@ -27,6 +28,7 @@ pub fn add(edit router: backend.Router) {
   closing.add_routes(edit router)
   contests.add_routes(edit router)
   oils.add_routes(edit router)
+  overview.add_routes(edit router)
   panel.add_routes(edit router)
   people.add_routes(edit router)
   reset.add_routes(edit router)

@@ -48,6 +48,12 @@ view ContestCard(contest: Summary) {
       <StageBadge stage={contest.stage}/>
     </div>
     <Byline contest={contest}/>
+    match contest.part {
+      :steward => <p class="status primary">"You're the steward"</p>
+      :judge => <p class="status primary">"You're on the panel"</p>
+      :grower => <p class="status primary">"You have an oil entered"</p>
+      :onlooker => {}
+    }
   </li>
 }
 

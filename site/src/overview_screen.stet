@@ -1,19 +1,68 @@
 // A contest's first screen, which tells each person where things stand and what to do next.
 import ../../src/contests
-import ../../src/tasting
+import ../../src/overview
+import ../../src/scoring { Scorecard }
 import ./contest_frame { ContestFrame }
+import ./drawings { Glass, Sprig }
 import ./explainer { HowItWorks }
-import ./steward_desk { Checklist }
+import ./steward_desk { Checklist, TastingProgress }
 
 view OverviewScreen(id: Text) at "/contests/{id}" in ContestFrame {
   live contest = await Server.contests.get(id)
+  live overview = await Server.overview.get(id)
 
-  if @contest.part is :steward and @contest.stage is :preparing { <Preparations id={id}/> }
+  match @overview {
+    :preparing(lineup) => <Checklist lineup={lineup}/>
+    :running(judges) => <TastingProgress contest={@contest} judges={judges}/>
+    :judging(card) => <JudgeNotice id={id} card={card}/>
+    :waiting(own_oils) => <WaitingNotice
+      own_oils={own_oils}
+      steward={@contest.steward}
+      is_tasting={@contest.stage is :tasting}
+    />
+    :closed(_) => {}
+  }
   <HowItWorks/>
 }
 
-view Preparations(id: Text) {
-  live lineup = Server.tasting.lineup(id)
+view JudgeNotice(id: Text, card: Scorecard) {
+  live left = card.marks.count(mark => mark.score is none)
 
-  if @lineup is some(lineup) { <Checklist lineup={lineup}/> }
+  <div class="card notice">
+    <Glass label="?"/>
+    <div>
+      <h2>"You're on the panel"</h2>
+      <p>
+        if card.marks.is_empty() {
+          "The steward is still getting the glasses ready."
+        } else if card.has_handed_in {
+          "Your card is in. The results will appear here when the steward closes the contest."
+        } else if @left == 0 {
+          "You've scored every glass. Hand in your card when you're happy with it."
+        } else {
+          "You have {@left.with_noun("glass", "glasses")} left to score."
+        }
+      </p>
+    </div>
+    if not card.marks.is_empty() and not card.has_handed_in {
+      <a class="button primary" href="/contests/{id}/card">"Go to my scorecard"</a>
+    }
+  </div>
+}
+
+view WaitingNotice(own_oils: List<Text>, steward: Text, is_tasting: Bool) {
+  <div class="card notice">
+    <Sprig/>
+    <div>
+      <h2>
+        if is_tasting { "The panel is tasting" } else { "Entries are open" }
+      </h2>
+      if not own_oils.is_empty() {
+        <p>"You've entered " <strong><bdi>{own_oils.join(", ")}</bdi></strong> "."</p>
+      } else if not is_tasting {
+        <p>"To enter an oil, or to join the panel, speak to " <bdi>{steward}</bdi> "."</p>
+      }
+      <p>"The ranking will appear here when the steward closes the contest."</p>
+    </div>
+  </div>
 }

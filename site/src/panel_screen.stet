@@ -1,32 +1,27 @@
 // Where the steward seats the judges. For anyone else the query is refused.
-import avatar { Avatar }
 import widgets/combobox
 import ../../src/contests
-import ../../src/panel { Judge }
+import ../../src/panel
 import ../../src/people { Person }
 import ./accounts
 import ./contest_frame { ContestFrame }
+import ./judge_list { JudgeList }
 
 view PanelScreen(id: Text) at "/contests/{id}/panel" in ContestFrame {
   live judges = await Server.panel.list(id)
   live contest = await Server.contests.get(id)
   live people = await Server.people.list()
-  live is_open = @contest.stage is not :closed
 
   <hgroup>
     <h2>"Panel"</h2>
     <p>{@judges.size.with_noun("judge", "judges")}</p>
   </hgroup>
-  if @is_open {
+  if @contest.stage is not :closed {
     unseated = @people.filter(person => @judges.all(judge => judge.id != person.id))
     <SeatForm contest_id={id} people={unseated}/>
   }
   if @judges.is_empty() { <p class="empty">"Nobody has been seated yet."</p> }
-  <ul class="list judges">
-    for judge in @judges {
-      <JudgeRow contest_id={id} judge={judge} is_open={@is_open}/>
-    }
-  </ul>
+  <JudgeList contest={@contest} judges={@judges}/>
 }
 
 view SeatForm(contest_id: Text, people: List<Person>) {
@@ -60,20 +55,4 @@ view SeatForm(contest_id: Text, people: List<Person>) {
       " first."
     </p>
   </form>
-}
-
-view JudgeRow(contest_id: Text, judge: Judge, is_open: Bool) {
-  <li>
-    <Avatar name={judge.name}/>
-    <div><bdi>{judge.name}</bdi></div>
-    if is_open {
-      <button
-        class="ghost"
-        aria-label="Excuse {judge.name}"
-        on.click={await Server.panel.excuse(contest_id, judge.id)}
-      >
-        "Excuse"
-      </button>
-    }
-  </li>
 }

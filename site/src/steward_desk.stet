@@ -3,7 +3,11 @@ import calls
 import icons { Icon }
 import widgets/dialog
 import ../../share/scale { min_judges, min_oils }
+import ../../src/closing
+import ../../src/contests { Summary }
+import ../../src/panel { Judge }
 import ../../src/tasting { Lineup }
+import ./judge_list { JudgeList }
 
 pub view Checklist(lineup: Lineup) {
   live id = lineup.contest_id
@@ -54,4 +58,38 @@ view Step(is_done: Bool, to: Href, label: Str, children: view()) {
     <div><a href={to}>{label}</a></div>
     <span class="muted">children()</span>
   </li>
+}
+
+pub view TastingProgress(contest: Summary, judges: List<Judge>) {
+  live cards_in = judges.count(judge => judge.has_handed_in)
+
+  <div class="card stack">
+    <h2>"{@cards_in} of {judges.size.with_noun("card", "cards")} handed in"</h2>
+    <JudgeList contest={contest} judges={judges}/>
+    <p class="muted">
+      if judges.size < min_judges {
+        "A result needs at least two judges, so "
+        <a href="/contests/{contest.id}/panel">"seat another"</a>
+        "."
+      } else if @cards_in < judges.size {
+        "You can close once every card is in. If a judge has to leave, excuse them, and their scores won't count."
+      } else {
+        "Every card is in."
+      }
+    </p>
+    <div>
+      <button
+        class="primary"
+        disabled={judges.size < min_judges or @cards_in < judges.size}
+        on.click={
+          detail = "Everyone will see the ranking and what was in each glass. It can't be undone."
+          if await dialog.confirm("Close the contest?", detail: detail, accept: "Close it") {
+            await Server.closing.close(contest.id)
+          }
+        }
+      >
+        "Close and publish"
+      </button>
+    </div>
+  </div>
 }

@@ -1,0 +1,58 @@
+import test_tabs { css }
+import server/scenarios { wait }
+import ./account { joined }
+import ./main { play }
+import ./village { open_prize, ready_prize, taster }
+
+with scenarios, test_tabs
+
+test "the steward follows the judges' progress, and closes when the last card is in" {
+  play(() => {
+    (prize, ali, bechir) = open_prize()
+    tab = prize.open(prize.steward)
+    prize.hand_in(ali, [14, 13, 17, 12])
+    for score in [8, 9] {
+      bechir.client.send(Server.scoring.score(prize.id, prize.codes()[0], score))
+    }
+
+    wait(2s)
+    expect tab.texts(css(".judges .progress")) == ["Handed in", "1 of 4"]
+    expect tab.is_visible("1 of 2 cards handed in") and tab.is_disabled("Close and publish")
+    expect not tab.is_visible("Excuse Ali") and tab.is_visible("Excuse Bechir")
+
+    prize.hand_in(bechir, [9, 15, 10, 18])
+    wait(2s)
+    tab.click("Close and publish")
+    tab.click("Close it")
+    expect tab.texts(css(".contest-title .badge")) == ["Closed"]
+  })
+}
+
+test "a judge is told how much is left to do" {
+  play(() => {
+    (prize, ali, _) = ready_prize()
+    tab = prize.open(ali.client)
+    expect tab.is_visible("The steward is still getting the glasses ready.")
+    prize.open_tasting()
+    ali.client.send(Server.scoring.score(prize.id, prize.codes()[2], 9))
+    wait(2s)
+    expect tab.is_visible("You have 3 glasses left to score.")
+    tab.click("Go to my scorecard")
+    expect tab.is_visible("1 of 4 glasses scored")
+  })
+}
+
+test "a grower sees that their own oil is entered, and nobody else's" {
+  play(() => {
+    ((prize, _, _), habib) = (ready_prize(), taster("Habib"))
+    _ = prize.register("Zitouna", is_repeat: true, grower_id: habib.id)
+    tab = prize.open(habib.client)
+    expect tab.is_visible("You've entered Zitouna.")
+    expect tab.texts(css(".contest-nav a")) == ["Overview"]
+    tab.visit("/")
+    expect tab.is_visible("You have an oil entered")
+
+    stranger = prize.open(joined("mal"))
+    expect stranger.is_visible("To enter an oil, or to join the panel, speak to Salma.")
+  })
+}
