@@ -136,3 +136,28 @@ fieldset[name=code] { display: contents }
   .tray button { flex: none; width: auto; padding: .35rem }
   .tray .glass { width: 3.1rem }
 }
+
+/* Results */
+.winner { display: flex; gap: .4rem; align-items: center }
+.winner svg { color: var(--gold) }
+.place-1 { --metal: var(--gold); --metal-soft: var(--gold-soft) }
+.place-2 { --metal: #8d949b; --metal-soft: light-dark(#eceef0, #2a2d30) }
+.place-3 { --metal: #b0703c; --metal-soft: light-dark(#f7e6d7, #35251a) }
+.podium {
+  display: grid; grid-template-columns: repeat(auto-fit, minmax(15rem, 1fr));
+  gap: 1rem; padding: 0; list-style: none;
+}
+.podium li {
+  display: grid; gap: .3rem; align-content: start; justify-items: center; margin: 0;
+  border-top: 4px solid var(--metal); text-align: center;
+  background: linear-gradient(var(--metal-soft), var(--card) 70%);
+}
+.podium h2 { font-size: 1.6rem }
+.medal { display: grid; gap: .2rem; justify-items: center; font-size: .85rem; font-weight: 600 }
+.medal svg { width: 2.2rem; height: 2.2rem; color: var(--metal) }
+.place {
+  display: inline-grid; place-items: center; min-width: 1.8rem; height: 1.8rem;
+  border: 1px solid var(--metal, transparent); border-radius: 1rem;
+  background: var(--metal-soft, none); font-weight: 600;
+}
+tr:has(.mine) { --row-background: var(--selected) }

@@ -9,8 +9,14 @@ import ./state { Contest, Name, Stage, State }
 
 pub data Details { name: Name, press: Name, day: time.Date }
 
-// `part` is the caller's.
-pub data Summary { key id: Text, details: Details, stage: Stage, steward: Text, part: Part }
+pub data Summary {
+  key id: Text,
+  details: Details,
+  stage: Stage,
+  steward: Text,
+  part: Part,           // the caller's
+  winners: List<Text>,  // more than one if they tied
+}
 
 fn Details.new(contest: Contest) -> Details {
   Details { name: contest.name, press: contest.press, day: contest.day }
@@ -23,7 +29,13 @@ fn summary(db: State, user: User, id: Str, contest: Contest) -> Summary {
     stage: contest.stage,
     steward: account.name_of(db, contest.steward_id),
     part: access.part_in(db, user, id, contest),
+    winners: winners(db, id),
   }
+}
+
+fn winners(db: State, id: Str) -> List<Text> {
+  placings = db.rankings.get(id) else return []
+  placings.filter(it => it.place == 1).map(it => db.oil_in(id, it.pour).name).sorted()
 }
 
 // The latest day comes first.

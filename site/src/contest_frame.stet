@@ -16,7 +16,11 @@ pub view ContestFrame(id: Text, children: view()) at "/contests/{id}" in Shell {
     <Byline contest={@contest}/>
   </hgroup>
   <nav class="contest-nav" aria-label="This contest">
-    <PageLink to="/contests/{id}" section="" label="Overview"/>
+    <PageLink
+      to="/contests/{id}"
+      section=""
+      label={if @contest.stage is :closed { "Results" } else { "Overview" }}
+    />
     if @contest.part is :steward {
       <PageLink to="/contests/{id}/oils" section="oils" label="Oils"/>
       <PageLink to="/contests/{id}/panel" section="panel" label="Panel"/>

@@ -48,6 +48,12 @@ view ContestCard(contest: Summary) {
       <StageBadge stage={contest.stage}/>
     </div>
     <Byline contest={contest}/>
+    if not contest.winners.is_empty() {
+      <p class="winner">
+        <Icon name={icons.award}/>
+        <span>"Won by " <strong>{contest.winners.join(" and ")}</strong></span>
+      </p>
+    }
     match contest.part {
       :steward => <p class="status primary">"You're the steward"</p>
       :judge => <p class="status primary">"You're on the panel"</p>

@@ -5,6 +5,7 @@ import ../../src/scoring { Scorecard }
 import ./contest_frame { ContestFrame }
 import ./drawings { Glass, Sprig }
 import ./explainer { HowItWorks }
+import ./ranking { Results }
 import ./steward_desk { Checklist, TastingProgress }
 
 view OverviewScreen(id: Text) at "/contests/{id}" in ContestFrame {
@@ -20,7 +21,7 @@ view OverviewScreen(id: Text) at "/contests/{id}" in ContestFrame {
       steward={@contest.steward}
       is_tasting={@contest.stage is :tasting}
     />
-    :closed(_) => {}
+    :closed(ranking) => <Results ranking={ranking}/>
   }
   <HowItWorks/>
 }

@@ -1,0 +1,44 @@
+import test_tabs { css }
+import server/scenarios { wait }
+import ./main { play }
+import ./village { closed_prize, column, ready_prize, taster }
+
+with scenarios, test_tabs
+
+test "the results show the prizes, and each oil once with its glasses and its score" {
+  play(() => {
+    (prize, _, _) = closed_prize()
+    tab = prize.open(taster("Neighbor").client)
+    expect tab.texts(css(".podium .medal")) == ["First prize", "Second prize", "Third prize"]
+    expect tab.texts(css(".podium h2")) == ["Baraka", "Chams", "Amber"]
+    expect tab.texts(css(".podium .given-score")) == ["15.25 / 20", "13.50 / 20", "13.13 / 20"]
+    expect tab.is_visible("3 oils, scored out of 20 by 2 judges")
+
+    expect column(tab, 1) == ["1", "2", "3"] and column(tab, 2) == ["Baraka", "Chams", "Amber"]
+    expect column(tab, 3) == ["Baraka's grower", "Chams's grower", "Amber's grower"]
+    [amber, baraka, chams] = prize.listed_oils().map(oil => oil.codes.sorted()) else never
+    expect column(tab, 5) == ["{baraka[0]}", "{chams[0]}", "{amber[0]} and {amber[1]}"]
+    expect column(tab, 6) == ["15.25", "13.50", "13.13"]
+
+    tab.visit("/")
+    expect tab.is_visible("Won by Baraka")
+  })
+}
+
+test "a grower who is watching sees the results arrive, with their own oil sharing first prize" {
+  play(() => {
+    ((prize, ali, bechir), habib) = (ready_prize(), taster("Habib"))
+    _ = prize.register("Zitouna", grower_id: habib.id)
+    prize.open_tasting()
+    tab = prize.open(habib.client)
+    for judge in [ali, bechir] { prize.hand_in(judge, [8, 8, 16, 12, 16]) }
+    prize.close()
+    wait(2s)
+
+    expect tab.texts(css(".podium .medal")) == ["First prize", "First prize", "Third prize"]
+    expect column(tab, 1) == ["1", "1", "3", "4"]
+    expect column(tab, 2) == ["Baraka", "Zitouna Yours", "Chams", "Amber"]
+    tab.visit("/")
+    expect tab.is_visible("Won by Baraka and Zitouna")
+  })
+}
