@@ -161,3 +161,27 @@ fieldset[name=code] { display: contents }
   background: var(--metal-soft, none); font-weight: 600;
 }
 tr:has(.mine) { --row-background: var(--selected) }
+
+/* A judge's consistency */
+.verdict { align-self: start }
+.verdict ul { display: grid; gap: .25rem; padding: 0; list-style: none }
+.verdict li {
+  display: flex; gap: .75rem; align-items: center; margin: 0; padding: .6rem .75rem;
+  border-radius: var(--radius); color: var(--muted-foreground);
+}
+.verdict li[aria-current] { background: var(--selected); color: var(--foreground); font-weight: 600 }
+.olives { display: flex; gap: .25rem; width: 3.2rem; flex: none }
+.olives i { width: .85rem; height: 1.15rem; border-radius: 50%; background: var(--border); rotate: 20deg }
+[aria-current] .olives i { background: var(--primary) }
+.repeat { display: grid; gap: .2rem }
+.scale {
+  position: relative; height: 2rem; margin-inline: .9rem;
+  background: linear-gradient(var(--border) 0 0) center / 100% 2px no-repeat;
+}
+.scale span { position: absolute; top: 50%; translate: 0 -50% }
+.scale .span { height: 6px; background: var(--gold) }
+.scale .dot {
+  display: grid; place-items: center; width: 1.7rem; height: 1.7rem; translate: -50% -50%;
+  border: 2px solid var(--card); border-radius: 50%; background: var(--cobalt);
+  color: white; font-size: .78rem; font-weight: 700;
+}

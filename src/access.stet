@@ -3,11 +3,11 @@
 import calls
 import server/backend { User }
 import server/private_rows { Private }
-import ../share/scale { Score }
 import ./glasses { Code, Pour }
 import ./roles { Role }
 import ./state { Contest, Oil, Seat, State }
 import ./tally { Placing }
+import ./votes { Card }
 
 pub fn may_start_contests(user: User) -> Bool { user.role >= Role.steward.rank() }
 
@@ -128,8 +128,16 @@ pub fn check_may_mark(db: State, user: User, contest_id: Str, code: Code) {
   }
 }
 
-pub fn own_score(db: State, user: User, contest_id: Str, code: Code) -> Score? {
-  own(user, try db.scores.get((contest_id, user.id, code)))
+// The scores that this judge has given so far.
+pub fn own_card(db: State, user: User, contest_id: Str) -> Card {
+  _ = seat(db, user, contest_id)
+  var card = Card()
+  for code in contest(db, contest_id).codes {
+    stored = db.scores.get((contest_id, user.id, code)) else continue
+    card[code] = own(user, stored) else panic("a score belongs to its judge")
+  }
+
+  card
 }
 
 // ## Results

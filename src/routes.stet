@@ -4,6 +4,7 @@ import server/http
 import ./account
 import ./account_mail
 import ./closing
+import ./consistency
 import ./contests
 import ./oils
 import ./overview
@@ -26,6 +27,7 @@ pub fn config() -> http.Config {
 pub fn add(edit router: backend.Router) {
   account.add_routes(edit router)
   closing.add_routes(edit router)
+  consistency.add_routes(edit router)
   contests.add_routes(edit router)
   oils.add_routes(edit router)
   overview.add_routes(edit router)

@@ -13,10 +13,9 @@ pub data Mark { key code: Code, score: Score? }
 pub data Scorecard { marks: List<Mark>, has_handed_in: Bool }
 
 export query card(user: User, db: State, contest_id: Text) -> Scorecard {
-  seat = access.seat(db, user, contest_id)
-  codes = access.contest(db, contest_id).codes
-  marks = codes.map(code => Mark { code, score: access.own_score(db, user, contest_id, code) })
-  Scorecard { marks, has_handed_in: seat.has_handed_in }
+  scores = access.own_card(db, user, contest_id)
+  marks = access.contest(db, contest_id).codes.map(code => Mark { code, score: scores.get(code) })
+  Scorecard { marks, has_handed_in: access.seat(db, user, contest_id).has_handed_in }
 }
 
 export mutation score(user: User, edit db: State, contest_id: Text, code: Code, score: Score) {

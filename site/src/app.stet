@@ -5,6 +5,7 @@ import site
 import ./layout { Layout }
 import ./account_screen
 import ./card_screen
+import ./consistency_screen
 import ./home_screen
 import ./oils_screen
 import ./overview_screen

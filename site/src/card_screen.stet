@@ -26,6 +26,13 @@ view CardScreen(id: Text) at "/contests/{id}/card" in ContestFrame {
   } else {
     if @contest.stage is :tasting {
       <HandIn contest_id={id} marks={@marks} has_handed_in={@card.has_handed_in}/>
+    } else {
+      <div class="hand-in">
+        <p>"The contest has closed."</p>
+        <a class="button primary" href="/contests/{id}/consistency">
+          "See how consistent you were"
+        </a>
+      </div>
     }
     <Tray contest_id={id} marks={@marks} is_locked={@card.has_handed_in}/>
   }

@@ -28,6 +28,9 @@ pub view ContestFrame(id: Text, children: view()) at "/contests/{id}" in Shell {
     }
     if @contest.part is :judge {
       <PageLink to="/contests/{id}/card" section="card" label="My scorecard"/>
+      if @contest.stage is :closed {
+        <PageLink to="/contests/{id}/consistency" section="consistency" label="My consistency"/>
+      }
     }
     if @contest.part is :steward and @contest.stage is not :closed {
       <PageLink to="/contests/{id}/settings" section="settings" label="Settings"/>

@@ -1,0 +1,109 @@
+// A judge's private report. For anyone else, and before closing, the query is refused.
+import fields
+import icons { Icon }
+import extra/data_table
+import ../../share/scale { Average, gap_for_three_votes, gap_for_two_votes, top_score, Votes }
+import ../../src/consistency { Report, TastedOil }
+import ./contest_frame { ContestFrame }
+
+view ConsistencyScreen(id: Text) at "/contests/{id}/consistency" in ContestFrame {
+  live report = await Server.consistency.mine(id)
+
+  <div class="columns">
+    <Verdict report={@report}/>
+    <div class="card stack repeats">
+      <h2>"The oils that you tasted twice"</h2>
+      for oil in @report.oils if oil.glasses.size == 2 { <Repeat oil={oil}/> }
+    </div>
+  </div>
+  <h2>"Your scores beside the panel's"</h2>
+  <Comparison oils={@report.oils}/>
+}
+
+fn range_for(votes: Votes) -> Text {
+  match votes {
+    3 => "Up to {gap_for_three_votes} point apart"
+    2 => "Up to {gap_for_two_votes} points apart"
+    1 => "Further apart"
+  }
+}
+
+view Verdict(report: Report) {
+  <div class="card stack verdict">
+    <h2>"Your card counted for {report.votes.with_noun("vote", "votes")}"</h2>
+    <p>
+      "When an oil came twice, your two scores were "
+      <strong>"{report.average_gap} points"</strong>
+      " apart on average."
+    </p>
+    <ul>
+      for votes in reverse 1..=3 {
+        <li aria-current={if votes == report.votes { "true" }}>
+          <span class="olives" aria-hidden="true">
+            for olive in 0..votes { <i></i> }
+          </span>
+          <span>{range_for(votes)}</span>
+          <span class="end">{votes.with_noun("vote", "votes")}</span>
+        </li>
+      }
+    </ul>
+    <p class="muted row"><Icon name={icons.lock}/>"Only you can see this. The steward can't."</p>
+  </div>
+}
+
+// Draws the two scores as dots on the scale, with the gap between them.
+view Repeat(oil: TastedOil) {
+  [first, second] = oil.glasses else return
+
+  <div class="repeat">
+    <div class="row">
+      <h3><bdi>{oil.name}</bdi></h3>
+      <span class="end gap">
+        if oil.gap == 0 {
+          "A perfect match"
+        } else {
+          "{oil.gap.with_noun("point", "points")} apart"
+        }
+      </span>
+    </div>
+    <div class="scale" aria-hidden="true">
+      <span
+        class="span"
+        style.left="{percent(min(first.score, second.score))}%"
+        style.width="{percent(oil.gap)}%"
+      ></span>
+      for glass in oil.glasses {
+        <span class="dot" style.left="{percent(glass.score)}%">"{glass.score}"</span>
+      }
+    </div>
+    <small class="muted">
+      "You gave {first.score} to glass {first.code}, and {second.score} to glass {second.code}."
+    </small>
+  </div>
+}
+
+fn percent(points: Int) -> Int { points * 100 / top_score }
+
+data ComparisonRow { place: Int, oil: Text, own: Average, panel: Average, id: Text }
+ComparisonRow is fields.Fields
+
+const columns = [
+  data_table.column("place", "Place", width: 84),
+  data_table.column("oil", "Oil", cell_class: "wrap"),
+  data_table.column("own", "You"),
+  data_table.column("panel", "The panel"),
+]
+
+view Comparison(oils: List<TastedOil>) {
+  live rows = oils.map(oil => ComparisonRow {
+    place: oil.place,
+    oil: oil.name,
+    own: oil.own_score,
+    panel: oil.panel_score,
+    id: oil.id,
+  })
+
+  live table = data_table.table(@rows, row => row.id, columns, is_paged: false)
+
+  <data_table.Table table={@table} label="Your scores" cards={false}/>
+}

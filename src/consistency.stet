@@ -1,0 +1,56 @@
+// What a judge learns about themselves after closing. It takes no judge's id, so there's no way to
+// ask about anyone else.
+import server/backend { User }
+import ../share/scale { Average, Score, Votes }
+import ./access
+import ./glasses { Code }
+import ./state { State }
+import ./tally { Placing }
+import ./votes { Card }
+
+pub data ScoredGlass { key code: Code, score: Score }
+
+// `glasses` has two for a repeat, in the order that they were served.
+pub data TastedOil {
+  key id: Text,
+  name: Text,
+  place: Int,
+  glasses: List<ScoredGlass>,
+  gap: Int,
+  own_score: Average,
+  panel_score: Average,
+}
+
+// `oils` is in the order of the ranking.
+pub data Report { votes: Votes, average_gap: Average, oils: List<TastedOil> }
+
+fn average(total: Int, count: Int) -> Average {
+  Average.from_ratio(total, count, :half_up) else panic("there's at least one, and each is small")
+}
+
+fn tasted(db: State, contest_id: Str, card: Card, placing: Placing) -> TastedOil {
+  glasses = placing.pour.codes().sorted().map(code => ScoredGlass { code, score: card[code] })
+  TastedOil {
+    id: placing.pour.oil_id,
+    name: db.oil_in(contest_id, placing.pour).name,
+    place: placing.place,
+    gap: votes.gap(card, placing.pour),
+    own_score: average(glasses.sum(glass => glass.score), glasses.size),
+    panel_score: placing.score,
+    glasses,
+  }
+}
+
+export query mine(user: User, db: State, contest_id: Text) -> Report {
+  card = access.own_card(db, user, contest_id)
+
+  // The glasses come from the published ranking, so there's no report before there's one of those.
+  placings = access.ranking(db, contest_id)
+  pours = placings.map(placing => placing.pour)
+  oils = placings.map(placing => tasted(db, contest_id, card, placing))
+  Report {
+    votes: votes.earned(card, pours),
+    average_gap: average(votes.total_gap(card, pours), votes.repeat_count(pours)),
+    oils: oils.sorted_by(oil => (oil.place, oil.name[..])),
+  }
+}

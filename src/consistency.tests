@@ -1,0 +1,60 @@
+import test_tabs { css }
+import server/scenarios { wait }
+import ./account { signed_in }
+import ./main { play }
+import ./village { closed_prize, column, open_prize, ready_prize }
+
+with scenarios
+
+test "each judge sees their own consistency and votes" with test_tabs {
+  play(() => {
+    (prize, ali, bechir) = closed_prize()
+    tab = prize.open(ali.client)
+    tab.click("My consistency")
+    expect tab.is_visible("Your card counted for 3 votes") and tab.is_visible("1.00 points")
+    expect tab.has_text(css(".verdict [aria-current]"), "Up to 1 point apart")
+    expect column(tab, 2) == ["Baraka", "Chams", "Amber"]
+    expect column(tab, 3) == ["17.00", "12.00", "13.50"]
+    expect column(tab, 4) == ["15.25", "13.50", "13.13"]
+
+    other = prize.open(bechir.client, "/consistency")
+    expect other.is_visible("Your card counted for 1 vote") and other.is_visible("6.00 points")
+    expect column(other, 3) == ["10.00", "18.00", "12.00"]
+  })
+}
+
+test "the report draws each repeat, and averages the gaps over the repeats alone" with test_tabs {
+  play(() => {
+    (prize, ali, bechir) = ready_prize()
+    _ = prize.register("Zitouna", is_repeat: true)
+    prize.open_tasting()
+    for judge in [copy ali, bechir] { prize.hand_in(judge, [16, 11, 5, 6, 18, 18]) }
+    tab = prize.open(ali.client, "/card")
+    prize.close()
+    wait(2s)
+    tab.click("See how consistent you were")
+
+    expect tab.is_visible("Your card counted for 2 votes") and tab.is_visible("2.50 points")
+    expect tab.texts(css(".repeat h3")) == ["Zitouna", "Amber"]
+    expect tab.texts(css(".repeat .gap")) == ["A perfect match", "5 points apart"]
+    expect tab.attribute(css(".dot", text: "16"), "style") == "left: 80%;"
+    expect tab.attribute(css(".repeat:last-child .span"), "style") == "left: 55%; width: 25%;"
+    amber = copy prize.listed_oils()[0].codes
+    expect tab.has_text(css(".repeat:last-child"), "16 to glass {amber[0]}")
+    expect tab.has_text(css(".repeat:last-child"), "11 to glass {amber[1]}")
+  })
+}
+
+test "there's no report before closing, and none for anyone who didn't judge" {
+  play(() => {
+    (prize, ali, bechir) = open_prize()
+    for judge in [copy ali, bechir] { prize.hand_in(judge, [14, 13, 17, 12]) }
+    expect ali.client.send(Server.consistency.mine(prize.id)) fails e
+      and e.message == "There are no results until the steward closes the contest."
+
+    prize.close()
+    for other in [copy prize.steward, signed_in("admin")] {
+      expect other.send(Server.consistency.mine(prize.id)) fails e and e.kind is :forbidden
+    }
+  })
+}
