@@ -19,9 +19,9 @@ h1 { font-size: 2rem }
 h2 { font-size: 1.3rem }
 h1, h2, h3 { overflow-wrap: anywhere }
 h1, h2 { font-family: var(--font-heading) }
-.shell > main { max-width: 66rem }
 .brand { font-family: var(--font-heading); font-size: 1.2rem }
 .badge.cobalt { background: var(--cobalt-soft); color: var(--cobalt-text) }
+[role=combobox] { width: 100% }
 .short-form { max-width: 28rem }
 .refusal { display: grid; gap: 1rem; justify-items: center; padding: 4rem 1rem; text-align: center }
 .refusal h1 { font-size: 1.5rem }
@@ -59,6 +59,7 @@ fieldset[name=code] { display: contents }
 /* The list of contests */
 .contest-cards { display: grid; gap: 1rem; padding: 0; list-style: none }
 .contest-card { position: relative; display: grid; gap: .4rem; margin: 0 }
+.contest-card > * { margin: 0 }
 .contest-card:hover { border-color: var(--primary) }
 .contest-card h2 a { color: inherit; text-decoration: none }
 .contest-card h2 a::after { content: ""; position: absolute; inset: 0 }
@@ -71,6 +72,8 @@ fieldset[name=code] { display: contents }
 }
 .contest-nav a:hover { color: var(--foreground) }
 .contest-nav a[aria-current] { border-color: var(--primary); color: var(--foreground) }
+.contest-nav:has(a:only-child) { display: none }
+.explainer { border-top: 1px solid var(--border); padding-top: 1.5rem }
 .explainer .columns { --column-width: 14rem }
 .explainer h3 { display: flex; gap: .5rem; align-items: center; margin-bottom: .3rem }
 .explainer h3 svg { color: var(--primary-text) }
@@ -81,12 +84,15 @@ fieldset[name=code] { display: contents }
 .cancel-card { align-self: start; align-items: start }
 
 /* The panel */
+.seat-form { align-self: start }
 .seat-form .row { flex-wrap: wrap; align-items: start }
 .seat-form .row > div { flex: 1 1 14rem; max-width: 28rem }
+.judges li, .checklist li { align-items: center; gap: .75rem }
 .judges progress { width: 10rem }
-.seat-form input { width: 100% }
 
 /* The steward's desk */
+.oil-buttons { display: inline-flex; gap: .25rem }
+.oil-buttons button { width: 2.2rem; margin-inline: 0 }
 .checklist li > svg { color: var(--muted-foreground) }
 .checklist .done > svg { color: var(--success) }
 .checklist a { color: inherit }
@@ -106,7 +112,7 @@ fieldset[name=code] { display: contents }
 
 /* A judge's scorecard */
 .hand-in { display: flex; gap: 1rem; align-items: center; justify-content: space-between }
-.hand-in > div { flex: 0 1 22rem }
+.hand-in > div { display: grid; gap: .35rem; flex: 0 1 22rem }
 .hand-in progress { width: 100% }
 .hand-in button { flex: none }
 .scorecard {
@@ -132,6 +138,7 @@ fieldset[name=code] { display: contents }
 }
 @media (max-width: 52rem) {
   .scorecard { grid-template-columns: minmax(0, 1fr); gap: .75rem }
+  main:has(.scorecard) .contest-title p { display: none }
   .tray { display: flex; gap: .1rem; overflow-x: auto }
   .tray button { flex: none; width: auto; padding: .35rem }
   .tray .glass { width: 3.1rem }
@@ -145,13 +152,14 @@ fieldset[name=code] { display: contents }
 .place-3 { --metal: #b0703c; --metal-soft: light-dark(#f7e6d7, #35251a) }
 .podium {
   display: grid; grid-template-columns: repeat(auto-fit, minmax(15rem, 1fr));
-  gap: 1rem; padding: 0; list-style: none;
+  gap: 1rem; margin-bottom: 2rem; padding: 0; list-style: none;
 }
 .podium li {
   display: grid; gap: .3rem; align-content: start; justify-items: center; margin: 0;
   border-top: 4px solid var(--metal); text-align: center;
   background: linear-gradient(var(--metal-soft), var(--card) 70%);
 }
+.podium li > * { margin: 0 }
 .podium h2 { font-size: 1.6rem }
 .medal { display: grid; gap: .2rem; justify-items: center; font-size: .85rem; font-weight: 600 }
 .medal svg { width: 2.2rem; height: 2.2rem; color: var(--metal) }
@@ -160,6 +168,9 @@ fieldset[name=code] { display: contents }
   border: 1px solid var(--metal, transparent); border-radius: 1rem;
   background: var(--metal-soft, none); font-weight: 600;
 }
+.snug :is(th, td) { padding-inline: .5rem }
+.ranked-oil { display: grid; grid-template-columns: 4fr 4fr 3fr; gap: 0 1rem; padding-block: .3rem }
+@media (max-width: 52rem) { .ranked-oil { grid-template-columns: 1fr } }
 tr:has(.mine) { --row-background: var(--selected) }
 
 /* A judge's consistency */
@@ -175,13 +186,14 @@ tr:has(.mine) { --row-background: var(--selected) }
 [aria-current] .olives i { background: var(--primary) }
 .repeat { display: grid; gap: .2rem }
 .scale {
-  position: relative; height: 2rem; margin-inline: .9rem;
+  position: relative; height: 3.4rem; margin-inline: 1.4rem;
   background: linear-gradient(var(--border) 0 0) center / 100% 2px no-repeat;
 }
-.scale span { position: absolute; top: 50%; translate: 0 -50% }
+.scale span, .scale::before, .scale::after { position: absolute; top: 50%; translate: 0 -50% }
+.scale::before, .scale::after { color: var(--muted-foreground); font-size: .75rem }
+.scale::before { content: "0"; left: -1.3rem }
+.scale::after { content: "20"; right: -1.5rem }
 .scale .span { height: 6px; background: var(--gold) }
-.scale .dot {
-  display: grid; place-items: center; width: 1.7rem; height: 1.7rem; translate: -50% -50%;
-  border: 2px solid var(--card); border-radius: 50%; background: var(--cobalt);
-  color: white; font-size: .78rem; font-weight: 700;
-}
+.scale .dot { width: .85rem; height: .85rem; border-radius: 50%; background: var(--cobalt); translate: -50% -50% }
+.scale .dot b { position: absolute; bottom: 100%; left: 50%; translate: -50%; font-size: .85rem }
+.scale .second b { top: 100%; bottom: auto }

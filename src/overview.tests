@@ -48,7 +48,7 @@ test "a grower sees that their own oil is entered, and nobody else's" {
     _ = prize.register("Zitouna", is_repeat: true, grower_id: habib.id)
     tab = prize.open(habib.client)
     expect tab.is_visible("You've entered Zitouna.")
-    expect tab.texts(css(".contest-nav a")) == ["Overview"]
+    expect tab.texts(css(".contest-nav a")) == []
     tab.visit("/")
     expect tab.is_visible("You have an oil entered")
 

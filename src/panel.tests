@@ -5,8 +5,9 @@ import ./account { signed_in }
 import ./main { play }
 import ./oils
 import ./people { invited }
-import ./village { empty_prize, entry }
+import ./village { empty_prize, entry, open_prize }
 import ./contests
+import ./scoring
 
 with scenarios
 
@@ -26,6 +27,18 @@ test "the steward seats two judges and excuses one" with test_tabs {
     tab.click("Excuse Ali")
     expect tab.texts(css(".judges bdi")) == ["Bechir"]
     expect ali.send(Server.contests.get(prize.id)).part is :onlooker
+  })
+}
+
+test "the steward is asked before excusing a judge who has begun" with test_tabs {
+  play(() => {
+    (prize, ali, _) = open_prize()
+    ali.client.send(Server.scoring.score(prize.id, prize.codes()[0], 12))
+    tab = prize.open(prize.steward, "/panel")
+    tab.click("Excuse Ali")
+    expect prize.steward.send(Server.panel.list(prize.id)).size == 2
+    tab.click("Excuse them")
+    expect tab.texts(css(".judges bdi")) == ["Bechir"]
   })
 }
 

@@ -1,9 +1,13 @@
-import test_tabs { css }
+import test_tabs { BrowserTab, css }
 import server/scenarios { wait }
 import ./main { play }
 import ./village { closed_prize, column, ready_prize, taster }
 
 with scenarios, test_tabs
+
+fn oil_lines(tab: BrowserTab, line: Int) -> List<Text> {
+  tab.texts(css(".ranked-oil > :nth-child({line})"))
+}
 
 test "the results show the prizes, and each oil once with its glasses and its score" {
   play(() => {
@@ -14,11 +18,12 @@ test "the results show the prizes, and each oil once with its glasses and its sc
     expect tab.texts(css(".podium .given-score")) == ["15.25 / 20", "13.50 / 20", "13.13 / 20"]
     expect tab.is_visible("3 oils, scored out of 20 by 2 judges")
 
-    expect column(tab, 1) == ["1", "2", "3"] and column(tab, 2) == ["Baraka", "Chams", "Amber"]
-    expect column(tab, 3) == ["Baraka's grower", "Chams's grower", "Amber's grower"]
+    expect column(tab, 1) == ["1", "2", "3"] and column(tab, 3) == ["15.25", "13.50", "13.13"]
+    expect oil_lines(tab, 1) == ["Baraka", "Chams", "Amber"]
+    expect oil_lines(tab, 2)[0] == "Baraka's grower · Chemlali"
     [amber, baraka, chams] = prize.listed_oils().map(oil => oil.codes.sorted()) else never
-    expect column(tab, 5) == ["{baraka[0]}", "{chams[0]}", "{amber[0]} and {amber[1]}"]
-    expect column(tab, 6) == ["15.25", "13.50", "13.13"]
+    expect oil_lines(tab, 3)
+      == ["Glass {baraka[0]}", "Glass {chams[0]}", "Glasses {amber[0]} and {amber[1]}"]
 
     tab.visit("/")
     expect tab.is_visible("Won by Baraka")
@@ -37,7 +42,7 @@ test "a grower who is watching sees the results arrive, with their own oil shari
 
     expect tab.texts(css(".podium .medal")) == ["First prize", "First prize", "Third prize"]
     expect column(tab, 1) == ["1", "1", "3", "4"]
-    expect column(tab, 2) == ["Baraka", "Zitouna Yours", "Chams", "Amber"]
+    expect oil_lines(tab, 1) == ["Baraka", "Zitouna Yours", "Chams", "Amber"]
     tab.visit("/")
     expect tab.is_visible("Won by Baraka and Zitouna")
   })

@@ -72,9 +72,8 @@ view Repeat(oil: TastedOil) {
         style.left="{percent(min(first.score, second.score))}%"
         style.width="{percent(oil.gap)}%"
       ></span>
-      for glass in oil.glasses {
-        <span class="dot" style.left="{percent(glass.score)}%">"{glass.score}"</span>
-      }
+      <span class="dot" style.left="{percent(first.score)}%"><b>"{first.score}"</b></span>
+      <span class="dot second" style.left="{percent(second.score)}%"><b>"{second.score}"</b></span>
     </div>
     <small class="muted">
       "You gave {first.score} to glass {first.code}, and {second.score} to glass {second.code}."
@@ -84,19 +83,17 @@ view Repeat(oil: TastedOil) {
 
 fn percent(points: Int) -> Int { points * 100 / top_score }
 
-data ComparisonRow { place: Int, oil: Text, own: Average, panel: Average, id: Text }
+data ComparisonRow { oil: Text, own: Average, panel: Average, id: Text }
 ComparisonRow is fields.Fields
 
 const columns = [
-  data_table.column("place", "Place", width: 84),
   data_table.column("oil", "Oil", cell_class: "wrap"),
-  data_table.column("own", "You"),
-  data_table.column("panel", "The panel"),
+  data_table.column("own", "You", width: 84),
+  data_table.column("panel", "Panel", width: 84),
 ]
 
 view Comparison(oils: List<TastedOil>) {
   live rows = oils.map(oil => ComparisonRow {
-    place: oil.place,
     oil: oil.name,
     own: oil.own_score,
     panel: oil.panel_score,
@@ -105,5 +102,5 @@ view Comparison(oils: List<TastedOil>) {
 
   live table = data_table.table(@rows, row => row.id, columns, is_paged: false)
 
-  <data_table.Table table={@table} label="Your scores" cards={false}/>
+  <data_table.Table table={@table} label="Your scores" class="snug" cards={false}/>
 }

@@ -7,6 +7,7 @@ import ../../src/account
 import ../../src/contests { Details, Summary }
 import ./contest_parts { Byline, ContestFields, StageBadge }
 import ./drawings { Sprig }
+import ./explainer { HowItWorks }
 import ./layout { Shell }
 
 view HomeScreen() at "/" in Shell {
@@ -38,6 +39,7 @@ view HomeScreen() at "/" in Shell {
   <ul class="contest-cards">
     for contest in @all { <ContestCard contest={contest}/> }
   </ul>
+  <HowItWorks/>
   if @is_adding { <NewContestDialog on.close={@is_adding = false}/> }
 }
 

@@ -1,5 +1,6 @@
 // The panel as the steward sees it. They're shown how far each judge has got, and never a score.
 import avatar { Avatar }
+import widgets/dialog
 import ../../src/contests { Summary }
 import ../../src/panel { Judge }
 
@@ -24,7 +25,7 @@ pub view JudgeList(contest: Summary, judges: List<Judge>) {
           <button
             class="ghost"
             aria-label="Excuse {judge.name}"
-            on.click={await Server.panel.excuse(contest.id, judge.id)}
+            on.click={await excuse(contest.id, judge)}
           >
             "Excuse"
           </button>
@@ -32,4 +33,15 @@ pub view JudgeList(contest: Summary, judges: List<Judge>) {
       </li>
     }
   </ul>
+}
+
+fn excuse(contest_id: Text, judge: Judge) {
+  if judge.scored > 0 {
+    detail = "Their scores won't count, unless you seat them again before closing."
+    if not await dialog.confirm("Excuse {judge.name}?", detail: detail, accept: "Excuse them") {
+      return
+    }
+  }
+
+  await Server.panel.excuse(contest_id, judge.id)
 }

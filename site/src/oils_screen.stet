@@ -112,23 +112,25 @@ view RepeatSwitch(contest_id: Text, oil: Registered, stage: Stage) {
 view OilButtons(contest_id: Text, oil: Registered, stage: Stage, on.edit) {
   live decision = calls.deciding_on(oil)
 
-  if stage is not :closed {
-    <button class="ghost icon" aria-label="Correct {oil.entry.name}" on.click={on.edit()}>
-      <Icon name={icons.pencil}/>
-    </button>
-  }
-  if stage is :preparing {
-    <button
-      class="ghost icon"
-      aria-label="Withdraw {oil.entry.name}"
-      on.click={
-        question = "Withdraw {oil.entry.name}?"
-        if await dialog.confirm(question, accept: "Withdraw", is_destructive: true) {
-          await Server.oils.withdraw(contest_id, @decision.seen)
+  <div class="oil-buttons">
+    if stage is not :closed {
+      <button class="ghost icon" aria-label="Correct {oil.entry.name}" on.click={on.edit()}>
+        <Icon name={icons.pencil}/>
+      </button>
+    }
+    if stage is :preparing {
+      <button
+        class="ghost icon"
+        aria-label="Withdraw {oil.entry.name}"
+        on.click={
+          question = "Withdraw {oil.entry.name}?"
+          if await dialog.confirm(question, accept: "Withdraw", is_destructive: true) {
+            await Server.oils.withdraw(contest_id, @decision.seen)
+          }
         }
-      }
-    >
-      <Icon name={icons.trash_2}/>
-    </button>
-  }
+      >
+        <Icon name={icons.trash_2}/>
+      </button>
+    }
+  </div>
 }

@@ -16,12 +16,17 @@ view PanelScreen(id: Text) at "/contests/{id}/panel" in ContestFrame {
     <h2>"Panel"</h2>
     <p>{@judges.size.with_noun("judge", "judges")}</p>
   </hgroup>
-  if @contest.stage is not :closed {
-    unseated = @people.filter(person => @judges.all(judge => judge.id != person.id))
-    <SeatForm contest_id={id} people={unseated}/>
-  }
-  if @judges.is_empty() { <p class="empty">"Nobody has been seated yet."</p> }
-  <JudgeList contest={@contest} judges={@judges}/>
+  <div class="columns">
+    if @judges.is_empty() {
+      <p class="empty">"Nobody has been seated yet."</p>
+    } else {
+      <JudgeList contest={@contest} judges={@judges}/>
+    }
+    if @contest.stage is not :closed {
+      unseated = @people.filter(person => @judges.all(judge => judge.id != person.id))
+      <SeatForm contest_id={id} people={unseated}/>
+    }
+  </div>
 }
 
 view SeatForm(contest_id: Text, people: List<Person>) {

@@ -35,42 +35,44 @@ view Prize(standing: Standing) {
   </li>
 }
 
-data RankingRow { place: Int, oil: Text, grower: Text, variety: Text, score: Average, id: Text }
+data RankingRow { place: Int, oil: Text, score: Average, id: Text }
 RankingRow is fields.Fields
 
-fn RankingRow.new(standing: Standing) -> RankingRow {
-  Standing { id, place, score, oil, variety, grower, .. } = standing
-  RankingRow { place, oil, grower, variety: variety.label, score, id }
-}
-
 const columns = [
-  data_table.column("place", "Place", width: 84),
+  data_table.column("place", "Place", width: 72),
   data_table.column("oil", "Oil", cell_class: "wrap"),
-  data_table.column("grower", "Grower", cell_class: "wrap"),
-  data_table.column("variety", "Variety", cell_class: "wide-only"),
-  data_table.column("codes", "Glasses", has_data: false),
-  data_table.column("score", "Score"),
+  data_table.column("score", "Score", width: 84),
 ]
 
 view RankingTable(standings: List<Standing>) {
-  live rows = standings.map(standing => RankingRow(standing))
+  live rows =
+    standings.map(it => RankingRow { place: it.place, oil: it.oil, score: it.score, id: it.id })
   live table = data_table.table(@rows, row => row.id, columns, is_paged: false)
 
-  <data_table.Table table={@table} label="Ranking">
+  <data_table.Table table={@table} label="Ranking" class="snug" cards={false}>
     view cell(row, field) {
       standing = standings.first_where(it => it.id == row.id) else return
       match field {
         "place" => <span class="place place-{row.place}">"{row.place}"</span>
-        "oil" => {
-          <strong><bdi>{row.oil}</bdi></strong>
-          if standing.is_mine { " " <span class="badge primary mine">"Yours"</span> }
-        }
-        "codes" => <span class="muted">
-          {standing.codes.map(code => Text("{code}")).join(" and ")}
-        </span>
-        "score" => <strong>"{row.score}"</strong>
-        else => <bdi>{@table.cell_text(row, field)}</bdi>
+        "oil" => <OilCell standing={standing}/>
+        else => <strong>"{row.score}"</strong>
       }
     }
   </data_table.Table>
+}
+
+view OilCell(standing: Standing) {
+  <div class="ranked-oil">
+    <div>
+      <strong><bdi>{standing.oil}</bdi></strong>
+      if standing.is_mine { " " <span class="badge warning mine">"Yours"</span> }
+    </div>
+    <span class="muted"><bdi>{standing.grower}</bdi> " · {standing.variety.label}"</span>
+    <span class="muted">
+      match standing.codes {
+        [first, second] => "Glasses {first} and {second}"
+        else => "Glass {standing.codes[0]}"
+      }
+    </span>
+  </div>
 }
