@@ -22,7 +22,7 @@ The brief is silent on these. Each says what the app does today.
 1. Before closing, only the contest's steward knows which glass holds which oil, or which oils are poured twice.
 2. Nobody sees a ranking before closing.
 3. Only a judge sees their own scores, consistency and votes, and they see the last two only after closing.
-4. Faults that the panel found in an oil are shown only to its grower and the steward.
+4. The flavors and faults that the panel noticed in an oil are shown only to its grower and the steward.
 
 ### The tasting
 5. The steward can't judge their own contest. Nor can a grower who has an oil in it.

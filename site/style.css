@@ -136,6 +136,12 @@ fieldset[name=code] { display: contents }
 .keypad button[aria-pressed=true] {
   background: var(--primary); color: var(--primary-foreground); opacity: 1;
 }
+.flavors { display: flex; flex-wrap: wrap; gap: .35rem }
+.flavors small { flex-basis: 100% }
+.flavors button { border: 1px solid var(--border); border-radius: 2rem; background: none; font-weight: 400 }
+.flavors .fault { color: var(--destructive) }
+.flavors [aria-pressed=true] { border-color: var(--primary); background: var(--selected); opacity: 1 }
+.flavors .fault[aria-pressed=true] { border-color: var(--destructive); background: var(--destructive-soft) }
 @media (max-width: 52rem) {
   .scorecard { grid-template-columns: minmax(0, 1fr); gap: .75rem }
   main:has(.scorecard) .contest-title p { display: none }
@@ -172,6 +178,20 @@ fieldset[name=code] { display: contents }
 .ranked-oil { display: grid; grid-template-columns: 4fr 4fr 3fr; gap: 0 1rem; padding-block: .3rem }
 @media (max-width: 52rem) { .ranked-oil { grid-template-columns: 1fr } }
 tr:has(.mine) { --row-background: var(--selected) }
+
+/* Notes for the growers, which stay off a printed ranking. */
+.feedback { border: 0; padding: 0 }
+.feedback ul {
+  display: grid; grid-template-columns: repeat(auto-fill, minmax(min(100%, 20rem), 1fr));
+  gap: 1rem; padding: 0; list-style: none;
+}
+.feedback li { display: grid; gap: .4rem; align-content: start; margin: 0 }
+.feedback li > * { margin: 0 }
+.noticed { display: grid; grid-template-columns: 7.5rem 1fr auto; gap: .6rem; align-items: center }
+.noticed .bar { height: .5rem; border-radius: 1rem; background: var(--secondary) }
+.noticed i { display: block; height: 100%; border-radius: inherit; background: var(--primary) }
+.noticed.fault i { background: var(--destructive) }
+@media print { .feedback { display: none } }
 
 /* A judge's consistency */
 .verdict { align-self: start }

@@ -3,6 +3,8 @@
 import calls
 import server/backend { User }
 import server/private_rows { Private }
+import ../share/flavors { Flavor }
+import ./feedback { Noticed }
 import ./glasses { Code, Pour }
 import ./roles { Role }
 import ./state { Contest, Oil, Seat, State }
@@ -140,6 +142,11 @@ pub fn own_card(db: State, user: User, contest_id: Str) -> Card {
   card
 }
 
+pub fn own_flavors(db: State, user: User, contest_id: Str, code: Code) -> List<Flavor> {
+  stored = db.flavors.get((contest_id, user.id, code)) else return []
+  own(user, stored) else panic("a flavor belongs to its judge")
+}
+
 // ## Results
 
 // Anyone who is signed in may see a closed contest's ranking.
@@ -150,3 +157,10 @@ pub fn ranking(db: State, contest_id: Str) -> List<Placing> {
 }
 
 pub fn is_grower_of(user: User, oil: Oil) -> Bool { oil.grower_id == user.id }
+
+// A fault could embarrass a grower, so this is none for anyone but them and the steward.
+pub fn feedback_on(db: State, user: User, contest_id: Str, pour: Pour) -> List<Noticed>? {
+  is_steward = is_steward_of(user, contest(db, contest_id))
+  if not is_steward and not is_grower_of(user, db.oil_in(contest_id, pour)) { return none }
+  (try db.feedback.get(contest_id)).get(pour.oil_id)
+}

@@ -73,4 +73,5 @@ export mutation cancel(user: User, edit db: State, seen: Seen<Summary>) {
   _ = db.seats.remove_range(:under(id))
   _ = db.pours.remove_range(:under(id))
   _ = db.scores.remove_range(:under(id))
+  _ = db.flavors.remove_range(:under(id))
 }

@@ -3,6 +3,7 @@ import server/backend { User }
 import ../share/scale { Average }
 import ../share/varieties { Variety }
 import ./access
+import ./feedback { Noticed }
 import ./glasses { Code }
 import ./state { State }
 import ./tally { Placing }
@@ -16,6 +17,7 @@ pub data Standing {
   grower: Text,
   codes: List<Code>,
   is_mine: Bool,
+  noticed: List<Noticed>?,  // none if the caller may not see it
 }
 
 pub data Ranking { standings: List<Standing>, judges: Int }
@@ -31,6 +33,7 @@ fn standing(db: State, user: User, contest_id: Str, placing: Placing) -> Standin
     grower: oil.grower,
     codes: placing.pour.codes().sorted(),
     is_mine: access.is_grower_of(user, oil),
+    noticed: access.feedback_on(db, user, contest_id, placing.pour),
   }
 }
 
@@ -39,6 +42,6 @@ export query ranking(user: User, db: State, contest_id: Text) -> Ranking {
   standings = access.ranking(db, contest_id).map(it => standing(db, user, contest_id, it))
   Ranking {
     standings: standings.sorted_by(it => (it.place, it.oil[..])),
-    judges: db.judge_ids(contest_id).size,
+    judges: db.seats.count_under(contest_id),
   }
 }

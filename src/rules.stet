@@ -134,14 +134,19 @@ pub fn cards_are_kept(before: State, after: State) -> Bool {
 pub fn closes_with_every_card(before: State, after: State) -> Bool {
   after.contests.all_changes(before.contests, (id, _, new_contest) => {
     if new_contest?.stage != :closed { return true }
-    seats = after.seats.all().under(id).to_list()
-    seats.size >= min_judges
-      and seats.all(((_, seat)) => seat.has_handed_in)
+    after.seats.count_under(id) >= min_judges
+      and after.awaited_judges(id).is_empty()
       and after.rankings.has(id)
   })
-    and after.rankings.all_changes(before.rankings, (id, _, _) => {
-      stage_of(before, id) == :tasting and stage_of(after, id) == :closed
-    })
+}
+
+pub fn results_come_at_closing(before: State, after: State) -> Bool {
+  after.rankings.all_changes(before.rankings, (id, _, _) => is_closing(before, after, id))
+    and after.feedback.all_changes(before.feedback, (id, _, _) => is_closing(before, after, id))
+}
+
+fn is_closing(before: State, after: State, id: Str) -> Bool {
+  stage_of(before, id) == :tasting and stage_of(after, id) == :closed
 }
 
 pub fn ranking_is_the_count(before: State, after: State) -> Bool {
@@ -156,5 +161,7 @@ pub fn closed_is_final(before: State, after: State) -> Bool {
     and after.seats.all_changes(before.seats, (key, _, _) => stage_of(before, key.0) != :closed)
     and after.pours.all_changes(before.pours, (key, _, _) => stage_of(before, key.0) != :closed)
     and after.scores.all_changes(before.scores, (key, _, _) => stage_of(before, key.0) != :closed)
+    and after.flavors.all_changes(before.flavors, (key, _, _) => stage_of(before, key.0) != :closed)
     and after.rankings.all_changes(before.rankings, (id, _, _) => stage_of(before, id) != :closed)
+    and after.feedback.all_changes(before.feedback, (id, _, _) => stage_of(before, id) != :closed)
 }

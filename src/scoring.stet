@@ -2,25 +2,45 @@
 import calls
 import server/backend { User }
 import server/private_rows { Private }
+import ../share/flavors { Flavor }
 import ../share/scale { Score }
 import ./access
 import ./glasses { Code }
 import ./state { Seat, State }
 
-pub data Mark { key code: Code, score: Score? }
+pub data Mark { key code: Code, score: Score?, flavors: List<Flavor> }
 
 // `marks` is in serving order, and is empty until the tasting opens.
 pub data Scorecard { marks: List<Mark>, has_handed_in: Bool }
 
 export query card(user: User, db: State, contest_id: Text) -> Scorecard {
   scores = access.own_card(db, user, contest_id)
-  marks = access.contest(db, contest_id).codes.map(code => Mark { code, score: scores.get(code) })
+  marks = access.contest(db, contest_id).codes.map(code => Mark {
+    code,
+    score: scores.get(code),
+    flavors: access.own_flavors(db, user, contest_id, code),
+  })
+
   Scorecard { marks, has_handed_in: access.seat(db, user, contest_id).has_handed_in }
 }
 
 export mutation score(user: User, edit db: State, contest_id: Text, code: Code, score: Score) {
   access.check_may_mark(db, user, contest_id, code)
   db.scores.put((contest_id, user.id, code), Private(user.id, score))
+}
+
+export mutation note(
+  user: User,
+  edit db: State,
+  contest_id: Text,
+  code: Code,
+  flavor: Flavor,
+  is_noticed: Bool,
+) {
+  access.check_may_mark(db, user, contest_id, code)
+  var flavors = access.own_flavors(db, user, contest_id, code).filter(other => other != flavor)
+  if is_noticed { flavors.push(flavor) }
+  db.flavors.put((contest_id, user.id, code), Private(user.id, flavors))
 }
 
 export mutation hand_in(user: User, edit db: State, contest_id: Text) {

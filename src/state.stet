@@ -5,8 +5,10 @@ import server/members
 import server/private_rows { Private }
 import server/saved_state
 import server/store
+import ../share/flavors { Flavor }
 import ../share/scale { Score }
 import ../share/varieties { Variety }
+import ./feedback { Noticed }
 import ./glasses { Code, Pour }
 import ./roles { Role }
 import ./rules
@@ -64,15 +66,26 @@ pub type State {
 
   // These belong to the judge. That a row is there shows only that a glass has been scored.
   pub scores: store.Table<MarkKey, Private<Score>> = store.Table(),
+  pub flavors: store.Table<MarkKey, Private<List<Flavor>>> = store.Table(),
 
   // By contest id. A row is saved at closing, and tells everyone what was in the glasses.
   pub rankings: store.Table<Text, List<Placing>> = store.Table(),
+
+  // What the panel noticed, by contest id and then by oil id. This is saved at closing too.
+  pub feedback: store.Table<Text, Map<Text, List<Noticed>>> = store.Table(),
 }
 
 pub State is store.Tables
 
-pub fn State.judge_ids(self, contest_id: Str) -> List<Text> {
-  @seats.all().under(contest_id).keys().map(key => key.1)
+// The ids of the judges who still hold their cards.
+pub fn State.awaited_judges(self, contest_id: Str) -> List<Text> {
+  // Closing and its rule both call this, so only this claim would notice a mistake in it.
+  claim result.is_empty() == every key: SeatKey {
+    key.0 != contest_id or @seats.row(key)?.has_handed_in != false
+  }
+
+  seats = @seats.all().under(contest_id).to_list()
+  seats.filter(((_, seat)) => not seat.has_handed_in).map(((key, _)) => key.1)
 }
 
 pub fn State.oil_in(self, contest_id: Str, pour: Pour) -> Oil {
@@ -103,7 +116,17 @@ pub State is saved_state.Stored {
   // no mutation can break one that's followed by `proved require`. rules.stet spells each one out.
   fn rules(before: State, after: State, edit tx: saved_state.Tx) {
     // A new table won't compile until it's listed here, as a reminder to give it rules.
-    State { names, contests: _, oils: _, seats: _, pours: _, scores: _, rankings: _ } = after
+    State {
+      names,
+      contests: _,
+      oils: _,
+      seats: _,
+      pours: _,
+      scores: _,
+      flavors: _,
+      rankings: _,
+      feedback: _,
+    } = after
 
     only_own_name = names.all_changes(before.names, (member_id, _, _) => member_id == tx.user_id)
     tx.guard_rule(
@@ -147,7 +170,8 @@ pub State is saved_state.Stored {
 
     kept_own_scores = tx.keeps_rule(
       "a judge marks only their own card, while they hold it",
-      rules.only_its_judge_marks(before, after, tx.user_id, before.scores, after.scores),
+      rules.only_its_judge_marks(before, after, tx.user_id, before.scores, after.scores)
+        and rules.only_its_judge_marks(before, after, tx.user_id, before.flavors, after.flavors),
     )
     proved require kept_own_scores
 
@@ -164,10 +188,16 @@ pub State is saved_state.Stored {
     proved require kept_cards
 
     kept_closing = tx.keeps_rule(
-      "a contest closes with every card in, and only then has a ranking",
+      "a contest closes with every card in",
       rules.closes_with_every_card(before, after),
     )
     proved require kept_closing
+
+    kept_results = tx.keeps_rule(
+      "results are saved only at closing",
+      rules.results_come_at_closing(before, after),
+    )
+    proved require kept_results
 
     tx.guard_rule("a ranking is the count of the cards", rules.ranking_is_the_count(before, after))
 

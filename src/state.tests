@@ -194,13 +194,13 @@ fn all_handed_in() -> State {
   sample
 }
 
-test "a contest closes with every card in, and only then has a ranking" {
-  (rule, before) =
-    ("a contest closes with every card in, and only then has a ranking", all_handed_in())
+test "a contest closes with every card in, and has a ranking only then" {
+  (rule, before) = ("a contest closes with every card in", all_handed_in())
   expect broken_by("salma", before, db => close(edit db)) == ""
   expect broken_by("salma", scored_state(), db => close(edit db)) == rule
   expect broken_by("salma", before, db => db.contests.put("c", contest_at(:closed))) == rule
-  expect broken_by("salma", before, db => db.rankings.put("c", sealed.count(db, "c"))) == rule
+  expect broken_by("salma", before, db => db.rankings.put("c", sealed.count(db, "c")))
+    == "results are saved only at closing"
 
   var one_judge = scored_state()
   one_judge.seats.remove(("c", "ali"))
@@ -223,4 +223,12 @@ test "a closed contest never changes" {
   expect broken_by("salma", before, db => db.contests.remove("c")) == rule
   expect broken_by("salma", before, db => db.oils.put(("c", "b"), oil_of(none))) == rule
   expect broken_by("salma", before, db => db.seats.put(("c", "cyrine"), Seat {})) == rule
+}
+
+test "flavors and feedback are held to the same rules as scores and the ranking" {
+  noted = Private<List<Flavor>>("bechir", [:musty])
+  expect broken_by("ali", state_at(:tasting), db => db.flavors.put(("c", "bechir", 100), noted))
+    == "a judge marks only their own card, while they hold it"
+  expect broken_by("salma", all_handed_in(), db => db.feedback.put("c", Map()))
+    == "results are saved only at closing"
 }

@@ -34,7 +34,7 @@ fn lineup_of(db: State, user: User, contest_id: Str) -> Lineup {
     codes: glasses.serving_order(pours),
     oils: pours.size,
     repeats: votes.repeat_count(pours),
-    judges: db.judge_ids(contest_id).size,
+    judges: db.seats.count_under(contest_id),
   }
 }
 

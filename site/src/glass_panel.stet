@@ -1,4 +1,5 @@
 // What a judge fills in for one glass.
+import ../../share/flavors { Flavor }
 import ../../share/scale { Score, top_score }
 import ../../src/scoring { Mark }
 
@@ -34,4 +35,31 @@ pub view GlassPanel(contest_id: Text, mark: Mark, is_locked: Bool) {
       }
     </div>
   }
+  <div class="flavors" role="group" aria-label="What you noticed">
+    <small class="muted">
+      "Anything you noticed, for the grower. It doesn't affect the score."
+    </small>
+    for flavor in Flavor.all {
+      <FlavorButton contest_id={contest_id} mark={mark} flavor={flavor} is_locked={is_locked}/>
+    }
+  </div>
+}
+
+view FlavorButton(contest_id: Text, mark: Mark, flavor: Flavor, is_locked: Bool) {
+  live saving = Server.scoring.note.pending.last_where(call => {
+    call.args.contest_id == contest_id
+      and call.args.code == mark.code
+      and call.args.flavor == flavor
+  })
+
+  live is_noticed = @saving?.args.is_noticed else mark.flavors.has(flavor)
+
+  <button
+    class.fault={flavor.is_fault}
+    aria-pressed={@is_noticed}
+    disabled={is_locked}
+    on.click={Server.scoring.note(contest_id, mark.code, flavor, not @is_noticed)}
+  >
+    {flavor.label}
+  </button>
 }

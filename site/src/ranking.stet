@@ -4,6 +4,7 @@ import icons { Icon }
 import extra/data_table
 import ../../share/scale { Average, top_score }
 import ../../src/results { Ranking, Standing }
+import ./feedback_cards { FeedbackCards }
 import ./pouring_screens { PrintButton }
 
 pub view Results(ranking: Ranking) {
@@ -18,6 +19,7 @@ pub view Results(ranking: Ranking) {
     <PrintButton/>
   </header>
   <RankingTable standings={ranking.standings}/>
+  <FeedbackCards ranking={ranking}/>
 }
 
 table prize_name(place: Int) -> Str {
