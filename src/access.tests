@@ -60,7 +60,7 @@ fn set_up_users(name: Str) -> Customer {
     (invited("clerk-{name}", :steward), invited("left-{name}", :steward))
   Customer {
     people: set_up_contests(admin, name) + [user],
-    staff: [copy admin, copy clerk],  // They may see every user's data.
+    staff: [copy admin, copy clerk],  // secrets.tests checks what's hidden even from them.
     staff_only: ["/_calls/people/*", only_for_stewards],
     refused: [(signed_out, "/_calls/account/my_name"), (clerk, only_for_admins)],
     leavers: [(leaver, admin.new_call(Server.people.set_disabled(leaver_id, true)))],

@@ -3,6 +3,8 @@ import server/scenarios { anonymous }
 import ./account { join_by_form, joined, signed_in }
 import ./main { play }
 import ./people { invited }
+import ./scoring
+import ./village { open_prize }
 
 with scenarios
 
@@ -88,5 +90,21 @@ test "a steward who is demoted can't run their contest until they're restored" {
     expect salma.send(renaming) fails e and e.kind is :forbidden
     admin.send(Server.people.set_role(salma_id, :steward))
     expect salma.send(renaming).name == "Cup"
+  })
+}
+
+test "a contest can be called off during its tasting, which leaves another as it was" {
+  play(() => {
+    (prize, ali, _) = open_prize()
+    other = village.Prize { ..prize, id: prize.steward.send(Server.contests.start(details("Cup"))) }
+    _ = other.register("Dhahab")
+    ali.client.send(Server.scoring.note(prize.id, prize.codes()[0], :bitter, true))
+    prize.hand_in(ali, [10, 10, 12, 14])
+
+    prize.steward.send(
+      Server.contests.cancel(Seen.of(prize.steward.send(Server.contests.get(prize.id))))
+    )
+    expect ali.client.send(Server.scoring.card(prize.id)) fails e and e.kind is :not_found
+    expect other.listed_oils().map(oil => oil.entry.name) == ["Dhahab"]
   })
 }
