@@ -113,6 +113,7 @@ fieldset[name=code] { display: contents }
 /* A judge's scorecard */
 .hand-in { display: flex; gap: 1rem; align-items: center; justify-content: space-between }
 .hand-in > div { display: grid; gap: .35rem; flex: 0 1 22rem }
+.hand-in p, .hand-in progress, .notice h2, .notice p { margin: 0 }
 .hand-in progress { width: 100% }
 .hand-in button { flex: none }
 .scorecard {

@@ -120,10 +120,12 @@ test "a judge waits for the glasses, scores them all, and hands in" with test_ta
     }
 
     expect tray(tab) == ["14", "0", "20", "–"] and tab.is_visible("3 of 4 glasses scored")
-    expect tab.is_disabled("Hand in my card") and tab.is_disabled("Next glass")
+    expect tab.is_disabled("Hand in my card") and not tab.is_visible("Next glass")
     tab.reload()
     expect tab.is_visible("Glass {codes[3]}")
     tab.click("Score 9")
+    tab.click("Finish")
+    expect tab.is_focused("Hand in my card")
     tab.click("Hand in my card")
     expect tab.is_disabled("Score 10") and tab.is_visible("9 / 20")
 
@@ -132,6 +134,21 @@ test "a judge waits for the glasses, scores them all, and hands in" with test_ta
     tab.click("Glass {codes[0]}, scored 14")
     tab.click("Score 15")
     expect scores_of(prize, ali) == [15, 0, 20, 9]
+  })
+}
+
+test "finishing with a glass skipped goes back to that glass" with test_tabs {
+  play(() => {
+    (prize, ali, _) = open_prize()
+    codes = prize.codes()
+    for i in [0, 2, 3] {
+      ali.client.send(Server.scoring.score(prize.id, codes[i], 11))
+    }
+
+    tab = prize.open(ali.client, "/card")
+    tab.click("Glass {codes[3]}, scored 11")
+    tab.click("Finish")
+    expect tab.is_visible("Glass {codes[1]}")
   })
 }
 

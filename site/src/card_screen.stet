@@ -44,7 +44,7 @@ view HandIn(contest_id: Text, marks: List<Mark>, has_handed_in: Bool) {
   <div class="hand-in">
     if has_handed_in {
       <p role="status">
-        <strong>"Handed in."</strong> " The results come when the steward closes."
+        <strong>"Handed in."</strong> " The results come at closing."
       </p>
       <button on.click={await Server.scoring.take_back(contest_id)}>"Take it back"</button>
     } else {
@@ -53,6 +53,7 @@ view HandIn(contest_id: Text, marks: List<Mark>, has_handed_in: Bool) {
         <progress value={@scored} max={marks.size} aria-label="Glasses scored"></progress>
       </div>
       <button
+        id="hand-in"
         class.primary={@scored == marks.size}
         disabled={@scored < marks.size}
         on.click={await Server.scoring.hand_in(contest_id)}
@@ -71,6 +72,12 @@ view Tray(contest_id: Text, marks: List<Mark>, is_locked: Bool) {
     @position = next
     Window.scroll_into_view("glass-{next}")
     Window.focus("tasting")
+  }
+
+  // On a phone, a glass that was skipped and the button that hands in are both out of sight by now.
+  action finish() {
+    if marks.find_where(mark => mark.score is none) is some(skipped) { return turn_to(skipped) }
+    Window.focus("hand-in")
   }
 
   <div class="scorecard">
@@ -98,14 +105,14 @@ view Tray(contest_id: Text, marks: List<Mark>, is_locked: Bool) {
             <Icon name={icons.arrow_left}/>
             "Previous"
           </button>
-          <button
-            class="end"
-            disabled={@position + 1 == marks.size}
-            on.click={turn_to(@position + 1)}
-          >
-            "Next glass"
-            <Icon name={icons.arrow_right}/>
-          </button>
+          if @position + 1 < marks.size {
+            <button class="end" on.click={turn_to(@position + 1)}>
+              "Next glass"
+              <Icon name={icons.arrow_right}/>
+            </button>
+          } else if not is_locked {
+            <button class="end" on.click={finish()}>"Finish" <Icon name={icons.check}/></button>
+          }
         </div>
       </div>
     }

@@ -61,3 +61,7 @@ pub view Shell(children: view()) in Layout {
 // An input and its label. If what's typed is refused, Stet puts the reason after the label, inside
 // the div.
 pub view Field(label: Str, ...input) {<div><label>{label} <input .../></label></div>}
+
+pub view PrintButton() {
+  <button class="screen-only" on.click={Window.print()}><Icon name={icons.printer}/>"Print"</button>
+}

@@ -5,6 +5,7 @@ import icons { Icon }
 import extra/data_table
 import ../../src/tasting { Glass }
 import ./contest_frame { ContestFrame }
+import ./layout { PrintButton }
 
 data SheetRow { code: Int, oil: Text, grower: Text, twin: Text }
 SheetRow is fields.Fields
@@ -71,8 +72,4 @@ view LabelsScreen(id: Text) at "/contests/{id}/pouring/labels" in ContestFrame {
       </ul>
     }
   }
-}
-
-pub view PrintButton() {
-  <button class="screen-only" on.click={Window.print()}><Icon name={icons.printer}/>"Print"</button>
 }

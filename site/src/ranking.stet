@@ -5,7 +5,7 @@ import extra/data_table
 import ../../share/scale { Average, top_score }
 import ../../src/results { Ranking, Standing }
 import ./feedback_cards { FeedbackCards }
-import ./pouring_screens { PrintButton }
+import ./layout { PrintButton }
 
 pub view Results(ranking: Ranking) {
   <ol class="podium">
