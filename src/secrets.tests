@@ -1,5 +1,6 @@
 // Each of these plays a scene twice, changing only a secret. The outsiders then try every query and
 // every mutation, and the test fails if they're sent anything different in the two runs.
+import calls { Seen }
 import server/scenarios { Reply, anonymous }
 import server/two_worlds
 import ./account { signed_in }
@@ -61,6 +62,7 @@ test "during the tasting, nobody else can tell what a judge has scored" {
       () => ali.client.post_call(Server.scoring.score(prize.id, code, 4)),
       () => ali.client.post_call(Server.scoring.score(prize.id, code, 19)),
     )
+    expect prize.close() fails _
   })
 }
 
@@ -83,5 +85,7 @@ test "after closing, nobody else can tell how consistent a judge was" {
       () => hand_in_with_repeat(prize, ali, 10, 18),
     )
     prize.close()
+    withdrawing = Server.oils.withdraw(prize.id, Seen.of(prize.listed_oils()[0]))
+    expect prize.steward.send(withdrawing) fails _
   })
 }
