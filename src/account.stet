@@ -1,5 +1,5 @@
 // Joining, signing in, and a user's own account.
-import calls
+import calls { Edit }
 import server/backend { Password, Session, User }
 import ../share/joining { anyone_may_join }
 import ./account_mail
@@ -16,7 +16,16 @@ pub fn check_exists(db: State, user_id: Str) {
   if not db.names.has(user_id) { fail calls.invalid("That account no longer exists.") }
 }
 
-export query my_name(user: User, db: State) -> Text { name_of(db, user.id) }
+export query my_name(user: User, db: State) -> UserName {
+  db.names.get(user.id) else panic("every account has a name")
+}
+
+// The first admin starts out as "Admin", and a steward may have misspelled an invitation.
+export mutation rename(user: User, edit db: State, name: Edit<UserName>) -> UserName {
+  new_name = name.over(my_name(user, db))
+  db.names.put(user.id, new_name)
+  new_name
+}
 
 export query is_steward(user: User) -> Bool { user.role >= Role.steward.rank() }
 export query is_admin(user: User) -> Bool { user.role >= Role.admin.rank() }

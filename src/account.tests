@@ -82,3 +82,14 @@ test "nobody joins without the code that was mailed to their address" with scena
     expect anonymous().send(Server.account.sign_in("bo@example.com", "a-password")) fails _
   })
 }
+
+test "the first admin can put in their own name" with scenarios, test_tabs {
+  play(() => {
+    admin = signed_in("admin")
+    tab = admin.open_tab("/account")
+    tab.type("Your name", "Salma")
+    tab.click("Save name")
+    expect tab.is_visible("Your name has been saved.")
+    expect admin.send(Server.account.my_name()) == "Salma"
+  })
+}
