@@ -31,7 +31,7 @@ The brief is silent on these. Each says what the app does today.
 8. Only a seated judge scores, only in their own name, and only while the tasting is open and they hold their card.
 9. A card is handed in only with every glass scored, and the steward can't then throw it out.
 10. A contest closes only when every judge on the panel has handed in, and there are at least two.
-11. Nothing about a closed contest ever changes.
+11. Nothing about a closed contest ever changes. One that is canceled before then is deleted with all its oils and scores.
 
 ### The count
 12. Every judge has one, two or three votes, and a more consistent judge never has fewer than a less consistent one.

@@ -165,3 +165,14 @@ pub fn closed_is_final(before: State, after: State) -> Bool {
     and after.rankings.all_changes(before.rankings, (id, _, _) => stage_of(before, id) != :closed)
     and after.feedback.all_changes(before.feedback, (id, _, _) => stage_of(before, id) != :closed)
 }
+
+pub fn canceling_leaves_nothing(before: State, after: State) -> Bool {
+  after.contests.all_changes(before.contests, (id, _, new_contest) => {
+    new_contest is not none
+      or (after.oils.count_under(id) == 0
+        and after.seats.count_under(id) == 0
+        and after.pours.count_under(id) == 0
+        and after.scores.count_under(id) == 0
+        and after.flavors.count_under(id) == 0)
+  })
+}

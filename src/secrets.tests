@@ -19,11 +19,13 @@ test "only the steward can tell which oil is poured twice, and not even its grow
     (ali, _) = (prize.seat("Ali"), prize.seat("Bechir"))
     _ = worlds.secretly_either(
       owner: prize.steward,
-      outsiders: [ali.client, habib.client, signed_in("admin"), anonymous()],
+      outsiders: [copy ali.client, habib.client, signed_in("admin"), anonymous()],
       () => prize.steward.post_call(Server.oils.set_repeat(prize.id, amber, true)),
       () => prize.steward.post_call(Server.oils.set_repeat(prize.id, baraka, true)),
     )
     prize.open_tasting()
+    for code in prize.codes() { ali.client.send(Server.scoring.score(prize.id, code, 12)) }
+    ali.client.send(Server.scoring.hand_in(prize.id))
   })
 }
 

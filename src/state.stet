@@ -204,5 +204,10 @@ pub State is saved_state.Stored {
     kept_closed =
       tx.keeps_rule("a closed contest never changes", rules.closed_is_final(before, after))
     proved require kept_closed
+
+    tx.guard_rule(
+      "a canceled contest leaves nothing",
+      rules.canceling_leaves_nothing(before, after),
+    )
   }
 }

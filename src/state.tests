@@ -54,7 +54,7 @@ test "only a steward can set someone else's name" {
 
 test "only its steward runs a contest" {
   (rule, before) = ("only its steward runs a contest", state_at(:preparing))
-  expect broken_by("salma", before, db => db.contests.remove("c")) == ""
+  expect broken_by("salma", State {}, db => db.contests.put("c", contest_at(:preparing))) == ""
   expect broken_by("ali", before, db => db.contests.remove("c")) == rule
   expect broken_by("ali", before, db => db.contests.put("d", contest_at(:preparing))) == rule
   expect broken_by("ali", before, db => db.oils.put(("c", "a"), oil_of("ali"))) == rule
@@ -231,4 +231,9 @@ test "flavors and feedback are held to the same rules as scores and the ranking"
     == "a judge marks only their own card, while they hold it"
   expect broken_by("salma", all_handed_in(), db => db.feedback.put("c", Map()))
     == "results are saved only at closing"
+}
+
+test "a canceled contest leaves nothing" {
+  expect broken_by("salma", scored_state(), db => db.contests.remove("c"))
+    == "a canceled contest leaves nothing"
 }
