@@ -45,6 +45,7 @@ test "the pouring sheet and the labels have every glass, in the order of their c
     codes = expected.map(it => Text("{it.0}"))
     tab = prize.open(prize.steward, "/pouring")
     expect column(tab, 1) == codes and column(tab, 2) == expected.map(it => it.1)
+    expect column(tab, 3) == expected.map(it => Text("{it.1}'s grower"))
     amber = prize.listed_oils()[0].codes.sorted()
     expect tab.texts(css("td .badge")) == ["Same as {amber[1]}", "Same as {amber[0]}"]
 
