@@ -7,6 +7,7 @@ The brief is silent on these. Each says what the app does today.
 - **A judge who gives every glass the same score** has no gap, and gets three votes. The brief's rule requires that. Such a card adds the same to every oil, so it can't change their order.
 - **Does the steward see a judge's consistency?** No. "Privately" is taken to mean that judge alone, so the steward doesn't see scores either. On a very small panel, people who compare their own cards with the ranking could still work out something about the rest.
 - **Who sees the ranking?** Everyone who is signed in, since a grower may join only after the contest.
+- **Can a grower judge?** Not in a contest that has their oil, since they might know its taste. The app can tell only if the steward names their account on it.
 - **Can a contest change stewards?** No, since two people would then know the glasses. If its steward is demoted or disabled, it waits until they're restored.
 
 ## Rules that always hold
@@ -37,3 +38,13 @@ The brief is silent on these. Each says what the app does today.
 12. Every judge has one, two or three votes, and a more consistent judge never has fewer than a less consistent one.
 13. An oil poured twice counts once, at the average of its two scores.
 14. An oil's score is the average of the judges' scores, weighted by their votes. A higher score always places higher, and equal scores share a place.
+
+## Other rules that people will notice
+- Glass codes are drawn at random from 100 to 999, so a contest takes at most 450 oils. Glasses are served in the order of their codes, and a repeat may happen to stand next to its twin.
+- A contest's day is only shown. Nothing opens or closes by the clock.
+- The steward can correct an oil's details until closing, and can seat a late judge during the tasting. A grower's account has to be named before closing.
+- The steward can excuse a judge who hasn't handed in. That judge's scores don't count, unless they're seated again.
+- A judge can take back their card until closing.
+- Places go by the exact score, which is shown rounded to two decimals. After a tie, places are skipped, as in 1, 1, 3.
+- After closing, the ranking shows everyone which glasses held each oil.
+- Flavors don't affect a score, and a judge who noticed one in both of a repeat's glasses counts once. They're left off a printed ranking.
