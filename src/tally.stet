@@ -1,5 +1,6 @@
 // The count, which turns the judges' cards into a ranking of the oils.
 import ../share/scale { Average }
+import ./by_hand
 import ./glasses { Pour }
 import ./votes { Card }
 
@@ -16,6 +17,8 @@ fn half_points(card: Card, pour: Pour) -> Int {
 
 // Every oil's total is out of the same number of votes, so totals compare as averages would.
 fn total(cards: [Card], pours: [Pour], pour: Pour) -> Int {
+  claim result == by_hand.weighted_sum(cards, pours, pour)
+
   cards.sum(card => votes.earned(card, pours) * half_points(card, pour))
 }
 
@@ -29,6 +32,9 @@ pub data Placing { pour: Pour, place: Int, score: Average }
 pub fn count(cards: [Card], pours: [Pour]) -> List<Placing> {
   require not cards.is_empty()
 
+  // Every score and place is the one that a count by hand gives.
+  claim by_hand.is_ranking(result, cards, pours)
+
   // Each oil is placed once, however often it was poured.
   claim result.size == pours.size
   claim every i in 0..pours.size { result[i].pour == pours[i] }
@@ -37,26 +43,37 @@ pub fn count(cards: [Card], pours: [Pour]) -> List<Placing> {
   claim every i in 0..pours.size {
     every j in 0..pours.size {
       (result[i].place < result[j].place)
-        == (total(cards, pours, pours[i]) > total(cards, pours, pours[j]))
+        == (by_hand.weighted_sum(cards, pours, pours[i])
+          > by_hand.weighted_sum(cards, pours, pours[j]))
     }
   }
 
   // Whatever the judges' votes, an oil never loses to one that no judge liked better on average.
   claim every i in 0..pours.size {
     every j in 0..pours.size {
-      if cards.all(card => half_points(card, pours[i]) >= half_points(card, pours[j])) {
+      if by_hand.none_prefers(cards, pours[j], over: pours[i]) {
         result[i].place <= result[j].place
       }
     }
+  }
+
+  // The winners are just the oils that no other outscored.
+  claim every i in 0..pours.size {
+    (result[i].place == 1) == every pour in pours {
+      by_hand.weighted_sum(cards, pours, pour) <= by_hand.weighted_sum(cards, pours, pours[i])
+    }
+  }
+
+  // No oil is shown with a lower score than one that it beat, and tied oils are shown alike.
+  claim every a in result {
+    every b in result { a.place > b.place or a.score >= b.score }
   }
 
   all_votes = cards.sum(card => votes.earned(card, pours))
   totals = pours.map(pour => total(cards, pours, pour))
   prove every i in 0..pours.size {
     every j in 0..pours.size {
-      if cards.all(card => half_points(card, pours[i]) >= half_points(card, pours[j])) {
-        totals[i] >= totals[j]
-      }
+      if by_hand.none_prefers(cards, pours[j], over: pours[i]) { totals[i] >= totals[j] }
     }
   } by {
     higher_scores_give_a_higher_total(cards, pours, pours[i], pours[j])
@@ -70,9 +87,9 @@ pub fn count(cards: [Card], pours: [Pour]) -> List<Placing> {
 }
 
 proof fn higher_scores_give_a_higher_total(cards: [Card], pours: [Pour], a: Pour, b: Pour) {
-  claim if total(cards, pours, a) returns total_a and total(cards, pours, b) returns total_b {
-    if cards.all(card => half_points(card, a) >= half_points(card, b)) { total_a >= total_b }
-  }
+  require by_hand.none_prefers(cards, b, over: a)
+
+  claim by_hand.weighted_sum(cards, pours, a) >= by_hand.weighted_sum(cards, pours, b)
 
   if cards.size > 0 {
     higher_scores_give_a_higher_total(cards[..cards.size - 1], pours, a, b)

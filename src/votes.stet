@@ -1,5 +1,6 @@
 // How a judge's scores for the repeats earn them one, two or three votes.
 import ../share/scale { gap_for_three_votes, gap_for_two_votes, Score, Votes }
+import ./by_hand
 import ./glasses { Code, Pour }
 
 // One judge's score for each glass. Only a card that has them all is ever counted.
@@ -17,13 +18,23 @@ pub fn gap(card: Card, pour: Pour) -> Int {
   (card[pour.first] - card[second]).abs()
 }
 
-pub fn total_gap(card: Card, pours: [Pour]) -> Int { pours.sum(pour => gap(card, pour)) }
+pub fn total_gap(card: Card, pours: [Pour]) -> Int {
+  claim result == by_hand.summed_gap(card, pours)
 
-pub fn repeat_count(pours: [Pour]) -> Size { pours.count(pour => pour.second is not none) }
+  pours.sum(pour => gap(card, pour))
+}
+
+pub fn repeat_count(pours: [Pour]) -> Size {
+  claim result == by_hand.repeats(pours)
+
+  pours.count(pour => pour.second is not none)
+}
 
 // A judge's votes depend on their own card alone, so they say nothing about anyone else's. This
 // compares totals and not averages, so nothing is rounded.
 pub fn earned(card: Card, pours: [Pour]) -> Votes {
+  claim result == by_hand.votes_for(card, pours)
+
   (total, repeats) = (total_gap(card, pours), repeat_count(pours))
   if total <= gap_for_three_votes * repeats { return 3 }
   if total <= gap_for_two_votes * repeats { return 2 }
@@ -33,7 +44,8 @@ pub fn earned(card: Card, pours: [Pour]) -> Votes {
 // Every judge has the same repeats, so the smaller total gap is also the smaller average.
 pub proof fn more_consistent_never_gets_less(steady: Card, shaky: Card, pours: [Pour]) {
   claim if earned(steady, pours) returns steady_votes and earned(shaky, pours) returns shaky_votes {
-    total_gap(steady, pours) > total_gap(shaky, pours) or steady_votes >= shaky_votes
+    by_hand.summed_gap(steady, pours) > by_hand.summed_gap(shaky, pours)
+      or steady_votes >= shaky_votes
   }
 }
 
@@ -44,4 +56,18 @@ pub proof fn matching_every_repeat_earns_three(card: Card, pours: [Pour]) {
   }
 
   claim if earned(card, pours) returns votes { votes == 3 }
+}
+
+// A judge can't gain a vote by drifting further on a repeat, whatever they give the other oils.
+pub proof fn closer_on_every_repeat_never_gets_less(steady: Card, shaky: Card, pours: [Pour]) {
+  require every pour in pours {
+    if pour.second is some(second) {
+      (by_hand.points(steady, pour.first) - by_hand.points(steady, second)).abs()
+        <= (by_hand.points(shaky, pour.first) - by_hand.points(shaky, second)).abs()
+    }
+  }
+
+  claim if earned(steady, pours) returns steady_votes and earned(shaky, pours) returns shaky_votes {
+    steady_votes >= shaky_votes
+  }
 }

@@ -1,0 +1,70 @@
+// Rules 12 to 14 of NOTES.md, as a steward would work them out with a pencil. The claims in
+// votes.stet and tally.stet compare the real count with this, so it mustn't use their functions, or
+// the numbers in share/scale.stet. It's never run.
+import ../share/scale { Average }
+import ./glasses { Code, Pour }
+import ./tally { Placing }
+import ./votes { Card }
+
+// The real count panics at a glass that has no score, so the 0 is never counted.
+pub spec fn points(card: Card, code: Code) -> Int { card.get(code) else 0 }
+
+// ## A judge's votes
+
+pub spec fn repeats(pours: [Pour]) -> Int { pours.count(pour => pour.second is not none) }
+
+// How far apart the judge's two scores are, added up over every oil that was poured twice.
+pub spec fn summed_gap(card: Card, pours: [Pour]) -> Int {
+  pours.sum(pour => if pour.second is some(second) {
+    max(points(card, pour.first), points(card, second))
+      - min(points(card, pour.first), points(card, second))
+  } else {
+    0
+  })
+}
+
+// An average gap of up to 1 point earns three votes, up to 3 earns two, and more earns one.
+pub spec fn votes_for(card: Card, pours: [Pour]) -> Int {
+  (gap, count) = (summed_gap(card, pours), repeats(pours))
+  if gap > 3 * count { 1 } else if gap > count { 2 } else { 3 }
+}
+
+// ## An oil's score
+
+// Twice the average of the judge's scores for the oil, so that it's a whole number.
+pub spec fn doubled_average(card: Card, pour: Pour) -> Int {
+  match pour.second {
+    some(second) => points(card, pour.first) + points(card, second)
+    none => 2 * points(card, pour.first)
+  }
+}
+
+pub spec fn none_prefers(cards: [Card], pour: Pour, over: Pour) -> Bool {
+  every card in cards { doubled_average(card, pour) <= doubled_average(card, over) }
+}
+
+// An oil's exact score is `weighted_sum` divided by twice `all_votes`.
+pub spec fn weighted_sum(cards: [Card], pours: [Pour], pour: Pour) -> Int {
+  cards.sum(card => votes_for(card, pours) * doubled_average(card, pour))
+}
+
+pub spec fn all_votes(cards: [Card], pours: [Pour]) -> Int {
+  cards.sum(card => votes_for(card, pours))
+}
+
+// Whether `shown` is `sum / count` to the nearest hundredth, with a half rounded up.
+pub spec fn is_rounded(shown: Average, sum: Int, count: Int) -> Bool {
+  (2 * shown.units - 1) * count <= 200 * sum < (2 * shown.units + 1) * count
+}
+
+// ## The ranking
+
+// Each oil is there once, with its score. Its place is one more than the oils that scored higher.
+pub spec fn is_ranking(ranking: [Placing], cards: [Card], pours: [Pour]) -> Bool {
+  ranking.size == pours.size and every i, placing in ranking {
+    own = weighted_sum(cards, pours, pours[i])
+    placing.pour == pours[i]
+      and placing.place == 1 + pours.count(other => weighted_sum(cards, pours, other) > own)
+      and is_rounded(placing.score, own, 2 * all_votes(cards, pours))
+  }
+}
