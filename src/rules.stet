@@ -3,6 +3,7 @@
 import server/private_rows { Private }
 import server/store
 import ../share/scale { min_judges, min_oils }
+import ./audit
 import ./glasses
 import ./sealed
 import ./state { MarkKey, OilKey, Stage, State }
@@ -151,7 +152,8 @@ fn is_closing(before: State, after: State, id: Str) -> Bool {
 
 pub fn ranking_is_the_count(before: State, after: State) -> Bool {
   after.rankings.all_changes(before.rankings, (id, _, ranking) => {
-    stage_of(after, id) != :closed or ranking == sealed.count(after, id)
+    stage_of(after, id) != :closed
+      or (ranking is some(placings) and audit.is_the_count(after, id, placings))
   })
 }
 

@@ -6,13 +6,22 @@ import ./feedback { Noticed }
 import ./glasses { Code, Pour }
 import ./state { MarkKey, SeatKey, State }
 import ./tally { Placing }
+import ./votes { Card }
 
 fn unseal<T: Copy + Owned>(stored: Private<T>) -> T {
   stored.read(private_rows.read_as(stored.owner)) else panic("that's its owner")
 }
 
+// What's in a row, if there is one.
+pub fn opened<T: Copy + Owned>(row: Private<T>?) -> T? { unseal(try row) }
+
 pub fn pours(db: State, contest_id: Str) -> List<Pour> {
-  db.pours.all().under(contest_id).values().map(unseal)
+  spec all_keys = db.pours.keys_in(:under(contest_id))
+  claim result.size == all_keys.size
+  claim every i, key in all_keys { opened(db.pours.row(key)) == result[i] }
+
+  keys = db.pours.keys_in(:under(contest_id))
+  keys.map(key => opened(db.pours.get(key)) else panic("each key has a row"))
 }
 
 // One judge's scores, or their flavors, by glass.
@@ -20,13 +29,40 @@ fn by_glass<T: Copy + Owned>(
   marks: store.Table<MarkKey, Private<T>>,
   seat: SeatKey,
 ) -> Map<Code, T> {
-  Map.of(marks.all().under(seat).to_list(), (((_, _, code), mark)) => (Code(code), unseal(mark)))
+  claim every code: Code {
+    identical(result.get(code), opened(marks.row((seat.0, seat.1, code))))
+  }
+
+  var found = Map<Code, T>()
+  for code in 100..=999 {
+    invariant every other: Code {
+      identical(
+        found.get(other),
+        if other < code { opened(marks.row((seat.0, seat.1, other))) } else { none },
+      )
+    }
+
+    if opened(marks.get((seat.0, seat.1, code))) is some(mark) { found[code] = mark }
+  }
+
+  found
 }
 
 // Only the judges who are on the panel are counted, here and in the feedback.
+pub fn cards(db: State, contest_id: Str) -> List<Card> {
+  spec seats = db.seats.keys_in(:under(contest_id))
+  claim result.size == seats.size
+  claim every i, seat in seats {
+    every code: Code {
+      result[i].get(code) == opened(db.scores.row((seat.0, seat.1, code)))
+    }
+  }
+
+  db.seats.keys_in(:under(contest_id)).map(seat => by_glass(db.scores, seat))
+}
+
 pub fn count(db: State, contest_id: Str) -> List<Placing> {
-  cards = db.seats.all().under(contest_id).keys().map(seat => by_glass(db.scores, seat))
-  tally.count(cards, pours(db, contest_id))
+  tally.count(cards(db, contest_id), pours(db, contest_id))
 }
 
 pub fn feedback_by_oil(db: State, contest_id: Str) -> Map<Text, List<Noticed>> {

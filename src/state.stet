@@ -199,7 +199,11 @@ pub State is saved_state.Stored {
     )
     proved require kept_results
 
-    tx.guard_rule("a ranking is the count of the cards", rules.ranking_is_the_count(before, after))
+    kept_count = tx.keeps_rule(
+      "a ranking is the count of the cards",
+      rules.ranking_is_the_count(before, after),
+    )
+    proved require kept_count
 
     kept_closed =
       tx.keeps_rule("a closed contest never changes", rules.closed_is_final(before, after))

@@ -216,6 +216,34 @@ test "a ranking is the count of the cards" {
   expect broken == "a ranking is the count of the cards"
 }
 
+test "a ranking counts every seated judge and every oil, and nothing else" {
+  var before = all_handed_in()
+  before.scores.put(("c", "ali", 102), Private("ali", 20))
+  for code in 100..=102 {
+    before.scores.put(("c", "excused", code), Private("excused", 0))
+  }
+
+  before.pours.put(("d", "new"), Private("salma", new_pour(102)))
+  expect broken_by("salma", before, db => close(edit db)) == ""
+
+  // Each of these counts the contest as if one row were different.
+  var mistaken = copy before
+  match each(0..5) {
+    0 => mistaken.seats.put(("c", "excused"), Seat { has_handed_in: true })
+    1 => mistaken.seats.remove(("c", "bechir"))
+    2 => mistaken.pours.remove(("c", "b"))
+    3 => add_oil(edit mistaken, new_pour(102))
+    else => mark(edit mistaken, "ali", 102)
+  }
+
+  broken = broken_by("salma", before, db => {
+    close(edit db)
+    db.rankings.put("c", sealed.count(mistaken, "c"))
+  })
+
+  expect broken == "a ranking is the count of the cards"
+}
+
 test "a closed contest never changes" {
   rule = "a closed contest never changes"
   var before = all_handed_in()
