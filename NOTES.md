@@ -38,6 +38,7 @@ The brief is silent on these. Each says what the app does today.
 12. Every judge has one, two or three votes, and a more consistent judge never has fewer than a less consistent one.
 13. An oil poured twice counts once, at the average of its two scores.
 14. An oil's score is the average of the judges' scores, weighted by their votes. A higher score always places higher, and equal scores share a place.
+15. The votes that a judge is shown are those that their card had in the ranking. Both are saved at closing. A contest that closed before votes were saved works them out from the card, so it has to keep the gaps of 1 and 3 if those ever change.
 
 ## Other rules that people will notice
 - Glass codes are drawn at random from 100 to 999, so a contest takes at most 450 oils. Glasses are served in the order of their codes, and a repeat may happen to stand next to its twin.

@@ -4,6 +4,7 @@ import calls
 import server/backend { User }
 import server/private_rows { Private }
 import ../share/flavors { Flavor }
+import ../share/scale { Votes }
 import ./feedback { Noticed }
 import ./glasses { Code, Pour }
 import ./roles { Role }
@@ -132,9 +133,17 @@ pub fn check_may_mark(db: State, user: User, contest_id: Str, code: Code) {
 
 // The scores that this judge has given so far.
 pub fn own_card(db: State, user: User, contest_id: Str) -> Card {
+  claim if succeeds {
+    every code in contest(db, contest_id).codes { is_as_saved(db, user, contest_id, result, code) }
+  }
+
   _ = seat(db, user, contest_id)
+  codes = contest(db, contest_id).codes
   var card = Card()
-  for code in contest(db, contest_id).codes {
+  for done, code in codes {
+    invariant every other in codes[..done] { is_as_saved(db, user, contest_id, card, other) }
+    invariant every other, _ in card { is_as_saved(db, user, contest_id, card, other) }
+
     stored = db.scores.get((contest_id, user.id, code)) else continue
     card[code] = own(user, stored) else panic("a score belongs to its judge")
   }
@@ -142,9 +151,19 @@ pub fn own_card(db: State, user: User, contest_id: Str) -> Card {
   card
 }
 
+spec fn is_as_saved(db: State, user: User, contest_id: Str, card: Card, code: Code) -> Bool {
+  card.get(code).map(score => Private(user.id, score)) == db.scores.row((contest_id, user.id, code))
+}
+
 pub fn own_flavors(db: State, user: User, contest_id: Str, code: Code) -> List<Flavor> {
   stored = db.flavors.get((contest_id, user.id, code)) else return []
   own(user, stored) else panic("a flavor belongs to its judge")
+}
+
+// The votes that this judge's card had in the ranking.
+pub fn own_votes(db: State, user: User, contest_id: Str) -> Votes? {
+  stored = try db.counted_votes.get((contest_id, user.id))
+  own(user, stored) else panic("votes belong to their judge")
 }
 
 // ## Results

@@ -17,6 +17,24 @@ pub fn is_the_count(db: State, contest_id: Str, ranking: [Placing]) -> Bool {
     and ranking == tally.count(cards, pours)
 }
 
+// Each seated judge owns a row with the votes that their card has in the count.
+pub fn has_counted_votes(db: State, contest_id: Str) -> Bool {
+  claim if sealed.panel_votes(db, contest_id) returns counted {
+    result == every i, seat in db.seats.keys_in(:under(contest_id)) {
+      db.counted_votes.row(seat)?.owner == seat.1
+        and opened(db.counted_votes.row(seat)) == counted[i]
+    }
+  }
+
+  (cards, pours) = (sealed.cards(db, contest_id), sealed.pours(db, contest_id))
+  for i, seat in db.seats.keys_in(:under(contest_id)) {
+    saved = db.counted_votes.get(seat)
+    if saved?.owner != seat.1 or opened(saved) != votes.earned(cards[i], pours) { return false }
+  }
+
+  true
+}
+
 // Each of the contest's pours is there once, and no other.
 fn are_the_pours(db: State, contest_id: Str, pours: [Pour]) -> Bool {
   keys = db.pours.keys_in(:under(contest_id))

@@ -1,13 +1,16 @@
 // Closing a contest, which counts the cards and publishes the ranking.
 import calls
 import server/backend { User }
-import ../share/scale { min_judges }
+import server/private_rows { Private }
+import server/store
+import ../share/scale { min_judges, Votes }
 import ./access
 import ./account
 import ./sealed
-import ./state { Contest, State }
+import ./state { Contest, SeatKey, State }
 
-// The ranking is saved and not worked out on demand, so no later release can change who won.
+// The ranking and the votes are saved and not worked out on demand, so no later release can change
+// who won, or what a judge is told that their card counted for.
 export mutation close(user: User, edit db: State, id: Text) {
   contest = access.until_closed(db, user, id)
   if contest.stage is :preparing { fail calls.invalid("The tasting hasn't opened yet.") }
@@ -21,7 +24,34 @@ export mutation close(user: User, edit db: State, id: Text) {
     fail calls.invalid("{name} hasn't handed in their card. Wait for it, or excuse them.")
   }
 
+  save_votes(edit db.counted_votes, db.seats.keys_in(:under(id)), sealed.panel_votes(db, id))
   db.rankings.put(id, sealed.count(db, id))
   db.feedback.put(id, sealed.feedback_by_oil(db, id))
   db.contests.put(id, Contest { ..contest, stage: :closed })
+}
+
+fn save_votes(edit saved: store.Table<SeatKey, Private<Votes>>, seats: [SeatKey], votes: [Votes]) {
+  proved require seats.all_distinct(seat => seat)
+
+  claim saved.has_same_origin(old saved)
+  claim every i, seat in seats {
+    saved.row(seat)?.owner == seat.1 and sealed.opened(saved.row(seat)) == votes[i]
+  }
+
+  claim every key: SeatKey {
+    seats.has(key) or identical(saved.row(key), (old saved).row(key))
+  }
+
+  for done, seat in seats {
+    invariant saved.has_same_origin(old saved)
+    invariant every i in 0..done {
+      saved.row(seats[i])?.owner == seats[i].1 and sealed.opened(saved.row(seats[i])) == votes[i]
+    }
+
+    invariant every key: SeatKey {
+      seats.has(key) or identical(saved.row(key), (old saved).row(key))
+    }
+
+    saved.put(seat, Private(seat.1, votes[done]))
+  }
 }

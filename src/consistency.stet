@@ -1,8 +1,10 @@
 // What a judge learns about themselves after closing. It takes no judge's id, so there's no way to
 // ask about anyone else.
 import server/backend { User }
+import server/private_rows { Private }
 import ../share/scale { Average, Score, Votes }
 import ./access
+import ./by_hand
 import ./glasses { Code }
 import ./state { State }
 import ./tally { Placing }
@@ -42,6 +44,18 @@ fn tasted(db: State, contest_id: Str, card: Card, placing: Placing) -> TastedOil
 }
 
 export query mine(user: User, db: State, contest_id: Text) -> Report {
+  // A judge is shown the votes that were counted, whatever their card would earn today.
+  claim if succeeds and db.counted_votes.row((contest_id, user.id)) is some(saved) {
+    saved == Private(user.id, result.votes)
+  }
+
+  // The gap is that of their own card, on the repeats that were ranked.
+  claim if succeeds {
+    spec own = access.own_card(db, user, contest_id)
+    spec ranked = access.ranking(db, contest_id).map(placing => placing.pour)
+    by_hand.is_rounded(result.average_gap, by_hand.summed_gap(own, ranked), by_hand.repeats(ranked))
+  }
+
   card = access.own_card(db, user, contest_id)
 
   // The glasses come from the published ranking, so there's no report before there's one of those.
@@ -49,7 +63,8 @@ export query mine(user: User, db: State, contest_id: Text) -> Report {
   pours = placings.map(placing => placing.pour)
   oils = placings.map(placing => tasted(db, contest_id, card, placing))
   Report {
-    votes: votes.earned(card, pours),
+    // A contest that closed before votes were saved has none.
+    votes: access.own_votes(db, user, contest_id) else votes.earned(card, pours),
     average_gap: average(votes.total_gap(card, pours), votes.repeat_count(pours)),
     oils: oils.sorted_by(oil => (oil.place, oil.name[..])),
   }

@@ -1,7 +1,9 @@
 import test_tabs { css }
+import server/backend
 import server/scenarios { wait }
 import ./account { signed_in }
 import ./main { play }
+import ./state
 import ./village { closed_prize, column, open_prize, ready_prize }
 
 with scenarios
@@ -57,4 +59,28 @@ test "there's no report before closing, and none for anyone who didn't judge" {
       expect other.send(Server.consistency.mine(prize.id)) fails e and e.kind is :forbidden
     }
   })
+}
+
+// Ali's two scores for the repeat are `gap` apart.
+fn closed_with_gap(gap: Int) -> State {
+  var db = state.all_handed_in()
+  db.scores.put(("c", "ali", 101), Private("ali", 12 + gap))
+  state.close(edit db)
+  db
+}
+
+test "a judge is shown the votes that were counted, even if a later release would give others" {
+  var db = closed_with_gap(0)
+  db.counted_votes.put(("c", "ali"), Private("ali", 1))
+  expect mine(backend.fake_user("ali"), db, "c").votes == 1
+  expect mine(backend.fake_user("bechir"), db, "c").votes == 3
+}
+
+// These gaps are those of the first release. Such a contest has to keep them if share/scale
+// changes.
+test "a contest that closed before votes were saved shows those that it was counted with" {
+  (gap, expected) = each((1, 3), (2, 2), (3, 2), (4, 1))
+  var db = closed_with_gap(gap)
+  db.counted_votes.clear()
+  expect mine(backend.fake_user("ali"), db, "c").votes == expected
 }

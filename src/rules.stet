@@ -144,6 +144,10 @@ pub fn closes_with_every_card(before: State, after: State) -> Bool {
 pub fn results_come_at_closing(before: State, after: State) -> Bool {
   after.rankings.all_changes(before.rankings, (id, _, _) => is_closing(before, after, id))
     and after.feedback.all_changes(before.feedback, (id, _, _) => is_closing(before, after, id))
+    and after.counted_votes.all_changes(
+      before.counted_votes,
+      (key, _, _) => is_closing(before, after, key.0) and after.seats.has(key),
+    )
 }
 
 fn is_closing(before: State, after: State, id: Str) -> Bool {
@@ -157,6 +161,12 @@ pub fn ranking_is_the_count(before: State, after: State) -> Bool {
   })
 }
 
+pub fn votes_are_as_counted(before: State, after: State) -> Bool {
+  after.rankings.all_changes(before.rankings, (id, _, _) => {
+    stage_of(after, id) != :closed or audit.has_counted_votes(after, id)
+  })
+}
+
 pub fn closed_is_final(before: State, after: State) -> Bool {
   after.contests.all_changes(before.contests, (id, _, _) => stage_of(before, id) != :closed)
     and after.oils.all_changes(before.oils, (key, _, _) => stage_of(before, key.0) != :closed)
@@ -166,6 +176,10 @@ pub fn closed_is_final(before: State, after: State) -> Bool {
     and after.flavors.all_changes(before.flavors, (key, _, _) => stage_of(before, key.0) != :closed)
     and after.rankings.all_changes(before.rankings, (id, _, _) => stage_of(before, id) != :closed)
     and after.feedback.all_changes(before.feedback, (id, _, _) => stage_of(before, id) != :closed)
+    and after.counted_votes.all_changes(
+      before.counted_votes,
+      (key, _, _) => stage_of(before, key.0) != :closed,
+    )
 }
 
 pub fn canceling_leaves_nothing(before: State, after: State) -> Bool {

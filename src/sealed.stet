@@ -2,6 +2,8 @@
 // claim in main.stet refuses any query that does.
 import server/private_rows { Private }
 import server/store
+import ../share/scale { Votes }
+import ./by_hand
 import ./feedback { Noticed }
 import ./glasses { Code, Pour }
 import ./state { MarkKey, SeatKey, State }
@@ -65,7 +67,18 @@ pub fn count(db: State, contest_id: Str) -> List<Placing> {
   tally.count(cards(db, contest_id), pours(db, contest_id))
 }
 
+// Each seated judge's votes, in the order of their seats.
+pub fn panel_votes(db: State, contest_id: Str) -> List<Votes> {
+  claim result.size == cards(db, contest_id).size
+  claim every i, card in cards(db, contest_id) {
+    result[i] == by_hand.votes_for(card, pours(db, contest_id))
+  }
+
+  poured = pours(db, contest_id)
+  cards(db, contest_id).map(card => votes.earned(card, poured))
+}
+
 pub fn feedback_by_oil(db: State, contest_id: Str) -> Map<Text, List<Noticed>> {
-  panel = db.seats.all().under(contest_id).keys().map(seat => by_glass(db.flavors, seat))
+  panel = db.seats.keys_in(:under(contest_id)).map(seat => by_glass(db.flavors, seat))
   Map.of(pours(db, contest_id), pour => (pour.oil_id, feedback.on_oil(panel, pour)))
 }

@@ -6,7 +6,7 @@ import server/private_rows { Private }
 import server/saved_state
 import server/store
 import ../share/flavors { Flavor }
-import ../share/scale { Score }
+import ../share/scale { Score, Votes }
 import ../share/varieties { Variety }
 import ./feedback { Noticed }
 import ./glasses { Code, Pour }
@@ -73,6 +73,10 @@ pub type State {
 
   // What the panel noticed, by contest id and then by oil id. This is saved at closing too.
   pub feedback: store.Table<Text, Map<Text, List<Noticed>>> = store.Table(),
+
+  // The votes that each card had in the ranking. These are saved at closing, and belong to the
+  // judge. A contest that closed before this table was added has none.
+  pub counted_votes: store.Table<SeatKey, Private<Votes>> = store.Table(),
 }
 
 pub State is store.Tables
@@ -126,6 +130,7 @@ pub State is saved_state.Stored {
       flavors: _,
       rankings: _,
       feedback: _,
+      counted_votes: _,
     } = after
 
     only_own_name = names.all_changes(before.names, (member_id, _, _) => member_id == tx.user_id)
@@ -204,6 +209,12 @@ pub State is saved_state.Stored {
       rules.ranking_is_the_count(before, after),
     )
     proved require kept_count
+
+    kept_votes = tx.keeps_rule(
+      "a judge's saved votes are those that were counted",
+      rules.votes_are_as_counted(before, after),
+    )
+    proved require kept_votes
 
     kept_closed =
       tx.keeps_rule("a closed contest never changes", rules.closed_is_final(before, after))

@@ -183,12 +183,14 @@ test "a card that's been handed in isn't thrown out" {
     == "a card that's been handed in isn't thrown out"
 }
 
-fn close(edit db: State) {
+// Both judges have matched their repeat.
+pub fn close(edit db: State) {
+  for seat in db.seats.keys_in(:under("c")) { db.counted_votes.put(seat, Private(seat.1, 3)) }
   db.rankings.put("c", sealed.count(db, "c"))
   db.contests.put("c", contest_at(:closed))
 }
 
-fn all_handed_in() -> State {
+pub fn all_handed_in() -> State {
   var sample = scored_state()
   hand_in(edit sample, "ali")
   sample
@@ -242,6 +244,32 @@ test "a ranking counts every seated judge and every oil, and nothing else" {
   })
 
   expect broken == "a ranking is the count of the cards"
+}
+
+test "a judge's saved votes are those that were counted" {
+  broken = broken_by("salma", all_handed_in(), db => {
+    close(edit db)
+    match each(0..3) {
+      0 => db.counted_votes.put(("c", "ali"), Private("ali", 2))
+      1 => db.counted_votes.put(("c", "ali"), Private("salma", 3))
+      else => db.counted_votes.remove(("c", "bechir"))
+    }
+  })
+
+  expect broken == "a judge's saved votes are those that were counted"
+}
+
+test "votes are saved only at closing, and only for the panel" {
+  (rule, one_vote) = ("results are saved only at closing", Private<Votes>("ali", 1))
+  var before = all_handed_in()
+  expect broken_by("salma", before, db => db.counted_votes.put(("c", "ali"), one_vote)) == rule
+  expect broken_by("salma", before, db => {
+    close(edit db)
+    db.counted_votes.put(("c", "cyrine"), Private("cyrine", 3))
+  }) == rule
+
+  close(edit before)
+  expect broken_by("salma", before, db => db.counted_votes.put(("c", "ali"), one_vote)) == rule
 }
 
 test "a closed contest never changes" {
