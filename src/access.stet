@@ -8,7 +8,8 @@ import ../share/scale { Votes }
 import ./feedback { Noticed }
 import ./glasses { Code, Pour }
 import ./roles { Role }
-import ./state { Contest, Oil, Seat, State }
+import ./sealed
+import ./state { Contest, Oil, Seat, Stage, State }
 import ./tally { Placing }
 import ./votes { Card }
 
@@ -41,6 +42,15 @@ pub fn part_in(db: State, user: User, id: Str, contest: Contest) -> Part {
 
 fn is_steward_of(user: User, contest: Contest) -> Bool {
   contest.steward_id == user.id and may_start_contests(user)
+}
+
+// Whether the user runs this contest, and it's at this stage. Claims use this and not the functions
+// below, so that a slip in those can't change what's claimed.
+pub spec fn is_running(db: State, user: User, id: Str, stage: Stage) -> Bool {
+  db.contests.row(id) is some(found)
+    and found.stage == stage
+    and found.steward_id == user.id
+    and user.role >= Role.steward.rank()
 }
 
 // Anyone who is signed in may see a contest's own row.
@@ -85,9 +95,13 @@ pub fn while_preparing(db: State, user: User, id: Str) -> Contest {
 
 // Which oil is in which glass.
 pub fn pours(db: State, user: User, contest_id: Str) -> List<Pour> {
+  claim if succeeds { result == sealed.pours(db, contest_id) }
+
   _ = as_steward(db, user, contest_id)
-  stored = db.pours.all().under(contest_id).values()
-  stored.map(row => own(user, row) else panic("a contest's pours belong to its steward"))
+  db.pours.keys_in(:under(contest_id)).map(key => {
+    stored = db.pours.get(key) else panic("each key has a row")
+    own(user, stored) else panic("a contest's pours belong to its steward")
+  })
 }
 
 // A grower may know that their oil is entered, but not how it's poured.

@@ -12,6 +12,16 @@ import ./state { Contest, SeatKey, State }
 // The ranking and the votes are saved and not worked out on demand, so no later release can change
 // who won, or what a judge is told that their card counted for.
 export mutation close(user: User, edit db: State, id: Text) {
+  // The rules would all hold if no contest could close, so this says exactly when one does.
+  claim succeeds
+    == (access.is_running(old db, user, id, :tasting)
+      and (old db).seats.count_in(:under(id)) >= 2
+      and every key: SeatKey {
+        key.0 != id or (old db).seats.row(key)?.has_handed_in != false
+      })
+
+  claim if succeeds { access.is_running(db, user, id, :closed) }
+
   contest = access.until_closed(db, user, id)
   if contest.stage is :preparing { fail calls.invalid("The tasting hasn't opened yet.") }
 

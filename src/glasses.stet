@@ -14,7 +14,15 @@ pub fn Pour.codes(self) -> List<Code> {
 
 // Glasses are served in the order of their codes. Those are drawn at random, so the order says
 // nothing about when an oil was registered, or where its repeat is.
-pub fn serving_order(pours: [Pour]) -> List<Code> { pours.flat_map(pour => pour.codes()).sorted() }
+pub fn serving_order(pours: [Pour]) -> List<Code> {
+  // Opening and its rule both call this, so only these claims would notice a mistake in it.
+  claim every i in 1..result.size { result[i - 1] <= result[i] }
+  claim every code: Code {
+    result.has(code) == any pour in pours { pour.first == code or pour.second == code }
+  }
+
+  pours.flat_map(pour => pour.codes()).sorted()
+}
 
 // Picks one of the codes that aren't in use, by a random number.
 pub fn unused_code(pours: [Pour], lot: Size) -> Code {

@@ -25,6 +25,13 @@ export query card(user: User, db: State, contest_id: Text) -> Scorecard {
 }
 
 export mutation score(user: User, edit db: State, contest_id: Text, code: Code, score: Score) {
+  claim fails == (access.check_may_mark(old db, user, contest_id, code) fails _)
+  claim if succeeds {
+    db.scores.row((contest_id, user.id, code)) == Private(user.id, score)
+  }
+
+  claim db.scores.differs_only_at((old db).scores, (contest_id, user.id, code))
+
   access.check_may_mark(db, user, contest_id, code)
   db.scores.put((contest_id, user.id, code), Private(user.id, score))
 }
@@ -44,6 +51,17 @@ export mutation note(
 }
 
 export mutation hand_in(user: User, edit db: State, contest_id: Text) {
+  // The rules would all hold if no card could be handed in, so this says exactly when one is.
+  claim succeeds
+    == ((old db).contests.row(contest_id) is some(found)
+      and found.stage is :tasting
+      and (old db).seats.row((contest_id, user.id)) is not none
+      and every code in found.codes {
+        (old db).scores.row((contest_id, user.id, code)) is not none
+      })
+
+  claim if succeeds { db.seats.row((contest_id, user.id))?.has_handed_in == true }
+
   contest = access.while_judging(db, user, contest_id)
   if contest.codes.first_where(it => not db.scores.has((contest_id, user.id, it))) is some(code) {
     fail calls.invalid("Glass {code} still needs a score.")
@@ -54,6 +72,11 @@ export mutation hand_in(user: User, edit db: State, contest_id: Text) {
 
 // A judge has learned nothing by handing in, so they may think again until the contest closes.
 export mutation take_back(user: User, edit db: State, contest_id: Text) {
+  claim succeeds
+    == ((old db).contests.row(contest_id)?.stage == :tasting
+      and (old db).seats.row((contest_id, user.id)) is not none)
+  claim if succeeds { db.seats.row((contest_id, user.id))?.has_handed_in == false }
+
   _ = access.while_judging(db, user, contest_id)
   db.seats.put((contest_id, user.id), Seat { has_handed_in: false })
 }

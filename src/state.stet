@@ -165,7 +165,9 @@ pub State is saved_state.Stored {
     )
     proved require kept_stages
 
-    tx.guard_rule("a tasting opens with all that it needs", rules.opens_when_ready(before, after))
+    kept_opening =
+      tx.keeps_rule("a tasting opens with all that it needs", rules.opens_when_ready(before, after))
+    proved require kept_opening
 
     kept_glasses = tx.keeps_rule(
       "the glasses are fixed once the tasting opens",

@@ -4,6 +4,7 @@ import server/backend { User }
 import ../share/scale { min_judges, min_oils }
 import ./access
 import ./glasses { Code }
+import ./sealed
 import ./state { Contest, State }
 import ./votes
 
@@ -44,6 +45,16 @@ export query lineup(user: User, db: State, contest_id: Text) -> Lineup {
 
 // `seen_codes` are the glasses that the steward was shown, and so may have poured.
 export mutation open(user: User, edit db: State, id: Text, seen_codes: Seen<List<Code>>) {
+  // The rules would all hold if no tasting could open, so this says exactly when one does.
+  spec pours = sealed.pours(old db, id)
+  claim succeeds
+    == (access.is_running(old db, user, id, :preparing)
+      and seen_codes.value == glasses.serving_order(pours)
+      and pours.size >= 2
+      and pours.any(pour => pour.second is not none)
+      and (old db).seats.count_in(:under(id)) >= 2)
+  claim if succeeds { access.is_running(db, user, id, :tasting) }
+
   contest = access.until_closed(db, user, id)
   if contest.stage is :tasting { fail calls.invalid("The tasting is already open.") }
   current = lineup_of(db, user, id)
