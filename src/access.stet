@@ -9,7 +9,7 @@ import ./feedback { Noticed }
 import ./glasses { Code, Pour }
 import ./roles { Role }
 import ./sealed
-import ./state { Contest, Oil, Seat, Stage, State }
+import ./state { Contest, Oil, OilKey, Seat, Stage, State }
 import ./tally { Placing }
 import ./votes { Card }
 
@@ -96,6 +96,11 @@ pub fn while_preparing(db: State, user: User, id: Str) -> Contest {
 // Which oil is in which glass.
 pub fn pours(db: State, user: User, contest_id: Str) -> List<Pour> {
   claim if succeeds { result == sealed.pours(db, contest_id) }
+  claim if succeeds {
+    every key: OilKey {
+      if key.0 == contest_id and sealed.opened(db.pours.row(key)) is some(pour) { result.has(pour) }
+    }
+  }
 
   _ = as_steward(db, user, contest_id)
   db.pours.keys_in(:under(contest_id)).map(key => {

@@ -6,6 +6,8 @@ import ../share/varieties { Variety }
 import ./access
 import ./account
 import ./glasses { Code, max_oils, Pour }
+import ./sealed
+import ./soundness
 import ./state { Name, Oil, State }
 
 pub data Entry { name: Name, variety: Variety = :chemlali, grower: Name, grower_id: Text? }
@@ -51,6 +53,8 @@ data Registration { contest_id: Text, entry: Entry, lot: Size }
 
 Registration is backend.Change {
   fn save(self, user: User, edit db: State, edit tx: Tx) -> Text {
+    claim if soundness.is_sound(old db) { soundness.glasses_are_apart(db.pours) }
+
     _ = access.while_preparing(db, user, @contest_id)
     pours = access.pours(db, user, @contest_id)
     if pours.size >= max_oils {
@@ -61,6 +65,7 @@ Registration is backend.Change {
 
     id = tx.new_id()
     pour = Pour { oil_id: id, first: glasses.unused_code(pours, @lot), second: none }
+    prove soundness.is_unused(db.pours, @contest_id, pour.first)
     db.oils.put((@contest_id, id), @entry.to_oil())
     db.pours.put((@contest_id, id), Private(user.id, pour))
     id
@@ -80,16 +85,24 @@ data RepeatChoice { contest_id: Text, id: Text, is_repeat: Bool, lot: Size }
 
 RepeatChoice is backend.Change {
   fn save(self, user: User, edit db: State, edit _tx: Tx) {
+    claim if soundness.is_sound(old db) { soundness.glasses_are_apart(db.pours) }
+
     _ = access.while_preparing(db, user, @contest_id)
     if not db.oils.has((@contest_id, @id)) { fail withdrawn() }
     pours = access.pours(db, user, @contest_id)
     pour = find_pour(pours, @id)
+
+    prove if soundness.is_sound(db) { sealed.opened(db.pours.row((@contest_id, @id))) == pour }
 
     // A repeat keeps the code that it has, since its glasses may be labeled already.
     second: Code? = if @is_repeat {
       pour.second else glasses.unused_code(pours, @lot)
     } else {
       none
+    }
+
+    prove if second is some(code) and pour.second is none {
+      soundness.is_unused(db.pours, @contest_id, code)
     }
 
     db.pours.put((@contest_id, @id), Private(user.id, Pour { ..pour, second }))

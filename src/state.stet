@@ -12,6 +12,7 @@ import ./feedback { Noticed }
 import ./glasses { Code, Pour }
 import ./roles { Role }
 import ./rules
+import ./soundness
 import ./tally { Placing }
 
 // A form shows the message that follows each `where`.
@@ -222,9 +223,18 @@ pub State is saved_state.Stored {
       tx.keeps_rule("a closed contest never changes", rules.closed_is_final(before, after))
     proved require kept_closed
 
-    tx.guard_rule(
+    kept_canceling = tx.keeps_rule(
       "a canceled contest leaves nothing",
       rules.canceling_leaves_nothing(before, after),
     )
+    proved require kept_canceling
+
+    // Only the tests that break a rule on purpose skip these.
+    if not tx.skips_proof {
+      proved require if soundness.is_sound(before) { soundness.pours_are_filed(after) }
+      proved require if soundness.is_sound(before) { soundness.glasses_are_apart(after.pours) }
+      proved require if soundness.is_sound(before) { soundness.glasses_are_served(after) }
+      proved require if soundness.is_sound(before) { soundness.cards_are_full(after) }
+    }
   }
 }

@@ -5,6 +5,7 @@ import ../share/scale { min_judges, min_oils }
 import ./access
 import ./glasses { Code }
 import ./sealed
+import ./soundness
 import ./state { Contest, State }
 import ./votes
 
@@ -29,6 +30,8 @@ export query pouring_sheet(user: User, db: State, contest_id: Text) -> List<Glas
 pub data Lineup { contest_id: Text, codes: List<Code>, oils: Int, repeats: Int, judges: Int }
 
 fn lineup_of(db: State, user: User, contest_id: Str) -> Lineup {
+  claim if succeeds { soundness.are_served(db.pours, contest_id, result.codes) }
+
   pours = access.pours(db, user, contest_id)
   Lineup {
     contest_id,

@@ -1,0 +1,80 @@
+// What's true of all the saved rows together. `State.rules` proves that every change keeps it so.
+import server/private_rows { Private }
+import server/store
+import ./glasses { Code, Pour }
+import ./sealed { opened }
+import ./state { OilKey, SeatKey, State }
+
+pub type Pours = store.Table<OilKey, Private<Pour>>
+
+pub spec fn is_sound(db: State) -> Bool {
+  pours_are_filed(db)
+    and glasses_are_apart(db.pours)
+    and glasses_are_served(db)
+    and cards_are_full(db)
+}
+
+pub proof fn a_new_server_is_sound() { claim is_sound(State {}) }
+
+// A pour is saved under the oil that it names, and belongs to the steward.
+pub spec fn pours_are_filed(db: State) -> Bool {
+  every key: OilKey {
+    if db.pours.row(key) is some(stored) {
+      stored.owner == db.contests.row(key.0)?.steward_id and opened(some(stored))?.oil_id == key.1
+    }
+  }
+}
+
+// No two oils in a contest share a glass.
+pub spec fn glasses_are_apart(pours: Pours) -> Bool {
+  every a: OilKey {
+    every b: OilKey {
+      if a.0 == b.0 and a.1 != b.1 { share_no_glass(opened(pours.row(a)), opened(pours.row(b))) }
+    }
+  }
+}
+
+spec fn share_no_glass(one: Pour?, other: Pour?) -> Bool {
+  (some(a), some(b)) = (one, other) else return true
+  a.first != b.first
+    and a.first != b.second
+    and a.second != b.first
+    and (a.second is none or a.second != b.second)
+}
+
+// Once a tasting opens, the judges are served every glass that was poured.
+pub spec fn glasses_are_served(db: State) -> Bool {
+  every id: Text {
+    if db.contests.row(id) is some(contest) and contest.stage is not :preparing {
+      are_served(db.pours, id, contest.codes)
+    }
+  }
+}
+
+pub spec fn are_served(pours: Pours, contest_id: Str, codes: [Code]) -> Bool {
+  every key: OilKey {
+    if key.0 == contest_id and opened(pours.row(key)) is some(pour) {
+      codes.has(pour.first) and (if pour.second is some(second) { codes.has(second) })
+    }
+  }
+}
+
+// A card that's been handed in has a score for every glass that was served.
+pub spec fn cards_are_full(db: State) -> Bool {
+  every seat: SeatKey {
+    if db.seats.row(seat)?.has_handed_in == true {
+      db.contests.row(seat.0) is some(contest)
+        and contest.stage is not :preparing
+        and every code in contest.codes { db.scores.row((seat.0, seat.1, code)) is not none }
+    }
+  }
+}
+
+// No oil in the contest is in this glass.
+pub spec fn is_unused(pours: Pours, contest_id: Str, code: Code) -> Bool {
+  every key: OilKey {
+    if key.0 == contest_id and opened(pours.row(key)) is some(pour) {
+      pour.first != code and pour.second != code
+    }
+  }
+}
