@@ -4,7 +4,7 @@ import calls
 import server/backend { User }
 import server/private_rows { Private }
 import ../share/flavors { Flavor }
-import ../share/scale { Votes }
+import ../share/scale { Score, Votes }
 import ./feedback { Noticed }
 import ./glasses { Code, Pour }
 import ./roles { Role }
@@ -44,13 +44,14 @@ fn is_steward_of(user: User, contest: Contest) -> Bool {
   contest.steward_id == user.id and may_start_contests(user)
 }
 
-// Whether the user runs this contest, and it's at this stage. Claims use this and not the functions
-// below, so that a slip in those can't change what's claimed.
+// Claims use these two and not the functions around them, so that a slip in those can't change what
+// is claimed.
+spec fn is_steward_at(db: State, user: User, id: Str) -> Bool {
+  db.contests.row(id)?.steward_id == user.id and user.role >= Role.steward.rank()
+}
+
 pub spec fn is_running(db: State, user: User, id: Str, stage: Stage) -> Bool {
-  db.contests.row(id) is some(found)
-    and found.stage == stage
-    and found.steward_id == user.id
-    and user.role >= Role.steward.rank()
+  is_steward_at(db, user, id) and db.contests.row(id)?.stage == stage
 }
 
 // Anyone who is signed in may see a contest's own row.
@@ -95,6 +96,7 @@ pub fn while_preparing(db: State, user: User, id: Str) -> Contest {
 
 // Which oil is in which glass.
 pub fn pours(db: State, user: User, contest_id: Str) -> List<Pour> {
+  claim succeeds == is_steward_at(db, user, contest_id)
   claim if succeeds { result == sealed.pours(db, contest_id) }
   claim if succeeds {
     every key: OilKey {
@@ -158,16 +160,12 @@ pub fn own_card(db: State, user: User, contest_id: Str) -> Card {
 
   _ = seat(db, user, contest_id)
   codes = contest(db, contest_id).codes
-  var card = Card()
-  for done, code in codes {
-    invariant every other in codes[..done] { is_as_saved(db, user, contest_id, card, other) }
-    invariant every other, _ in card { is_as_saved(db, user, contest_id, card, other) }
+  votes.card_of(codes, codes.map(code => own_score(db, user, contest_id, code)))
+}
 
-    stored = db.scores.get((contest_id, user.id, code)) else continue
-    card[code] = own(user, stored) else panic("a score belongs to its judge")
-  }
-
-  card
+fn own_score(db: State, user: User, contest_id: Str, code: Code) -> Score? {
+  stored = try db.scores.get((contest_id, user.id, code))
+  own(user, stored) else panic("a score belongs to its judge")
 }
 
 spec fn is_as_saved(db: State, user: User, contest_id: Str, card: Card, code: Code) -> Bool {
@@ -198,7 +196,11 @@ pub fn is_grower_of(user: User, oil: Oil) -> Bool { oil.grower_id == user.id }
 
 // A fault could embarrass a grower, so this is none for anyone but them and the steward.
 pub fn feedback_on(db: State, user: User, contest_id: Str, pour: Pour) -> List<Noticed>? {
-  is_steward = is_steward_of(user, contest(db, contest_id))
+  spec may_read = is_steward_at(db, user, contest_id)
+    or db.oils.row((contest_id, pour.oil_id))?.grower_id == user.id
+  claim result == if may_read { db.feedback.row(contest_id)?.get(pour.oil_id) } else { none }
+
+  is_steward = db.contests.get(contest_id) is some(found) and is_steward_of(user, found)
   if not is_steward and not is_grower_of(user, db.oil_in(contest_id, pour)) { return none }
   (try db.feedback.get(contest_id)).get(pour.oil_id)
 }

@@ -16,10 +16,11 @@ import ./access
 import ./closing
 import ./people
 import ./routes
+import ./secrecy
 import ./state { database }
 
 // A query can look inside a private row only for its owner. The rules and closing read them all,
-// and return nothing.
+// and return nothing. secrecy.stet proves that no reply gives one away in some other way.
 claim never uses private_rows.read_as except [access.own, state.State.rules, closing.close]
 
 fn main() {

@@ -10,12 +10,12 @@ pub data Judge { key id: Text, name: Text, scored: Int, glasses: Int, has_handed
 
 export query list(user: User, db: State, contest_id: Text) -> List<Judge> {
   contest = access.as_steward(db, user, contest_id)
-  judges = db.seats.all().under(contest_id).map(row => Judge {
-    id: row.key().1,
-    name: account.name_of(db, row.key().1),
-    scored: db.scores.count_under(row.key()),
+  judges = db.seats.all().under(contest_id).to_list().map(((key, seat)) => Judge {
+    id: key.1,
+    name: account.name_of(db, key.1),
+    scored: db.scores.count_under(key),
     glasses: contest.codes.size,
-    has_handed_in: row.value().has_handed_in,
+    has_handed_in: seat.has_handed_in,
   })
 
   judges.sorted_by(judge => judge.name)

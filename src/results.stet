@@ -5,7 +5,7 @@ import ../share/varieties { Variety }
 import ./access
 import ./feedback { Noticed }
 import ./glasses { Code }
-import ./state { State }
+import ./state { Oil, State }
 import ./tally { Placing }
 
 pub data Standing {
@@ -22,8 +22,7 @@ pub data Standing {
 
 pub data Ranking { standings: List<Standing>, judges: Int }
 
-fn standing(db: State, user: User, contest_id: Str, placing: Placing) -> Standing {
-  oil = db.oil_in(contest_id, placing.pour)
+fn standing(user: User, placing: Placing, oil: Oil, noticed: List<Noticed>?) -> Standing {
   Standing {
     id: placing.pour.oil_id,
     place: placing.place,
@@ -33,13 +32,16 @@ fn standing(db: State, user: User, contest_id: Str, placing: Placing) -> Standin
     grower: oil.grower,
     codes: placing.pour.codes().sorted(),
     is_mine: access.is_grower_of(user, oil),
-    noticed: access.feedback_on(db, user, contest_id, placing.pour),
+    noticed,
   }
 }
 
 // The winner comes first, and oils that tie are in the order of their names.
 export query ranking(user: User, db: State, contest_id: Text) -> Ranking {
-  standings = access.ranking(db, contest_id).map(it => standing(db, user, contest_id, it))
+  placings = access.ranking(db, contest_id)
+  oils = placings.map(it => db.oil_in(contest_id, it.pour))
+  noticed = placings.map(it => access.feedback_on(db, user, contest_id, it.pour))
+  standings = List.filled_by(placings.size, i => standing(user, placings[i], oils[i], noticed[i]))
   Ranking {
     standings: standings.sorted_by(it => (it.place, it.oil[..])),
     judges: db.seats.count_under(contest_id),

@@ -61,6 +61,7 @@ export mutation hand_in(user: User, edit db: State, contest_id: Text) {
       })
 
   claim if succeeds { db.seats.row((contest_id, user.id))?.has_handed_in == true }
+  claim never panics
 
   contest = access.while_judging(db, user, contest_id)
   if contest.codes.first_where(it => not db.scores.has((contest_id, user.id, it))) is some(code) {

@@ -78,3 +78,13 @@ pub spec fn is_unused(pours: Pours, contest_id: Str, code: Code) -> Bool {
     }
   }
 }
+
+// So the count never meets a card that lacks a score.
+pub proof fn a_card_that_is_in_covers_every_pour(db: State, seat: SeatKey, oil_id: Text) {
+  require is_sound(db), db.seats.row(seat)?.has_handed_in == true
+
+  claim if opened(db.pours.row((seat.0, oil_id))) is some(pour) {
+    db.scores.row((seat.0, seat.1, pour.first)) is not none
+      and (if pour.second is some(second) { db.scores.row((seat.0, seat.1, second)) is not none })
+  }
+}

@@ -6,6 +6,29 @@ import ./glasses { Code, Pour }
 // One judge's score for each glass. Only a card that has them all is ever counted.
 pub type Card = Map<Code, Score>
 
+// `scores` has one for each of `codes`, which is none if that glass hasn't been scored.
+pub fn card_of(codes: [Code], scores: [Score?]) -> Card {
+  require scores.size == codes.size
+
+  claim if every i in 0..codes.size {
+    every j in 0..codes.size { codes[i] != codes[j] or scores[i] == scores[j] }
+  } {
+    every i, code in codes { result.get(code) == scores[i] }
+  }
+
+  var card = Card()
+  for i, code in codes {
+    invariant every done in 0..i { scores[done] is none or card.has(codes[done]) }
+    invariant every saved, score in card {
+      any done in 0..i { codes[done] == saved and scores[done] == score }
+    }
+
+    if scores[i] is some(score) { card[code] = score }
+  }
+
+  card
+}
+
 // How far apart a judge's two scores for an oil are. It's 0 for an oil that was poured once.
 pub fn gap(card: Card, pour: Pour) -> Int {
   claim if pour.second is some(other) {

@@ -1,0 +1,174 @@
+// Proves that no reply depends on a secret that its caller may not know. Each function changes a
+// secret, and compares a reply before and after, even if it's a refusal. Nothing calls this file.
+// Who is let in on each secret is spelled out here, so that a slip in access.stet can't change it.
+import calls { CallError }
+import error
+import server/backend { User }
+import server/private_rows { Private }
+import server/store
+import ../share/flavors { Flavor }
+import ../share/scale { Score, Votes }
+import ./closing
+import ./consistency
+import ./contests
+import ./feedback { Noticed }
+import ./glasses { Pour }
+import ./oils
+import ./overview
+import ./panel
+import ./results
+import ./scoring
+import ./state { MarkKey, OilKey, SeatKey, State }
+import ./tasting
+
+// Every query that reads a contest. Add a case for each new one.
+pub type Query = list | summary | overview | oils | sheet | lineup | panel | card | ranking | report
+
+fn look_alike(one: State, other: State, user: User, query: Query, id: Text) -> ProofOnly<Bool> {
+  match query {
+    :list => agree(one, other, db => contests.list(user, db))
+    :summary => agree(one, other, db => contests.get(user, db, id))
+    :overview => agree(one, other, db => overview.get(user, db, id))
+    :oils => agree(one, other, db => oils.list(user, db, id))
+    :sheet => agree(one, other, db => tasting.pouring_sheet(user, db, id))
+    :lineup => agree(one, other, db => tasting.lineup(user, db, id))
+    :panel => agree(one, other, db => panel.list(user, db, id))
+    :card => agree(one, other, db => scoring.card(user, db, id))
+    :ranking => agree(one, other, db => results.ranking(user, db, id))
+    :report => agree(one, other, db => consistency.mine(user, db, id))
+  }
+}
+
+fn agree<T>(
+  one: State,
+  other: State,
+  ask: fn(State) -> T fails CallError | error.Error,
+) -> ProofOnly<Bool> {
+  first = reply(() => ask(one))
+  second = reply(() => ask(other))
+  proof_only(identical(first, second))
+}
+
+type Reply<T> = sent(T) | refused(CallError) | failed(error.Error)
+
+fn reply<T>(call: fn() -> T fails CallError | error.Error) -> Reply<T> {
+  value = call() catch e {
+    match e {
+      CallError(refusal) => return :refused(refusal)
+      error.Error(failure) => return :failed(failure)
+    }
+  }
+
+  :sent(value)
+}
+
+// To anyone but its steward, a contest looks the same whatever has been poured.
+pub fn pours_are_hidden(
+  edit db: State,
+  user: User,
+  query: Query,
+  id: Text,
+  other_pours: store.Table<OilKey, Private<Pour>>,
+) -> ProofOnly<Bool> fails nothing {
+  claim result
+
+  if db.contests.get(id)?.steward_id == user.id { return proof_only(true) }
+  before = copy db
+  db.pours = copy other_pours
+  is_alike = look_alike(before, db, user, query, id)
+
+  // Taking a few queries at a time keeps the search short.
+  prove if query is :list | :summary { is_alike }
+  prove if query is :overview { is_alike }
+  prove if query is :oils | :sheet | :lineup { is_alike }
+  is_alike
+}
+
+// The steward does see how many glasses a judge has scored, so this changes a score that's there.
+pub fn scores_are_hidden(
+  edit db: State,
+  user: User,
+  query: Query,
+  id: Text,
+  key: MarkKey,
+  other: Score,
+) -> ProofOnly<Bool> fails nothing {
+  claim result
+
+  if key.1 == user.id or not db.scores.has(key) { return proof_only(true) }
+  before = copy db
+  db.scores.put(key, Private(key.1, other))
+  look_alike(before, db, user, query, id)
+}
+
+pub fn flavors_are_hidden(
+  edit db: State,
+  user: User,
+  query: Query,
+  id: Text,
+  key: MarkKey,
+  other: List<Flavor>,
+) -> ProofOnly<Bool> fails nothing {
+  claim result
+
+  if key.1 == user.id { return proof_only(true) }
+  before = copy db
+  db.flavors.put(key, Private(key.1, other))
+  look_alike(before, db, user, query, id)
+}
+
+pub fn votes_are_hidden(
+  edit db: State,
+  user: User,
+  query: Query,
+  id: Text,
+  seat: SeatKey,
+  other: Votes,
+) -> ProofOnly<Bool> fails nothing {
+  claim result
+
+  if seat.1 == user.id { return proof_only(true) }
+  before = copy db
+  db.counted_votes.put(seat, Private(seat.1, other))
+  look_alike(before, db, user, query, id)
+}
+
+// This changes all the feedback, apart from what the user may read as a steward or a grower.
+pub fn feedback_is_hidden(
+  edit db: State,
+  user: User,
+  query: Query,
+  id: Text,
+  other: store.Table<Text, Map<Text, List<Noticed>>>,
+) -> ProofOnly<Bool> fails nothing {
+  claim result
+
+  spec is_steward = db.contests.row(id)?.steward_id == user.id
+  spec keeps_own = every oil_id: Text {
+    if is_steward or db.oils.row((id, oil_id))?.grower_id == user.id {
+      identical(other.row(id)?.get(oil_id), db.feedback.row(id)?.get(oil_id))
+    }
+  }
+
+  before = copy db
+  db.feedback = copy other
+  is_alike = look_alike(before, db, user, query, id)
+  proof_only(not keeps_own or is_alike)
+}
+
+// Closing may read every private row. Whether it works, and why not, depends on none of them.
+pub fn closing_tells_nothing(
+  edit db: State,
+  user: User,
+  id: Text,
+  edit other: State,
+) -> ProofOnly<Bool> fails nothing {
+  claim result
+
+  other.names = copy db.names
+  other.contests = copy db.contests
+  other.seats = copy db.seats
+  first = reply(() => closing.close(user, edit db, id))
+  second = reply(() => closing.close(user, edit other, id))
+  proof_only(identical(first, second))
+}
