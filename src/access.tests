@@ -71,6 +71,7 @@ fn set_up_users(name: Str) -> Customer {
 fn set_up_contests(steward: TestClient, name: Str) -> List<TestClient> {
   judges = ["first", "second"].map(which => taster("{which}-{name}"))
   grower = taster("grower-{name}")
+  var prizes = List<(Stage, Prize)>()
   for stage in Stage.all {
     id = steward.send(Server.contests.start(details("Prize")))
     prize = Prize { id, steward, steward_id: "" }
@@ -80,13 +81,23 @@ fn set_up_contests(steward: TestClient, name: Str) -> List<TestClient> {
       Server.oils.correct(id, oil_id, calls.Edit.of(entry("Baraka"), entry("Chams")))
     )
     for judge in judges { steward.send(Server.panel.seat(id, judge.id)) }
+    prizes.push((stage, prize))
+  }
+
+  // A tasting opens only once, and the test tries that only as people whom the set-up is done with.
+  // So the opening comes last, and nothing after it lists the oils, which would name the grower.
+  for (stage, prize) in prizes {
     if stage is :preparing { continue }
     prize.open_tasting()
-    for judge in judges { prize.hand_in(judge, [12, 13, 15]) }
+    for judge in judges {
+      for code in prize.codes() { judge.client.send(Server.scoring.score(prize.id, code, 12)) }
+      judge.client.send(Server.scoring.hand_in(prize.id))
+    }
+
     if stage is :closed {
       prize.close()
     } else {
-      judges[0].client.send(Server.scoring.take_back(id))
+      judges[0].client.send(Server.scoring.take_back(prize.id))
     }
   }
 

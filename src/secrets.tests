@@ -1,13 +1,16 @@
 // Each of these plays a scene twice, changing only a secret. The outsiders then try every query and
 // every mutation, and the test fails if they're sent anything different in the two runs.
-import calls { Seen }
+import calls { Edit, Seen }
 import server/scenarios { Reply, anonymous }
 import server/two_worlds
 import ./account { signed_in }
+import ./contests { details }
 import ./main { play }
 import ./oils
+import ./panel
+import ./people
 import ./scoring
-import ./village { Prize, Taster, empty_prize, entry, open_prize, taster }
+import ./village { Prize, Taster, empty_prize, entry, open_prize, ready_prize, taster }
 
 with scenarios
 
@@ -53,6 +56,24 @@ test "only the steward can tell which glass holds which oil" {
   })
 }
 
+// Outsiders only try a mutation once arguments have been found that make it work. Some can't work
+// on the contest that has the secret, so this has the steward send them for something else.
+fn run_another_contest(prize: Prize, judges: [Taster]) {
+  other = Prize { ..prize, id: prize.steward.send(Server.contests.start(details("Other"))) }
+  for name in ["Dalia", "Emna", "Farah"] { _ = other.register(name, is_repeat: name == "Emna") }
+  other.steward.send(Server.oils.withdraw(other.id, Seen.of(other.listed_oils()[0])))
+  emna = copy other.listed_oils()[0]
+  _ = other.steward.send(Server.oils.correct(other.id, emna.id, Edit.of(emna.entry, entry("Amna"))))
+  for judge in judges { other.steward.send(Server.panel.seat(other.id, judge.id)) }
+  other.open_tasting()
+  for judge in judges { other.hand_in(judge, [10, 11, 12]) }
+  other.close()
+
+  other.steward.send(Server.people.invite("Ghazi", "ghazi@example.com", :member))
+  ghazi = other.steward.send(Server.people.list()).first_where(it => it.is_invited)
+  other.steward.send(Server.people.withdraw(ghazi?.id else panic("he was just invited")))
+}
+
 test "during the tasting, nobody else can tell what a judge has scored" {
   set_time_limit(10m)
   two_worlds.run(play, worlds => {
@@ -65,6 +86,7 @@ test "during the tasting, nobody else can tell what a judge has scored" {
       () => ali.client.post_call(Server.scoring.score(prize.id, code, 19)),
     )
     expect prize.close() fails _
+    run_another_contest(prize, [ali, bechir])
   })
 }
 
@@ -89,5 +111,42 @@ test "after closing, nobody else can tell how consistent a judge was" {
     prize.close()
     withdrawing = Server.oils.withdraw(prize.id, Seen.of(prize.listed_oils()[0]))
     expect prize.steward.send(withdrawing) fails _
+    run_another_contest(prize, [ali, bechir])
+  })
+}
+
+test "during the tasting, nobody else can tell what a judge has noticed, not even the grower" {
+  set_time_limit(10m)
+  two_worlds.run(play, worlds => {
+    ((prize, ali, bechir), habib) = (ready_prize(), taster("Habib"))
+    _ = prize.register("Zitouna", grower_id: habib.id)
+    prize.open_tasting()
+    code = prize.listed_oils()[3].codes[0]
+    _ = worlds.secretly(
+      owner: ali.client,
+      outsiders: [copy prize.steward, copy bechir.client, habib.client, signed_in("admin")],
+      () => ali.client.post_call(Server.scoring.note(prize.id, code, :rancid, true)),
+    )
+    expect prize.close() fails _
+    run_another_contest(prize, [ali, bechir])
+  })
+}
+
+test "after closing, only its grower and the steward can tell what the panel noticed in an oil" {
+  set_time_limit(10m)
+  two_worlds.run(play, worlds => {
+    ((prize, ali, bechir), habib, rival) = (ready_prize(), taster("Habib"), taster("Rival"))
+    _ = prize.register("Zitouna", grower_id: habib.id)
+    _ = prize.register("Yasmine", grower_id: rival.id)
+    prize.open_tasting()
+    code = prize.listed_oils()[3].codes[0]
+    _ = worlds.secretly_either(
+      owner: habib.client,
+      outsiders: [copy bechir.client, rival.client, signed_in("admin"), anonymous()],
+      () => ali.client.post_call(Server.scoring.note(prize.id, code, :rancid, true)),
+      () => ali.client.post_call(Server.scoring.note(prize.id, code, :almond, true)),
+    )
+    for judge in [ali, bechir] { prize.hand_in(judge, [12, 14, 9, 17, 11, 13]) }
+    prize.close()
   })
 }
