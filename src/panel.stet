@@ -23,6 +23,14 @@ export query list(user: User, db: State, contest_id: Text) -> List<Judge> {
 
 // A judge who arrives late can still be seated during the tasting.
 export mutation seat(user: User, edit db: State, contest_id: Text, judge_id: Text) {
+  claim succeeds
+    == ((access.is_running(old db, user, contest_id, :preparing)
+        or access.is_running(old db, user, contest_id, :tasting))
+      and judge_id != user.id
+      and (old db).names.row(judge_id) is not none
+      and not (old db).has_oil_in(contest_id, judge_id))
+  claim if succeeds { db.seats.row((contest_id, judge_id)) is not none }
+
   contest = access.until_closed(db, user, contest_id)
   if judge_id == contest.steward_id {
     fail calls.invalid("You know what's in the glasses, so you can't judge.")

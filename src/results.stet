@@ -47,3 +47,26 @@ export query ranking(user: User, db: State, contest_id: Text) -> Ranking {
     judges: db.seats.count_under(contest_id),
   }
 }
+
+// What's sent is the saved ranking, with each place and score beside its own oil's name. As claims
+// on `ranking`, these would hide its code from the proofs in secrecy.stet.
+pub proof fn shows_what_was_saved(user: User, db: State, contest_id: Text) {
+  claim if ranking(user, db, contest_id) returns sent {
+    db.rankings.row(contest_id) is some(saved)
+      and sent.standings.size == saved.size
+      and every placing in saved {
+        any shown in sent.standings { shows(db, contest_id, shown, placing) }
+      }
+  }
+
+  claim if ranking(user, db, contest_id) returns sent {
+    every i in 1..sent.standings.size { sent.standings[i - 1].place <= sent.standings[i].place }
+  }
+}
+
+spec fn shows(db: State, contest_id: Str, shown: Standing, placing: Placing) -> Bool {
+  shown.id == placing.pour.oil_id
+    and shown.place == placing.place
+    and shown.score == placing.score
+    and shown.oil == db.oils.row((contest_id, shown.id))?.name
+}

@@ -1,4 +1,5 @@
 // Compares the count of a saved contest with a plain model, among rows that mustn't be counted.
+import ../share/flavors { Flavor }
 import ../share/scale { Score }
 import ./state { Seat }
 
@@ -63,4 +64,33 @@ test "a contest is counted from its own pours, and its seated judges' own cards"
   for i, placing in ranking {
     expect (F64(placing.score.units) - 100.0 * scores[i]).abs() <= 0.500001
   }
+}
+
+// Each is a contest, someone who tasted in it, a glass and what they noticed there.
+const notes: List<(Text, Text, Int, Flavor)> = [
+  ("c", "ali", 100, :musty),
+  ("c", "ali", 999, :musty),
+  ("c", "alia", 999, :musty),
+  ("c", "bechir", 999, :grass),
+  ("c", "bechir", 101, :rancid),
+  ("c", "excused", 102, :fusty),
+  ("c2", "ali", 102, :winey),
+]
+
+test "an oil's feedback is what its contest's seated judges noticed in its own glasses" {
+  var db = State {}
+  (once, twice) = (
+    Sample { first: (1, 1, 1, 1), second: none },
+    Sample { first: (1, 1, 1, 1), second: (1, 1, 1, 1) },
+  )
+  for id in ["c", "c2"] { add_contest(edit db, id, [twice, once, once]) }
+  for (id, judge_id, code, flavor) in notes {
+    db.flavors.put((id, judge_id, code), Private(judge_id, [flavor]))
+  }
+
+  by_oil = feedback_by_oil(db, "c")
+  expect by_oil.size == 3 and by_oil["2"].is_empty()
+  expect by_oil["0"]
+    == [Noticed { flavor: :musty, judges: 2 }, Noticed { flavor: :grass, judges: 1 }]
+  expect by_oil["1"] == [Noticed { flavor: :rancid, judges: 1 }]
 }

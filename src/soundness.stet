@@ -12,6 +12,7 @@ pub spec fn is_sound(db: State) -> Bool {
     and glasses_are_apart(db.pours)
     and glasses_are_served(db)
     and cards_are_full(db)
+    and only_closed_are_ranked(db)
 }
 
 pub proof fn a_new_server_is_sound() { claim is_sound(State {}) }
@@ -67,6 +68,13 @@ pub spec fn cards_are_full(db: State) -> Bool {
         and contest.stage is not :preparing
         and every code in contest.codes { db.scores.row((seat.0, seat.1, code)) is not none }
     }
+  }
+}
+
+// A query shows a ranking whenever there is one.
+pub spec fn only_closed_are_ranked(db: State) -> Bool {
+  every id: Text {
+    (db.rankings.row(id) is not none) == (db.contests.row(id)?.stage == :closed)
   }
 }
 

@@ -98,6 +98,9 @@ pub fn State.oil_in(self, contest_id: Str, pour: Pour) -> Oil {
 }
 
 pub fn State.has_oil_in(self, contest_id: Str, user_id: Str) -> Bool {
+  // Seating a judge and its rule both call this, so only this claim would notice a mistake in it.
+  claim result == any key: OilKey { key.0 == contest_id and @oils.row(key)?.grower_id == user_id }
+
   @oils.count_by(it => it.grower, (contest_id, user_id)) > 0
 }
 
@@ -235,6 +238,7 @@ pub State is saved_state.Stored {
       proved require if soundness.is_sound(before) { soundness.glasses_are_apart(after.pours) }
       proved require if soundness.is_sound(before) { soundness.glasses_are_served(after) }
       proved require if soundness.is_sound(before) { soundness.cards_are_full(after) }
+      proved require if soundness.is_sound(before) { soundness.only_closed_are_ranked(after) }
     }
   }
 }
