@@ -14,32 +14,54 @@ Open http://127.0.0.1:8081, sign in with those, and press **New contest**. Its f
 
 ## What's proved
 
-For any cards at all (src/votes.stet and src/tally.stet):
-- A judge has one, two or three votes. One whose repeats were closer never has fewer, and one who matched every repeat has three.
-- The count gives each oil one placing, however often it was poured. An oil never places below one that no judge liked better, taking a repeat at the average of its two scores.
+**The count,** for any cards at all (src/votes.stet and src/tally.stet, against src/by_hand.stet):
+- A judge's gap adds up every repeat. An average gap of up to 1 point earns three votes, up to 3 earns two, and more earns one. So a judge whose repeats were closer never has fewer, and one who matched every repeat has three.
+- Each oil is placed once. Its score is the judges' average, weighted by their votes, with a repeat at the average of its two scores. It's shown to the nearest hundredth.
+- An oil's place is one more than the number that scored higher. It never places below one that no judge liked better, and is never shown with a lower score than one that it beat.
 
-For every mutation, including any that's added later (src/state.stet and src/rules.stet):
+**Every mutation,** including any that's added later (src/state.stet, src/rules.stet and src/soundness.stet):
 - Only a contest's steward changes it, its oils or who is on its panel, and the steward is never seated.
-- Nobody is both seated and named as a grower in one contest. Finding a grower's oils is only tested.
-- Every oil has its glasses, and no glass changes once the tasting opens.
+- Nobody is both seated and named as a grower in one contest.
+- Every oil has its glasses, no two oils share one, and no glass changes once the tasting opens.
+- A tasting opens with two oils, a repeat and two judges, and serves every glass in the order of their codes.
 - Only a seated judge scores, on their own card, while the tasting is open and they hold that card.
-- Only its judge hands in a card, with every glass scored, and it can't then be thrown out unless the whole contest is canceled.
-- A contest closes only with every card in, from at least two judges. A ranking is saved only then, and nothing in the contest changes afterward.
+- Only its judge hands in a card, with every glass scored, and it can't then be thrown out unless the whole contest is canceled. A canceled contest leaves no oils, seats, scores or flavors.
+- A contest closes only with every card in, from at least two judges. Only a closed contest has a ranking, and nothing in it changes afterward.
+- That ranking is the count of every seated judge's own card and every one of the contest's oils, and of nothing else. The votes that each card had in it are saved for its judge (src/audit.stet).
 
-The compiler also checks that a query can look inside a pour or a score only for its owner, who is the steward or the judge.
+**What's accepted.** Seating a judge, opening the tasting, scoring, handing in, taking a card back and closing are each refused only when a rule says so, and otherwise take effect.
 
-## What's checked on every change, but not proved
-No two glasses share a code. A tasting opens with two oils, a repeat and two judges. The saved ranking is the count of the seated judges' cards. A canceled contest leaves no oils or scores.
+**What's sent.** The ranking has each saved place and score beside its own oil's name, with the winner first. A judge's report has the votes that were saved for them, and the gap on their own card.
+
+**Secrets** (src/secrecy.stet). No answer or refusal from the ten queries that read contests changes with:
+- what's been poured in the contest that's asked about, unless the caller is its steward;
+- another judge's scores, flavors or votes;
+- what the panel noticed in an oil, unless the caller is its grower or the steward.
+
+Whether closing works, and why not, depends on none of those. The compiler also checks that any query, and any mutation but closing, can look inside a pour, a score, flavors or votes only for their owner.
+
+### Where the proofs stop
+- They're about calls that return. That a valid request doesn't panic is proved only for handing in, and is tested for the rest.
+- They trust Stet's store and its sign-in, and say nothing about the page or about how long a reply takes.
+- They cover this release's changes, and suppose that any rows from an earlier release kept the same rules.
+- The secrecy proofs leave alone what's meant to be seen: the list of glass codes, how many glasses a judge has scored, and a closed contest's ranking. A new query isn't covered until it's added to `Query` there.
+
+## What's also checked on every change
+The rules about mutations are checked again as each change is saved, apart from those that are only in src/soundness.stet. One is checked and not proved: only a steward can set someone else's name.
 
 ## What's only tested
-- Adding up a judge's gaps, the gaps at which votes change, and the weighted scores and place numbers themselves. These are compared with answers worked by hand and with two plain models, one of them on the built server with 450 oils.
-- That no reply gives away a glass, a repeat, a score or a judge's consistency in some indirect way (src/secrets.tests), and that an oil's notes reach only its grower and the steward.
+- That no mutation but closing gives away a secret in its reply, and that none copies a secret to where others can read it (src/secrets.tests, which tries the queries too).
+- Adding up the flavors that the panel noticed in each oil.
+- That the other mutations, such as registering an oil or excusing a judge, accept a valid request.
+- The votes in a report on a contest that closed before votes were saved, which are worked out from the card.
+- A report's scores for each oil, and the winners that are named in the list of contests.
+- That closing gets through the largest contest, with 450 oils, on the built server.
 - Everything that the screens show, and what happens with lost replies, stale screens, races and restarts.
 
 Whoever can read the server's data folder can read every secret. And the app knows accounts, not people, so it can't stop a steward from judging under a second address.
 
 ## Finding your way
-- src/ is the server. Begin with state.stet for the data, rules.stet for how it may change, and access.stet for who may see it.
+- src/ is the server. Begin with state.stet for the data, rules.stet for how it may change, and access.stet for who may see it. by_hand.stet, soundness.stet and secrecy.stet are only for proofs, and proofs/ has those that took a long search.
 - site/ is the page, which starts in site/src/app.stet. share/ has what both sides use, such as the scale.
 - The page uses Stet's look, data_table, dialog, combobox, toasts, avatar and icons. It leaves out widgets/tabs, since each of a contest's screens has its own address and so needs a link, and data_table's grid, since a keypad suits a judge with a glass in one hand better than cells do.
 

@@ -4,6 +4,7 @@
 pub const top_score = 20
 
 // The widest average gap between a judge's two scores for the same oil that earns each weight.
+// Before changing these, read rule 15 in NOTES.md.
 pub const gap_for_three_votes = 1
 pub const gap_for_two_votes = 3
 

@@ -40,6 +40,7 @@ export mutation close(user: User, edit db: State, id: Text) {
   db.contests.put(id, Contest { ..contest, stage: :closed })
 }
 
+// `votes` has one for each of `seats`.
 fn save_votes(edit saved: store.Table<SeatKey, Private<Votes>>, seats: [SeatKey], votes: [Votes]) {
   proved require seats.all_distinct(seat => seat)
 

@@ -16,7 +16,7 @@ import ./access
 import ./closing
 import ./people
 import ./routes
-import ./secrecy
+import ./secrecy  // so that it's proved
 import ./state { database }
 
 // A query can look inside a private row only for its owner. The rules and closing read them all,

@@ -1,5 +1,5 @@
-// Reads private rows whoever owns them. Only `State.rules` and closing may call this file, and the
-// claim in main.stet refuses any query that does.
+// Reads private rows whoever owns them. Only `State.rules`, closing and claims may call this file,
+// and the claim in main.stet refuses any query that does.
 import server/private_rows { Private }
 import server/store
 import ../share/scale { Votes }
