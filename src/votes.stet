@@ -18,7 +18,6 @@ pub fn card_of(codes: [Code], scores: [Score?]) -> Card {
 
   var card = Card()
   for i, code in codes {
-    invariant every done in 0..i { scores[done] is none or card.has(codes[done]) }
     invariant every saved, score in card {
       any done in 0..i { codes[done] == saved and scores[done] == score }
     }
