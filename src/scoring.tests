@@ -175,3 +175,21 @@ test "a score that can't be saved goes back, and the judge is told" with test_ta
     expect tray(tab)[0] == "–" and tab.has_text(css("body"), "The server can't be reached")
   })
 }
+
+test "a card isn't handed in without a correction that was on the screen" with test_tabs {
+  play(() => {
+    (prize, ali, _) = open_prize()
+    for code in prize.codes() { ali.client.send(Server.scoring.score(prize.id, code, 5)) }
+    tab = prize.open(ali.client, "/card")
+
+    // The page gives up on the correction after 30 seconds, and the signal is back for the rest.
+    tab.set_network(:offline)
+    tab.click(each("Score 17", "Rancid"))
+    wait(20s)
+    tab.click("Hand in my card")
+    wait(15s)
+    tab.set_network(:ok)
+    wait(1m)
+    expect not ali.client.send(Server.scoring.card(prize.id)).has_handed_in
+  })
+}
