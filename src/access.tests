@@ -91,7 +91,7 @@ fn set_up_contests(steward: TestClient, name: Str) -> List<TestClient> {
     prize.open_tasting()
     for judge in judges {
       for code in prize.codes() { judge.client.send(Server.scoring.score(prize.id, code, 12)) }
-      judge.client.send(Server.scoring.hand_in(prize.id))
+      judge.client.send(prize.handing_in(judge.client))
     }
 
     if stage is :closed {

@@ -6,6 +6,7 @@ import ../share/flavors { Flavor }
 import ../share/scale { Score }
 import ./access
 import ./glasses { Code }
+import ./sealed
 import ./state { Seat, State }
 
 pub data Mark { key code: Code, score: Score?, flavors: List<Flavor> }
@@ -50,7 +51,19 @@ export mutation note(
   db.flavors.put((contest_id, user.id, code), Private(user.id, flavors))
 }
 
-export mutation hand_in(user: User, edit db: State, contest_id: Text) {
+// `shown` is the card as the judge saw it, which may have a tap that never reached the server.
+export mutation hand_in(user: User, edit db: State, contest_id: Text, shown: List<Mark>) {
+  // What will be counted is what the judge meant to hand in.
+  claim if succeeds {
+    db.contests.row(contest_id) is some(found) and every i, code in found.codes {
+      spec key = (contest_id, user.id, code)
+      shown.get(i) is some(mark)
+        and mark.code == code
+        and mark.score == sealed.opened(db.scores.row(key))
+        and mark.flavors == (sealed.opened(db.flavors.row(key)) else [])
+    }
+  }
+
   // The rules would all hold if no card could be handed in, so this says exactly when one is.
   claim succeeds
     == ((old db).contests.row(contest_id) is some(found)

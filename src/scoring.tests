@@ -18,7 +18,7 @@ test "there's nothing to score until the tasting opens" {
     expect scores_of(prize, ali) == []
     expect ali.client.send(Server.scoring.score(prize.id, prize.codes()[0], 12)) fails e
       and e.message == "The tasting hasn't opened yet."
-    expect ali.client.send(Server.scoring.hand_in(prize.id)) fails e
+    expect ali.client.send(prize.handing_in(ali.client)) fails e
       and e.message == "The tasting hasn't opened yet."
   })
 }
@@ -31,7 +31,7 @@ test "only a judge can score, and only a glass that's in the tasting" {
       expect other.send(Server.scoring.score(prize.id, codes[0], 12)) fails e
         and e.message == "You aren't on this contest's panel."
       expect other.send(Server.scoring.card(prize.id)) fails e and e.kind is :forbidden
-      expect other.send(Server.scoring.hand_in(prize.id)) fails e and e.kind is :forbidden
+      expect other.send(prize.handing_in(ali.client)) fails e and e.kind is :forbidden
       expect other.send(Server.scoring.take_back(prize.id)) fails e and e.kind is :forbidden
     }
 
@@ -50,11 +50,11 @@ test "a card is handed in only when it's full, and then can't change unless it's
     (prize, Taster { client: ali, .. }, _) = open_prize()
     codes = prize.codes()
     for code in codes[1..] { ali.send(Server.scoring.score(prize.id, code, 0)) }
-    expect ali.send(Server.scoring.hand_in(prize.id)) fails e
+    expect ali.send(prize.handing_in(ali)) fails e
       and e.message == "Glass {codes[0]} still needs a score."
 
     ali.send(Server.scoring.score(prize.id, codes[0], 0))
-    ali.send(Server.scoring.hand_in(prize.id))
+    ali.send(prize.handing_in(ali))
     expect ali.send(Server.scoring.score(prize.id, codes[0], 20)) fails e
       and e.message == "You've handed in your card. Take it back to change it."
     ali.send(Server.scoring.take_back(prize.id))

@@ -28,7 +28,7 @@ test "only the steward can tell which oil is poured twice, and not even its grow
     )
     prize.open_tasting()
     for code in prize.codes() { ali.client.send(Server.scoring.score(prize.id, code, 12)) }
-    ali.client.send(Server.scoring.hand_in(prize.id))
+    ali.client.send(prize.handing_in(ali.client))
   })
 }
 
@@ -92,7 +92,7 @@ test "during the tasting, nobody else can tell what a judge has scored" {
 
 fn hand_in_with_repeat(prize: Prize, judge: Taster, first: Int, second: Int) -> Reply {
   prize.hand_in(judge, [first, second, 9, 17])
-  judge.client.post_call(Server.scoring.hand_in(prize.id))
+  judge.client.post_call(prize.handing_in(judge.client))
 }
 
 // Both judges average 14 for the repeat in both runs, so the ranking is the same, whether Ali has

@@ -85,7 +85,12 @@ pub fn Prize.hand_in(self, judge: Taster, scores: [Score]) {
     judge.client.send(Server.scoring.score(@id, code, scores[i]))
   }
 
-  judge.client.send(Server.scoring.hand_in(@id))
+  judge.client.send(@handing_in(judge.client))
+}
+
+// The call that hands in this judge's card, just as it's saved.
+pub fn Prize.handing_in(self, judge: TestClient) -> calls.ExportCall<()> {
+  Server.scoring.hand_in(@id, judge.send(Server.scoring.card(@id)).marks)
 }
 
 // Opens one of the contest's screens, as in `prize.open(ali, "/card")`.

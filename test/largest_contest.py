@@ -97,7 +97,8 @@ def hand_in(judge, contest_id, oils, wobble):
         for code, score in zip(oil["codes"], scores):
             judge.call("scoring/score", contest_id=contest_id, code=code, score=score)
         averages[oil["id"]] = Fraction(sum(scores), 2)
-    judge.call("scoring/hand_in", contest_id=contest_id)
+    shown = judge.call("scoring/card", contest_id=contest_id)["marks"]
+    judge.call("scoring/hand_in", contest_id=contest_id, shown=shown)
     return averages
 
 

@@ -56,7 +56,7 @@ view HandIn(contest_id: Text, marks: List<Mark>, has_handed_in: Bool) {
         id="hand-in"
         class.primary={@scored == marks.size}
         disabled={@scored < marks.size}
-        on.click={await Server.scoring.hand_in(contest_id)}
+        on.click={await Server.scoring.hand_in(contest_id, marks)}
       >
         "Hand in my card"
       </button>
