@@ -30,7 +30,7 @@ The brief is silent on these. Each says what the app does today.
 6. Every oil is poured once or twice, and no two glasses share a code.
 7. A tasting opens with at least two oils, one repeat and two judges. From then on no oil is added or withdrawn, and no glass changes.
 8. Only a seated judge scores, only in their own name, and only while the tasting is open and they hold their card.
-9. A card is handed in only with every glass scored, and the steward can't then throw it out.
+9. A card is handed in only with every glass scored, and only if what's saved is what its judge was looking at. The steward can't then throw it out.
 10. A contest closes only when every judge on the panel has handed in, and there are at least two.
 11. Nothing about a closed contest ever changes. One that is canceled before then is deleted with all its oils and scores.
 

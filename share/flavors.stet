@@ -12,3 +12,10 @@ pub table Flavor | label: Str     | is_fault: Bool {
   winey          | "Winey"        | true
   rancid         | "Rancid"       | true
 }
+
+// The page and the server have to agree on this, since a card is handed in only as it's shown.
+pub fn with_note(noticed: [Flavor], flavor: Flavor, is_noticed: Bool) -> List<Flavor> {
+  var others = noticed.filter(other => other != flavor)
+  if is_noticed { others.push(flavor) }
+  others
+}

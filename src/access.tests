@@ -1,6 +1,7 @@
 import server/access_test { Customer }
 import server/scenarios { TestClient, anonymous }
 import server/two_worlds
+import ../share/flavors { Flavor }
 import ./account { joined, signed_in }
 import ./contests { details }
 import ./main { play }
@@ -33,10 +34,13 @@ test "only a steward can tell what a member's email address is" with scenarios {
     (admin, (bo, _)) = (signed_in("admin"), invited("bo"))
     _ = worlds.secretly_either(
       owner: admin,
-      outsiders: [bo, anonymous()],
+      outsiders: [copy bo, anonymous()],
       () => admin.post_call(Server.people.invite("Ann", "ann@example.com", :member)),
       () => admin.post_call(Server.people.invite("Ann", "amy@example.com", :member)),
     )
+
+    // The test can't make up a card by itself.
+    expect bo.send(Server.scoring.hand_in("no-contest", [])) fails e and e.kind is :not_found
   })
 }
 
@@ -94,14 +98,30 @@ fn set_up_contests(steward: TestClient, name: Str) -> List<TestClient> {
       judge.client.send(prize.handing_in(judge.client))
     }
 
-    if stage is :closed {
-      prize.close()
-    } else {
-      judges[0].client.send(Server.scoring.take_back(prize.id))
-    }
+    if stage is :closed { prize.close() } else { hand_in_each_flavor(prize, judges[0].client) }
   }
 
   spare_id = steward.send(Server.contests.start(details("Spare")))
   steward.send(Server.contests.cancel(calls.Seen.of(steward.send(Server.contests.get(spare_id)))))
   [judges[0].client, grower.client]
+}
+
+// The test can't make up a card that matches what's saved, so this hands one in with each flavor,
+// and one with two. It leaves the judge holding their card.
+fn hand_in_each_flavor(prize: Prize, judge: TestClient) {
+  code = prize.codes()[0]
+  judge.send(Server.scoring.take_back(prize.id))
+  var choices: List<List<Flavor>> = [[:grass, :musty]]
+  for flavor in Flavor.all { choices.push([flavor]) }
+  for flavors in choices {
+    for flavor in flavors {
+      judge.send(Server.scoring.note(prize.id, code, flavor, true))
+    }
+
+    judge.send(prize.handing_in(judge))
+    judge.send(Server.scoring.take_back(prize.id))
+    for flavor in flavors {
+      judge.send(Server.scoring.note(prize.id, code, flavor, false))
+    }
+  }
 }

@@ -2,11 +2,10 @@
 import calls
 import server/backend { User }
 import server/private_rows { Private }
-import ../share/flavors { Flavor }
+import ../share/flavors { Flavor, with_note }
 import ../share/scale { Score }
 import ./access
 import ./glasses { Code }
-import ./sealed
 import ./state { Seat, State }
 
 pub data Mark { key code: Code, score: Score?, flavors: List<Flavor> }
@@ -46,32 +45,20 @@ export mutation note(
   is_noticed: Bool,
 ) {
   access.check_may_mark(db, user, contest_id, code)
-  var flavors = access.own_flavors(db, user, contest_id, code).filter(other => other != flavor)
-  if is_noticed { flavors.push(flavor) }
+  flavors = with_note(access.own_flavors(db, user, contest_id, code), flavor, is_noticed)
   db.flavors.put((contest_id, user.id, code), Private(user.id, flavors))
 }
 
 // `shown` is the card as the judge saw it, which may have a tap that never reached the server.
 export mutation hand_in(user: User, edit db: State, contest_id: Text, shown: List<Mark>) {
   // What will be counted is what the judge meant to hand in.
-  claim if succeeds {
-    db.contests.row(contest_id) is some(found) and every i, code in found.codes {
-      spec key = (contest_id, user.id, code)
-      shown.get(i) is some(mark)
-        and mark.code == code
-        and mark.score == sealed.opened(db.scores.row(key))
-        and mark.flavors == (sealed.opened(db.flavors.row(key)) else [])
-    }
-  }
+  claim if succeeds { is_the_full_card(db, user, contest_id, shown) }
 
   // The rules would all hold if no card could be handed in, so this says exactly when one is.
   claim succeeds
-    == ((old db).contests.row(contest_id) is some(found)
-      and found.stage is :tasting
+    == ((old db).contests.row(contest_id)?.stage == :tasting
       and (old db).seats.row((contest_id, user.id)) is not none
-      and every code in found.codes {
-        (old db).scores.row((contest_id, user.id, code)) is not none
-      })
+      and is_the_full_card(old db, user, contest_id, shown))
 
   claim if succeeds { db.seats.row((contest_id, user.id))?.has_handed_in == true }
   claim never panics
@@ -81,7 +68,37 @@ export mutation hand_in(user: User, edit db: State, contest_id: Text, shown: Lis
     fail calls.invalid("Glass {code} still needs a score.")
   }
 
+  for i, code in contest.codes {
+    if not is_as_shown(db, user, contest_id, code, shown.get(i)) {
+      fail calls.invalid("Glass {code} isn't saved as you saw it. Check it, and hand in again.")
+    }
+  }
+
   db.seats.put((contest_id, user.id), Seat { has_handed_in: true })
+}
+
+fn is_as_shown(db: State, user: User, contest_id: Str, code: Code, shown: Mark?) -> Bool {
+  mark = shown else return false
+  key = (contest_id, user.id, code)
+  unnoted = Private(user.id, List<Flavor>())
+  mark.code == code
+    and db.scores.get(key) == mark.score.map(score => Private(user.id, score))
+    and (db.flavors.get(key) else unnoted) == Private(user.id, mark.flavors)
+}
+
+// Every glass is there in serving order, with a score, and with just what's saved for it.
+spec fn is_the_full_card(db: State, user: User, contest_id: Str, marks: [Mark]) -> Bool {
+  db.contests.row(contest_id) is some(found) and every i, code in found.codes {
+    key = (contest_id, user.id, code)
+    marks.get(i) is some(mark)
+      and mark.code == code
+      and mark.score is some(score)
+      and db.scores.row(key) == Private(user.id, score)
+      and match db.flavors.row(key) {
+        some(noted) => noted == Private(user.id, mark.flavors)
+        none => mark.flavors.is_empty()
+      }
+  }
 }
 
 // A judge has learned nothing by handing in, so they may think again until the contest closes.

@@ -191,5 +191,27 @@ test "a card isn't handed in without a correction that was on the screen" with t
     tab.set_network(:ok)
     wait(1m)
     expect not ali.client.send(Server.scoring.card(prize.id)).has_handed_in
+    expect tab.has_text(css("body"), "Glass {prize.codes()[0]} isn't saved as you saw it.")
+
+    tab.click("Hand in my card")
+    expect ali.client.send(Server.scoring.card(prize.id)).has_handed_in
+  })
+}
+
+test "a card is handed in with corrections that are only late" with test_tabs {
+  play(() => {
+    (prize, ali, _) = open_prize()
+    for code in prize.codes() { ali.client.send(Server.scoring.score(prize.id, code, 5)) }
+    ali.client.send(Server.scoring.note(prize.id, prize.codes()[0], :bitter, true))
+    tab = prize.open(ali.client, "/card")
+    tab.set_network(each(:lost_request(1), :lost_reply(1), :repeat(5s), :late_request(3s)))
+    for button in ["Rancid", "Bitter", "Score 17", "Cut grass", "Bitter", "Hand in my card"] {
+      tab.click(button)
+    }
+
+    wait(45s)
+    card = ali.client.send(Server.scoring.card(prize.id))
+    expect card.has_handed_in and card.marks[0].score == 17
+    expect card.marks[0].flavors == [:rancid, :grass, :bitter]
   })
 }

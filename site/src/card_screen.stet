@@ -1,5 +1,6 @@
 // A judge's scorecard, which is made to be used with one hand on a phone.
 import icons { Icon }
+import ../../share/flavors { with_note }
 import ../../src/contests
 import ../../src/scoring { Mark }
 import ./contest_frame { ContestFrame }
@@ -10,12 +11,20 @@ view CardScreen(id: Text) at "/contests/{id}/card" in ContestFrame {
   live card = await Server.scoring.card(id)
   live contest = await Server.contests.get(id)
 
-  // A score shows as soon as it's tapped, and goes back if it can't be saved.
-  live marks = @card.marks.map(mark => {
-    saving = Server.scoring.score.pending.last_where(
-      call => call.args.contest_id == id and call.args.code == mark.code
-    )
-    Mark { ..mark, score: if saving is some(call) { call.args.score } else { mark.score } }
+  // A score or a flavor shows as soon as it's tapped, and goes back if it can't be saved.
+  live marks = @card.marks.map(saved => {
+    var mark = copy saved
+    for call in Server.scoring.score.pending {
+      if call.args.contest_id == id and call.args.code == mark.code { mark.score = call.args.score }
+    }
+
+    for call in Server.scoring.note.pending {
+      if call.args.contest_id == id and call.args.code == mark.code {
+        mark.flavors = with_note(mark.flavors, call.args.flavor, call.args.is_noticed)
+      }
+    }
+
+    mark
   })
 
   if @contest.stage is :preparing {

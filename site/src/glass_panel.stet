@@ -46,13 +46,7 @@ pub view GlassPanel(contest_id: Text, mark: Mark, is_locked: Bool) {
 }
 
 view FlavorButton(contest_id: Text, mark: Mark, flavor: Flavor, is_locked: Bool) {
-  live saving = Server.scoring.note.pending.last_where(call => {
-    call.args.contest_id == contest_id
-      and call.args.code == mark.code
-      and call.args.flavor == flavor
-  })
-
-  live is_noticed = @saving?.args.is_noticed else mark.flavors.has(flavor)
+  live is_noticed = mark.flavors.has(flavor)
 
   <button
     class.fault={flavor.is_fault}
