@@ -124,3 +124,12 @@ test "someone else who opens the register is told that it isn't theirs" with tes
     expect tab.is_visible("That's only for this contest's steward.")
   })
 }
+
+test "the server's log doesn't say which oil is poured twice" {
+  play(() => {
+    (prize, since) = (empty_prize(), scenarios.checkpoint())
+    oil_id = prize.register("Amber", is_repeat: true)
+    scenarios.wait(2s)
+    expect since.was_logged("oils/set_repeat") and not since.was_logged(oil_id)
+  })
+}
