@@ -1,5 +1,5 @@
 import server/access_test { Customer }
-import server/scenarios { TestClient, anonymous }
+import server/scenarios { TestClient, anonymous, checkpoint }
 import server/two_worlds
 import ../share/flavors { Flavor }
 import ./account { joined, signed_in }
@@ -16,7 +16,7 @@ import ./oils
 // each export by itself, so only what the app means to share is listed.
 test "each route keeps users apart" with scenarios {
   set_time_limit(5m)
-  access_test.run(play, set_up_users, [
+  access_test.run(play_and_check_the_log, set_up_users, [
     :shared("/_calls/account/join"),
     :shared("/_calls/reset/*"),
     :shared("/_calls/contests/list"),
@@ -26,7 +26,41 @@ test "each route keeps users apart" with scenarios {
   ])
 }
 
-// The test above lets a `:shared` route send anything. This one plays a scene twice, changing only
+// Whoever reads the log may be a judge. So it shows which contest, oil or account a call was about
+// only for these, where that tells nothing about the glasses or the cards.
+const logged_with_their_id = [
+  "closing/close",
+  "contests/cancel",
+  "contests/correct",
+  "oils/correct",
+  "oils/withdraw",
+  "people/set_disabled",
+  "people/set_role",
+  "people/withdraw",
+  "tasting/open",
+]
+
+// The access test calls every mutation, including any that's added later.
+fn play_and_check_the_log(scene: fn()) {
+  play(() => {
+    since = checkpoint()
+    scene()
+    var routes = Map<Text, Text>()  // by request
+    var with_an_id = Set<Text>()
+    for line in since.log_lines() {
+      match line.words().list() {
+        ["audit:", "attempt", request, "POST", route, ..] => routes[request] = route
+        ["audit:", "target", request, ..] => with_an_id.add(routes[request].replace("/_calls/", ""))
+        else => {}
+      }
+    }
+
+    expect with_an_id.has("tasting/open")  // so that a change in the log's wording is noticed
+    for route in with_an_id { expect logged_with_their_id.has(route) }
+  })
+}
+
+// The access test lets a `:shared` route send anything. This one plays a scene twice, changing only
 // a secret, and fails if any route then sends an outsider something different.
 test "only a steward can tell what a member's email address is" with scenarios {
   set_time_limit(5m)
