@@ -53,6 +53,7 @@ The rules about mutations are checked again as each change is saved, apart from 
 
 ## What's only tested
 - That no mutation but closing gives away a secret in its reply, and that none copies a secret to where others can read it (src/secrets.tests, which tries the queries too).
+- That the log names what a call was about only for the mutations that src/access.tests lists.
 - Adding up the flavors that the panel noticed in each oil.
 - That the other mutations, such as registering an oil or excusing a judge, accept a valid request.
 - The votes in a report on a contest that closed before votes were saved, which are worked out from the card.
@@ -60,7 +61,7 @@ The rules about mutations are checked again as each change is saved, apart from 
 - That closing gets through the largest contest, with 450 oils, on the built server.
 - Everything that the screens show, and what happens with lost replies, stale screens, races and restarts.
 
-Whoever can read the server's data folder can read every secret. And the app knows accounts, not people, so it can't stop a steward from judging under a second address.
+Whoever can read the server's data folder can read every secret. Its log doesn't name a repeat, a glass or a score, but does show when each call came, so a repeat that's chosen just after its oil is registered could be guessed from it. And the app knows accounts, not people, so it can't stop a steward from judging under a second address.
 
 ## Finding your way
 - src/ is the server. Begin with state.stet for the data, rules.stet for how it may change, and access.stet for who may see it. by_hand.stet, soundness.stet and secrecy.stet are only for proofs, and proofs/ has those that took a long search.

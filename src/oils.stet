@@ -72,27 +72,28 @@ Registration is backend.Change {
   }
 }
 
+// An argument that's called `id` is logged, and which oil this is has to stay secret.
 export mutation set_repeat(
   _user: User,
   contest_id: Text,
-  id: Text,
+  oil_id: Text,
   is_repeat: Bool,
 ) -> After<RepeatChoice, ()> {
-  After(RepeatChoice { contest_id, id, is_repeat, lot: glasses.draw_lot() })
+  After(RepeatChoice { contest_id, oil_id, is_repeat, lot: glasses.draw_lot() })
 }
 
-data RepeatChoice { contest_id: Text, id: Text, is_repeat: Bool, lot: Size }
+data RepeatChoice { contest_id: Text, oil_id: Text, is_repeat: Bool, lot: Size }
 
 RepeatChoice is backend.Change {
   fn save(self, user: User, edit db: State, edit _tx: Tx) {
     claim if soundness.is_sound(old db) { soundness.glasses_are_apart(db.pours) }
 
     _ = access.while_preparing(db, user, @contest_id)
-    if not db.oils.has((@contest_id, @id)) { fail withdrawn() }
+    if not db.oils.has((@contest_id, @oil_id)) { fail withdrawn() }
     pours = access.pours(db, user, @contest_id)
-    pour = find_pour(pours, @id)
+    pour = find_pour(pours, @oil_id)
 
-    prove if soundness.is_sound(db) { sealed.opened(db.pours.row((@contest_id, @id))) == pour }
+    prove if soundness.is_sound(db) { sealed.opened(db.pours.row((@contest_id, @oil_id))) == pour }
 
     // A repeat keeps the code that it has, since its glasses may be labeled already.
     second: Code? = if @is_repeat {
@@ -105,7 +106,7 @@ RepeatChoice is backend.Change {
       soundness.is_unused(db.pours, @contest_id, code)
     }
 
-    db.pours.put((@contest_id, @id), Private(user.id, Pour { ..pour, second }))
+    db.pours.put((@contest_id, @oil_id), Private(user.id, Pour { ..pour, second }))
   }
 }
 

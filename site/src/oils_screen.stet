@@ -97,7 +97,7 @@ fn totals(oils: [Registered]) -> Text {
 }
 
 view RepeatSwitch(contest_id: Text, oil: Registered, stage: Stage) {
-  live saving = Server.oils.set_repeat.pending.last_where(call => call.args.id == oil.id)
+  live saving = Server.oils.set_repeat.pending.last_where(call => call.args.oil_id == oil.id)
 
   <input
     type="checkbox"
