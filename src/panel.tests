@@ -93,3 +93,27 @@ test "only the contest's steward can see or change its panel" {
     }
   })
 }
+
+// Returns the account of someone who has been invited, and hasn't accepted.
+fn invite_only(prize: village.Prize, name: Str) -> Text {
+  prize.steward.send(Server.people.invite(name, account.address_of(name), :member))
+  prize.steward.send(Server.people.list()).first_where(it => it.name == name)?.id else never
+}
+
+test "a contest doesn't lose a judge or a grower because their invitation is withdrawn" {
+  play(() => {
+    prize = empty_prize()
+    id = invite_only(prize, "Habib")
+    if each(true, false) {
+      prize.steward.send(Server.panel.seat(prize.id, id))
+    } else {
+      _ = prize.register("Amber", grower_id: id)
+    }
+
+    for staff in [copy prize.steward, signed_in("admin")] {
+      expect staff.send(Server.people.withdraw(id)) fails e
+        and e.message
+          == "They're on a panel or named on an oil. Its steward has to take them off first."
+    }
+  })
+}
