@@ -62,6 +62,20 @@ pub fn growers_are_not_seated(before: State, after: State) -> Bool {
     })
 }
 
+// This could be broken by naming an account that's gone, or by removing one that's named.
+pub fn accounts_are_kept(before: State, after: State) -> Bool {
+  after.seats.all_changes(before.seats, (key, old_seat, new_seat) => {
+    old_seat is not none or new_seat is none or after.names.has(key.1)
+  })
+    and after.oils.all_changes(before.oils, (_, _, oil) => {
+      grower_id = oil?.grower_id else return true
+      after.names.has(grower_id)
+    })
+    and after.names.all_changes(before.names, (user_id, _, name) => {
+      name is not none or not after.is_taking_part(user_id)
+    })
+}
+
 pub fn stages_are_in_order(before: State, after: State) -> Bool {
   after.contests.all_changes(before.contests, (_, old_contest, new_contest) => {
     match (old_contest?.stage, new_contest?.stage) {

@@ -104,6 +104,19 @@ pub fn State.has_oil_in(self, contest_id: Str, user_id: Str) -> Bool {
   @oils.count_by(it => it.grower, (contest_id, user_id)) > 0
 }
 
+// Whether they're a judge or a grower in any contest that hasn't closed.
+pub fn State.is_taking_part(self, user_id: Str) -> Bool {
+  // Withdrawing and its rule both call this, so only this claim would notice a mistake in it.
+  claim result == any id: Text {
+    @contests.row(id)?.stage is some(:preparing | :tasting)
+      and (@seats.row((id, user_id)) is not none or @has_oil_in(id, user_id))
+  }
+
+  @contests.all().to_list().any(((id, contest)) => {
+    contest.stage is not :closed and (@seats.has((id, user_id)) or @has_oil_in(id, user_id))
+  })
+}
+
 pub const database = saved_state.Database<State>.new()
 
 // Users sign in with an email address that they've shown is theirs. Their session is in a cookie.
@@ -231,6 +244,12 @@ pub State is saved_state.Stored {
       rules.canceling_leaves_nothing(before, after),
     )
     proved require kept_canceling
+
+    kept_accounts = tx.keeps_rule(
+      "judges and growers have accounts until closing",
+      rules.accounts_are_kept(before, after),
+    )
+    proved require kept_accounts
 
     // Only the tests that break a rule on purpose skip these.
     if not tx.skips_proof {

@@ -18,6 +18,7 @@ fn contest_at(stage: Stage, steward_id: Str = "salma") -> Contest {
 // 102. Ali and Bechir are the judges.
 fn state_at(stage: Stage) -> State {
   var sample = State {}
+  for id in ["salma", "ali", "bechir", "cyrine", "habib"] { sample.names.insert(id, id) }
   sample.contests.insert("c", contest_at(stage))
   add_oil(edit sample, Pour { oil_id: "a", first: 100, second: 101 })
   add_oil(edit sample, Pour { oil_id: "b", first: 102, second: none })
@@ -91,6 +92,16 @@ test "neither the steward nor a grower can judge" {
     == "a grower can't judge"
   expect broken_by("salma", before, db => db.oils.put(("c", "a"), oil_of("ali")))
     == "a grower can't judge"
+}
+
+test "judges and growers have accounts until closing" {
+  (rule, rank) = ("judges and growers have accounts until closing", Role.steward.rank())
+  (before, id) = (state_at(each(:preparing, :tasting)), each("ali", "habib"))
+  expect broken_by("salma", before, db => db.seats.put(("c", "nobody"), Seat {})) == rule
+  expect broken_by("salma", before, db => db.oils.put(("c", "a"), oil_of("nobody"))) == rule
+  expect broken_by("salma", before, rank, db => db.names.remove(id)) == rule
+  expect broken_by("salma", before, rank, db => db.names.remove("cyrine")) == ""
+  expect broken_by("salma", state_at(:closed), rank, db => db.names.remove(id)) == ""
 }
 
 test "a contest goes through its stages in order" {
