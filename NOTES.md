@@ -26,7 +26,7 @@ The brief is silent on these. Each says what the app does today.
 4. The flavors and faults that the panel noticed in an oil are shown only to its grower and the steward.
 
 ### The tasting
-5. The steward can't judge their own contest. Nor can a grower who has an oil in it.
+5. The steward can't judge their own contest. Nor can a grower who has an oil in it. Until closing, every judge and every named grower has an account, so their invitation can't be withdrawn.
 6. Every oil is poured once or twice, and no two glasses share a code.
 7. A tasting opens with at least two oils, one repeat and two judges. From then on no oil is added or withdrawn, and no glass changes.
 8. Only a seated judge scores, only in their own name, and only while the tasting is open and they hold their card.
@@ -45,6 +45,7 @@ The brief is silent on these. Each says what the app does today.
 - A contest's day is only shown. Nothing opens or closes by the clock.
 - The steward can correct an oil's details until closing, and can seat a late judge during the tasting. A grower's account has to be named before closing.
 - The steward can excuse a judge who hasn't handed in. That judge's scores don't count, unless they're seated again.
+- A steward who can't withdraw an invitation learns that its person is a judge or a grower somewhere, but not where.
 - A judge can take back their card until closing.
 - Places go by the exact score, which is shown rounded to two decimals. After a tie, places are skipped, as in 1, 1, 3.
 - After closing, the ranking shows everyone which glasses held each oil.

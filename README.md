@@ -21,7 +21,7 @@ Open http://127.0.0.1:8081, sign in with those, and press **New contest**. Its f
 
 **Every mutation,** including any that's added later (src/state.stet, src/rules.stet and src/soundness.stet):
 - Only a contest's steward changes it, its oils or who is on its panel, and the steward is never seated.
-- Nobody is both seated and named as a grower in one contest.
+- Nobody is both seated and named as a grower in one contest. Only someone who is on the list of names is seated or named, and they stay on it until closing. That this list is the list of accounts is only tested.
 - Every oil has its glasses, no two oils share one, and no glass changes once the tasting opens.
 - A tasting opens with two oils, a repeat and two judges, and serves every glass in the order of their codes.
 - Only a seated judge scores, on their own card, while the tasting is open and they hold that card.

@@ -115,5 +115,14 @@ test "a contest doesn't lose a judge or a grower because their invitation is wit
         and e.message
           == "They're on a panel or named on an oil. Its steward has to take them off first."
     }
+
+    expect prize.steward.send(Server.people.list()).any(person => person.id == id)
+    prize.steward.send(Server.panel.excuse(prize.id, id))
+    for oil in prize.listed_oils() {
+      change = calls.Edit.of(oil.entry, entry("Amber"))
+      _ = prize.steward.send(Server.oils.correct(prize.id, oil.id, change))
+    }
+
+    prize.steward.send(Server.people.withdraw(id))
   })
 }
