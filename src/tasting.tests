@@ -1,6 +1,7 @@
 import calls { Edit }
 import test_tabs { css }
 import server/scenarios
+import ../share/varieties { Variety }
 import ./account { signed_in }
 import ./main { play }
 import ./oils
@@ -91,6 +92,23 @@ test "only the contest's steward can see the pouring sheet or open the tasting" 
       expect other.send(Server.tasting.lineup(prize.id)) fails e and e.kind is :forbidden
       expect other.send(Server.tasting.open(prize.id, Seen.of(seen.codes))) fails e
         and e.kind is :forbidden
+    }
+  })
+}
+
+test "the pouring sheet tells apart a grower's two varieties from one grove" with test_tabs {
+  play(() => {
+    prize = empty_prize()
+    for variety in [Variety.chemlali, Variety.chetoui] {
+      _ = prize.steward.send(Server.oils.register(prize.id, oils.Entry {
+        ..entry("Amber"),
+        variety,
+      }))
+    }
+
+    tab = prize.open(prize.steward, "/pouring")
+    for oil in prize.listed_oils() {
+      expect tab.has_text(css("tbody tr", showing: "{oil.codes[0]}"), oil.entry.variety.label)
     }
   })
 }
