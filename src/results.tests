@@ -1,6 +1,7 @@
 import test_tabs { BrowserTab, css }
 import server/scenarios { wait }
 import ./main { play }
+import ./oils { Entry }
 import ./village { closed_prize, column, ready_prize, taster }
 
 with scenarios, test_tabs
@@ -45,5 +46,41 @@ test "a grower who is watching sees the results arrive, with their own oil shari
     expect oil_lines(tab, 1) == ["Baraka", "Zitouna Yours", "Chams", "Amber"]
     tab.visit("/")
     expect tab.is_visible("Won by Baraka and Zitouna")
+  })
+}
+
+// The steward goes from these to a real bottle or grower, and oils may share any two of the three.
+test "the steward's lists of oils give each one's name, variety and grower" {
+  (screen, item) = each(
+    ("/oils", "tbody tr"),
+    ("/pouring", "tbody tr"),
+    ("", ".podium li"),
+    ("", "tbody tr"),
+    ("", ".feedback li"),
+  )
+
+  play(() => {
+    (prize, ali, bechir) = ready_prize()
+    oil = Entry { name: "Zitouna", variety: :chetoui, grower: "Habib", grower_id: none }
+    for lookalike in [
+      copy oil,
+      Entry { ..oil, name: "Dhahab" },
+      Entry { ..oil, variety: :zalmati },
+      Entry { ..oil, grower: "Mongi" },
+    ] {
+      _ = prize.steward.send(Server.oils.register(prize.id, lookalike))
+    }
+
+    prize.open_tasting()
+    for judge in [ali, bechir] { prize.hand_in(judge, List.filled(8, 12)) }
+    prize.close()
+
+    shown = prize.open(prize.steward, screen).texts(css(item))
+    for listed in prize.listed_oils() {
+      Entry { name, variety, grower, .. } = listed.entry
+      expect shown.any(
+        it => it.contains(name) and it.contains(variety.label) and it.contains(grower)
+      )
+    }
   })
 }
