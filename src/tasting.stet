@@ -2,6 +2,7 @@
 import calls { Seen }
 import server/backend { User }
 import ../share/scale { min_judges, min_oils }
+import ../share/varieties { Variety }
 import ./access
 import ./glasses { Code }
 import ./sealed
@@ -10,7 +11,7 @@ import ./state { Contest, State }
 import ./votes
 
 // One line of the pouring sheet. `twin` is the other glass that has the same oil.
-pub data Glass { key code: Code, oil: Text, grower: Text, twin: Code? }
+pub data Glass { key code: Code, oil: Text, variety: Variety, grower: Text, twin: Code? }
 
 // The glasses come in the order that they're served.
 export query pouring_sheet(user: User, db: State, contest_id: Text) -> List<Glass> {
@@ -19,7 +20,7 @@ export query pouring_sheet(user: User, db: State, contest_id: Text) -> List<Glas
     oil = db.oil_in(contest_id, pour)
     for code in pour.codes() {
       twin = pour.codes().first_where(other => other != code)
-      sheet.push(Glass { code, oil: oil.name, grower: oil.grower, twin })
+      sheet.push(Glass { code, oil: oil.name, variety: oil.variety, grower: oil.grower, twin })
     }
   }
 

@@ -1,7 +1,6 @@
 import calls { Edit }
 import test_tabs { css }
 import server/scenarios
-import ../share/varieties { Variety }
 import ./account { signed_in }
 import ./main { play }
 import ./oils

@@ -15,6 +15,7 @@ pub view FeedbackCards(ranking: Ranking) {
         noticed = standing.noticed else continue
         <li class="card">
           <h3><bdi>{standing.oil}</bdi></h3>
+          <p class="muted"><bdi>{standing.grower}</bdi> " · {standing.variety.label}"</p>
           if noticed.is_empty() { <p class="muted">"The judges left no notes."</p> }
           for note in noticed {
             <div class="noticed" class.fault={note.flavor.is_fault}>

@@ -7,18 +7,19 @@ import ../../src/tasting { Glass }
 import ./contest_frame { ContestFrame }
 import ./layout { PrintButton }
 
-data SheetRow { code: Int, oil: Text, grower: Text, twin: Text }
+data SheetRow { code: Int, oil: Text, grower: Text, variety: Text, twin: Text }
 SheetRow is fields.Fields
 
 fn SheetRow.new(glass: Glass) -> SheetRow {
   twin = glass.twin.map(code => Text("Same as {code}")) else ""
-  SheetRow { code: glass.code, oil: glass.oil, grower: glass.grower, twin }
+  SheetRow { code: glass.code, oil: glass.oil, grower: glass.grower, variety: glass.variety.label, twin }
 }
 
 const columns = [
   data_table.column("code", "Glass", width: 90),
   data_table.column("oil", "Oil", cell_class: "wrap"),
   data_table.column("grower", "Grower", cell_class: "wrap"),
+  data_table.column("variety", "Variety"),
   data_table.column("twin", "Repeat", sortable: false),
 ]
 
