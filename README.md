@@ -54,6 +54,7 @@ The rules about mutations are checked again as each change is saved, apart from 
 ## What's only tested
 - That no mutation but closing gives away a secret in its reply, and that none copies a secret to where others can read it (src/secrets.tests, which tries the queries too).
 - That the log names what a call was about only for the mutations that src/access.tests lists.
+- That glass codes are drawn at random. The proofs would allow codes that gave the repeats away.
 - Adding up the flavors that the panel noticed in each oil.
 - That the other mutations, such as registering an oil or excusing a judge, accept a valid request.
 - The votes in a report on a contest that closed before votes were saved, which are worked out from the card.

@@ -31,6 +31,25 @@ test "oils that are registered at once get different codes, in no particular ord
   })
 }
 
+// Judges see the codes, and no proof says how those are drawn. Fair draws fail this less than once
+// in a million runs.
+test "a glass's code gives no hint that it's a repeat, or of which glass is its twin" {
+  play(() => {
+    prize = empty_prize()
+    for i in 0..40 { _ = prize.register("Oil {i}", is_repeat: true) }
+    pairs = prize.listed_oils().map(oil => oil.codes)
+    for glass in 0..2 {
+      codes = pairs.map(pair => pair[glass])
+      expect Set.of(codes.map(code => (code - 100) / 300)).size == 3
+      expect codes != codes.sorted() and codes != codes.sorted().reversed()
+    }
+
+    distances = pairs.map(pair => pair[1] - pair[0])
+    expect distances.any(it => it < 0) and distances.any(it => it > 0)
+    expect Set.of(distances.map(it => it.abs())).size >= 25
+  })
+}
+
 test "only the contest's steward can see or change its oils" {
   play(() => {
     prize = empty_prize()
