@@ -33,7 +33,7 @@ Open http://127.0.0.1:8081, sign in with those, and press **New contest**. Its f
 
 **What's handed in** has the same scores and flavors as the card that the judge's page sent with it. That the page sends what it shows is only tested.
 
-**What's sent.** The ranking has each saved place and score beside its own oil's name, with the winner first. A judge's report has the votes that were saved for them, and the gap on their own card.
+**What's sent.** The pouring sheet has every glass in serving order, each with the name, variety and grower of the oil that it's counted for. The ranking has each saved place and score beside its own oil's name, variety and grower, with the winner first. A judge's report has the votes that were saved for them, and the gap on their own card.
 
 **Secrets** (src/secrecy.stet). No answer or refusal from the ten queries that read contests changes with:
 - what's been poured in the contest that's asked about, unless the caller is its steward;

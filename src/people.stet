@@ -75,7 +75,9 @@ export mutation withdraw(staff: Staff, edit db: State, edit tx: Tx, id: Text) {
 
   // This comes second, so that it tells a steward nothing about anyone who has accepted.
   if db.is_taking_part(id) {
-    fail calls.invalid("They're on a panel or named on an oil. Its steward has to take them off first.")
+    fail calls.invalid(
+      "They're on a panel or named on an oil. Its steward has to take them off first."
+    )
   }
 
   db.names.remove(id)

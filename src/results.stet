@@ -48,8 +48,8 @@ export query ranking(user: User, db: State, contest_id: Text) -> Ranking {
   }
 }
 
-// What's sent is the saved ranking, with each place and score beside its own oil's name. As claims
-// on `ranking`, these would hide its code from the proofs in secrecy.stet.
+// What's sent is the saved ranking, with each place and score beside its own oil and grower. As
+// claims on `ranking`, these would hide its code from the proofs in secrecy.stet.
 pub proof fn shows_what_was_saved(user: User, db: State, contest_id: Text) {
   claim if ranking(user, db, contest_id) returns sent {
     db.rankings.row(contest_id) is some(saved)
@@ -68,5 +68,6 @@ spec fn shows(db: State, contest_id: Str, shown: Standing, placing: Placing) -> 
   shown.id == placing.pour.oil_id
     and shown.place == placing.place
     and shown.score == placing.score
-    and shown.oil == db.oils.row((contest_id, shown.id))?.name
+    and db.oils.row((contest_id, shown.id)) is some(oil)
+    and (shown.oil, shown.variety, shown.grower) == (oil.name, oil.variety, oil.grower)
 }

@@ -4,7 +4,7 @@ import server/backend { User }
 import ../share/scale { min_judges, min_oils }
 import ../share/varieties { Variety }
 import ./access
-import ./glasses { Code }
+import ./glasses { Code, Pour }
 import ./sealed
 import ./soundness
 import ./state { Contest, State }
@@ -15,16 +15,31 @@ pub data Glass { key code: Code, oil: Text, variety: Variety, grower: Text, twin
 
 // The glasses come in the order that they're served.
 export query pouring_sheet(user: User, db: State, contest_id: Text) -> List<Glass> {
-  var sheet = List<Glass>()
-  for pour in access.pours(db, user, contest_id) {
+  pours = access.pours(db, user, contest_id)
+  glasses.serving_order(pours).map(code => {
+    pour = pours.first_where(it => it.first == code or it.second == code)
+      else panic("every glass that's served was poured")
     oil = db.oil_in(contest_id, pour)
-    for code in pour.codes() {
-      twin = pour.codes().first_where(other => other != code)
-      sheet.push(Glass { code, oil: oil.name, variety: oil.variety, grower: oil.grower, twin })
+    twin = if code == pour.first { pour.second } else { some(pour.first) }
+    Glass { code, oil: oil.name, variety: oil.variety, grower: oil.grower, twin }
+  })
+}
+
+// The steward pours from the sheet, so a wrong line would give one oil another's scores.
+pub proof fn the_sheet_is_what_was_poured(user: User, db: State, contest_id: Text) {
+  claim if pouring_sheet(user, db, contest_id) returns sheet {
+    spec pours = sealed.pours(db, contest_id)
+    sheet.size == glasses.serving_order(pours).size and every i, glass in sheet {
+      glass.code == glasses.serving_order(pours)[i]
+        and any pour in pours { is_line_for(db, contest_id, glass, pour) }
     }
   }
+}
 
-  sheet.sorted_by(glass => glass.code)
+spec fn is_line_for(db: State, contest_id: Str, glass: Glass, pour: Pour) -> Bool {
+  db.oils.row((contest_id, pour.oil_id)) is some(oil)
+    and (glass.oil, glass.variety, glass.grower) == (oil.name, oil.variety, oil.grower)
+    and (glass.code == pour.first or glass.code == pour.second)
 }
 
 // What a tasting would open with.

@@ -12,7 +12,13 @@ SheetRow is fields.Fields
 
 fn SheetRow.new(glass: Glass) -> SheetRow {
   twin = glass.twin.map(code => Text("Same as {code}")) else ""
-  SheetRow { code: glass.code, oil: glass.oil, grower: glass.grower, variety: glass.variety.label, twin }
+  SheetRow {
+    code: glass.code,
+    oil: glass.oil,
+    grower: glass.grower,
+    variety: glass.variety.label,
+    twin,
+  }
 }
 
 const columns = [
