@@ -3,9 +3,13 @@
 ## Open questions
 The brief is silent on these. Each says what the app does today.
 
+- **Should the ranking show scores, when they can give away a judge's votes?** It shows them to two decimals, and those usually tell anyone how many votes the panel had in all: 13.13 is a number of eighths, so there were four. Each judge of two can then work out the other's votes, and their score for every oil. On a larger panel a judge learns the others' votes if all have one or all have three, and so does everyone if that's true of the whole panel. Showing only places, or whole points, would hide most of this. Until that's decided, the page's "Only you can see this" can't be relied on with a small panel.
 - **How close is consistent?** A judge's *gap* is the difference between their two scores for a repeated oil, averaged over the repeats. Out of 20, a gap of up to 1 point earns three votes, up to 3 points earns two, and more earns one.
-- **A judge who gives every glass the same score** has no gap, and gets three votes. The brief's rule requires that. Such a card adds the same to every oil, so it can't change their order.
-- **Does the steward see a judge's consistency?** No. "Privately" is taken to mean that judge alone, so the steward doesn't see scores either. On a very small panel, people who compare their own cards with the ranking could still work out something about the rest.
+- **Should a judge who gives nearly every glass the same score get three votes?** They do, since they have no gap, and the brief's rule requires it. A card that's all the same can't change the oils' order. But one with 20 for a single glass and 0 for the rest can carry that oil past three honest judges' favorite. Leaving out each oil's highest and lowest score would limit that.
+- **How far may the steward correct an oil during the tasting?** Entirely, until closing, and no record is kept. So they can swap two oils' names and growers with every card in, and the prize follows. They see no scores, and could as well have poured the wrong bottle. Fixing the details at opening would stop it, but would leave a misspelling in the ranking.
+- **May two oils have the same name, variety and grower?** Yes, and then the pouring sheet can't tell them apart. An oil that's registered twice by mistake is ranked twice. The app could refuse the second.
+- **May a steward disable another steward's judge?** Yes, since any steward can disable or enable any member. That could be left to admins.
+- **Does the steward see a judge's consistency?** No. "Privately" is taken to mean that judge alone, so the steward doesn't see scores either.
 - **Who sees the ranking?** Everyone who is signed in, since a grower may join only after the contest.
 - **Can a grower judge?** Not in a contest that has their oil, since they might know its taste. The app can tell only if the steward names their account on it.
 - **Can a contest change stewards?** No, since two people would then know the glasses. If its steward is demoted or disabled, it waits until they're restored.
@@ -22,7 +26,7 @@ The brief is silent on these. Each says what the app does today.
 ### Secrets
 1. Before closing, only the contest's steward knows which glass holds which oil, or which oils are poured twice.
 2. Nobody sees a ranking before closing.
-3. Only a judge sees their own scores, consistency and votes, and they see the last two only after closing.
+3. Only a judge is shown their own scores, consistency and votes, and they see the last two only after closing. The first open question has what others can work out.
 4. The flavors and faults that the panel noticed in an oil are shown only to its grower and the steward.
 
 ### The tasting

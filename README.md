@@ -21,8 +21,8 @@ Open http://127.0.0.1:8081, sign in with those, and press **New contest**. Its f
 
 **Every mutation,** including any that's added later (src/state.stet, src/rules.stet and src/soundness.stet):
 - Only a contest's steward changes it, its oils or who is on its panel, and the steward is never seated.
-- Nobody is both seated and named as a grower in one contest. Only someone who is on the list of names is seated or named, and they stay on it until closing. That this list is the list of accounts is only tested.
-- Every oil has its glasses, no two oils share one, and no glass changes once the tasting opens.
+- Nobody is both seated and named as a grower in one contest. Only someone who is on the list of names is seated or named, and they can't be taken off it while an unclosed contest has them. That this list is the list of accounts is only tested.
+- Every oil has its glasses, no two oils share one, and no glass changes once the tasting opens. An oil's name, variety and grower can, until closing.
 - A tasting opens with two oils, a repeat and two judges, and serves every glass in the order of their codes.
 - Only a seated judge scores, on their own card, while the tasting is open and they hold that card.
 - Only its judge hands in a card, with every glass scored, and it can't then be thrown out unless the whole contest is canceled. A canceled contest leaves no oils, seats, scores or flavors.
@@ -40,13 +40,13 @@ Open http://127.0.0.1:8081, sign in with those, and press **New contest**. Its f
 - another judge's scores, flavors or votes;
 - what the panel noticed in an oil, unless the caller is its grower or the steward.
 
-Whether closing works, and why not, depends on none of those. The compiler also checks that any query, and any mutation but closing, can look inside a pour, a score, flavors or votes only for their owner.
+Whether closing works, and why not, depends on none of those. The compiler also checks that any query, and any mutation but closing, can read a pour, a score, flavors or votes only for their owner. That doesn't stop new code from comparing one with a guess.
 
 ### Where the proofs stop
 - They're about calls that return. That a valid request doesn't panic is proved only for handing in, and is tested for the rest.
 - They trust Stet's store and its sign-in, and say nothing about the page or about how long a reply takes.
 - They cover this release's changes, and suppose that any rows from an earlier release kept the same rules.
-- The secrecy proofs leave alone what's meant to be seen: the list of glass codes, how many glasses a judge has scored, and a closed contest's ranking. A new query isn't covered until it's added to `Query` there.
+- The secrecy proofs leave alone what's meant to be seen: the list of glass codes, how many glasses a judge has scored, and a closed contest's ranking. **The ranking's scores can give away a judge's votes,** and on a panel of two, each judge's score for every oil (NOTES.md's first question). The test that hides a judge's consistency uses cards that give the same ranking either way. A new query isn't covered until it's added to `Query` there.
 
 ## What's also checked on every change
 The rules about mutations are checked again as each change is saved, apart from those that are only in src/soundness.stet. One is checked and not proved: only a steward can set someone else's name.
