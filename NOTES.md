@@ -3,7 +3,7 @@
 ## Open questions
 The brief is silent on these. Each says what the app does today.
 
-- **Should the ranking show scores, when they can give away a judge's votes?** It shows them to two decimals, and those usually tell anyone how many votes the panel had in all: 13.13 is a number of eighths, so there were four. Each judge of two can then work out the other's votes, and their score for every oil. On a larger panel a judge learns the others' votes if all have one or all have three, and so does everyone if that's true of the whole panel. Showing only places, or whole points, would hide most of this. Until that's decided, the page's "Only you can see this" can't be relied on with a small panel.
+- **Should the ranking show scores, when they can give away a judge's votes?** It shows them to two decimals, and those usually tell anyone how many votes the panel had in all: 13.13 is a number of eighths, so two judges had four between them. Each judge of two can then work out the other's votes, and their score for every oil. On a larger panel a judge learns the others' votes if all have one or all have three, and so does everyone if that's true of the whole panel. Showing only places, or whole points, should hide most of this. Until that's decided, the page's "Only you can see this" can't be relied on with a small panel.
 - **How close is consistent?** A judge's *gap* is the difference between their two scores for a repeated oil, averaged over the repeats. Out of 20, a gap of up to 1 point earns three votes, up to 3 points earns two, and more earns one.
 - **Should a judge who gives nearly every glass the same score get three votes?** They do, since they have no gap, and the brief's rule requires it. A card that's all the same can't change the oils' order. But one with 20 for a single glass and 0 for the rest can carry that oil past three honest judges' favorite. Leaving out each oil's highest and lowest score would limit that.
 - **How far may the steward correct an oil during the tasting?** Entirely, until closing, and no record is kept. So they can swap two oils' names and growers with every card in, and the prize follows. They see no scores, and could as well have poured the wrong bottle. Fixing the details at opening would stop it, but would leave a misspelling in the ranking.
