@@ -1,8 +1,9 @@
 import test_tabs { BrowserTab, css }
 import server/scenarios { wait }
+import ../share/scale { Score }
 import ./main { play }
 import ./oils { Entry }
-import ./village { closed_prize, column, ready_prize, taster }
+import ./village { Prize, Taster, closed_prize, column, empty_prize, ready_prize, taster }
 
 with scenarios, test_tabs
 
@@ -82,5 +83,51 @@ test "the steward's lists of oils give each one's name, variety and grower" {
         it => it.contains(name) and it.contains(variety.label) and it.contains(grower)
       )
     }
+  })
+}
+
+// ## The panel's scores
+
+// Each is for Amber's two glasses, and then Baraka, Chams and Dalia. They earn 3, 1 and 2 votes.
+const ali_card: List<Score> = [13, 14, 15, 15, 12]
+const bechir_card: List<Score> = [10, 14, 13, 12, 12]
+
+// An open tasting of those four oils.
+fn four_oils(judges: [Str]) -> (Prize, List<Taster>) {
+  prize = empty_prize()
+  for name in ["Amber", "Baraka", "Chams", "Dalia"] {
+    _ = prize.register(name, is_repeat: name == "Amber")
+  }
+
+  panel = judges.map(name => prize.seat(name))
+  prize.open_tasting()
+  (prize, panel)
+}
+
+// The exact scores are 14.5, 14.25, 13.125 and 12, from which Ali could work out Bechir's card.
+fn expect_places_alone(prize: Prize, ali: Taster) {
+  for person in [copy prize.steward, copy ali.client] {
+    tab = prize.open(person)
+    expect tab.texts(css(".podium h2")) == ["Baraka", "Chams", "Amber"]
+    expect column(tab, 1) == ["1", "2", "3", "4"]
+    expect oil_lines(tab, 1) == ["Baraka", "Chams", "Amber", "Dalia"]
+    expect tab.count(css(".given-score")) == 0 and tab.texts(css("thead th")) == ["Place", "Oil"]
+    expect tab.is_visible("Scores are left out to keep the two judges' cards private.")
+  }
+
+  report = prize.open(ali.client, "/consistency")
+  expect report.is_visible("Your card counted for 3 votes") and report.is_visible("1.00 points")
+  expect report.texts(css("thead th")) == ["Oil", "You", "Place"]
+  expect column(report, 1) == ["Baraka", "Chams", "Amber", "Dalia"]
+  expect column(report, 2) == ["15.00", "15.00", "13.50", "12.00"]
+  expect column(report, 3) == ["1", "2", "3", "4"]
+}
+
+test "with two judges, the ranking and a judge's report give places and no panel score" {
+  play(() => {
+    (prize, panel) = four_oils(["Ali", "Bechir"])
+    for i, card in [ali_card, bechir_card] { prize.hand_in(panel[i], card) }
+    prize.close()
+    expect_places_alone(prize, panel[0])
   })
 }
