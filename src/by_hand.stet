@@ -57,6 +57,11 @@ pub spec fn is_rounded(shown: Average, sum: Int, count: Int) -> Bool {
   (2 * shown.units - 1) * count <= 200 * sum < (2 * shown.units + 1) * count
 }
 
+// Whether `points` is `score` to the nearest whole point, with a half rounded up.
+pub spec fn is_nearest(points: Int, score: Average) -> Bool {
+  100 * points - 50 <= score.units < 100 * points + 50
+}
+
 // ## The ranking
 
 // Each oil is there once, with its score. Its place is one more than the oils that scored higher.

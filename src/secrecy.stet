@@ -7,7 +7,8 @@ import server/backend { User }
 import server/private_rows { Private }
 import server/store
 import ../share/flavors { Flavor }
-import ../share/scale { Score, Votes }
+import ../share/scale { Average, Score, Votes }
+import ./by_hand
 import ./closing
 import ./consistency
 import ./contests
@@ -131,6 +132,32 @@ pub fn votes_are_hidden(
   before = copy db
   db.counted_votes.put(seat, Private(seat.1, other))
   look_alike(before, db, user, query, id)
+}
+
+// A saved score's decimals give away the judges' votes, and on a panel of two so do its whole points.
+// This changes one to any other, which on a larger panel has to be nearest to the same `points`.
+pub fn exact_scores_are_hidden(
+  edit db: State,
+  user: User,
+  query: Query,
+  id: Text,
+  contest_id: Text,
+  position: Size,
+  other: Average,
+  points: Score,
+) -> ProofOnly<Bool> fails nothing {
+  claim result
+
+  var ranking = db.rankings.get(contest_id) else return proof_only(true)
+  if position >= ranking.size { return proof_only(true) }
+  spec is_secret = db.seats.count_in(:under(contest_id)) <= 2
+    or (by_hand.is_nearest(points, ranking[position].score) and by_hand.is_nearest(points, other))
+
+  before = copy db
+  ranking[position].score = other
+  db.rankings.put(contest_id, ranking)
+  is_alike = look_alike(before, db, user, query, id)
+  proof_only(not is_secret or is_alike)
 }
 
 // This changes all the feedback, apart from what the user may read as a steward or a grower.

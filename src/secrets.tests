@@ -95,13 +95,15 @@ fn hand_in_with_repeat(prize: Prize, judge: Taster, first: Int, second: Int) -> 
   judge.client.post_call(prize.handing_in(judge.client))
 }
 
-// Both judges average 14 for the repeat in both runs, so the ranking is the same, whether Ali has
-// three votes or one.
+// Ali has three votes or one, which moves the repeat's score and not its place. That score is 12.5
+// or 11.75 from two judges, and 13.67 or 13.57 from three.
 test "after closing, nobody else can tell how consistent a judge was" {
   set_time_limit(10m)
+  has_third_judge = each(false, true)
   two_worlds.run(play, worlds => {
     (prize, ali, bechir) = open_prize()
-    prize.hand_in(bechir, [13, 15, 9, 17])
+    prize.hand_in(bechir, [11, 11, 9, 17])
+    if has_third_judge { prize.hand_in(prize.seat("Dorra"), [16, 16, 9, 17]) }
     _ = worlds.secretly_either(
       owner: ali.client,
       outsiders: [copy prize.steward, bechir.client, signed_in("admin")],
