@@ -3,7 +3,6 @@
 ## Open questions
 The brief is silent on these. Each says what the app does today.
 
-- **Should the ranking show scores, when they can give away a judge's votes?** It shows them to two decimals, and those usually tell anyone how many votes the panel had in all: 13.13 is a number of eighths, so two judges had four between them. Each judge of two can then work out the other's votes, and their score for every oil. On a larger panel a judge learns the others' votes if all have one or all have three, and so does everyone if that's true of the whole panel. Showing only places, or whole points, should hide most of this. Until that's decided, the page's "Only you can see this" can't be relied on with a small panel.
 - **How close is consistent?** A judge's *gap* is the difference between their two scores for a repeated oil, averaged over the repeats. Out of 20, a gap of up to 1 point earns three votes, up to 3 points earns two, and more earns one.
 - **Should a judge who gives nearly every glass the same score get three votes?** They do, since they have no gap, and the brief's rule requires it. A card that's all the same can't change the oils' order. But one with 20 for a single glass and 0 for the rest can carry that oil past three honest judges' favorite. Leaving out each oil's highest and lowest score would limit that.
 - **How far may the steward correct an oil during the tasting?** Entirely, until closing, and no record is kept. So they can swap two oils' names and growers with every card in, and the prize follows. They see no scores, and could as well have poured the wrong bottle. Fixing the details at opening would stop it, but would leave a misspelling in the ranking.
@@ -26,7 +25,7 @@ The brief is silent on these. Each says what the app does today.
 ### Secrets
 1. Before closing, only the contest's steward knows which glass holds which oil, or which oils are poured twice.
 2. Nobody sees a ranking before closing.
-3. Only a judge is shown their own scores, consistency and votes, and they see the last two only after closing. The first open question has what others can work out.
+3. Only a judge is shown their own scores, consistency and votes, and they see the last two only after closing. So nobody, not even the steward, is sent a panel score finer than a whole point, or any panel score from a panel of two. That's the panel at closing, without anyone who was excused.
 4. The flavors and faults that the panel noticed in an oil are shown only to its grower and the steward.
 
 ### The tasting
@@ -51,6 +50,8 @@ The brief is silent on these. Each says what the app does today.
 - The steward can excuse a judge who hasn't handed in. That judge's scores don't count, unless they're seated again.
 - A steward who can't withdraw an invitation learns that its person is a judge or a grower somewhere, but not where.
 - A judge can take back their card until closing.
-- Places go by the exact score, which is shown rounded to two decimals. After a tie, places are skipped, as in 1, 1, 3.
+- Places go by the exact score. After a tie, places are skipped, as in 1, 1, 3.
+- With three or more judges, an oil's score is shown in whole points, with a half rounded up, and the ranking says that two oils may show the same points in different places.
+- With two judges, the ranking gives places and says why there are no scores. A judge's report sets their own score for each oil beside its place.
 - After closing, the ranking shows everyone which glasses held each oil.
 - Flavors don't affect a score, and a judge who noticed one in both of a repeat's glasses counts once. They're left off a printed ranking.

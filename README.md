@@ -16,7 +16,7 @@ Open http://127.0.0.1:8081, sign in with those, and press **New contest**. Its f
 
 **The count,** for any cards at all (src/votes.stet and src/tally.stet, against src/by_hand.stet):
 - A judge's gap adds up every repeat. An average gap of up to 1 point earns three votes, up to 3 earns two, and more earns one. So a judge whose repeats were closer never has fewer, and one who matched every repeat has three.
-- Each oil is placed once. Its score is the judges' average, weighted by their votes, with a repeat at the average of its two scores. It's shown to the nearest hundredth.
+- Each oil is placed once. Its score is the judges' average, weighted by their votes, with a repeat at the average of its two scores.
 - An oil's place is one more than the number that scored higher. It never places below one that no judge liked better, and is never shown with a lower score than one that it beat.
 
 **Every mutation,** including any that's added later (src/state.stet, src/rules.stet and src/soundness.stet):
@@ -33,11 +33,12 @@ Open http://127.0.0.1:8081, sign in with those, and press **New contest**. Its f
 
 **What's handed in** has the same scores and flavors as the card that the judge's page sent with it. That the page sends what it shows is only tested.
 
-**What's sent.** The pouring sheet has every glass in serving order, each with the name, variety and grower of the oil that it's counted for. The ranking has each saved place and score beside its own oil's name, variety and grower, with the winner first. A judge's report has the votes that were saved for them, and the gap on their own card.
+**What's sent.** The pouring sheet has every glass in serving order, each with the name, variety and grower of the oil that it's counted for. The ranking has each saved place beside its own oil's name, variety and grower, with the winner first. With three or more judges it has the saved score in whole points, with a half rounded up, and with two it has none. A judge's report has the votes that were saved for them, and the gap on their own card.
 
 **Secrets** (src/secrecy.stet). No answer or refusal from the ten queries that read contests changes with:
 - what's been poured in the contest that's asked about, unless the caller is its steward;
 - another judge's scores, flavors or votes;
+- anything about an oil's saved score but its whole points, or with two judges, anything about it at all;
 - what the panel noticed in an oil, unless the caller is its grower or the steward.
 
 Whether closing works, and why not, depends on none of those. The compiler also checks that any query, and any mutation but closing, can read a pour, a score, flavors or votes only for their owner. That doesn't stop new code from comparing one with a guess.
@@ -46,7 +47,7 @@ Whether closing works, and why not, depends on none of those. The compiler also 
 - They're about calls that return. That a valid request doesn't panic is proved only for handing in, and is tested for the rest.
 - They trust Stet's store and its sign-in, and say nothing about the page or about how long a reply takes.
 - They cover this release's changes, and suppose that any rows from an earlier release kept the same rules.
-- The secrecy proofs leave alone what's meant to be seen: the list of glass codes, how many glasses a judge has scored, and a closed contest's ranking. **The ranking's scores can give away a judge's votes,** and on a panel of two, each judge's score for every oil (NOTES.md's first question). The test that hides a judge's consistency uses cards that give the same ranking either way. A new query isn't covered until it's added to `Query` there.
+- The secrecy proofs leave alone what's meant to be seen: the list of glass codes, how many glasses a judge has scored, and a closed contest's places and whole points. **Places alone can, rarely, still hint at someone's votes,** and whole points can add to that. A judge knows their own card, and may see that the order could only have come about if another's counted for more, or for less. A new query isn't covered until it's added to `Query` there.
 
 ## What's also checked on every change
 The rules about mutations are checked again as each change is saved, apart from those that are only in src/soundness.stet. One is checked and not proved: only a steward can set someone else's name.
@@ -58,7 +59,7 @@ The rules about mutations are checked again as each change is saved, apart from 
 - Adding up the flavors that the panel noticed in each oil.
 - That the other mutations, such as registering an oil or excusing a judge, accept a valid request.
 - The votes in a report on a contest that closed before votes were saved, which are worked out from the card.
-- A report's scores for each oil, and the winners that are named in the list of contests.
+- That a report has the right score and place beside each oil, and the winners that are named in the list of contests.
 - That closing gets through the largest contest, with 450 oils, on the built server.
 - Everything that the screens show, and what happens with lost replies, stale screens, races and restarts.
 

@@ -13,6 +13,9 @@ pub const min_oils = 2
 // With only one judge, the ranking would be a copy of their card.
 pub const min_judges = 2
 
+// With fewer, even whole points would tell each judge too much about the other's card.
+pub const min_judges_for_scores = 3
+
 pub type Score = Int where 0 <= it <= top_score, "Give a score from 0 to 20."
 pub type Votes = Int where 1 <= it <= 3
 pub type Average = Decimal(2)

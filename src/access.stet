@@ -4,13 +4,13 @@ import calls
 import server/backend { User }
 import server/private_rows { Private }
 import ../share/flavors { Flavor }
-import ../share/scale { Score, Votes }
+import ../share/scale { min_judges_for_scores, Score, Votes }
+import ./by_hand
 import ./feedback { Noticed }
 import ./glasses { Code, Pour }
 import ./roles { Role }
 import ./sealed
 import ./state { Contest, Oil, OilKey, Seat, Stage, State }
-import ./tally { Placing }
 import ./votes { Card }
 
 pub fn may_start_contests(user: User) -> Bool { user.role >= Role.steward.rank() }
@@ -185,10 +185,41 @@ pub fn own_votes(db: State, user: User, contest_id: Str) -> Votes? {
 
 // ## Results
 
-// Anyone who is signed in may see a closed contest's ranking.
-pub fn ranking(db: State, contest_id: Str) -> List<Placing> {
+// As much of a saved placing as anyone may see. A score's decimals would give away the judges'
+// votes, so it's in whole points, or none if the panel was too small.
+pub data PublicPlacing { pour: Pour, place: Int, score: Int? }
+
+// Anyone who is signed in may see a closed contest's ranking. This is none until then.
+pub fn published(db: State, contest_id: Str) -> List<PublicPlacing>? {
+  saved = try db.rankings.get(contest_id)
+  has_scores = db.seats.count_under(contest_id) >= min_judges_for_scores
+  saved.map(placing => PublicPlacing {
+    pour: placing.pour,
+    place: placing.place,
+    score: if has_scores { placing.score.to_int(:half_up) } else { none },
+  })
+}
+
+// As claims on `published`, these would hide its code from the proofs in secrecy.stet.
+pub proof fn publishes_what_was_saved(db: State, contest_id: Text) {
+  spec judges = db.seats.count_in(:under(contest_id))
+  claim (published(db, contest_id) is none) == (db.rankings.row(contest_id) is none)
+  claim if published(db, contest_id) is some(public)
+      and db.rankings.row(contest_id) is some(saved) {
+    public.size == saved.size and every i, placing in saved {
+      public[i].pour == placing.pour
+        and public[i].place == placing.place
+        and (public[i].score is none) == (judges < 3)
+        and (if public[i].score is some(points) and placing.score >= 0 {
+          by_hand.is_nearest(points, placing.score)
+        })
+    }
+  }
+}
+
+pub fn ranking(db: State, contest_id: Str) -> List<PublicPlacing> {
   _ = contest(db, contest_id)
-  db.rankings.get(contest_id)
+  published(db, contest_id)
     else fail calls.forbidden("There are no results until the steward closes the contest.")
 }
 

@@ -59,7 +59,7 @@ pub spec fn is_rounded(shown: Average, sum: Int, count: Int) -> Bool {
 
 // Whether `points` is `score` to the nearest whole point, with a half rounded up.
 pub spec fn is_nearest(points: Int, score: Average) -> Bool {
-  100 * points - 50 <= score.units < 100 * points + 50
+  score >= 0 and 100 * points - 50 <= score.units < 100 * points + 50
 }
 
 // ## The ranking

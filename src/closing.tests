@@ -1,6 +1,8 @@
 import calls { Edit, Seen }
+import json { Json }
 import tasks
-import server/scenarios { anonymous, kill, start, wait }
+import server/scenarios { anonymous, kill, start, stored_rows, wait }
+import ../share/scale { Average }
 import ./account { joined, signed_in }
 import ./contests { details }
 import ./main { play }
@@ -12,9 +14,16 @@ import ./village { Prize, closed_prize, entry, open_prize, ready_prize }
 
 with scenarios
 
+data SavedPlacing { place: Int, score: Average }
+SavedPlacing is Json
+
+// Nobody is sent the exact scores, so these come from the disk.
 fn outcome(prize: Prize) -> List<Text> {
-  ranking = prize.steward.send(Server.results.ranking(prize.id))
-  ranking.standings.map(it => "{it.place} {it.oil} {it.score}")
+  saved = json.decode<List<SavedPlacing>>(stored_rows("rankings")[0].value)
+  prize.steward.send(Server.results.ranking(prize.id)).standings.map(shown => {
+    placing = saved.first_where(it => it.place == shown.place) else panic("each place is saved")
+    "{shown.place} {shown.oil} {placing.score}"
+  })
 }
 
 // With one vote each, Chams would win with 15.00.

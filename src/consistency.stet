@@ -3,11 +3,10 @@
 import server/backend { User }
 import server/private_rows { Private }
 import ../share/scale { Average, Score, Votes }
-import ./access
+import ./access { PublicPlacing }
 import ./by_hand
 import ./glasses { Code }
 import ./state { State }
-import ./tally { Placing }
 import ./votes { Card }
 
 pub data ScoredGlass { key code: Code, score: Score }
@@ -20,17 +19,19 @@ pub data TastedOil {
   glasses: List<ScoredGlass>,
   gap: Int,
   own_score: Average,
-  panel_score: Average,
+  panel_score: Int?,  // none with a panel of two
 }
 
 // `oils` is in the order of the ranking.
 pub data Report { votes: Votes, average_gap: Average, oils: List<TastedOil> }
 
 fn average(total: Int, count: Int) -> Average {
+  claim if total >= 0 and count > 0 { by_hand.is_rounded(result, total, count) }
+
   Average.from_ratio(total, count, :half_up) else panic("there's at least one, and each is small")
 }
 
-fn tasted(db: State, contest_id: Str, card: Card, placing: Placing) -> TastedOil {
+fn tasted(db: State, contest_id: Str, card: Card, placing: PublicPlacing) -> TastedOil {
   glasses = placing.pour.codes().sorted().map(code => ScoredGlass { code, score: card[code] })
   TastedOil {
     id: placing.pour.oil_id,

@@ -17,7 +17,7 @@ test "each judge sees their own consistency and votes" with test_tabs {
     expect tab.has_text(css(".verdict [aria-current]"), "Up to 1 point apart")
     expect column(tab, 1) == ["Baraka", "Chams", "Amber"]
     expect column(tab, 2) == ["17.00", "12.00", "13.50"]
-    expect column(tab, 3) == ["15.25", "13.50", "13.13"]
+    expect column(tab, 3) == ["1", "2", "3"]
 
     other = prize.open(bechir.client, "/consistency")
     expect other.is_visible("Your card counted for 1 vote") and other.is_visible("6.00 points")

@@ -33,14 +33,14 @@ fn summary(db: State, user: User, id: Str, contest: Contest) -> Summary {
   }
 }
 
-fn winners(db: State, id: Str) -> List<Text> {
-  placings = db.rankings.get(id) else return []
+pub fn winners(db: State, id: Str) -> List<Text> {
+  placings = access.published(db, id) else return []
   placings.filter(it => it.place == 1).map(it => db.oil_in(id, it.pour).name).sorted()
 }
 
 // The latest day comes first.
 export query list(user: User, db: State) -> List<Summary> {
-  summaries = db.contests.all().map(row => summary(db, user, row.key(), row.value()))
+  summaries = db.contests.all().to_list().map(((id, contest)) => summary(db, user, id, contest))
   summaries.sorted_by(it => it.details.day).reversed()
 }
 

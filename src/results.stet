@@ -1,17 +1,15 @@
 // What a closed contest shows.
 import server/backend { User }
-import ../share/scale { Average }
 import ../share/varieties { Variety }
-import ./access
+import ./access { PublicPlacing }
 import ./feedback { Noticed }
 import ./glasses { Code }
 import ./state { Oil, State }
-import ./tally { Placing }
 
 pub data Standing {
   key id: Text,
   place: Int,
-  score: Average,
+  score: Int?,  // none with a panel of two
   oil: Text,
   variety: Variety,
   grower: Text,
@@ -22,7 +20,7 @@ pub data Standing {
 
 pub data Ranking { standings: List<Standing>, judges: Int }
 
-fn standing(user: User, placing: Placing, oil: Oil, noticed: List<Noticed>?) -> Standing {
+fn standing(user: User, placing: PublicPlacing, oil: Oil, noticed: List<Noticed>?) -> Standing {
   Standing {
     id: placing.pour.oil_id,
     place: placing.place,
@@ -52,7 +50,7 @@ export query ranking(user: User, db: State, contest_id: Text) -> Ranking {
 // claims on `ranking`, these would hide its code from the proofs in secrecy.stet.
 pub proof fn shows_what_was_saved(user: User, db: State, contest_id: Text) {
   claim if ranking(user, db, contest_id) returns sent {
-    db.rankings.row(contest_id) is some(saved)
+    access.published(db, contest_id) is some(saved)
       and sent.standings.size == saved.size
       and every placing in saved {
         any shown in sent.standings { shows(db, contest_id, shown, placing) }
@@ -64,7 +62,7 @@ pub proof fn shows_what_was_saved(user: User, db: State, contest_id: Text) {
   }
 }
 
-spec fn shows(db: State, contest_id: Str, shown: Standing, placing: Placing) -> Bool {
+spec fn shows(db: State, contest_id: Str, shown: Standing, placing: PublicPlacing) -> Bool {
   shown.id == placing.pour.oil_id
     and shown.place == placing.place
     and shown.score == placing.score

@@ -1,9 +1,17 @@
 import test_tabs { BrowserTab, css }
+import server/backend
+import server/private_rows { Private }
 import server/scenarios { wait }
-import ../share/scale { Score }
+import ../share/scale { Average, Score }
+import ./consistency
+import ./glasses { Pour }
 import ./main { play }
 import ./oils { Entry }
+import ./panel
+import ./scoring
+import ./state { Contest, Seat }
 import ./village { Prize, Taster, closed_prize, column, empty_prize, ready_prize, taster }
+import ./tally { Placing }
 
 with scenarios, test_tabs
 
@@ -11,16 +19,15 @@ fn oil_lines(tab: BrowserTab, line: Int) -> List<Text> {
   tab.texts(css(".ranked-oil > :nth-child({line})"))
 }
 
-test "the results show the prizes, and each oil once with its glasses and its score" {
+test "the results show the prizes, and each oil once with its place and its glasses" {
   play(() => {
     (prize, _, _) = closed_prize()
     tab = prize.open(taster("Neighbor").client)
     expect tab.texts(css(".podium .medal")) == ["First prize", "Second prize", "Third prize"]
     expect tab.texts(css(".podium h2")) == ["Baraka", "Chams", "Amber"]
-    expect tab.texts(css(".podium .given-score")) == ["15.25 / 20", "13.50 / 20", "13.13 / 20"]
     expect tab.is_visible("3 oils, scored out of 20 by 2 judges")
 
-    expect column(tab, 1) == ["1", "2", "3"] and column(tab, 3) == ["15.25", "13.50", "13.13"]
+    expect column(tab, 1) == ["1", "2", "3"]
     expect oil_lines(tab, 1) == ["Baraka", "Chams", "Amber"]
     expect oil_lines(tab, 2)[0] == "Baraka's grower · Chemlali"
     [amber, baraka, chams] = prize.listed_oils().map(oil => oil.codes.sorted()) else never
@@ -91,22 +98,24 @@ test "the steward's lists of oils give each one's name, variety and grower" {
 // Each is for Amber's two glasses, and then Baraka, Chams and Dalia. They earn 3, 1 and 2 votes.
 const ali_card: List<Score> = [13, 14, 15, 15, 12]
 const bechir_card: List<Score> = [10, 14, 13, 12, 12]
+const dorra_card: List<Score> = [13, 15, 13, 14, 11]
 
 // An open tasting of those four oils.
-fn four_oils(judges: [Str]) -> (Prize, List<Taster>) {
+fn four_oils(names: [Str]) -> (Prize, List<Taster>) {
   prize = empty_prize()
   for name in ["Amber", "Baraka", "Chams", "Dalia"] {
     _ = prize.register(name, is_repeat: name == "Amber")
   }
 
-  panel = judges.map(name => prize.seat(name))
+  judges = names.map(name => prize.seat(name))
   prize.open_tasting()
-  (prize, panel)
+  (prize, judges)
 }
 
 // The exact scores are 14.5, 14.25, 13.125 and 12, from which Ali could work out Bechir's card.
 fn expect_places_alone(prize: Prize, ali: Taster) {
   for person in [copy prize.steward, copy ali.client] {
+    expect person.send(Server.results.ranking(prize.id)).standings.all(it => it.score is none)
     tab = prize.open(person)
     expect tab.texts(css(".podium h2")) == ["Baraka", "Chams", "Amber"]
     expect column(tab, 1) == ["1", "2", "3", "4"]
@@ -115,6 +124,7 @@ fn expect_places_alone(prize: Prize, ali: Taster) {
     expect tab.is_visible("Scores are left out to keep the two judges' cards private.")
   }
 
+  expect ali.client.send(Server.consistency.mine(prize.id)).oils.all(it => it.panel_score is none)
   report = prize.open(ali.client, "/consistency")
   expect report.is_visible("Your card counted for 3 votes") and report.is_visible("1.00 points")
   expect report.texts(css("thead th")) == ["Oil", "You", "Place"]
@@ -125,9 +135,96 @@ fn expect_places_alone(prize: Prize, ali: Taster) {
 
 test "with two judges, the ranking and a judge's report give places and no panel score" {
   play(() => {
-    (prize, panel) = four_oils(["Ali", "Bechir"])
-    for i, card in [ali_card, bechir_card] { prize.hand_in(panel[i], card) }
+    (prize, judges) = four_oils(["Ali", "Bechir"])
+    for i, card in [ali_card, bechir_card] { prize.hand_in(judges[i], card) }
     prize.close()
-    expect_places_alone(prize, panel[0])
+    expect_places_alone(prize, judges[0])
   })
+}
+
+test "a judge who was excused doesn't make a panel of three" {
+  play(() => {
+    (prize, judges) = four_oils(["Ali", "Bechir", "Dorra"])
+    for i, card in [ali_card, bechir_card] { prize.hand_in(judges[i], card) }
+    for i, code in prize.listed_oils().flat_map(oil => oil.codes) {
+      judges[2].client.send(Server.scoring.score(prize.id, code, dorra_card[i]))
+    }
+
+    prize.steward.send(Server.panel.excuse(prize.id, judges[2].id))
+    prize.close()
+    expect_places_alone(prize, judges[0])
+  })
+}
+
+// The exact scores are 14.17, 14 and 13.42, and Dalia's is 11.67 or 12.5.
+test "with three judges, scores are whole points with a half rounded up, and places are exact" {
+  (from_bechir, from_dorra, dalia): (Score, Score, Text) = each((12, 11, "12"), (13, 13, "13"))
+  play(() => {
+    (prize, judges) = four_oils(["Ali", "Bechir", "Dorra"])
+    prize.hand_in(judges[0], ali_card)
+    prize.hand_in(judges[1], bechir_card[..4] + [from_bechir])
+    prize.hand_in(judges[2], dorra_card[..4] + [from_dorra])
+    prize.close()
+
+    tab = prize.open(prize.steward)
+    expect tab.texts(css(".podium .medal")) == ["First prize", "Second prize", "Third prize"]
+    expect tab.texts(css(".podium .given-score")) == ["14 / 20", "14 / 20", "13 / 20"]
+    expect oil_lines(tab, 1) == ["Chams", "Baraka", "Amber", "Dalia"]
+    expect column(tab, 1) == ["1", "2", "3", "4"] and column(tab, 3) == ["14", "14", "13", dalia]
+    expect tab.is_visible(
+      "Places go by the exact score, so two oils may show the same points in different places."
+    )
+
+    tab.visit("/")
+    expect tab.is_visible("Won by Chams")
+
+    for i, own_amber in ["13.50", "12.00", "14.00"] {
+      report = prize.open(judges[i].client, "/consistency")
+      expect report.texts(css("thead th")) == ["Oil", "You", "Panel"]
+      expect column(report, 2)[2] == own_amber and column(report, 3) == ["14", "14", "13", dalia]
+    }
+  })
+}
+
+// The rows that a release which showed two decimals saved for those cards. `placings` has each
+// oil's place and its score in hundredths.
+fn closed_earlier(cards: [List<Score>], placings: [(Int, Int)]) -> State {
+  var db = State {}, saved = List<Placing>()
+  db.contests.put("c", Contest { ..state.contest_at(:closed), codes: [100, 101, 102, 103, 104] })
+  for i, name in ["Amber", "Baraka", "Chams", "Dalia"] {
+    pour = Pour { oil_id: name, first: 101 + i, second: if i == 0 { 100 } else { none } }
+    db.oils.put(("c", name), Oil { name, variety: :chemlali, grower: "Habib", grower_id: none })
+    saved.push(Placing { pour, place: placings[i].0, score: Average.units(placings[i].1) })
+  }
+
+  db.rankings.put("c", saved)
+  for judge, card in cards {
+    db.seats.put(("c", "{judge}"), Seat { has_handed_in: true })
+    for i, score in card {
+      db.scores.put(("c", "{judge}", 100 + i), Private("{judge}", score))
+    }
+  }
+
+  db
+}
+
+// What the first judge is sent, which has to be the same in the ranking and in their report.
+fn shown_in(db: State) -> List<(Int, Text, Int?)> {
+  ali = backend.fake_user("0")
+  shown = ranking(ali, db, "c").standings.map(it => (it.place, it.oil, it.score))
+  expect consistency.mine(ali, db, "c").oils.map(it => (it.place, it.name, it.panel_score)) == shown
+  shown
+}
+
+test "a contest that closed when scores had decimals keeps its places, and follows the same rule" {
+  of_two = closed_earlier([ali_card, bechir_card], [(3, 1313), (1, 1450), (2, 1425), (4, 1200)])
+  expect shown_in(of_two)
+    == [(1, "Baraka", none), (2, "Chams", none), (3, "Amber", none), (4, "Dalia", none)]
+
+  of_three = closed_earlier(
+    [ali_card, bechir_card, dorra_card],
+    [(3, 1342), (2, 1400), (1, 1417), (4, 1167)],
+  )
+  expect shown_in(of_three)
+    == [(1, "Chams", 14), (2, "Baraka", 14), (3, "Amber", 13), (4, "Dalia", 12)]
 }

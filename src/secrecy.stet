@@ -8,6 +8,7 @@ import server/private_rows { Private }
 import server/store
 import ../share/flavors { Flavor }
 import ../share/scale { Average, Score, Votes }
+import ./access
 import ./by_hand
 import ./closing
 import ./consistency
@@ -134,8 +135,9 @@ pub fn votes_are_hidden(
   look_alike(before, db, user, query, id)
 }
 
-// A saved score's decimals give away the judges' votes, and on a panel of two so do its whole points.
-// This changes one to any other, which on a larger panel has to be nearest to the same `points`.
+// A saved score's decimals give away the judges' votes, and on a panel of two so do its whole
+// points. This changes one to any other, which on a larger panel has to be nearest to the same
+// `points`.
 pub fn exact_scores_are_hidden(
   edit db: State,
   user: User,
@@ -144,7 +146,7 @@ pub fn exact_scores_are_hidden(
   contest_id: Text,
   position: Size,
   other: Average,
-  points: Score,
+  points: Size,
 ) -> ProofOnly<Bool> fails nothing {
   claim result
 
@@ -156,7 +158,32 @@ pub fn exact_scores_are_hidden(
   before = copy db
   ranking[position].score = other
   db.rankings.put(contest_id, ranking)
+
+  // What's published stays the same, and a query reads nothing else of a ranking.
+  spec was = access.published(before, contest_id)
+  spec now = access.published(db, contest_id)
+  prove if is_secret and was is some(a) and now is some(b) {
+    a.size == b.size and every i in 0..a.size { identical(a[i], b[i]) }
+  }
+
+  prove if is_secret {
+    every asked: Text {
+      identical(access.published(before, asked), access.published(db, asked))
+    }
+  }
+
+  prove if is_secret {
+    every asked: Text {
+      if contests.winners(before, asked) returns a and contests.winners(db, asked) returns b {
+        identical(a, b)
+      }
+    }
+  }
+
   is_alike = look_alike(before, db, user, query, id)
+  prove if is_secret and query is :list | :summary { is_alike }
+  prove if is_secret and query is :overview { is_alike }
+  prove if is_secret and query is :ranking | :report { is_alike }
   proof_only(not is_secret or is_alike)
 }
 
@@ -180,6 +207,9 @@ pub fn feedback_is_hidden(
   before = copy db
   db.feedback = copy other
   is_alike = look_alike(before, db, user, query, id)
+  prove if keeps_own and query is :list | :summary { is_alike }
+  prove if keeps_own and query is :overview { is_alike }
+  prove if keeps_own and query is :ranking | :report { is_alike }
   proof_only(not keeps_own or is_alike)
 }
 

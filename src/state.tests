@@ -2,7 +2,7 @@
 // would notice if a rule were weakened or removed.
 import ./sealed
 
-fn contest_at(stage: Stage, steward_id: Str = "salma") -> Contest {
+pub fn contest_at(stage: Stage, steward_id: Str = "salma") -> Contest {
   day = time.Date.parse("2027-03-06") else panic("that's a date")
   Contest {
     name: "Prize",

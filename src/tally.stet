@@ -25,7 +25,7 @@ fn total(cards: [Card], pours: [Pour], pour: Pour) -> Int {
 // Oils that tie share a place, and the places that follow are skipped, as in 1, 2, 2, 4.
 fn place_among(totals: [Int], own: Int) -> Int { 1 + totals.count(other => other > own) }
 
-// `score` is rounded for showing. `place` goes by the exact one.
+// `score` is rounded to hundredths, which is finer than anyone may see. `place` goes by the exact one.
 pub data Placing { pour: Pour, place: Int, score: Average }
 
 // Gives each oil's placing, in the order of `pours`.

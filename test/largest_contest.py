@@ -5,6 +5,7 @@ It has 450 oils that are all poured twice, which uses every glass code.
 """
 import http.client
 import json
+import math
 import os
 import random
 import re
@@ -124,7 +125,7 @@ def run_contest(log):
     for standing in standings:
         score = expected[standing["id"]]
         assert standing["place"] == 1 + sum(other > score for other in expected.values())
-        assert abs(Fraction(str(standing["score"])) - score) <= Fraction(1, 200)
+        assert standing["score"] == math.floor(score + Fraction(1, 2))
     for judge, (_, votes) in zip(judges, JUDGES):
         assert judge.call("consistency/mine", contest_id=contest_id)["votes"] == votes
 

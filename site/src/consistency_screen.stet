@@ -16,7 +16,6 @@ view ConsistencyScreen(id: Text) at "/contests/{id}/consistency" in ContestFrame
       for oil in @report.oils if oil.glasses.size == 2 { <Repeat oil={oil}/> }
     </div>
   </div>
-  <h2>"Your scores beside the panel's"</h2>
   <Comparison oils={@report.oils}/>
 }
 
@@ -83,24 +82,30 @@ view Repeat(oil: TastedOil) {
 
 fn percent(points: Int) -> Int { points * 100 / top_score }
 
-data ComparisonRow { oil: Text, own: Average, panel: Average, id: Text }
+data ComparisonRow { oil: Text, own: Average, panel: Int?, place: Int, id: Text }
 ComparisonRow is fields.Fields
 
-const columns = [
-  data_table.column("oil", "Oil", cell_class: "wrap"),
-  data_table.column("own", "You", width: 84),
-  data_table.column("panel", "Panel", width: 84),
-]
-
 view Comparison(oils: List<TastedOil>) {
+  live has_scores = oils.any(oil => oil.panel_score is not none)
+  live columns = [
+    data_table.column("oil", "Oil", cell_class: "wrap"),
+    data_table.column("own", "You", width: 84),
+    data_table.column("panel", "Panel", hidden: not @has_scores, width: 84),
+    data_table.column("place", "Place", hidden: @has_scores, width: 84),
+  ]
+
   live rows = oils.map(oil => ComparisonRow {
     oil: oil.name,
     own: oil.own_score,
     panel: oil.panel_score,
+    place: oil.place,
     id: oil.id,
   })
 
-  live table = data_table.table(@rows, row => row.id, columns, is_paged: false)
+  live table = data_table.table(@rows, row => row.id, @columns, is_paged: false)
 
+  <h2>
+    if @has_scores { "Your scores beside the panel's" } else { "Your scores beside the ranking" }
+  </h2>
   <data_table.Table table={@table} label="Your scores" class="snug" cards={false}/>
 }
