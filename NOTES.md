@@ -52,6 +52,7 @@ The brief is silent on these. Each says what the app does today.
 - A judge can take back their card until closing.
 - Places go by the exact score. After a tie, places are skipped, as in 1, 1, 3.
 - With three or more judges, an oil's score is shown in whole points, with a half rounded up, and the ranking says that two oils may show the same points in different places.
+- A contest that closed while scores were shown to two decimals gets its whole points from those. So with 34 judges or more, a score of 12.495 may have been saved as 12.50, and is then shown as 13.
 - With two judges, the ranking gives places and says why there are no scores. A judge's report sets their own score for each oil beside its place.
 - After closing, the ranking shows everyone which glasses held each oil.
 - Flavors don't affect a score, and a judge who noticed one in both of a repeat's glasses counts once. They're left off a printed ranking.

@@ -16,7 +16,7 @@ Open http://127.0.0.1:8081, sign in with those, and press **New contest**. Its f
 
 **The count,** for any cards at all (src/votes.stet and src/tally.stet, against src/by_hand.stet):
 - A judge's gap adds up every repeat. An average gap of up to 1 point earns three votes, up to 3 earns two, and more earns one. So a judge whose repeats were closer never has fewer, and one who matched every repeat has three.
-- Each oil is placed once. Its score is the judges' average, weighted by their votes, with a repeat at the average of its two scores.
+- Each oil is placed once. Its score is the judges' average, weighted by their votes, with a repeat at the average of its two scores. What's saved of it rounds to the same whole points as the exact score does.
 - An oil's place is one more than the number that scored higher. It never places below one that no judge liked better, and is never shown with a lower score than one that it beat.
 
 **Every mutation,** including any that's added later (src/state.stet, src/rules.stet and src/soundness.stet):

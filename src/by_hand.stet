@@ -57,9 +57,21 @@ pub spec fn is_rounded(shown: Average, sum: Int, count: Int) -> Bool {
   (2 * shown.units - 1) * count <= 200 * sum < (2 * shown.units + 1) * count
 }
 
+// Whether `saved` is `sum / count`, cut off after its hundredths.
+pub spec fn is_rounded_down(saved: Average, sum: Int, count: Int) -> Bool {
+  saved.units * count <= 100 * sum < (saved.units + 1) * count
+}
+
 // Whether `points` is `score` to the nearest whole point, with a half rounded up.
 pub spec fn is_nearest(points: Int, score: Average) -> Bool {
   score >= 0 and 100 * points - 50 <= score.units < 100 * points + 50
+}
+
+// The whole points that are shown come from the saved score, and are those of the exact one.
+pub proof fn rounds_as_the_exact_score_does(saved: Average, sum: Int, count: Int, points: Int) {
+  require is_rounded_down(saved, sum, count), is_nearest(points, saved)
+
+  claim (2 * points - 1) * count <= 2 * sum < (2 * points + 1) * count
 }
 
 // ## The ranking
@@ -70,6 +82,6 @@ pub spec fn is_ranking(ranking: [Placing], cards: [Card], pours: [Pour]) -> Bool
     own = weighted_sum(cards, pours, pours[i])
     placing.pour == pours[i]
       and placing.place == 1 + pours.count(other => weighted_sum(cards, pours, other) > own)
-      and is_rounded(placing.score, own, 2 * all_votes(cards, pours))
+      and is_rounded_down(placing.score, own, 2 * all_votes(cards, pours))
   }
 }

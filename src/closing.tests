@@ -32,7 +32,7 @@ test "closing ranks the oils by the weighted scores, and the ranking lasts throu
     (prize, _, _) = closed_prize()
     kill()
     start([])
-    expect outcome(prize) == ["1 Baraka 15.25", "2 Chams 13.50", "3 Amber 13.13"]
+    expect outcome(prize) == ["1 Baraka 15.25", "2 Chams 13.50", "3 Amber 13.12"]
     expect joined("late").send(Server.results.ranking(prize.id)).judges == 2
     expect anonymous().send(Server.results.ranking(prize.id)) fails e and e.kind is :signed_out
   })

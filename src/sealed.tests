@@ -62,7 +62,7 @@ test "a contest is counted from its own pours, and its seated judges' own cards"
   expect ranking.map(it => it.pour.first) == List.filled_by(samples.size, i => Code(100 + i))
   expect ranking.map(it => it.place) == scores.map(own => 1 + scores.count(other => other > own))
   for i, placing in ranking {
-    expect (F64(placing.score.units) - 100.0 * scores[i]).abs() <= 0.500001
+    expect F64(placing.score.units) == (100.0 * scores[i] + 0.000001).floor()
   }
 }
 

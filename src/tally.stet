@@ -25,7 +25,8 @@ fn total(cards: [Card], pours: [Pour], pour: Pour) -> Int {
 // Oils that tie share a place, and the places that follow are skipped, as in 1, 2, 2, 4.
 fn place_among(totals: [Int], own: Int) -> Int { 1 + totals.count(other => other > own) }
 
-// `score` is rounded to hundredths, which is finer than anyone may see. `place` goes by the exact one.
+// `place` goes by the exact score. `score` is finer than anyone may see, and is rounded down, since
+// 12.495 would otherwise be saved as 12.50 and shown as 13.
 pub data Placing { pour: Pour, place: Int, score: Average }
 
 // Gives each oil's placing, in the order of `pours`.
@@ -64,7 +65,7 @@ pub fn count(cards: [Card], pours: [Pour]) -> List<Placing> {
     }
   }
 
-  // No oil is shown with a lower score than one that it beat, and tied oils are shown alike.
+  // No oil is saved with a lower score than one that it beat, and tied oils are saved alike.
   claim every a in result {
     every b in result { a.place > b.place or a.score >= b.score }
   }
@@ -82,7 +83,7 @@ pub fn count(cards: [Card], pours: [Pour]) -> List<Placing> {
   List.filled_by(pours.size, i => Placing {
     pour: pours[i],
     place: place_among(totals, totals[i]),
-    score: Average.from_ratio(totals[i], 2 * all_votes, :half_up) else panic("it's at most 20"),
+    score: Average.from_ratio(totals[i], 2 * all_votes, :floor) else panic("it's at most 20"),
   })
 }
 

@@ -31,6 +31,12 @@ test "oils that tie share a place, and the next place is skipped" {
   expect outcome([card_of([14, 16, 15, 9])]) == ["a 1 15.00", "b 1 15.00", "c 3 9.00"]
 }
 
+// It takes a hundred votes to come this close to a half. The exact score is 12.495.
+test "a score that's just under a half isn't rounded up twice" {
+  cards = List.filled(33, card_of([12, 13, 0, 0])) + [card_of([10, 14, 0, 0])]
+  expect count(cards, three_oils)[0].score.to_int(:half_up) == 12
+}
+
 type FourScores = (Score, Score, Score, Score)
 
 fn cards_from(first: FourScores, rest: [FourScores]) -> List<Card> {
@@ -67,6 +73,6 @@ test "scores match a plain average in which each vote is a copy of the card" (
   for i, placing in count(cards_from(first, rest), three_oils) {
     var sum = 0.0
     for scores in copies { sum += scores[i] }
-    expect (F64(placing.score.units) - 100.0 * sum / F64(copies.size)).abs() <= 0.500001
+    expect F64(placing.score.units) == (100.0 * sum / F64(copies.size)).floor()
   }
 }
