@@ -2,9 +2,10 @@ import tasks
 import test_tabs { css, role }
 import server/scenarios
 import ./account { joined, signed_in }
+import ./contests { details }
 import ./main { play }
 import ./people { invited }
-import ./village { column, empty_prize, entry }
+import ./village { Prize, column, empty_prize, entry }
 
 with scenarios
 
@@ -88,6 +89,61 @@ test "an oil can't name an account that doesn't exist" {
   play(() => {
     expect empty_prize().register("Amber", grower_id: "nobody") fails e
       and e.message == "That account no longer exists."
+  })
+}
+
+// ## An oil that's entered twice
+
+const already_entered = "This oil is already entered. A different oil needs a different name."
+
+fn by_habib(name: Str) -> Entry { Entry { name, grower: "Habib", grower_id: none } }
+
+fn enter(prize: Prize, oil: Entry) -> Text {
+  prize.steward.send(Server.oils.register(prize.id, oil))
+}
+
+// Corrects the oil that's at this position in the register.
+fn correct_to(prize: Prize, position: Int, oil: Entry) {
+  listed = copy prize.listed_oils()[position]
+  _ = prize.steward.send(Server.oils.correct(prize.id, listed.id, Edit.of(listed.entry, oil)))
+}
+
+test "an oil is entered only once in a contest, until it's withdrawn" {
+  play(() => {
+    (prize, (_, habib_id), amber) = (empty_prize(), invited("Habib"), by_habib("Amber"))
+    _ = enter(prize, amber)
+    for again in [
+      Entry { ..amber, name: " amber ", grower: "HABIB" },
+      Entry { ..amber, grower_id: habib_id },
+    ] {
+      expect enter(prize, again) fails e and e.message == already_entered
+    }
+
+    expect prize.listed_oils().size == 1
+
+    _ = enter(prize, Entry { ..amber, variety: :chetoui })
+    other_id = prize.steward.send(Server.contests.start(details("Other")))
+    _ = enter(Prize { ..prize, id: other_id }, amber)
+    prize.steward.send(Server.oils.withdraw(prize.id, Seen.of(prize.listed_oils()[0])))
+    _ = enter(prize, amber)
+    expect prize.listed_oils().map(oil => oil.entry.variety.label) == ["Chetoui", "Chemlali"]
+  })
+}
+
+test "a correction can't make an oil match another, but may respell its own name" {
+  is_tasting = each(false, true)
+  play(() => {
+    prize = empty_prize()
+    (amber_id, _) = (enter(prize, by_habib("Amber")), enter(prize, by_habib("Baraka")))
+    if is_tasting {
+      prize.steward.send(Server.oils.set_repeat(prize.id, amber_id, true))
+      for name in ["Ali", "Bechir"] { _ = prize.seat(name) }
+      prize.open_tasting()
+    }
+
+    expect correct_to(prize, 1, by_habib("Amber")) fails e and e.message == already_entered
+    correct_to(prize, 0, by_habib("AMBER"))
+    expect prize.listed_oils().map(oil => oil.entry) == [by_habib("AMBER"), by_habib("Baraka")]
   })
 }
 
