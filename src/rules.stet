@@ -45,6 +45,14 @@ pub fn codes_are_distinct(before: State, after: State) -> Bool {
   })
 }
 
+// An earlier release let oils match. Those may stay, and be corrected in ways that leave them so.
+pub fn makes_no_new_match(before: State, after: State) -> Bool {
+  after.oils.all_changes(before.oils, (key, old_oil, new_oil) => {
+    oil = new_oil else return true
+    old_oil?.identity() == oil.identity() or not after.has_match(key, oil)
+  })
+}
+
 pub fn steward_is_not_seated(before: State, after: State) -> Bool {
   after.seats.all_changes(before.seats, (key, old_seat, new_seat) => {
     old_seat is not none or new_seat is none or not is_run_by(after, key.0, key.1)

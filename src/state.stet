@@ -1,6 +1,7 @@
 // What the server saves, and the rules that it follows. Rows are held in memory, and each change is
 // synced to a log on disk before the reply is sent.
 import time
+import unicode
 import server/members
 import server/private_rows { Private }
 import server/saved_state
@@ -33,6 +34,14 @@ pub data Contest {
 
 // `grower_id` is the grower's account, if they have one.
 pub data Oil { name: Name, variety: Variety, grower: Name, grower_id: Text? }
+
+// Two oils match if these are equal. The grower's account plays no part.
+pub fn Oil.identity(self) -> (Text, Variety, Text) {
+  (name_key(@name), @variety, name_key(@grower))
+}
+
+// This ignores case, and extra spaces at the ends or between words.
+fn name_key(name: Str) -> Text { unicode.words(unicode.name_key(name)).join(" ") }
 
 // A contest's id and an oil's.
 pub type OilKey = (Text, Text)
@@ -104,6 +113,20 @@ pub fn State.has_oil_in(self, contest_id: Str, user_id: Str) -> Bool {
   @oils.count_by(it => it.grower, (contest_id, user_id)) > 0
 }
 
+// Whether `oil` matches any of the contest's oils, apart from the one that's saved at `key`.
+pub fn State.has_match(self, key: OilKey, oil: Oil) -> Bool {
+  // Saving an oil and its rule both call this, so only this claim would notice a mistake in it.
+  claim result == any other: OilKey {
+    other.0 == key.0 and other != key and @oils.row(other)?.identity() == oil.identity()
+  }
+
+  identity = oil.identity()
+  @oils.all()
+    .under(key.0)
+    .to_list()
+    .any(((other, saved)) => other != key and saved.identity() == identity)
+}
+
 // Whether they're a judge or a grower in any contest that hasn't closed.
 pub fn State.is_taking_part(self, user_id: Str) -> Bool {
   // Withdrawing and its rule both call this, so only this claim would notice a mistake in it.
@@ -167,6 +190,10 @@ pub State is saved_state.Stored {
     proved require kept_pours
 
     tx.guard_rule("no two glasses share a code", rules.codes_are_distinct(before, after))
+
+    kept_oils_apart =
+      tx.keeps_rule("no oil is entered twice", rules.makes_no_new_match(before, after))
+    proved require kept_oils_apart
 
     kept_steward_out =
       tx.keeps_rule("the steward can't judge", rules.steward_is_not_seated(before, after))

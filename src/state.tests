@@ -22,17 +22,17 @@ fn state_at(stage: Stage) -> State {
   sample.contests.insert("c", contest_at(stage))
   add_oil(edit sample, Pour { oil_id: "a", first: 100, second: 101 })
   add_oil(edit sample, Pour { oil_id: "b", first: 102, second: none })
-  sample.oils.put(("c", "b"), oil_of("habib"))
+  sample.oils.put(("c", "b"), oil_of("habib", name: "Oil b"))
   for judge_id in ["ali", "bechir"] { sample.seats.put(("c", judge_id), Seat {}) }
   sample
 }
 
-fn oil_of(grower_id: Text?) -> Oil {
-  Oil { name: "Oil", variety: :blend, grower: "Ali", grower_id }
+fn oil_of(grower_id: Text?, name: Name = "Oil") -> Oil {
+  Oil { name, variety: :blend, grower: "Ali", grower_id }
 }
 
 fn add_oil(edit db: State, pour: Pour, owner: Str = "salma") {
-  db.oils.put(("c", pour.oil_id), oil_of(none))
+  db.oils.put(("c", pour.oil_id), oil_of(none, name: "Oil {pour.oil_id}"))
   db.pours.put(("c", pour.oil_id), Private(owner, pour))
 }
 
@@ -81,6 +81,46 @@ test "no two glasses share a code" {
   pour = new_pour(each(100, 101, 102))
   expect broken_by("salma", state_at(:preparing), db => add_oil(edit db, pour))
     == "no two glasses share a code"
+}
+
+test "no oil is entered twice" {
+  (rule, twin) = ("no oil is entered twice", oil_of(none, name: "OIL  b"))
+  var before = state_at(:preparing)
+  expect broken_by("salma", before, db => db.oils.put(("c", "a"), twin)) == rule
+  expect broken_by("salma", before, db => db.oils.put(("c", "b"), twin)) == ""
+  expect broken_by("salma", before, db => {
+    add_oil(edit db, new_pour())
+    db.oils.put(("c", "new"), twin)
+  }) == rule
+
+  before.oils.put(("c", "a"), twin)
+  expect broken_by("salma", before, db => db.oils.put(("c", "a"), oil_of("cyrine", name: "Oil b")))
+    == ""
+}
+
+// The rule and the mutations share `identity`, and no claim says what's in it.
+test "oils match by name, variety and grower, whatever their case and extra spaces" {
+  oil = Oil { name: "Huile d'été", variety: :chemlali, grower: "حبيب بن علي", grower_id: none }
+  for same in [
+    Oil { ..oil, name: "HUILE D'ÉTÉ" },
+    Oil { ..oil, name: "  huile \t d'été " },
+    Oil { ..oil, name: "Huile\u{a0}d'e\u{301}te\u{301}\u{a0}" },
+    Oil { ..oil, grower: " حبيب  بن   علي " },
+    Oil { ..oil, grower_id: "habib" },
+  ] {
+    expect same.identity() == oil.identity()
+  }
+
+  for different in [
+    Oil { ..oil, name: "Huile d'ete" },
+    Oil { ..oil, name: "Huiled'été" },
+    Oil { ..oil, name: "d'été Huile" },
+    Oil { ..oil, variety: :chetoui },
+    Oil { ..oil, grower: "حبيب بن عمر" },
+    Oil { ..oil, name: "Huile d'été حبيب", grower: "بن علي" },
+  ] {
+    expect different.identity() != oil.identity()
+  }
 }
 
 test "neither the steward nor a grower can judge" {
