@@ -6,7 +6,6 @@ The brief is silent on these. Each says what the app does today.
 - **How close is consistent?** A judge's *gap* is the difference between their two scores for a repeated oil, averaged over the repeats. Out of 20, a gap of up to 1 point earns three votes, up to 3 points earns two, and more earns one.
 - **Should a judge who gives nearly every glass the same score get three votes?** They do, since they have no gap, and the brief's rule requires it. A card that's all the same can't change the oils' order. But one with 20 for a single glass and 0 for the rest can carry that oil past three honest judges' favorite. Leaving out each oil's highest and lowest score would limit that.
 - **How far may the steward correct an oil during the tasting?** Entirely, until closing, and no record is kept. So they can swap two oils' names and growers with every card in, and the prize follows. They see no scores, and could as well have poured the wrong bottle. Fixing the details at opening would stop it, but would leave a misspelling in the ranking.
-- **May two oils have the same name, variety and grower?** Yes, and then the pouring sheet can't tell them apart. An oil that's registered twice by mistake is ranked twice. The app could refuse the second.
 - **May a steward disable another steward's judge?** Yes, since any steward can disable or enable any member. That could be left to admins.
 - **Does the steward see a judge's consistency?** No. "Privately" is taken to mean that judge alone, so the steward doesn't see scores either.
 - **Who sees the ranking?** Everyone who is signed in, since a grower may join only after the contest.
@@ -30,7 +29,7 @@ The brief is silent on these. Each says what the app does today.
 
 ### The tasting
 5. The steward can't judge their own contest. Nor can a grower who has an oil in it. Until closing, every judge and every named grower has an account, so their invitation can't be withdrawn.
-6. Every oil is poured once or twice, and no two glasses share a code.
+6. Every oil is poured once or twice, and no two glasses share a code. No registration or correction makes two of a contest's oils *match,* which is to have the same name, variety and grower's name, ignoring case and extra spaces. The grower's account plays no part.
 7. A tasting opens with at least two oils, one repeat and two judges. From then on no oil is added or withdrawn, and no glass changes.
 8. Only a seated judge scores, only in their own name, and only while the tasting is open and they hold their card.
 9. A card is handed in only with every glass scored, and only if what's saved is what its judge was looking at. The steward can't then throw it out.
@@ -47,6 +46,8 @@ The brief is silent on these. Each says what the app does today.
 - Glass codes are drawn at random from 100 to 999, so a contest takes at most 450 oils. Glasses are served in the order of their codes, and a repeat may happen to stand next to its twin.
 - A contest's day is only shown. Nothing opens or closes by the clock.
 - The steward can correct an oil's details until closing, and can seat a late judge during the tasting. A grower's account has to be named before closing.
+- An oil that would match another is refused, and its form keeps what was typed. Accents count, so "Zitouna" and "Zitounà" don't match.
+- Oils that were saved with a match stay, and their contest can open and close. They can be corrected in any way that makes no new match, such as by naming the grower's account.
 - The steward can excuse a judge who hasn't handed in. That judge's scores don't count, unless they're seated again.
 - A steward who can't withdraw an invitation learns that its person is a judge or a grower somewhere, but not where.
 - A judge can take back their card until closing.

@@ -23,6 +23,7 @@ Open http://127.0.0.1:8081, sign in with those, and press **New contest**. Its f
 - Only a contest's steward changes it, its oils or who is on its panel, and the steward is never seated.
 - Nobody is both seated and named as a grower in one contest. Only someone who is on the list of names is seated or named, and they can't be taken off it while an unclosed contest has them. That this list is the list of accounts is only tested.
 - Every oil has its glasses, no two oils share one, and no glass changes once the tasting opens. An oil's name, variety and grower can, until closing.
+- No change makes two of a contest's oils match. What counts as the same name, variety and grower is only tested.
 - A tasting opens with two oils, a repeat and two judges, and serves every glass in the order of their codes.
 - Only a seated judge scores, on their own card, while the tasting is open and they hold that card.
 - Only its judge hands in a card, with every glass scored, and it can't then be thrown out unless the whole contest is canceled. A canceled contest leaves no oils, seats, scores or flavors.

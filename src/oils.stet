@@ -8,7 +8,7 @@ import ./account
 import ./glasses { Code, max_oils, Pour }
 import ./sealed
 import ./soundness
-import ./state { Name, Oil, State }
+import ./state { Name, Oil, OilKey, State }
 
 pub data Entry { name: Name, variety: Variety = :chemlali, grower: Name, grower_id: Text? }
 pub data Registered { key id: Text, entry: Entry, codes: List<Code> }
@@ -39,6 +39,16 @@ fn check_grower(db: State, contest_id: Str, entry: Entry) {
   }
 }
 
+// An oil that was saved with a match can still be corrected, so long as that makes no new one.
+fn check_no_new_match(db: State, key: OilKey, oil: Oil) {
+  if db.oils.get(key)?.identity() != oil.identity() and db.has_match(key, oil) {
+    fail calls.invalid(
+      "This oil is already entered. A different oil needs a different name.",
+      field: "name",
+    )
+  }
+}
+
 // The oils come in the order that they were registered.
 export query list(user: User, db: State, contest_id: Text) -> List<Registered> {
   access.pours(db, user, contest_id).map(pour => registered(db, contest_id, pour))
@@ -64,6 +74,7 @@ Registration is backend.Change {
     check_grower(db, @contest_id, @entry)
 
     id = tx.new_id()
+    check_no_new_match(db, (@contest_id, id), @entry.to_oil())
     pour = Pour { oil_id: id, first: glasses.unused_code(pours, @lot), second: none }
     prove soundness.is_unused(db.pours, @contest_id, pour.first)
     db.oils.put((@contest_id, id), @entry.to_oil())
@@ -122,6 +133,7 @@ export mutation correct(
   saved = db.oils.get((contest_id, id)) else fail withdrawn()
   entry = change.over(Entry(saved))
   check_grower(db, contest_id, entry)
+  check_no_new_match(db, (contest_id, id), entry.to_oil())
   db.oils.put((contest_id, id), entry.to_oil())
   entry
 }

@@ -147,6 +147,39 @@ test "a correction can't make an oil match another, but may respell its own name
   })
 }
 
+test "if two screens save the same oil at once, only one of them does" {
+  play(() => {
+    prize = empty_prize()
+    id = enter(prize, by_habib("Baraka"))
+    simulate(only: [], () => {
+      replies = tasks.map_index(3, i => if i == 0 {
+        prize.steward.post_call(
+          Server.oils.correct(prize.id, id, Edit.of(by_habib("Baraka"), by_habib("Amber")))
+        )
+      } else {
+        prize.steward.post_call(Server.oils.register(prize.id, by_habib("Amber")))
+      })
+
+      expect replies.map(reply => reply.status()).sorted() == [200, 400, 400]
+      expect prize.listed_oils().count(oil => oil.entry.name == "Amber") == 1
+    })
+  })
+}
+
+test "oils that an earlier release let match can be corrected, but not into a new match" {
+  (amber, baraka) = (by_habib("Amber").to_oil(), by_habib("Baraka").to_oil())
+  var db = State {}
+  for (id, oil) in [("a", copy amber), ("twin", copy amber), ("b", copy baraka)] {
+    db.oils.put(("c", id), oil)
+  }
+
+  check_no_new_match(db, ("c", "twin"), Oil { ..amber, name: "AMBER" })
+  check_no_new_match(db, ("c", "twin"), Oil { ..amber, grower_id: "habib" })
+  check_no_new_match(db, ("c", "twin"), Oil { ..amber, name: "Chams" })
+  expect check_no_new_match(db, ("c", "twin"), baraka) fails _
+  expect check_no_new_match(db, ("c", each("b", "new")), amber) fails _
+}
+
 // ## Through the page
 
 test "the steward registers oils, picks a repeat, corrects one and withdraws another"
@@ -176,6 +209,26 @@ test "the steward registers oils, picks a repeat, corrects one and withdraws ano
     tab.click("Withdraw Amber")
     tab.click("Withdraw")
     expect column(tab, 1) == ["Zitouna"] and tab.is_visible("1 oil in 2 glasses, with 1 repeat")
+  })
+}
+
+test "the forms keep what was typed for an oil that's already entered, and say why" with test_tabs {
+  (opener, button) = each(("Register an oil", "Register"), ("Correct Baraka", "Save"))
+  play(() => {
+    prize = empty_prize()
+    for name in ["Amber", "Baraka"] { _ = enter(prize, by_habib(name)) }
+    tab = prize.open(prize.steward, "/oils")
+    tab.click(opener)
+    tab.type("Oil", " amber ")
+    tab.type("Grower", "HABIB")
+    tab.click(button)
+    expect tab.is_visible(already_entered)
+    expect tab.value("Oil") == " amber " and tab.value("Grower") == "HABIB"
+    expect prize.listed_oils().map(oil => oil.entry) == [by_habib("Amber"), by_habib("Baraka")]
+
+    tab.type("Variety", "chetoui")
+    tab.click(button)
+    expect column(tab, 3).last() == "Chetoui" and not tab.is_visible(already_entered)
   })
 }
 

@@ -98,6 +98,14 @@ test "no oil is entered twice" {
     == ""
 }
 
+test "a contest whose oils already match can still open and close" {
+  var preparing = state_at(:preparing), tasted = all_handed_in()
+  preparing.oils.put(("c", "a"), oil_of(none, name: "Oil b"))
+  tasted.oils = copy preparing.oils
+  expect broken_by_opening(preparing, [100, 101, 102]) == ""
+  expect broken_by("salma", tasted, db => close(edit db)) == ""
+}
+
 // The rule and the mutations share `identity`, and no claim says what's in it.
 test "oils match by name, variety and grower, whatever their case and extra spaces" {
   oil = Oil { name: "Huile d'été", variety: :chemlali, grower: "حبيب بن علي", grower_id: none }

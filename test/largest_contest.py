@@ -85,7 +85,8 @@ def register_oils(steward, contest_id):
         entry = {"name": f"Oil {number}", "grower": "Grower", "grower_id": None}
         oil_id = steward.call("oils/register", contest_id=contest_id, entry=entry)
         steward.call("oils/set_repeat", contest_id=contest_id, oil_id=oil_id, is_repeat=True)
-    steward.call("oils/register", expected_status=400, contest_id=contest_id, entry=entry)
+    one_more = entry | {"name": "One too many"}
+    steward.call("oils/register", expected_status=400, contest_id=contest_id, entry=one_more)
     return steward.call("oils/list", contest_id=contest_id)
 
 
