@@ -36,24 +36,26 @@ Open http://127.0.0.1:8081, sign in with those, and press **New contest**. Its f
 
 **What's sent.** The pouring sheet has every glass in serving order, each with the name, variety and grower of the oil that it's counted for. The ranking has each saved place beside its own oil's name, variety and grower, with the winner first. With three or more judges it has the saved score in whole points, with a half rounded up, and with two it has none. A judge's report has the votes that were saved for them, and the gap on their own card.
 
-**Secrets** (src/secrecy.stet). No answer or refusal from the ten queries that read contests changes with:
+**Secrets** (src/secrecy.stet). No answer or refusal from a query changes with:
 - what's been poured in the contest that's asked about, unless the caller is its steward;
 - another judge's scores, flavors or votes;
 - anything about an oil's saved score but its whole points, or with two judges, anything about it at all;
 - what the panel noticed in an oil, unless the caller is its grower or the steward.
 
-Whether closing works, and why not, depends on none of those. The compiler also checks that any query, and any mutation but closing, can read a pour, a score, flavors or votes only for their owner. That doesn't stop new code from comparing one with a guess.
+Whether closing works, and why not, depends on none of those. The compiler also checks that any query, and any mutation but closing, can read a pour, a score, flavors or votes only for their owner. That doesn't stop a new mutation from comparing one with a guess, but a query that did would fail these proofs.
 
 ### Where the proofs stop
 - They're about calls that return. That a valid request doesn't panic is proved only for handing in, and is tested for the rest.
 - They trust Stet's store and its sign-in, and say nothing about the page or about how long a reply takes.
 - They cover this release's changes, and suppose that any rows from an earlier release kept the same rules.
-- The secrecy proofs leave alone what's meant to be seen: the list of glass codes, how many glasses a judge has scored, and a closed contest's places and whole points. **Places alone can, rarely, still hint at someone's votes,** and whole points can add to that. A judge knows their own card, and may see that the order could only have come about if another's counted for more, or for less. A new query isn't covered until it's added to `Query` there.
+- The secrecy proofs leave alone what's meant to be seen: the list of glass codes, how many glasses a judge has scored, and a closed contest's places and whole points. **Places alone can, rarely, still hint at someone's votes,** and whole points can add to that. On a panel of two, if a judge with one vote gave one oil 20 and another 0, and the second still placed higher, they know that the other judge had more than one.
+- The secrecy proofs cover the queries in `secrecy.Query`, with the arguments that are passed to them there. That's every query but the list of people, which reads no contest. A mutation's reply isn't covered, and the tests could miss one that confirms a guess at a score.
 
 ## What's also checked on every change
 The rules about mutations are checked again as each change is saved, apart from those that are only in src/soundness.stet. One is checked and not proved: only a steward can set someone else's name.
 
 ## What's only tested
+- That no query is left out of the secrecy proofs. src/secrecy.tests compares their list with the routes that the server answers, so a new query fails it until it's added.
 - That no mutation but closing gives away a secret in its reply, and that none copies a secret to where others can read it (src/secrets.tests, which tries the queries too).
 - That the log names what a call was about only for the mutations that src/access.tests lists.
 - That glass codes are drawn at random. The proofs would allow codes that gave the repeats away.

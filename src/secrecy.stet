@@ -9,6 +9,7 @@ import server/store
 import ../share/flavors { Flavor }
 import ../share/scale { Average, Score, Votes }
 import ./access
+import ./account
 import ./by_hand
 import ./closing
 import ./consistency
@@ -23,9 +24,26 @@ import ./scoring
 import ./state { MarkKey, OilKey, SeatKey, State }
 import ./tasting
 
-// Every query that reads a contest. Add a case for each new one.
-pub type Query = list | summary | overview | oils | sheet | lineup | panel | card | ranking | report
+// Every query, with its path under /_calls. secrecy.tests fails if the server has one that isn't
+// here.
+pub table Query | path: Str {
+  list          | "contests/list"
+  summary       | "contests/get"
+  overview      | "overview/get"
+  oils          | "oils/list"
+  sheet         | "tasting/pouring_sheet"
+  lineup        | "tasting/lineup"
+  panel         | "panel/list"
+  card          | "scoring/card"
+  ranking       | "results/ranking"
+  report        | "consistency/mine"
+  my_name       | "account/my_name"
+  is_steward    | "account/is_steward"
+  is_admin      | "account/is_admin"
+}
 
+// The proofs cover only the arguments that can get here. So if a query takes another, make that a
+// parameter of this function and of each proof.
 fn look_alike(one: State, other: State, user: User, query: Query, id: Text) -> ProofOnly<Bool> {
   match query {
     :list => agree(one, other, db => contests.list(user, db))
@@ -38,6 +56,9 @@ fn look_alike(one: State, other: State, user: User, query: Query, id: Text) -> P
     :card => agree(one, other, db => scoring.card(user, db, id))
     :ranking => agree(one, other, db => results.ranking(user, db, id))
     :report => agree(one, other, db => consistency.mine(user, db, id))
+    :my_name => agree(one, other, db => account.my_name(user, db))
+    :is_steward => agree(one, other, _ => account.is_steward(user))
+    :is_admin => agree(one, other, _ => account.is_admin(user))
   }
 }
 
