@@ -1,22 +1,13 @@
 # Notes
 
 ## Open questions
-The brief is silent on these. Each says what the app does today.
-
-- **How close is consistent?** A judge's *gap* is the difference between their two scores for a repeated oil, averaged over the repeats. Out of 20, a gap of up to 1 point earns three votes, up to 3 points earns two, and more earns one.
-- **Should a judge who gives nearly every glass the same score get three votes?** They do, since they have no gap, and the brief's rule requires it. A card that's all the same can't change the oils' order. But one with 20 for a single glass and 0 for the rest can carry that oil past three honest judges' favorite. Leaving out each oil's highest and lowest score would limit that.
-- **How far may the steward correct an oil during the tasting?** Entirely, until closing, and no record is kept. So they can swap two oils' names and growers with every card in, and the prize follows. They see no scores, and could as well have poured the wrong bottle. Fixing the details at opening would stop it, but would leave a misspelling in the ranking.
-- **May a steward disable another steward's judge?** Yes, since any steward can disable or enable any member. That could be left to admins.
-- **Does the steward see a judge's consistency?** No. "Privately" is taken to mean that judge alone, so the steward doesn't see scores either.
-- **Who sees the ranking?** Everyone who is signed in, since a grower may join only after the contest.
-- **Can a grower judge?** Not in a contest that has their oil, since they might know its taste. The app can tell only if the steward names their account on it.
-- **Can a contest change stewards?** No, since two people would then know the glasses. If its steward is demoted or disabled, it waits until they're restored.
+There are none.
 
 ## Rules that always hold
 
 ### Who may do what
 - **An admin** makes people stewards, and is one too. Being an admin shows them nothing of another steward's contest.
-- **A steward** starts a contest, and is the only one who can run it: register oils, choose the repeats, seat judges, open the tasting and close it.
+- **A steward** starts a contest, and is the only one who can run it: register oils, choose the repeats, seat judges, open the tasting and close it. A contest never changes stewards, so if its steward is demoted or disabled, it waits until they're restored.
 - **A judge** is anyone whom the steward has seated. They score the coded glasses, and hand in their card.
 - **A grower** whose account is named on an oil sees that it's entered, and after closing what the panel noticed in it.
 - **Anyone signed in** sees which contests there are, and the ranking of a closed one. A visitor sees nothing.
@@ -24,11 +15,11 @@ The brief is silent on these. Each says what the app does today.
 ### Secrets
 1. Before closing, only the contest's steward knows which glass holds which oil, or which oils are poured twice.
 2. Nobody sees a ranking before closing.
-3. Only a judge is shown their own scores, consistency and votes, and they see the last two only after closing. So nobody, not even the steward, is sent a panel score finer than a whole point, or any panel score from a panel of two. That's the panel at closing, without anyone who was excused.
+3. Only a judge is shown their own scores, consistency and votes, and they see the last two only after closing. The steward sees none of them. So nobody is sent a panel score finer than a whole point, or any panel score from a panel of two. That's the panel at closing, without anyone who was excused.
 4. The flavors and faults that the panel noticed in an oil are shown only to its grower and the steward.
 
 ### The tasting
-5. The steward can't judge their own contest. Nor can a grower who has an oil in it. Until closing, every judge and every named grower has an account, so their invitation can't be withdrawn.
+5. The steward can't judge their own contest. Nor can a grower who has an oil in it, which the app can tell only if their account is named on it. Until closing, every judge and every named grower has an account, so their invitation can't be withdrawn.
 6. Every oil is poured once or twice, and no two glasses share a code. No registration or correction makes two of a contest's oils *match,* which is to have the same name, variety and grower's name, ignoring case and extra spaces. The grower's account plays no part.
 7. A tasting opens with at least two oils, one repeat and two judges. From then on no oil is added or withdrawn, and no glass changes.
 8. Only a seated judge scores, only in their own name, and only while the tasting is open and they hold their card.
@@ -37,18 +28,21 @@ The brief is silent on these. Each says what the app does today.
 11. Nothing about a closed contest ever changes. One that is canceled before then is deleted with all its oils and scores.
 
 ### The count
-12. Every judge has one, two or three votes, and a more consistent judge never has fewer than a less consistent one.
+12. A judge's *gap* is the difference between their two scores for a repeated oil, averaged over the repeats. A gap of up to 1 point earns three votes, up to 3 points earns two, and more earns one. So a more consistent judge never has fewer than a less consistent one.
 13. An oil poured twice counts once, at the average of its two scores.
-14. An oil's score is the average of the judges' scores, weighted by their votes. A higher score always places higher, and equal scores share a place.
+14. An oil's score is the average of the judges' scores, weighted by their votes, with none left out. A higher score always places higher, and equal scores share a place.
 15. The votes that a judge is shown are those that their card had in the ranking. Both are saved at closing. A contest that closed before votes were saved works them out from the card, so it has to keep the gaps of 1 and 3 if those ever change.
 
 ## Other rules that people will notice
 - Glass codes are drawn at random from 100 to 999, so a contest takes at most 450 oils. Glasses are served in the order of their codes, and a repeat may happen to stand next to its twin.
 - A contest's day is only shown. Nothing opens or closes by the clock.
-- The steward can correct an oil's details until closing, and can seat a late judge during the tasting. A grower's account has to be named before closing.
+- Any judge whose repeats match gets three votes, even one who gives nearly every glass the same score.
+- The steward can correct all of an oil's details until closing, and no record is kept. A grower's account has to be named before closing.
+- The steward can seat a late judge during the tasting.
 - An oil that would match another is refused, and its form keeps what was typed. Accents count, so "Zitouna" and "Zitounà" don't match.
 - Oils that were saved with a match stay, and their contest can open and close. They can be corrected in any way that makes no new match, such as by naming the grower's account.
 - The steward can excuse a judge who hasn't handed in. That judge's scores don't count, unless they're seated again.
+- Any steward can disable or enable any member, even another steward's judge.
 - A steward who can't withdraw an invitation learns that its person is a judge or a grower somewhere, but not where.
 - A judge can take back their card until closing.
 - Places go by the exact score. After a tie, places are skipped, as in 1, 1, 3.
