@@ -42,7 +42,7 @@ Open http://127.0.0.1:8081, sign in with those, and press **New contest**. Its f
 - anything about an oil's saved score but its whole points, or with two judges, anything about it at all;
 - what the panel noticed in an oil, unless the caller is its grower or the steward.
 
-Whether closing works, and why not, depends on none of those. The compiler also checks that any query, and any mutation but closing, can read a pour, a score, flavors or votes only for their owner. That doesn't stop a new mutation from comparing one with a guess, but a query that did would fail these proofs.
+Whether closing works, and why not, depends on none of those. The compiler also checks that any query, and any mutation but closing, can read a pour, a score, flavors or votes only for their owner. That doesn't stop new code from comparing one with a guess, which is why each new query has to join these proofs.
 
 ### Where the proofs stop
 - They're about calls that return. That a valid request doesn't panic is proved only for handing in, and is tested for the rest.
