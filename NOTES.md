@@ -7,13 +7,13 @@ There are none.
 
 ### Who may do what
 - **An admin** makes people stewards, and is one too. Being an admin shows them nothing of another steward's contest.
-- **A steward** starts a contest, and is the only one who can run it: register oils, choose the repeats, seat judges, open the tasting and close it. A contest never changes stewards, so if its steward is demoted or disabled, it waits until they're restored.
-- **A judge** is anyone whom the steward has seated. They score the coded glasses, and hand in their card.
+- **A steward** starts a contest, and is the only one who can run it: register oils, choose the repeats and the flights, seat judges, open the tasting, serve each flight and close it. A contest never changes stewards, so if its steward is demoted or disabled, it waits until they're restored.
+- **A judge** is anyone whom the steward has seated. They score the coded glasses, and hand in their card, a flight at a time if there are flights.
 - **A grower** whose account is named on an oil sees that it's entered, and after closing what the panel noticed in it.
 - **Anyone signed in** sees which contests there are, and the ranking of a closed one. A visitor sees nothing.
 
 ### Secrets
-1. Before closing, only the contest's steward knows which glass holds which oil, or which oils are poured twice.
+1. Before closing, only the contest's steward knows which glass holds which oil, or which oils are poured twice. The owner accepts that a judge knows that the glasses in one flight hold different oils.
 2. Nobody sees a ranking before closing.
 3. Only a judge is shown their own scores, consistency and votes, and they see the last two only after closing. The steward sees none of them. So nobody is sent a panel score finer than a whole point, or any panel score from a panel of two. That's the panel at closing, without anyone who was excused.
 4. The flavors and faults that the panel noticed in an oil are shown only to its grower and the steward.
@@ -23,7 +23,7 @@ There are none.
 6. Every oil is poured once or twice, and no two glasses share a code. No registration or correction makes two of a contest's oils *match,* which is to have the same name, variety and grower's name, ignoring case and extra spaces. The grower's account plays no part.
 7. A tasting opens with at least two oils, one repeat and two judges. From then on no oil is added or withdrawn, and no glass changes.
 8. Only a seated judge scores, only in their own name, and only while the tasting is open and they hold their card.
-9. A card is handed in only with every glass scored, and only if what's saved is what its judge was looking at. The steward can't then throw it out.
+9. A card is handed in only with every glass scored, and only if what's saved is what its judge was looking at. The steward can't then throw it out. With flights, each is handed in that way, and the card is in once the last one is.
 10. A contest closes only when every judge on the panel has handed in, and there are at least two.
 11. Nothing about a closed contest ever changes. One that is canceled before then is deleted with all its oils and scores.
 
@@ -33,18 +33,34 @@ There are none.
 14. An oil's score is the average of the judges' scores, weighted by their votes, with none left out. A higher score always places higher, and equal scores share a place.
 15. The votes that a judge is shown are those that their card had in the ranking. Both are saved at closing. A contest that closed before votes were saved works them out from the card, so it has to keep the gaps of 1 and 3 if those ever change.
 
+### Flights
+A contest is one sitting unless its steward chooses flights, with a limit of 3 to 12 glasses each.
+
+16. Every glass is in exactly one flight, and no flight holds the same oil twice. There are as few flights as the limit allows, but at least two. Their sizes differ by one at most, with the larger first.
+17. The flights are drawn again when the glasses or the limit change, and at no other time. A draw changes no code. Opening fixes the flights, and is refused if they or the limit have changed since the steward was shown them.
+18. Opening serves flight 1. The steward serves each next one, and only when the panel has at least two judges and all have handed in the latest.
+19. A judge is at the first flight that they haven't handed in, or at the latest if they've handed in all that were served. Until closing they can mark, and are sent, only that flight's glasses. Growers and onlookers aren't told which glasses are in a flight.
+20. A judge never goes back to an earlier flight, even by being excused and seated again. Once they've been shown a later one, their earlier scores and flavors never change, and nobody is sent them before closing.
+21. The same scores give the same ranking and votes, with flights or without.
+
 ## Other rules that people will notice
-- Glass codes are drawn at random from 100 to 999, so a contest takes at most 450 oils. Glasses are served in the order of their codes, and a repeat may happen to stand next to its twin.
+- Glass codes are drawn at random from 100 to 999, so a contest takes at most 450 oils. Within a flight or a single sitting, glasses are served in the order of their codes. In one sitting, a repeat may happen to stand next to its twin.
+- Every way of filling the flights that rule 16 allows is equally likely. So a flight with one more glass holds a repeat a little more often, and a new draw may happen to match the last.
+- Flights can be chosen before there are any oils. The pouring sheet and the labels are grouped by flight, and before opening the sheet warns that a change will draw them again.
+- The steward confirms before serving a flight, and sees each judge's flight and how many of its glasses they've scored.
+- A judge who has handed in a flight is told to rest, and the next appears when it's served. If it's served already, they're asked to confirm, and a hand-in from a screen that didn't know that is refused.
+- After closing, a judge sees their whole card in the order that it was served, and their report names the flight of each of a repeat's glasses.
+- The steward's checklist says that a panel of two gets places and no scores.
 - A contest's day is only shown. Nothing opens or closes by the clock.
 - Any judge whose repeats match gets three votes, even one who gives nearly every glass the same score.
 - The steward can correct all of an oil's details until closing, and no record is kept. A grower's account has to be named before closing.
-- The steward can seat a late judge during the tasting.
+- The steward can seat a late judge during the tasting. They start at flight 1, and the next flight waits until they've caught up or been excused.
 - An oil that would match another is refused, and its form keeps what was typed. Accents count, so "Zitouna" and "Zitounà" don't match.
 - Oils that were saved with a match stay, and their contest can open and close. They can be corrected in any way that makes no new match, such as by naming the grower's account.
-- The steward can excuse a judge who hasn't handed in. That judge's scores don't count, unless they're seated again.
+- The steward can excuse a judge who hasn't handed in their card, or its last flight. None of that judge's scores count, unless they're seated again, and then they go on with the same flights handed in.
 - Any steward can disable or enable any member, even another steward's judge.
 - A steward who can't withdraw an invitation learns that its person is a judge or a grower somewhere, but not where.
-- A judge can take back their card until closing.
+- A judge can take back a flight until a later one is served, and the last flight, or a single sitting's card, until closing.
 - Places go by the exact score. After a tie, places are skipped, as in 1, 1, 3.
 - With three or more judges, an oil's score is shown in whole points, with a half rounded up, and the ranking says that two oils may show the same points in different places.
 - A contest that closed while scores were shown to two decimals gets its whole points from those. So with 34 judges or more, a score of 12.495 may have been saved as 12.50, and is then shown as 13.
