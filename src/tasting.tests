@@ -25,6 +25,7 @@ test "a tasting needs two oils, a repeat and two judges" with test_tabs {
     expect tab.count(css(".checklist .done")) == 2 and tab.is_disabled("Open the tasting")
     _ = prize.seat("Bechir")
     scenarios.wait(2s)
+    expect tab.has_text(css(".checklist"), "A panel of two gets places and no scores.")
     tab.click("Open the tasting")
     expect tab.is_visible("Open the tasting with 4 glasses?")
     tab.click("Open it")

@@ -25,7 +25,12 @@ pub view Checklist(lineup: Lineup) {
       <Step is_done={@has_repeat} to="/contests/{@id}/oils" label="Choose a few to pour twice">
         "{lineup.repeats} chosen"
       </Step>
-      <Step is_done={@has_judges} to="/contests/{@id}/panel" label="Seat at least two judges">
+      <Step
+        is_done={@has_judges}
+        to="/contests/{@id}/panel"
+        label="Seat at least two judges"
+        hint="A panel of two gets places and no scores. Seat three or more for scores."
+      >
         "{lineup.judges} seated"
       </Step>
     </ul>
@@ -52,10 +57,13 @@ pub view Checklist(lineup: Lineup) {
   </div>
 }
 
-view Step(is_done: Bool, to: Href, label: Str, children: view()) {
+view Step(is_done: Bool, to: Href, label: Str, hint: Str = "", children: view()) {
   <li class.done={is_done}>
     <Icon name={if is_done { icons.circle_check } else { icons.circle_dashed }}/>
-    <div><a href={to}>{label}</a></div>
+    <div>
+      <a href={to}>{label}</a>
+      if not hint.is_empty() { <small>{hint}</small> }
+    </div>
     <span class="muted">children()</span>
   </li>
 }
