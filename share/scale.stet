@@ -19,3 +19,9 @@ pub const min_judges_for_scores = 3
 pub type Score = Int where 0 <= it <= top_score, "Give a score from 0 to 20."
 pub type Votes = Int where 1 <= it <= 3
 pub type Average = Decimal(2)
+
+// The most glasses that a steward lets one flight have.
+pub const lowest_flight_limit = 3
+pub const highest_flight_limit = 12
+pub type FlightLimit = Int
+  where lowest_flight_limit <= it <= highest_flight_limit, "Choose a limit of 3 to 12 glasses."

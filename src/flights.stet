@@ -1,0 +1,51 @@
+// How the glasses are shared out among flights, with a repeat's two glasses apart.
+import sha256
+import ../share/scale { FlightLimit }
+import ./glasses { Code, Pour }
+
+// `by_glass` has each glass's flight, from 1 to `count`. It's in the order of the codes, since any
+// other order could show which of them hold one oil.
+pub data Flights { limit: FlightLimit, count: Int, by_glass: Map<Code, Int> } where count >= 2
+
+// Each of the oil's glasses is in a flight, and a repeat's two are in different ones.
+pub fn Flights.suit(self, pour: Pour) -> Bool {
+  first = @by_glass.get(pour.first) else return false
+  if not 1 <= first <= @count { return false }
+  second_code = pour.second else return true
+  @by_glass.get(second_code) is some(second) and 1 <= second <= @count and second != first
+}
+
+// This shuffles until no repeat shares a flight, so every draw that's allowed is equally likely. At
+// worst, with a limit of 12 and every oil poured twice, about one shuffle in 750 will do.
+pub fn draw(pours: [Pour], limit: FlightLimit, seed: Seed) -> Flights {
+  codes = glasses.serving_order(pours)
+  count = max(2, codes.size.ceil_div(limit))
+
+  // Going round the flights gives any spare places to the first ones.
+  var places = List.filled_by(codes.size, i => i % count + 1)
+  var lots = Lots { seed }
+  loop {
+    for i in 1..places.size { places.swap(i, lots.below(i + 1)) }
+    var by_glass = Map<Code, Int>()
+    for i, code in codes { by_glass[code] = places[i] }
+    flights = Flights { limit, count, by_glass }
+    if pours.all(pour => flights.suit(pour)) { return flights }
+  }
+}
+
+// A transaction can't draw random numbers, and doesn't know how many it will need, so it makes them
+// from one of these.
+pub data Seed { bytes: List<u8> }
+
+pub fn new_seed() -> Seed { Seed { bytes: Random.bytes(32) } }
+
+// The flights are a secret, so these are hashes, and not `random`'s numbers, which can be
+// predicted.
+type Lots { seed: Seed, used: Int = 0, hash: [u8; 32] = [0; 32] }
+
+fn Lots.below(edit self, bound: Int) -> Int {
+  at = @used % 8 * 4
+  if at == 0 { @hash = sha256.sha256(concat([@seed.bytes, "{@used}"])) }
+  @used += 1
+  Int(@hash.le32(at) else panic("a hash has eight of these")) % bound
+}
