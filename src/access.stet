@@ -7,6 +7,7 @@ import ../share/flavors { Flavor }
 import ../share/scale { min_judges_for_scores, Score, Votes }
 import ./by_hand
 import ./feedback { Noticed }
+import ./flights { Flights }
 import ./glasses { Code, Pour }
 import ./roles { Role }
 import ./sealed
@@ -109,6 +110,12 @@ pub fn pours(db: State, user: User, contest_id: Str) -> List<Pour> {
     stored = db.pours.get(key) else panic("each key has a row")
     own(user, stored) else panic("a contest's pours belong to its steward")
   })
+}
+
+// Which glass is in which flight. This is none for one sitting.
+pub fn all_flights(db: State, user: User, contest_id: Str) -> Flights? {
+  _ = as_steward(db, user, contest_id)
+  db.flights.get(contest_id)
 }
 
 // A grower may know that their oil is entered, but not how it's poured.

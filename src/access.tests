@@ -11,6 +11,7 @@ import ./village { Prize, entry, taster }
 import ./panel
 import ./scoring
 import ./oils
+import ./tasting
 
 // This fails if a user can see or change what's another's, or use what's only for staff. It finds
 // each export by itself, so only what the app means to share is listed.
@@ -73,7 +74,9 @@ test "only a steward can tell what a member's email address is" with scenarios {
       () => admin.post_call(Server.people.invite("Ann", "amy@example.com", :member)),
     )
 
-    // The test can't make up a card by itself.
+    // The test can't make up a card or a lineup by itself.
+    opening = Server.tasting.open("no-contest", calls.Seen.of([]), calls.Seen.of(none))
+    expect bo.send(opening) fails e and e.kind is :not_found
     expect bo.send(Server.scoring.hand_in("no-contest", [])) fails e and e.kind is :not_found
   })
 }
@@ -125,7 +128,11 @@ fn set_up_contests(steward: TestClient, name: Str) -> List<TestClient> {
   // A tasting opens only once, and the test tries that only as people whom the set-up is done with.
   // So the opening comes last, and nothing after it lists the oils, which would name the grower.
   for (stage, prize) in prizes {
-    if stage is :preparing { continue }
+    if stage is :preparing {
+      for limit in [3, 4] { prize.choose_flights(limit) }
+      continue
+    }
+
     prize.open_tasting()
     for judge in judges {
       for code in prize.codes() { judge.client.send(Server.scoring.score(prize.id, code, 12)) }

@@ -72,6 +72,7 @@ export mutation cancel(user: User, edit db: State, seen: Seen<Summary>) {
   _ = db.oils.remove_range(:under(id))
   _ = db.seats.remove_range(:under(id))
   _ = db.pours.remove_range(:under(id))
+  db.flights.remove(id)
   _ = db.scores.remove_range(:under(id))
   _ = db.flavors.remove_range(:under(id))
 }

@@ -15,6 +15,15 @@ pub fn Flights.suit(self, pour: Pour) -> Bool {
   @by_glass.get(second_code) is some(second) and 1 <= second <= @count and second != first
 }
 
+// Where a contest has no Flights, it's one sitting, which is tasted as if it were a single flight.
+pub fn flight_of(flights: Flights?, code: Code) -> Int? {
+  if flights is some(drawn) { drawn.by_glass.get(code) } else { 1 }
+}
+
+pub fn glasses_in(flights: Flights?, codes: [Code], number: Int) -> List<Code> {
+  codes.filter(code => flight_of(flights, code) == number)
+}
+
 // This shuffles until no repeat shares a flight, so every draw that's allowed is equally likely. At
 // worst, with a limit of 12 and every oil poured twice, about one shuffle in 750 will do.
 pub fn draw(pours: [Pour], limit: FlightLimit, seed: Seed) -> Flights {

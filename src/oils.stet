@@ -5,10 +5,12 @@ import server/private_rows { Private }
 import ../share/varieties { Variety }
 import ./access
 import ./account
+import ./flights { Seed }
 import ./glasses { Code, max_oils, Pour }
 import ./sealed
 import ./soundness
 import ./state { Name, Oil, OilKey, State }
+import ./tasting
 
 pub data Entry { name: Name, variety: Variety = :chemlali, grower: Name, grower_id: Text? }
 pub data Registered { key id: Text, entry: Entry, codes: List<Code> }
@@ -54,12 +56,12 @@ export query list(user: User, db: State, contest_id: Text) -> List<Registered> {
   access.pours(db, user, contest_id).map(pour => registered(db, contest_id, pour))
 }
 
-// A transaction can't draw a random number, so this draws one and leaves the rest to `save`.
+// A transaction can't draw a random number, so this draws them and leaves the rest to `save`.
 export mutation register(_user: User, contest_id: Text, entry: Entry) -> After<Registration, Text> {
-  After(Registration { contest_id, entry, lot: glasses.draw_lot() })
+  After(Registration { contest_id, entry, lot: glasses.draw_lot(), seed: flights.new_seed() })
 }
 
-data Registration { contest_id: Text, entry: Entry, lot: Size }
+data Registration { contest_id: Text, entry: Entry, lot: Size, seed: Seed }
 
 Registration is backend.Change {
   fn save(self, user: User, edit db: State, edit tx: Tx) -> Text {
@@ -79,6 +81,7 @@ Registration is backend.Change {
     prove soundness.is_unused(db.pours, @contest_id, pour.first)
     db.oils.put((@contest_id, id), @entry.to_oil())
     db.pours.put((@contest_id, id), Private(user.id, pour))
+    tasting.draw_again(user, edit db, @contest_id, @seed)
     id
   }
 }
@@ -90,10 +93,16 @@ export mutation set_repeat(
   oil_id: Text,
   is_repeat: Bool,
 ) -> After<RepeatChoice, ()> {
-  After(RepeatChoice { contest_id, oil_id, is_repeat, lot: glasses.draw_lot() })
+  After(RepeatChoice {
+    contest_id,
+    oil_id,
+    is_repeat,
+    lot: glasses.draw_lot(),
+    seed: flights.new_seed(),
+  })
 }
 
-data RepeatChoice { contest_id: Text, oil_id: Text, is_repeat: Bool, lot: Size }
+data RepeatChoice { contest_id: Text, oil_id: Text, is_repeat: Bool, lot: Size, seed: Seed }
 
 RepeatChoice is backend.Change {
   fn save(self, user: User, edit db: State, edit _tx: Tx) {
@@ -106,18 +115,12 @@ RepeatChoice is backend.Change {
 
     prove if soundness.is_sound(db) { sealed.opened(db.pours.row((@contest_id, @oil_id))) == pour }
 
-    // A repeat keeps the code that it has, since its glasses may be labeled already.
-    second: Code? = if @is_repeat {
-      pour.second else glasses.unused_code(pours, @lot)
-    } else {
-      none
-    }
-
-    prove if second is some(code) and pour.second is none {
-      soundness.is_unused(db.pours, @contest_id, code)
-    }
-
+    // The glasses may be labeled already, so choosing the same again keeps the codes and flights.
+    if @is_repeat == (pour.second is not none) { return }
+    second: Code? = if @is_repeat { glasses.unused_code(pours, @lot) } else { none }
+    prove if second is some(code) { soundness.is_unused(db.pours, @contest_id, code) }
     db.pours.put((@contest_id, @oil_id), Private(user.id, Pour { ..pour, second }))
+    tasting.draw_again(user, edit db, @contest_id, @seed)
   }
 }
 
@@ -138,12 +141,25 @@ export mutation correct(
   entry
 }
 
-export mutation withdraw(user: User, edit db: State, contest_id: Text, seen: Seen<Registered>) {
-  id = seen.value.id
-  _ = access.while_preparing(db, user, contest_id)
-  seen.check_unchanged(
-    registered(db, contest_id, find_pour(access.pours(db, user, contest_id), id))
-  )
-  db.oils.remove((contest_id, id))
-  db.pours.remove((contest_id, id))
+export mutation withdraw(
+  _user: User,
+  contest_id: Text,
+  seen: Seen<Registered>,
+) -> After<Withdrawal, ()> {
+  After(Withdrawal { contest_id, seen, seed: flights.new_seed() })
+}
+
+data Withdrawal { contest_id: Text, seen: Seen<Registered>, seed: Seed }
+
+Withdrawal is backend.Change {
+  fn save(self, user: User, edit db: State, edit _tx: Tx) {
+    id = @seen.value.id
+    _ = access.while_preparing(db, user, @contest_id)
+    @seen.check_unchanged(
+      registered(db, @contest_id, find_pour(access.pours(db, user, @contest_id), id))
+    )
+    db.oils.remove((@contest_id, id))
+    db.pours.remove((@contest_id, id))
+    tasting.draw_again(user, edit db, @contest_id, @seed)
+  }
 }

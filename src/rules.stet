@@ -16,6 +16,7 @@ pub fn only_its_steward_runs_it(before: State, after: State, user_id: Str) -> Bo
   })
     and after.oils.all_changes(before.oils, (key, _, _) => is_run_by(before, key.0, user_id))
     and after.pours.all_changes(before.pours, (key, _, _) => is_run_by(before, key.0, user_id))
+    and after.flights.all_changes(before.flights, (id, _, _) => is_run_by(before, id, user_id))
     and after.seats.all_changes(before.seats, (key, old_seat, new_seat) => {
       (old_seat is none) == (new_seat is none) or is_run_by(before, key.0, user_id)
     })
@@ -42,6 +43,26 @@ pub fn codes_are_distinct(before: State, after: State) -> Bool {
   after.pours.all_changes(before.pours, (key, _, _) => {
     codes = glasses.serving_order(sealed.pours(after, key.0))
     Set.of(codes).size == codes.size
+  })
+}
+
+// This could be broken by a bad draw, or by pouring a glass and not drawing again.
+pub fn flights_suit_the_pours(before: State, after: State) -> Bool {
+  after.flights.all_changes(before.flights, (id, _, _) => has_suitable_flights(after, id))
+    and after.pours.all_changes(before.pours, (key, _, _) => has_suitable_flights(after, key.0))
+}
+
+fn has_suitable_flights(db: State, contest_id: Str) -> Bool {
+  drawn = db.flights.get(contest_id) else return true
+  sealed.pours(db, contest_id).all(pour => drawn.suit(pour))
+}
+
+// The steward may have printed the sheet, and poured from it.
+pub fn draws_are_kept(before: State, after: State) -> Bool {
+  after.flights.all_changes(before.flights, (id, old_flights, new_flights) => {
+    old_flights?.limit != new_flights?.limit
+      or old_flights == new_flights
+      or sealed.pours(before, id) != sealed.pours(after, id)
   })
 }
 
@@ -114,6 +135,9 @@ pub fn glasses_are_fixed(before: State, after: State) -> Bool {
   after.pours.all_changes(before.pours, (key, _, _) => {
     stage_of(after, key.0) is none | some(:preparing)
   })
+    and after.flights.all_changes(before.flights, (id, _, _) => {
+      stage_of(after, id) is none | some(:preparing)
+    })
     and after.contests.all_changes(before.contests, (_, old_contest, new_contest) => {
       (some(was), some(now)) = (old_contest, new_contest) else return true
       was.stage is :preparing or now.codes == was.codes
@@ -194,6 +218,7 @@ pub fn closed_is_final(before: State, after: State) -> Bool {
     and after.oils.all_changes(before.oils, (key, _, _) => stage_of(before, key.0) != :closed)
     and after.seats.all_changes(before.seats, (key, _, _) => stage_of(before, key.0) != :closed)
     and after.pours.all_changes(before.pours, (key, _, _) => stage_of(before, key.0) != :closed)
+    and after.flights.all_changes(before.flights, (id, _, _) => stage_of(before, id) != :closed)
     and after.scores.all_changes(before.scores, (key, _, _) => stage_of(before, key.0) != :closed)
     and after.flavors.all_changes(before.flavors, (key, _, _) => stage_of(before, key.0) != :closed)
     and after.rankings.all_changes(before.rankings, (id, _, _) => stage_of(before, id) != :closed)
@@ -210,6 +235,7 @@ pub fn canceling_leaves_nothing(before: State, after: State) -> Bool {
       or (after.oils.count_under(id) == 0
         and after.seats.count_under(id) == 0
         and after.pours.count_under(id) == 0
+        and not after.flights.has(id)
         and after.scores.count_under(id) == 0
         and after.flavors.count_under(id) == 0)
   })

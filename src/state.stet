@@ -10,6 +10,7 @@ import ../share/flavors { Flavor }
 import ../share/scale { Score, Votes }
 import ../share/varieties { Variety }
 import ./feedback { Noticed }
+import ./flights { Flights }
 import ./glasses { Code, Pour }
 import ./roles { Role }
 import ./rules
@@ -29,7 +30,7 @@ pub data Contest {
   day: time.Date,  // This is only shown. The steward opens and closes the tasting by hand.
   steward_id: Text,
   stage: Stage,
-  codes: List<Code> = [],  // Once the tasting opens, these are its glasses in serving order.
+  codes: List<Code> = [],  // Once the tasting opens, these are its glasses, in order.
 }
 
 // `grower_id` is the grower's account, if they have one.
@@ -73,6 +74,10 @@ pub type State {
 
   // These belong to the contest's steward.
   pub pours: store.Table<OilKey, Private<Pour>> = store.Table(),
+
+  // By contest id. One that's served in one sitting has none. Which glasses are in a flight is a
+  // secret that its judges come to share, so these have no one owner. access.stet gives them out.
+  pub flights: store.Table<Text, Flights> = store.Table(),
 
   // These belong to the judge. That a row is there shows only that a glass has been scored.
   pub scores: store.Table<MarkKey, Private<Score>> = store.Table(),
@@ -166,6 +171,7 @@ pub State is saved_state.Stored {
       oils: _,
       seats: _,
       pours: _,
+      flights: _,
       scores: _,
       flavors: _,
       rankings: _,
@@ -190,6 +196,17 @@ pub State is saved_state.Stored {
     proved require kept_pours
 
     tx.guard_rule("no two glasses share a code", rules.codes_are_distinct(before, after))
+
+    kept_flights = tx.keeps_rule(
+      "every glass is in a flight, apart from its twin",
+      rules.flights_suit_the_pours(before, after),
+    )
+    proved require kept_flights
+
+    tx.guard_rule(
+      "flights are drawn again only for new glasses or a new limit",
+      rules.draws_are_kept(before, after),
+    )
 
     kept_oils_apart =
       tx.keeps_rule("no oil is entered twice", rules.makes_no_new_match(before, after))

@@ -1,5 +1,6 @@
 // These tests break each rule in `State.rules` on purpose. The mutations never do, so nothing else
 // would notice if a rule were weakened or removed.
+import ../share/scale { FlightLimit }
 import ./sealed
 
 pub fn contest_at(stage: Stage, steward_id: Str = "salma") -> Contest {
@@ -192,6 +193,47 @@ test "the glasses are fixed once the tasting opens" {
   expect broken_by_opening(before, [100, 102]) == rule
 }
 
+// These are the flights of glasses 100, 101 and 102.
+fn flights_of(numbers: [Int], limit: FlightLimit = 3) -> Flights {
+  var by_glass = Map<Code, Int>()
+  for i, number in numbers { by_glass[100 + i] = number }
+  Flights { limit, count: 2, by_glass }
+}
+
+// Flight 1 has glasses 100 and 102, and flight 2 has 101.
+fn in_flights(take db: State) -> State {
+  db.flights.put("c", flights_of([1, 2, 1]))
+  db
+}
+
+test "every glass is in a flight, apart from its twin" {
+  (rule, before) = ("every glass is in a flight, apart from its twin", state_at(:preparing))
+  expect broken_by("salma", before, db => db.flights.put("c", flights_of([1, 2, 1]))) == ""
+  bad: List<Int> = each([1, 1, 2], [1, 2], [1, 2, 3], [1, 3, 2], [0, 2, 1], [1, 0, 1])
+  expect broken_by("salma", before, db => db.flights.put("c", flights_of(bad))) == rule
+  expect broken_by("salma", in_flights(before), db => add_oil(edit db, new_pour())) == rule
+}
+
+test "flights are drawn again only for new glasses or a new limit" {
+  before = in_flights(state_at(:preparing))
+  expect broken_by("salma", before, db => db.flights.put("c", flights_of([2, 1, 1])))
+    == "flights are drawn again only for new glasses or a new limit"
+  expect broken_by("salma", before, db => db.flights.put("c", flights_of([2, 1, 1], limit: 4)))
+    == ""
+  expect broken_by("salma", before, db => {
+    add_oil(edit db, new_pour())
+    db.flights.put("c", flights_of([2, 1, 1, 2]))
+  }) == ""
+}
+
+test "only the steward chooses the flights, and only before opening" {
+  (rule, tasting) = ("the glasses are fixed once the tasting opens", state_at(:tasting))
+  expect broken_by("ali", in_flights(state_at(:preparing)), db => db.flights.remove("c"))
+    == "only its steward runs a contest"
+  expect broken_by("salma", tasting, db => db.flights.put("c", flights_of([1, 2, 1]))) == rule
+  expect broken_by("salma", in_flights(tasting), db => db.flights.remove("c")) == rule
+}
+
 fn mark(edit db: State, judge_id: Str, code: Int, owner: Str? = none) {
   db.scores.put(("c", judge_id, code), Private(owner else judge_id, 12))
 }
@@ -350,5 +392,12 @@ test "flavors and feedback are held to the same rules as scores and the ranking"
 
 test "a canceled contest leaves nothing" {
   expect broken_by("salma", scored_state(), db => db.contests.remove("c"))
+    == "a canceled contest leaves nothing"
+}
+
+test "a canceled contest leaves no flights" {
+  var before = in_flights(State {})
+  before.contests.put("c", contest_at(:preparing))
+  expect broken_by("salma", before, db => db.contests.remove("c"))
     == "a canceled contest leaves nothing"
 }

@@ -1,14 +1,51 @@
-// How the steward pours the glasses and opens the tasting.
-import calls { Seen }
-import server/backend { User }
-import ../share/scale { min_judges, min_oils }
+// How the steward chooses the flights, pours the glasses and opens the tasting.
+import calls { Edit, Seen }
+import server/backend { After, Tx, User }
+import ../share/scale { FlightLimit, min_judges, min_oils }
 import ../share/varieties { Variety }
 import ./access
+import ./flights { Seed }
 import ./glasses { Code, Pour }
 import ./sealed
 import ./soundness
 import ./state { Contest, State }
 import ./votes
+
+// With no limit, there's one sitting.
+pub data Serving { limit: FlightLimit? }
+
+export mutation choose_flights(
+  _user: User,
+  contest_id: Text,
+  change: Edit<Serving>,
+) -> After<FlightChoice, Serving> {
+  After(FlightChoice { contest_id, change, seed: flights.new_seed() })
+}
+
+data FlightChoice { contest_id: Text, change: Edit<Serving>, seed: Seed }
+
+FlightChoice is backend.Change {
+  fn save(self, user: User, edit db: State, edit _tx: Tx) -> Serving {
+    _ = access.while_preparing(db, user, @contest_id)
+    saved = Serving { limit: access.all_flights(db, user, @contest_id)?.limit }
+    chosen = @change.over(saved)
+    if chosen == saved { return saved }
+
+    if chosen.limit is some(limit) {
+      db.flights.put(@contest_id, flights.draw(access.pours(db, user, @contest_id), limit, @seed))
+    } else {
+      db.flights.remove(@contest_id)
+    }
+
+    chosen
+  }
+}
+
+// Every change to a contest's glasses ends with this.
+pub fn draw_again(user: User, edit db: State, contest_id: Str, seed: Seed) {
+  limit = access.all_flights(db, user, contest_id)?.limit else return
+  db.flights.put(contest_id, flights.draw(access.pours(db, user, contest_id), limit, seed))
+}
 
 // One line of the pouring sheet. `twin` is the other glass that has the same oil.
 pub data Glass { key code: Code, oil: Text, variety: Variety, grower: Text, twin: Code? }
@@ -42,16 +79,33 @@ spec fn is_line_for(db: State, contest_id: Str, glass: Glass, pour: Pour) -> Boo
     and (glass.code == pour.first or glass.code == pour.second)
 }
 
+// `glasses` has a list for each flight, in serving order.
+pub data Draw { limit: FlightLimit, glasses: List<List<Code>> }
+
 // What a tasting would open with.
-pub data Lineup { contest_id: Text, codes: List<Code>, oils: Int, repeats: Int, judges: Int }
+pub data Lineup {
+  contest_id: Text,
+  codes: List<Code>,
+  flights: Draw?,  // none for one sitting
+  oils: Int,
+  repeats: Int,
+  judges: Int,
+}
+
+fn draw_of(drawn: flights.Flights?, codes: [Code]) -> Draw? {
+  (limit, count) = (try drawn?.limit, try drawn?.count)
+  Draw { limit, glasses: List.filled_by(count, i => flights.glasses_in(drawn, codes, i + 1)) }
+}
 
 fn lineup_of(db: State, user: User, contest_id: Str) -> Lineup {
   claim if succeeds { soundness.are_served(db.pours, contest_id, result.codes) }
 
   pours = access.pours(db, user, contest_id)
+  codes = glasses.serving_order(pours)
   Lineup {
     contest_id,
-    codes: glasses.serving_order(pours),
+    flights: draw_of(access.all_flights(db, user, contest_id), codes),
+    codes,
     oils: pours.size,
     repeats: votes.repeat_count(pours),
     judges: db.seats.count_under(contest_id),
@@ -62,13 +116,20 @@ export query lineup(user: User, db: State, contest_id: Text) -> Lineup {
   lineup_of(db, user, contest_id)
 }
 
-// `seen_codes` are the glasses that the steward was shown, and so may have poured.
-export mutation open(user: User, edit db: State, id: Text, seen_codes: Seen<List<Code>>) {
+// `seen_codes` and `seen_flights` are what the steward was shown, and so may have poured.
+export mutation open(
+  user: User,
+  edit db: State,
+  id: Text,
+  seen_codes: Seen<List<Code>>,
+  seen_flights: Seen<Draw?> = Seen.of(none),
+) {
   // The rules would all hold if no tasting could open, so this says exactly when one does.
   spec pours = sealed.pours(old db, id)
   claim succeeds
     == (access.is_running(old db, user, id, :preparing)
       and seen_codes.value == glasses.serving_order(pours)
+      and seen_flights.value == draw_of((old db).flights.row(id), seen_codes.value)
       and pours.size >= 2
       and pours.any(pour => pour.second is not none)
       and (old db).seats.count_in(:under(id)) >= 2)
@@ -78,6 +139,7 @@ export mutation open(user: User, edit db: State, id: Text, seen_codes: Seen<List
   if contest.stage is :tasting { fail calls.invalid("The tasting is already open.") }
   current = lineup_of(db, user, id)
   seen_codes.check_unchanged(current.codes)
+  seen_flights.check_unchanged(current.flights)
   if current.oils < min_oils { fail calls.invalid("Register at least two oils first.") }
   if current.repeats == 0 { fail calls.invalid("Choose at least one oil to pour twice.") }
   if current.judges < min_judges { fail calls.invalid("Seat at least two judges first.") }

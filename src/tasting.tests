@@ -1,10 +1,11 @@
 import calls { Edit }
+import tasks
 import test_tabs { css }
 import server/scenarios
 import ./account { signed_in }
 import ./main { play }
 import ./oils
-import ./village { column, empty_prize, entry, ready_prize }
+import ./village { column, empty_prize, entry, prize_with, ready_prize, Prize }
 
 with scenarios
 
@@ -110,5 +111,125 @@ test "the pouring sheet tells apart a grower's two varieties from one grove" wit
     for oil in prize.listed_oils() {
       expect tab.has_text(css("tbody tr", showing: "{oil.codes[0]}"), oil.entry.variety.label)
     }
+  })
+}
+
+// ## Choosing flights
+
+fn sizes(prize: Prize) -> List<Int> { prize.flights().map(flight => Int(flight.size)) }
+
+test "the steward chooses flights, or goes back to one sitting, and no code changes" {
+  play(() => {
+    prize = prize_with(12, repeats: 3)
+    oils = prize.listed_oils()
+    expect sizes(prize) == []
+    prize.choose_flights(4)
+    expect sizes(prize) == [4, 4, 4, 3]
+    prize.choose_flights(6)
+    expect sizes(prize) == [5, 5, 5]
+    prize.choose_flights(12)
+    expect sizes(prize) == [8, 7]
+    expect prize.flights().all(flight => flight == flight.sorted())
+    expect prize.flights().flat_map(flight => flight).sorted() == prize.codes()
+    prize.choose_flights(none)
+    expect sizes(prize) == [] and prize.listed_oils() == oils
+  })
+}
+
+test "a limit is refused if it's out of range, from anyone else, or after opening" {
+  play(() => {
+    (prize, ali, _) = ready_prize()
+    for limit in [2, 13] {
+      call = prize.steward.new_call(prize.choosing(12))
+      body = call.body.replace(":12}", ":{limit}}")
+      reply = prize.steward.with_header("idempotency-key", "{limit}").post(call.path, body)
+      expect reply.status() == 400 and reply.contains("Choose a limit of 3 to 12 glasses.")
+    }
+
+    for other in [copy ali.client, signed_in("admin")] {
+      expect other.send(prize.choosing(3)) fails e and e.kind is :forbidden
+    }
+
+    expect sizes(prize) == []
+    prize.choose_flights(each(none, some(3)))
+    prize.open_tasting()
+    for limit in [none, some(FlightLimit(3)), some(4)] {
+      expect prize.choose_flights(limit) fails e
+        and e.message == "The tasting has opened, so the glasses can't change."
+    }
+  })
+}
+
+test "the flights stay as they were printed until the glasses or the limit change" {
+  play(() => {
+    prize = prize_with(12, repeats: 3)
+    prize.choose_flights(6)
+    (printed, oils) = (prize.flights(), prize.listed_oils())
+    correction = Edit.of(oils[0].entry, entry("Ambre"))
+    _ = prize.steward.send(Server.oils.correct(prize.id, oils[0].id, correction))
+    _ = prize.seat("Ali")
+    prize.choose_flights(6)
+    for oil in oils {
+      prize.steward.send(Server.oils.set_repeat(prize.id, oil.id, oil.codes.size == 2))
+    }
+
+    scenarios.kill()
+    scenarios.start([])
+    expect prize.flights() == printed
+
+    prize.choose_flights(5)
+    expect sizes(prize) == [5, 5, 5] and prize.flights() != printed
+    prize.choose_flights(6)
+    last = prize.register("Oil 13")
+    expect sizes(prize) == [6, 5, 5]
+    expect prize.listed_oils()[..12].map(oil => oil.codes) == oils.map(oil => oil.codes)
+    prize.steward.send(Server.oils.set_repeat(prize.id, last, true))
+    expect sizes(prize) == [6, 6, 5]
+    prize.steward.send(Server.oils.set_repeat(prize.id, oils[0].id, false))
+    expect sizes(prize) == [6, 5, 5]
+    prize.steward.send(Server.oils.withdraw(prize.id, Seen.of(prize.listed_oils()[1])))
+    expect sizes(prize) == [5, 5, 4]
+  })
+}
+
+test "a tasting doesn't open if the flights have changed since the steward saw them" {
+  play(() => {
+    prize = prize_with(12, repeats: 3)
+    _ = (prize.seat("Ali"), prize.seat("Bechir"))
+    one_sitting = prize.lineup()
+    prize.choose_flights(6)
+    seen = prize.lineup()
+    expect prize.open_as_seen(one_sitting) fails e and e.code == "changed_elsewhere"
+    match each(0..4) {
+      0 => _ = prize.register("Oil 13")
+      1 => prize.choose_flights(4)
+      2 => prize.choose_flights(none)
+      else => for limit in [4, 6] { prize.choose_flights(limit) }
+    }
+
+    expect prize.open_as_seen(seen) fails e and e.code == "changed_elsewhere"
+    latest = prize.lineup()
+    prize.open_as_seen(latest)
+    expect prize.lineup() == latest
+  })
+}
+
+test "oils that are registered as the flights are chosen all end up in one" {
+  play(() => {
+    prize = empty_prize()
+    simulate(only: [], () => {
+      _ = tasks.map_index(5, i => {
+        if i == 2 {
+          prize.choose_flights(4)
+        } else {
+          _ = prize.register("Oil {i}", is_repeat: true)
+        }
+      })
+
+      expect sizes(prize) == [4, 4]
+      for oil in prize.listed_oils() {
+        expect prize.flights().all(flight => flight.count(code => oil.codes.has(code)) == 1)
+      }
+    })
   })
 }

@@ -1,15 +1,15 @@
 // The people and the oils that the scenes share.
-import calls { Seen }
+import calls { Edit, Seen }
 import test_tabs { BrowserTab, css }
 import server/scenarios { TestClient }
-import ../share/scale { Score }
+import ../share/scale { FlightLimit, Score }
 import ./closing
 import ./contests { details }
 import ./glasses
 import ./oils { Entry }
 import ./people { invited }
 import ./scoring
-import ./tasting
+import ./tasting { Lineup, Serving }
 import ./panel
 
 // A contest, and the client of the steward who runs it.
@@ -47,6 +47,13 @@ pub fn Prize.seat(self, name: Str) -> Taster {
   judge
 }
 
+// The first `repeats` of its oils are poured twice.
+pub fn prize_with(oils: Int, repeats: Int) -> Prize {
+  prize = empty_prize()
+  for i in 0..oils { _ = prize.register("Oil {i + 1}", is_repeat: i < repeats) }
+  prize
+}
+
 // Amber is poured twice, and Baraka and Chams once. Ali and Bechir are the judges.
 pub fn ready_prize() -> (Prize, Taster, Taster) {
   prize = empty_prize()
@@ -74,10 +81,27 @@ pub fn closed_prize() -> (Prize, Taster, Taster) {
 
 pub fn Prize.close(self) { @steward.send(Server.closing.close(@id)) }
 
-// The glasses, in serving order.
-pub fn Prize.codes(self) -> List<glasses.Code> { @steward.send(Server.tasting.lineup(@id)).codes }
+pub fn Prize.lineup(self) -> Lineup { @steward.send(Server.tasting.lineup(@id)) }
 
-pub fn Prize.open_tasting(self) { @steward.send(Server.tasting.open(@id, Seen.of(@codes()))) }
+// The glasses, in the order of their codes.
+pub fn Prize.codes(self) -> List<glasses.Code> { @lineup().codes }
+
+// The glasses in each flight. There are no flights in one sitting.
+pub fn Prize.flights(self) -> List<List<glasses.Code>> { @lineup().flights?.glasses else [] }
+
+pub fn Prize.choosing(self, limit: FlightLimit?) -> calls.ExportCall<Serving> {
+  saved = Serving { limit: @lineup().flights?.limit }
+  Server.tasting.choose_flights(@id, Edit.of(saved, Serving { limit }))
+}
+
+pub fn Prize.choose_flights(self, limit: FlightLimit?) { _ = @steward.send(@choosing(limit)) }
+
+// Opens it from a screen that shows `seen`.
+pub fn Prize.open_as_seen(self, seen: Lineup) {
+  @steward.send(Server.tasting.open(@id, Seen.of(seen.codes), Seen.of(seen.flights)))
+}
+
+pub fn Prize.open_tasting(self) { @open_as_seen(@lineup()) }
 
 // `scores` goes oil by oil, in the order that they were registered, with two for a repeat.
 pub fn Prize.hand_in(self, judge: Taster, scores: [Score]) {
