@@ -23,5 +23,6 @@ pub type Average = Decimal(2)
 // The most glasses that a steward lets one flight have.
 pub const lowest_flight_limit = 3
 pub const highest_flight_limit = 12
+
 pub type FlightLimit = Int
   where lowest_flight_limit <= it <= highest_flight_limit, "Choose a limit of 3 to 12 glasses."

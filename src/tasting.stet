@@ -48,17 +48,26 @@ pub fn draw_again(user: User, edit db: State, contest_id: Str, seed: Seed) {
 }
 
 // One line of the pouring sheet. `twin` is the other glass that has the same oil.
-pub data Glass { key code: Code, oil: Text, variety: Variety, grower: Text, twin: Code? }
+pub data Glass {
+  key code: Code,
+  flight: Int?,  // none in one sitting
+  oil: Text,
+  variety: Variety,
+  grower: Text,
+  twin: Code?,
+}
 
-// The glasses come in the order that they're served.
+// The glasses come in the order of their codes.
 export query pouring_sheet(user: User, db: State, contest_id: Text) -> List<Glass> {
   pours = access.pours(db, user, contest_id)
+  drawn = access.all_flights(db, user, contest_id)
   glasses.serving_order(pours).map(code => {
     pour = pours.first_where(it => it.first == code or it.second == code)
       else panic("every glass that's served was poured")
     oil = db.oil_in(contest_id, pour)
     twin = if code == pour.first { pour.second } else { some(pour.first) }
-    Glass { code, oil: oil.name, variety: oil.variety, grower: oil.grower, twin }
+    flight = drawn?.by_glass.get(code)
+    Glass { code, flight, oil: oil.name, variety: oil.variety, grower: oil.grower, twin }
   })
 }
 
@@ -68,6 +77,7 @@ pub proof fn the_sheet_is_what_was_poured(user: User, db: State, contest_id: Tex
     spec pours = sealed.pours(db, contest_id)
     sheet.size == glasses.serving_order(pours).size and every i, glass in sheet {
       glass.code == glasses.serving_order(pours)[i]
+        and glass.flight == db.flights.row(contest_id)?.by_glass.get(glass.code)
         and any pour in pours { is_line_for(db, contest_id, glass, pour) }
     }
   }
@@ -122,6 +132,7 @@ export mutation open(
   edit db: State,
   id: Text,
   seen_codes: Seen<List<Code>>,
+  // allow(unchecked-edit): a page from before there were flights showed none.
   seen_flights: Seen<Draw?> = Seen.of(none),
 ) {
   // The rules would all hold if no tasting could open, so this says exactly when one does.

@@ -233,3 +233,64 @@ test "oils that are registered as the flights are chosen all end up in one" {
     })
   })
 }
+
+test "the steward chooses flights on the checklist, and the sheet and the labels follow them"
+    with test_tabs {
+  play(() => {
+    prize = prize_with(12, repeats: 3)
+    _ = (prize.seat("Ali"), prize.seat("Bechir"))
+    tab = prize.open(prize.steward)
+    expect tab.is_visible("It's one sitting, so judges get every glass at once.")
+    tab.type("Serve the glasses in", "Flights of up to 4")
+    tab.click("Save")
+    expect tab.has_text(css(".flight-form"), "There are 4 flights of 3 or 4 glasses")
+
+    names: List<Text> = ["Flight 1", "Flight 2", "Flight 3", "Flight 4"]
+    warning = "any change to the glasses or the limit will draw the flights again"
+    flights = prize.flights().map(flight => flight.map(code => Text("{code}")))
+    tab.click("pouring sheet")
+    expect tab.texts(css(".flight h3")) == names and tab.has_text(css("main"), warning)
+    for i, codes in flights {
+      expect tab.texts(css(".flight:nth-child({i + 1} of .flight) .code")) == codes
+    }
+
+    tab.click("Labels")
+    expect tab.texts(css(".flight h3")) == names
+    for i, codes in flights {
+      expect tab.texts(css(".flight:nth-child({i + 1} of .flight) li")) == codes + codes
+    }
+
+    prize.open_tasting()
+    tab.click("Pouring")
+    expect tab.texts(css(".flight h3")) == names and not tab.has_text(css("main"), warning)
+  })
+}
+
+test "the steward goes back to one sitting, and opens from the same screen" with test_tabs {
+  play(() => {
+    (prize, _, _) = ready_prize()
+    prize.choose_flights(3)
+    tab = prize.open(prize.steward)
+    tab.type("Serve the glasses in", "One sitting")
+    tab.click("Save")
+    tab.click("Open the tasting")
+    tab.click("Open it")
+    expect tab.texts(css(".contest-title .badge")) == ["Tasting"] and sizes(prize) == []
+  })
+}
+
+test "a checklist that was open as the flights changed stops the steward once" with test_tabs {
+  play(() => {
+    (prize, _, _) = ready_prize()
+    prize.choose_flights(6)
+    tab = prize.open(prize.steward)
+    if each(true, false) { prize.choose_flights(4) } else { _ = prize.register("Late") }
+    scenarios.wait(2s)
+    for stage in ["Taking entries", "Tasting"] {
+      tab.click("Open the tasting")
+      tab.click("Open it")
+      scenarios.wait(2s)
+      expect tab.texts(css(".contest-title .badge")) == [stage]
+    }
+  })
+}

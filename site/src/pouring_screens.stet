@@ -3,6 +3,8 @@
 import fields
 import icons { Icon }
 import extra/data_table
+import ../../src/contests
+import ../../src/glasses { Code }
 import ../../src/tasting { Glass }
 import ./contest_frame { ContestFrame }
 import ./layout { PrintButton }
@@ -31,25 +33,48 @@ const columns = [
 
 view PouringScreen(id: Text) at "/contests/{id}/pouring" in ContestFrame {
   live sheet = await Server.tasting.pouring_sheet(id)
-  live rows = @sheet.map(glass => SheetRow(glass))
-  live table =
-    data_table.table(@rows, row => "{row.code}", columns, default_sort: "code", is_paged: false)
+  live contest = await Server.contests.get(id)
+  live flight_count = @sheet.filter_map(glass => glass.flight).max()
 
   <header>
     <hgroup>
       <h2>"Pouring sheet"</h2>
-      <p>"Serve the glasses in the order of their codes. Keep this away from the judges."</p>
+      <p>
+        if @flight_count is none { "Serve the glasses" } else { "Serve each flight's glasses" }
+        " in the order of their codes. Keep this away from the judges."
+      </p>
     </hgroup>
     <div class="row screen-only">
       <a class="button" href="/contests/{id}/pouring/labels"><Icon name={icons.tag}/>"Labels"</a>
       <PrintButton/>
     </div>
   </header>
-  <data_table.Table
-    table={@table}
-    label="Glasses"
-    empty="Each oil gets a code when it's registered."
-  >
+  if @flight_count is some(count) {
+    if @contest.stage is :preparing {
+      <p class="alert warning">
+        "Until the tasting opens, any change to the glasses or the limit will draw the flights again. If you make one, print this sheet and the labels again."
+      </p>
+    }
+    for number in 1..=count {
+      <div class="flight stack">
+        <h3>"Flight {number}"</h3>
+        <GlassTable
+          label="Flight {number}"
+          glasses={@sheet.filter(glass => glass.flight == number)}
+        />
+      </div>
+    }
+  } else {
+    <GlassTable label="Glasses" glasses={@sheet}/>
+  }
+}
+
+view GlassTable(label: Text, glasses: List<Glass>) {
+  live rows = glasses.map(glass => SheetRow(glass))
+  live table =
+    data_table.table(@rows, row => "{row.code}", columns, default_sort: "code", is_paged: false)
+
+  <data_table.Table table={@table} label={label} empty="Each oil gets a code when it's registered.">
     view cell(row, field) {
       match field {
         "code" => <span class="code">"{row.code}"</span>
@@ -72,11 +97,22 @@ view LabelsScreen(id: Text) at "/contests/{id}/pouring/labels" in ContestFrame {
   </header>
   if @lineup.codes.is_empty() or @lineup.judges == 0 {
     <p class="empty">"The labels will be here once there are oils and judges."</p>
-  } else {
-    for set in 0..@lineup.judges {
-      <ul class="labels" aria-label="Set {set + 1}">
-        for code in @lineup.codes { <li>"{code}"</li> }
-      </ul>
+  } else if @lineup.flights is some(draw) {
+    for i, codes in draw.glasses key i {
+      <div class="flight stack">
+        <h3>"Flight {i + 1}"</h3>
+        <LabelSets codes={codes} judges={@lineup.judges}/>
+      </div>
     }
+  } else {
+    <LabelSets codes={@lineup.codes} judges={@lineup.judges}/>
+  }
+}
+
+view LabelSets(codes: List<Code>, judges: Int) {
+  for set in 0..judges {
+    <ul class="labels" aria-label="Set {set + 1}">
+      for code in codes { <li>"{code}"</li> }
+    </ul>
   }
 }

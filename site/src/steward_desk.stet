@@ -7,6 +7,7 @@ import ../../src/closing
 import ../../src/contests { Summary }
 import ../../src/panel { Judge }
 import ../../src/tasting { Lineup }
+import ./flight_form { FlightForm }
 import ./judge_list { JudgeList }
 
 pub view Checklist(lineup: Lineup) {
@@ -15,6 +16,7 @@ pub view Checklist(lineup: Lineup) {
   live has_repeat = lineup.repeats > 0
   live has_judges = lineup.judges >= min_judges
   live decision = calls.deciding_on(lineup.codes)
+  live flights_decision = calls.deciding_on(lineup.flights)
 
   <div class="card stack">
     <h2>"Before the tasting"</h2>
@@ -34,6 +36,7 @@ pub view Checklist(lineup: Lineup) {
         "{lineup.judges} seated"
       </Step>
     </ul>
+    <FlightForm lineup={lineup}/>
     <p class="muted">
       "Then label and fill the glasses from the "
       <a href="/contests/{@id}/pouring">"pouring sheet"</a>
@@ -45,9 +48,14 @@ pub view Checklist(lineup: Lineup) {
         disabled={not (@has_oils and @has_repeat and @has_judges)}
         on.click={
           question = "Open the tasting with {lineup.codes.size} glasses?"
-          detail = "After this, no oil can be added or withdrawn, and the repeats are fixed."
+          fixed = if lineup.flights is none {
+            "the repeats are fixed."
+          } else {
+            "the repeats and the flights are fixed. This serves flight 1."
+          }
+          detail = "After this, no oil can be added or withdrawn, and {fixed}"
           if await dialog.confirm(question, detail: detail, accept: "Open it") {
-            await Server.tasting.open(@id, @decision.seen)
+            await Server.tasting.open(@id, @decision.seen, @flights_decision.seen)
           }
         }
       >
