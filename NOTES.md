@@ -49,7 +49,7 @@ A contest is one sitting unless its steward chooses flights, with a limit of 3 t
 - Flights can be chosen before there are any oils. The pouring sheet and the labels are grouped by flight, and before opening the sheet warns that a change will draw them again.
 - The steward confirms before serving a flight, and sees each judge's flight and how many of its glasses they've scored.
 - A judge who has handed in a flight is told to rest, and the next appears when it's served. If it's served already, they're asked to confirm, and a hand-in from a screen that didn't know that is refused.
-- After closing, a judge sees their whole card in the order that it was served, and their report names the flight of each of a repeat's glasses.
+- After closing, a judge sees their whole card, in the order of the codes, and their report names the flight of each of a repeat's glasses.
 - The steward's checklist says that a panel of two gets places and no scores.
 - A contest's day is only shown. Nothing opens or closes by the clock.
 - Any judge whose repeats match gets three votes, even one who gives nearly every glass the same score.

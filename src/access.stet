@@ -142,31 +142,51 @@ pub fn while_judging(db: State, user: User, id: Str) -> Contest {
   }
 }
 
+// The glasses that this judge may see. Until closing, those are just the flight that they're at.
+pub fn own_glasses(db: State, user: User, contest_id: Str) -> List<Code> {
+  _ = seat(db, user, contest_id)
+  found = contest(db, contest_id)
+  if found.stage is :closed { return found.codes }
+  flight = db.progress((contest_id, user.id)).flight
+  flights.glasses_in(db.flights.get(contest_id), found.codes, flight)
+}
+
 pub fn check_may_mark(db: State, user: User, contest_id: Str, code: Code) {
   // The rules would all hold if every score were refused, so this says exactly when one is taken.
+  spec progress = db.progress((contest_id, user.id))
   claim succeeds
     == (db.contests.row(contest_id) is some(found)
       and found.stage is :tasting
       and found.codes.has(code)
-      and db.seats.row((contest_id, user.id))?.has_handed_in == false)
+      and flights.flight_of(db.flights.row(contest_id), code) == progress.flight
+      and db.seats.row((contest_id, user.id)) is not none
+      and not progress.has_handed_in)
 
-  if not while_judging(db, user, contest_id).codes.has(code) {
-    fail calls.invalid("There's no glass {code} in this tasting.")
+  _ = while_judging(db, user, contest_id)
+  has_flights = db.flights.has(contest_id)
+
+  // A glass in another flight gets the same answer as one that isn't there at all.
+  if not own_glasses(db, user, contest_id).has(code) {
+    fail calls.invalid(
+      "There's no glass {code} in this {if has_flights { "flight" } else { "tasting" }}."
+    )
   }
 
-  if seat(db, user, contest_id).has_handed_in {
-    fail calls.invalid("You've handed in your card. Take it back to change it.")
+  if db.progress((contest_id, user.id)).has_handed_in {
+    handed_in = if has_flights { "this flight" } else { "your card" }
+    fail calls.invalid("You've handed in {handed_in}. Take it back to change it.")
   }
 }
 
-// The scores that this judge has given so far.
+// The scores that this judge has given so far, to the glasses that they may see.
 pub fn own_card(db: State, user: User, contest_id: Str) -> Card {
   claim if succeeds {
-    every code in contest(db, contest_id).codes { is_as_saved(db, user, contest_id, result, code) }
+    every code in own_glasses(db, user, contest_id) {
+      is_as_saved(db, user, contest_id, result, code)
+    }
   }
 
-  _ = seat(db, user, contest_id)
-  codes = contest(db, contest_id).codes
+  codes = own_glasses(db, user, contest_id)
   votes.card_of(codes, codes.map(code => own_score(db, user, contest_id, code)))
 }
 

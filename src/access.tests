@@ -7,7 +7,7 @@ import ./contests { details }
 import ./main { play }
 import ./people { invited }
 import ./state { Stage }
-import ./village { Prize, entry, taster }
+import ./village { Prize, Taster, entry, taster }
 import ./panel
 import ./scoring
 import ./oils
@@ -125,6 +125,8 @@ fn set_up_contests(steward: TestClient, name: Str) -> List<TestClient> {
     prizes.push((stage, prize))
   }
 
+  serve_in_flights(steward, judges)
+
   // A tasting opens only once, and the test tries that only as people whom the set-up is done with.
   // So the opening comes last, and nothing after it lists the oils, which would name the grower.
   for (stage, prize) in prizes {
@@ -165,4 +167,26 @@ fn hand_in_each_flavor(prize: Prize, judge: TestClient) {
       judge.send(Server.scoring.note(prize.id, code, flavor, false))
     }
   }
+}
+
+// Leaves a tasting in which flight 2 of 3 has been handed in, and can be taken back or followed.
+fn serve_in_flights(steward: TestClient, judges: [Taster]) {
+  prize = Prize {
+    id: steward.send(Server.contests.start(details("Flights"))),
+    steward,
+    steward_id: "",
+  }
+
+  for i in 0..4 { _ = prize.register("Oil {i}", is_repeat: true) }
+  for judge in judges { steward.send(Server.panel.seat(prize.id, judge.id)) }
+  prize.choose_flights(3)
+  prize.open_tasting()
+  for flight in 1..=2 {
+    if flight > 1 { prize.serve(flight) }
+    for judge in judges { prize.hand_in(judge, [12; 8]) }
+  }
+
+  judge = judges[0].client
+  judge.send(Server.scoring.take_back(prize.id, prize.card(judge).flight))
+  judge.send(prize.handing_in(judge))
 }

@@ -30,6 +30,10 @@ export mutation close(user: User, edit db: State, id: Text) {
   }
 
   if db.awaited_judges(id).first() is some(judge_id) {
+    if contest.latest_flight < db.flight_count(id) {
+      fail calls.invalid("There are still flights to serve.")
+    }
+
     name = account.name_of(db, judge_id)
     fail calls.invalid("{name} hasn't handed in their card. Wait for it, or excuse them.")
   }

@@ -71,6 +71,7 @@ export mutation cancel(user: User, edit db: State, seen: Seen<Summary>) {
   db.contests.remove(id)
   _ = db.oils.remove_range(:under(id))
   _ = db.seats.remove_range(:under(id))
+  _ = db.flights_in.remove_range(:under(id))
   _ = db.pours.remove_range(:under(id))
   db.flights.remove(id)
   _ = db.scores.remove_range(:under(id))

@@ -3,6 +3,8 @@ import sha256
 import ../share/scale { FlightLimit }
 import ./glasses { Code, Pour }
 
+pub type FlightNumber = Int where it >= 1
+
 // `by_glass` has each glass's flight, from 1 to `count`. It's in the order of the codes, since any
 // other order could show which of them hold one oil.
 pub data Flights { limit: FlightLimit, count: Int, by_glass: Map<Code, Int> } where count >= 2

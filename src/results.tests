@@ -10,7 +10,10 @@ import ./oils { Entry }
 import ./panel
 import ./scoring
 import ./state { Contest, Seat }
-import ./village { Prize, Taster, closed_prize, column, empty_prize, ready_prize, taster }
+import ./village {
+  ali_card, bechir_card, dorra_card, four_oils, Prize, Taster, closed_prize, column, empty_prize,
+  ready_prize, taster,
+}
 import ./tally { Placing }
 
 with scenarios, test_tabs
@@ -94,23 +97,6 @@ test "the steward's lists of oils give each one's name, variety and grower" {
 }
 
 // ## The panel's scores
-
-// Each is for Amber's two glasses, and then Baraka, Chams and Dalia. They earn 3, 1 and 2 votes.
-const ali_card: List<Score> = [13, 14, 15, 15, 12]
-const bechir_card: List<Score> = [10, 14, 13, 12, 12]
-const dorra_card: List<Score> = [13, 15, 13, 14, 11]
-
-// An open tasting of those four oils.
-fn four_oils(names: [Str]) -> (Prize, List<Taster>) {
-  prize = empty_prize()
-  for name in ["Amber", "Baraka", "Chams", "Dalia"] {
-    _ = prize.register(name, is_repeat: name == "Amber")
-  }
-
-  judges = names.map(name => prize.seat(name))
-  prize.open_tasting()
-  (prize, judges)
-}
 
 // The exact scores are 14.5, 14.25, 13.125 and 12, from which Ali could work out Bechir's card.
 fn expect_places_alone(prize: Prize, ali: Taster) {

@@ -4,9 +4,10 @@ import server/private_rows { Private }
 import server/store
 import ../share/scale { min_judges, min_oils }
 import ./audit
+import ./flights
 import ./glasses
 import ./sealed
-import ./state { MarkKey, OilKey, Stage, State }
+import ./state { MarkKey, OilKey, SeatKey, Stage, State }
 
 // A contest never changes hands, since two people would then know its glasses.
 pub fn only_its_steward_runs_it(before: State, after: State, user_id: Str) -> Bool {
@@ -154,21 +155,60 @@ pub fn only_its_judge_marks<T: Copy + Owned + Equal>(
 ) -> Bool {
   new_marks.all_changes(old_marks, ((contest_id, judge_id, code), _, new_mark) => {
     contest = after.contests.get(contest_id) else return new_mark is none
+    progress = before.progress((contest_id, judge_id))
     judge_id == user_id
       and new_mark?.owner == user_id
       and contest.stage is :tasting
       and contest.codes.any(it => it == code)
-      and before.seats.get((contest_id, judge_id))?.has_handed_in == false
+      and flights.flight_of(before.flights.get(contest_id), code) == progress.flight
+      and before.seats.has((contest_id, judge_id))
+      and not progress.has_handed_in
   })
 }
 
+// Each earlier flight was full when it was handed in, so soundness.stet can show that the card is.
 pub fn cards_are_handed_in_full(before: State, after: State, user_id: Str) -> Bool {
-  after.seats.all_changes(before.seats, ((contest_id, judge_id), old_seat, new_seat) => {
+  after.seats.all_changes(before.seats, (key, old_seat, new_seat) => {
     seat = new_seat else return true
     if seat.has_handed_in == (old_seat?.has_handed_in else false) { return true }
-    contest = after.contests.get(contest_id) else return false
-    is_full = contest.codes.all(code => after.scores.has((contest_id, judge_id, code)))
-    judge_id == user_id and contest.stage is :tasting and (is_full or not seat.has_handed_in)
+    last = after.flight_count(key.0)
+    key.1 == user_id
+      and stage_of(after, key.0) == :tasting
+      and before.progress(key).flight == last
+      and (is_scored(after, key, last) or not seat.has_handed_in)
+  })
+}
+
+// A judge hands in or takes back only the flight that they're at, so they never return to another.
+pub fn flights_are_handed_in_order(before: State, after: State, user_id: Str) -> Bool {
+  after.flights_in.all_changes(before.flights_in, (key, _, handed_in) => {
+    stage = stage_of(after, key.0) else return handed_in is none
+    flight = before.progress(key).flight
+    key.1 == user_id
+      and stage is :tasting
+      and before.seats.has(key)
+      and flight != after.flight_count(key.0)
+      and (handed_in == flight - 1 or (handed_in == flight and is_scored(after, key, flight)))
+  })
+}
+
+fn is_scored(db: State, seat: SeatKey, flight: Int) -> Bool {
+  contest = db.contests.get(seat.0) else return false
+  drawn = db.flights.get(seat.0)
+  contest.codes.all(code => {
+    flights.flight_of(drawn, code) != flight or db.scores.has((seat.0, seat.1, code))
+  })
+}
+
+pub fn flights_are_served_in_order(before: State, after: State) -> Bool {
+  after.contests.all_changes(before.contests, (id, old_contest, new_contest) => {
+    (was, now) = (old_contest?.latest_flight else 1, new_contest?.latest_flight else return true)
+    now == was
+      or (old_contest?.stage == :tasting
+        and now - 1 == was
+        and now <= after.flight_count(id)
+        and after.seats.count_under(id) >= min_judges
+        and after.awaited_for(id, was).is_empty())
   })
 }
 
@@ -217,6 +257,10 @@ pub fn closed_is_final(before: State, after: State) -> Bool {
   after.contests.all_changes(before.contests, (id, _, _) => stage_of(before, id) != :closed)
     and after.oils.all_changes(before.oils, (key, _, _) => stage_of(before, key.0) != :closed)
     and after.seats.all_changes(before.seats, (key, _, _) => stage_of(before, key.0) != :closed)
+    and after.flights_in.all_changes(
+      before.flights_in,
+      (key, _, _) => stage_of(before, key.0) != :closed,
+    )
     and after.pours.all_changes(before.pours, (key, _, _) => stage_of(before, key.0) != :closed)
     and after.flights.all_changes(before.flights, (id, _, _) => stage_of(before, id) != :closed)
     and after.scores.all_changes(before.scores, (key, _, _) => stage_of(before, key.0) != :closed)
@@ -234,6 +278,7 @@ pub fn canceling_leaves_nothing(before: State, after: State) -> Bool {
     new_contest is not none
       or (after.oils.count_under(id) == 0
         and after.seats.count_under(id) == 0
+        and after.flights_in.count_under(id) == 0
         and after.pours.count_under(id) == 0
         and not after.flights.has(id)
         and after.scores.count_under(id) == 0

@@ -5,23 +5,41 @@ import server/private_rows { Private }
 import ../share/flavors { Flavor, with_note }
 import ../share/scale { Score }
 import ./access
+import ./flights
 import ./glasses { Code }
 import ./state { Seat, State }
 
 pub data Mark { key code: Code, score: Score?, flavors: List<Flavor> }
 
-// `marks` is in serving order, and is empty until the tasting opens.
-pub data Scorecard { marks: List<Mark>, has_handed_in: Bool }
+// The flight that a card is at. If the next is served, handing this one in is for good.
+pub data Flight { number: Int, count: Int, is_next_served: Bool }
+
+// `marks` is in the order of the codes, and is empty until the tasting opens. While there's a
+// `flight`, the rest is about just that one.
+pub data Scorecard { marks: List<Mark>, has_handed_in: Bool, flight: Flight? }
+
+// This is none in one sitting, and unless the tasting is open.
+fn flight_for(db: State, user: User, contest_id: Str) -> Flight? {
+  contest = try db.contests.get(contest_id)
+  if contest.stage is not :tasting { return none }
+  count = try db.flights.get(contest_id)?.count
+  number = db.progress((contest_id, user.id)).flight
+  Flight { number, count, is_next_served: number < contest.latest_flight }
+}
 
 export query card(user: User, db: State, contest_id: Text) -> Scorecard {
   scores = access.own_card(db, user, contest_id)
-  marks = access.contest(db, contest_id).codes.map(code => Mark {
+  marks = access.own_glasses(db, user, contest_id).map(code => Mark {
     code,
     score: scores.get(code),
     flavors: access.own_flavors(db, user, contest_id, code),
   })
 
-  Scorecard { marks, has_handed_in: access.seat(db, user, contest_id).has_handed_in }
+  Scorecard {
+    marks,
+    has_handed_in: db.progress((contest_id, user.id)).has_handed_in,
+    flight: flight_for(db, user, contest_id),
+  }
 }
 
 export mutation score(user: User, edit db: State, contest_id: Text, code: Code, score: Score) {
@@ -49,32 +67,68 @@ export mutation note(
   db.flavors.put((contest_id, user.id, code), Private(user.id, flavors))
 }
 
-// `shown` is the card as the judge saw it, which may have a tap that never reached the server.
-export mutation hand_in(user: User, edit db: State, contest_id: Text, shown: List<Mark>) {
+// `shown` and `flight` are the card as the judge saw it, which may have a tap that never reached
+// the server.
+export mutation hand_in(
+  user: User,
+  edit db: State,
+  contest_id: Text,
+  shown: List<Mark>,
+  flight: Flight? = none,
+) {
+  spec number = (old db).progress((contest_id, user.id)).flight
+
   // What will be counted is what the judge meant to hand in.
-  claim if succeeds { is_the_full_card(db, user, contest_id, shown) }
+  claim if succeeds { is_the_full_flight(db, user, contest_id, number, shown) }
 
   // The rules would all hold if no card could be handed in, so this says exactly when one is.
   claim succeeds
     == ((old db).contests.row(contest_id)?.stage == :tasting
       and (old db).seats.row((contest_id, user.id)) is not none
-      and is_the_full_card(old db, user, contest_id, shown))
+      and flight == flight_for(old db, user, contest_id)
+      and is_the_full_flight(old db, user, contest_id, number, shown))
 
-  claim if succeeds { db.seats.row((contest_id, user.id))?.has_handed_in == true }
+  claim if succeeds and number == db.flight_count(contest_id) {
+    db.seats.row((contest_id, user.id))?.has_handed_in == true
+  }
+
+  claim if succeeds and number != db.flight_count(contest_id) {
+    db.flights_in.row((contest_id, user.id)) == number
+  }
+
   claim never panics
 
-  contest = access.while_judging(db, user, contest_id)
-  if contest.codes.first_where(it => not db.scores.has((contest_id, user.id, it))) is some(code) {
+  check_is_at(db, user, contest_id, flight)
+  codes = access.own_glasses(db, user, contest_id)
+  if codes.first_where(it => not db.scores.has((contest_id, user.id, it))) is some(code) {
     fail calls.invalid("Glass {code} still needs a score.")
   }
 
-  for i, code in contest.codes {
+  for i, code in codes {
     if not is_as_shown(db, user, contest_id, code, shown.get(i)) {
       fail calls.invalid("Glass {code} isn't saved as you saw it. Check it, and hand in again.")
     }
   }
 
-  db.seats.put((contest_id, user.id), Seat { has_handed_in: true })
+  set_handed_in(edit db, user, contest_id, true)
+}
+
+// A screen that's behind mustn't act on another flight, or pass one for good without having asked.
+fn check_is_at(db: State, user: User, contest_id: Str, shown: Flight?) {
+  _ = access.while_judging(db, user, contest_id)
+  if shown != flight_for(db, user, contest_id) {
+    fail calls.invalid("The tasting has moved on since you saw this. Look at your card again.")
+  }
+}
+
+// Hands in the flight that the judge is at, or takes it back.
+fn set_handed_in(edit db: State, user: User, contest_id: Str, has_handed_in: Bool) {
+  number = db.progress((contest_id, user.id)).flight
+  if number == db.flight_count(contest_id) {
+    db.seats.put((contest_id, user.id), Seat { has_handed_in })
+  } else {
+    db.flights_in.put((contest_id, user.id), if has_handed_in { number } else { number - 1 })
+  }
 }
 
 fn is_as_shown(db: State, user: User, contest_id: Str, code: Code, shown: Mark?) -> Bool {
@@ -86,9 +140,16 @@ fn is_as_shown(db: State, user: User, contest_id: Str, code: Code, shown: Mark?)
     and (db.flavors.get(key) else unnoted) == Private(user.id, mark.flavors)
 }
 
-// Every glass is there in serving order, with a score, and with just what's saved for it.
-spec fn is_the_full_card(db: State, user: User, contest_id: Str, marks: [Mark]) -> Bool {
-  db.contests.row(contest_id) is some(found) and every i, code in found.codes {
+// Each of the flight's glasses is there in serving order, with a score, and with just what's saved.
+spec fn is_the_full_flight(
+  db: State,
+  user: User,
+  contest_id: Str,
+  number: Int,
+  marks: [Mark],
+) -> Bool {
+  found = db.contests.row(contest_id) else return false
+  every i, code in flights.glasses_in(db.flights.row(contest_id), found.codes, number) {
     key = (contest_id, user.id, code)
     marks.get(i) is some(mark)
       and mark.code == code
@@ -101,13 +162,23 @@ spec fn is_the_full_card(db: State, user: User, contest_id: Str, marks: [Mark]) 
   }
 }
 
-// A judge has learned nothing by handing in, so they may think again until the contest closes.
-export mutation take_back(user: User, edit db: State, contest_id: Text) {
+// A judge has learned nothing by handing in, so they may think again until a later flight is
+// served, or the contest closes.
+export mutation take_back(user: User, edit db: State, contest_id: Text, flight: Flight? = none) {
+  spec number = (old db).progress((contest_id, user.id)).flight
   claim succeeds
     == ((old db).contests.row(contest_id)?.stage == :tasting
-      and (old db).seats.row((contest_id, user.id)) is not none)
-  claim if succeeds { db.seats.row((contest_id, user.id))?.has_handed_in == false }
+      and (old db).seats.row((contest_id, user.id)) is not none
+      and flight == flight_for(old db, user, contest_id))
 
-  _ = access.while_judging(db, user, contest_id)
-  db.seats.put((contest_id, user.id), Seat { has_handed_in: false })
+  claim if succeeds and number == db.flight_count(contest_id) {
+    db.seats.row((contest_id, user.id))?.has_handed_in == false
+  }
+
+  claim if succeeds and number != db.flight_count(contest_id) {
+    db.flights_in.row((contest_id, user.id)) == number - 1
+  }
+
+  check_is_at(db, user, contest_id, flight)
+  set_handed_in(edit db, user, contest_id, false)
 }

@@ -4,7 +4,8 @@ import server/scenarios { kill, start, wait }
 import ./account { signed_in }
 import ./main { play }
 import ./panel
-import ./village { Prize, Taster, open_prize, ready_prize }
+import ./village { ali_card, bechir_card, four_oils, Prize, Taster, open_prize, ready_prize }
+import ./tasting
 
 with scenarios
 
@@ -96,6 +97,99 @@ test "the steward can't throw out a card that's been handed in, or undo it by se
       and e.message == "They've handed in their card, so it has to count."
     prize.steward.send(Server.panel.seat(prize.id, ali.id))
     expect ali.client.send(Server.scoring.card(prize.id)).has_handed_in
+  })
+}
+
+// ## In flights
+
+fn shown_codes(prize: Prize, judge: Taster) -> List<Code> {
+  prize.card(judge.client).marks.map(mark => mark.code)
+}
+
+test "a judge is sent one flight at a time, can mark only that, and sees them all after closing" {
+  play(() => {
+    (prize, judges) = four_oils(["Ali", "Bechir"], limit: 3)
+    (ali, flights) = (copy judges[0], prize.flights())
+    expect shown_codes(prize, ali) == flights[0] and flights[0].size == 3
+    unused = [100, 101, 102, 103, 104, 105].first_where(it => not prize.codes().has(it)) else never
+    for code in [flights[1][0], unused] {
+      expect ali.client.send(Server.scoring.score(prize.id, code, 12)) fails e
+        and e.message == "There's no glass {code} in this flight."
+    }
+
+    expect ali.client.send(prize.handing_in(ali.client)) fails e
+      and e.message == "Glass {flights[0][0]} still needs a score."
+    prize.hand_in(ali, ali_card)
+    prize.hand_in(judges[1], bechir_card)
+    expect ali.client.send(Server.scoring.score(prize.id, flights[0][0], 12)) fails e
+      and e.message == "You've handed in this flight. Take it back to change it."
+
+    ali.client.send(Server.scoring.take_back(prize.id, prize.card(ali.client).flight))
+    expect prize.serve(2) fails e
+      and e.message == "Ali hasn't handed in flight 1. Wait for it, or excuse them."
+    prize.hand_in(ali, ali_card)
+    prize.serve(2)
+    expect prize.card(ali.client) == Scorecard {
+      marks: flights[1].map(code => Mark { code, score: none, flavors: [] }),
+      has_handed_in: false,
+      flight: Flight { number: 2, count: 2, is_next_served: false },
+    }
+
+    prize.hand_in(ali, ali_card)
+    ali.client.send(Server.scoring.take_back(prize.id, prize.card(ali.client).flight))
+    expect shown_codes(prize, ali) == flights[1] and not prize.card(ali.client).has_handed_in
+    for judge in judges { prize.hand_in(judge, ali_card) }
+    prize.close()
+    expect shown_codes(prize, ali) == prize.codes()
+    expect scores_of(prize, ali).filter_map(score => score).sorted() == [12, 13, 14, 15, 15]
+  })
+}
+
+test "a screen that still shows flight 1 changes nothing, in either flight" {
+  play(() => {
+    (prize, judges) = four_oils(["Ali", "Bechir"], limit: 3)
+    for judge in judges { prize.hand_in(judge, ali_card) }
+    (ali, stale) = (copy judges[0].client, prize.card(judges[0].client))
+    prize.serve(2)
+    if each(true, false) {
+      prize.hand_in(judges[0], ali_card)
+    } else {
+      prize.score(judges[0], ali_card)
+    }
+
+    before = judges_rows()
+    for call in [
+      Server.scoring.score(prize.id, stale.marks[0].code, 0),
+      Server.scoring.note(prize.id, stale.marks[0].code, :rancid, true),
+      Server.scoring.hand_in(prize.id, stale.marks, stale.flight),
+      Server.scoring.take_back(prize.id, stale.flight),
+      Server.scoring.take_back(prize.id),
+    ] {
+      expect ali.send(call) fails e and e.kind is :invalid
+    }
+
+    expect judges_rows() == before
+  })
+}
+
+fn judges_rows() -> List<List<scenarios.StoredRow>> {
+  ["scores", "flavors", "seats", "flights_in"].map(name => scenarios.stored_rows(name))
+}
+
+test "if a judge takes back a flight as the next is served, only one of those works" {
+  play(() => {
+    (prize, judges) = four_oils(["Ali", "Bechir"], limit: 3)
+    for judge in judges { prize.hand_in(judge, ali_card) }
+    taking_back = Server.scoring.take_back(prize.id, prize.card(judges[0].client).flight)
+    simulate(only: [], () => {
+      replies = tasks.map_index(2, i => if i == 0 {
+        prize.steward.post_call(Server.tasting.serve(prize.id, 2))
+      } else {
+        judges[0].client.post_call(taking_back)
+      })
+
+      expect replies.map(reply => reply.status()).sorted() == [200, 400]
+    })
   })
 }
 

@@ -246,6 +246,7 @@ pub fn closing_tells_nothing(
   other.names = copy db.names
   other.contests = copy db.contests
   other.seats = copy db.seats
+  other.flights = copy db.flights
   first = reply(() => closing.close(user, edit db, id))
   second = reply(() => closing.close(user, edit other, id))
   proof_only(identical(first, second))

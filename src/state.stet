@@ -10,7 +10,7 @@ import ../share/flavors { Flavor }
 import ../share/scale { Score, Votes }
 import ../share/varieties { Variety }
 import ./feedback { Noticed }
-import ./flights { Flights }
+import ./flights { FlightNumber, Flights }
 import ./glasses { Code, Pour }
 import ./roles { Role }
 import ./rules
@@ -30,7 +30,8 @@ pub data Contest {
   day: time.Date,  // This is only shown. The steward opens and closes the tasting by hand.
   steward_id: Text,
   stage: Stage,
-  codes: List<Code> = [],  // Once the tasting opens, these are its glasses, in order.
+  codes: List<Code> = [],           // Once the tasting opens, these are its glasses, in order.
+  latest_flight: FlightNumber = 1,  // the last to be served, where opening serves the first
 }
 
 // `grower_id` is the grower's account, if they have one.
@@ -56,7 +57,7 @@ pub OilIndexes is store.Indexes<OilKey, Oil> {
   }
 }
 
-// A judge's place on a contest's panel.
+// A judge's place on a contest's panel. With flights, their card is in once the last one is.
 pub data Seat { has_handed_in: Bool = false }
 
 // A contest's id and a judge's.
@@ -71,6 +72,10 @@ pub type State {
   pub contests: store.Table<Text, Contest> = store.Table(),  // by id
   pub oils: store.Table<OilKey, Oil, store.InMemory, OilIndexes> = store.Table(),
   pub seats: store.Table<SeatKey, Seat> = store.Table(),
+
+  // How many flights a judge has handed in, not counting the last, which is on their seat. Like
+  // their scores, this outlasts the seat, so that excusing them can't reopen an earlier flight.
+  pub flights_in: store.Table<SeatKey, Size> = store.Table(),
 
   // These belong to the contest's steward.
   pub pours: store.Table<OilKey, Private<Pour>> = store.Table(),
@@ -105,6 +110,32 @@ pub fn State.awaited_judges(self, contest_id: Str) -> List<Text> {
 
   seats = @seats.all().under(contest_id).to_list()
   seats.filter(((_, seat)) => not seat.has_handed_in).map(((key, _)) => key.1)
+}
+
+// The ids of the judges who have yet to hand in this flight, which isn't the last.
+pub fn State.awaited_for(self, contest_id: Str, flight: FlightNumber) -> List<Text> {
+  // Serving and its rule both call this, so only this claim would notice a mistake in it.
+  claim result.is_empty() == every key: SeatKey {
+    key.0 != contest_id or @seats.row(key) is none or (@flights_in.row(key) else 0) >= flight
+  }
+
+  seats = @seats.keys_in(:under(contest_id))
+  seats.filter(key => (@flights_in.get(key) else 0) < flight).map(key => key.1)
+}
+
+// One sitting counts as a single flight.
+pub fn State.flight_count(self, contest_id: Str) -> Int { @flights.get(contest_id)?.count else 1 }
+
+// The flight that a judge is at, and whether they've handed that one in.
+pub data Progress { flight: FlightNumber, has_handed_in: Bool }
+
+pub fn State.progress(self, key: SeatKey) -> Progress {
+  latest = @contests.get(key.0)?.latest_flight else 1
+  handed_in = @flights_in.get(key) else 0
+  Progress {
+    flight: min(handed_in + 1, latest),
+    has_handed_in: handed_in >= latest or @seats.get(key)?.has_handed_in == true,
+  }
 }
 
 pub fn State.oil_in(self, contest_id: Str, pour: Pour) -> Oil {
@@ -170,6 +201,7 @@ pub State is saved_state.Stored {
       contests: _,
       oils: _,
       seats: _,
+      flights_in: _,
       pours: _,
       flights: _,
       scores: _,
@@ -248,6 +280,18 @@ pub State is saved_state.Stored {
       rules.cards_are_handed_in_full(before, after, tx.user_id),
     )
     proved require kept_hand_ins
+
+    kept_flight_order = tx.keeps_rule(
+      "only its judge hands in a flight, in full and in order",
+      rules.flights_are_handed_in_order(before, after, tx.user_id),
+    )
+    proved require kept_flight_order
+
+    kept_serving = tx.keeps_rule(
+      "a flight is served once the panel has handed in the one before",
+      rules.flights_are_served_in_order(before, after),
+    )
+    proved require kept_serving
 
     kept_cards = tx.keeps_rule(
       "a card that's been handed in isn't thrown out",

@@ -284,6 +284,70 @@ test "a card that's been handed in isn't thrown out" {
     == "a card that's been handed in isn't thrown out"
 }
 
+// Flight `latest` of two has been served, and both judges have handed in `handed_in` of them.
+fn at_flight(latest: FlightNumber, handed_in: Size) -> State {
+  var sample = in_flights(state_at(:tasting))
+  serve(edit sample, latest)
+  for judge_id in ["ali", "bechir"] {
+    sample.flights_in.put(("c", judge_id), handed_in)
+    for code in [100, 102] { mark(edit sample, judge_id, code) }
+  }
+
+  sample
+}
+
+fn serve(edit db: State, flight: FlightNumber) {
+  _ = db.contests.update("c", contest => { contest.latest_flight = flight })
+}
+
+test "a judge marks only the flight that they're at, while they hold it" {
+  (latest, handed_in, open_glass): (FlightNumber, Size, Int?) =
+    each((1, 0, some(100)), (1, 1, none), (2, 0, some(100)), (2, 1, some(101)))
+  code = each(100, 101)
+  broken = broken_by("ali", at_flight(latest, handed_in), db => {
+    db.scores.put(("c", "ali", code), Private("ali", 3))
+  })
+
+  expect broken
+    == if code == open_glass { "" } else { "a judge marks only their own card, while they hold it" }
+}
+
+test "only its judge hands in a flight, in full and in order" {
+  rule = "only its judge hands in a flight, in full and in order"
+  ali: SeatKey = ("c", "ali")
+  expect broken_by("ali", at_flight(1, 0), db => db.flights_in.put(ali, 1)) == ""
+  expect broken_by("ali", at_flight(1, 1), db => db.flights_in.put(ali, 0)) == ""
+  expect broken_by("ali", at_flight(2, 0), db => db.flights_in.put(ali, 2)) == rule
+  expect broken_by("ali", at_flight(2, 1), db => db.flights_in.put(ali, 0)) == rule
+  expect broken_by("ali", at_flight(2, 1), db => db.flights_in.remove(ali)) == rule
+  expect broken_by("salma", at_flight(1, 0), db => db.flights_in.put(ali, 1)) == rule
+
+  var unscored = at_flight(1, 0), excused = at_flight(1, 0), behind = at_flight(2, 0)
+  unscored.scores.remove(("c", "ali", 102))
+  excused.seats.remove(ali)
+  mark(edit behind, "ali", 101)
+  expect broken_by("ali", unscored, db => db.flights_in.put(ali, 1)) == rule
+  expect broken_by("ali", excused, db => db.flights_in.put(ali, 1)) == rule
+  for before in [behind, at_flight(2, 1)] {
+    expect broken_by("ali", before, db => hand_in(edit db, "ali"))
+      == "only its judge hands in a card, with every glass scored"
+  }
+}
+
+test "a flight is served once the panel has handed in the one before" {
+  rule = "a flight is served once the panel has handed in the one before"
+  expect broken_by("salma", at_flight(1, 1), db => serve(edit db, 2)) == ""
+  expect broken_by("salma", at_flight(1, 0), db => serve(edit db, 2)) == rule
+  expect broken_by("salma", at_flight(2, 2), db => serve(edit db, each(1, 3))) == rule
+
+  var one_judge = at_flight(1, 1), late_judge = at_flight(1, 1)
+  one_judge.seats.remove(("c", "ali"))
+  late_judge.seats.put(("c", "cyrine"), Seat {})
+  for before in [one_judge, late_judge] {
+    expect broken_by("salma", before, db => serve(edit db, 2)) == rule
+  }
+}
+
 // Both judges have matched their repeat.
 pub fn close(edit db: State) {
   for seat in db.seats.keys_in(:under("c")) { db.counted_votes.put(seat, Private(seat.1, 3)) }
@@ -396,7 +460,13 @@ test "a canceled contest leaves nothing" {
 }
 
 test "a canceled contest leaves no flights" {
-  var before = in_flights(State {})
+  var before = State {}
+  if each(true, false) {
+    before = in_flights(before)
+  } else {
+    before.flights_in.put(("c", "ali"), 1)
+  }
+
   before.contests.put("c", contest_at(:preparing))
   expect broken_by("salma", before, db => db.contests.remove("c"))
     == "a canceled contest leaves nothing"

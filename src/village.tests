@@ -47,6 +47,24 @@ pub fn Prize.seat(self, name: Str) -> Taster {
   judge
 }
 
+// Each is for Amber's two glasses, and then Baraka, Chams and Dalia. They earn 3, 1 and 2 votes.
+pub const ali_card: List<Score> = [13, 14, 15, 15, 12]
+pub const bechir_card: List<Score> = [10, 14, 13, 12, 12]
+pub const dorra_card: List<Score> = [13, 15, 13, 14, 11]
+
+// An open tasting of those four oils. With a limit, it has flights of three glasses and two.
+pub fn four_oils(names: [Str], limit: FlightLimit? = none) -> (Prize, List<Taster>) {
+  prize = empty_prize()
+  for name in ["Amber", "Baraka", "Chams", "Dalia"] {
+    _ = prize.register(name, is_repeat: name == "Amber")
+  }
+
+  judges = names.map(name => prize.seat(name))
+  if limit is not none { prize.choose_flights(limit) }
+  prize.open_tasting()
+  (prize, judges)
+}
+
 // The first `repeats` of its oils are poured twice.
 pub fn prize_with(oils: Int, repeats: Int) -> Prize {
   prize = empty_prize()
@@ -103,19 +121,39 @@ pub fn Prize.open_as_seen(self, seen: Lineup) {
 
 pub fn Prize.open_tasting(self) { @open_as_seen(@lineup()) }
 
-// `scores` goes oil by oil, in the order that they were registered, with two for a repeat.
-pub fn Prize.hand_in(self, judge: Taster, scores: [Score]) {
-  for i, code in @listed_oils().flat_map(oil => oil.codes) {
-    judge.client.send(Server.scoring.score(@id, code, scores[i]))
-  }
+// Scores the glasses that the judge's card shows. `scores` has the whole contest's, oil by oil in
+// the order that they were registered, with two for a repeat. With flights, the earlier comes
+// first.
+pub fn Prize.score(self, judge: Taster, scores: [Score]) {
+  (flights, shown) = (@flights(), @card(judge.client).marks)
+  codes = @listed_oils().flat_map(oil => {
+    oil.codes.sorted_by(code => flights.find_where(flight => flight.has(code)) else 0)
+  })
 
+  for i, code in codes {
+    if shown.any(mark => mark.code == code) {
+      judge.client.send(Server.scoring.score(@id, code, scores[i]))
+    }
+  }
+}
+
+// The same, and then hands them in.
+pub fn Prize.hand_in(self, judge: Taster, scores: [Score]) {
+  @score(judge, scores)
   judge.client.send(@handing_in(judge.client))
+}
+
+pub fn Prize.card(self, judge: TestClient) -> scoring.Scorecard {
+  judge.send(Server.scoring.card(@id))
 }
 
 // The call that hands in this judge's card, just as it's saved.
 pub fn Prize.handing_in(self, judge: TestClient) -> calls.ExportCall<()> {
-  Server.scoring.hand_in(@id, judge.send(Server.scoring.card(@id)).marks)
+  shown = @card(judge)
+  Server.scoring.hand_in(@id, shown.marks, shown.flight)
 }
+
+pub fn Prize.serve(self, flight: Int) { @steward.send(Server.tasting.serve(@id, flight)) }
 
 // Opens one of the contest's screens, as in `prize.open(ali, "/card")`.
 pub fn Prize.open(self, person: TestClient, screen: Str = "") -> BrowserTab {
