@@ -4,7 +4,7 @@ import ./account { join_by_form, joined, signed_in }
 import ./main { play }
 import ./people { invited }
 import ./scoring
-import ./village { open_prize }
+import ./village { ali_card, four_oils, open_prize }
 
 with scenarios
 
@@ -106,5 +106,16 @@ test "a contest can be called off during its tasting, which leaves another as it
     )
     expect ali.client.send(Server.scoring.card(prize.id)) fails e and e.kind is :not_found
     expect other.listed_oils().map(oil => oil.entry.name) == ["Dhahab"]
+  })
+}
+
+test "a contest can be called off between its flights" {
+  play(() => {
+    (prize, judges) = four_oils(["Ali", "Bechir"], limit: 3)
+    prize.hand_in(judges[0], ali_card)
+    prize.steward.send(
+      Server.contests.cancel(Seen.of(prize.steward.send(Server.contests.get(prize.id))))
+    )
+    expect scenarios.stored_rows("flights") + scenarios.stored_rows("flights_in") == []
   })
 }

@@ -10,6 +10,7 @@ import ./tasting { Lineup }
 pub type Overview =
   | preparing(Lineup)
   | running(List<Judge>)
+  | serving(latest: Int, count: Int, judges: List<Judge>)
   | judging(Scorecard)
   | waiting(own_oils: List<Text>)
   | closed(Ranking)
@@ -20,7 +21,10 @@ export query get(user: User, db: State, id: Text) -> Overview {
   match (contest.stage, access.part_in(db, user, id, contest)) {
     (:closed, _) => :closed(results.ranking(user, db, id))
     (:preparing, :steward) => :preparing(tasting.lineup(user, db, id))
-    (:tasting, :steward) => :running(panel.list(user, db, id))
+    (:tasting, :steward) => match access.all_flights(db, user, id) {
+      some(flights) => :serving(contest.latest_flight, flights.count, panel.list(user, db, id))
+      none => :running(panel.list(user, db, id))
+    }
     (_, :judge) => :judging(scoring.card(user, db, id))
     (_, :grower | :onlooker) => :waiting(access.own_oils(db, user, id).map(oil => oil.name))
   }

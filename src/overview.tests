@@ -2,7 +2,7 @@ import test_tabs { css }
 import server/scenarios { wait }
 import ./account { joined }
 import ./main { play }
-import ./village { open_prize, ready_prize, taster }
+import ./village { ali_card, four_oils, open_prize, ready_prize, taster }
 
 with scenarios, test_tabs
 
@@ -21,6 +21,43 @@ test "the steward follows the judges' progress, and closes when the last card is
     expect not tab.is_visible("Excuse Ali") and tab.is_visible("Excuse Bechir")
 
     prize.hand_in(bechir, [9, 15, 10, 18])
+    wait(2s)
+    tab.click("Close and publish")
+    tab.click("Close it")
+    expect tab.texts(css(".contest-title .badge")) == ["Closed"]
+  })
+}
+
+test "the steward follows each judge's flight, serves the next, and closes after the last" {
+  play(() => {
+    (prize, judges) = four_oils(["Ali", "Bechir"], limit: 3)
+    tab = prize.open(prize.steward)
+    prize.hand_in(judges[0], ali_card)
+    judges[1].client.send(Server.scoring.score(prize.id, prize.flights()[0][0], 9))
+    wait(2s)
+    expect tab.is_visible("Flight 1 of 2") and tab.is_visible("Handed in by 1 of 2 judges")
+    expect tab.texts(css(".judges small")) == ["Flight 1, 3 of 3", "Flight 1"]
+    expect tab.texts(css(".judges .progress")) == ["Handed in", "1 of 3"]
+    expect tab.is_disabled("Serve flight 2") and not tab.is_visible("Close and publish")
+    expect tab.is_visible("Excuse Ali")
+
+    prize.hand_in(judges[1], ali_card)
+    wait(2s)
+    tab.click("Serve flight 2")
+    expect prize.card(judges[0].client).flight?.number == 1
+    tab.click("Serve it")
+    late = prize.seat("Emna")
+    prize.hand_in(judges[0], ali_card)
+    wait(2s)
+    expect tab.is_visible("Flight 2 of 2") and tab.is_disabled("Close and publish")
+    expect tab.texts(css(".judges small")) == ["Flight 2, 2 of 2", "Flight 2", "Flight 1"]
+    expect tab.texts(css(".judges .progress")) == ["Handed in", "0 of 2", "0 of 3"]
+    expect not tab.is_visible("Excuse Ali")
+
+    // Bechir has scored nothing in this flight, but excusing him would lose the first.
+    tab.click("Excuse Bechir")
+    tab.click("Excuse them")
+    for _ in 0..2 { prize.hand_in(late, ali_card) }
     wait(2s)
     tab.click("Close and publish")
     tab.click("Close it")

@@ -3,19 +3,35 @@ import calls
 import server/backend { User }
 import ./access
 import ./account
+import ./flights
 import ./state { Seat, State }
 
-// The judge has scored `scored` of the tasting's `glasses`.
-pub data Judge { key id: Text, name: Text, scored: Int, glasses: Int, has_handed_in: Bool }
+// The judge has scored `scored` of the `glasses` in their flight, or in the single sitting.
+pub data Judge {
+  key id: Text,
+  name: Text,
+  flight: Int?,  // none in one sitting, and until the tasting opens
+  scored: Int,
+  glasses: Int,
+  has_handed_in_flight: Bool,
+  has_handed_in: Bool,  // their whole card
+}
 
 export query list(user: User, db: State, contest_id: Text) -> List<Judge> {
   contest = access.as_steward(db, user, contest_id)
-  judges = db.seats.all().under(contest_id).to_list().map(((key, seat)) => Judge {
-    id: key.1,
-    name: account.name_of(db, key.1),
-    scored: db.scores.count_under(key),
-    glasses: contest.codes.size,
-    has_handed_in: seat.has_handed_in,
+  drawn = access.all_flights(db, user, contest_id)
+  judges = db.seats.all().under(contest_id).to_list().map(((key, seat)) => {
+    progress = db.progress(key)
+    codes = flights.glasses_in(drawn, contest.codes, progress.flight)
+    Judge {
+      id: key.1,
+      name: account.name_of(db, key.1),
+      flight: if drawn is none or contest.stage is :preparing { none } else { progress.flight },
+      scored: codes.count(code => db.scores.has((key.0, key.1, code))),
+      glasses: codes.size,
+      has_handed_in_flight: progress.has_handed_in,
+      has_handed_in: seat.has_handed_in,
+    }
   })
 
   judges.sorted_by(judge => judge.name)

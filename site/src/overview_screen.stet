@@ -6,7 +6,7 @@ import ./contest_frame { ContestFrame }
 import ./drawings { Glass, Sprig }
 import ./explainer { HowItWorks }
 import ./ranking { Results }
-import ./steward_desk { Checklist, TastingProgress }
+import ./steward_desk { Checklist, FlightProgress, TastingProgress }
 
 view OverviewScreen(id: Text) at "/contests/{id}" in ContestFrame {
   live contest = await Server.contests.get(id)
@@ -15,6 +15,11 @@ view OverviewScreen(id: Text) at "/contests/{id}" in ContestFrame {
   match @overview {
     :preparing(lineup) => <Checklist lineup={lineup}/>
     :running(judges) => <TastingProgress contest={@contest} judges={judges}/>
+    :serving(latest, count, judges) => if latest < count {
+      <FlightProgress contest={@contest} judges={judges} latest={latest} count={count}/>
+    } else {
+      <TastingProgress contest={@contest} judges={judges} flight_count={count}/>
+    }
     :judging(card) => <JudgeNotice id={id} card={card}/>
     :waiting(own_oils) => <WaitingNotice
       own_oils={own_oils}

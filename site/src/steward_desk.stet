@@ -76,11 +76,57 @@ view Step(is_done: Bool, to: Href, label: Str, hint: Str = "", children: view())
   </li>
 }
 
-pub view TastingProgress(contest: Summary, judges: List<Judge>) {
-  live cards_in = judges.count(judge => judge.has_handed_in)
+// This is for every flight but the last.
+pub view FlightProgress(contest: Summary, judges: List<Judge>, latest: Int, count: Int) {
+  live handed_in = judges.count(judge => judge.flight == latest and judge.has_handed_in_flight)
 
   <div class="card stack">
-    <h2>"{@cards_in} of {judges.size.with_noun("card", "cards")} handed in"</h2>
+    <hgroup>
+      <h2>"Flight {latest} of {count}"</h2>
+      <p>"Handed in by {@handed_in} of {judges.size.with_noun("judge", "judges")}"</p>
+    </hgroup>
+    <JudgeList contest={contest} judges={judges}/>
+    <p class="muted">
+      if judges.size < min_judges {
+        "A flight needs at least two judges, so "
+        <a href="/contests/{contest.id}/panel">"seat another"</a>
+        "."
+      } else if @handed_in < judges.size {
+        "You can serve the next flight once every judge has handed in this one. If a judge has to leave, excuse them, and none of their scores will count."
+      } else {
+        "Every judge has handed in. Serve the next flight once they've rested."
+      }
+    </p>
+    <div>
+      <button
+        class="primary"
+        disabled={judges.size < min_judges or @handed_in < judges.size}
+        on.click={await serve(contest.id, latest + 1)}
+      >
+        "Serve flight {latest + 1}"
+      </button>
+    </div>
+  </div>
+}
+
+fn serve(contest_id: Text, flight: Int) {
+  detail = "The judges will no longer see or change flight {flight - 1}. It can't be undone."
+  if await dialog.confirm("Serve flight {flight}?", detail: detail, accept: "Serve it") {
+    await Server.tasting.serve(contest_id, flight)
+  }
+}
+
+// This is for one sitting, or for the last flight.
+pub view TastingProgress(contest: Summary, judges: List<Judge>, flight_count: Int? = none) {
+  live cards_in = judges.count(judge => judge.has_handed_in)
+  live tally = "{@cards_in} of {judges.size.with_noun("card", "cards")} handed in"
+
+  <div class="card stack">
+    if flight_count is some(count) {
+      <hgroup><h2>"Flight {count} of {count}"</h2><p>{@tally}</p></hgroup>
+    } else {
+      <h2>{@tally}</h2>
+    }
     <JudgeList contest={contest} judges={judges}/>
     <p class="muted">
       if judges.size < min_judges {
