@@ -114,6 +114,7 @@ fieldset[name=code] { display: contents }
 @media print { .screen-only, .contest-nav { display: none } }
 
 /* A judge's scorecard */
+.flight-name { margin-bottom: 0 }
 .hand-in { display: flex; gap: 1rem; align-items: center; justify-content: space-between }
 .hand-in > div { display: grid; gap: .35rem; flex: 0 1 22rem }
 .hand-in p, .hand-in progress, .notice h2, .notice p { margin: 0 }

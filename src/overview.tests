@@ -79,6 +79,26 @@ test "a judge is told how much is left to do" {
   })
 }
 
+test "a judge is told how much of their flight is left, and when to rest" {
+  play(() => {
+    (prize, judges) = four_oils(["Ali", "Bechir"], limit: 3)
+    tab = prize.open(judges[0].client)
+    expect tab.is_visible("You have 3 glasses left to score in flight 1 of 2.")
+    prize.score(judges[0], ali_card)
+    wait(2s)
+    expect tab.has_text(css(".notice"), "You've scored every glass in flight 1 of 2.")
+    for judge in judges { prize.hand_in(judge, ali_card) }
+    wait(2s)
+    expect tab.has_text(css(".notice"), "You've handed in flight 1 of 2. Rest your palate")
+    prize.serve(2)
+    wait(2s)
+    expect tab.is_visible("You have 2 glasses left to score in flight 2 of 2.")
+    prize.hand_in(judges[0], ali_card)
+    wait(2s)
+    expect tab.has_text(css(".notice"), "Your card is in.")
+  })
+}
+
 test "a grower sees that their own oil is entered, and nobody else's" {
   play(() => {
     ((prize, _, _), habib) = (ready_prize(), taster("Habib"))

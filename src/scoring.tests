@@ -309,3 +309,57 @@ test "a card is handed in with corrections that are only late" with test_tabs {
     expect card.marks[0].flavors == [:rancid, :grass, :bitter]
   })
 }
+
+test "a judge hands in a flight, rests, and finds the next one there when it's served"
+    with test_tabs {
+  play(() => {
+    (prize, judges) = four_oils(["Ali", "Bechir"], limit: 3)
+    (tab, flights) = (prize.open(judges[0].client, "/card"), prize.flights())
+    expect tab.is_visible("Flight 1 of 2") and tab.is_disabled("Hand in this flight")
+    for button in ["Score 14", "Next glass", "Score 0", "Next glass", "Score 20"] {
+      tab.click(button)
+    }
+
+    for button in ["Hand in this flight", "Take it back", "Hand in this flight"] {
+      tab.click(button)
+      wait(1s)
+    }
+
+    expect tab.has_text(css(".hand-in"), "Rest your palate.") and tab.is_disabled("Score 10")
+    prize.hand_in(judges[1], bechir_card)
+    prize.serve(2)
+    wait(2s)
+    expect tab.is_visible("Flight 2 of 2") and tab.is_visible("Glass {flights[1][0]}")
+    expect tab.texts(css(".tray text")) == flights[1].map(code => Text("{code}"))
+    expect tray(tab) == ["–", "–"] and not tab.is_visible("Take it back")
+
+    for button in ["Score 7", "Next glass", "Score 8", "Hand in this flight"] { tab.click(button) }
+    expect tab.has_text(css(".hand-in"), "The results come at closing.")
+    prize.hand_in(judges[1], bechir_card)
+    prize.close()
+    wait(2s)
+    given = Map.of([0, 1, 2, 3, 4], i => ((flights[0] + flights[1])[i], [14, 0, 20, 7, 8][i]))
+    expect tray(tab) == prize.codes().map(code => Text("{given[code]}"))
+    expect tab.count(css(".flight-name")) == 0
+  })
+}
+
+test "a late judge is asked before passing a flight for good" with test_tabs {
+  play(() => {
+    (prize, _, emna) = panel.with_a_late_judge()
+    prize.score(emna, [9; 7])
+    tab = prize.open(emna.client, "/card")
+    tab.click("Hand in this flight")
+    expect tab.is_visible("Hand in flight 1 for good?")
+    tab.click("Cancel")
+    expect tab.is_visible("Flight 1 of 3")
+    tab.click("Hand in this flight")
+    tab.click("Hand it in")
+    expect tab.is_visible("Flight 2 of 3") and not tab.is_visible("Take it back")
+
+    prize.score(emna, [9; 7])
+    wait(2s)
+    tab.click("Hand in this flight")
+    expect tab.is_visible("Take it back")
+  })
+}

@@ -1,8 +1,9 @@
 // A judge's scorecard, which is made to be used with one hand on a phone.
 import icons { Icon }
+import widgets/dialog
 import ../../share/flavors { with_note }
 import ../../src/contests
-import ../../src/scoring { Mark }
+import ../../src/scoring { Flight, Mark }
 import ./contest_frame { ContestFrame }
 import ./drawings { Glass }
 import ./glass_panel { GlassPanel }
@@ -34,7 +35,15 @@ view CardScreen(id: Text) at "/contests/{id}/card" in ContestFrame {
     </div>
   } else {
     if @contest.stage is :tasting {
-      <HandIn contest_id={id} marks={@marks} has_handed_in={@card.has_handed_in}/>
+      if @card.flight is some(flight) {
+        <h2 class="flight-name" aria-live="polite">"Flight {flight.number} of {flight.count}"</h2>
+      }
+      <HandIn
+        contest_id={id}
+        marks={@marks}
+        has_handed_in={@card.has_handed_in}
+        flight={@card.flight}
+      />
     } else {
       <div class="hand-in">
         <p>"The contest has closed."</p>
@@ -43,19 +52,29 @@ view CardScreen(id: Text) at "/contests/{id}/card" in ContestFrame {
         </a>
       </div>
     }
-    <Tray contest_id={id} marks={@marks} is_locked={@card.has_handed_in}/>
+    <Tray
+      key={@card.flight?.number else 0}
+      contest_id={id}
+      marks={@marks}
+      is_locked={@card.has_handed_in}
+    />
   }
 }
 
-view HandIn(contest_id: Text, marks: List<Mark>, has_handed_in: Bool) {
+view HandIn(contest_id: Text, marks: List<Mark>, has_handed_in: Bool, flight: Flight?) {
   live scored = marks.count(mark => mark.score is not none)
 
   <div class="hand-in">
     if has_handed_in {
       <p role="status">
-        <strong>"Handed in."</strong> " The results come at closing."
+        <strong>"Handed in."</strong>
+        if flight is some(at) and at.number < at.count {
+          " Rest your palate. The next flight will appear here when it's served."
+        } else {
+          " The results come at closing."
+        }
       </p>
-      <button on.click={await Server.scoring.take_back(contest_id)}>"Take it back"</button>
+      <button on.click={await Server.scoring.take_back(contest_id, flight)}>"Take it back"</button>
     } else {
       <div>
         <p role="status">"{@scored} of {marks.size} glasses scored"</p>
@@ -65,15 +84,26 @@ view HandIn(contest_id: Text, marks: List<Mark>, has_handed_in: Bool) {
         id="hand-in"
         class.primary={@scored == marks.size}
         disabled={@scored < marks.size}
-        on.click={await Server.scoring.hand_in(contest_id, marks)}
+        on.click={await hand_in(contest_id, marks, flight)}
       >
-        "Hand in my card"
+        if flight is none { "Hand in my card" } else { "Hand in this flight" }
       </button>
     }
   </div>
 }
 
-// All the glasses, and the one that's being tasted. It starts at the first that has no score.
+fn hand_in(contest_id: Text, marks: List<Mark>, flight: Flight?) {
+  if flight is some(at) and at.is_next_served {
+    question = "Hand in flight {at.number} for good?"
+    detail =
+      "Flight {at.number + 1} has been served, so you'll go straight to it, and can't come back."
+    if not await dialog.confirm(question, detail: detail, accept: "Hand it in") { return }
+  }
+
+  await Server.scoring.hand_in(contest_id, marks, flight)
+}
+
+// The card's glasses, and the one that's being tasted. It starts at the first that has no score.
 view Tray(contest_id: Text, marks: List<Mark>, is_locked: Bool) {
   var position = marks.find_where(mark => mark.score is none) else 0
 

@@ -41,8 +41,14 @@ view JudgeNotice(id: Text, card: Scorecard) {
       <p>
         if card.marks.is_empty() {
           "The steward is still getting the glasses ready."
+        } else if card.flight is some(at) and card.has_handed_in and at.number < at.count {
+          "You've handed in flight {at.number} of {at.count}. Rest your palate until the next is served."
         } else if card.has_handed_in {
           "Your card is in. The results will appear here when the steward closes the contest."
+        } else if card.flight is some(at) and @left == 0 {
+          "You've scored every glass in flight {at.number} of {at.count}. Hand it in when you're happy with it."
+        } else if card.flight is some(at) {
+          "You have {@left.with_noun("glass", "glasses")} left to score in flight {at.number} of {at.count}."
         } else if @left == 0 {
           "You've scored every glass. Hand in your card when you're happy with it."
         } else {
