@@ -250,6 +250,13 @@ pub fn ranking(db: State, contest_id: Str) -> List<PublicPlacing> {
     else fail calls.forbidden("There are no results until the steward closes the contest.")
 }
 
+// A judge learns every glass's flight along with the ranking. This is none for one sitting.
+pub fn tasted_flights(db: State, user: User, contest_id: Str) -> Flights? {
+  _ = seat(db, user, contest_id)
+  _ = ranking(db, contest_id)
+  db.flights.get(contest_id)
+}
+
 pub fn is_grower_of(user: User, oil: Oil) -> Bool { oil.grower_id == user.id }
 
 // A fault could embarrass a grower, so this is none for anyone but them and the steward.

@@ -5,11 +5,13 @@ import server/private_rows { Private }
 import ../share/scale { Average, Score, Votes }
 import ./access { PublicPlacing }
 import ./by_hand
+import ./flights { Flights }
 import ./glasses { Code }
 import ./state { State }
 import ./votes { Card }
 
-pub data ScoredGlass { key code: Code, score: Score }
+// `flight` is none in one sitting.
+pub data ScoredGlass { key code: Code, flight: Int?, score: Score }
 
 // `glasses` has two for a repeat, in the order that they were served.
 pub data TastedOil {
@@ -31,8 +33,16 @@ fn average(total: Int, count: Int) -> Average {
   Average.from_ratio(total, count, :half_up) else panic("there's at least one, and each is small")
 }
 
-fn tasted(db: State, contest_id: Str, card: Card, placing: PublicPlacing) -> TastedOil {
-  glasses = placing.pour.codes().sorted().map(code => ScoredGlass { code, score: card[code] })
+fn tasted(
+  db: State,
+  contest_id: Str,
+  card: Card,
+  drawn: Flights?,
+  placing: PublicPlacing,
+) -> TastedOil {
+  glasses = placing.pour.codes()
+    .map(code => ScoredGlass { code, flight: drawn?.by_glass.get(code), score: card[code] })
+    .sorted_by(glass => (glass.flight else 1, glass.code))
   TastedOil {
     id: placing.pour.oil_id,
     name: db.oil_in(contest_id, placing.pour).name,
@@ -62,7 +72,8 @@ export query mine(user: User, db: State, contest_id: Text) -> Report {
   // The glasses come from the published ranking, so there's no report before there's one of those.
   placings = access.ranking(db, contest_id)
   pours = placings.map(placing => placing.pour)
-  oils = placings.map(placing => tasted(db, contest_id, card, placing))
+  drawn = access.tasted_flights(db, user, contest_id)
+  oils = placings.map(placing => tasted(db, contest_id, card, drawn, placing))
   Report {
     // A contest that closed before votes were saved has none.
     votes: access.own_votes(db, user, contest_id) else votes.earned(card, pours),

@@ -4,7 +4,7 @@ import server/scenarios { wait }
 import ./account { signed_in }
 import ./main { play }
 import ./state
-import ./village { closed_prize, column, open_prize, ready_prize }
+import ./village { ali_card, closed_prize, column, four_oils, open_prize, ready_prize }
 
 with scenarios
 
@@ -45,6 +45,33 @@ test "the report draws each repeat, and averages the gaps over the repeats alone
     expect tab.has_text(css(".repeat:last-child"), "16 to glass {amber[0]}")
     expect tab.has_text(css(".repeat:last-child"), "11 to glass {amber[1]}")
   })
+}
+
+test "the report names the flight of each of a repeat's glasses" with test_tabs {
+  play(() => {
+    (prize, judges) = four_oils(["Ali", "Bechir"], limit: 3)
+    for judge in judges { prize.hand_in(judge, ali_card) }
+    prize.serve(2)
+    for judge in judges { prize.hand_in(judge, ali_card) }
+    prize.close()
+
+    amber =
+      prize.flights().flat_map(it => it.filter(code => prize.listed_oils()[0].codes.has(code)))
+    tab = prize.open(judges[0].client, "/consistency")
+    expect tab.is_visible("Your card counted for 3 votes")
+    expect tab.texts(css(".repeat small"))
+      == ["You gave 13 to glass {amber[0]} in flight 1, and 14 to glass {amber[1]} in flight 2."]
+  })
+}
+
+test "a repeat's glasses are reported in the order of their flights, and not of their codes" {
+  var db = closed_with_gap(1)
+  db.flights.put("c", state.flights_of([2, 1, 1]))
+  repeat = mine(backend.fake_user("ali"), db, "c").oils.first_where(oil => oil.id == "a")
+  expect repeat?.glasses == [
+    ScoredGlass { code: 101, flight: 1, score: 13 },
+    ScoredGlass { code: 100, flight: 2, score: 12 },
+  ]
 }
 
 test "there's no report before closing, and none for anyone who didn't judge" {

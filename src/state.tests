@@ -194,7 +194,7 @@ test "the glasses are fixed once the tasting opens" {
 }
 
 // These are the flights of glasses 100, 101 and 102.
-fn flights_of(numbers: [Int], limit: FlightLimit = 3) -> Flights {
+pub fn flights_of(numbers: [Int], limit: FlightLimit = 3) -> Flights {
   var by_glass = Map<Code, Int>()
   for i, number in numbers { by_glass[100 + i] = number }
   Flights { limit, count: 2, by_glass }

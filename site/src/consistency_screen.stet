@@ -3,7 +3,7 @@ import fields
 import icons { Icon }
 import extra/data_table
 import ../../share/scale { Average, gap_for_three_votes, gap_for_two_votes, top_score, Votes }
-import ../../src/consistency { Report, TastedOil }
+import ../../src/consistency { Report, ScoredGlass, TastedOil }
 import ./contest_frame { ContestFrame }
 
 view ConsistencyScreen(id: Text) at "/contests/{id}/consistency" in ContestFrame {
@@ -75,9 +75,14 @@ view Repeat(oil: TastedOil) {
       <span class="dot second" style.left="{percent(second.score)}%"><b>"{second.score}"</b></span>
     </div>
     <small class="muted">
-      "You gave {first.score} to glass {first.code}, and {second.score} to glass {second.code}."
+      "You gave {first.score} to {name_of(first)}, and {second.score} to {name_of(second)}."
     </small>
   </div>
+}
+
+fn name_of(glass: ScoredGlass) -> Text {
+  flight = glass.flight else return "glass {glass.code}"
+  "glass {glass.code} in flight {flight}"
 }
 
 fn percent(points: Int) -> Int { points * 100 / top_score }
