@@ -96,9 +96,10 @@ fieldset[name=code] { display: contents }
 .checklist li > svg { color: var(--muted-foreground) }
 .checklist .done > svg { color: var(--success) }
 .checklist a { color: inherit }
+.checklist small, .judges small { white-space: normal }
 .flight-form { gap: .5rem }
 .flight-form .row { align-items: end }
-.flight { break-inside: avoid }
+.flight { --gap: .5rem; margin-top: 2rem; break-inside: avoid }
 .code {
   padding: .15em .5em; border-radius: .5em; background: var(--cobalt); color: white;
   font-weight: 700; font-variant-numeric: tabular-nums; print-color-adjust: exact;

@@ -272,8 +272,12 @@ test "the steward goes back to one sitting, and opens from the same screen" with
     prize.choose_flights(3)
     tab = prize.open(prize.steward)
     tab.type("Serve the glasses in", "One sitting")
+    tab.click("Open the tasting")
+    expect tab.has_text(css("dialog"), "They'll come in 2 flights")
+    tab.click("Cancel")
     tab.click("Save")
     tab.click("Open the tasting")
+    expect tab.has_text(css("dialog"), "They'll come in one sitting.")
     tab.click("Open it")
     expect tab.texts(css(".contest-title .badge")) == ["Tasting"] and sizes(prize) == []
   })

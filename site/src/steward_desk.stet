@@ -48,12 +48,11 @@ pub view Checklist(lineup: Lineup) {
         disabled={not (@has_oils and @has_repeat and @has_judges)}
         on.click={
           question = "Open the tasting with {lineup.codes.size} glasses?"
-          fixed = if lineup.flights is none {
-            "the repeats are fixed."
+          detail = if lineup.flights is some(draw) {
+            "They'll come in {draw.glasses.size} flights, and this serves the first. After this, no oil can be added or withdrawn, and the repeats and the flights are fixed."
           } else {
-            "the repeats and the flights are fixed. This serves flight 1."
+            "They'll come in one sitting. After this, no oil can be added or withdrawn, and the repeats are fixed."
           }
-          detail = "After this, no oil can be added or withdrawn, and {fixed}"
           if await dialog.confirm(question, detail: detail, accept: "Open it") {
             await Server.tasting.open(@id, @decision.seen, @flights_decision.seen)
           }
