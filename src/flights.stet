@@ -3,7 +3,7 @@ import sha256
 import ../share/scale { FlightLimit }
 import ./glasses { Code, Pour }
 
-pub type FlightNumber = Int where it >= 1
+pub type FlightNumber = Size where it >= 1
 
 // `by_glass` has each glass's flight, from 1 to `count`. It's in the order of the codes, since any
 // other order could show which of them hold one oil.
@@ -29,6 +29,12 @@ pub fn glasses_in(flights: Flights?, codes: [Code], number: Int) -> List<Code> {
 // This shuffles until no repeat shares a flight, so every draw that's allowed is equally likely. At
 // worst, with a limit of 12 and every oil poured twice, about one shuffle in 750 will do.
 pub fn draw(pours: [Pour], limit: FlightLimit, seed: Seed) -> Flights {
+  // There are as few flights as the limit allows, but at least two.
+  spec total = glasses.serving_order(pours).size
+  claim result.limit == limit and result.count * limit >= total
+  claim result.count == 2 or (result.count - 1) * limit < total
+  claim every pour in pours { result.suit(pour) }
+
   codes = glasses.serving_order(pours)
   count = max(2, codes.size.ceil_div(limit))
 

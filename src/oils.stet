@@ -66,6 +66,7 @@ data Registration { contest_id: Text, entry: Entry, lot: Size, seed: Seed }
 Registration is backend.Change {
   fn save(self, user: User, edit db: State, edit tx: Tx) -> Text {
     claim if soundness.is_sound(old db) { soundness.glasses_are_apart(db.pours) }
+    claim if soundness.is_sound(old db) and succeeds { soundness.keeps_draws(old db, db) }
 
     _ = access.while_preparing(db, user, @contest_id)
     pours = access.pours(db, user, @contest_id)
@@ -79,8 +80,8 @@ Registration is backend.Change {
     check_no_new_match(db, (@contest_id, id), @entry.to_oil())
     pour = Pour { oil_id: id, first: glasses.unused_code(pours, @lot), second: none }
     prove soundness.is_unused(db.pours, @contest_id, pour.first)
-    db.oils.put((@contest_id, id), @entry.to_oil())
-    db.pours.put((@contest_id, id), Private(user.id, pour))
+    db.oils.insert((@contest_id, id), @entry.to_oil())
+    db.pours.insert((@contest_id, id), Private(user.id, pour))
     tasting.draw_again(user, edit db, @contest_id, @seed)
     id
   }
@@ -107,6 +108,7 @@ data RepeatChoice { contest_id: Text, oil_id: Text, is_repeat: Bool, lot: Size, 
 RepeatChoice is backend.Change {
   fn save(self, user: User, edit db: State, edit _tx: Tx) {
     claim if soundness.is_sound(old db) { soundness.glasses_are_apart(db.pours) }
+    claim if soundness.is_sound(old db) and succeeds { soundness.keeps_draws(old db, db) }
 
     _ = access.while_preparing(db, user, @contest_id)
     if not db.oils.has((@contest_id, @oil_id)) { fail withdrawn() }
@@ -120,6 +122,10 @@ RepeatChoice is backend.Change {
     second: Code? = if @is_repeat { glasses.unused_code(pours, @lot) } else { none }
     prove if second is some(code) { soundness.is_unused(db.pours, @contest_id, code) }
     db.pours.put((@contest_id, @oil_id), Private(user.id, Pour { ..pour, second }))
+    prove if soundness.is_sound(old db) {
+      db.pours.row((@contest_id, @oil_id)) != (old db).pours.row((@contest_id, @oil_id))
+    }
+
     tasting.draw_again(user, edit db, @contest_id, @seed)
   }
 }
@@ -158,6 +164,7 @@ Withdrawal is backend.Change {
     @seen.check_unchanged(
       registered(db, @contest_id, find_pour(access.pours(db, user, @contest_id), id))
     )
+    prove if soundness.is_sound(db) { db.pours.row((@contest_id, id)) is not none }
     db.oils.remove((@contest_id, id))
     db.pours.remove((@contest_id, id))
     tasting.draw_again(user, edit db, @contest_id, @seed)

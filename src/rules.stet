@@ -63,7 +63,7 @@ pub fn draws_are_kept(before: State, after: State) -> Bool {
   after.flights.all_changes(before.flights, (id, old_flights, new_flights) => {
     old_flights?.limit != new_flights?.limit
       or old_flights == new_flights
-      or sealed.pours(before, id) != sealed.pours(after, id)
+      or not after.pours.all_changes(before.pours, (key, _, _) => key.0 != id)
   })
 }
 

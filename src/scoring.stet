@@ -42,6 +42,19 @@ export query card(user: User, db: State, contest_id: Text) -> Scorecard {
   }
 }
 
+// Until closing, a card has every glass in the judge's flight and no other. After it, it has all.
+pub proof fn a_card_is_its_flight(user: User, db: State, contest_id: Text) {
+  claim if card(user, db, contest_id) returns sent
+      and db.contests.row(contest_id) is some(contest) {
+    spec at = min((db.flights_in.row((contest_id, user.id)) else 0) + 1, contest.latest_flight)
+    spec due = contest.codes.filter(code => {
+      contest.stage is :closed or flights.flight_of(db.flights.row(contest_id), code) == at
+    })
+
+    sent.marks.size == due.size and every i, mark in sent.marks { mark.code == due[i] }
+  }
+}
+
 export mutation score(user: User, edit db: State, contest_id: Text, code: Code, score: Score) {
   claim fails == (access.check_may_mark(old db, user, contest_id, code) fails _)
   claim if succeeds {

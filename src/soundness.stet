@@ -1,9 +1,10 @@
 // What's true of all the saved rows together. `State.rules` proves that every change keeps it so.
 import server/private_rows { Private }
 import server/store
+import ./flights { flight_of }
 import ./glasses { Code, Pour }
 import ./sealed { opened }
-import ./state { OilKey, SeatKey, State }
+import ./state { MarkKey, OilKey, SeatKey, State }
 
 pub type Pours = store.Table<OilKey, Private<Pour>>
 
@@ -11,6 +12,9 @@ pub spec fn is_sound(db: State) -> Bool {
   pours_are_filed(db)
     and glasses_are_apart(db.pours)
     and glasses_are_served(db)
+    and repeats_are_apart(db)
+    and glasses_have_flights(db)
+    and flights_are_full(db)
     and cards_are_full(db)
     and only_closed_are_ranked(db)
 }
@@ -60,6 +64,83 @@ pub spec fn are_served(pours: Pours, contest_id: Str, codes: [Code]) -> Bool {
   }
 }
 
+// Every glass that's poured is in one of the flights, and no flight holds an oil twice. This is
+// spelled out apart from `Flights.suit`, which the draw and its rule share.
+pub spec fn repeats_are_apart(db: State) -> Bool {
+  every key: OilKey {
+    if db.flights.row(key.0) is some(drawn) and opened(db.pours.row(key)) is some(pour) {
+      is_in_a_flight(db, key.0, pour.first)
+        and (if pour.second is some(second) {
+          is_in_a_flight(db, key.0, second)
+            and drawn.by_glass.get(second) != drawn.by_glass.get(pour.first)
+        })
+    }
+  }
+}
+
+// So a judge who goes through every flight has been served every glass.
+pub spec fn glasses_have_flights(db: State) -> Bool {
+  every id: Text {
+    if db.contests.row(id) is some(contest) and contest.stage is not :preparing {
+      every code in contest.codes { is_in_a_flight(db, id, code) }
+    }
+  }
+}
+
+pub spec fn is_in_a_flight(db: State, contest_id: Str, code: Code) -> Bool {
+  drawn = db.flights.row(contest_id) else return true
+  drawn.by_glass.get(code) is some(number) and 1 <= number <= drawn.count
+}
+
+// A flight that's been handed in has a score for every glass, even if its judge has been excused.
+pub spec fn flights_are_full(db: State) -> Bool {
+  every seat: SeatKey {
+    if db.flights_in.row(seat) is some(handed_in) {
+      db.contests.row(seat.0) is some(contest)
+        and contest.stage is not :preparing
+        and every code in contest.codes {
+          if flight_of(db.flights.row(seat.0), code) is some(number) and number <= handed_in {
+            db.scores.row((seat.0, seat.1, code)) is not none
+          }
+        }
+    }
+  }
+}
+
+// This says what `rules.draws_are_kept` checks, in a form that can be proved.
+pub spec fn keeps_draws(before: State, after: State) -> Bool {
+  every id: Text {
+    spec has_same_glasses = every key: OilKey {
+      key.0 != id or identical(after.pours.row(key), before.pours.row(key))
+    }
+
+    if has_same_glasses and after.flights.row(id)?.limit == before.flights.row(id)?.limit {
+      identical(after.flights.row(id), before.flights.row(id))
+    }
+  }
+}
+
+// The judge has handed in this glass's flight, and a later one has been served.
+pub spec fn is_left_behind(db: State, key: MarkKey) -> Bool {
+  db.contests.row(key.0) is some(contest)
+    and contest.stage is not :preparing
+    and Code.of(key.2) is some(code)
+    and db.flights.row(key.0)?.by_glass.get(code) is some(number)
+    and number <= (db.flights_in.row((key.0, key.1)) else 0)
+    and number < contest.latest_flight
+}
+
+// Nobody can look back and change a score to match. Only canceling the contest touches one.
+pub spec fn keeps_earlier_flights(before: State, after: State) -> Bool {
+  every key: MarkKey {
+    if is_left_behind(before, key) and after.contests.row(key.0) is not none {
+      is_left_behind(after, key)
+        and identical(after.scores.row(key), before.scores.row(key))
+        and identical(after.flavors.row(key), before.flavors.row(key))
+    }
+  }
+}
+
 // A card that's been handed in has a score for every glass that was served.
 pub spec fn cards_are_full(db: State) -> Bool {
   every seat: SeatKey {
@@ -94,5 +175,14 @@ pub proof fn a_card_that_is_in_covers_every_pour(db: State, seat: SeatKey, oil_i
   claim if opened(db.pours.row((seat.0, oil_id))) is some(pour) {
     db.scores.row((seat.0, seat.1, pour.first)) is not none
       and (if pour.second is some(second) { db.scores.row((seat.0, seat.1, second)) is not none })
+  }
+}
+
+pub proof fn poured_glasses_have_flights(db: State, contest_id: Text) {
+  claim if repeats_are_apart(db) {
+    every pour in sealed.pours(db, contest_id) {
+      is_in_a_flight(db, contest_id, pour.first)
+        and (if pour.second is some(second) { is_in_a_flight(db, contest_id, second) })
+    }
   }
 }

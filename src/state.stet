@@ -344,8 +344,13 @@ pub State is saved_state.Stored {
       proved require if soundness.is_sound(before) { soundness.pours_are_filed(after) }
       proved require if soundness.is_sound(before) { soundness.glasses_are_apart(after.pours) }
       proved require if soundness.is_sound(before) { soundness.glasses_are_served(after) }
+      proved require if soundness.is_sound(before) { soundness.repeats_are_apart(after) }
+      proved require if soundness.is_sound(before) { soundness.glasses_have_flights(after) }
+      proved require if soundness.is_sound(before) { soundness.flights_are_full(after) }
       proved require if soundness.is_sound(before) { soundness.cards_are_full(after) }
       proved require if soundness.is_sound(before) { soundness.only_closed_are_ranked(after) }
+      proved require if soundness.is_sound(before) { soundness.keeps_draws(before, after) }
+      proved require soundness.keeps_earlier_flights(before, after)
     }
   }
 }

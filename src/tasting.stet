@@ -155,6 +155,11 @@ export mutation open(
   if current.oils < min_oils { fail calls.invalid("Register at least two oils first.") }
   if current.repeats == 0 { fail calls.invalid("Choose at least one oil to pour twice.") }
   if current.judges < min_judges { fail calls.invalid("Seat at least two judges first.") }
+  proof soundness.poured_glasses_have_flights(db, id)
+  prove if soundness.is_sound(db) {
+    every code in current.codes { soundness.is_in_a_flight(db, id, code) }
+  }
+
   db.contests.put(id, Contest { ..contest, stage: :tasting, codes: current.codes })
 }
 
