@@ -159,6 +159,8 @@ data Withdrawal { contest_id: Text, seen: Seen<Registered>, seed: Seed }
 
 Withdrawal is backend.Change {
   fn save(self, user: User, edit db: State, edit _tx: Tx) {
+    claim if soundness.is_sound(old db) and succeeds { soundness.keeps_draws(old db, db) }
+
     id = @seen.value.id
     _ = access.while_preparing(db, user, @contest_id)
     @seen.check_unchanged(

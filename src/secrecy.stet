@@ -15,12 +15,14 @@ import ./closing
 import ./consistency
 import ./contests
 import ./feedback { Noticed }
-import ./glasses { Pour }
+import ./flights { Flights }
+import ./glasses { Code, Pour }
 import ./oils
 import ./overview
 import ./panel
 import ./results
 import ./scoring
+import ./soundness
 import ./state { MarkKey, OilKey, SeatKey, State }
 import ./tasting
 
@@ -138,6 +140,112 @@ pub fn flavors_are_hidden(
   before = copy db
   db.flavors.put(key, Private(key.1, other))
   look_alike(before, db, user, query, id)
+}
+
+// Once a judge has moved on from a glass, its score and flavors are hidden from them too.
+pub fn earlier_marks_are_hidden(
+  edit db: State,
+  user: User,
+  query: Query,
+  id: Text,
+  key: MarkKey,
+  other_score: Score,
+  other_flavors: List<Flavor>,
+) -> ProofOnly<Bool> fails nothing {
+  claim result
+
+  if db.contests.get(key.0)?.stage == :closed or not db.scores.has(key) { return proof_only(true) }
+  spec is_secret = soundness.is_left_behind(db, key)
+  before = copy db
+  db.scores.put(key, Private(key.1, other_score))
+  db.flavors.put(key, Private(key.1, other_flavors))
+  is_alike = look_alike(before, db, user, query, id)
+  prove if is_secret and query is :card { is_alike }
+  prove if is_secret and query is :overview { is_alike }
+  prove if is_secret and query is :report { is_alike }
+  proof_only(not is_secret or is_alike)
+}
+
+// To a grower or an onlooker, a contest looks the same whatever its flights, or with none.
+pub fn flights_are_hidden(
+  edit db: State,
+  user: User,
+  query: Query,
+  id: Text,
+  other: store.Table<Text, Flights>,
+) -> ProofOnly<Bool> fails nothing {
+  claim result
+
+  if db.contests.get(id)?.steward_id == user.id or db.seats.has((id, user.id)) {
+    return proof_only(true)
+  }
+
+  before = copy db
+  db.flights = copy other
+  is_alike = look_alike(before, db, user, query, id)
+  prove if query is :list | :summary { is_alike }
+  prove if query is :overview { is_alike }
+  prove if query is :oils | :sheet | :lineup | :panel { is_alike }
+  prove if query is :card | :report { is_alike }
+  is_alike
+}
+
+// Until closing, a judge knows how many flights there are and what's in their own. This changes
+// the rest.
+pub fn other_flights_are_hidden(
+  edit db: State,
+  user: User,
+  query: Query,
+  id: Text,
+  other_flights: store.Table<Text, Flights>,
+) -> ProofOnly<Bool> fails nothing {
+  claim result
+
+  contest = db.contests.get(id) else return proof_only(true)
+  drawn = db.flights.get(id) else return proof_only(true)
+  other = other_flights.get(id) else return proof_only(true)
+  if contest.steward_id == user.id or contest.stage is :closed or db.rankings.has(id) {
+    return proof_only(true)
+  }
+
+  spec at = min((db.flights_in.row((id, user.id)) else 0) + 1, contest.latest_flight)
+  spec keeps_own = other.count == drawn.count and every code: Code {
+    (other.by_glass.get(code) == at) == (drawn.by_glass.get(code) == at)
+  }
+
+  before = copy db
+  db.flights = copy other_flights
+  prove if keeps_own {
+    identical(
+      flights.glasses_in(other, contest.codes, at),
+      flights.glasses_in(drawn, contest.codes, at),
+    )
+  } by {
+    if keeps_own {
+      filter_same(
+        contest.codes,
+        code => flights.flight_of(other, code) == at,
+        code => flights.flight_of(drawn, code) == at,
+      )
+    }
+  }
+
+  prove if keeps_own
+      and access.own_glasses(before, user, id) returns a
+      and access.own_glasses(db, user, id) returns b {
+    identical(a, b)
+  }
+
+  is_alike = look_alike(before, db, user, query, id)
+  prove if keeps_own and query is :list | :summary { is_alike }
+  prove if query is :oils { is_alike }
+  prove if query is :sheet { is_alike }
+  prove if query is :lineup { is_alike }
+  prove if query is :panel { is_alike }
+  prove if keeps_own and query is :ranking | :report { is_alike }
+  prove if keeps_own and query is :card { is_alike }
+  prove if keeps_own and query is :overview { is_alike }
+  proof_only(not keeps_own or is_alike)
 }
 
 pub fn votes_are_hidden(

@@ -10,7 +10,11 @@ import ./oils
 import ./panel
 import ./people
 import ./scoring
-import ./village { Prize, Taster, empty_prize, entry, open_prize, ready_prize, taster }
+import ./secrecy
+import ./village {
+  ali_card, four_oils, Prize, prize_with, Taster, empty_prize, entry, open_prize, ready_prize,
+  taster,
+}
 
 with scenarios
 
@@ -19,7 +23,7 @@ test "only the steward can tell which oil is poured twice, and not even its grow
   two_worlds.run(play, worlds => {
     (prize, habib) = (empty_prize(), taster("Habib"))
     (amber, baraka) = (prize.register("Amber", grower_id: habib.id), prize.register("Baraka"))
-    (ali, _) = (prize.seat("Ali"), prize.seat("Bechir"))
+    (ali, bechir) = (prize.seat("Ali"), prize.seat("Bechir"))
     _ = worlds.secretly_either(
       owner: prize.steward,
       outsiders: [copy ali.client, habib.client, signed_in("admin"), anonymous()],
@@ -29,6 +33,7 @@ test "only the steward can tell which oil is poured twice, and not even its grow
     prize.open_tasting()
     for code in prize.codes() { ali.client.send(Server.scoring.score(prize.id, code, 12)) }
     ali.client.send(prize.handing_in(ali.client))
+    run_another_contest(prize, [ali, bechir])
   })
 }
 
@@ -44,7 +49,7 @@ test "only the steward can tell which glass holds which oil" {
     (prize, habib) = (empty_prize(), taster("Habib"))
     (amber, baraka) = (entry("Amber", habib.id), entry("Baraka"))
     _ = prize.register("Chams", is_repeat: true)
-    (ali, _) = (prize.seat("Ali"), prize.seat("Bechir"))
+    (ali, bechir) = (prize.seat("Ali"), prize.seat("Bechir"))
     _ = worlds.secretly_either(
       owner: prize.steward,
       outsiders: [copy ali.client, habib.client, signed_in("admin")],
@@ -53,6 +58,7 @@ test "only the steward can tell which glass holds which oil" {
     )
     prize.open_tasting()
     prize.hand_in(ali, [12, 14, 9, 17])
+    run_another_contest(prize, [ali, bechir])
   })
 }
 
@@ -65,7 +71,10 @@ fn run_another_contest(prize: Prize, judges: [Taster]) {
   emna = copy other.listed_oils()[0]
   _ = other.steward.send(Server.oils.correct(other.id, emna.id, Edit.of(emna.entry, entry("Amna"))))
   for judge in judges { other.steward.send(Server.panel.seat(other.id, judge.id)) }
+  other.choose_flights(3)
   other.open_tasting()
+  for judge in judges { other.hand_in(judge, [10, 11, 12]) }
+  other.serve(2)
   for judge in judges { other.hand_in(judge, [10, 11, 12]) }
   other.close()
 
@@ -150,5 +159,58 @@ test "after closing, only its grower and the steward can tell what the panel not
     )
     for judge in [ali, bechir] { prize.hand_in(judge, [12, 14, 9, 17, 11, 13]) }
     prize.close()
+  })
+}
+
+// ## Flights
+
+test "before closing, a grower or an onlooker can't tell which glasses are in a flight" {
+  set_time_limit(10m)
+  two_worlds.run(play, worlds => {
+    (prize, habib) = (prize_with(4, repeats: 2), taster("Habib"))
+    _ = prize.register("Zitouna", grower_id: habib.id)
+    judges = [prize.seat("Ali"), prize.seat("Bechir")]
+    _ = worlds.secretly_either(
+      owner: prize.steward,
+      outsiders: [habib.client, signed_in("admin"), anonymous()],
+      () => prize.steward.post_call(prize.choosing(3)),
+      () => prize.steward.post_call(prize.choosing(4)),
+    )
+    prize.open_tasting()
+    for judge in judges { prize.hand_in(judge, [12; 7]) }
+    prize.serve(2)
+  })
+}
+
+// The secret has no owner by the end, so this compares the judge's replies itself.
+test "once a judge has been shown flight 2, no reply to them has anything of flight 1" {
+  play(() => {
+    (prize, judges) = four_oils(["Ali", "Bechir"], limit: 3)
+    (ali, first) = (copy judges[0].client, copy prize.flights()[0])
+    ali.send(Server.scoring.note(prize.id, first[0], :rancid, true))
+    for judge in judges { prize.hand_in(judge, ali_card) }
+    right = prize.card(ali)
+    prize.serve(2)
+    for judge in judges { prize.hand_in(judge, ali_card) }
+
+    for query in secrecy.Query.all {
+      for argument in ["id", "contest_id"] {
+        reply = ali.post("/_calls/{query.path}", "\{\"{argument}\":\"{prize.id}\"}")
+        expect not reply.contains("rancid") and first.all(code => not reply.contains(":{code},"))
+        if query is :card and argument == "contest_id" {
+          expect reply.contains(":{prize.flights()[1][0]},")
+        }
+      }
+    }
+
+    // Handing in compares a card with what's saved, so it mustn't confirm a guess.
+    wrong = right.marks.map(mark => scoring.Mark { ..mark, score: 0 })
+    for flight in [right.flight, prize.card(ali).flight] {
+      replies = [right.marks, wrong].map(marks => {
+        ali.post_call(Server.scoring.hand_in(prize.id, marks, flight)).text_at("message")
+      })
+
+      expect replies[0] == replies[1] and not replies[0].is_empty()
+    }
   })
 }
