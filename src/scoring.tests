@@ -4,6 +4,7 @@ import server/scenarios { kill, start, wait }
 import ./account { signed_in }
 import ./main { play }
 import ./panel
+import ./sealed
 import ./village { ali_card, bechir_card, four_oils, Prize, Taster, open_prize, ready_prize }
 import ./tasting
 
@@ -98,6 +99,24 @@ test "the steward can't throw out a card that's been handed in, or undo it by se
     prize.steward.send(Server.panel.seat(prize.id, ali.id))
     expect ali.client.send(Server.scoring.card(prize.id)).has_handed_in
   })
+}
+
+// These rows have nothing that was added with flights, so they're as an earlier release saved them.
+test "a tasting that opened before there were flights is still one sitting" {
+  var db = state.all_handed_in()
+  ali = backend.fake_user("ali")
+  saved = card(ali, db, "c")
+  expect saved == Scorecard {
+    marks: [100, 101, 102].map(code => Mark { code, score: 12, flavors: [] }),
+    has_handed_in: true,
+    flight: none,
+  }
+
+  take_back(ali, edit db, "c")
+  expect card(ali, db, "c") == Scorecard { ..saved, has_handed_in: false }
+  hand_in(ali, edit db, "c", saved.marks)
+  expect db.awaited_judges("c").is_empty()
+  expect sealed.count(db, "c") == sealed.count(state.all_handed_in(), "c")
 }
 
 // ## In flights

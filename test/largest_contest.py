@@ -1,7 +1,8 @@
 #!/usr/bin/env python3
 """Runs the largest contest through the built server, and checks its ranking with exact fractions.
 
-It has 450 oils that are all poured twice, which uses every glass code.
+It has 450 oils that are all poured twice, which uses every glass code. It's run in one sitting,
+and then in 75 flights of 12, which are drawn again as each glass is added.
 """
 import http.client
 import json
@@ -66,7 +67,7 @@ def signed_in(email):
     return person
 
 
-def seat_judge(steward, contest_id, email, log):
+def invite_judge(steward, email, log):
     def mailed_codes():
         with open(log) as lines:
             return re.findall(r"/reset#([\w-]+)", lines.read())
@@ -76,8 +77,7 @@ def seat_judge(steward, contest_id, email, log):
     code = wait_for(lambda: mailed_codes()[earlier:])[0]
     Person().call("reset/set_password", code=code, password=PASSWORD)
     judge_id = next(it["id"] for it in steward.call("people/list") if it["email"] == email)
-    steward.call("panel/seat", contest_id=contest_id, judge_id=judge_id)
-    return signed_in(email)
+    return judge_id, signed_in(email)
 
 
 def register_oils(steward, contest_id):
@@ -90,32 +90,63 @@ def register_oils(steward, contest_id):
     return steward.call("oils/list", contest_id=contest_id)
 
 
-def hand_in(judge, contest_id, oils, wobble):
-    """Returns the judge's average for each oil."""
-    averages = {}
+def make_card(oils, wobble):
+    """Returns a judge's score for each glass."""
+    card = {}
     for oil in oils:
         first = random.randint(0, 20 - wobble)
-        scores = [first, first + random.randint(0, wobble)]
-        for code, score in zip(oil["codes"], scores):
-            judge.call("scoring/score", contest_id=contest_id, code=code, score=score)
-        averages[oil["id"]] = Fraction(sum(scores), 2)
-    shown = judge.call("scoring/card", contest_id=contest_id)["marks"]
-    judge.call("scoring/hand_in", contest_id=contest_id, shown=shown)
-    return averages
+        card.update(zip(oil["codes"], [first, first + random.randint(0, wobble)]))
+    return card
 
 
-def run_contest(log):
-    steward = signed_in("admin@example.com")
+def hand_in(judge, contest_id, card, codes):
+    for code in codes:
+        judge.call("scoring/score", contest_id=contest_id, code=code, score=card[code])
+    shown = judge.call("scoring/card", contest_id=contest_id)
+    assert [mark["code"] for mark in shown["marks"]] == codes
+    flight = {"flight": shown["flight"]} if shown.get("flight") else {}
+    judge.call("scoring/hand_in", contest_id=contest_id, shown=shown["marks"], **flight)
+
+
+def open_tasting(steward, contest_id, oils, limit):
+    """Returns the glasses in each flight, where one sitting is a single flight."""
+    codes = list(range(100, 1000))
+    if not limit:
+        steward.call("tasting/open", id=contest_id, seen_codes=codes)
+        return [codes]
+
+    draw = steward.call("tasting/lineup", contest_id=contest_id)["flights"]
+    flights = draw["glasses"]
+    oil_in = {code: oil["id"] for oil in oils for code in oil["codes"]}
+    assert sorted(code for flight in flights for code in flight) == codes
+    assert [len({oil_in[code] for code in flight}) for flight in flights] == [12] * 75
+    steward.call("tasting/open", id=contest_id, seen_codes=codes, seen_flights=draw)
+    return flights
+
+
+def run_contest(steward, panel, limit):
     details = {"name": "Prize", "press": "Press", "day": "2027-03-06"}
     contest_id = steward.call("contests/start", details=details)
+    if limit:
+        change = {"was": {}, "now": {"limit": limit}}
+        steward.call("tasting/choose_flights", contest_id=contest_id, change=change)
     oils = register_oils(steward, contest_id)
-    judges = [seat_judge(steward, contest_id, f"{n}@example.com", log) for n in range(len(JUDGES))]
-    steward.call("tasting/open", id=contest_id, seen_codes=list(range(100, 1000)))
+    for judge_id, _ in panel:
+        steward.call("panel/seat", contest_id=contest_id, judge_id=judge_id)
+
+    judges = [judge for _, judge in panel]
+    cards = [make_card(oils, wobble) for wobble, _ in JUDGES]
+    for number, codes in enumerate(open_tasting(steward, contest_id, oils, limit), start=1):
+        if number > 1:
+            steward.call("tasting/serve", contest_id=contest_id, number=number)
+        for judge, card in zip(judges, cards):
+            hand_in(judge, contest_id, card, codes)
 
     expected = {oil["id"]: 0 for oil in oils}
-    for judge, (wobble, votes) in zip(judges, JUDGES):
-        for oil_id, average in hand_in(judge, contest_id, oils, wobble).items():
-            expected[oil_id] += average * votes / sum(votes for _, votes in JUDGES)
+    for card, (_, votes) in zip(cards, JUDGES):
+        for oil in oils:
+            average = Fraction(sum(card[code] for code in oil["codes"]), 2)
+            expected[oil["id"]] += average * votes / sum(votes for _, votes in JUDGES)
 
     started = time.monotonic()
     steward.call("closing/close", id=contest_id)
@@ -144,7 +175,10 @@ with tempfile.TemporaryDirectory() as folder, open(f"{folder}/log", "w") as log:
     )
     try:
         wait_for(is_serving)
-        run_contest(log.name)
+        steward = signed_in("admin@example.com")
+        panel = [invite_judge(steward, f"{n}@example.com", log.name) for n in range(len(JUDGES))]
+        for limit in [None, 12]:
+            run_contest(steward, panel, limit)
     finally:
         server.terminate()
         server.wait()
