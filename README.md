@@ -1,12 +1,12 @@
 # Olive Oil Panel Prize
 
-A web app for a village's olive oil contest. The steward registers the growers' oils, and secretly pours a few of them twice. Judges score the coded glasses out of 20 on their phones, and get one, two or three votes by how closely they matched their own scores on the repeats. At closing everyone sees the ranking, each grower reads what the panel noticed in their oil, and each judge privately sees their own consistency. NOTES.md has the rules.
+A web app for a village's olive oil contest. The steward registers the growers' oils, and secretly pours a few of them twice. Judges score the coded glasses out of 20 on their phones, and get one, two or three votes by how closely they matched their own scores on the repeats. The glasses come in one sitting, or in flights of up to 3 to 12 with a rest after each, where a repeat's two glasses are in different flights and nobody can look back. At closing everyone sees the ranking, each grower reads what the panel noticed in their oil, and each judge privately sees their own consistency. NOTES.md has the rules.
 
 ## Starting it
 
     ADMIN_EMAIL=you@example.com ADMIN_PASSWORD=a-long-password stet run --watch
 
-Open http://127.0.0.1:8081, sign in with those, and press **New contest**. Its first screen lists what to do next. Judges and growers join with a code that's mailed to them, or by your invitation, and `stet run` prints that mail. On the People screen an admin can make others stewards, and can demote or disable any other admin. The server also starts with no settings, but then nobody can start a contest.
+Open http://127.0.0.1:8081, sign in with those, and press **New contest**. Its first screen lists what to do next, and is where you choose flights and serve them. Judges and growers join with a code that's mailed to them, or by your invitation, and `stet run` prints that mail. On the People screen an admin can make others stewards, and can demote or disable any other admin. The server also starts with no settings, but then nobody can start a contest.
 
     stet test     # the tests, which need Node 22.15 or later and Chromium; --scripts also needs Python
     stet prove    # the proofs
@@ -20,35 +20,42 @@ Open http://127.0.0.1:8081, sign in with those, and press **New contest**. Its f
 - An oil's place is one more than the number that scored higher. It never places below one that no judge liked better, and is never shown with a lower score than one that it beat.
 
 **Every mutation,** including any that's added later (src/state.stet, src/rules.stet and src/soundness.stet):
-- Only a contest's steward changes it, its oils or who is on its panel, and the steward is never seated.
+- Only a contest's steward changes it, its oils, its flights or who is on its panel, and the steward is never seated.
 - Nobody is both seated and named as a grower in one contest. Only someone who is on the list of names is seated or named, and they can't be taken off it while an unclosed contest has them. That this list is the list of accounts is only tested.
 - Every oil has its glasses, no two oils share one, and no glass changes once the tasting opens. An oil's name, variety and grower can, until closing.
 - No change makes two of a contest's oils match. What counts as the same name, variety and grower is only tested.
-- A tasting opens with two oils, a repeat and two judges, and serves every glass in the order of their codes.
-- Only a seated judge scores, on their own card, while the tasting is open and they hold that card.
-- Only its judge hands in a card, with every glass scored, and it can't then be thrown out unless the whole contest is canceled. A canceled contest leaves no oils, seats, scores or flavors.
+- A tasting opens with two oils, a repeat and two judges, and lists every glass in the order of their codes.
+- With flights, every glass is in exactly one, and no flight holds the same oil twice. The draw gets there by checking its own answer, and shuffling again if it's wrong. A draw is kept until the glasses or the limit change, and for good once the tasting opens.
+- Flights are served in order, and each after the first only when at least two judges are seated and all have handed in the one before.
+- Only a seated judge scores, on their own card, while the tasting is open and they hold that card. With flights, it's only in the flight that they're at.
+- Only its judge hands in a flight, in order and with every glass scored. Once they have, and a later one has been served, its scores and flavors never change, even if they're excused and seated again.
+- Only its judge hands in a card, with every glass of every flight scored, and it can't then be thrown out unless the whole contest is canceled. A canceled contest leaves no oils, flights, seats, scores or flavors.
 - A contest closes only with every card in, from at least two judges. Only a closed contest has a ranking, and nothing in it changes afterward.
-- That ranking is the count of every seated judge's own card and every one of the contest's oils, and of nothing else. The votes that each card had in it are saved for its judge (src/audit.stet).
+- That ranking is the count of every seated judge's own card and every one of the contest's oils, and of nothing else, so flights make no difference to it. The votes that each card had in it are saved for its judge (src/audit.stet).
 
-**What's accepted.** Seating a judge, opening the tasting, scoring, handing in, taking a card back and closing are each refused only when a rule says so, and otherwise take effect.
+**What's accepted.** Seating a judge, opening the tasting, serving a flight, scoring, handing in, taking back and closing are each refused only when a rule says so, and otherwise take effect. Telling whether a screen's flights are out of date is only tested.
 
 **What's handed in** has the same scores and flavors as the card that the judge's page sent with it. That the page sends what it shows is only tested.
 
-**What's sent.** The pouring sheet has every glass in serving order, each with the name, variety and grower of the oil that it's counted for. The ranking has each saved place beside its own oil's name, variety and grower, with the winner first. With three or more judges it has the saved score in whole points, with a half rounded up, and with two it has none. A judge's report has the votes that were saved for them, and the gap on their own card.
+**What's sent.** Until closing a judge's card has the glasses of the flight that they're at and no others, and then it has them all. The pouring sheet has every glass in the order of their codes, each with its flight, and the name, variety and grower of the oil that it's counted for. The ranking has each saved place beside its own oil's name, variety and grower, with the winner first. With three or more judges it has the saved score in whole points, with a half rounded up, and with two it has none. A judge's report has the votes that were saved for them, and the gap on their own card.
 
 **Secrets** (src/secrecy.stet). No answer or refusal from a query changes with:
 - what's been poured in the contest that's asked about, unless the caller is its steward;
+- its flights, unless the caller is its steward or a judge;
+- which glasses are in any flight but a judge's own, until closing;
 - another judge's scores, flavors or votes;
+- a judge's own scores and flavors in a flight that they've moved on from, until closing;
 - anything about an oil's saved score but its whole points, or with two judges, anything about it at all;
 - what the panel noticed in an oil, unless the caller is its grower or the steward.
 
-Whether closing works, and why not, depends on none of those. The compiler also checks that any query, and any mutation but closing, can read a pour, a score, flavors or votes only for their owner. That doesn't stop new code from comparing one with a guess, which is why each new query has to join these proofs.
+Whether closing works, and why not, depends on none of those, except that it tells the steward if there are flights left to serve. The compiler also checks that any query, and any mutation but closing, can read a pour, a score, flavors or votes only for their owner. That doesn't stop new code from comparing one with a guess, which is why each new query has to join these proofs.
 
 ### Where the proofs stop
 - They're about calls that return. That a valid request doesn't panic is proved only for handing in, and is tested for the rest.
 - They trust Stet's store and its sign-in, and say nothing about the page or about how long a reply takes.
 - They cover this release's changes, and suppose that any rows from an earlier release kept the same rules.
 - The secrecy proofs leave alone what's meant to be seen: the list of glass codes, how many glasses a judge has scored, and a closed contest's places and whole points. **Places alone can, rarely, still hint at someone's votes,** and whole points can add to that. On a panel of two, if a judge with one vote gave one oil 20 and another 0, and the second still placed higher, they know that the other judge had more than one.
+- **A judge knows that the glasses in one flight hold different oils,** and how many flights there are. That narrows down where a repeat can be, and in a very small contest it can say more. With flights of two glasses and one, the last glass has to be a repeat. With four oils that are each poured twice in two flights, a judge who knows those numbers knows that flight 2 has the same oils as flight 1. It never says which oil is in a glass. Nor can the app stop a judge from remembering an earlier score, or writing it down.
 - The secrecy proofs cover the queries in `secrecy.Query`, with the arguments that are passed to them there. That's every query but the list of people, which reads no contest. A mutation's reply isn't covered, and the tests could miss one that confirms a guess at a score.
 
 ## What's also checked on every change
@@ -59,24 +66,27 @@ The rules about mutations are checked again as each change is saved, apart from 
 - That no mutation but closing gives away a secret in its reply, and that none copies a secret to where others can read it (src/secrets.tests, which tries the queries too).
 - That the log names what a call was about only for the mutations that src/access.tests lists.
 - That glass codes are drawn at random. The proofs would allow codes that gave the repeats away.
+- That flights are drawn at random and favor no place for a repeat, that they're drawn again whenever the glasses or the limit change, and that a draw is always found.
+- That the flights' sizes differ by one at most, with the larger first, and so keep to the limit. That a draw has as few as the limit allows, but at least two, is proved.
+- That the labels and the steward's view of each judge follow the flights.
 - Adding up the flavors that the panel noticed in each oil.
 - That the other mutations, such as registering an oil or excusing a judge, accept a valid request.
 - The votes in a report on a contest that closed before votes were saved, which are worked out from the card.
-- That a report has the right score and place beside each oil, and the winners that are named in the list of contests.
-- That closing gets through the largest contest, with 450 oils, on the built server.
+- That a report has the right score, place and flights beside each oil, and the winners that are named in the list of contests.
+- That the built server gets through the largest contest, with 450 oils, in one sitting and in 75 flights.
 - Everything that the screens show, and what happens with lost replies, stale screens, races and restarts.
 
 Whoever can read the server's data folder can read every secret. Its log doesn't name a repeat, a glass or a score, but does show when each call came, so a repeat that's chosen just after its oil is registered could be guessed from it. And the app knows accounts, not people, so it can't stop a steward from judging under a second address.
 
 ## Finding your way
-- src/ is the server. Begin with state.stet for the data, rules.stet for how it may change, and access.stet for who may see it. by_hand.stet, soundness.stet and secrecy.stet are only for proofs, and proofs/ has those that took a long search.
+- src/ is the server. Begin with state.stet for the data, rules.stet for how it may change, and access.stet for who may see it. flights.stet has the draw. by_hand.stet, soundness.stet and secrecy.stet are only for proofs, and proofs/ has those that took a long search.
 - site/ is the page, which starts in site/src/app.stet. share/ has what both sides use, such as the scale.
-- The page uses Stet's look, data_table, dialog, combobox, toasts, avatar and icons. It leaves out widgets/tabs, since each of a contest's screens has its own address and so needs a link, and data_table's grid, since a keypad suits a judge with a glass in one hand better than cells do.
+- The page uses Stet's look, data_table, dialog, combobox, toasts, avatar and icons. It leaves out widgets/tabs, since each of a contest's screens has its own address and so needs a link, and data_table's grid, since a keypad suits a judge with a glass in one hand better than cells do. The pouring sheet has a table for each flight and not data_table's groups, which fold away and are drawn only while in view, since it's made to be printed.
 
 ## Putting it online
 Stet's pages are experimental, and `stet doc KNOWN.pages` lists their known bugs.
 
-For a hosting service, run `stet release --verify --target x86_64-linux-gnu` and then `stet deploy docker`, which adds a Dockerfile and out/backup. Ship everything in out/, and give it these settings. `stet doc DEPLOY BACKUPS` has the rest.
+For a hosting service, run `stet release --verify --target x86_64-linux-gnu` and then `stet deploy docker`, which adds a Dockerfile and out/backup. Ship everything in out/, and give it these settings. `stet doc DEPLOY BACKUPS` has the rest. A release from before flights refuses data that this one has saved, so take a backup before upgrading.
 - HOST=0.0.0.0 serves other machines, and PORT is 8080 by default. HOSTS lists the names that people call it by, separated by commas, such as notes.example.com or a router's nas.lan or nas.fritz.box. The server refuses any other, apart from an address or a local name such as localhost.
 - STET_BEHIND_PROXY=https says that a proxy in front of it handles TLS. With no proxy, as on a local network, set it to `none`. Passwords and cookies then travel unencrypted.
 - DATA is the folder that it saves in, which has to be on a disk that lasts. After the first start, set DATA_THERE=1, so that it won't start empty if that disk is missing. Back it up with `out/backup --from FOLDER --to NEW_FOLDER`, and never with cp.
