@@ -56,7 +56,7 @@ export query list(user: User, db: State, contest_id: Text) -> List<Registered> {
   access.pours(db, user, contest_id).map(pour => registered(db, contest_id, pour))
 }
 
-// A transaction can't draw a random number, so this draws them and leaves the rest to `save`.
+// A transaction can't draw random numbers, so this draws them and leaves the rest to `save`.
 export mutation register(_user: User, contest_id: Text, entry: Entry) -> After<Registration, Text> {
   After(Registration { contest_id, entry, lot: glasses.draw_lot(), seed: flights.new_seed() })
 }

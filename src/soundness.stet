@@ -178,11 +178,25 @@ pub proof fn a_card_that_is_in_covers_every_pour(db: State, seat: SeatKey, oil_i
   }
 }
 
-pub proof fn poured_glasses_have_flights(db: State, contest_id: Text) {
+// So opening serves no glass that lacks a flight.
+pub proof fn poured_glasses_have_flights(db: State, contest_id: Str, pours: [Pour], codes: [Code]) {
+  require every pour in pours {
+    any key: OilKey { key.0 == contest_id and opened(db.pours.row(key)) == pour }
+  }
+
+  require every code in codes {
+    any pour in pours { pour.first == code or pour.second == code }
+  }
+
   claim if repeats_are_apart(db) {
-    every pour in sealed.pours(db, contest_id) {
-      is_in_a_flight(db, contest_id, pour.first)
-        and (if pour.second is some(second) { is_in_a_flight(db, contest_id, second) })
+    every code in codes { is_in_a_flight(db, contest_id, code) }
+  }
+
+  prove if repeats_are_apart(db) {
+    every pour in pours {
+      every code: Code {
+        if pour.first == code or pour.second == code { is_in_a_flight(db, contest_id, code) }
+      }
     }
   }
 }

@@ -110,9 +110,13 @@ fn draw_of(drawn: flights.Flights?, codes: [Code]) -> Draw? {
 
 fn lineup_of(db: State, user: User, contest_id: Str) -> Lineup {
   claim if succeeds { soundness.are_served(db.pours, contest_id, result.codes) }
+  claim if succeeds and soundness.repeats_are_apart(db) {
+    every code in result.codes { soundness.is_in_a_flight(db, contest_id, code) }
+  }
 
   pours = access.pours(db, user, contest_id)
   codes = glasses.serving_order(pours)
+  proof soundness.poured_glasses_have_flights(db, contest_id, pours, codes)
   Lineup {
     contest_id,
     flights: draw_of(access.all_flights(db, user, contest_id), codes),
@@ -155,11 +159,6 @@ export mutation open(
   if current.oils < min_oils { fail calls.invalid("Register at least two oils first.") }
   if current.repeats == 0 { fail calls.invalid("Choose at least one oil to pour twice.") }
   if current.judges < min_judges { fail calls.invalid("Seat at least two judges first.") }
-  proof soundness.poured_glasses_have_flights(db, id)
-  prove if soundness.is_sound(db) {
-    every code in current.codes { soundness.is_in_a_flight(db, id, code) }
-  }
-
   db.contests.put(id, Contest { ..contest, stage: :tasting, codes: current.codes })
 }
 
