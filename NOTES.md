@@ -1,13 +1,16 @@
 # Notes
 
 ## Open questions
-There are none.
+Running a contest again can't always copy it exactly, since rules 1, 5 and 6 come first. Are these choices right?
+- **The repeats aren't last time's.** The old ranking shows everyone which oils were poured twice, so as many are chosen afresh, at random.
+- **Oils that match are entered once.** A contest from before rule 6 may have some. The first is entered, and the steward is told of the rest, which they can register under other names. Refusing would have left no way to run it again, since a closed contest can't be corrected.
+- **A grower whose invitation was withdrawn after closing has no account to name.** Their oil is entered under their name alone, and the steward is told.
 
 ## Rules that always hold
 
 ### Who may do what
 - **An admin** makes people stewards, and is one too. Being an admin shows them nothing of another steward's contest.
-- **A steward** starts a contest, and is the only one who can run it: register oils, choose the repeats and the flights, seat judges, open the tasting, serve each flight and close it. A contest never changes stewards, so if its steward is demoted or disabled, it waits until they're restored.
+- **A steward** starts a contest, and is the only one who can run it: register oils, choose the repeats and the flights, seat judges, open the tasting, serve each flight, close it and run it again. A contest never changes stewards, so if its steward is demoted or disabled, it waits until they're restored.
 - **A judge** is anyone whom the steward has seated. They score the coded glasses, and hand in their card, a flight at a time if there are flights.
 - **A grower** whose account is named on an oil sees that it's entered, and after closing what the panel noticed in it.
 - **Anyone signed in** sees which contests there are, and the ranking of a closed one. A visitor sees nothing.
@@ -20,7 +23,7 @@ There are none.
 
 ### The tasting
 5. The steward can't judge their own contest. Nor can a grower who has an oil in it, which the app can tell only if their account is named on it. Until closing, every judge and every named grower has an account, so their invitation can't be withdrawn.
-6. Every oil is poured once or twice, and no two glasses share a code. No registration or correction makes two of a contest's oils *match,* which is to have the same name, variety and grower's name, ignoring case and extra spaces. The grower's account plays no part.
+6. Every oil is poured once or twice, and no two glasses share a code. No registration, correction or running again makes two of a contest's oils *match,* which is to have the same name, variety and grower's name, ignoring case and extra spaces. The grower's account plays no part.
 7. A tasting opens with at least two oils, one repeat and two judges. From then on no oil is added or withdrawn, and no glass changes.
 8. Only a seated judge scores, only in their own name, and only while the tasting is open and they hold their card.
 9. A card is handed in only with every glass scored, and only if what's saved is what its judge was looking at. The steward can't then throw it out. With flights, each is handed in that way, and the card is in once the last one is.
@@ -43,6 +46,12 @@ A contest is one sitting unless its steward chooses flights, with a limit of 3 t
 20. A judge never goes back to an earlier flight, even by being excused and seated again. Once they've been shown a later one, their earlier scores and flavors never change, and nobody is sent them before closing.
 21. The same scores give the same ranking and votes, with flights or without.
 
+### Running a contest again
+22. Only its own steward runs a contest again, and only once it has closed. Each time starts a separate contest that's taking entries, and a refusal starts nothing. Nothing that's done to the new one changes the old.
+23. The new contest has the same oils, with their varieties, growers and growers' accounts, as far as rules 5 and 6 allow. It has the same limit for flights, or one sitting, and the panel as it was at closing, without any judge whose account is disabled.
+24. It has as many glasses as the old one. Their codes, which oils are poured twice and the flights are all drawn afresh, so the old ones say nothing about them.
+25. No score, flavor, hand-in or vote carries over. A judge's votes come only from their card in that contest.
+
 ## Other rules that people will notice
 - Glass codes are drawn at random from 100 to 999, so a contest takes at most 450 oils. Within a flight or a single sitting, glasses are served in the order of their codes. In one sitting, a repeat may happen to stand next to its twin.
 - Every way of filling the flights that rule 16 allows is equally likely. So a flight with one more glass holds a repeat a little more often, and a new draw may happen to match the last.
@@ -51,6 +60,8 @@ A contest is one sitting unless its steward chooses flights, with a limit of 3 t
 - A judge who has handed in a flight is told to rest, and the next appears when it's served. If it's served already, they're asked to confirm, and a hand-in from a screen that didn't know that is refused.
 - After closing, a judge sees their whole card, in the order of the codes, and their report names the flight of each of a repeat's glasses.
 - The steward's checklist says that a panel of two gets places and no scores.
+- **Run it again** is on a closed contest's results. The name and the press start out as the old ones, and the day is blank. The steward is told of any judge or oil that was left off, and of any oil that lost its grower's account, in notices that stay until they're dismissed. The contest starts even with too few judges to open.
+- When a contest is run again, every oil is equally likely to be a repeat, even one that was last time. If a matching oil is left off, more of the others are poured twice to make up the glasses, as far as they can. A grower whose account is disabled stays named on their oil.
 - A contest's day is only shown. Nothing opens or closes by the clock.
 - Any judge whose repeats match gets three votes, even one who gives nearly every glass the same score.
 - The steward can correct all of an oil's details until closing, and no record is kept. A grower's account has to be named before closing.
