@@ -1,7 +1,7 @@
 // How the glasses are shared out among flights, with a repeat's two glasses apart.
-import sha256
 import ../share/scale { FlightLimit }
 import ./glasses { Code, Pour }
+import ./lots { Lots, Seed }
 
 pub type FlightNumber = Size where it >= 1
 
@@ -40,29 +40,12 @@ pub fn draw(pours: [Pour], limit: FlightLimit, seed: Seed) -> Flights {
 
   // Going round the flights gives any spare places to the first ones.
   var places = List.filled_by(codes.size, i => i % count + 1)
-  var lots = Lots { seed }
+  var drawing = Lots(seed)
   loop {
-    for i in 1..places.size { places.swap(i, lots.below(i + 1)) }
+    drawing.shuffle(edit places)
     var by_glass = Map<Code, Int>()
     for i, code in codes { by_glass[code] = places[i] }
     flights = Flights { limit, count, by_glass }
     if pours.all(pour => flights.suit(pour)) { return flights }
   }
-}
-
-// A transaction can't draw random numbers, and doesn't know how many it will need, so it makes them
-// from one of these.
-pub data Seed { bytes: List<u8> }
-
-pub fn new_seed() -> Seed { Seed { bytes: Random.bytes(32) } }
-
-// The flights are a secret, so these are hashes, and not `random`'s numbers, which can be
-// predicted.
-type Lots { seed: Seed, used: Int = 0, hash: [u8; 32] = [0; 32] }
-
-fn Lots.below(edit self, bound: Int) -> Int {
-  at = @used % 8 * 4
-  if at == 0 { @hash = sha256.sha256(concat([@seed.bytes, "{@used}"])) }
-  @used += 1
-  Int(@hash.le32(at) else panic("a hash has eight of these")) % bound
 }

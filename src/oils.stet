@@ -5,8 +5,8 @@ import server/private_rows { Private }
 import ../share/varieties { Variety }
 import ./access
 import ./account
-import ./flights { Seed }
 import ./glasses { Code, max_oils, Pour }
+import ./lots { Seed }
 import ./sealed
 import ./soundness
 import ./state { Name, Oil, OilKey, State }
@@ -58,7 +58,7 @@ export query list(user: User, db: State, contest_id: Text) -> List<Registered> {
 
 // A transaction can't draw random numbers, so this draws them and leaves the rest to `save`.
 export mutation register(_user: User, contest_id: Text, entry: Entry) -> After<Registration, Text> {
-  After(Registration { contest_id, entry, lot: glasses.draw_lot(), seed: flights.new_seed() })
+  After(Registration { contest_id, entry, lot: glasses.draw_lot(), seed: lots.new_seed() })
 }
 
 data Registration { contest_id: Text, entry: Entry, lot: Size, seed: Seed }
@@ -99,7 +99,7 @@ export mutation set_repeat(
     oil_id,
     is_repeat,
     lot: glasses.draw_lot(),
-    seed: flights.new_seed(),
+    seed: lots.new_seed(),
   })
 }
 
@@ -152,7 +152,7 @@ export mutation withdraw(
   contest_id: Text,
   seen: Seen<Registered>,
 ) -> After<Withdrawal, ()> {
-  After(Withdrawal { contest_id, seen, seed: flights.new_seed() })
+  After(Withdrawal { contest_id, seen, seed: lots.new_seed() })
 }
 
 data Withdrawal { contest_id: Text, seen: Seen<Registered>, seed: Seed }

@@ -5,8 +5,9 @@ import ../share/scale { FlightLimit, min_judges, min_oils }
 import ../share/varieties { Variety }
 import ./access
 import ./account
-import ./flights { Seed }
+import ./flights
 import ./glasses { Code, Pour }
+import ./lots { Seed }
 import ./sealed
 import ./soundness
 import ./state { Contest, SeatKey, State }
@@ -20,7 +21,7 @@ export mutation choose_flights(
   contest_id: Text,
   change: Edit<Serving>,
 ) -> After<FlightChoice, Serving> {
-  After(FlightChoice { contest_id, change, seed: flights.new_seed() })
+  After(FlightChoice { contest_id, change, seed: lots.new_seed() })
 }
 
 data FlightChoice { contest_id: Text, change: Edit<Serving>, seed: Seed }

@@ -1,0 +1,22 @@
+// Random numbers for a transaction, which can't draw its own and may not know how many it will need.
+import sha256
+
+pub data Seed { bytes: List<u8> }
+
+pub fn new_seed() -> Seed { Seed { bytes: Random.bytes(32) } }
+
+// What's drawn is a secret, so these are hashes, and not `random`'s numbers, which can be predicted.
+pub type Lots { seed: Seed, used: Int = 0, hash: [u8; 32] = [0; 32] }
+
+pub fn Lots.new(seed: Seed) -> Lots { Lots { seed } }
+
+fn Lots.below(edit self, bound: Int) -> Int {
+  at = @used % 8 * 4
+  if at == 0 { @hash = sha256.sha256(concat([@seed.bytes, "{@used}"])) }
+  @used += 1
+  Int(@hash.le32(at) else panic("a hash has eight of these")) % bound
+}
+
+pub fn Lots.shuffle<T>(edit self, edit items: List<T>) {
+  for i in 1..items.size { items.swap(i, @below(i + 1)) }
+}
