@@ -1,4 +1,5 @@
 // The coded glasses, and which oil goes into which.
+import ./lots { Lots, Seed }
 
 pub type Code = Int where 100 <= it <= 999
 
@@ -38,3 +39,20 @@ pub fn unused_code(pours: [Pour], lot: Size) -> Code {
 
 // This is so much larger than the number of codes that each is as good as equally likely.
 pub fn draw_lot() -> Size { Random.below(1 << 50) }
+
+// Pours the oils into this many glasses, or as near as once or twice each allows. The codes and the
+// repeats are drawn at random. It's given only a number, so it can't echo an earlier pouring.
+pub fn pour_afresh(oil_ids: [Text], glass_count: Int, seed: Seed) -> List<Pour> {
+  require oil_ids.size <= max_oils
+
+  var codes = List.filled_by(2 * max_oils, i => Code(100 + i))
+  var is_repeat = List.filled_by(oil_ids.size, i => oil_ids.size + i < glass_count)
+  var drawing = Lots(seed)
+  drawing.shuffle(edit codes)
+  drawing.shuffle(edit is_repeat)
+  List.filled_by(oil_ids.size, i => Pour {
+    oil_id: oil_ids[i],
+    first: codes[2 * i],
+    second: if is_repeat[i] { codes[2 * i + 1] } else { none },
+  })
+}
