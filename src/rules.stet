@@ -15,12 +15,17 @@ pub fn only_its_steward_runs_it(before: State, after: State, user_id: Str) -> Bo
     (old_contest is none or old_contest?.steward_id == user_id)
       and (new_contest is none or new_contest?.steward_id == user_id)
   })
-    and after.oils.all_changes(before.oils, (key, _, _) => is_run_by(before, key.0, user_id))
-    and after.pours.all_changes(before.pours, (key, _, _) => is_run_by(before, key.0, user_id))
-    and after.flights.all_changes(before.flights, (id, _, _) => is_run_by(before, id, user_id))
+    and after.oils.all_changes(before.oils, (key, _, _) => runs(before, after, key.0, user_id))
+    and after.pours.all_changes(before.pours, (key, _, _) => runs(before, after, key.0, user_id))
+    and after.flights.all_changes(before.flights, (id, _, _) => runs(before, after, id, user_id))
     and after.seats.all_changes(before.seats, (key, old_seat, new_seat) => {
-      (old_seat is none) == (new_seat is none) or is_run_by(before, key.0, user_id)
+      (old_seat is none) == (new_seat is none) or runs(before, after, key.0, user_id)
     })
+}
+
+// A contest that's being run again gets its rows in the change that starts it.
+fn runs(before: State, after: State, contest_id: Str, user_id: Str) -> Bool {
+  is_run_by(if before.contests.has(contest_id) { before } else { after }, contest_id, user_id)
 }
 
 fn is_run_by(db: State, contest_id: Str, user_id: Str) -> Bool {

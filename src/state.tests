@@ -69,6 +69,17 @@ test "only its steward runs a contest" {
   expect broken_by(each("salma", "ali"), before, db => db.contests.put("c", handed_over)) == rule
 }
 
+test "a contest can get its rows as it's started, but only from its steward" {
+  (rule, started) = ("only its steward runs a contest", state_at(:preparing))
+  before = State { names: copy started.names }
+  expect broken_by("salma", before, db => { db = copy started }) == ""
+  expect broken_by("ali", before, db => { db = copy started }) == rule
+  expect broken_by("salma", before, db => {
+    db.contests.put("d", contest_at(:preparing))
+    db.seats.put(("c", "ali"), Seat {})
+  }) == rule
+}
+
 test "every oil is poured, in secret" {
   (rule, before) = ("every oil is poured, in secret", state_at(:preparing))
   expect broken_by("salma", before, db => add_oil(edit db, new_pour())) == ""
