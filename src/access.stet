@@ -93,6 +93,16 @@ pub fn while_preparing(db: State, user: User, id: Str) -> Contest {
   found
 }
 
+// Returns the contest if the user ran it, and it has closed.
+pub fn once_closed(db: State, user: User, id: Str) -> Contest {
+  found = as_steward(db, user, id)
+  if found.stage is not :closed {
+    fail calls.invalid("Only a closed contest can be run again.")
+  }
+
+  found
+}
+
 // ## Glasses
 
 // Which oil is in which glass.

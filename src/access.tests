@@ -83,7 +83,7 @@ test "only a steward can tell what a member's email address is" with scenarios {
 
 const only_for_stewards = """
   /_calls/contests/* /_calls/oils/* /_calls/panel/* /_calls/tasting/* /_calls/closing/*
-  except /_calls/contests/list /_calls/contests/get
+  /_calls/rerun/* except /_calls/contests/list /_calls/contests/get
   """
 
 // List what a lower role may use after `except`, so that a route that's added later is refused too.

@@ -10,6 +10,7 @@ import ./oils
 import ./overview
 import ./panel
 import ./people
+import ./rerun
 import ./reset
 import ./results
 import ./scoring
@@ -33,6 +34,7 @@ pub fn add(edit router: backend.Router) {
   overview.add_routes(edit router)
   panel.add_routes(edit router)
   people.add_routes(edit router)
+  rerun.add_routes(edit router)
   reset.add_routes(edit router)
   results.add_routes(edit router)
   scoring.add_routes(edit router)
