@@ -1,5 +1,6 @@
 import calls { Edit, Seen }
 import tasks
+import server/saved_state
 import server/scenarios { TestClient }
 import ../share/scale { Score }
 import ./account { signed_in }
@@ -12,6 +13,7 @@ import ./overview
 import ./people { invited }
 import ./results
 import ./scoring
+import ./state { contest_at }
 import ./village {
   ali_card, bechir_card, closed_prize, dorra_card, empty_prize, entry, open_prize, Prize,
   ready_prize, Taster, taster,
@@ -74,7 +76,8 @@ test "the new contest is set up like the old one, and opens with no other step" 
     (prize, started) = run_again(last.prize)
     summary = prize.steward.send(Server.contests.get(prize.id))
     expect summary.details == details("Harvest Prize 2028", "2028-01-08")
-    expect summary.stage is :preparing and started == Started { id: prize.id, disabled_judges: [] }
+    expect summary.stage is :preparing
+    expect started.disabled_judges + started.matching_oils + started.unclaimed_oils == []
     expect entries(prize) == entries(last.prize) and judges(prize) == ["Ali", "Bechir", "Dorra"]
     expect prize.lineup().flights?.limit == 3 and prize.flights().map(it => it.size) == [3, 2]
     expect last.habib.client.send(Server.overview.get(prize.id)) == :waiting(["Baraka"])
@@ -170,6 +173,55 @@ test "a disabled judge is left off and named, even if too few are left to open" 
     _ = second.seat("Farid")
     second.open_tasting()
   })
+}
+
+// Zitouna's grower never accepted his invitation, and it was withdrawn after closing.
+fn with_withdrawn_grower() -> (Prize, Taster) {
+  (prize, ali, bechir) = ready_prize()
+  salma = prize.steward
+  salma.send(Server.people.invite("Ghazi", "ghazi@example.com", :member))
+  ghazi =
+    salma.send(Server.people.list()).first_where(it => it.is_invited) else panic("he's listed")
+  _ = prize.register("Zitouna", grower_id: ghazi.id)
+  prize.open_tasting()
+  for judge in [ali, bechir] { prize.hand_in(judge, [12; 5]) }
+  prize.close()
+  salma.send(Server.people.withdraw(ghazi.id))
+  (prize, bechir)
+}
+
+test "an oil whose grower's invitation was withdrawn is entered without an account" {
+  play(() => {
+    (last, _) = with_withdrawn_grower()
+    (prize, started) = run_again(last)
+    expect entries(prize) == ["Amber", "Baraka", "Chams", "Zitouna"].map(name => entry(name))
+    expect started.unclaimed_oils == ["Zitouna"] and entries(last)[3].grower_id is not none
+    prize.open_tasting()
+  })
+}
+
+// No scene can save such oils, so this calls the change's parts and the rules directly.
+test "oils that an earlier release let match are entered once, in as many glasses as can be" {
+  (glass_count, expected) = each((5, 5), (6, 6), (8, 6))
+  var before = State {}
+  before.contests.put("last", contest_at(:closed))
+  for i, name in ["Amber", "Baraka", " AMBER", "Chams"] {
+    before.oils.put(("last", "{i}"), Oil {
+      name,
+      variety: :blend,
+      grower: "Habib",
+      grower_id: none,
+    })
+  }
+
+  var db = copy before, tx = saved_state.fake_tx("salma", Moment.epoch())
+  db.contests.put("new", contest_at(:preparing))
+  (matching, _) = enter_oils(edit db, edit tx, "last", "new")
+  pours = pour_oils(edit db, "salma", "new", glass_count, lots.new_seed())
+  saved_state.run_rules(before, db, edit tx)
+  expect tx.broken_rule is none and matching == [" AMBER"]
+  expect pours.map(pour => db.oil_in("new", pour).name) == ["Amber", "Baraka", "Chams"]
+  expect glasses.serving_order(pours).size == expected
 }
 
 test "only its own steward runs a contest again, and only while they're a steward" {
