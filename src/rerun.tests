@@ -1,5 +1,6 @@
 import calls { Edit, Seen }
 import tasks
+import test_tabs { BrowserTab, css }
 import server/saved_state
 import server/scenarios { TestClient }
 import ../share/scale { Score }
@@ -301,5 +302,74 @@ test "two screens that run it again as a judge is disabled each get a whole cont
 
       expect contest_count(last.steward) == 3
     })
+  })
+}
+
+// ## Through the page
+
+fn fill_in(tab: BrowserTab) {
+  tab.click("Run it again")
+  tab.type("Name", "Harvest Prize 2028")
+  tab.type("Day", "2028-01-08")
+}
+
+// The oldest comes first.
+fn notices(tab: BrowserTab) -> List<Text> {
+  tab.texts(css("[data-kind=warning]")).map(text => text.replace(" ×", "")).reversed()
+}
+
+test "the steward runs it again from the results, and opens it at once" with test_tabs {
+  play(() => {
+    last = last_year()
+    tab = last.prize.open(last.prize.steward)
+    tab.click("Run it again")
+    expect [tab.value("Name"), tab.value("Press"), tab.value("Day")]
+      == ["Harvest Prize", "Maasra Ben Salem", ""]
+    tab.type("Day", "2028-01-08")
+    tab.type("Name", " ")
+    tab.click("Start the contest")
+    expect tab.is_visible("Enter a name of up to 100 characters.")
+    expect contest_count(last.prize.steward) == 1
+
+    tab.type("Name", "Harvest Prize 2028")
+    tab.click("Start the contest")
+    expect tab.texts(css("h1")) == ["Harvest Prize 2028"] and tab.is_visible("Taking entries")
+    expect tab.is_visible("Maasra Ben Salem · January 8, 2028 · Steward: Salma")
+    expect tab.texts(css(".checklist .muted")) == ["4 registered", "1 chosen", "3 seated"]
+    expect notices(tab) == [] and not tab.is_visible("Run it again")
+    expect last.habib.client.open_tab(tab.address()).is_visible("You've entered Baraka.")
+
+    tab.click("Open the tasting")
+    tab.click("Open it")
+    card = last.ali.client.open_tab("{tab.address()}/card")
+    expect card.is_visible("Flight 1 of 2") and card.count(css(".tray-score.blank")) == 3
+  })
+}
+
+test "only a closed contest's own steward is offered it" with test_tabs {
+  play(() => {
+    (last, ali, _) = closed_prize()
+    for person in [ali.client, signed_in("admin")] {
+      tab = last.open(person)
+      expect tab.is_visible("The full ranking") and not tab.is_visible("Run it again")
+    }
+  })
+}
+
+test "the steward is told what was left off, once the contest has started, whatever the network does"
+    with test_tabs {
+  play(() => {
+    (last, bechir) = with_withdrawn_grower()
+    last.steward.send(Server.people.set_disabled(bechir.id, true))
+    tab = last.open(last.steward)
+    fill_in(tab)
+    tab.set_network(each(:ok, :lost_request(1), :lost_reply(1), :repeat(5s)))
+    tab.click("Start the contest")
+    scenarios.wait(45s)
+    expect notices(tab) == [
+      "Left off the panel, with a disabled account: Bechir.",
+      "Entered without the grower's account, which no longer exists: Zitouna.",
+    ]
+    expect contest_count(last.steward) == 2 and tab.is_disabled("Open the tasting")
   })
 }

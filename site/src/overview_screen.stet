@@ -6,6 +6,7 @@ import ./contest_frame { ContestFrame }
 import ./drawings { Glass, Sprig }
 import ./explainer { HowItWorks }
 import ./ranking { Results }
+import ./run_again { RunAgain }
 import ./steward_desk { Checklist, FlightProgress, TastingProgress }
 
 view OverviewScreen(id: Text) at "/contests/{id}" in ContestFrame {
@@ -26,7 +27,10 @@ view OverviewScreen(id: Text) at "/contests/{id}" in ContestFrame {
       steward={@contest.steward}
       is_tasting={@contest.stage is :tasting}
     />
-    :closed(ranking) => <Results ranking={ranking}/>
+    :closed(ranking) => {
+      if @contest.part is :steward { <RunAgain contest={@contest}/> }
+      <Results ranking={ranking}/>
+    }
   }
   <HowItWorks/>
 }
