@@ -1,11 +1,13 @@
-// Random numbers for a transaction, which can't draw its own and may not know how many it will need.
+// Random numbers for a transaction, which can't draw its own and may not know how many it will
+// need.
 import sha256
 
 pub data Seed { bytes: List<u8> }
 
 pub fn new_seed() -> Seed { Seed { bytes: Random.bytes(32) } }
 
-// What's drawn is a secret, so these are hashes, and not `random`'s numbers, which can be predicted.
+// What's drawn is a secret, so these are hashes, and not `random`'s numbers, which can be
+// predicted.
 pub type Lots { seed: Seed, used: Int = 0, hash: [u8; 32] = [0; 32] }
 
 pub fn Lots.new(seed: Seed) -> Lots { Lots { seed } }

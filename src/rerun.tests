@@ -5,7 +5,6 @@ import server/saved_state
 import server/scenarios { TestClient }
 import ../share/scale { Score }
 import ./account { signed_in }
-import ./closing
 import ./consistency
 import ./contests { details }
 import ./main { play }

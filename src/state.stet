@@ -48,12 +48,15 @@ fn name_key(name: Str) -> Text { unicode.words(unicode.name_key(name)).join(" ")
 // A contest's id and an oil's.
 pub type OilKey = (Text, Text)
 
-// An oil is found by its contest's id and its grower's.
-pub data OilIndexes { grower: store.Index<(Text, Text)> }
+// An oil is found by its contest's id and its grower's, or by that id and the names in its
+// identity.
+pub data OilIndexes { grower: store.Index<(Text, Text)>, names: store.Index<(Text, Text, Text)> }
 
 pub OilIndexes is store.Indexes<OilKey, Oil> {
   fn add_keys(edit self, key: OilKey, oil: Oil) {
     if oil.grower_id is some(grower_id) { @grower.add((key.0, grower_id)) }
+    (name, _, grower) = oil.identity()
+    @names.add((key.0, name, grower))
   }
 }
 
@@ -157,8 +160,8 @@ pub fn State.has_match(self, key: OilKey, oil: Oil) -> Bool {
   }
 
   identity = oil.identity()
-  @oils.all()
-    .under(key.0)
+  @oils
+    .all_with_key(it => it.names, (key.0, identity.0, identity.2))
     .to_list()
     .any(((other, saved)) => other != key and saved.identity() == identity)
 }

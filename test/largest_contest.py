@@ -2,7 +2,8 @@
 """Runs the largest contest through the built server, and checks its ranking with exact fractions.
 
 It has 450 oils that are all poured twice, which uses every glass code. It's run in one sitting,
-and then in 75 flights of 12, which are drawn again as each glass is added.
+and then in 75 flights of 12, which are drawn again as each glass is added. Each is then run
+again, and opened.
 """
 import http.client
 import json
@@ -19,6 +20,9 @@ from fractions import Fraction
 OILS = 450
 PORT = int(os.environ["PORT"])
 PASSWORD = "a-long-password"
+
+# With an oil's number, this is as long as a name can be. Such names are the slowest to compare.
+LONG_NAME = ("زَيْت Été " * 10)[:97]
 
 # The most that each judge's second score for an oil is off by, and the votes that this earns.
 JUDGES = [(1, 3), (4, 2), (10, 1)]
@@ -80,9 +84,9 @@ def invite_judge(steward, email, log):
     return judge_id, signed_in(email)
 
 
-def register_oils(steward, contest_id):
+def register_oils(steward, contest_id, name):
     for number in range(OILS):
-        entry = {"name": f"Oil {number}", "grower": "Grower", "grower_id": None}
+        entry = {"name": f"{name}{number:03}", "grower": name, "grower_id": None}
         oil_id = steward.call("oils/register", contest_id=contest_id, entry=entry)
         steward.call("oils/set_repeat", contest_id=contest_id, oil_id=oil_id, is_repeat=True)
     one_more = entry | {"name": "One too many"}
@@ -124,13 +128,13 @@ def open_tasting(steward, contest_id, oils, limit):
     return flights
 
 
-def run_contest(steward, panel, limit):
+def run_contest(steward, panel, limit, name):
     details = {"name": "Prize", "press": "Press", "day": "2027-03-06"}
     contest_id = steward.call("contests/start", details=details)
     if limit:
         change = {"was": {}, "now": {"limit": limit}}
         steward.call("tasting/choose_flights", contest_id=contest_id, change=change)
-    oils = register_oils(steward, contest_id)
+    oils = register_oils(steward, contest_id, name)
     for judge_id, _ in panel:
         steward.call("panel/seat", contest_id=contest_id, judge_id=judge_id)
 
@@ -160,6 +164,19 @@ def run_contest(steward, panel, limit):
         assert standing["score"] == math.floor(score + Fraction(1, 2))
     for judge, (_, votes) in zip(judges, JUDGES):
         assert judge.call("consistency/mine", contest_id=contest_id)["votes"] == votes
+    return contest_id
+
+
+def run_again(steward, last_id, limit):
+    details = {"name": "Again", "press": "Press", "day": "2028-03-04"}
+    started = time.monotonic()
+    contest_id = steward.call("rerun/start", contest_id=last_id, details=details)["id"]
+    print(f"Running {OILS} oils again took {time.monotonic() - started:.2f} s.")
+
+    old_oils, oils = (steward.call("oils/list", contest_id=id) for id in [last_id, contest_id])
+    assert [oil["entry"] for oil in oils] == [oil["entry"] for oil in old_oils]
+    assert sum(new["codes"][0] == old["codes"][0] for new, old in zip(oils, old_oils)) < 15
+    open_tasting(steward, contest_id, oils, limit)
 
 
 random.seed(1)
@@ -177,8 +194,8 @@ with tempfile.TemporaryDirectory() as folder, open(f"{folder}/log", "w") as log:
         wait_for(is_serving)
         steward = signed_in("admin@example.com")
         panel = [invite_judge(steward, f"{n}@example.com", log.name) for n in range(len(JUDGES))]
-        for limit in [None, 12]:
-            run_contest(steward, panel, limit)
+        for limit, name in [(None, "Oil "), (12, LONG_NAME)]:
+            run_again(steward, run_contest(steward, panel, limit, name), limit)
     finally:
         server.terminate()
         server.wait()

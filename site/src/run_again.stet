@@ -15,7 +15,9 @@ pub view RunAgain(contest: Summary) {
     <button on.click={@is_asking = true}><Icon name={icons.rotate_cw}/>"Run it again"</button>
     <span class="muted">"Start a new contest with these oils and this panel."</span>
   </div>
-  if @is_asking { <RunAgainDialog contest={contest} on.close={@is_asking = false}/> }
+  if @is_asking {
+    <RunAgainDialog contest={contest} on.close={@is_asking = false}/>
+  }
 }
 
 view RunAgainDialog(contest: Summary, on.close) {
@@ -55,5 +57,7 @@ fn tell_what_changed(started: Started) {
 
 // Nothing else records this, so it stays until it's dismissed.
 fn warn(what: Str, names: [Text]) {
-  if not names.is_empty() { toasts.show("{what}: {names.join(", ")}.", kind: :warning, duration: 0s) }
+  if not names.is_empty() {
+    toasts.show("{what}: {names.join(", ")}.", kind: :warning, duration: 0s)
+  }
 }
