@@ -1,5 +1,6 @@
 // The coded glasses, and which oil goes into which.
 import ./lots { Lots, Seed }
+import ./soundness
 
 pub type Code = Int where 100 <= it <= 999
 
@@ -40,19 +41,33 @@ pub fn unused_code(pours: [Pour], lot: Size) -> Code {
 // This is so much larger than the number of codes that each is as good as equally likely.
 pub fn draw_lot() -> Size { Random.below(1 << 50) }
 
-// Pours the oils into this many glasses, or as near as once or twice each allows. The codes and the
+// Pours the oils into this many glasses, or else twice each if that is fewer. The codes and the
 // repeats are drawn at random. It's given only a number, so it can't echo an earlier pouring.
 pub fn pour_afresh(oil_ids: [Text], glass_count: Int, seed: Seed) -> List<Pour> {
-  require oil_ids.size <= max_oils
+  require oil_ids.size <= max_oils, oil_ids.size <= glass_count
 
+  claim result.size == oil_ids.size and every i, pour in result { pour.oil_id == oil_ids[i] }
+  claim if glass_count <= 2 * oil_ids.size {
+    result.size + result.count(pour => pour.second is not none) == glass_count
+  }
+
+  claim every i, one in result {
+    every j, other in result { i == j or soundness.share_no_glass(one, other) }
+  }
+
+  repeats = min(glass_count - oil_ids.size, oil_ids.size)
+  var is_repeat = List.filled(repeats, true) + List.filled(oil_ids.size - repeats, false)
   var codes = List.filled_by(2 * max_oils, i => Code(100 + i))
-  var is_repeat = List.filled_by(oil_ids.size, i => oil_ids.size + i < glass_count)
   var drawing = Lots(seed)
-  drawing.shuffle(edit codes)
   drawing.shuffle(edit is_repeat)
-  List.filled_by(oil_ids.size, i => Pour {
+  drawing.shuffle(edit codes)
+  pours = List.filled_by(oil_ids.size, i => Pour {
     oil_id: oil_ids[i],
     first: codes[2 * i],
     second: if is_repeat[i] { codes[2 * i + 1] } else { none },
   })
+
+  prove is_repeat.count(it => it) == repeats
+  prove pours.map(pour => pour.second is not none) == is_repeat
+  pours
 }

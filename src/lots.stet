@@ -20,5 +20,7 @@ fn Lots.below(edit self, bound: Int) -> Int {
 }
 
 pub fn Lots.shuffle<T>(edit self, edit items: List<T>) {
+  claim is_permutation(items, old items)
+
   for i in 1..items.size { items.swap(i, @below(i + 1)) }
 }

@@ -1,14 +1,18 @@
 // Starting a new contest that's set up like a closed one.
 import server/backend { After, Tx, User }
+import server/members { Members }
 import server/private_rows { Private }
+import server/store
+import ../share/varieties { Variety }
 import ./access
 import ./account
 import ./contests { Details }
 import ./flights
-import ./glasses { Pour }
+import ./glasses
 import ./lots { Seed }
-import ./panel
-import ./state { Oil, OilKey, State }
+import ./sealed
+import ./soundness
+import ./state { Name, Oil, OilIndexes, OilKey, Seat, SeatKey, State }
 
 // The new contest's id, and the names of what couldn't be carried over.
 pub data Started {
@@ -26,54 +30,308 @@ data Rerun { contest_id: Text, details: Details, pour_seed: Seed, flight_seed: S
 
 Rerun is backend.Change {
   fn save(self, user: User, edit db: State, edit tx: Tx) -> Started {
-    last = access.once_closed(db, user, @contest_id)
-    id = contests.start(user, edit db, edit tx, @details)
-    (matching_oils, unclaimed_oils) = enter_oils(edit db, edit tx, @contest_id, id)
-
-    // The old ranking shows everyone its codes and its repeats, so only their number is kept.
-    pours = pour_oils(edit db, user.id, id, last.codes.size, @pour_seed)
-    if access.all_flights(db, user, @contest_id)?.limit is some(limit) {
-      db.flights.put(id, flights.draw(pours, limit, @flight_seed))
+    claim succeeds == access.is_running(old db, user, @contest_id, :closed)
+    claim if succeeds {
+      (old db).contests.row(result.id) is none
+        and access.is_running(db, user, result.id, :preparing)
     }
 
-    var disabled_judges = List<Text>()
-    for (_, judge_id) in db.seats.keys_in(:under(@contest_id)) {
-      if tx.members.get(judge_id)?.disabled == false {
-        panel.seat(user, edit db, id, judge_id)
-      } else {
-        disabled_judges.push(account.name_of(db, judge_id))
+    claim if succeeds { has_same_oils(db.oils, db.names, @contest_id, result.id) }
+    claim if succeeds { has_same_panel(db.seats, tx.members, @contest_id, result.id) }
+    claim if succeeds {
+      db.flights.row(result.id)?.limit == db.flights.row(@contest_id)?.limit
+    }
+
+    // No score, flavor, hand-in or vote carries over.
+    claim identical(db.scores, (old db).scores) and identical(db.flavors, (old db).flavors)
+    claim identical(db.flights_in, (old db).flights_in)
+    claim identical(db.counted_votes, (old db).counted_votes)
+
+    // The proof of `State.rules` needs these.
+    claim if succeeds and db.flights.row(result.id) is some(drawn) {
+      every pour in sealed.pours(db, result.id) { drawn.suit(pour) }
+    }
+
+    claim if soundness.is_sound(old db) and succeeds { soundness.pours_are_filed(db) }
+    claim if soundness.is_sound(old db) and succeeds { soundness.glasses_are_apart(db.pours) }
+    claim if soundness.is_sound(old db) and succeeds { soundness.repeats_are_apart(db) }
+    claim if succeeds { soundness.keeps_draws(old db, db) }
+
+    last = access.once_closed(db, user, @contest_id)
+    limit = access.all_flights(db, user, @contest_id)?.limit
+    id = contests.start(user, edit db, edit tx, @details)
+    if has_rows(db, id) { panic("a new id has no rows") }
+    entered = enter_oils(edit db.oils, db.names, edit tx, @contest_id, id)
+
+    // The old ranking shows everyone its codes and its repeats, so only their number is kept.
+    pour_oils(edit db.pours, user.id, id, entered.ids, last.codes.size, @pour_seed)
+    if limit is some(most) {
+      db.flights.put(id, flights.draw(access.pours(db, user, id), most, @flight_seed))
+    }
+
+    prove every key: OilKey {
+      if key.0 == id
+          and db.flights.row(id) is some(drawn)
+          and sealed.opened(db.pours.row(key)) is some(pour) {
+        drawn.suit(pour)
       }
     }
 
-    Started { id, disabled_judges: disabled_judges.sorted(), matching_oils, unclaimed_oils }
+    left_off = seat_judges(edit db.seats, tx.members, @contest_id, id)
+    check_panel(db, user.id, id)
+    Started {
+      id,
+      disabled_judges: left_off.map(judge_id => account.name_of(db, judge_id)).sorted(),
+      matching_oils: entered.matching,
+      unclaimed_oils: entered.unclaimed,
+    }
   }
 }
 
+fn has_rows(db: State, id: Str) -> Bool {
+  db.oils.count_under(id) > 0
+    or db.pours.count_under(id) > 0
+    or db.seats.count_under(id) > 0
+    or db.flights.has(id)
+}
+
+type Oils = store.Table<OilKey, Oil, store.InMemory, OilIndexes>
+type Names = store.Table<Text, Name>
+type Seats = store.Table<SeatKey, Seat>
+
+data Entered { ids: List<Text>, matching: List<Text>, unclaimed: List<Text> }
+
 // A closed contest may hold what an open one mustn't: oils that an earlier release let match, or
-// the account of a grower whose invitation has since been withdrawn. Returns the names of each
-// kind.
-fn enter_oils(edit db: State, edit tx: Tx, last_id: Str, id: Str) -> (List<Text>, List<Text>) {
-  var matching = List<Text>(), unclaimed = List<Text>()
-  for oil in db.oils.all().under(last_id).values() {
-    key: OilKey = (id, tx.new_id())
-    if db.has_match(key, oil) {
-      matching.push(oil.name)
-    } else if oil.grower_id is some(grower_id) and not db.names.has(grower_id) {
-      unclaimed.push(oil.name)
-      db.oils.insert(key, Oil { ..oil, grower_id: none })
-    } else {
-      db.oils.insert(key, oil)
+// the account of a grower whose invitation has since been withdrawn.
+fn enter_oils(edit oils: Oils, names: Names, edit tx: Tx, last_id: Text, id: Text) -> Entered {
+  proved require id != last_id and has_none_under(oils, id)
+
+  claim oils.has_same_origin(old oils) and differs_only_under(oils, old oils, id)
+  claim every oil_id: Text {
+    (oils.row((id, oil_id)) is not none) == result.ids.has(oil_id)
+  }
+
+  claim has_same_oils(oils, names, last_id, id)
+  claim every key: OilKey {
+    if key.0 == id and oils.row(key)?.grower_id is some(grower_id) {
+      names.row(grower_id) is not none
     }
   }
 
-  (matching, unclaimed)
-}
-
-fn pour_oils(edit db: State, steward_id: Str, id: Str, glass_count: Int, seed: Seed) -> List<Pour> {
-  pours = glasses.pour_afresh(db.oils.keys_in(:under(id)).map(key => key.1), glass_count, seed)
-  for pour in pours {
-    db.pours.insert((id, pour.oil_id), Private(steward_id, pour))
+  claim every a: Text {
+    every b: Text {
+      if a != b and oils.row((id, a)) is some(oil) {
+        oils.row((id, b))?.identity() != oil.identity()
+      }
+    }
   }
 
-  pours
+  last_oils = oils.all().under(last_id).values()
+  (kept, matching) = without_matches(last_oils)
+  prove every was in last_oils {
+    any from: Text { oils.row((last_id, from)) == was }
+  }
+
+  prove every was in kept {
+    any from: Text { oils.row((last_id, from)) == was }
+  }
+
+  ids = List.filled_by(kept.size, _ => tx.new_id())
+  entries = kept.map(oil => Oil {
+    ..oil,
+    grower_id: if is_unclaimed(names, oil) { none } else { oil.grower_id },
+  })
+
+  prove every i, oil in entries {
+    is_carried_over(names, kept[i], oil) and oil.identity() == kept[i].identity()
+  }
+
+  insert_all(edit oils, id, ids, entries)
+  prove every to: Text {
+    if oils.row((id, to)) is some(oil) {
+      any i in 0..ids.size { ids[i] == to and entries[i] == oil }
+    }
+  }
+
+  Entered {
+    ids,
+    matching,
+    unclaimed: kept.filter(oil => is_unclaimed(names, oil)).map(oil => oil.name),
+  }
+}
+
+fn is_unclaimed(names: Names, oil: Oil) -> Bool {
+  oil.grower_id is some(grower_id) and not names.has(grower_id)
+}
+
+// Keeps the first of any oils that match, and also returns the names of the rest.
+fn without_matches(oils: [Oil]) -> (List<Oil>, List<Text>) {
+  claim every i, one in result.0 {
+    every j, other in result.0 { i == j or one.identity() != other.identity() }
+  }
+
+  claim every kept in result.0 { oils.has(kept) }
+  claim every oil in oils {
+    any kept in result.0 { kept.identity() == oil.identity() }
+  }
+
+  var kept = List<Oil>(), left_out = List<Text>(), seen = Set<(Text, Variety, Text)>()
+  for done, oil in oils {
+    invariant every identity: (Text, Variety, Text) {
+      seen.has(identity) == any it in kept { it.identity() == identity }
+    }
+
+    invariant every i, one in kept {
+      every j, other in kept { i == j or one.identity() != other.identity() }
+    }
+
+    invariant every it in kept { oils.has(it) }
+    invariant every i in 0..done { seen.has(oils[i].identity()) }
+
+    if seen.add(oil.identity()) { kept.push(oil) } else { left_out.push(oil.name) }
+  }
+
+  (kept, left_out)
+}
+
+fn pour_oils(
+  edit pours: soundness.Pours,
+  steward_id: Text,
+  id: Text,
+  oil_ids: [Text],
+  glass_count: Int,
+  seed: Seed,
+) {
+  proved require has_none_under(pours, id)
+
+  claim pours.has_same_origin(old pours) and differs_only_under(pours, old pours, id)
+  claim every oil_id: Text { (pours.row((id, oil_id)) is not none) == oil_ids.has(oil_id) }
+  claim every oil_id: Text {
+    if pours.row((id, oil_id)) is some(stored) {
+      stored.owner == steward_id and sealed.opened(some(stored))?.oil_id == oil_id
+    }
+  }
+
+  claim if soundness.glasses_are_apart(old pours) { soundness.glasses_are_apart(pours) }
+
+  poured = glasses.pour_afresh(oil_ids, glass_count, seed)
+  insert_all(edit pours, id, oil_ids, poured.map(pour => Private(steward_id, pour)))
+}
+
+// Returns the ids of the judges who are left off.
+fn seat_judges(edit seats: Seats, accounts: Members, last_id: Text, id: Text) -> List<Text> {
+  proved require id != last_id and has_none_under(seats, id)
+
+  claim seats.has_same_origin(old seats) and differs_only_under(seats, old seats, id)
+  claim has_same_panel(seats, accounts, last_id, id)
+
+  panel = seats.keys_in(:under(last_id)).map(key => key.1)
+  judges = panel.filter(judge_id => accounts.get(judge_id)?.disabled == false)
+  prove every judge_id: Text {
+    panel.has(judge_id) == (seats.row((last_id, judge_id)) is not none)
+  }
+
+  prove every judge_id: Text {
+    judges.has(judge_id) == (panel.has(judge_id) and accounts.get(judge_id)?.disabled == false)
+  }
+
+  insert_all(edit seats, id, judges, List.filled(judges.size, Seat {}))
+  panel.filter(judge_id => not judges.has(judge_id))
+}
+
+// Each of these judges handed in a card beside the same oils, so only a bug could get one refused.
+fn check_panel(db: State, steward_id: Text, id: Text) {
+  claim every key: SeatKey {
+    key.0 != id or db.seats.row(key) is none or may_judge(db, steward_id, key)
+  }
+
+  claim every key: OilKey {
+    if key.0 == id and db.oils.row(key)?.grower_id is some(grower_id) {
+      db.seats.row((id, grower_id)) is none
+    }
+  }
+
+  if not db.seats.keys_in(:under(id)).all(key => may_judge(db, steward_id, key)) {
+    panic("a judge has an account, and is neither the steward nor a grower")
+  }
+}
+
+fn may_judge(db: State, steward_id: Text, seat: SeatKey) -> Bool {
+  seat.1 != steward_id and db.names.has(seat.1) and not db.has_oil_in(seat.0, seat.1)
+}
+
+// `rows` has one for each of `ids`.
+fn insert_all<V: Copy + Owned, By: store.Indexes<(Text, Text), V>>(
+  edit saved: store.Table<(Text, Text), V, store.InMemory, By>,
+  contest_id: Text,
+  ids: [Text],
+  rows: [V],
+) {
+  claim saved.has_same_origin(old saved)
+  claim every i, id in ids { identical(saved.row((contest_id, id)), some(rows[i])) }
+  claim every key: (Text, Text) {
+    (key.0 == contest_id and ids.has(key.1)) or identical(saved.row(key), (old saved).row(key))
+  }
+
+  for done, id in ids {
+    invariant saved.has_same_origin(old saved)
+    invariant every i in 0..done { identical(saved.row((contest_id, ids[i])), some(rows[i])) }
+    invariant every key: (Text, Text) {
+      (key.0 == contest_id and ids.has(key.1)) or identical(saved.row(key), (old saved).row(key))
+    }
+
+    saved.insert((contest_id, id), rows[done])
+  }
+}
+
+// ## For the claims
+
+spec fn has_none_under<V: Copy + Owned, By: store.Indexes<(Text, Text), V>>(
+  saved: store.Table<(Text, Text), V, store.InMemory, By>,
+  contest_id: Str,
+) -> Bool {
+  every key: (Text, Text) { key.0 != contest_id or saved.row(key) is none }
+}
+
+spec fn differs_only_under<V: Copy + Owned, By: store.Indexes<(Text, Text), V>>(
+  after: store.Table<(Text, Text), V, store.InMemory, By>,
+  before: store.Table<(Text, Text), V, store.InMemory, By>,
+  contest_id: Str,
+) -> Bool {
+  every key: (Text, Text) {
+    key.0 == contest_id or identical(after.row(key), before.row(key))
+  }
+}
+
+// Each new oil is an old one. Each old one is there, or else one that matches it is.
+spec fn has_same_oils(oils: Oils, names: Names, last_id: Text, id: Text) -> Bool {
+  (every to: Text {
+    if oils.row((id, to)) is some(oil) {
+      any from: Text {
+        oils.row((last_id, from)) is some(was) and is_carried_over(names, was, oil)
+      }
+    }
+  })
+    and every from: Text {
+      if oils.row((last_id, from)) is some(was) {
+        any to: Text { oils.row((id, to))?.identity() == was.identity() }
+      }
+    }
+}
+
+spec fn is_carried_over(names: Names, was: Oil, oil: Oil) -> Bool {
+  has_account = was.grower_id is some(grower_id) and names.row(grower_id) is not none
+  (oil.name, oil.variety, oil.grower) == (was.name, was.variety, was.grower)
+    and oil.grower_id == if has_account { was.grower_id } else { none }
+}
+
+// Every judge who isn't disabled is back, holding their card, and nobody else is seated.
+spec fn has_same_panel(seats: Seats, accounts: Members, last_id: Text, id: Text) -> Bool {
+  every judge_id: Text {
+    if seats.row((last_id, judge_id)) is not none and accounts.get(judge_id)?.disabled == false {
+      seats.row((id, judge_id))?.has_handed_in == false
+    } else {
+      seats.row((id, judge_id)) is none
+    }
+  }
 }

@@ -18,6 +18,7 @@ import ./village {
   ali_card, bechir_card, closed_prize, dorra_card, empty_prize, entry, open_prize, Prize,
   ready_prize, Taster, taster,
 }
+import ./panel
 
 with scenarios
 
@@ -216,10 +217,11 @@ test "oils that an earlier release let match are entered once, in as many glasse
 
   var db = copy before, tx = saved_state.fake_tx("salma", Moment.epoch())
   db.contests.put("new", contest_at(:preparing))
-  (matching, _) = enter_oils(edit db, edit tx, "last", "new")
-  pours = pour_oils(edit db, "salma", "new", glass_count, lots.new_seed())
+  entered = enter_oils(edit db.oils, db.names, edit tx, "last", "new")
+  pour_oils(edit db.pours, "salma", "new", entered.ids, glass_count, lots.new_seed())
   saved_state.run_rules(before, db, edit tx)
-  expect tx.broken_rule is none and matching == [" AMBER"]
+  pours = sealed.pours(db, "new")
+  expect tx.broken_rule is none and entered.matching == [" AMBER"]
   expect pours.map(pour => db.oil_in("new", pour).name) == ["Amber", "Baraka", "Chams"]
   expect glasses.serving_order(pours).size == expected
 }

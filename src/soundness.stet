@@ -39,7 +39,7 @@ pub spec fn glasses_are_apart(pours: Pours) -> Bool {
   }
 }
 
-spec fn share_no_glass(one: Pour?, other: Pour?) -> Bool {
+pub spec fn share_no_glass(one: Pour?, other: Pour?) -> Bool {
   (some(a), some(b)) = (one, other) else return true
   a.first != b.first
     and a.first != b.second
