@@ -1,12 +1,12 @@
 # Olive Oil Panel Prize
 
-A web app for a village's olive oil contest. The steward registers the growers' oils, and secretly pours a few of them twice. Judges score the coded glasses out of 20 on their phones, and get one, two or three votes by how closely they matched their own scores on the repeats. The glasses come in one sitting, or in flights of up to 3 to 12 with a rest after each, where a repeat's two glasses are in different flights and nobody can look back. At closing everyone sees the ranking, each grower reads what the panel noticed in their oil, and each judge privately sees their own consistency. NOTES.md has the rules.
+A web app for a village's olive oil contest. The steward registers the growers' oils, and secretly pours a few of them twice. Judges score the coded glasses out of 20 on their phones, and get one, two or three votes by how closely they matched their own scores on the repeats. The glasses come in one sitting, or in flights of up to 3 to 12 with a rest after each, where a repeat's two glasses are in different flights and nobody can look back. At closing everyone sees the ranking, each grower reads what the panel noticed in their oil, and each judge privately sees their own consistency. The next year, the steward can start from the same oils and panel. NOTES.md has the rules.
 
 ## Starting it
 
     ADMIN_EMAIL=you@example.com ADMIN_PASSWORD=a-long-password stet run --watch
 
-Open http://127.0.0.1:8081, sign in with those, and press **New contest**. Its first screen lists what to do next, and is where you choose flights and serve them. Judges and growers join with a code that's mailed to them, or by your invitation, and `stet run` prints that mail. On the People screen an admin can make others stewards, and can demote or disable any other admin. The server also starts with no settings, but then nobody can start a contest.
+Open http://127.0.0.1:8081, sign in with those, and press **New contest**. Its first screen lists what to do next, and is where you choose flights and serve them. Once it has closed, **Run it again** on its results starts another like it. Judges and growers join with a code that's mailed to them, or by your invitation, and `stet run` prints that mail. On the People screen an admin can make others stewards, and can demote or disable any other admin. The server also starts with no settings, but then nobody can start a contest.
 
     stet test     # the tests, which need Node 22.15 or later and Chromium; --scripts also needs Python
     stet prove    # the proofs
@@ -35,6 +35,12 @@ Open http://127.0.0.1:8081, sign in with those, and press **New contest**. Its f
 
 **What's accepted.** Seating a judge, opening the tasting, serving a flight, scoring, handing in, taking back and closing are each refused only when a rule says so, and otherwise take effect. Telling whether a screen's flights are out of date is only tested.
 
+**Running a contest again** (src/rerun.stet) is refused unless it has closed and the caller is its steward, and otherwise starts a new one that's taking entries.
+- Every old oil is there, or else one that matches it is. Each new oil has an old one's name, variety and grower, and its grower's account if that's still on the list of names.
+- The panel is the old one without its disabled judges, and each holds their card. The limit for flights is the same, or there's none.
+- No score, flavor, hand-in or vote is added or changed.
+- The new contest keeps the rules above. Two of them hold here because they're checked on every call: that each judge has an account, and that none is the steward or a grower.
+
 **What's handed in** has the same scores and flavors as the card that the judge's page sent with it. That the page sends what it shows is only tested.
 
 **What's sent.** Until closing a judge's card has the glasses of the flight that they're at and no others, and then it has them all. The pouring sheet has every glass in the order of their codes, each with its flight, and the name, variety and grower of the oil that it's counted for. The ranking has each saved place beside its own oil's name, variety and grower, with the winner first. With three or more judges it has the saved score in whole points, with a half rounded up, and with two it has none. A judge's report has the votes that were saved for them, and the gap on their own card.
@@ -56,6 +62,7 @@ Whether closing works, and why not, depends on none of those, except that it tel
 - They cover this release's changes, and suppose that any rows from an earlier release kept the same rules.
 - The secrecy proofs leave alone what's meant to be seen: the list of glass codes, how many glasses a judge has scored, and a closed contest's places and whole points. **Places alone can, rarely, still hint at someone's votes,** and whole points can add to that. On a panel of two, if a judge with one vote gave one oil 20 and another 0, and the second still placed higher, they know that the other judge had more than one.
 - **A judge knows that the glasses in one flight hold different oils,** and how many flights there are. That narrows down where a repeat can be, and in a very small contest it can say more. With flights of two glasses and one, the last glass has to be a repeat. With four oils that are each poured twice in two flights, a judge who knows those numbers knows that flight 2 has the same oils as flight 1. It never says which oil is in a glass. Nor can the app stop a judge from remembering an earlier score, or writing it down.
+- **A contest that's run again starts with as many repeats as last time,** which anyone can count in the old ranking. They aren't told which oils, but if every oil was poured twice then every oil is again, until the steward changes that.
 - The secrecy proofs cover the queries in `secrecy.Query`, with the arguments that are passed to them there. That's every query but the list of people, which reads no contest. A mutation's reply isn't covered, and the tests could miss one that confirms a guess at a score.
 
 ## What's also checked on every change
@@ -66,6 +73,8 @@ The rules about mutations are checked again as each change is saved, apart from 
 - That no mutation but closing gives away a secret in its reply, and that none copies a secret to where others can read it (src/secrets.tests, which tries the queries too).
 - That the log names what a call was about only for the mutations that src/access.tests lists.
 - That glass codes are drawn at random. The proofs would allow codes that gave the repeats away.
+- That a contest that's run again gets fresh codes and repeats, which favor no oil, and has the details that were typed and as many glasses as last time. That pouring fills as many glasses as it's asked to, up to two for each oil, is proved.
+- What the steward is told about the judges, oils and accounts that couldn't be carried over.
 - That flights are drawn at random and favor no place for a repeat, that they're drawn again whenever the glasses or the limit change, and that a draw is always found.
 - That the flights' sizes differ by one at most, with the larger first, and so keep to the limit. That a draw has as few as the limit allows, but at least two, is proved.
 - That the labels and the steward's view of each judge follow the flights.
@@ -73,13 +82,13 @@ The rules about mutations are checked again as each change is saved, apart from 
 - That the other mutations, such as registering an oil or excusing a judge, accept a valid request.
 - The votes in a report on a contest that closed before votes were saved, which are worked out from the card.
 - That a report has the right score, place and flights beside each oil, and the winners that are named in the list of contests.
-- That the built server gets through the largest contest, with 450 oils, in one sitting and in 75 flights.
+- That the built server gets through the largest contest, with 450 oils, in one sitting and in 75 flights, and runs each again.
 - Everything that the screens show, and what happens with lost replies, stale screens, races and restarts.
 
 Whoever can read the server's data folder can read every secret. Its log doesn't name a repeat, a glass or a score, but does show when each call came, so a repeat that's chosen just after its oil is registered could be guessed from it. And the app knows accounts, not people, so it can't stop a steward from judging under a second address.
 
 ## Finding your way
-- src/ is the server. Begin with state.stet for the data, rules.stet for how it may change, and access.stet for who may see it. flights.stet has the draw. by_hand.stet, soundness.stet and secrecy.stet are only for proofs, and proofs/ has those that took a long search.
+- src/ is the server. Begin with state.stet for the data, rules.stet for how it may change, and access.stet for who may see it. flights.stet has the draw, and rerun.stet starts one contest from another. by_hand.stet, soundness.stet and secrecy.stet are only for proofs, and proofs/ has those that took a long search.
 - site/ is the page, which starts in site/src/app.stet. share/ has what both sides use, such as the scale.
 - The page uses Stet's look, data_table, dialog, combobox, toasts, avatar and icons. It leaves out widgets/tabs, since each of a contest's screens has its own address and so needs a link, and data_table's grid, since a keypad suits a judge with a glass in one hand better than cells do. The pouring sheet has a table for each flight and not data_table's groups, which fold away and are drawn only while in view, since it's made to be printed.
 
