@@ -160,10 +160,9 @@ pub fn State.has_match(self, key: OilKey, oil: Oil) -> Bool {
   }
 
   identity = oil.identity()
-  @oils
-    .all_with_key(it => it.names, (key.0, identity.0, identity.2))
-    .to_list()
-    .any(((other, saved)) => other != key and saved.identity() == identity)
+  namesakes = @oils.all_with_key(it => it.names, (key.0, identity.0, identity.2)).to_list()
+  prove every found in namesakes { found.0.0 == key.0 and @oils.row(found.0) == found.1 }
+  namesakes.any(((other, saved)) => other != key and saved.identity() == identity)
 }
 
 // Whether they're a judge or a grower in any contest that hasn't closed.
