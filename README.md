@@ -15,58 +15,61 @@ Open http://127.0.0.1:8081, sign in with those, and press **New contest**. Its f
 ## What's proved
 
 **The count,** for any cards at all (src/votes.stet and src/tally.stet, against src/by_hand.stet):
-- A judge's gap adds up every repeat. An average gap of up to 1 point earns three votes, up to 3 earns two, and more earns one. So a judge whose repeats were closer never has fewer, and one who matched every repeat has three.
-- Each oil is placed once. Its score is the judges' average, weighted by their votes, with a repeat at the average of its two scores. What's saved of it rounds to the same whole points as the exact score does.
+- A judge's gap is how far apart their two scores for a repeat are, averaged over every repeat. A gap of up to 1 point earns three votes, up to 3 earns two, and more earns one. So a judge whose repeats were closer never has fewer, and one who matched every repeat has three.
+- Each oil is placed once. Its score is the judges' average, weighted by their votes, with a repeat at the average of its two scores. The whole points that are shown are the nearest to that exact score.
 - An oil's place is one more than the number that scored higher. It never places below one that no judge liked better, and is never shown with a lower score than one that it beat.
 
-**Every mutation,** including any that's added later (src/state.stet, src/rules.stet and src/soundness.stet):
+**Every change to a contest,** even by code that's added later (src/state.stet, src/rules.stet and src/soundness.stet):
 - Only a contest's steward changes it, its oils, its flights or who is on its panel, and the steward is never seated.
-- Nobody is both seated and named as a grower in one contest. Only someone who is on the list of names is seated or named, and they can't be taken off it while an unclosed contest has them. That this list is the list of accounts is only tested.
-- Every oil has its glasses, no two oils share one, and no glass changes once the tasting opens. An oil's name, variety and grower can, until closing.
-- No change makes two of a contest's oils match. What counts as the same name, variety and grower is only tested.
-- A tasting opens with two oils, a repeat and two judges, and lists every glass in the order of their codes.
+- Nobody is both seated and named as a grower in one contest. Every judge and named grower has an account, which can't be removed until the contest closes. The proofs go by the app's list of names, and that it matches the accounts is only tested.
+- Every oil has its glasses, no two oils share one, and no glass changes once the tasting opens. An oil's name, variety and grower can still be corrected until closing.
+- No change makes two of a contest's oils match, which is to have the same name, variety and grower. Telling whether two names are the same is only tested.
+- A tasting opens only with at least two oils, a repeat and two judges, and lists every glass in the order of their codes.
 - With flights, every glass is in exactly one, and no flight holds the same oil twice. The draw gets there by checking its own answer, and shuffling again if it's wrong. A draw is kept until the glasses or the limit change, and for good once the tasting opens.
 - Flights are served in order, and each after the first only when at least two judges are seated and all have handed in the one before.
-- Only a seated judge scores, on their own card, while the tasting is open and they hold that card. With flights, it's only in the flight that they're at.
+- Only a seated judge scores, on their own card, while the tasting is open. With flights, it's only in the flight that they're at. **That handing in locks their scores until they take the card or flight back is only tested.**
 - Only its judge hands in a flight, in order and with every glass scored. Once they have, and a later one has been served, its scores and flavors never change, even if they're excused and seated again.
 - Only its judge hands in a card, with every glass of every flight scored, and it can't then be thrown out unless the whole contest is canceled. A canceled contest leaves no oils, flights, seats, scores or flavors.
-- A contest closes only with every card in, from at least two judges. Only a closed contest has a ranking, and nothing in it changes afterward.
+- A contest closes only with every card in, from at least two judges. Only a closed contest has a ranking, and a closed contest never changes.
 - That ranking is the count of every seated judge's own card and every one of the contest's oils, and of nothing else, so flights make no difference to it. The votes that each card had in it are saved for its judge (src/audit.stet).
 
 **What's accepted.** Seating a judge, opening the tasting, serving a flight, scoring, handing in, taking back and closing are each refused only when a rule says so, and otherwise take effect. Telling whether a screen's flights are out of date is only tested.
 
 **Running a contest again** (src/rerun.stet) is refused unless it has closed and the caller is its steward, and otherwise starts a new one that's taking entries.
-- Every old oil is there, or else one that matches it is. Each new oil has an old one's name, variety and grower, and its grower's account if that's still on the list of names.
-- The panel is the old one without its disabled judges, and each holds their card. The limit for flights is the same, or there's none.
+- It has the old oils and no others, each with its name, variety and grower, and its grower's account if that still exists. Oils that match are entered once.
+- The panel is the old one without its disabled judges, and nobody has handed in. The limit for flights is the same, or there's none.
 - No score, flavor, hand-in or vote is added or changed.
-- The new contest keeps the rules above. Two of them hold here because they're checked on every call: that each judge has an account, and that none is the steward or a grower.
+- The new contest keeps the rules above. Two of them hold only because they're checked on every call: that each judge has an account, and that none is the steward or a grower.
 
 **What's handed in** has the same scores and flavors as the card that the judge's page sent with it. That the page sends what it shows is only tested.
 
-**What's sent.** Until closing a judge's card has the glasses of the flight that they're at and no others, and then it has them all. The pouring sheet has every glass in the order of their codes, each with its flight, and the name, variety and grower of the oil that it's counted for. The ranking has each saved place beside its own oil's name, variety and grower, with the winner first. With three or more judges it has the saved score in whole points, with a half rounded up, and with two it has none. A judge's report has the votes that were saved for them, and the gap on their own card.
+**What the server sends to the page:**
+- Until closing, a judge's card has the glasses of the flight that they're at and no others. After it, the card has them all.
+- The pouring sheet has every glass in the order of their codes, each with its flight, and the name, variety and grower of the oil that it's counted for.
+- The ranking has each place beside its own oil's name, variety and grower, with the winner first. With three or more judges it has each score in whole points, with a half rounded up, and with two it has none.
+- A judge's report has the votes that were saved for them, and the gap on their own card.
 
-**Secrets** (src/secrecy.stet). No answer or refusal from a query changes with:
-- what's been poured in the contest that's asked about, unless the caller is its steward;
-- its flights, unless the caller is its steward or a judge;
-- which glasses are in any flight but a judge's own, until closing;
-- another judge's scores, flavors or votes;
-- a judge's own scores and flavors in a flight that they've moved on from, until closing;
-- anything about an oil's saved score but its whole points, or with two judges, anything about it at all;
-- what the panel noticed in an oil, unless the caller is its grower or the steward.
+**Secrets** (src/secrecy.stet). Whatever someone asks to see of a contest, neither the answer nor a refusal depends on what's hidden from them:
+- Until closing, which oil is in which glass is hidden from everyone but the steward.
+- The flights are hidden from growers and onlookers. Until closing, a judge is told only how many there are, and which glasses are in their own.
+- A judge's scores, flavors and votes are hidden from everyone else, apart from what the results reveal (see below).
+- Until closing, a judge's own scores and flavors are hidden from them once they've moved on from that flight.
+- An oil's exact score is hidden from everyone. With two judges, so are its whole points.
+- What the panel noticed in an oil is hidden from everyone but its grower and the steward.
 
-Whether closing works, and why not, depends on none of those, except that it tells the steward if there are flights left to serve. The compiler also checks that any query, and any mutation but closing, can read a pour, a score, flavors or votes only for their owner. That doesn't stop new code from comparing one with a guess, which is why each new query has to join these proofs.
+Whether closing works, and why not, depends on none of those, except that it tells the steward if there are flights left to serve. The compiler also checks that every request but closing can read a pour, a score, flavors or votes only for their owner. That doesn't stop new code from comparing one with a guess, which is why each new query has to join these proofs.
 
 ### Where the proofs stop
 - They're about calls that return. That a valid request doesn't panic is proved only for handing in, and is tested for the rest.
 - They trust Stet's store and its sign-in, and say nothing about the page or about how long a reply takes.
 - They cover this release's changes, and suppose that any rows from an earlier release kept the same rules.
-- The secrecy proofs leave alone what's meant to be seen: the list of glass codes, how many glasses a judge has scored, and a closed contest's places and whole points. **Places alone can, rarely, still hint at someone's votes,** and whole points can add to that. On a panel of two, if a judge with one vote gave one oil 20 and another 0, and the second still placed higher, they know that the other judge had more than one.
+- The secrecy proofs leave alone what's meant to be seen: the list of glass codes, how many glasses a judge has scored, and a closed contest's places, whole points and counts of flavors. A count such as "2 of 2" shows that every judge noted that flavor. **Places alone can, rarely, still hint at someone's votes,** and whole points can add to that. On a panel of two, if a judge with one vote gave one oil 20 and another 0, and the second still placed higher, they know that the other judge had more than one.
 - **A judge knows that the glasses in one flight hold different oils,** and how many flights there are. That narrows down where a repeat can be, and in a very small contest it can say more. With flights of two glasses and one, the last glass has to be a repeat. With four oils that are each poured twice in two flights, a judge who knows those numbers knows that flight 2 has the same oils as flight 1. It never says which oil is in a glass. Nor can the app stop a judge from remembering an earlier score, or writing it down.
 - **A contest that's run again starts with as many repeats as last time,** which anyone can count in the old ranking. They aren't told which oils, but if every oil was poured twice then every oil is again, until the steward changes that.
 - The secrecy proofs cover the queries in `secrecy.Query`, with the arguments that are passed to them there. That's every query but the list of people, which reads no contest. A mutation's reply isn't covered, and the tests could miss one that confirms a guess at a score.
 
 ## What's also checked on every change
-The rules about mutations are checked again as each change is saved, apart from those that are only in src/soundness.stet. One is checked and not proved: only a steward can set someone else's name.
+The rules about changes are checked again as each change is saved, apart from those that are only in src/soundness.stet. One is checked and not proved: only a steward can set someone else's name.
 
 ## What's only tested
 - That no query is left out of the secrecy proofs. src/secrecy.tests compares their list with the routes that the server answers, so a new query fails it until it's added.
@@ -78,7 +81,8 @@ The rules about mutations are checked again as each change is saved, apart from 
 - That flights are drawn at random and favor no place for a repeat, that they're drawn again whenever the glasses or the limit change, and that a draw is always found.
 - That the flights' sizes differ by one at most, with the larger first, and so keep to the limit. That a draw has as few as the limit allows, but at least two, is proved.
 - That the labels and the steward's view of each judge follow the flights.
-- Adding up the flavors that the panel noticed in each oil.
+- Saving the flavors that a judge taps, and adding them up for each oil.
+- That the ranking has the right glass codes and flavors beside each oil, and that the pouring sheet's "Same as" names a repeat's other glass.
 - That the other mutations, such as registering an oil or excusing a judge, accept a valid request.
 - The votes in a report on a contest that closed before votes were saved, which are worked out from the card.
 - That a report has the right score, place and flights beside each oil, and the winners that are named in the list of contests.
