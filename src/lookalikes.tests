@@ -3,6 +3,7 @@ import calls { Edit }
 import test_tabs { BrowserTab, css }
 import server/scenarios
 import ./account
+import ./contests { details }
 import ./main { play }
 import ./oils
 import ./panel
@@ -21,8 +22,13 @@ fn invite_as(prize: Prize, name: Str, email: Str) -> Text {
 // Seats someone whose address begins with `login`, and who then takes this name.
 fn seat_as(prize: Prize, login: Str, name: Str) -> Taster {
   judge = prize.seat(login)
-  _ = judge.client.send(Server.account.rename(Edit.of(login, name)))
+  rename(judge, name)
   judge
+}
+
+fn rename(person: Taster, name: Str) {
+  saved = person.client.send(Server.account.my_name())
+  _ = person.client.send(Server.account.rename(Edit.of(saved, name)))
 }
 
 // Each of the fields in which an account is chosen, after the screen that it's on.
@@ -99,5 +105,75 @@ test "two judges with one name are told apart by their addresses, which only the
     expect tab.is_visible("Excuse m2@example.com (Mohamed Trabelsi)?")
     tab.click("Excuse them")
     expect prize.steward.send(Server.panel.list(prize.id)).map(it => it.id) == [judges[0].id]
+  })
+}
+
+// What a name could use to push an address away, turn it round, or stand in for it.
+const tricks: List<Text> = [
+  "habib@example.com",
+  "(Habib)",
+  ") ",
+  "حبيب",
+  "\u{202e}",
+  "\u{2067}",
+  "\u{2069}",
+  "\u{200f}",
+  "\n",
+  "\u{2029}",
+  "\u{2003}".repeat(19),
+  "\u{2800}".repeat(19),
+  ".".repeat(19),
+  "W".repeat(19),
+  "\u{fdfd}".repeat(19),
+]
+
+fn draw_name() -> Text {
+  List.filled_by(5, _ => copy tricks[Random.below(tricks.size)]).join("") + "x"
+}
+
+// A line break or a change of direction could put something else first.
+fn leads_with(line: Str, address: Str) -> Bool {
+  line.starts_with("{address} ") and line.chars.all(c => {
+    c is not '\n' | '\u{2029}' | '\u{200f}' | '\u{202a}'..='\u{202e}' | '\u{2066}'..='\u{2069}'
+  })
+}
+
+test "whatever someone is named, their own address comes first wherever they're chosen or excused" {
+  set_time_limit(5m)
+  play(() => {
+    (prize, address) = (prize_with(2, repeats: 1), "mal@example.com")
+    (mal, _) = (prize.seat("Mal"), prize.seat("Ali"))
+    prize.open_tasting()
+    mal.client.send(Server.scoring.score(prize.id, prize.codes()[0], 12))
+    unseated = Prize { ..prize, id: prize.steward.send(Server.contests.start(details("Other"))) }
+    tab = prize.open(prize.steward)
+    for i in 0..16 {
+      width = if i % 2 == 0 { 390 } else { 1100 }
+      tab.resize(width, 800)
+      rename(mal, draw_name())
+      for (screen, field) in pickers {
+        go_to_picker(tab, unseated, screen)
+        tab.type(field, address)
+        expect leads_with(tab.texts(css("[role=option]"))[0], address)
+        expect is_in_sight(tab, css("[role=option]"), width)
+        expect not tab.overflows_horizontally(css("[role=listbox]"))
+        tab.click(css("[role=option]"))
+        expect leads_with(tab.value(field), address)
+        if screen == "/oils" { tab.click("Cancel") }
+      }
+
+      for path in ["/people", "/contests/{prize.id}/panel", "/contests/{prize.id}"] {
+        tab.visit(path)
+        expect leads_with(tab.texts(css(".list li > div", showing: address))[0], address)
+        shown = css(".list li bdi", text: address)
+        expect is_in_sight(tab, shown, width) and not tab.overflows_horizontally(shown)
+        expect not tab.overflows_horizontally(css("html"))
+      }
+
+      tab.click("Excuse {address}")
+      expect leads_with(tab.texts(css("dialog h2"))[0], "Excuse {address}")
+      expect not tab.overflows_horizontally(css("dialog"))
+      tab.click("Cancel")
+    }
   })
 }
