@@ -52,7 +52,11 @@ A contest is one sitting unless its steward chooses flights, with a limit of 3 t
 24. It has as many glasses as the old one. Their codes, which oils are poured twice and the flights are all drawn afresh, so the old ones say nothing about them.
 25. No score, flavor, hand-in or vote carries over. A judge's votes come only from their card in that contest.
 
+### People and names
+26. No name can make one account look like another. Wherever a steward chooses or excuses someone, that account's own address comes first, and its name can't hide or move it. Only stewards and admins are sent other people's addresses.
+
 ## Other rules that people will notice
+- After an address, its name has one line, without invisible characters or extra spaces, and is cut off if it's too long. A search for an account looks in both, and lists those whose address matches first.
 - Glass codes are drawn at random from 100 to 999, so a contest takes at most 450 oils. Within a flight or a single sitting, glasses are served in the order of their codes. In one sitting, a repeat may happen to stand next to its twin.
 - Every way of filling the flights that rule 16 allows is equally likely. So a flight with one more glass holds a repeat a little more often, and a new draw may happen to match the last.
 - Flights can be chosen before there are any oils. The pouring sheet and the labels are grouped by flight, and before opening the sheet warns that a change will draw them again.

@@ -26,6 +26,11 @@ h1, h2 { font-family: var(--font-heading) }
 .refusal { display: grid; gap: 1rem; justify-items: center; padding: 4rem 1rem; text-align: center }
 .refusal h1 { font-size: 1.5rem }
 
+/* An account. Its name is kept to one line and cut off, so it can't cover or pass for an address. */
+.account { min-width: 0 }
+.account > bdi { font-weight: 600; white-space: normal; overflow-wrap: anywhere }
+.account > span, [role=option] { display: block; overflow: hidden; white-space: nowrap; text-overflow: ellipsis }
+
 /* Drawings */
 .sprig { width: 2rem; height: 2rem; flex: none }
 .sprig .stem { fill: none; stroke: #7a6540; stroke-width: 1.8; stroke-linecap: round }
@@ -88,7 +93,7 @@ fieldset[name=code] { display: contents }
 .seat-form .row { flex-wrap: wrap; align-items: start }
 .seat-form .row > div { flex: 1 1 14rem; max-width: 28rem }
 .judges li, .checklist li { align-items: center; gap: .75rem }
-.judges progress { width: 10rem }
+.judges progress { width: min(10rem, 15%) }
 
 /* The steward's desk */
 .oil-buttons { display: inline-flex; gap: .25rem }

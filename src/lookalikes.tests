@@ -5,7 +5,6 @@ import server/scenarios
 import ./account
 import ./contests { details }
 import ./main { play }
-import ./oils
 import ./panel
 import ./people
 import ./scoring
@@ -40,7 +39,12 @@ fn go_to_picker(tab: BrowserTab, prize: Prize, screen: Str) {
 }
 
 fn is_in_sight(tab: BrowserTab, target: Str, width: Int) -> Bool {
-  tab.bounding_boxes(target).all(box => box.x >= 0.0 and box.x + box.width <= F64(width))
+  tab.bounding_boxes(target).all(box => {
+    box.x >= 0.0
+      and box.x + box.width <= F64(width)
+      and box.y >= 0.0
+      and box.y + box.height <= 800.0
+  })
 }
 
 test "a stranger who is named after Habib's address is offered under their own, and after him" {
@@ -102,7 +106,7 @@ test "two judges with one name are told apart by their addresses, which only the
     }
 
     tab.click("Excuse m2@example.com")
-    expect tab.is_visible("Excuse m2@example.com (Mohamed Trabelsi)?")
+    expect tab.texts(css("dialog .account")) == ["m2@example.com Mohamed Trabelsi"]
     tab.click("Excuse them")
     expect prize.steward.send(Server.panel.list(prize.id)).map(it => it.id) == [judges[0].id]
   })
@@ -171,9 +175,20 @@ test "whatever someone is named, their own address comes first wherever they're 
       }
 
       tab.click("Excuse {address}")
-      expect leads_with(tab.texts(css("dialog h2"))[0], "Excuse {address}")
+      expect leads_with(tab.texts(css("dialog .account"))[0], address)
+      expect is_in_sight(tab, css("dialog bdi", text: address), width)
       expect not tab.overflows_horizontally(css("dialog"))
       tab.click("Cancel")
     }
+  })
+}
+
+test "an Arabic name is kept from running together with an Arabic address" {
+  play(() => {
+    prize = empty_prize()
+    _ = invite_as(prize, "حبيب", "زيت@مثال.تونس")
+    tab = prize.open(prize.steward, "/panel")
+    tab.type("Judge", "حبيب")
+    expect tab.texts(css("[role=option]")) == ["زيت@مثال.تونس\u{200e} (حبيب)"]
   })
 }

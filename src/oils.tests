@@ -193,7 +193,7 @@ test "the steward registers oils, picks a repeat, corrects one and withdraws ano
     tab.type("Variety", "chetoui")
     tab.type("Grower", "Habib")
     tab.type("Grower's account", "hab")
-    tab.click(role(:option, "Habib (habib@example.com)"))
+    tab.click(role(:option, "habib@example.com (Habib)"))
     tab.click("Register")
     tab.click("Pour Zituna twice")
     expect tab.is_visible("2 oils in 3 glasses, with 1 repeat")

@@ -18,7 +18,8 @@ test "the steward follows the judges' progress, and closes when the last card is
     wait(2s)
     expect tab.texts(css(".judges .progress")) == ["Handed in", "1 of 4"]
     expect tab.is_visible("1 of 2 cards handed in") and tab.is_disabled("Close and publish")
-    expect not tab.is_visible("Excuse Ali") and tab.is_visible("Excuse Bechir")
+    expect not tab.is_visible("Excuse ali@example.com")
+      and tab.is_visible("Excuse bechir@example.com")
 
     prize.hand_in(bechir, [9, 15, 10, 18])
     wait(2s)
@@ -39,7 +40,7 @@ test "the steward follows each judge's flight, serves the next, and closes after
     expect tab.texts(css(".judges small")) == ["Flight 1, 3 of 3", "Flight 1"]
     expect tab.texts(css(".judges .progress")) == ["Handed in", "1 of 3"]
     expect tab.is_disabled("Serve flight 2") and not tab.is_visible("Close and publish")
-    expect tab.is_visible("Excuse Ali")
+    expect tab.is_visible("Excuse ali@example.com")
 
     prize.hand_in(judges[1], ali_card)
     wait(2s)
@@ -52,10 +53,10 @@ test "the steward follows each judge's flight, serves the next, and closes after
     expect tab.is_visible("Flight 2 of 2") and tab.is_disabled("Close and publish")
     expect tab.texts(css(".judges small")) == ["Flight 2, 2 of 2", "Flight 2", "Flight 1"]
     expect tab.texts(css(".judges .progress")) == ["Handed in", "0 of 2", "0 of 3"]
-    expect not tab.is_visible("Excuse Ali")
+    expect not tab.is_visible("Excuse ali@example.com")
 
     // Bechir has scored nothing in this flight, but excusing him would lose the first.
-    tab.click("Excuse Bechir")
+    tab.click("Excuse bechir@example.com")
     tab.click("Excuse them")
     for _ in 0..2 { prize.hand_in(late, ali_card) }
     wait(2s)

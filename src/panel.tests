@@ -24,14 +24,15 @@ test "the steward seats two judges and excuses one" with test_tabs {
     expect tab.is_visible("Nobody has been seated yet.")
     for (name, address) in [("Bechir", "bechir"), ("Ali", "ali")] {
       tab.type("Judge", name)
-      tab.click(role(:option, "{name} ({address}@example.com)"))
+      tab.click(role(:option, "{address}@example.com ({name})"))
       tab.click("Seat this judge")
     }
 
-    expect tab.texts(css(".judges bdi")) == ["Ali", "Bechir"] and tab.is_visible("2 judges")
+    expect tab.texts(css(".judges .account > span")) == ["Ali", "Bechir"]
+      and tab.is_visible("2 judges")
     expect ali.send(Server.contests.get(prize.id)).part is :judge
-    tab.click("Excuse Ali")
-    expect tab.texts(css(".judges bdi")) == ["Bechir"]
+    tab.click("Excuse ali@example.com")
+    expect tab.texts(css(".judges .account > span")) == ["Bechir"]
     expect ali.send(Server.contests.get(prize.id)).part is :onlooker
   })
 }
@@ -41,10 +42,10 @@ test "the steward is asked before excusing a judge who has begun" with test_tabs
     (prize, ali, _) = open_prize()
     ali.client.send(Server.scoring.score(prize.id, prize.codes()[0], 12))
     tab = prize.open(prize.steward, "/panel")
-    tab.click("Excuse Ali")
+    tab.click("Excuse ali@example.com")
     expect prize.steward.send(Server.panel.list(prize.id)).size == 2
     tab.click("Excuse them")
-    expect tab.texts(css(".judges bdi")) == ["Bechir"]
+    expect tab.texts(css(".judges .account > span")) == ["Bechir"]
   })
 }
 

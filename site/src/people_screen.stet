@@ -3,6 +3,7 @@
 import ../../src/account
 import ../../src/people { Person }
 import ../../src/roles { Role }
+import ./accounts { Account }
 import ./layout { Field, Shell }
 
 view PeopleScreen() at "/people" in Shell {
@@ -45,7 +46,7 @@ view PeopleScreen() at "/people" in Shell {
 view PersonRow(person: Person, is_admin: Bool) {
   <li tabindex="-1">
     <div>
-      "{person.name} ({person.email})"
+      <Account person={person}/>
       <small>
         {person.role.name}
         if person.is_invited { ", invited" }
