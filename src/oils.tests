@@ -147,6 +147,27 @@ test "a correction can't make an oil match another, but may respell its own name
   })
 }
 
+test "a character that shows nothing doesn't make a different oil, but a grower or an accent does" {
+  play(() => {
+    prize = empty_prize()
+    for name in ["زيتونة", "Sidi Amor", "Baraka"] { _ = enter(prize, by_habib(name)) }
+    for again in [
+      by_habib("\u{200f}زيتونة"),
+      Entry { ..by_habib("زيتونة"), grower: "Habib\u{200e}" },
+      by_habib("Si\u{200b}di Amor"),
+      by_habib("Si\u{ad}di Amor"),
+      by_habib("Si\u{feff}di Amor"),
+    ] {
+      expect enter(prize, again) fails e and e.message == already_entered
+      expect correct_to(prize, 2, again) fails e and e.message == already_entered
+    }
+
+    _ = enter(prize, Entry { ..by_habib("زيتونة"), grower: "Mounir" })
+    _ = enter(prize, by_habib("Sidi Amôr"))
+    expect prize.listed_oils().size == 5
+  })
+}
+
 test "if two screens save the same oil at once, only one of them does" {
   play(() => {
     prize = empty_prize()
