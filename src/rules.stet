@@ -2,12 +2,13 @@
 // with the State after it, and reads only the rows that changed.
 import server/private_rows { Private }
 import server/store
+import ../share/names { visible }
 import ../share/scale { min_judges, min_oils }
 import ./audit
 import ./flights
 import ./glasses
 import ./sealed
-import ./state { MarkKey, OilKey, SeatKey, Stage, State }
+import ./state { MarkKey, Name, OilKey, SeatKey, Stage, State }
 
 // A contest never changes hands, since two people would then know its glasses.
 pub fn only_its_steward_runs_it(before: State, after: State, user_id: Str) -> Bool {
@@ -78,6 +79,24 @@ pub fn makes_no_new_match(before: State, after: State) -> Bool {
     oil = new_oil else return true
     old_oil?.identity() == oil.identity() or not after.has_match(key, oil)
   })
+}
+
+// An earlier release saved names that show nothing. Those may stay, and a contest that's run again
+// gets its oils as they were, in the change that starts it.
+pub fn new_names_show_something(before: State, after: State) -> Bool {
+  after.names.all_changes(before.names, (_, old_name, new_name) => is_fit(old_name, new_name))
+    and after.contests.all_changes(before.contests, (_, old_contest, new_contest) => {
+      is_fit(old_contest?.name, new_contest?.name) and is_fit(old_contest?.press, new_contest?.press)
+    })
+    and after.oils.all_changes(before.oils, (key, old_oil, new_oil) => {
+      not before.contests.has(key.0)
+        or (is_fit(old_oil?.name, new_oil?.name) and is_fit(old_oil?.grower, new_oil?.grower))
+    })
+}
+
+fn is_fit(old_name: Name?, new_name: Name?) -> Bool {
+  name = new_name else return true
+  old_name == name or not visible(name).is_empty()
 }
 
 pub fn steward_is_not_seated(before: State, after: State) -> Bool {

@@ -246,6 +246,10 @@ pub State is saved_state.Stored {
       tx.keeps_rule("no oil is entered twice", rules.makes_no_new_match(before, after))
     proved require kept_oils_apart
 
+    kept_names =
+      tx.keeps_rule("a new name shows something", rules.new_names_show_something(before, after))
+    proved require kept_names
+
     kept_steward_out =
       tx.keeps_rule("the steward can't judge", rules.steward_is_not_seated(before, after))
     proved require kept_steward_out

@@ -143,6 +143,52 @@ test "oils match by name, variety and grower, whatever their case and extra spac
   }
 }
 
+// Unicode's own list of what's invisible, and the controls that aren't spaces.
+fn invisible_characters() -> List<Char> {
+  var found = List<Char>()
+  for code in 0..=0x10ffff {
+    c = Char.of(code) else continue
+    is_control = unicode.category(c) is :control and not c.is_space()
+    if is_control or unicode.is_default_ignorable(c) { found.push(c) }
+  }
+
+  found
+}
+
+test "no invisible character changes which oil it is, wherever it stands in either name" {
+  set_time_limit(2m)
+
+  // These have the ends, a space, an Arabic letter's join and an accent that's typed separately.
+  parts: List<Text> = ["", "ز", "يت", " ", "e", "\u{301}", ""]
+  plain = Oil { name: parts.join(""), variety: :blend, grower: parts.join(""), grower_id: none }
+  for c in invisible_characters() + ['\u{fff9}', '\u{fffc}'] {
+    for at in 1..parts.size {
+      name = "{parts[..at].join("")}{c}{parts[at..].join("")}"
+      expect Oil { ..plain, name, grower: name }.identity() == plain.identity()
+    }
+  }
+}
+
+test "a new name shows something, but a saved one may stay" {
+  (rule, blank) = ("a new name shows something", each("\u{200f}", "\u{ad} \u{2800}", "\u{3164}"))
+  var before = state_at(:preparing)
+  (contest, oil) = (contest_at(:preparing), oil_of(none))
+  expect broken_by("ali", before, db => db.names.put("ali", blank)) == rule
+  for bad in [Contest { ..contest, name: blank }, Contest { ..contest, press: blank }] {
+    for id in ["c", "d"] {
+      expect broken_by("salma", before, db => db.contests.put(id, bad)) == rule
+    }
+  }
+
+  for bad in [Oil { ..oil, name: blank }, Oil { ..oil, grower: blank }] {
+    expect broken_by("salma", before, db => db.oils.put(("c", "a"), bad)) == rule
+  }
+
+  before.oils.put(("c", "a"), oil_of(none, name: blank))
+  expect broken_by("salma", before, db => db.oils.put(("c", "a"), oil_of("cyrine", name: blank)))
+    == ""
+}
+
 test "neither the steward nor a grower can judge" {
   before = state_at(:preparing)
   expect broken_by("salma", before, db => db.seats.put(("c", "cyrine"), Seat {})) == ""
