@@ -23,7 +23,7 @@ Running a contest again can't always copy it exactly, since rules 1, 5 and 6 com
 
 ### The tasting
 5. The steward can't judge their own contest. Nor can a grower who has an oil in it, which the app can tell only if their account is named on it. Until closing, every judge and every named grower has an account, so their invitation can't be withdrawn.
-6. Every oil is poured once or twice, and no two glasses share a code. No registration, correction or running again makes two of a contest's oils *match,* which is to have the same name, variety and grower's name, ignoring case and extra spaces. The grower's account plays no part.
+6. Every oil is poured once or twice, and no two glasses share a code. No registration, correction or running again makes two of a contest's oils *match,* which is to have the same name, variety and grower's name, ignoring case, extra spaces and characters that show nothing, wherever they are. The grower's account plays no part.
 7. A tasting opens with at least two oils, one repeat and two judges. From then on no oil is added or withdrawn, and no glass changes.
 8. Only a seated judge scores, only in their own name, and only while the tasting is open and they hold their card.
 9. A card is handed in only with every glass scored, and only if what's saved is what its judge was looking at. The steward can't then throw it out. With flights, each is handed in that way, and the card is in once the last one is.
@@ -54,6 +54,7 @@ A contest is one sitting unless its steward chooses flights, with a limit of 3 t
 
 ### People and names
 26. No name can make one account look like another. Wherever a steward chooses or excuses someone, that account's own address comes first, and its name can't hide or move it. Only stewards and admins are sent other people's addresses.
+27. A new name for an oil, a grower, a contest, a press or a person is refused if it has only spaces and characters that show nothing. A saved name stays as it is.
 
 ## Other rules that people will notice
 - After an address, its name has one line, without invisible characters or extra spaces, and is cut off if it's too long. A search for an account looks in both, and lists those whose address matches first.
@@ -71,6 +72,8 @@ A contest is one sitting unless its steward chooses flights, with a limit of 3 t
 - The steward can correct all of an oil's details until closing, and no record is kept. A grower's account has to be named before closing.
 - The steward can seat a late judge during the tasting. They start at flight 1, and the next flight waits until they've caught up or been excused.
 - An oil that would match another is refused, and its form keeps what was typed. Accents count, so "Zitouna" and "Zitounà" don't match.
+- The characters that show nothing are Unicode's default ignorables, such as direction marks, zero-width characters and soft hyphens, along with control characters and U+FFF9 to U+FFFC. A blank Braille cell counts as a space. A name is still saved as it was typed.
+- A saved name that shows nothing can be left as it is in a correction, and its oil is entered when the contest is run again. The new contest's own name and press can't be blank.
 - Oils that were saved with a match stay, and their contest can open and close. They can be corrected in any way that makes no new match, such as by naming the grower's account.
 - The steward can excuse a judge who hasn't handed in their card, or its last flight. None of that judge's scores count, unless they're seated again, and then they go on with the same flights handed in.
 - Any steward can disable or enable any member, even another steward's judge.

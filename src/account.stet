@@ -4,7 +4,7 @@ import server/backend { Password, Session, User }
 import ../share/joining { anyone_may_join }
 import ./account_mail
 import ./roles { Role }
-import ./state { database, State }
+import ./state { check_new_name, database, NewName, State }
 
 pub type UserName = state.Name
 
@@ -22,7 +22,9 @@ export query my_name(user: User, db: State) -> UserName {
 
 // The first admin starts out as "Admin", and a steward may have misspelled an invitation.
 export mutation rename(user: User, edit db: State, name: Edit<UserName>) -> UserName {
-  new_name = name.over(my_name(user, db))
+  saved = my_name(user, db)
+  new_name = name.over(saved)
+  check_new_name(new_name, none, saved: saved)
   db.names.put(user.id, new_name)
   new_name
 }
@@ -36,7 +38,7 @@ export query is_admin(user: User) -> Bool { user.role >= Role.admin.rank() }
 // save rows.
 export mutation join(
   edit session: Session,
-  name: UserName,
+  name: NewName,
   email: Text,
   password: Password,
   code: Text?,

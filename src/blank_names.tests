@@ -1,5 +1,6 @@
-// A new name has to show something.
+// A new name has to show something. test/invisible_names.py tries those that are already saved.
 import calls { Edit }
+import test_tabs
 import server/scenarios { anonymous }
 import ./account
 import ./contests { details, Details }
@@ -7,7 +8,7 @@ import ./main { play }
 import ./oils { Entry }
 import ./people
 import ./rerun
-import ./village { closed_prize, entry, Prize }
+import ./village { closed_prize, empty_prize, entry, Prize }
 
 with scenarios
 
@@ -33,11 +34,40 @@ test "a name that shows nothing is refused for an oil, a grower, a contest, a pr
         and e.message == refusal
     }
 
-    joining = Server.account.join(blank, "ann@example.com", "a-password", none)
-    expect anonymous().send(joining) fails e and e.message == refusal
-    expect salma.send(Server.people.invite(blank, "ann@example.com", :member)) fails e
-      and e.message == refusal
+    // These two take a NewName, so the test can't make their calls as the page would.
+    ann = "\"name\":\"{blank}\",\"email\":\"ann@example.com\""
+    for reply in [
+      anonymous().post("/_calls/account/join", "\{{ann},\"password\":\"a-password\"}"),
+      salma.post("/_calls/people/invite", "\{{ann},\"role\":\"member\"}"),
+    ] {
+      expect reply.status() == 400 and reply.contains(refusal)
+    }
+
     expect salma.send(Server.account.rename(Edit.of("Salma", blank))) fails e
       and e.message == refusal
+  })
+}
+
+test "the forms say which name is blank" with test_tabs {
+  play(() => {
+    prize = empty_prize()
+    tab = prize.open(prize.steward, "/oils")
+    tab.click("Register an oil")
+    tab.type("Oil", "Amber")
+    tab.type("Grower", "\u{200f}")
+    tab.click("Register")
+    expect tab.is_visible(refusal) and tab.attribute("Grower", "aria-invalid") == "true"
+
+    for (path, field, button) in [
+      ("/contests/{prize.id}/settings", "Press", "Save"),
+      ("/people", "Their name", "Invite"),
+      ("/account", "Your name", "Save name"),
+    ] {
+      other = prize.steward.open_tab(path)
+      if path == "/people" { other.type("Their email", "ann@example.com") }
+      other.type(field, "\u{200f}")
+      other.click(button)
+      expect other.is_visible(refusal)
+    }
   })
 }

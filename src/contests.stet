@@ -5,7 +5,7 @@ import time
 import server/backend { Tx, User }
 import ./access { Part }
 import ./account
-import ./state { Contest, Name, Stage, State }
+import ./state { check_new_name, Contest, Name, Stage, State }
 
 pub data Details { name: Name, press: Name, day: time.Date }
 
@@ -20,6 +20,11 @@ pub data Summary {
 
 fn Details.new(contest: Contest) -> Details {
   Details { name: contest.name, press: contest.press, day: contest.day }
+}
+
+fn check_names(details: Details, saved: Contest? = none) {
+  check_new_name(details.name, "name", saved: saved?.name)
+  check_new_name(details.press, "press", saved: saved?.press)
 }
 
 fn summary(db: State, user: User, id: Str, contest: Contest) -> Summary {
@@ -50,6 +55,7 @@ export query get(user: User, db: State, id: Text) -> Summary {
 
 export mutation start(user: User, edit db: State, edit tx: Tx, details: Details) -> Text {
   access.check_may_start_contests(user)
+  check_names(details)
   Details { name, press, day } = details
   id = tx.new_id()
   db.contests.insert(id, Contest { name, press, day, steward_id: user.id, stage: :preparing })
@@ -58,7 +64,9 @@ export mutation start(user: User, edit db: State, edit tx: Tx, details: Details)
 
 export mutation correct(user: User, edit db: State, id: Text, change: Edit<Details>) -> Details {
   saved = access.until_closed(db, user, id)
-  Details { name, press, day } = change.over(Details(saved))
+  details = change.over(Details(saved))
+  check_names(details, saved: saved)
+  Details { name, press, day } = details
   corrected = Contest { ..saved, name, press, day }
   db.contests.put(id, corrected)
   Details(corrected)

@@ -9,7 +9,7 @@ import ./glasses { Code, max_oils, Pour }
 import ./lots { Seed }
 import ./sealed
 import ./soundness
-import ./state { Name, Oil, OilKey, State }
+import ./state { check_new_name, Name, Oil, OilKey, State }
 import ./tasting
 
 pub data Entry { name: Name, variety: Variety = :chemlali, grower: Name, grower_id: Text? }
@@ -32,6 +32,11 @@ fn find_pour(pours: [Pour], id: Str) -> Pour {
 }
 
 fn withdrawn() -> calls.CallError { calls.not_found("That oil has been withdrawn.") }
+
+fn check_names(entry: Entry, saved: Oil? = none) {
+  check_new_name(entry.name, "name", saved: saved?.name)
+  check_new_name(entry.grower, "grower", saved: saved?.grower)
+}
 
 fn check_grower(db: State, contest_id: Str, entry: Entry) {
   id = entry.grower_id else return
@@ -74,6 +79,7 @@ Registration is backend.Change {
       fail calls.invalid("There are no glass codes left for more oils.")
     }
 
+    check_names(@entry)
     check_grower(db, @contest_id, @entry)
 
     id = tx.new_id()
@@ -141,6 +147,7 @@ export mutation correct(
   _ = access.until_closed(db, user, contest_id)
   saved = db.oils.get((contest_id, id)) else fail withdrawn()
   entry = change.over(Entry(saved))
+  check_names(entry, saved: saved)
   check_grower(db, contest_id, entry)
   check_no_new_match(db, (contest_id, id), entry.to_oil())
   db.oils.put((contest_id, id), entry.to_oil())

@@ -3,6 +3,7 @@ import server/backend { After, Tx, User }
 import server/members { Members }
 import server/private_rows { Private }
 import server/store
+import ../share/names { visible }
 import ../share/varieties { Variety }
 import ./access
 import ./account
@@ -30,7 +31,9 @@ data Rerun { contest_id: Text, details: Details, pour_seed: Seed, flight_seed: S
 
 Rerun is backend.Change {
   fn save(self, user: User, edit db: State, edit tx: Tx) -> Started {
-    claim succeeds == access.is_running(old db, user, @contest_id, :closed)
+    spec has_names =
+      not visible(@details.name).is_empty() and not visible(@details.press).is_empty()
+    claim succeeds == (access.is_running(old db, user, @contest_id, :closed) and has_names)
     claim if succeeds {
       (old db).contests.row(result.id) is none
         and access.is_running(db, user, result.id, :preparing)

@@ -86,7 +86,8 @@ pub fn makes_no_new_match(before: State, after: State) -> Bool {
 pub fn new_names_show_something(before: State, after: State) -> Bool {
   after.names.all_changes(before.names, (_, old_name, new_name) => is_fit(old_name, new_name))
     and after.contests.all_changes(before.contests, (_, old_contest, new_contest) => {
-      is_fit(old_contest?.name, new_contest?.name) and is_fit(old_contest?.press, new_contest?.press)
+      is_fit(old_contest?.name, new_contest?.name)
+        and is_fit(old_contest?.press, new_contest?.press)
     })
     and after.oils.all_changes(before.oils, (key, old_oil, new_oil) => {
       not before.contests.has(key.0)

@@ -1,5 +1,6 @@
 // What the server saves, and the rules that it follows. Rows are held in memory, and each change is
 // synced to a log on disk before the reply is sent.
+import calls
 import time
 import unicode
 import server/members
@@ -7,6 +8,7 @@ import server/private_rows { Private }
 import server/saved_state
 import server/store
 import ../share/flavors { Flavor }
+import ../share/names { visible }
 import ../share/scale { Score, Votes }
 import ../share/varieties { Variety }
 import ./feedback { Noticed }
@@ -20,6 +22,16 @@ import ./tally { Placing }
 // A form shows the message that follows each `where`.
 pub type Name = Text
   where not it.is_blank() and it.char_count() <= 100, "Enter a name of up to 100 characters."
+
+// An earlier release saved names that show nothing, so `Name` has to allow them.
+pub type NewName = Name where not visible(it).is_empty(), "Enter a name of up to 100 characters."
+
+// This is for a form whose type also carries saved names. `saved` is the one that it had.
+pub fn check_new_name(name: Name, field: Str?, saved: Name? = none) {
+  if saved != name and NewName.of(name) is none {
+    fail calls.invalid("Enter a name of up to 100 characters.", field: field)
+  }
+}
 
 // A contest moves through these in order, and never goes back.
 pub type Stage = preparing | tasting | closed
@@ -42,8 +54,9 @@ pub fn Oil.identity(self) -> (Text, Variety, Text) {
   (name_key(@name), @variety, name_key(@grower))
 }
 
-// This ignores case, and extra spaces at the ends or between words.
-fn name_key(name: Str) -> Text { unicode.words(unicode.name_key(name)).join(" ") }
+// This ignores case, extra spaces and characters that show nothing. Those go first, since one could
+// keep an accent from joining its letter.
+fn name_key(name: Str) -> Text { unicode.name_key(visible(name)) }
 
 // A contest's id and an oil's.
 pub type OilKey = (Text, Text)
@@ -70,7 +83,7 @@ pub type SeatKey = (Text, Text)
 pub type MarkKey = (Text, Text, Int)
 
 pub type State {
-  // By user id. Show these to others, and not email addresses.
+  // By user id. Only stewards are shown other people's email addresses.
   pub names: store.Table<Text, Name> = store.Table(),
   pub contests: store.Table<Text, Contest> = store.Table(),  // by id
   pub oils: store.Table<OilKey, Oil, store.InMemory, OilIndexes> = store.Table(),

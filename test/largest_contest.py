@@ -5,70 +5,22 @@ It has 450 oils that are all poured twice, which uses every glass code. It's run
 and then in 75 flights of 12, which are drawn again as each glass is added. Each is then run
 again, and opened.
 """
-import http.client
-import json
 import math
-import os
 import random
 import re
-import subprocess
 import tempfile
 import time
-import uuid
 from fractions import Fraction
 
+from built_server import PASSWORD, Person, serving, signed_in, wait_for
+
 OILS = 450
-PORT = int(os.environ["PORT"])
-PASSWORD = "a-long-password"
 
 # With an oil's number, this is as long as a name can be. Such names are the slowest to compare.
 LONG_NAME = ("زَيْت Été " * 10)[:97]
 
 # The most that each judge's second score for an oil is off by, and the votes that this earns.
 JUDGES = [(1, 3), (4, 2), (10, 1)]
-
-
-def wait_for(find):
-    deadline = time.monotonic() + 60
-    while not (found := find()):
-        assert time.monotonic() < deadline, "the server took too long"
-        time.sleep(0.05)
-    return found
-
-
-class Person:
-    cookie = ""
-
-    def call(self, export, expected_status=200, **arguments):
-        connection = http.client.HTTPConnection("127.0.0.1", PORT, timeout=60)
-        headers = {
-            "Content-Type": "application/json",
-            "Cookie": self.cookie,
-            "Idempotency-Key": uuid.uuid4().hex,
-            "Origin": f"http://127.0.0.1:{PORT}",
-        }
-        connection.request("POST", f"/_calls/{export}", json.dumps(arguments), headers)
-        reply = connection.getresponse()
-        body = reply.read()
-        connection.close()
-        assert reply.status == expected_status, (export, reply.status, body)
-        self.cookie = (reply.getheader("Set-Cookie") or self.cookie).split(";")[0]
-        return json.loads(body or "null")
-
-
-def is_serving():
-    try:
-        connection = http.client.HTTPConnection("127.0.0.1", PORT, timeout=5)
-        connection.request("GET", "/healthz")
-        return connection.getresponse().status == 200
-    except OSError:
-        return False
-
-
-def signed_in(email):
-    person = Person()
-    person.call("account/sign_in", email=email, password=PASSWORD)
-    return person
 
 
 def invite_judge(steward, email, log):
@@ -180,22 +132,8 @@ def run_again(steward, last_id, limit):
 
 
 random.seed(1)
-with tempfile.TemporaryDirectory() as folder, open(f"{folder}/log", "w") as log:
-    settings = {
-        "ADMIN_EMAIL": "admin@example.com",
-        "ADMIN_PASSWORD": PASSWORD,
-        "DATA": f"{folder}/data",
-        "SMTP": "log",
-    }
-    server = subprocess.Popen(
-        [os.environ["PROGRAM"]], env=os.environ | settings, stdout=log, stderr=log
-    )
-    try:
-        wait_for(is_serving)
-        steward = signed_in("admin@example.com")
-        panel = [invite_judge(steward, f"{n}@example.com", log.name) for n in range(len(JUDGES))]
-        for limit, name in [(None, "Oil "), (12, LONG_NAME)]:
-            run_again(steward, run_contest(steward, panel, limit, name), limit)
-    finally:
-        server.terminate()
-        server.wait()
+with tempfile.TemporaryDirectory() as folder, serving(folder) as log:
+    steward = signed_in("admin@example.com")
+    panel = [invite_judge(steward, f"{n}@example.com", log) for n in range(len(JUDGES))]
+    for limit, name in [(None, "Oil "), (12, LONG_NAME)]:
+        run_again(steward, run_contest(steward, panel, limit, name), limit)
