@@ -298,3 +298,31 @@ test "a checklist that was open as the flights changed stops the steward once" w
     }
   })
 }
+
+// ## A sheet that's out of date
+
+const reprint_warning =
+  "changing the oils or the repeats means printing the pouring sheet and the labels again"
+
+test "until the tasting opens, the steward is warned that her sheet can go out of date"
+    with test_tabs {
+  limit = each(none, some(FlightLimit(3)))
+  play(() => {
+    (prize, _, _) = ready_prize()
+    prize.choose_flights(limit)
+    tab = prize.open(prize.steward, "/oils")
+    expect tab.has_text(css("main"), reprint_warning)
+    tab.click("Pouring")
+    expect tab.has_text(css("main"), reprint_warning)
+    expect tab.has_text(css("main"), "will draw the flights again") == (limit is not none)
+
+    tab.click("Overview")
+    tab.click("Open the tasting")
+    expect tab.has_text(css("dialog"), "Check that your pouring sheet and labels are the latest.")
+    tab.click("Open it")
+    for screen in ["Oils", "Pouring"] {
+      tab.click(screen)
+      expect tab.texts(css("h2")).size == 1 and tab.count(css(".alert")) == 0
+    }
+  })
+}
