@@ -326,3 +326,40 @@ test "until the tasting opens, the steward is warned that her sheet can go out o
     }
   })
 }
+
+type Change = register | withdraw | add_repeat | drop_repeat | correct | new_limit | open
+
+// The change may be refused.
+fn try_change(prize: Prize, change: Change, turn: Int) {
+  oil = copy prize.listed_oils().last() else panic("three oils are never all withdrawn")
+  (salma, id) = (prize.steward, prize.id)
+  _ = match change {
+    :register => salma.post_call(Server.oils.register(id, entry("New {turn}")))
+    :withdraw => salma.post_call(Server.oils.withdraw(id, Seen.of(oil)))
+    :add_repeat => salma.post_call(Server.oils.set_repeat(id, oil.id, true))
+    :drop_repeat => salma.post_call(Server.oils.set_repeat(id, oil.id, false))
+    :correct =>
+      salma.post_call(Server.oils.correct(id, oil.id, Edit.of(oil.entry, entry("Oil {turn}"))))
+    :new_limit => salma.post_call(prize.choosing(prize.lineup().flights.map(_ => FlightLimit(4))))
+    :open => return prize.open_tasting() catch _ {}
+  }
+}
+
+test "no change to the glasses finds a screen without the warning, which goes once none can happen"
+    with test_tabs {
+  set_time_limit(2m)
+  limit = each(none, some(FlightLimit(3)))
+  play(() => {
+    (prize, _, _) = ready_prize()
+    prize.choose_flights(limit)
+    tabs = ["/oils", "/pouring"].map(screen => prize.open(prize.steward, screen))
+    for turn, change in Change.all[..] + Change.all {
+      warned = tabs.map(tab => tab.has_text(css("main"), reprint_warning))
+      printed = prize.lineup()
+      try_change(prize, change, turn)
+      if prize.lineup() != printed { expect warned == [true, true] }
+      if turn >= Change.all.size { expect warned == [false, false] }
+      scenarios.wait(2s)
+    }
+  })
+}
