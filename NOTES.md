@@ -60,7 +60,8 @@ A contest is one sitting unless its steward chooses flights, with a limit of 3 t
 - After an address, its name has one line, without invisible characters or extra spaces, and is cut off if it's too long. A search for an account looks in both, and lists those whose address matches first.
 - Glass codes are drawn at random from 100 to 999, so a contest takes at most 450 oils. Within a flight or a single sitting, glasses are served in the order of their codes. In one sitting, a repeat may happen to stand next to its twin.
 - Every way of filling the flights that rule 16 allows is equally likely. So a flight with one more glass holds a repeat a little more often, and a new draw may happen to match the last.
-- Flights can be chosen before there are any oils. The pouring sheet and the labels are grouped by flight, and before opening the sheet warns that a change will draw them again.
+- Flights can be chosen before there are any oils. The pouring sheet and the labels are grouped by flight.
+- Until the tasting opens, the pouring sheet and the list of oils warn that changing the oils or the repeats means printing again, and with flights the sheet adds that they'll be drawn again. The question before opening asks the steward to check that their sheet and labels are the latest. A repeat that's switched off and on gets a new code for its second glass.
 - The steward confirms before serving a flight, and sees each judge's flight and how many of its glasses they've scored.
 - A judge who has handed in a flight is told to rest, and the next appears when it's served. If it's served already, they're asked to confirm, and a hand-in from a screen that didn't know that is refused.
 - After closing, a judge sees their whole card, in the order of the codes, and their report names the flight of each of a repeat's glasses.

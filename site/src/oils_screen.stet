@@ -10,6 +10,7 @@ import ../../src/people
 import ../../src/state { Stage }
 import ./contest_frame { ContestFrame }
 import ./oil_dialogs { EditOilDialog, NewOilDialog }
+import ./pouring_screens { ReprintWarning }
 
 data OilRow { name: Text, grower: Text, variety: Text, id: Text }
 OilRow is fields.Fields
@@ -52,6 +53,7 @@ view OilsScreen(id: Text) at "/contests/{id}/oils" in ContestFrame {
       </button>
     }
   </header>
+  if @contest.stage is :preparing { <ReprintWarning/> }
   <data_table.Table
     table={@table}
     label="Oils"

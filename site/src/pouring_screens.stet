@@ -49,12 +49,8 @@ view PouringScreen(id: Text) at "/contests/{id}/pouring" in ContestFrame {
       <PrintButton/>
     </div>
   </header>
+  if @contest.stage is :preparing { <ReprintWarning has_flights={@flight_count is not none}/> }
   if @flight_count is some(count) {
-    if @contest.stage is :preparing {
-      <p class="alert warning">
-        "Until the tasting opens, any change to the glasses or the limit will draw the flights again. If you make one, print this sheet and the labels again."
-      </p>
-    }
     for number in 1..=count {
       <div class="flight stack">
         <h3>"Flight {number}"</h3>
@@ -67,6 +63,15 @@ view PouringScreen(id: Text) at "/contests/{id}/pouring" in ContestFrame {
   } else {
     <GlassTable label="Glasses" glasses={@sheet}/>
   }
+}
+
+pub view ReprintWarning(has_flights: Bool = false) {
+  <p class="alert warning">
+    "Until the tasting opens, changing the oils or the repeats means printing the pouring sheet and the labels again."
+    if has_flights {
+      " So does a new limit, since any change to the glasses or the limit will draw the flights again."
+    }
+  </p>
 }
 
 view GlassTable(label: Text, glasses: List<Glass>) {

@@ -48,11 +48,12 @@ pub view Checklist(lineup: Lineup) {
         disabled={not (@has_oils and @has_repeat and @has_judges)}
         on.click={
           question = "Open the tasting with {lineup.codes.size} glasses?"
-          detail = if lineup.flights is some(draw) {
+          serving = if lineup.flights is some(draw) {
             "They'll come in {draw.glasses.size} flights, and this serves the first. After this, no oil can be added or withdrawn, and the repeats and the flights are fixed."
           } else {
             "They'll come in one sitting. After this, no oil can be added or withdrawn, and the repeats are fixed."
           }
+          detail = "Check that your pouring sheet and labels are the latest. {serving}"
           if await dialog.confirm(question, detail: detail, accept: "Open it") {
             await Server.tasting.open(@id, @decision.seen, @flights_decision.seen)
           }
