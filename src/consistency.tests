@@ -3,8 +3,9 @@ import server/backend
 import server/scenarios { wait }
 import ./account { signed_in }
 import ./main { play }
+import ./oils { Entry }
 import ./state
-import ./village { ali_card, closed_prize, column, four_oils, open_prize, ready_prize }
+import ./village { ali_card, closed_prize, column, empty_prize, four_oils, open_prize, ready_prize }
 
 with scenarios
 
@@ -110,4 +111,29 @@ test "a contest that closed before votes were saved shows those that it was coun
   var db = closed_with_gap(gap)
   db.counted_votes.clear()
   expect mine(backend.fake_user("ali"), db, "c").votes == expected
+}
+
+test "the report tells apart two growers' oils that have one name, and fits a phone"
+    with test_tabs {
+  play(() => {
+    prize = empty_prize()
+    for grower in ["Habib", "Mounir"] {
+      zitouna = Entry { name: "Zitouna", grower, grower_id: none }
+      oil_id = prize.steward.send(Server.oils.register(prize.id, zitouna))
+      prize.steward.send(Server.oils.set_repeat(prize.id, oil_id, true))
+    }
+
+    judges = ["Ali", "Bechir"].map(name => prize.seat(name))
+    prize.open_tasting()
+    for judge in judges { prize.hand_in(judge, [14, 15, 8, 12]) }
+    prize.close()
+
+    tab = prize.open(judges[0].client, "/consistency")
+    tab.resize(390, 800)
+    expect tab.texts(css(".repeat > .row"))
+      == ["Zitouna Habib · Chemlali 1 point apart", "Zitouna Mounir · Chemlali 4 points apart"]
+    expect column(tab, 1) == ["Zitouna Habib · Chemlali", "Zitouna Mounir · Chemlali"]
+    expect column(tab, 2) == ["14.50", "10.00"]
+    expect not tab.overflows_horizontally(css("html, .snug"))
+  })
 }
