@@ -1,6 +1,7 @@
 import test_tabs { css }
 import server/backend
 import server/scenarios { wait }
+import ../share/varieties { Variety }
 import ./account { signed_in }
 import ./main { play }
 import ./oils { Entry }
@@ -135,5 +136,40 @@ test "the report tells apart two growers' oils that have one name, and fits a ph
     expect column(tab, 1) == ["Zitouna Habib · Chemlali", "Zitouna Mounir · Chemlali"]
     expect column(tab, 2) == ["14.50", "10.00"]
     expect not tab.overflows_horizontally(css("html, .snug"))
+  })
+}
+
+// Oils may share any two of these three, so the report needs them all.
+test "each line of a report has all that tells its oil apart, beside that oil's own scores"
+    with test_tabs {
+  play(() => {
+    prize = empty_prize()
+    var described = List<Text>(), card = List<Score>()
+    for name in ["Amber", "زيتونة"] {
+      for grower in ["Habib", "W".repeat(100)] {
+        for variety in [Variety.chemlali, Variety.other] {
+          oil = Entry { name, variety, grower, grower_id: none }
+          oil_id = prize.steward.send(Server.oils.register(prize.id, oil))
+          prize.steward.send(Server.oils.set_repeat(prize.id, oil_id, true))
+          card += [4, 6 + 2 * described.size]
+          described.push("{name} {grower} · {variety.label}")
+        }
+      }
+    }
+
+    judges = ["Ali", "Bechir", "Dorra"].map(name => prize.seat(name))
+    prize.open_tasting()
+    for judge in judges { prize.hand_in(judge, card) }
+    prize.close()
+
+    tab = prize.open(judges[0].client, "/consistency")
+    tab.resize(390, 3000)
+    (repeats, rows) = (tab.texts(css(".repeat > .row")), tab.texts(css("tbody tr")))
+    for i, oil in described {
+      expect repeats[7 - i] == "{oil} {2 + 2 * i} points apart"
+      expect rows[7 - i] == "{oil} {5 + i}.00 {5 + i}"
+    }
+
+    expect not tab.overflows_horizontally(css("html, .snug, .repeat"))
   })
 }
