@@ -64,7 +64,7 @@ A contest is one sitting unless its steward chooses flights, with a limit of 3 t
 - Until the tasting opens, the pouring sheet and the list of oils warn that changing the oils or the repeats means printing again, and with flights the sheet adds that they'll be drawn again. The question before opening asks the steward to check that their sheet and labels are the latest. A repeat that's switched off and on gets a new code for its second glass.
 - The steward confirms before serving a flight, and sees each judge's flight and how many of its glasses they've scored.
 - A judge who has handed in a flight is told to rest, and the next appears when it's served. If it's served already, they're asked to confirm, and a hand-in from a screen that didn't know that is refused.
-- After closing, a judge sees their whole card, in the order of the codes, and their report names the flight of each of a repeat's glasses.
+- After closing, a judge sees their whole card, in the order of the codes, and their report gives each oil's grower and variety, and the flight of each of a repeat's glasses.
 - The steward's checklist says that a panel of two gets places and no scores.
 - **Run it again** is on a closed contest's results. The name and the press start out as the old ones, and the day is blank. The steward is told of any judge or oil that was left off, and of any oil that lost its grower's account, in notices that stay until they're dismissed. The contest starts even with too few judges to open.
 - When a contest is run again, every oil is equally likely to be a repeat, even one that was last time. If a matching oil is left off, more of the others are poured twice to make up the glasses, as far as they can. A grower whose account is disabled stays named on their oil.

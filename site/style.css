@@ -216,6 +216,11 @@ tr:has(.mine) { --row-background: var(--selected) }
 .olives i { width: .85rem; height: 1.15rem; border-radius: 50%; background: var(--border); rotate: 20deg }
 [aria-current] .olives i { background: var(--primary) }
 .repeat { display: grid; gap: .2rem }
+.repeat > .row { flex-wrap: nowrap; align-items: baseline }
+.repeat h3 { margin: 0 }
+.repeat .gap { flex: none }
+.scored-oil { padding-block: .3rem }
+.origin { overflow-wrap: anywhere }
 .scale {
   position: relative; height: 3.4rem; margin-inline: 1.4rem;
   background: linear-gradient(var(--border) 0 0) center / 100% 2px no-repeat;

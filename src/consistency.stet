@@ -3,6 +3,7 @@
 import server/backend { User }
 import server/private_rows { Private }
 import ../share/scale { Average, Score, Votes }
+import ../share/varieties { Variety }
 import ./access { PublicPlacing }
 import ./by_hand
 import ./flights { Flights }
@@ -17,6 +18,8 @@ pub data ScoredGlass { key code: Code, flight: Int?, score: Score }
 pub data TastedOil {
   key id: Text,
   name: Text,
+  variety: Variety,
+  grower: Text,
   place: Int,
   glasses: List<ScoredGlass>,
   gap: Int,
@@ -43,9 +46,12 @@ fn tasted(
   glasses = placing.pour.codes()
     .map(code => ScoredGlass { code, flight: drawn?.by_glass.get(code), score: card[code] })
     .sorted_by(glass => (glass.flight else 1, glass.code))
+  oil = db.oil_in(contest_id, placing.pour)
   TastedOil {
     id: placing.pour.oil_id,
-    name: db.oil_in(contest_id, placing.pour).name,
+    name: oil.name,
+    variety: oil.variety,
+    grower: oil.grower,
     place: placing.place,
     gap: votes.gap(card, placing.pour),
     own_score: average(glasses.sum(glass => glass.score), glasses.size),

@@ -17,7 +17,8 @@ test "each judge sees their own consistency and votes" with test_tabs {
     tab.click("My consistency")
     expect tab.is_visible("Your card counted for 3 votes") and tab.is_visible("1.00 points")
     expect tab.has_text(css(".verdict [aria-current]"), "Up to 1 point apart")
-    expect column(tab, 1) == ["Baraka", "Chams", "Amber"]
+    expect column(tab, 1)
+      == ["Baraka", "Chams", "Amber"].map(name => Text("{name} {name}'s grower · Chemlali"))
     expect column(tab, 2) == ["17.00", "12.00", "13.50"]
     expect column(tab, 3) == ["1", "2", "3"]
 
@@ -170,6 +171,6 @@ test "each line of a report has all that tells its oil apart, beside that oil's 
       expect rows[7 - i] == "{oil} {5 + i}.00 {5 + i}"
     }
 
-    expect not tab.overflows_horizontally(css("html, .snug, .repeat"))
+    expect not tab.overflows_horizontally(css("html, .snug, .repeats, .repeat > .row"))
   })
 }

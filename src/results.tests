@@ -114,7 +114,7 @@ fn expect_places_alone(prize: Prize, ali: Taster) {
   report = prize.open(ali.client, "/consistency")
   expect report.is_visible("Your card counted for 3 votes") and report.is_visible("1.00 points")
   expect report.texts(css("thead th")) == ["Oil", "You", "Place"]
-  expect column(report, 1) == ["Baraka", "Chams", "Amber", "Dalia"]
+  expect report.texts(css(".scored-oil strong")) == ["Baraka", "Chams", "Amber", "Dalia"]
   expect column(report, 2) == ["15.00", "15.00", "13.50", "12.00"]
   expect column(report, 3) == ["1", "2", "3", "4"]
 }

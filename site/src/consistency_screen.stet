@@ -56,7 +56,10 @@ view Repeat(oil: TastedOil) {
 
   <div class="repeat">
     <div class="row">
-      <h3><bdi>{oil.name}</bdi></h3>
+      <div>
+        <h3><bdi>{oil.name}</bdi></h3>
+        <Origin oil={oil}/>
+      </div>
       <span class="end gap">
         if oil.gap == 0 {
           "A perfect match"
@@ -78,6 +81,10 @@ view Repeat(oil: TastedOil) {
       "You gave {first.score} to {name_of(first)}, and {second.score} to {name_of(second)}."
     </small>
   </div>
+}
+
+view Origin(oil: TastedOil) {
+  <div class="muted origin"><bdi>{oil.grower}</bdi> " · {oil.variety.label}"</div>
 }
 
 fn name_of(glass: ScoredGlass) -> Text {
@@ -112,5 +119,14 @@ view Comparison(oils: List<TastedOil>) {
   <h2>
     if @has_scores { "Your scores beside the panel's" } else { "Your scores beside the ranking" }
   </h2>
-  <data_table.Table table={@table} label="Your scores" class="snug" cards={false}/>
+  <data_table.Table table={@table} label="Your scores" class="snug" cards={false}>
+    view cell(row, field) {
+      oil = oils.first_where(it => it.id == row.id) else return
+      if field == "oil" {
+        <div class="scored-oil"><strong><bdi>{oil.name}</bdi></strong><Origin oil={oil}/></div>
+      } else {
+        {@table.cell_text(row, field)}
+      }
+    }
+  </data_table.Table>
 }
