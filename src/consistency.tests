@@ -5,6 +5,7 @@ import ../share/varieties { Variety }
 import ./account { signed_in }
 import ./main { play }
 import ./oils { Entry }
+import ./sealed
 import ./state
 import ./village { ali_card, closed_prize, column, empty_prize, four_oils, open_prize, ready_prize }
 
@@ -173,4 +174,48 @@ test "each line of a report has all that tells its oil apart, beside that oil's 
 
     expect not tab.overflows_horizontally(css("html, .snug, .repeats, .repeat > .row"))
   })
+}
+
+// A closed contest in which every oil was poured twice, and Ali's scores were this far apart.
+fn closed_with_gaps(gaps: [Int]) -> State {
+  var db = State {}, codes = List<Code>()
+  db.seats.put(("c", "ali"), state.Seat { has_handed_in: true })
+  for i, gap in gaps {
+    pour = glasses.Pour { oil_id: "{i}", first: 100 + 2 * i, second: Code(101 + 2 * i) }
+    db.oils.put(("c", "{i}"), state.Oil {
+      name: "{i}",
+      variety: :blend,
+      grower: "G",
+      grower_id: none,
+    })
+
+    db.pours.put(("c", "{i}"), Private("salma", pour))
+    db.scores.put(("c", "ali", 100 + 2 * i), Private("ali", 10))
+    db.scores.put(("c", "ali", 101 + 2 * i), Private("ali", 10 + gap))
+    codes += pour.codes()
+  }
+
+  db.contests.put("c", state.Contest { ..state.contest_at(:closed), codes })
+  db.rankings.put("c", sealed.count(db, "c"))
+  db.counted_votes.put(("c", "ali"), Private("ali", sealed.panel_votes(db, "c")[0]))
+  db
+}
+
+// The judge is `odd` points apart on one repeat, and `usual` on the rest.
+fn verdict(repeats: Int, usual: Int, odd: Int) -> (Text, Int) {
+  db = closed_with_gaps(List.filled(repeats - 1, usual) + [odd])
+  report = mine(backend.fake_user("ali"), db, "c")
+  ("{report.average_gap}", report.votes)
+}
+
+test verdict {
+  201, 1, 2 => ("1.01", 2)
+  201, 3, 4 => ("3.01", 1)
+  201, 1, 1 => ("1.00", 3)
+  3, 1, 2   => ("1.33", 2)
+  3, 2, 1   => ("1.67", 2)
+  201, 1, 0 => ("1.00", 3)
+  201, 3, 3 => ("3.00", 2)
+  201, 2, 3 => ("2.00", 2)
+  450, 1, 2 => ("1.01", 2)
 }
