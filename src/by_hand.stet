@@ -29,6 +29,11 @@ pub spec fn votes_for(card: Card, pours: [Pour]) -> Int {
   if gap > 3 * count { 1 } else if gap > count { 2 } else { 3 }
 }
 
+// The votes that a judge would expect, from reading this gap in their report.
+pub spec fn votes_for_shown(gap: Average) -> Int {
+  if gap.units <= 100 { 3 } else if gap.units <= 300 { 2 } else { 1 }
+}
+
 // ## An oil's score
 
 // Twice the average of the judge's scores for the oil, so that it's a whole number.

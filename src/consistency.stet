@@ -66,6 +66,13 @@ export query mine(user: User, db: State, contest_id: Text) -> Report {
     saved == Private(user.id, result.votes)
   }
 
+  // The gap that they read earns just the votes that their card does.
+  claim if succeeds {
+    spec own = access.own_card(db, user, contest_id)
+    spec ranked = access.ranking(db, contest_id).map(placing => placing.pour)
+    by_hand.votes_for_shown(result.average_gap) == by_hand.votes_for(own, ranked)
+  }
+
   // The gap is that of their own card, on the repeats that were ranked.
   claim if succeeds {
     spec own = access.own_card(db, user, contest_id)
