@@ -34,7 +34,7 @@ Running a contest again can't always copy it exactly, since rules 1, 5 and 6 com
 12. A judge's *gap* is the difference between their two scores for a repeated oil, averaged over the repeats. A gap of up to 1 point earns three votes, up to 3 points earns two, and more earns one. So a more consistent judge never has fewer than a less consistent one.
 13. An oil poured twice counts once, at the average of its two scores.
 14. An oil's score is the average of the judges' scores, weighted by their votes, with none left out. A higher score always places higher, and equal scores share a place.
-15. The votes that a judge is shown are those that their card had in the ranking. Both are saved at closing. A contest that closed before votes were saved works them out from the card, so it has to keep the gaps of 1 and 3 if those ever change.
+15. The votes that a judge is shown are those that their card had in the ranking. The gap that they're shown always earns those votes: it's rounded to hundredths, but one over 1 is at least 1.01, and one over 3 is at least 3.01. The ranking and the votes are saved at closing. A contest that closed before votes were saved works them out from the card, so it has to keep the gaps of 1 and 3 if those ever change.
 
 ### Flights
 A contest is one sitting unless its steward chooses flights, with a limit of 3 to 12 glasses each.

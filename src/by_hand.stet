@@ -1,6 +1,6 @@
-// Rules 12 to 14 of NOTES.md, as a steward would work them out with a pencil. The claims in
-// votes.stet and tally.stet compare the real count with this, so it mustn't use their functions, or
-// the numbers in share/scale.stet. It's never run.
+// Rules 12 to 15 of NOTES.md, as a steward would work them out with a pencil. The claims in
+// votes.stet, tally.stet and consistency.stet compare the real count with this, so it mustn't use
+// their functions, or the numbers in share/scale.stet. It's never run.
 import ../share/scale { Average }
 import ./glasses { Code, Pour }
 import ./tally { Placing }
@@ -60,6 +60,14 @@ pub spec fn all_votes(cards: [Card], pours: [Pour]) -> Int {
 // Whether `shown` is `sum / count` to the nearest hundredth, with a half rounded up.
 pub spec fn is_rounded(shown: Average, sum: Int, count: Int) -> Bool {
   (2 * shown.units - 1) * count <= 200 * sum < (2 * shown.units + 1) * count
+}
+
+// A gap is rounded in that way, except that one over 1 is at least 1.01, and one over 3 is at least
+// 3.01.
+pub spec fn is_shown_gap(shown: Average, sum: Int, count: Int) -> Bool {
+  if 100 * count < 100 * sum < 101 * count { return shown.units == 101 }
+  if 300 * count < 100 * sum < 301 * count { return shown.units == 301 }
+  is_rounded(shown, sum, count)
 }
 
 // Whether `saved` is `sum / count`, cut off after its hundredths.

@@ -2,7 +2,7 @@
 // ask about anyone else.
 import server/backend { User }
 import server/private_rows { Private }
-import ../share/scale { Average, Score, Votes }
+import ../share/scale { Average, gap_for_three_votes, gap_for_two_votes, Score, Votes }
 import ../share/varieties { Variety }
 import ./access { PublicPlacing }
 import ./by_hand
@@ -34,6 +34,21 @@ fn average(total: Int, count: Int) -> Average {
   claim if total >= 0 and count > 0 { by_hand.is_rounded(result, total, count) }
 
   Average.from_ratio(total, count, :half_up) else panic("there's at least one, and each is small")
+}
+
+// A gap that's just over a limit mustn't be rounded down to it, or it would seem to earn more
+// votes.
+fn shown_gap(total: Int, repeats: Size) -> Average {
+  require repeats > 0
+
+  claim if total >= 0 { by_hand.is_shown_gap(result, total, repeats) }
+
+  rounded = average(total, repeats)
+  is_rounded_to_a_limit = [gap_for_three_votes, gap_for_two_votes].any(limit => {
+    total > limit * repeats and rounded.units == 100 * limit
+  })
+
+  if is_rounded_to_a_limit { rounded + 0.01 } else { rounded }
 }
 
 fn tasted(
@@ -77,7 +92,11 @@ export query mine(user: User, db: State, contest_id: Text) -> Report {
   claim if succeeds {
     spec own = access.own_card(db, user, contest_id)
     spec ranked = access.ranking(db, contest_id).map(placing => placing.pour)
-    by_hand.is_rounded(result.average_gap, by_hand.summed_gap(own, ranked), by_hand.repeats(ranked))
+    by_hand.is_shown_gap(
+      result.average_gap,
+      by_hand.summed_gap(own, ranked),
+      by_hand.repeats(ranked),
+    )
   }
 
   card = access.own_card(db, user, contest_id)
@@ -90,7 +109,7 @@ export query mine(user: User, db: State, contest_id: Text) -> Report {
   Report {
     // A contest that closed before votes were saved has none.
     votes: access.own_votes(db, user, contest_id) else votes.earned(card, pours),
-    average_gap: average(votes.total_gap(card, pours), votes.repeat_count(pours)),
+    average_gap: shown_gap(votes.total_gap(card, pours), votes.repeat_count(pours)),
     oils: oils.sorted_by(oil => (oil.place, oil.name[..])),
   }
 }
