@@ -27,7 +27,8 @@ Open http://127.0.0.1:8081, sign in with those, and press **New contest**. Its f
 - A tasting opens only with at least two oils, a repeat and two judges, and lists every glass in the order of their codes.
 - With flights, every glass is in exactly one, and no flight holds the same oil twice. The draw gets there by checking its own answer, and shuffling again if it's wrong. A draw is kept until the glasses or the limit change, and for good once the tasting opens.
 - Flights are served in order, and each after the first only when at least two judges are seated and all have handed in the one before.
-- Only a seated judge scores, on their own card, while the tasting is open. With flights, it's only in the flight that they're at. **That handing in locks their scores until they take the card or flight back is only tested.**
+- Only a seated judge scores, on their own card, while the tasting is open. With flights, it's only in the flight that they're at.
+- Once a judge has handed in a card or a flight, its scores and flavors can't change until they take it back, and nobody else can do that for them. A new score or flavor for it is refused.
 - Only its judge hands in a flight, in order and with every glass scored. Once they have, and a later one has been served, its scores and flavors never change, even if they're excused and seated again.
 - Only its judge hands in a card, with every glass of every flight scored, and it can't then be thrown out unless the whole contest is canceled. A canceled contest leaves no oils, flights, seats, scores or flavors.
 - A contest closes only with every card in, from at least two judges. Only a closed contest has a ranking, and a closed contest never changes.

@@ -6,7 +6,6 @@ import ./account
 import ./contests { details, Details }
 import ./main { play }
 import ./oils { Entry }
-import ./people
 import ./rerun
 import ./village { closed_prize, empty_prize, entry, Prize }
 

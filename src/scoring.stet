@@ -7,6 +7,7 @@ import ../share/scale { Score }
 import ./access
 import ./flights
 import ./glasses { Code }
+import ./soundness
 import ./state { Seat, State }
 
 pub data Mark { key code: Code, score: Score?, flavors: List<Flavor> }
@@ -63,6 +64,10 @@ export mutation score(user: User, edit db: State, contest_id: Text, code: Code, 
 
   claim db.scores.differs_only_at((old db).scores, (contest_id, user.id, code))
 
+  // A glass that's been handed in is refused, and marking another doesn't take it back.
+  claim if soundness.is_handed_in(old db, (contest_id, user.id, code)) { fails }
+  claim identical(db.seats, (old db).seats) and identical(db.flights_in, (old db).flights_in)
+
   access.check_may_mark(db, user, contest_id, code)
   db.scores.put((contest_id, user.id, code), Private(user.id, score))
 }
@@ -75,6 +80,9 @@ export mutation note(
   flavor: Flavor,
   is_noticed: Bool,
 ) {
+  claim if soundness.is_handed_in(old db, (contest_id, user.id, code)) { fails }
+  claim identical(db.seats, (old db).seats) and identical(db.flights_in, (old db).flights_in)
+
   access.check_may_mark(db, user, contest_id, code)
   flavors = with_note(access.own_flavors(db, user, contest_id, code), flavor, is_noticed)
   db.flavors.put((contest_id, user.id, code), Private(user.id, flavors))
@@ -107,6 +115,13 @@ export mutation hand_in(
 
   claim if succeeds and number != db.flight_count(contest_id) {
     db.flights_in.row((contest_id, user.id)) == number
+  }
+
+  // Every glass that the judge was shown is then locked.
+  claim if succeeds {
+    every code in access.own_glasses(old db, user, contest_id) {
+      soundness.is_handed_in(db, (contest_id, user.id, code))
+    }
   }
 
   claim never panics

@@ -1,6 +1,7 @@
 import tasks
 import test_tabs { BrowserTab, css }
 import server/scenarios { kill, start, wait }
+import ../share/scale { FlightLimit }
 import ./account { signed_in }
 import ./main { play }
 import ./panel
@@ -161,6 +162,29 @@ test "a judge is sent one flight at a time, can mark only that, and sees them al
     prize.close()
     expect shown_codes(prize, ali) == prize.codes()
     expect scores_of(prize, ali).filter_map(score => score).sorted() == [12, 13, 14, 15, 15]
+  })
+}
+
+test "a card or a flight that's in takes no score or flavor until its judge takes it back" {
+  (limit, what) = each((none, "your card"), (some(FlightLimit(3)), "this flight"))
+  play(() => {
+    (prize, judges) = four_oils(["Ali", "Bechir"], limit: limit)
+    prize.hand_in(judges[0], ali_card)
+    (ali, card) = (copy judges[0].client, prize.card(judges[0].client))
+    marking = [
+      Server.scoring.score(prize.id, card.marks[0].code, 0),
+      Server.scoring.note(prize.id, card.marks[0].code, :rancid, true),
+    ]
+
+    for call in marking {
+      expect ali.send(call) fails e
+        and e.message == "You've handed in {what}. Take it back to change it."
+    }
+
+    expect prize.card(ali) == card
+    ali.send(Server.scoring.take_back(prize.id, card.flight))
+    for call in marking { ali.send(call) }
+    expect prize.card(ali).marks[0] == Mark { ..card.marks[0], score: 0, flavors: [:rancid] }
   })
 }
 

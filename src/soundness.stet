@@ -141,6 +141,29 @@ pub spec fn keeps_earlier_flights(before: State, after: State) -> Bool {
   }
 }
 
+// The judge has handed in their card, or this glass's flight. This is spelled out apart from
+// `State.progress`, which scoring and its rule share.
+pub spec fn is_handed_in(db: State, key: MarkKey) -> Bool {
+  db.seats.row((key.0, key.1))?.has_handed_in == true
+    or (Code.of(key.2) is some(code)
+      and db.flights.row(key.0)?.by_glass.get(code) is some(number)
+      and number <= (db.flights_in.row((key.0, key.1)) else 0))
+}
+
+// What's been handed in can't be marked, and stays in until its own judge takes it back. Only
+// canceling the contest touches it.
+pub spec fn keeps_what_is_handed_in(before: State, after: State, user_id: Str) -> Bool {
+  every key: MarkKey {
+    if is_handed_in(before, key)
+        and before.contests.row(key.0)?.stage == :tasting
+        and after.contests.row(key.0) is not none {
+      identical(after.scores.row(key), before.scores.row(key))
+        and identical(after.flavors.row(key), before.flavors.row(key))
+        and (key.1 == user_id or is_handed_in(after, key))
+    }
+  }
+}
+
 // A card that's been handed in has a score for every glass that was served.
 pub spec fn cards_are_full(db: State) -> Bool {
   every seat: SeatKey {

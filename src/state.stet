@@ -370,6 +370,7 @@ pub State is saved_state.Stored {
       proved require if soundness.is_sound(before) { soundness.only_closed_are_ranked(after) }
       proved require if soundness.is_sound(before) { soundness.keeps_draws(before, after) }
       proved require soundness.keeps_earlier_flights(before, after)
+      proved require soundness.keeps_what_is_handed_in(before, after, tx.user_id)
     }
   }
 }
