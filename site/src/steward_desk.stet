@@ -53,7 +53,7 @@ pub view Checklist(lineup: Lineup) {
           } else {
             "They'll come in one sitting. After this, no oil can be added or withdrawn, and the repeats are fixed."
           }
-          detail = "Check that your pouring sheet and labels are the latest. {serving}"
+          detail = "{serving} Check that your pouring sheet and labels are the latest."
           if await dialog.confirm(question, detail: detail, accept: "Open it") {
             await Server.tasting.open(@id, @decision.seen, @flights_decision.seen)
           }
