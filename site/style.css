@@ -94,6 +94,7 @@ fieldset[name=code] { display: contents }
 .seat-form .row > div { flex: 1 1 14rem; max-width: 28rem }
 .judges li, .checklist li { align-items: center; gap: .75rem }
 .judges progress { width: min(10rem, 15%) }
+@media (max-width: 30rem) { .judges .avatar { display: none } }
 
 /* The steward's desk */
 .oil-buttons { display: inline-flex; gap: .25rem }
