@@ -115,7 +115,10 @@ def run_contest(steward, panel, limit, name):
         assert standing["place"] == 1 + sum(other > score for other in expected.values())
         assert standing["score"] == math.floor(score + Fraction(1, 2))
     for judge, (_, votes) in zip(judges, JUDGES):
-        assert judge.call("consistency/mine", contest_id=contest_id)["votes"] == votes
+        report = judge.call("consistency/mine", contest_id=contest_id)
+        gap = Fraction(str(report["average_gap"]))
+        assert report["votes"] == votes == (3 if gap <= 1 else 2 if gap <= 3 else 1)
+        assert [oil["grower"] for oil in report["oils"]] == [name] * OILS
     return contest_id
 
 
