@@ -1,10 +1,7 @@
 # Notes
 
 ## Open questions
-Running a contest again can't always copy it exactly, since rules 1, 5 and 6 come first. Are these choices right?
-- **The repeats aren't last time's.** The old ranking shows everyone which oils were poured twice, so as many are chosen afresh, at random.
-- **Oils that match are entered once.** A contest from before rule 6 may have some. The first is entered, and the steward is told of the rest, which they can register under other names. Refusing would have left no way to run it again, since a closed contest can't be corrected.
-- **A grower whose invitation was withdrawn after closing has no account to name.** Their oil is entered under their name alone, and the steward is told.
+Should the list of contests name a winner's grower? It says only "Won by Zitouna", even if two growers entered a Zitouna. The ticket asked for growers in a judge's report alone, so this is as it was.
 
 ## Rules that always hold
 
@@ -25,7 +22,7 @@ Running a contest again can't always copy it exactly, since rules 1, 5 and 6 com
 5. The steward can't judge their own contest. Nor can a grower who has an oil in it, which the app can tell only if their account is named on it. Until closing, every judge and every named grower has an account, so their invitation can't be withdrawn.
 6. Every oil is poured once or twice, and no two glasses share a code. No registration, correction or running again makes two of a contest's oils *match,* which is to have the same name, variety and grower's name, ignoring case, extra spaces and characters that show nothing, wherever they are. The grower's account plays no part.
 7. A tasting opens with at least two oils, one repeat and two judges. From then on no oil is added or withdrawn, and no glass changes.
-8. Only a seated judge scores, only in their own name, and only while the tasting is open and they hold their card.
+8. Only a seated judge scores, only in their own name, and only while the tasting is open and they hold their card. A card or a flight that they've handed in takes no score or flavor until they take it back.
 9. A card is handed in only with every glass scored, and only if what's saved is what its judge was looking at. The steward can't then throw it out. With flights, each is handed in that way, and the card is in once the last one is.
 10. A contest closes only when every judge on the panel has handed in, and there are at least two.
 11. Nothing about a closed contest ever changes. One that is canceled before then is deleted with all its oils and scores.
@@ -48,8 +45,8 @@ A contest is one sitting unless its steward chooses flights, with a limit of 3 t
 
 ### Running a contest again
 22. Only its own steward runs a contest again, and only once it has closed. Each time starts a separate contest that's taking entries, and a refusal starts nothing. Nothing that's done to the new one changes the old.
-23. The new contest has the same oils, with their varieties, growers and growers' accounts, as far as rules 5 and 6 allow. It has the same limit for flights, or one sitting, and the panel as it was at closing, without any judge whose account is disabled.
-24. It has as many glasses as the old one. Their codes, which oils are poured twice and the flights are all drawn afresh, so the old ones say nothing about them.
+23. The new contest has the same oils, with their varieties, growers and growers' accounts. Of any oils that match, only the first is entered, and an oil whose grower's invitation was withdrawn after closing is entered under their name alone. The steward is told of both. It has the same limit for flights, or one sitting, and the panel as it was at closing, without any judge whose account is disabled.
+24. It has as many glasses as the old one. Their codes, which oils are poured twice and the flights are all drawn afresh, at random, so the old ranking says nothing about them.
 25. No score, flavor, hand-in or vote carries over. A judge's votes come only from their card in that contest.
 
 ### People and names

@@ -23,7 +23,8 @@ Open http://127.0.0.1:8081, sign in with those, and press **New contest**. Its f
 - Only a contest's steward changes it, its oils, its flights or who is on its panel, and the steward is never seated.
 - Nobody is both seated and named as a grower in one contest. Every judge and named grower has an account, which can't be removed until the contest closes. The proofs go by the app's list of names, and that it matches the accounts is only tested.
 - Every oil has its glasses, no two oils share one, and no glass changes once the tasting opens. An oil's name, variety and grower can still be corrected until closing.
-- No change makes two of a contest's oils match, which is to have the same name, variety and grower. Telling whether two names are the same is only tested.
+- No change makes two of a contest's oils match, which is to have the same name, variety and grower. Telling whether two names are the same, whatever their case, spacing and invisible characters, is only tested.
+- No person, contest, press, oil or grower is given a new name that shows nothing, apart from the oils that a contest starts with when it's run again. Telling which characters show nothing is only tested.
 - A tasting opens only with at least two oils, a repeat and two judges, and lists every glass in the order of their codes.
 - With flights, every glass is in exactly one, and no flight holds the same oil twice. The draw gets there by checking its own answer, and shuffling again if it's wrong. A draw is kept until the glasses or the limit change, and for good once the tasting opens.
 - Flights are served in order, and each after the first only when at least two judges are seated and all have handed in the one before.
@@ -36,7 +37,7 @@ Open http://127.0.0.1:8081, sign in with those, and press **New contest**. Its f
 
 **What's accepted.** Seating a judge, opening the tasting, serving a flight, scoring, handing in, taking back and closing are each refused only when a rule says so, and otherwise take effect. Telling whether a screen's flights are out of date is only tested.
 
-**Running a contest again** (src/rerun.stet) is refused unless it has closed and the caller is its steward, and otherwise starts a new one that's taking entries.
+**Running a contest again** (src/rerun.stet) is refused unless it has closed, the caller is its steward, and its new name and press show something. Otherwise it starts a new one that's taking entries.
 - It has the old oils and no others, each with its name, variety and grower, and its grower's account if that still exists. Oils that match are entered once.
 - The panel is the old one without its disabled judges, and nobody has handed in. The limit for flights is the same, or there's none.
 - No score, flavor, hand-in or vote is added or changed.
@@ -48,7 +49,7 @@ Open http://127.0.0.1:8081, sign in with those, and press **New contest**. Its f
 - Until closing, a judge's card has the glasses of the flight that they're at and no others. After it, the card has them all.
 - The pouring sheet has every glass in the order of their codes, each with its flight, and the name, variety and grower of the oil that it's counted for.
 - The ranking has each place beside its own oil's name, variety and grower, with the winner first. With three or more judges it has each score in whole points, with a half rounded up, and with two it has none.
-- A judge's report has the votes that were saved for them, and the gap on their own card.
+- A judge's report has the votes that were saved for them, and the gap on their own card. That's to the nearest hundredth, except that a gap over 1 is at least 1.01 and one over 3 is at least 3.01. So the gap that's shown always earns the same votes as the card does.
 
 **Secrets** (src/secrecy.stet). Whatever someone asks to see of a contest, neither the answer nor a refusal depends on what's hidden from them:
 - Until closing, which oil is in which glass is hidden from everyone but the steward.
@@ -86,16 +87,23 @@ The rules about changes are checked again as each change is saved, apart from th
 - That the ranking has the right glass codes and flavors beside each oil, and that the pouring sheet's "Same as" names a repeat's other glass.
 - That the other mutations, such as registering an oil or excusing a judge, accept a valid request.
 - The votes in a report on a contest that closed before votes were saved, which are worked out from the card.
-- That a report has the right score, place and flights beside each oil, and the winners that are named in the list of contests.
+- That a report has the right grower, variety, score, place and flights beside each oil, and the winners that are named in the list of contests.
 - That the built server gets through the largest contest, with 450 oils, in one sitting and in 75 flights, and runs each again.
+- That the built server opens data with names that can no longer be saved, and can close their contest and run it again.
+- That an account's own address comes first wherever it's chosen or excused, whatever its name, and that only stewards and admins are sent other people's addresses (src/lookalikes.tests and src/access.tests).
 - Everything that the screens show, and what happens with lost replies, stale screens, races and restarts.
 
-Whoever can read the server's data folder can read every secret. Its log doesn't name a repeat, a glass or a score, but does show when each call came, so a repeat that's chosen just after its oil is registered could be guessed from it. And the app knows accounts, not people, so it can't stop a steward from judging under a second address.
+Whoever can read the server's data folder can read every secret. Its log doesn't name a repeat, a glass or a score, but does show when each call came, so a repeat that's chosen just after its oil is registered could be guessed from it.
+
+## What the app can't know
+- **What was printed.** Until the tasting opens, changing the oils, the repeats or the flights can change the glasses. The app warns of that, and asks before opening, but the steward has to check that their sheet and labels are the latest.
+- **Whether the steward is honest.** They're trusted to pour and to correct oils honestly, and may enter an oil of their own.
+- **Who is behind an account.** So it can't stop a steward from judging under a second address, or a grower from being seated if their account isn't named on their oil. A grower who is found on the panel after handing in has to take their card back to be excused.
 
 ## Finding your way
 - src/ is the server. Begin with state.stet for the data, rules.stet for how it may change, and access.stet for who may see it. flights.stet has the draw, and rerun.stet starts one contest from another. by_hand.stet, soundness.stet and secrecy.stet are only for proofs, and proofs/ has those that took a long search.
-- site/ is the page, which starts in site/src/app.stet. share/ has what both sides use, such as the scale.
-- The page uses Stet's look, data_table, dialog, combobox, toasts, avatar and icons. It leaves out widgets/tabs, since each of a contest's screens has its own address and so needs a link, and data_table's grid, since a keypad suits a judge with a glass in one hand better than cells do. The pouring sheet has a table for each flight and not data_table's groups, which fold away and are drawn only while in view, since it's made to be printed.
+- site/ is the page, which starts in site/src/app.stet. share/ has what both sides use, such as the scale and what a name shows.
+- The page uses Stet's look, data_table, dialog, combobox, toasts, avatar and icons. It leaves out widgets/tabs, since each of a contest's screens has its own address and so needs a link, and data_table's grid, since a keypad suits a judge with a glass in one hand better than cells do. The question before excusing a judge is an AlertDialog and not `dialog.confirm`, whose plain text would let a long name push the address out of sight. The pouring sheet has a table for each flight and not data_table's groups, which fold away and are drawn only while in view, since it's made to be printed.
 
 ## Putting it online
 Stet's pages are experimental, and `stet doc KNOWN.pages` lists their known bugs.
