@@ -129,12 +129,7 @@ fn enter_oils(edit oils: Oils, names: Names, edit tx: Tx, last_id: Text, id: Tex
     }
   }
 
-  last_oils = oils.all().under(last_id).values()
-  (kept, matching) = without_matches(last_oils)
-  prove every was in last_oils {
-    any from: Text { oils.row((last_id, from)) == was }
-  }
-
+  (kept, matching) = without_matches(oils_in(oils, last_id))
   prove every was in kept {
     any from: Text { oils.row((last_id, from)) == was }
   }
@@ -156,11 +151,24 @@ fn enter_oils(edit oils: Oils, names: Names, edit tx: Tx, last_id: Text, id: Tex
     }
   }
 
+  prove every i, oil in kept { oils.row((id, ids[i]))?.identity() == oil.identity() }
   Entered {
     ids,
     matching,
     unclaimed: kept.filter(oil => is_unclaimed(names, oil)).map(oil => oil.name),
   }
+}
+
+fn oils_in(oils: Oils, contest_id: Text) -> List<Oil> {
+  claim every oil in result {
+    any id: Text { oils.row((contest_id, id)) == oil }
+  }
+
+  claim every id: Text {
+    if oils.row((contest_id, id)) is some(oil) { result.has(oil) }
+  }
+
+  oils.keys_in(:under(contest_id)).map(key => oils.get(key) else panic("each key has a row"))
 }
 
 fn is_unclaimed(names: Names, oil: Oil) -> Bool {
