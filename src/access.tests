@@ -3,11 +3,10 @@ import server/scenarios { TestClient, anonymous, checkpoint }
 import server/two_worlds
 import ../share/flavors { Flavor }
 import ./account { joined, signed_in }
-import ./contests { details }
 import ./main { play }
 import ./people { invited }
 import ./state { Stage }
-import ./village { Prize, Taster, entry, taster }
+import ./village { Prize, Taster, entry, new_prize, taster }
 import ./panel
 import ./scoring
 import ./oils
@@ -114,14 +113,13 @@ fn set_up_contests(steward: TestClient, name: Str) -> List<TestClient> {
   grower = taster("grower-{name}")
   var prizes = List<(Stage, Prize)>()
   for stage in Stage.all {
-    id = steward.send(Server.contests.start(details("Prize")))
-    prize = Prize { id, steward, steward_id: "" }
+    prize = new_prize(steward, "Prize")
     _ = prize.register("Amber", is_repeat: true, grower_id: grower.id)
     oil_id = prize.register("Baraka")
     _ = steward.send(
-      Server.oils.correct(id, oil_id, calls.Edit.of(entry("Baraka"), entry("Chams")))
+      Server.oils.correct(prize.id, oil_id, calls.Edit.of(entry("Baraka"), entry("Chams")))
     )
-    for judge in judges { steward.send(Server.panel.seat(id, judge.id)) }
+    for judge in judges { steward.send(Server.panel.seat(prize.id, judge.id)) }
     prizes.push((stage, prize))
   }
 
@@ -144,8 +142,7 @@ fn set_up_contests(steward: TestClient, name: Str) -> List<TestClient> {
     if stage is :closed { prize.close() } else { hand_in_each_flavor(prize, judges[0].client) }
   }
 
-  spare_id = steward.send(Server.contests.start(details("Spare")))
-  steward.send(Server.contests.cancel(calls.Seen.of(steward.send(Server.contests.get(spare_id)))))
+  new_prize(steward, "Spare").cancel()
   [judges[0].client, grower.client]
 }
 
@@ -171,12 +168,7 @@ fn hand_in_each_flavor(prize: Prize, judge: TestClient) {
 
 // Leaves a tasting in which flight 2 of 3 has been handed in, and can be taken back or followed.
 fn serve_in_flights(steward: TestClient, judges: [Taster]) {
-  prize = Prize {
-    id: steward.send(Server.contests.start(details("Flights"))),
-    steward,
-    steward_id: "",
-  }
-
+  prize = new_prize(steward, "Flights")
   for i in 0..4 { _ = prize.register("Oil {i}", is_repeat: true) }
   for judge in judges { steward.send(Server.panel.seat(prize.id, judge.id)) }
   prize.choose_flights(3)

@@ -3,11 +3,11 @@ import calls { Edit }
 import test_tabs
 import server/scenarios { anonymous }
 import ./account
-import ./contests { details, Details }
+import ./contests { Details }
 import ./main { play }
 import ./oils { Entry }
 import ./rerun
-import ./village { closed_prize, empty_prize, entry, Prize }
+import ./village { closed_prize, details, empty_prize, entry, new_prize }
 
 with scenarios
 
@@ -18,12 +18,11 @@ test "a name that shows nothing is refused for an oil, a grower, a contest, a pr
   play(() => {
     (last, _, _) = closed_prize()
     (salma, good, amber) = (copy last.steward, details("Cup"), entry("Amber"))
-    prize = Prize { ..last, id: salma.send(Server.contests.start(good)) }
-    oil_id = prize.register("Amber")
+    prize = new_prize(salma, "Cup")
+    _ = prize.register("Amber")
     for bad in [Entry { ..amber, name: blank }, Entry { ..amber, grower: blank }] {
-      expect salma.send(Server.oils.register(prize.id, bad)) fails e and e.message == refusal
-      expect salma.send(Server.oils.correct(prize.id, oil_id, Edit.of(amber, bad))) fails e
-        and e.message == refusal
+      expect prize.enter(bad) fails e and e.message == refusal
+      expect prize.correct(0, bad) fails e and e.message == refusal
     }
 
     for bad in [Details { ..good, name: blank }, Details { ..good, press: blank }] {

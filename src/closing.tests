@@ -4,13 +4,12 @@ import tasks
 import server/scenarios { anonymous, kill, start, stored_rows, wait }
 import ../share/scale { Average }
 import ./account { joined, signed_in }
-import ./contests { details }
+import ./contests
 import ./main { play }
 import ./oils
 import ./panel
-import ./results
 import ./scoring
-import ./village { Prize, closed_prize, entry, open_prize, ready_prize }
+import ./village { Prize, closed_prize, details, entry, open_prize, ready_prize }
 
 with scenarios
 
@@ -20,7 +19,7 @@ SavedPlacing is Json
 // Nobody is sent the exact scores, so these come from the disk.
 fn outcome(prize: Prize) -> List<Text> {
   saved = json.decode<List<SavedPlacing>>(stored_rows("rankings")[0].value)
-  prize.steward.send(Server.results.ranking(prize.id)).standings.map(shown => {
+  prize.ranking().standings.map(shown => {
     placing = saved.first_where(it => it.place == shown.place) else panic("each place is saved")
     "{shown.place} {shown.oil} {placing.score}"
   })
@@ -33,8 +32,8 @@ test "closing ranks the oils by the weighted scores, and the ranking lasts throu
     kill()
     start([])
     expect outcome(prize) == ["1 Baraka 15.25", "2 Chams 13.50", "3 Amber 13.12"]
-    expect joined("late").send(Server.results.ranking(prize.id)).judges == 2
-    expect anonymous().send(Server.results.ranking(prize.id)) fails e and e.kind is :signed_out
+    expect prize.ranking_for(joined("late")).judges == 2
+    expect prize.ranking_for(anonymous()) fails e and e.kind is :signed_out
   })
 }
 
@@ -44,7 +43,7 @@ test "nobody sees a ranking before closing, even with every card in and the day 
     wait(168h)
     for judge in [copy ali, bechir] { prize.hand_in(judge, [10, 10, 12, 14]) }
     for person in [copy prize.steward, ali.client] {
-      expect person.send(Server.results.ranking(prize.id)) fails e
+      expect prize.ranking_for(person) fails e
         and e.message == "There are no results until the steward closes the contest."
     }
   })
@@ -58,7 +57,7 @@ test "only the steward closes, and only with every card in, from at least two ju
     prize.hand_in(ali, [10, 10, 12, 14])
     expect prize.close() fails e
       and e.message == "Bechir hasn't handed in their card. Wait for it, or excuse them."
-    prize.steward.send(Server.panel.excuse(prize.id, bechir.id))
+    prize.excuse(bechir)
     expect prize.close() fails e and e.message == "A result needs at least two judges."
 
     prize.hand_in(prize.seat("Cyrine"), [10, 10, 12, 14])
@@ -75,7 +74,7 @@ test "an excused judge's scores aren't counted" {
     (prize, ali, bechir) = open_prize()
     cyrine = prize.seat("Cyrine")
     for code in prize.codes() { cyrine.client.send(Server.scoring.score(prize.id, code, 0)) }
-    prize.steward.send(Server.panel.excuse(prize.id, cyrine.id))
+    prize.excuse(cyrine)
     for judge in [ali, bechir] { prize.hand_in(judge, [14, 14, 9, 14]) }
     prize.close()
     expect outcome(prize) == ["1 Amber 14.00", "1 Chams 14.00", "3 Baraka 9.00"]
@@ -113,7 +112,7 @@ test "nothing about a closed contest can change" {
   play(() => {
     (prize, ali, _) = closed_prize()
     (id, amber) = (copy prize.id, copy prize.listed_oils()[0])
-    summary = prize.steward.send(Server.contests.get(id))
+    summary = prize.summary()
     refusal = "This contest has closed, so it can't change."
     for call in [
       Server.closing.close(id),

@@ -82,12 +82,12 @@ test "there's no report before closing, and none for anyone who didn't judge" {
   play(() => {
     (prize, ali, bechir) = open_prize()
     for judge in [copy ali, bechir] { prize.hand_in(judge, [14, 13, 17, 12]) }
-    expect ali.client.send(Server.consistency.mine(prize.id)) fails e
+    expect prize.report(ali.client) fails e
       and e.message == "There are no results until the steward closes the contest."
 
     prize.close()
     for other in [copy prize.steward, signed_in("admin")] {
-      expect other.send(Server.consistency.mine(prize.id)) fails e and e.kind is :forbidden
+      expect prize.report(other) fails e and e.kind is :forbidden
     }
   })
 }
@@ -121,9 +121,7 @@ test "the report tells apart two growers' oils that have one name, and fits a ph
   play(() => {
     prize = empty_prize()
     for grower in ["Habib", "Mounir"] {
-      zitouna = Entry { name: "Zitouna", grower, grower_id: none }
-      oil_id = prize.steward.send(Server.oils.register(prize.id, zitouna))
-      prize.steward.send(Server.oils.set_repeat(prize.id, oil_id, true))
+      _ = prize.enter(Entry { name: "Zitouna", grower, grower_id: none }, is_repeat: true)
     }
 
     judges = ["Ali", "Bechir"].map(name => prize.seat(name))
@@ -150,9 +148,7 @@ test "each line of a report has all that tells its oil apart, beside that oil's 
     for name in ["Amber", "زيتونة"] {
       for grower in ["Habib", "W".repeat(100)] {
         for variety in [Variety.chemlali, Variety.other] {
-          oil = Entry { name, variety, grower, grower_id: none }
-          oil_id = prize.steward.send(Server.oils.register(prize.id, oil))
-          prize.steward.send(Server.oils.set_repeat(prize.id, oil_id, true))
+          _ = prize.enter(Entry { name, variety, grower, grower_id: none }, is_repeat: true)
           card += [4, 6 + 2 * described.size]
           described.push("{name} {grower} · {variety.label}")
         }

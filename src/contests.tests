@@ -4,13 +4,9 @@ import ./account { join_by_form, joined, signed_in }
 import ./main { play }
 import ./people { invited }
 import ./scoring
-import ./village { ali_card, four_oils, open_prize }
+import ./village { ali_card, details, four_oils, new_prize, open_prize }
 
 with scenarios
-
-pub fn details(name: Str, day: Str = "2027-03-06") -> Details {
-  Details { name, press: "Maasra Ben Salem", day: time.Date.parse(day) else panic("not a date") }
-}
 
 test "a steward starts a contest, and everyone sees it" with test_tabs {
   play(() => {
@@ -96,15 +92,13 @@ test "a steward who is demoted can't run their contest until they're restored" {
 test "a contest can be called off during its tasting, which leaves another as it was" {
   play(() => {
     (prize, ali, _) = open_prize()
-    other = village.Prize { ..prize, id: prize.steward.send(Server.contests.start(details("Cup"))) }
+    other = new_prize(prize.steward, "Cup")
     _ = other.register("Dhahab")
     ali.client.send(Server.scoring.note(prize.id, prize.codes()[0], :bitter, true))
     prize.hand_in(ali, [10, 10, 12, 14])
 
-    prize.steward.send(
-      Server.contests.cancel(Seen.of(prize.steward.send(Server.contests.get(prize.id))))
-    )
-    expect ali.client.send(Server.scoring.card(prize.id)) fails e and e.kind is :not_found
+    prize.cancel()
+    expect prize.card(ali.client) fails e and e.kind is :not_found
     expect other.listed_oils().map(oil => oil.entry.name) == ["Dhahab"]
   })
 }
@@ -113,9 +107,7 @@ test "a contest can be called off between its flights" {
   play(() => {
     (prize, judges) = four_oils(["Ali", "Bechir"], limit: 3)
     prize.hand_in(judges[0], ali_card)
-    prize.steward.send(
-      Server.contests.cancel(Seen.of(prize.steward.send(Server.contests.get(prize.id))))
-    )
+    prize.cancel()
     expect scenarios.stored_rows("flights") + scenarios.stored_rows("flights_in") == []
   })
 }

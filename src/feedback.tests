@@ -2,7 +2,6 @@ import test_tabs { css }
 import server/scenarios
 import ./account { signed_in }
 import ./main { play }
-import ./results
 import ./scoring
 import ./village { ready_prize, taster }
 
@@ -50,7 +49,7 @@ test "only the grower and the steward read an oil's notes, with each judge count
     expect tab.attribute(css(".noticed:last-child i"), "style") == "width: 50%;"
     expect prize.open(prize.steward).count(css(".feedback h3")) == 4
     for other in [ali.client, signed_in("admin")] {
-      expect other.send(Server.results.ranking(prize.id)).standings.all(it => it.noticed is none)
+      expect prize.ranking_for(other).standings.all(it => it.noticed is none)
     }
   })
 }

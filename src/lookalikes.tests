@@ -3,20 +3,13 @@ import calls { Edit }
 import test_tabs { BrowserTab, css }
 import server/scenarios
 import ./account
-import ./contests { details }
 import ./main { play }
 import ./panel
-import ./people
+import ./people { invite_only }
 import ./scoring
-import ./village { empty_prize, Prize, prize_with, Taster, taster }
+import ./village { empty_prize, new_prize, Prize, prize_with, Taster, taster }
 
 with scenarios, test_tabs
-
-// Returns the account of someone who has been invited, and hasn't accepted.
-fn invite_as(prize: Prize, name: Str, email: Str) -> Text {
-  prize.steward.send(Server.people.invite(name, email, :member))
-  prize.steward.send(Server.people.list()).first_where(it => it.email == email)?.id else never
-}
 
 // Seats someone whose address begins with `login`, and who then takes this name.
 fn seat_as(prize: Prize, login: Str, name: Str) -> Taster {
@@ -54,8 +47,8 @@ test "a stranger who is named after Habib's address is offered under their own, 
 
   play(() => {
     prize = empty_prize()
-    _ = invite_as(prize, name, "stranger@example.org")
-    _ = invite_as(prize, "Habib", "habib@example.com")
+    _ = invite_only(prize.steward, name, email: "stranger@example.org")
+    _ = invite_only(prize.steward, "Habib", email: "habib@example.com")
     tab = prize.open(prize.steward)
     for width in [390, 1100] {
       tab.resize(width, 800)
@@ -149,7 +142,7 @@ test "whatever someone is named, their own address comes first wherever they're 
     (mal, _) = (prize.seat("Mal"), prize.seat("Ali"))
     prize.open_tasting()
     mal.client.send(Server.scoring.score(prize.id, prize.codes()[0], 12))
-    unseated = Prize { ..prize, id: prize.steward.send(Server.contests.start(details("Other"))) }
+    unseated = new_prize(prize.steward, "Other")
     tab = prize.open(prize.steward)
     for i in 0..16 {
       width = if i % 2 == 0 { 390 } else { 1100 }
@@ -186,7 +179,7 @@ test "whatever someone is named, their own address comes first wherever they're 
 test "an Arabic name is kept from running together with an Arabic address" {
   play(() => {
     prize = empty_prize()
-    _ = invite_as(prize, "حبيب", "زيت@مثال.تونس")
+    _ = invite_only(prize.steward, "حبيب", email: "زيت@مثال.تونس")
     tab = prize.open(prize.steward, "/panel")
     tab.type("Judge", "حبيب")
     expect tab.texts(css("[role=option]")) == ["زيت@مثال.تونس\u{200e} (حبيب)"]

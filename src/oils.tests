@@ -2,10 +2,9 @@ import tasks
 import test_tabs { css, role }
 import server/scenarios
 import ./account { joined, signed_in }
-import ./contests { details }
 import ./main { play }
 import ./people { invited }
-import ./village { Prize, column, empty_prize, entry }
+import ./village { column, empty_prize, entry, new_prize }
 
 with scenarios
 
@@ -16,9 +15,9 @@ test "an oil has one glass, and a repeat has a second that stays the same" {
     before = prize.listed_oils()
     expect before.map(oil => oil.codes.size) == [1, 2]
 
-    prize.steward.send(Server.oils.set_repeat(prize.id, id, true))
+    prize.set_repeat(id, true)
     expect prize.listed_oils() == before
-    prize.steward.send(Server.oils.set_repeat(prize.id, id, false))
+    prize.set_repeat(id, false)
     expect prize.listed_oils()[1].codes == [before[1].codes[0]]
   })
 }
@@ -75,13 +74,12 @@ test "a screen that's behind can't withdraw an oil that has changed, or repeat o
     prize = empty_prize()
     (salma, id) = (copy prize.steward, prize.register("Amber"))
     seen = copy prize.listed_oils()[0]
-    _ = salma.send(Server.oils.correct(prize.id, id, Edit.of(seen.entry, entry("Gold"))))
+    prize.correct(0, entry("Gold"))
     expect salma.send(Server.oils.withdraw(prize.id, Seen.of(seen))) fails e
       and e.code == "changed_elsewhere"
 
-    salma.send(Server.oils.withdraw(prize.id, Seen.of(prize.listed_oils()[0])))
-    expect salma.send(Server.oils.set_repeat(prize.id, id, true)) fails e
-      and e.message == "That oil has been withdrawn."
+    prize.withdraw(0)
+    expect prize.set_repeat(id, true) fails e and e.message == "That oil has been withdrawn."
   })
 }
 
@@ -98,34 +96,23 @@ const already_entered = "This oil is already entered. A different oil needs a di
 
 fn by_habib(name: Str) -> Entry { Entry { name, grower: "Habib", grower_id: none } }
 
-fn enter(prize: Prize, oil: Entry) -> Text {
-  prize.steward.send(Server.oils.register(prize.id, oil))
-}
-
-// Corrects the oil that's at this position in the register.
-fn correct_to(prize: Prize, position: Int, oil: Entry) {
-  listed = copy prize.listed_oils()[position]
-  _ = prize.steward.send(Server.oils.correct(prize.id, listed.id, Edit.of(listed.entry, oil)))
-}
-
 test "an oil is entered only once in a contest, until it's withdrawn" {
   play(() => {
     (prize, (_, habib_id), amber) = (empty_prize(), invited("Habib"), by_habib("Amber"))
-    _ = enter(prize, amber)
+    _ = prize.enter(amber)
     for again in [
       Entry { ..amber, name: " amber ", grower: "HABIB" },
       Entry { ..amber, grower_id: habib_id },
     ] {
-      expect enter(prize, again) fails e and e.message == already_entered
+      expect prize.enter(again) fails e and e.message == already_entered
     }
 
     expect prize.listed_oils().size == 1
 
-    _ = enter(prize, Entry { ..amber, variety: :chetoui })
-    other_id = prize.steward.send(Server.contests.start(details("Other")))
-    _ = enter(Prize { ..prize, id: other_id }, amber)
-    prize.steward.send(Server.oils.withdraw(prize.id, Seen.of(prize.listed_oils()[0])))
-    _ = enter(prize, amber)
+    _ = prize.enter(Entry { ..amber, variety: :chetoui })
+    _ = new_prize(prize.steward, "Other").enter(amber)
+    prize.withdraw(0)
+    _ = prize.enter(amber)
     expect prize.listed_oils().map(oil => oil.entry.variety.label) == ["Chetoui", "Chemlali"]
   })
 }
@@ -134,15 +121,15 @@ test "a correction can't make an oil match another, but may respell its own name
   is_tasting = each(false, true)
   play(() => {
     prize = empty_prize()
-    (amber_id, _) = (enter(prize, by_habib("Amber")), enter(prize, by_habib("Baraka")))
+    (amber_id, _) = (prize.enter(by_habib("Amber")), prize.enter(by_habib("Baraka")))
     if is_tasting {
-      prize.steward.send(Server.oils.set_repeat(prize.id, amber_id, true))
+      prize.set_repeat(amber_id, true)
       for name in ["Ali", "Bechir"] { _ = prize.seat(name) }
       prize.open_tasting()
     }
 
-    expect correct_to(prize, 1, by_habib("Amber")) fails e and e.message == already_entered
-    correct_to(prize, 0, by_habib("AMBER"))
+    expect prize.correct(1, by_habib("Amber")) fails e and e.message == already_entered
+    prize.correct(0, by_habib("AMBER"))
     expect prize.listed_oils().map(oil => oil.entry) == [by_habib("AMBER"), by_habib("Baraka")]
   })
 }
@@ -150,7 +137,7 @@ test "a correction can't make an oil match another, but may respell its own name
 test "a character that shows nothing doesn't make a different oil, but a grower or an accent does" {
   play(() => {
     prize = empty_prize()
-    for name in ["زيتونة", "Sidi Amor", "Baraka"] { _ = enter(prize, by_habib(name)) }
+    for name in ["زيتونة", "Sidi Amor", "Baraka"] { _ = prize.enter(by_habib(name)) }
     for again in [
       by_habib("\u{200f}زيتونة"),
       Entry { ..by_habib("زيتونة"), grower: "Habib\u{200e}" },
@@ -158,12 +145,12 @@ test "a character that shows nothing doesn't make a different oil, but a grower 
       by_habib("Si\u{ad}di Amor"),
       by_habib("Si\u{feff}di Amor"),
     ] {
-      expect enter(prize, again) fails e and e.message == already_entered
-      expect correct_to(prize, 2, again) fails e and e.message == already_entered
+      expect prize.enter(again) fails e and e.message == already_entered
+      expect prize.correct(2, again) fails e and e.message == already_entered
     }
 
-    _ = enter(prize, Entry { ..by_habib("زيتونة"), grower: "Mounir" })
-    _ = enter(prize, by_habib("Sidi Amôr"))
+    _ = prize.enter(Entry { ..by_habib("زيتونة"), grower: "Mounir" })
+    _ = prize.enter(by_habib("Sidi Amôr"))
     expect prize.listed_oils().size == 5
   })
 }
@@ -171,7 +158,7 @@ test "a character that shows nothing doesn't make a different oil, but a grower 
 test "if two screens save the same oil at once, only one of them does" {
   play(() => {
     prize = empty_prize()
-    id = enter(prize, by_habib("Baraka"))
+    id = prize.enter(by_habib("Baraka"))
     simulate(only: [], () => {
       replies = tasks.map_index(3, i => if i == 0 {
         prize.steward.post_call(
@@ -237,7 +224,7 @@ test "the forms keep what was typed for an oil that's already entered, and say w
   (opener, button) = each(("Register an oil", "Register"), ("Correct Baraka", "Save"))
   play(() => {
     prize = empty_prize()
-    for name in ["Amber", "Baraka"] { _ = enter(prize, by_habib(name)) }
+    for name in ["Amber", "Baraka"] { _ = prize.enter(by_habib(name)) }
     tab = prize.open(prize.steward, "/oils")
     tab.click(opener)
     tab.type("Oil", " amber ")

@@ -4,15 +4,13 @@ import server/scenarios
 import ./account { signed_in }
 import ./main { play }
 import ./oils
-import ./people { invited }
+import ./people { invite_only, invited }
 import ./village {
   ali_card, bechir_card, dorra_card, empty_prize, entry, four_oils, open_prize, Prize, prize_with,
   Taster,
 }
 import ./contests
 import ./scoring
-import ./results
-import ./consistency
 import ./tasting
 
 with scenarios
@@ -52,7 +50,7 @@ test "the steward is asked before excusing a judge who has begun" with test_tabs
 test "the steward can't judge" {
   play(() => {
     prize = empty_prize()
-    expect prize.steward.send(Server.panel.seat(prize.id, prize.steward_id)) fails e
+    expect prize.steward.send(Server.panel.seat(prize.id, prize.salma_id())) fails e
       and e.message == "You know what's in the glasses, so you can't judge."
   })
 }
@@ -60,7 +58,7 @@ test "the steward can't judge" {
 test "a grower can't be seated, and a judge can't be named as a grower" {
   play(() => {
     (prize, (habib, habib_id)) = (empty_prize(), invited("Habib"))
-    oil_id = prize.register("Amber", grower_id: habib_id)
+    _ = prize.register("Amber", grower_id: habib_id)
     expect habib.send(Server.contests.get(prize.id)).part is :grower
     expect prize.steward.send(Server.panel.seat(prize.id, habib_id)) fails e
       and e.message == "They have an oil in this contest, so they can't judge it."
@@ -68,9 +66,7 @@ test "a grower can't be seated, and a judge can't be named as a grower" {
     ali = prize.seat("Ali")
     refusal = "They're on the panel, so they can't have an oil in this contest."
     expect prize.register("Gold", grower_id: ali.id) fails e and e.message == refusal
-    change = calls.Edit.of(entry("Amber", habib_id), entry("Amber", ali.id))
-    expect prize.steward.send(Server.oils.correct(prize.id, oil_id, change)) fails e
-      and e.message == refusal
+    expect prize.correct(0, entry("Amber", ali.id)) fails e and e.message == refusal
   })
 }
 
@@ -101,16 +97,10 @@ test "only the contest's steward can see or change its panel" {
   })
 }
 
-// Returns the account of someone who has been invited, and hasn't accepted.
-fn invite_only(prize: village.Prize, name: Str) -> Text {
-  prize.steward.send(Server.people.invite(name, account.address_of(name), :member))
-  prize.steward.send(Server.people.list()).first_where(it => it.name == name)?.id else never
-}
-
 test "a contest doesn't lose a judge or a grower because their invitation is withdrawn" {
   play(() => {
     prize = empty_prize()
-    id = invite_only(prize, "Habib")
+    id = invite_only(prize.steward, "Habib")
     if each(true, false) {
       prize.steward.send(Server.panel.seat(prize.id, id))
     } else {
@@ -125,11 +115,7 @@ test "a contest doesn't lose a judge or a grower because their invitation is wit
 
     expect prize.steward.send(Server.people.list()).any(person => person.id == id)
     prize.steward.send(Server.panel.excuse(prize.id, id))
-    for oil in prize.listed_oils() {
-      change = calls.Edit.of(oil.entry, entry("Amber"))
-      _ = prize.steward.send(Server.oils.correct(prize.id, oil.id, change))
-    }
-
+    for i in 0..prize.listed_oils().size { prize.correct(i, entry("Amber")) }
     prize.steward.send(Server.people.withdraw(id))
   })
 }
@@ -146,11 +132,11 @@ fn after_flight_one() -> (Prize, List<Taster>) {
 }
 
 fn standings(prize: Prize) -> List<(Text, Int?)> {
-  prize.steward.send(Server.results.ranking(prize.id)).standings.map(it => (it.oil, it.score))
+  prize.ranking().standings.map(it => (it.oil, it.score))
 }
 
 fn votes_of(prize: Prize, judges: [Taster]) -> List<Int> {
-  judges.map(judge => Int(judge.client.send(Server.consistency.mine(prize.id)).votes))
+  judges.map(judge => Int(prize.report(judge.client).votes))
 }
 
 const panel_of_three: List<(Text, Int?)> = [
@@ -182,7 +168,7 @@ test "closing needs every flight, and gives the same ranking and votes as one si
 test "a judge who is excused after a flight counts for nothing" {
   play(() => {
     (prize, judges) = after_flight_one()
-    prize.steward.send(Server.panel.excuse(prize.id, judges[2].id))
+    prize.excuse(judges[2])
     prize.serve(2)
     for i in 0..2 { prize.hand_in(judges[i], cards[i]) }
     prize.close()
@@ -260,7 +246,7 @@ test "a late judge catches up in order, and the next flight waits for them" {
 test "a flight isn't served to a panel of one" {
   play(() => {
     (prize, bechir, emna) = with_a_late_judge()
-    for judge in [bechir, emna] { prize.steward.send(Server.panel.excuse(prize.id, judge.id)) }
+    for judge in [bechir, emna] { prize.excuse(judge) }
     expect prize.serve(3) fails e and e.message == "A flight needs at least two judges."
   })
 }
@@ -271,7 +257,7 @@ test "a judge doesn't pass a flight for good from a screen that says that they c
     for i in 0..2 { prize.hand_in(judges[i], cards[i]) }
     prize.score(judges[2], dorra_card)
     stale = prize.handing_in(judges[2].client)
-    prize.steward.send(Server.panel.excuse(prize.id, judges[2].id))
+    prize.excuse(judges[2])
     prize.serve(2)
     prize.steward.send(Server.panel.seat(prize.id, judges[2].id))
     expect judges[2].client.send(stale) fails e

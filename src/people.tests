@@ -6,17 +6,29 @@ import ./people
 import ./reset
 import ./roles { Role }
 
-// Returns someone whom the admin has invited, and their account's id.
-pub fn invited(name: Str, role: Role = :member) -> (TestClient, Text) {
-  (admin, since) = (signed_in("admin"), checkpoint())
-  admin.send(Server.people.invite(name, address_of(name), role))
-  anonymous().send(Server.reset.set_password(mailed_code(name, since), "a-password"))
-  (signed_in(name), id_of(admin, name))
+// Returns the account of someone who has been invited, and hasn't accepted.
+pub fn invite_only(
+  staff: TestClient,
+  name: Str,
+  email: Text? = none,
+  role: Role = :member,
+) -> Text {
+  address = email else address_of(name)
+  staff.send(Server.people.invite(name, address, role))
+  id_of(staff, address)
 }
 
-fn id_of(staff: TestClient, name: Str) -> Text {
+// Returns someone who has accepted the admin's invitation, and their account's id.
+pub fn invited(name: Str, role: Role = :member) -> (TestClient, Text) {
+  (admin, since) = (signed_in("admin"), checkpoint())
+  id = invite_only(admin, name, role: role)
+  anonymous().send(Server.reset.set_password(mailed_code(name, since), "a-password"))
+  (signed_in(name), id)
+}
+
+pub fn id_of(staff: TestClient, email: Str) -> Text {
   everyone = staff.send(Server.people.list())
-  copy (everyone.first_where(it => it.email == address_of(name)) else panic("not listed")).id
+  copy (everyone.first_where(it => it.email == email) else panic("not listed")).id
 }
 
 test "an admin invites someone as a steward, demotes them, and disables them"
@@ -53,7 +65,7 @@ test "a steward can't give a role, or change their equals or an admin" with scen
 test "an admin can disable another, even the first, but not themselves" with scenarios {
   play(() => {
     ((ann, ann_id), first) = (invited("ann", :admin), signed_in("admin"))
-    ann.send(Server.people.set_disabled(id_of(ann, "admin"), true))
+    ann.send(Server.people.set_disabled(id_of(ann, "admin@example.com"), true))
     expect first.send(Server.people.list()) fails e and e.kind is :signed_out
     expect ann.send(Server.people.set_disabled(ann_id, true)) fails e and e.kind is :forbidden
   })

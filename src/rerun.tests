@@ -5,17 +5,15 @@ import server/saved_state
 import server/scenarios { TestClient }
 import ../share/scale { Score }
 import ./account { signed_in }
-import ./consistency
-import ./contests { details }
+import ./contests
 import ./main { play }
 import ./oils { Entry }
 import ./overview
-import ./people { invited }
-import ./results
+import ./people { invite_only, invited }
 import ./scoring
 import ./state { contest_at }
 import ./village {
-  ali_card, bechir_card, closed_prize, dorra_card, empty_prize, entry, open_prize, Prize,
+  ali_card, bechir_card, closed_prize, details, dorra_card, empty_prize, entry, open_prize, Prize,
   ready_prize, Taster, taster,
 }
 import ./panel
@@ -30,7 +28,7 @@ fn last_year() -> LastYear {
   (prize, habib) = (empty_prize(), taster("Habib"))
   _ = prize.register("Amber", is_repeat: true)
   baraka = Entry { name: "Baraka", variety: :chetoui, grower: "Habib", grower_id: habib.id }
-  _ = prize.steward.send(Server.oils.register(prize.id, baraka))
+  _ = prize.enter(baraka)
   for name in ["Chams", "Dalia"] { _ = prize.register(name) }
   (ali, bechir, dorra) = (prize.seat("Ali"), prize.seat("Bechir"), prize.seat("Dorra"))
   prize.choose_flights(3)
@@ -52,7 +50,7 @@ fn rerunning(prize: Prize) -> calls.ExportCall<Started> {
 }
 
 // Returns the new contest, and what its steward is told.
-pub fn run_again(prize: Prize) -> (Prize, Started) {
+fn run_again(prize: Prize) -> (Prize, Started) {
   started = prize.steward.send(rerunning(prize))
   (Prize { ..prize, id: started.id }, started)
 }
@@ -63,19 +61,13 @@ fn judges(prize: Prize) -> List<Text> {
   prize.steward.send(Server.panel.list(prize.id)).map(judge => judge.name)
 }
 
-fn report(prize: Prize, judge: Taster) -> consistency.Report {
-  judge.client.send(Server.consistency.mine(prize.id))
-}
-
-fn ranking(prize: Prize) -> results.Ranking { prize.steward.send(Server.results.ranking(prize.id)) }
-
 fn contest_count(person: TestClient) -> Int { person.send(Server.contests.list()).size }
 
 test "the new contest is set up like the old one, and opens with no other step" {
   play(() => {
     last = last_year()
     (prize, started) = run_again(last.prize)
-    summary = prize.steward.send(Server.contests.get(prize.id))
+    summary = prize.summary()
     expect summary.details == details("Harvest Prize 2028", "2028-01-08")
     expect summary.stage is :preparing
     expect started.disabled_judges + started.matching_oils + started.unclaimed_oils == []
@@ -104,38 +96,38 @@ test "the new contest is counted from its own cards alone" {
     }
 
     prize.close()
-    standings = ranking(prize).standings
+    standings = prize.ranking().standings
     expect standings.map(it => "{it.oil} {it.score else 0}")
       == ["Dalia 16", "Chams 14", "Baraka 12", "Amber 10"]
     expect standings.all(it => it.noticed?.size == 0)
-    expect report(prize, last.bechir).votes == 3 and report(last.prize, last.bechir).votes == 1
+    expect prize.report(last.bechir.client).votes == 3
+      and last.prize.report(last.bechir.client).votes == 1
   })
 }
 
 test "nothing that's done to a new contest changes the old one, or another that came from it" {
   play(() => {
     last = last_year()
-    reports = [last.ali, last.bechir, last.dorra].map(judge => report(last.prize, judge))
-    old_ranking = ranking(last.prize)
+    reports = [last.ali, last.bechir, last.dorra].map(judge => last.prize.report(judge.client))
+    old_ranking = last.prize.ranking()
     (first, _) = run_again(last.prize)
     first.open_tasting()
     rows = scenarios.stored_rows()
       .filter(row => row.key.contains(last.prize.id) or row.key.contains(first.id))
 
     (second, _) = run_again(last.prize)
-    (salma, listed) = (second.steward, second.listed_oils())
-    salma.send(Server.oils.withdraw(second.id, Seen.of(listed[3])))
-    _ = salma.send(
-      Server.oils.correct(second.id, listed[0].id, Edit.of(listed[0].entry, entry("Anbar")))
-    )
-    salma.send(Server.panel.excuse(second.id, last.bechir.id))
+    salma = second.steward
+    second.withdraw(3)
+    second.correct(0, entry("Anbar"))
+    second.excuse(last.bechir)
     _ = second.register("Emna", is_repeat: true)
     second.choose_flights(none)
     expect entries(second).map(it => it.name) == ["Anbar", "Baraka", "Chams", "Emna"]
-    salma.send(Server.contests.cancel(Seen.of(salma.send(Server.contests.get(second.id)))))
+    second.cancel()
 
-    expect ranking(last.prize) == old_ranking and contest_count(salma) == 2
-    expect [last.ali, last.bechir, last.dorra].map(judge => report(last.prize, judge)) == reports
+    expect last.prize.ranking() == old_ranking and contest_count(salma) == 2
+    expect [last.ali, last.bechir, last.dorra].map(judge => last.prize.report(judge.client))
+      == reports
     expect entries(first) == entries(last.prize) and judges(first) == ["Ali", "Bechir", "Dorra"]
     saved = scenarios.stored_rows()
     expect rows.size > 40 and rows.all(row => saved.has(row))
@@ -179,15 +171,12 @@ test "a disabled judge is left off and named, even if too few are left to open" 
 // Zitouna's grower never accepted his invitation, and it was withdrawn after closing.
 fn with_withdrawn_grower() -> (Prize, Taster) {
   (prize, ali, bechir) = ready_prize()
-  salma = prize.steward
-  salma.send(Server.people.invite("Ghazi", "ghazi@example.com", :member))
-  ghazi =
-    salma.send(Server.people.list()).first_where(it => it.is_invited) else panic("he's listed")
-  _ = prize.register("Zitouna", grower_id: ghazi.id)
+  ghazi_id = invite_only(prize.steward, "Ghazi")
+  _ = prize.register("Zitouna", grower_id: ghazi_id)
   prize.open_tasting()
   for judge in [ali, bechir] { prize.hand_in(judge, [12; 5]) }
   prize.close()
-  salma.send(Server.people.withdraw(ghazi.id))
+  prize.steward.send(Server.people.withdraw(ghazi_id))
   (prize, bechir)
 }
 
@@ -230,7 +219,7 @@ test "only its own steward runs a contest again, and only while they're a stewar
   play(() => {
     (last, ali, _) = closed_prize()
     ((other, _), admin) = (invited("Sami", :steward), signed_in("admin"))
-    admin.send(Server.people.set_role(last.steward_id, :member))
+    admin.send(Server.people.set_role(last.salma_id(), :member))
     for person in [ali.client, other, copy admin, copy last.steward] {
       expect person.send(rerunning(last)) fails e
         and e.message == "That's only for this contest's steward."

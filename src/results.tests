@@ -7,7 +7,6 @@ import ./consistency
 import ./glasses { Pour }
 import ./main { play }
 import ./oils { Entry }
-import ./panel
 import ./scoring
 import ./state { Contest, Seat }
 import ./village {
@@ -79,7 +78,7 @@ test "the steward's lists of oils give each one's name, variety and grower" {
       Entry { ..oil, variety: :zalmati },
       Entry { ..oil, grower: "Mongi" },
     ] {
-      _ = prize.steward.send(Server.oils.register(prize.id, lookalike))
+      _ = prize.enter(lookalike)
     }
 
     prize.open_tasting()
@@ -101,7 +100,7 @@ test "the steward's lists of oils give each one's name, variety and grower" {
 // The exact scores are 14.5, 14.25, 13.125 and 12, from which Ali could work out Bechir's card.
 fn expect_places_alone(prize: Prize, ali: Taster) {
   for person in [copy prize.steward, copy ali.client] {
-    expect person.send(Server.results.ranking(prize.id)).standings.all(it => it.score is none)
+    expect prize.ranking_for(person).standings.all(it => it.score is none)
     tab = prize.open(person)
     expect tab.texts(css(".podium h2")) == ["Baraka", "Chams", "Amber"]
     expect column(tab, 1) == ["1", "2", "3", "4"]
@@ -110,7 +109,7 @@ fn expect_places_alone(prize: Prize, ali: Taster) {
     expect tab.is_visible("Scores are left out to keep the two judges' cards private.")
   }
 
-  expect ali.client.send(Server.consistency.mine(prize.id)).oils.all(it => it.panel_score is none)
+  expect prize.report(ali.client).oils.all(it => it.panel_score is none)
   report = prize.open(ali.client, "/consistency")
   expect report.is_visible("Your card counted for 3 votes") and report.is_visible("1.00 points")
   expect report.texts(css("thead th")) == ["Oil", "You", "Place"]
@@ -136,7 +135,7 @@ test "a judge who was excused doesn't make a panel of three" {
       judges[2].client.send(Server.scoring.score(prize.id, code, dorra_card[i]))
     }
 
-    prize.steward.send(Server.panel.excuse(prize.id, judges[2].id))
+    prize.excuse(judges[2])
     prize.close()
     expect_places_alone(prize, judges[0])
   })

@@ -12,7 +12,7 @@ import ./tasting
 with scenarios
 
 fn scores_of(prize: Prize, judge: Taster) -> List<Score?> {
-  judge.client.send(Server.scoring.card(prize.id)).marks.map(mark => mark.score)
+  prize.card(judge.client).marks.map(mark => mark.score)
 }
 
 test "there's nothing to score until the tasting opens" {
@@ -33,7 +33,7 @@ test "only a judge can score, and only a glass that's in the tasting" {
     for other in [copy prize.steward, signed_in("admin")] {
       expect other.send(Server.scoring.score(prize.id, codes[0], 12)) fails e
         and e.message == "You aren't on this contest's panel."
-      expect other.send(Server.scoring.card(prize.id)) fails e and e.kind is :forbidden
+      expect prize.card(other) fails e and e.kind is :forbidden
       expect other.send(prize.handing_in(ali.client)) fails e and e.kind is :forbidden
       expect other.send(Server.scoring.take_back(prize.id)) fails e and e.kind is :forbidden
     }
@@ -84,7 +84,7 @@ test "an excused judge can't score, but finds their card as it was if they're se
     (prize, ali, _) = open_prize()
     scoring = Server.scoring.score(prize.id, prize.codes()[0], 12)
     ali.client.send(scoring)
-    prize.steward.send(Server.panel.excuse(prize.id, ali.id))
+    prize.excuse(ali)
     expect ali.client.send(scoring) fails e and e.message == "You aren't on this contest's panel."
     prize.steward.send(Server.panel.seat(prize.id, ali.id))
     expect scores_of(prize, ali) == [some(12), none, none, none]
@@ -95,10 +95,10 @@ test "the steward can't throw out a card that's been handed in, or undo it by se
   play(() => {
     (prize, ali, _) = open_prize()
     prize.hand_in(ali, [10, 10, 12, 14])
-    expect prize.steward.send(Server.panel.excuse(prize.id, ali.id)) fails e
+    expect prize.excuse(ali) fails e
       and e.message == "They've handed in their card, so it has to count."
     prize.steward.send(Server.panel.seat(prize.id, ali.id))
-    expect ali.client.send(Server.scoring.card(prize.id)).has_handed_in
+    expect prize.card(ali.client).has_handed_in
   })
 }
 
@@ -327,11 +327,11 @@ test "a card isn't handed in without a correction that was on the screen" with t
     wait(15s)
     tab.set_network(:ok)
     wait(1m)
-    expect not ali.client.send(Server.scoring.card(prize.id)).has_handed_in
+    expect not prize.card(ali.client).has_handed_in
     expect tab.has_text(css("body"), "Glass {prize.codes()[0]} isn't saved as you saw it.")
 
     tab.click("Hand in my card")
-    expect ali.client.send(Server.scoring.card(prize.id)).has_handed_in
+    expect prize.card(ali.client).has_handed_in
   })
 }
 
@@ -347,7 +347,7 @@ test "a card is handed in with corrections that are only late" with test_tabs {
     }
 
     wait(45s)
-    card = ali.client.send(Server.scoring.card(prize.id))
+    card = prize.card(ali.client)
     expect card.has_handed_in and card.marks[0].score == 17
     expect card.marks[0].flavors == [:rancid, :grass, :bitter]
   })

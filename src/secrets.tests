@@ -4,16 +4,15 @@ import calls { Edit, Seen }
 import server/scenarios { Reply, anonymous }
 import server/two_worlds
 import ./account { signed_in }
-import ./contests { details }
 import ./main { play }
 import ./oils
 import ./panel
-import ./people
+import ./people { invite_only }
 import ./scoring
 import ./secrecy
 import ./village {
-  ali_card, four_oils, Prize, prize_with, Taster, empty_prize, entry, open_prize, ready_prize,
-  taster,
+  ali_card, four_oils, Prize, prize_with, Taster, empty_prize, entry, new_prize, open_prize,
+  ready_prize, taster,
 }
 
 with scenarios
@@ -39,7 +38,7 @@ test "only the steward can tell which oil is poured twice, and not even its grow
 
 // The same codes are drawn in both runs, so the two oils trade glasses.
 fn register_in_order(prize: Prize, first: oils.Entry, second: oils.Entry) -> Reply {
-  _ = prize.steward.send(Server.oils.register(prize.id, first))
+  _ = prize.enter(first)
   prize.steward.post_call(Server.oils.register(prize.id, second))
 }
 
@@ -65,11 +64,10 @@ test "only the steward can tell which glass holds which oil" {
 // Outsiders only try a mutation once arguments have been found that make it work. Some can't work
 // on the contest that has the secret, so this has the steward send them for something else.
 fn run_another_contest(prize: Prize, judges: [Taster]) {
-  other = Prize { ..prize, id: prize.steward.send(Server.contests.start(details("Other"))) }
+  other = new_prize(prize.steward, "Other")
   for name in ["Dalia", "Emna", "Farah"] { _ = other.register(name, is_repeat: name == "Emna") }
-  other.steward.send(Server.oils.withdraw(other.id, Seen.of(other.listed_oils()[0])))
-  emna = copy other.listed_oils()[0]
-  _ = other.steward.send(Server.oils.correct(other.id, emna.id, Edit.of(emna.entry, entry("Amna"))))
+  other.withdraw(0)
+  other.correct(0, entry("Amna"))
   for judge in judges { other.steward.send(Server.panel.seat(other.id, judge.id)) }
   other.choose_flights(3)
   other.open_tasting()
@@ -78,9 +76,8 @@ fn run_another_contest(prize: Prize, judges: [Taster]) {
   for judge in judges { other.hand_in(judge, [10, 11, 12]) }
   other.close()
 
-  other.steward.send(Server.people.invite("Ghazi", "ghazi@example.com", :member))
-  ghazi = other.steward.send(Server.people.list()).first_where(it => it.is_invited)
-  other.steward.send(Server.people.withdraw(ghazi?.id else panic("he was just invited")))
+  ghazi_id = invite_only(other.steward, "Ghazi")
+  other.steward.send(Server.people.withdraw(ghazi_id))
 }
 
 test "during the tasting, nobody else can tell what a judge has scored" {
@@ -120,8 +117,7 @@ test "after closing, nobody else can tell how consistent a judge was" {
       () => hand_in_with_repeat(prize, ali, 10, 18),
     )
     prize.close()
-    withdrawing = Server.oils.withdraw(prize.id, Seen.of(prize.listed_oils()[0]))
-    expect prize.steward.send(withdrawing) fails _
+    expect prize.withdraw(0) fails _
     run_another_contest(prize, [ali, bechir])
   })
 }

@@ -17,7 +17,7 @@ test "a tasting needs two oils, a repeat and two judges" with test_tabs {
     expect prize.open_tasting() fails e and e.message == "Register at least two oils first."
     _ = prize.register("Baraka")
     expect prize.open_tasting() fails e and e.message == "Choose at least one oil to pour twice."
-    prize.steward.send(Server.oils.set_repeat(prize.id, amber, true))
+    prize.set_repeat(amber, true)
     _ = prize.register("Chams")
     expect prize.open_tasting() fails e and e.message == "Seat at least two judges first."
 
@@ -59,7 +59,7 @@ test "the pouring sheet and the labels have every glass, in the order of their c
 test "a tasting doesn't open if the glasses have changed since the steward saw them" {
   play(() => {
     (prize, _, _) = ready_prize()
-    seen = prize.steward.send(Server.tasting.lineup(prize.id))
+    seen = prize.lineup()
     _ = prize.register("Late")
     expect prize.steward.send(Server.tasting.open(prize.id, Seen.of(seen.codes))) fails e
       and e.code == "changed_elsewhere"
@@ -70,16 +70,14 @@ test "once the tasting is open the glasses are fixed, but a name can be correcte
   play(() => {
     (prize, _, _) = ready_prize()
     prize.open_tasting()
-    (salma, amber) = (copy prize.steward, copy prize.listed_oils()[0])
+    amber = copy prize.listed_oils()[0]
     refusal = "The tasting has opened, so the glasses can't change."
     expect prize.register("Late") fails e and e.message == refusal
-    expect salma.send(Server.oils.set_repeat(prize.id, amber.id, false)) fails e
-      and e.message == refusal
-    expect salma.send(Server.oils.withdraw(prize.id, Seen.of(amber))) fails e
-      and e.message == refusal
+    expect prize.set_repeat(amber.id, false) fails e and e.message == refusal
+    expect prize.withdraw(0) fails e and e.message == refusal
     expect prize.open_tasting() fails e and e.message == "The tasting is already open."
 
-    _ = salma.send(Server.oils.correct(prize.id, amber.id, Edit.of(amber.entry, entry("Ambre"))))
+    prize.correct(0, entry("Ambre"))
     expect prize.listed_oils()[0].entry.name == "Ambre"
   })
 }
@@ -87,7 +85,7 @@ test "once the tasting is open the glasses are fixed, but a name can be correcte
 test "only the contest's steward can see the pouring sheet or open the tasting" {
   play(() => {
     (prize, ali, _) = ready_prize()
-    seen = prize.steward.send(Server.tasting.lineup(prize.id))
+    seen = prize.lineup()
     for other in [copy ali.client, signed_in("admin")] {
       expect other.send(Server.tasting.pouring_sheet(prize.id)) fails e and e.kind is :forbidden
       expect other.send(Server.tasting.lineup(prize.id)) fails e and e.kind is :forbidden
@@ -101,10 +99,7 @@ test "the pouring sheet tells apart a grower's two varieties from one grove" wit
   play(() => {
     prize = empty_prize()
     for variety in [Variety.chemlali, Variety.chetoui] {
-      _ = prize.steward.send(Server.oils.register(prize.id, oils.Entry {
-        ..entry("Amber"),
-        variety,
-      }))
+      _ = prize.enter(oils.Entry { ..entry("Amber"), variety })
     }
 
     tab = prize.open(prize.steward, "/pouring")
@@ -165,13 +160,10 @@ test "the flights stay as they were printed until the glasses or the limit chang
     prize = prize_with(12, repeats: 3)
     prize.choose_flights(6)
     (printed, oils) = (prize.flights(), prize.listed_oils())
-    correction = Edit.of(oils[0].entry, entry("Ambre"))
-    _ = prize.steward.send(Server.oils.correct(prize.id, oils[0].id, correction))
+    prize.correct(0, entry("Ambre"))
     _ = prize.seat("Ali")
     prize.choose_flights(6)
-    for oil in oils {
-      prize.steward.send(Server.oils.set_repeat(prize.id, oil.id, oil.codes.size == 2))
-    }
+    for oil in oils { prize.set_repeat(oil.id, oil.codes.size == 2) }
 
     scenarios.kill()
     scenarios.start([])
@@ -183,11 +175,11 @@ test "the flights stay as they were printed until the glasses or the limit chang
     last = prize.register("Oil 13")
     expect sizes(prize) == [6, 5, 5]
     expect prize.listed_oils()[..12].map(oil => oil.codes) == oils.map(oil => oil.codes)
-    prize.steward.send(Server.oils.set_repeat(prize.id, last, true))
+    prize.set_repeat(last, true)
     expect sizes(prize) == [6, 6, 5]
-    prize.steward.send(Server.oils.set_repeat(prize.id, oils[0].id, false))
+    prize.set_repeat(oils[0].id, false)
     expect sizes(prize) == [6, 5, 5]
-    prize.steward.send(Server.oils.withdraw(prize.id, Seen.of(prize.listed_oils()[1])))
+    prize.withdraw(1)
     expect sizes(prize) == [5, 5, 4]
   })
 }
