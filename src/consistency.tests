@@ -3,13 +3,30 @@ import server/backend
 import server/scenarios { wait }
 import ../share/varieties { Variety }
 import ./account { signed_in }
+import ./glasses { Pour }
 import ./main { play }
 import ./oils { Entry }
-import ./sealed
-import ./state
+import ./saved_rows { closed_with, flights_of }
 import ./village { ali_card, closed_prize, column, empty_prize, four_oils, open_prize, ready_prize }
 
 with scenarios
+
+// A closed contest with a repeat for each of `gaps`, and then an oil that was poured once, if it's
+// asked for. Ali's two scores for a repeat are that far apart, and Bechir's match.
+fn closed_with_gaps(gaps: [Int], has_single: Bool = false) -> State {
+  var pours = List<Pour>(), card = List<Score>()
+  for i, gap in gaps {
+    pours.push(Pour { oil_id: "{i}", first: 100 + 2 * i, second: Code(101 + 2 * i) })
+    card += [12, 12 + gap]
+  }
+
+  if has_single {
+    pours.push(Pour { oil_id: "single", first: 100 + card.size, second: none })
+    card.push(12)
+  }
+
+  closed_with(pours, [copy card, List.filled(card.size, Score(12))])
+}
 
 test "each judge sees their own consistency and votes" with test_tabs {
   play(() => {
@@ -69,9 +86,9 @@ test "the report names the flight of each of a repeat's glasses" with test_tabs 
 }
 
 test "a repeat's glasses are reported in the order of their flights, and not of their codes" {
-  var db = closed_with_gap(1)
-  db.flights.put("c", state.flights_of([2, 1, 1]))
-  repeat = mine(backend.fake_user("ali"), db, "c").oils.first_where(oil => oil.id == "a")
+  var db = closed_with_gaps([1], has_single: true)
+  db.flights.put("c", flights_of([2, 1, 1]))
+  repeat = mine(backend.fake_user("ali"), db, "c").oils.first_where(oil => oil.id == "0")
   expect repeat?.glasses == [
     ScoredGlass { code: 101, flight: 1, score: 13 },
     ScoredGlass { code: 100, flight: 2, score: 12 },
@@ -92,16 +109,8 @@ test "there's no report before closing, and none for anyone who didn't judge" {
   })
 }
 
-// Ali's two scores for the repeat are `gap` apart.
-fn closed_with_gap(gap: Int) -> State {
-  var db = state.all_handed_in()
-  db.scores.put(("c", "ali", 101), Private("ali", 12 + gap))
-  state.close(edit db)
-  db
-}
-
 test "a judge is shown the votes that were counted, even if a later release would give others" {
-  var db = closed_with_gap(0)
+  var db = closed_with_gaps([0], has_single: true)
   db.counted_votes.put(("c", "ali"), Private("ali", 1))
   expect mine(backend.fake_user("ali"), db, "c").votes == 1
   expect mine(backend.fake_user("bechir"), db, "c").votes == 3
@@ -111,7 +120,7 @@ test "a judge is shown the votes that were counted, even if a later release woul
 // changes.
 test "a contest that closed before votes were saved shows those that it was counted with" {
   (gap, expected) = each((1, 3), (2, 2), (3, 2), (4, 1))
-  var db = closed_with_gap(gap)
+  var db = closed_with_gaps([gap], has_single: true)
   db.counted_votes.clear()
   expect mine(backend.fake_user("ali"), db, "c").votes == expected
 }
@@ -170,31 +179,6 @@ test "each line of a report has all that tells its oil apart, beside that oil's 
 
     expect not tab.overflows_horizontally(css("html, .snug, .repeats, .repeat > .row"))
   })
-}
-
-// A closed contest in which every oil was poured twice, and Ali's scores were this far apart.
-fn closed_with_gaps(gaps: [Int]) -> State {
-  var db = State {}, codes = List<Code>()
-  db.seats.put(("c", "ali"), state.Seat { has_handed_in: true })
-  for i, gap in gaps {
-    pour = glasses.Pour { oil_id: "{i}", first: 100 + 2 * i, second: Code(101 + 2 * i) }
-    db.oils.put(("c", "{i}"), state.Oil {
-      name: "{i}",
-      variety: :blend,
-      grower: "G",
-      grower_id: none,
-    })
-
-    db.pours.put(("c", "{i}"), Private("salma", pour))
-    db.scores.put(("c", "ali", 100 + 2 * i), Private("ali", 10))
-    db.scores.put(("c", "ali", 101 + 2 * i), Private("ali", 10 + gap))
-    codes += pour.codes()
-  }
-
-  db.contests.put("c", state.Contest { ..state.contest_at(:closed), codes })
-  db.rankings.put("c", sealed.count(db, "c"))
-  db.counted_votes.put(("c", "ali"), Private("ali", sealed.panel_votes(db, "c")[0]))
-  db
 }
 
 // The judge is `odd` points apart on one repeat, and `usual` on the rest.

@@ -10,8 +10,8 @@ import ./main { play }
 import ./oils { Entry }
 import ./overview
 import ./people { invite_only, invited }
+import ./saved_rows { contest_at }
 import ./scoring
-import ./state { contest_at }
 import ./village {
   ali_card, bechir_card, closed_prize, details, dorra_card, empty_prize, entry, open_prize, Prize,
   ready_prize, Taster, taster,

@@ -1,14 +1,13 @@
 import test_tabs { BrowserTab, css }
 import server/backend
-import server/private_rows { Private }
 import server/scenarios { wait }
 import ../share/scale { Average, Score }
 import ./consistency
 import ./glasses { Pour }
 import ./main { play }
 import ./oils { Entry }
+import ./saved_rows { closed_with }
 import ./scoring
-import ./state { Contest, Seat }
 import ./village {
   ali_card, bechir_card, dorra_card, four_oils, Prize, Taster, closed_prize, column, empty_prize,
   ready_prize, taster,
@@ -174,28 +173,26 @@ test "with three judges, scores are whole points with a half rounded up, and pla
 // The rows that a release which showed two decimals saved for those cards. `placings` has each
 // oil's place and its score in hundredths.
 fn closed_earlier(cards: [List<Score>], placings: [(Int, Int)]) -> State {
-  var db = State {}, saved = List<Placing>()
-  db.contests.put("c", Contest { ..state.contest_at(:closed), codes: [100, 101, 102, 103, 104] })
-  for i, name in ["Amber", "Baraka", "Chams", "Dalia"] {
-    pour = Pour { oil_id: name, first: 101 + i, second: if i == 0 { 100 } else { none } }
-    db.oils.put(("c", name), Oil { name, variety: :chemlali, grower: "Habib", grower_id: none })
-    saved.push(Placing { pour, place: placings[i].0, score: Average.units(placings[i].1) })
-  }
+  pours = List.filled_by(4, i => Pour {
+    oil_id: ["Amber", "Baraka", "Chams", "Dalia"][i],
+    first: 101 + i,
+    second: if i == 0 { 100 } else { none },
+  })
 
-  db.rankings.put("c", saved)
-  for judge, card in cards {
-    db.seats.put(("c", "{judge}"), Seat { has_handed_in: true })
-    for i, score in card {
-      db.scores.put(("c", "{judge}", 100 + i), Private("{judge}", score))
-    }
-  }
+  var db = closed_with(pours, cards)
+  db.counted_votes.clear()
+  db.rankings.put("c", List.filled_by(4, i => Placing {
+    pour: pours[i],
+    place: placings[i].0,
+    score: Average.units(placings[i].1),
+  }))
 
   db
 }
 
 // What the first judge is sent, which has to be the same in the ranking and in their report.
 fn shown_in(db: State) -> List<(Int, Text, Int?)> {
-  ali = backend.fake_user("0")
+  ali = backend.fake_user("ali")
   shown = ranking(ali, db, "c").standings.map(it => (it.place, it.oil, it.score))
   expect consistency.mine(ali, db, "c").oils.map(it => (it.place, it.name, it.panel_score)) == shown
   shown

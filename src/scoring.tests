@@ -5,6 +5,7 @@ import ../share/scale { FlightLimit }
 import ./account { signed_in }
 import ./main { play }
 import ./panel
+import ./saved_rows { all_handed_in }
 import ./sealed
 import ./village { ali_card, bechir_card, four_oils, Prize, Taster, open_prize, ready_prize }
 import ./tasting
@@ -104,7 +105,7 @@ test "the steward can't throw out a card that's been handed in, or undo it by se
 
 // These rows have nothing that was added with flights, so they're as an earlier release saved them.
 test "a tasting that opened before there were flights is still one sitting" {
-  var db = state.all_handed_in()
+  var db = all_handed_in()
   ali = backend.fake_user("ali")
   saved = card(ali, db, "c")
   expect saved == Scorecard {
@@ -117,7 +118,7 @@ test "a tasting that opened before there were flights is still one sitting" {
   expect card(ali, db, "c") == Scorecard { ..saved, has_handed_in: false }
   hand_in(ali, edit db, "c", saved.marks)
   expect db.awaited_judges("c").is_empty()
-  expect sealed.count(db, "c") == sealed.count(state.all_handed_in(), "c")
+  expect sealed.count(db, "c") == sealed.count(all_handed_in(), "c")
 }
 
 // ## In flights

@@ -1,41 +1,10 @@
 // These tests break each rule in `State.rules` on purpose. The mutations never do, so nothing else
 // would notice if a rule were weakened or removed.
-import ../share/scale { FlightLimit }
+import ./saved_rows {
+  add_oil, all_handed_in, close, contest_at, flights_of, hand_in, mark, oil_of, scored_state,
+  state_at,
+}
 import ./sealed
-
-pub fn contest_at(stage: Stage, steward_id: Str = "salma") -> Contest {
-  day = time.Date.parse("2027-03-06") else panic("that's a date")
-  Contest {
-    name: "Prize",
-    press: "Press",
-    day,
-    steward_id,
-    stage,
-    codes: if stage is :preparing { [] } else { [100, 101, 102] },
-  }
-}
-
-// Salma runs the contest "c". Its oil "a" is in glasses 100 and 101, and Habib's oil "b" is in
-// 102. Ali and Bechir are the judges.
-fn state_at(stage: Stage) -> State {
-  var sample = State {}
-  for id in ["salma", "ali", "bechir", "cyrine", "habib"] { sample.names.insert(id, id) }
-  sample.contests.insert("c", contest_at(stage))
-  add_oil(edit sample, Pour { oil_id: "a", first: 100, second: 101 })
-  add_oil(edit sample, Pour { oil_id: "b", first: 102, second: none })
-  sample.oils.put(("c", "b"), oil_of("habib", name: "Oil b"))
-  for judge_id in ["ali", "bechir"] { sample.seats.put(("c", judge_id), Seat {}) }
-  sample
-}
-
-fn oil_of(grower_id: Text?, name: Name = "Oil") -> Oil {
-  Oil { name, variety: :blend, grower: "Ali", grower_id }
-}
-
-fn add_oil(edit db: State, pour: Pour, owner: Str = "salma") {
-  db.oils.put(("c", pour.oil_id), oil_of(none, name: "Oil {pour.oil_id}"))
-  db.pours.put(("c", pour.oil_id), Private(owner, pour))
-}
 
 fn new_pour(code: glasses.Code = 103) -> Pour { Pour { oil_id: "new", first: code, second: none } }
 
@@ -250,13 +219,6 @@ test "the glasses are fixed once the tasting opens" {
   expect broken_by_opening(before, [100, 102]) == rule
 }
 
-// These are the flights of glasses 100, 101 and 102.
-pub fn flights_of(numbers: [Int], limit: FlightLimit = 3) -> Flights {
-  var by_glass = Map<Code, Int>()
-  for i, number in numbers { by_glass[100 + i] = number }
-  Flights { limit, count: 2, by_glass }
-}
-
 // Flight 1 has glasses 100 and 102, and flight 2 has 101.
 fn in_flights(take db: State) -> State {
   db.flights.put("c", flights_of([1, 2, 1]))
@@ -289,25 +251,6 @@ test "only the steward chooses the flights, and only before opening" {
     == "only its steward runs a contest"
   expect broken_by("salma", tasting, db => db.flights.put("c", flights_of([1, 2, 1]))) == rule
   expect broken_by("salma", in_flights(tasting), db => db.flights.remove("c")) == rule
-}
-
-fn mark(edit db: State, judge_id: Str, code: Int, owner: Str? = none) {
-  db.scores.put(("c", judge_id, code), Private(owner else judge_id, 12))
-}
-
-fn hand_in(edit db: State, judge_id: Str) {
-  db.seats.put(("c", judge_id), Seat { has_handed_in: true })
-}
-
-// Both judges have scored every glass, and Bechir has handed in.
-fn scored_state(stage: Stage = :tasting) -> State {
-  var sample = state_at(stage)
-  for judge_id in ["ali", "bechir"] {
-    for code in 100..=102 { mark(edit sample, judge_id, code) }
-  }
-
-  hand_in(edit sample, "bechir")
-  sample
 }
 
 test "a judge marks only their own card, while they hold it" {
@@ -403,19 +346,6 @@ test "a flight is served once the panel has handed in the one before" {
   for before in [one_judge, late_judge] {
     expect broken_by("salma", before, db => serve(edit db, 2)) == rule
   }
-}
-
-// Both judges have matched their repeat.
-pub fn close(edit db: State) {
-  for seat in db.seats.keys_in(:under("c")) { db.counted_votes.put(seat, Private(seat.1, 3)) }
-  db.rankings.put("c", sealed.count(db, "c"))
-  db.contests.put("c", contest_at(:closed))
-}
-
-pub fn all_handed_in() -> State {
-  var sample = scored_state()
-  hand_in(edit sample, "ali")
-  sample
 }
 
 test "a contest closes with every card in, and has a ranking only then" {
