@@ -9,7 +9,10 @@ import ./main { play }
 import ./oils
 import ./panel
 import ./scoring
-import ./village { Prize, closed_prize, details, entry, open_prize, ready_prize }
+import ./village {
+  after_flight_one, cards, closed_prize, details, entry, four_oils, open_prize, panel_of_three,
+  Prize, ready_prize,
+}
 
 with scenarios
 
@@ -66,6 +69,28 @@ test "only the steward closes, and only with every card in, from at least two ju
     }
 
     prize.close()
+  })
+}
+
+test "closing needs every flight, and gives the same ranking and votes as one sitting" {
+  play(() => {
+    has_flights = each(true, false)
+    (prize, judges) = if has_flights {
+      after_flight_one()
+    } else {
+      four_oils(["Ali", "Bechir", "Dorra"])
+    }
+
+    if has_flights {
+      expect prize.close() fails e and e.message == "There are still flights to serve."
+      prize.serve(2)
+      expect prize.close() fails e and e.message.contains("hasn't handed in their card")
+    }
+
+    expect prize.serve(each(2, 3)) fails e and e.message == "Every glass has been served."
+    for i, judge in judges { prize.hand_in(judge, cards[i]) }
+    prize.close()
+    expect prize.scores() == panel_of_three and prize.votes_of(judges) == [3, 1, 2]
   })
 }
 

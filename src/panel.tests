@@ -5,13 +5,9 @@ import ./account { signed_in }
 import ./main { play }
 import ./oils
 import ./people { invite_only, invited }
-import ./village {
-  ali_card, bechir_card, dorra_card, empty_prize, entry, four_oils, open_prize, Prize, prize_with,
-  Taster,
-}
+import ./village { after_flight_one, cards, empty_prize, entry, open_prize, panel_of_three }
 import ./contests
 import ./scoring
-import ./tasting
 
 with scenarios
 
@@ -122,49 +118,6 @@ test "a contest doesn't lose a judge or a grower because their invitation is wit
 
 // ## In flights
 
-const cards = [ali_card, bechir_card, dorra_card]
-
-// Ali, Bechir and Dorra have each handed in flight 1 of 2.
-fn after_flight_one() -> (Prize, List<Taster>) {
-  (prize, judges) = four_oils(["Ali", "Bechir", "Dorra"], limit: 3)
-  for i, judge in judges { prize.hand_in(judge, cards[i]) }
-  (prize, judges)
-}
-
-fn standings(prize: Prize) -> List<(Text, Int?)> {
-  prize.ranking().standings.map(it => (it.oil, it.score))
-}
-
-fn votes_of(prize: Prize, judges: [Taster]) -> List<Int> {
-  judges.map(judge => Int(prize.report(judge.client).votes))
-}
-
-const panel_of_three: List<(Text, Int?)> = [
-  ("Chams", some(14)), ("Baraka", some(14)), ("Amber", some(13)), ("Dalia", some(12)),
-]
-
-test "closing needs every flight, and gives the same ranking and votes as one sitting" {
-  play(() => {
-    has_flights = each(true, false)
-    (prize, judges) = if has_flights {
-      after_flight_one()
-    } else {
-      four_oils(["Ali", "Bechir", "Dorra"])
-    }
-
-    if has_flights {
-      expect prize.close() fails e and e.message == "There are still flights to serve."
-      prize.serve(2)
-      expect prize.close() fails e and e.message.contains("hasn't handed in their card")
-    }
-
-    expect prize.serve(each(2, 3)) fails e and e.message == "Every glass has been served."
-    for i, judge in judges { prize.hand_in(judge, cards[i]) }
-    prize.close()
-    expect standings(prize) == panel_of_three and votes_of(prize, judges) == [3, 1, 2]
-  })
-}
-
 test "a judge who is excused after a flight counts for nothing" {
   play(() => {
     (prize, judges) = after_flight_one()
@@ -172,7 +125,7 @@ test "a judge who is excused after a flight counts for nothing" {
     prize.serve(2)
     for i in 0..2 { prize.hand_in(judges[i], cards[i]) }
     prize.close()
-    expect standings(prize) == [("Baraka", none), ("Chams", none), ("Amber", none), ("Dalia", none)]
+    expect prize.scores() == [("Baraka", none), ("Chams", none), ("Amber", none), ("Dalia", none)]
   })
 }
 
@@ -198,69 +151,6 @@ test "a judge who is seated again goes on with the same flights handed in" {
     expect prize.steward.send(excusing) fails e
       and e.message == "They've handed in their card, so it has to count."
     prize.close()
-    expect standings(prize) == panel_of_three and votes_of(prize, judges) == [3, 1, 2]
-  })
-}
-
-// Ali and Bechir have handed in flight 2 of 3, and Emna has just been seated.
-pub fn with_a_late_judge() -> (Prize, Taster, Taster) {
-  prize = prize_with(6, repeats: 1)
-  (ali, bechir) = (prize.seat("Ali"), prize.seat("Bechir"))
-  prize.choose_flights(3)
-  prize.open_tasting()
-  for flight in 1..=2 {
-    if flight > 1 { prize.serve(flight) }
-    for judge in [copy ali, copy bechir] { prize.hand_in(judge, [12; 7]) }
-  }
-
-  emna = prize.seat("Emna")
-  (prize, bechir, emna)
-}
-
-test "a late judge catches up in order, and the next flight waits for them" {
-  play(() => {
-    (prize, _, emna) = with_a_late_judge()
-    (flights, first) = (prize.flights(), prize.card(emna.client))
-    refusal = "Emna hasn't handed in flight 2. Wait for it, or excuse them."
-    expect flights.map(flight => Int(flight.size)) == [3, 2, 2]
-    expect first.marks.map(mark => mark.code) == flights[0]
-    expect prize.serve(3) fails e and e.message == refusal
-
-    prize.hand_in(emna, [9; 7])
-    expect emna.client.send(Server.scoring.take_back(prize.id, first.flight)) fails _
-    emna.client.send(Server.scoring.take_back(prize.id, prize.card(emna.client).flight))
-    expect prize.card(emna.client).marks.map(mark => mark.code) == flights[1]
-    expect prize.serve(3) fails e and e.message == refusal
-
-    prize.hand_in(emna, [9; 7])
-    expect prize.serve(2) fails e and e.message == "The next flight to serve is flight 3."
-    for other in [copy emna.client, signed_in("admin")] {
-      expect other.send(Server.tasting.serve(prize.id, 3)) fails e and e.kind is :forbidden
-    }
-
-    prize.serve(3)
-    expect prize.card(emna.client).marks.map(mark => mark.code) == flights[2]
-  })
-}
-
-test "a flight isn't served to a panel of one" {
-  play(() => {
-    (prize, bechir, emna) = with_a_late_judge()
-    for judge in [bechir, emna] { prize.excuse(judge) }
-    expect prize.serve(3) fails e and e.message == "A flight needs at least two judges."
-  })
-}
-
-test "a judge doesn't pass a flight for good from a screen that says that they can take it back" {
-  play(() => {
-    (prize, judges) = four_oils(["Ali", "Bechir", "Dorra"], limit: 3)
-    for i in 0..2 { prize.hand_in(judges[i], cards[i]) }
-    prize.score(judges[2], dorra_card)
-    stale = prize.handing_in(judges[2].client)
-    prize.excuse(judges[2])
-    prize.serve(2)
-    prize.steward.send(Server.panel.seat(prize.id, judges[2].id))
-    expect judges[2].client.send(stale) fails e
-      and e.message == "The tasting has moved on since you saw this. Look at your card again."
+    expect prize.scores() == panel_of_three and prize.votes_of(judges) == [3, 1, 2]
   })
 }

@@ -7,7 +7,10 @@ import ./main { play }
 import ./panel
 import ./saved_rows { all_handed_in }
 import ./sealed
-import ./village { ali_card, bechir_card, four_oils, Prize, Taster, open_prize, ready_prize }
+import ./village {
+  ali_card, bechir_card, cards, four_oils, Prize, Taster, open_prize, ready_prize,
+  with_a_late_judge,
+}
 import ./tasting
 
 with scenarios
@@ -220,6 +223,20 @@ fn judges_rows() -> List<List<scenarios.StoredRow>> {
   ["scores", "flavors", "seats", "flights_in"].map(name => scenarios.stored_rows(name))
 }
 
+test "a judge doesn't pass a flight for good from a screen that says that they can take it back" {
+  play(() => {
+    (prize, judges) = four_oils(["Ali", "Bechir", "Dorra"], limit: 3)
+    for i in 0..2 { prize.hand_in(judges[i], cards[i]) }
+    prize.score(judges[2], cards[2])
+    stale = prize.handing_in(judges[2].client)
+    prize.excuse(judges[2])
+    prize.serve(2)
+    prize.steward.send(Server.panel.seat(prize.id, judges[2].id))
+    expect judges[2].client.send(stale) fails e
+      and e.message == "The tasting has moved on since you saw this. Look at your card again."
+  })
+}
+
 test "if a judge takes back a flight as the next is served, only one of those works" {
   play(() => {
     (prize, judges) = four_oils(["Ali", "Bechir"], limit: 3)
@@ -390,7 +407,7 @@ test "a judge hands in a flight, rests, and finds the next one there when it's s
 
 test "a late judge is asked before passing a flight for good" with test_tabs {
   play(() => {
-    (prize, _, emna) = panel.with_a_late_judge()
+    (prize, _, emna) = with_a_late_judge()
     prize.score(emna, [9; 7])
     tab = prize.open(emna.client, "/card")
     tab.click("Hand in this flight")

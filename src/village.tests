@@ -158,6 +158,13 @@ pub fn Prize.ranking_for(self, person: TestClient) -> Ranking {
 
 pub fn Prize.report(self, judge: TestClient) -> Report { judge.send(Server.consistency.mine(@id)) }
 
+// Each oil's name and the score that's shown for it, with the winner first.
+pub fn Prize.scores(self) -> List<(Text, Int?)> { @ranking().standings.map(it => (it.oil, it.score)) }
+
+pub fn Prize.votes_of(self, judges: [Taster]) -> List<Int> {
+  judges.map(judge => Int(@report(judge.client).votes))
+}
+
 // ## Screens
 
 // Opens one of the contest's screens, as in `prize.open(ali, "/card")`.
@@ -177,6 +184,13 @@ pub const ali_card: List<Score> = [13, 14, 15, 15, 12]
 pub const bechir_card: List<Score> = [10, 14, 13, 12, 12]
 pub const dorra_card: List<Score> = [13, 15, 13, 14, 11]
 
+pub const cards = [ali_card, bechir_card, dorra_card]
+
+// What `Prize.scores` gives, once those three have been counted.
+pub const panel_of_three: List<(Text, Int?)> = [
+  ("Chams", some(14)), ("Baraka", some(14)), ("Amber", some(13)), ("Dalia", some(12)),
+]
+
 // An open tasting of those four oils. With a limit, it has flights of three glasses and two.
 pub fn four_oils(names: [Str], limit: FlightLimit? = none) -> (Prize, List<Taster>) {
   prize = empty_prize()
@@ -190,11 +204,33 @@ pub fn four_oils(names: [Str], limit: FlightLimit? = none) -> (Prize, List<Taste
   (prize, judges)
 }
 
+// The same in flights, where Ali, Bechir and Dorra have each handed in flight 1 of 2.
+pub fn after_flight_one() -> (Prize, List<Taster>) {
+  (prize, judges) = four_oils(["Ali", "Bechir", "Dorra"], limit: 3)
+  for i, judge in judges { prize.hand_in(judge, cards[i]) }
+  (prize, judges)
+}
+
 // The first `repeats` of its oils are poured twice.
 pub fn prize_with(oils: Int, repeats: Int) -> Prize {
   prize = empty_prize()
   for i in 0..oils { _ = prize.register("Oil {i + 1}", is_repeat: i < repeats) }
   prize
+}
+
+// Ali and Bechir have handed in flight 2 of 3, and Emna has just been seated.
+pub fn with_a_late_judge() -> (Prize, Taster, Taster) {
+  prize = prize_with(6, repeats: 1)
+  (ali, bechir) = (prize.seat("Ali"), prize.seat("Bechir"))
+  prize.choose_flights(3)
+  prize.open_tasting()
+  for flight in 1..=2 {
+    if flight > 1 { prize.serve(flight) }
+    for judge in [copy ali, copy bechir] { prize.hand_in(judge, [12; 7]) }
+  }
+
+  emna = prize.seat("Emna")
+  (prize, bechir, emna)
 }
 
 // Amber is poured twice, and Baraka and Chams once. Ali and Bechir are the judges.
