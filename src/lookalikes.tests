@@ -185,3 +185,22 @@ test "an Arabic name is kept from running together with an Arabic address" {
     expect tab.texts(css("[role=option]")) == ["زيت@مثال.تونس\u{200e} (حبيب)"]
   })
 }
+
+test "a disabled account isn't offered until it's enabled" {
+  play(() => {
+    (prize, habib) = (empty_prize(), taster("Habib"))
+    prize.steward.send(Server.people.set_disabled(habib.id, true))
+    tab = prize.open(prize.steward)
+    for (screen, field) in pickers {
+      go_to_picker(tab, prize, screen)
+      tab.type(field, "habib")
+      expect tab.texts(css("[role=option]")) == []
+    }
+
+    tab.visit("/people")
+    tab.click("Enable habib@example.com")
+    go_to_picker(tab, prize, "/panel")
+    tab.type("Judge", "habib")
+    expect tab.texts(css("[role=option]")) == ["habib@example.com (Habib)"]
+  })
+}

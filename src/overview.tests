@@ -66,6 +66,54 @@ test "the steward follows each judge's flight, serves the next, and closes after
   })
 }
 
+test "the steward is told what serving and closing wait for, as a judge leaves and comes back" {
+  play(() => {
+    (prize, judges) = four_oils(["Ali", "Bechir"], limit: 3)
+    [ali, bechir] = judges else never
+    prize.hand_in(ali, ali_card)
+    prize.excuse(bechir)
+    tab = prize.open(prize.steward)
+    expect tab.is_visible("Handed in by 1 of 1 judge") and tab.is_disabled("Serve flight 2")
+    expect tab.is_visible("A flight needs at least two judges, so seat another.")
+
+    prize.steward.send(Server.panel.seat(prize.id, bechir.id))
+    wait(2s)
+    expect tab.is_visible("Handed in by 1 of 2 judges") and tab.is_disabled("Serve flight 2")
+    expect tab.has_text(
+      css("main"),
+      "You can serve the next flight once every judge has handed in this one.",
+    )
+
+    prize.hand_in(bechir, ali_card)
+    wait(2s)
+    expect tab.is_visible("Every judge has handed in. Serve the next flight once they've rested.")
+    tab.click("Serve flight 2")
+    tab.click("Serve it")
+
+    prize.hand_in(ali, ali_card)
+    prize.excuse(bechir)
+    wait(2s)
+    expect tab.is_visible("Flight 2 of 2") and tab.is_visible("1 of 1 card handed in")
+    expect tab.is_visible("A result needs at least two judges, so seat another.")
+    expect tab.is_disabled("Close and publish")
+  })
+}
+
+test "in one sitting, a card that's full and not handed in is still awaited" {
+  play(() => {
+    (prize, judges) = four_oils(["Ali", "Bechir"])
+    prize.hand_in(judges[0], ali_card)
+    prize.score(judges[1], ali_card)
+    tab = prize.open(prize.steward)
+    expect tab.is_visible("1 of 2 cards handed in")
+    expect tab.has_text(css("main"), "You can close once every card is in.")
+    expect not tab.screen().lower_ascii().contains("flight")
+    expect prize.open(judges[1].client)
+      .is_visible("You've scored every glass. Hand in your card when you're happy with it.")
+    expect prize.open(joined("mal")).is_visible("The panel is tasting")
+  })
+}
+
 test "a judge is told how much is left to do" {
   play(() => {
     (prize, ali, _) = ready_prize()

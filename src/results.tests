@@ -58,6 +58,29 @@ test "a grower who is watching sees the results arrive, with their own oil shari
   })
 }
 
+test "a tie for third makes four prizes, and the steward reads that no notes were left" {
+  play(() => {
+    (prize, judges) = four_oils(["Ali", "Bechir", "Dorra"])
+    for judge in judges { prize.hand_in(judge, [15, 16, 18, 12, 12]) }
+    prize.close()
+
+    tab = prize.open(prize.steward)
+    expect tab.texts(css(".podium li")) == [
+      "First prize Baraka Baraka's grower · Chemlali 18 / 20",
+      "Second prize Amber Amber's grower · Chemlali 16 / 20",
+      "Third prize Chams Chams's grower · Chemlali 12 / 20",
+      "Third prize Dalia Dalia's grower · Chemlali 12 / 20",
+    ]
+    expect column(tab, 1) == ["1", "2", "3", "3"]
+    expect tab.texts(css(".feedback li")) == ["Baraka", "Amber", "Chams", "Dalia"].map(name => {
+      Text("{name} {name}'s grower · Chemlali The judges left no notes.")
+    })
+
+    tab.visit("/contests/{prize.id}/settings")
+    expect tab.is_visible("Only the steward can change a contest, and only before it closes.")
+  })
+}
+
 // The steward goes from these to a real bottle or grower, and oils may share any two of the three.
 test "the steward's lists of oils give each one's name, variety and grower" {
   (screen, item) = each(

@@ -259,6 +259,21 @@ test "the steward chooses flights on the checklist, and the sheet and the labels
   })
 }
 
+test "flights can be chosen before there are oils, and the labels wait for judges" with test_tabs {
+  play(() => {
+    prize = empty_prize()
+    prize.choose_flights(3)
+    no_labels = "The labels will be here once there are oils and judges."
+    expect prize.open(prize.steward).is_visible("The flights will be drawn as the oils come in.")
+    expect prize.open(prize.steward, "/pouring/labels").is_visible(no_labels)
+
+    for name in ["Amber", "Baraka"] { _ = prize.register(name, is_repeat: true) }
+    expect prize.open(prize.steward)
+      .is_visible("There are 2 flights of 2 glasses, with a repeat's two glasses apart.")
+    expect prize.open(prize.steward, "/pouring/labels").is_visible(no_labels)
+  })
+}
+
 test "the steward goes back to one sitting, and opens from the same screen" with test_tabs {
   play(() => {
     (prize, _, _) = ready_prize()

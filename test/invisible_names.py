@@ -12,6 +12,7 @@ import zipfile
 from built_server import serving, signed_in
 
 MARK = "\u200f"
+REFUSAL = "Enter a name of up to 100 characters."
 NAMES = ["زيتونة", MARK + "زيتونة", MARK]
 
 
@@ -29,6 +30,14 @@ def correct_around_the_blanks(steward, contest, oil):
     assert saved == change["now"]
 
 
+def correct_to_another_blank(steward, contest_id, oil):
+    change = {"was": oil["entry"], "now": oil["entry"] | {"name": "\u200e"}}
+    reply = steward.call(
+        "oils/correct", expected_status=400, contest_id=contest_id, id=oil["id"], change=change
+    )
+    assert reply["message"] == REFUSAL
+
+
 def taste_and_close(steward, contest_id, judges):
     codes = steward.call("tasting/lineup", contest_id=contest_id)["codes"]
     steward.call("tasting/open", id=contest_id, seen_codes=codes)
@@ -40,6 +49,14 @@ def taste_and_close(steward, contest_id, judges):
     steward.call("closing/close", id=contest_id)
     standings = steward.call("results/ranking", contest_id=contest_id)["standings"]
     assert sorted(it["oil"] for it in standings) == sorted(NAMES)
+
+
+def run_again_with_the_saved_press(steward, last):
+    details = last["details"] | {"name": "Again"}
+    assert details["press"] == MARK
+    reply = steward.call("rerun/start", expected_status=400, contest_id=last["id"], details=details)
+    assert reply["message"] == REFUSAL
+    assert [it["id"] for it in steward.call("contests/list")] == [last["id"]]
 
 
 def run_again(steward, last_id):
@@ -58,7 +75,9 @@ with tempfile.TemporaryDirectory() as folder:
         oils = steward.call("oils/list", contest_id=contest["id"])
         assert [oil["entry"]["name"] for oil in oils] == NAMES
         register_again(steward, contest["id"])
+        correct_to_another_blank(steward, contest["id"], oils[2])
         correct_around_the_blanks(steward, contest, oils[2])
         taste_and_close(steward, contest["id"], [ali, bechir])
+        run_again_with_the_saved_press(steward, contest)
         run_again(steward, contest["id"])
         assert bechir.call("account/rename", name={"was": MARK, "now": "Bechir"}) == "Bechir"

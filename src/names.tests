@@ -1,4 +1,4 @@
-// A new name has to show something. test/invisible_names.py tries those that are already saved.
+// What a new name has to be. test/invisible_names.py tries those that are already saved.
 import calls { Edit }
 import test_tabs
 import server/scenarios { anonymous }
@@ -43,6 +43,28 @@ test "a name that shows nothing is refused for an oil, a grower, a contest, a pr
 
     expect salma.send(Server.account.rename(Edit.of("Salma", blank))) fails e
       and e.message == refusal
+  })
+}
+
+test "a name has up to 100 characters, however many bytes, and is saved as it was typed" {
+  play(() => {
+    prize = empty_prize()
+    longest = Entry { name: "ز".repeat(100), grower: "\u{e9}".repeat(100), grower_id: none }
+    _ = prize.enter(longest)
+
+    // A Name can't be this long, so the test can't make these calls as the page would.
+    for (name, grower) in [
+      (longest.name + "ز", copy longest.grower),
+      (copy longest.name, longest.grower + "\u{e9}"),
+    ] {
+      sent = "\{\"name\":\"{name}\",\"grower\":\"{grower}\"}"
+      body = "\{\"contest_id\":\"{prize.id}\",\"entry\":{sent}}"
+      reply = prize.steward.post("/_calls/oils/register", body)
+      expect reply.status() == 400 and reply.contains(refusal)
+    }
+
+    _ = prize.register("\u{200f}Chams")
+    expect prize.listed_oils().map(oil => oil.entry) == [longest, entry("\u{200f}Chams")]
   })
 }
 
