@@ -170,7 +170,7 @@ pub fn check_may_mark(db: State, user: User, contest_id: Str, code: Code) {
       and found.codes.has(code)
       and flights.flight_of(db.flights.row(contest_id), code) == progress.flight
       and db.seats.row((contest_id, user.id)) is not none
-      and not progress.has_handed_in)
+      and not progress.has_handed_in_flight)
 
   _ = while_judging(db, user, contest_id)
   has_flights = db.flights.has(contest_id)
@@ -182,7 +182,7 @@ pub fn check_may_mark(db: State, user: User, contest_id: Str, code: Code) {
     )
   }
 
-  if db.progress((contest_id, user.id)).has_handed_in {
+  if db.progress((contest_id, user.id)).has_handed_in_flight {
     handed_in = if has_flights { "this flight" } else { "your card" }
     fail calls.invalid("You've handed in {handed_in}. Take it back to change it.")
   }

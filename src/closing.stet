@@ -17,7 +17,7 @@ export mutation close(user: User, edit db: State, id: Text) {
     == (access.is_running(old db, user, id, :tasting)
       and (old db).seats.count_in(:under(id)) >= 2
       and every key: SeatKey {
-        key.0 != id or (old db).seats.row(key)?.has_handed_in != false
+        key.0 != id or (old db).seats.row(key)?.has_handed_in_card != false
       })
 
   claim if succeeds { access.is_running(db, user, id, :closed) }
@@ -29,7 +29,7 @@ export mutation close(user: User, edit db: State, id: Text) {
     fail calls.invalid("A result needs at least two judges.")
   }
 
-  if db.awaited_judges(id).first() is some(judge_id) {
+  if db.awaited_for_card(id).first() is some(judge_id) {
     if contest.latest_flight < db.flight_count(id) {
       fail calls.invalid("There are still flights to serve.")
     }

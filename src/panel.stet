@@ -1,5 +1,6 @@
 // The judges of a contest, as its steward sees and chooses them.
 import calls
+import json { Json }
 import server/backend { User }
 import ./access
 import ./account
@@ -14,8 +15,11 @@ pub data Judge {
   scored: Int,
   glasses: Int,
   has_handed_in_flight: Bool,
-  has_handed_in: Bool,  // their whole card
+  has_handed_in_card: Bool,
 }
+
+// Pages that are already open read it by this name.
+pub Judge is Json { has_handed_in_card as "has_handed_in" }
 
 export query list(user: User, db: State, contest_id: Text) -> List<Judge> {
   contest = access.as_steward(db, user, contest_id)
@@ -29,8 +33,8 @@ export query list(user: User, db: State, contest_id: Text) -> List<Judge> {
       flight: if drawn is none or contest.stage is :preparing { none } else { progress.flight },
       scored: codes.count(code => db.scores.has((key.0, key.1, code))),
       glasses: codes.size,
-      has_handed_in_flight: progress.has_handed_in,
-      has_handed_in: seat.has_handed_in,
+      has_handed_in_flight: progress.has_handed_in_flight,
+      has_handed_in_card: seat.has_handed_in_card,
     }
   })
 
@@ -64,7 +68,7 @@ export mutation seat(user: User, edit db: State, contest_id: Text, judge_id: Tex
 // back, and otherwise aren't counted.
 export mutation excuse(user: User, edit db: State, contest_id: Text, judge_id: Text) {
   _ = access.until_closed(db, user, contest_id)
-  if db.seats.get((contest_id, judge_id))?.has_handed_in == true {
+  if db.seats.get((contest_id, judge_id))?.has_handed_in_card == true {
     fail calls.invalid("They've handed in their card, so it has to count.")
   }
 

@@ -136,7 +136,7 @@ test "a judge who is seated again goes on with the same flights handed in" {
     excusing = Server.panel.excuse(prize.id, dorra.id)
     seating = Server.panel.seat(prize.id, dorra.id)
     for call in [copy excusing, copy seating] { prize.steward.send(call) }
-    expect prize.card(dorra.client) == first and first.has_handed_in
+    expect prize.card(dorra.client) == first and first.has_handed_in_flight
 
     prize.steward.send(excusing)
     prize.serve(2)
@@ -152,5 +152,15 @@ test "a judge who is seated again goes on with the same flights handed in" {
       and e.message == "They've handed in their card, so it has to count."
     prize.close()
     expect prize.scores() == panel_of_three and prize.votes_of(judges) == [3, 1, 2]
+  })
+}
+
+test "a reply's `has_handed_in` is the card for the steward, and the flight for a judge" {
+  play(() => {
+    (prize, judges) = after_flight_one()
+    listed = prize.steward.post_call(Server.panel.list(prize.id))
+    expect listed.contains(`"has_handed_in_flight":true,"has_handed_in":false`)
+    expect judges[0].client.post_call(Server.scoring.card(prize.id))
+      .contains(`"has_handed_in":true`)
   })
 }

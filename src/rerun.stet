@@ -340,7 +340,7 @@ spec fn is_carried_over(names: Names, was: Oil, oil: Oil) -> Bool {
 spec fn has_same_panel(seats: Seats, accounts: Members, last_id: Text, id: Text) -> Bool {
   every judge_id: Text {
     if seats.row((last_id, judge_id)) is not none and accounts.get(judge_id)?.disabled == false {
-      seats.row((id, judge_id))?.has_handed_in == false
+      seats.row((id, judge_id))?.has_handed_in_card == false
     } else {
       seats.row((id, judge_id)) is none
     }

@@ -78,7 +78,7 @@ test "the new contest is set up like the old one, and opens with no other step" 
     prize.open_tasting()
     card = prize.card(last.ali.client)
     expect card.flight == scoring.Flight { number: 1, count: 2, is_next_served: false }
-    expect card.marks.size == 3 and not card.has_handed_in
+    expect card.marks.size == 3 and not card.has_handed_in_flight
     expect card.marks.all(mark => mark.score is none and mark.flavors.is_empty())
   })
 }

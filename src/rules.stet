@@ -187,7 +187,7 @@ pub fn only_its_judge_marks<T: Copy + Owned + Equal>(
       and contest.codes.any(it => it == code)
       and flights.flight_of(before.flights.get(contest_id), code) == progress.flight
       and before.seats.has((contest_id, judge_id))
-      and not progress.has_handed_in
+      and not progress.has_handed_in_flight
   })
 }
 
@@ -195,12 +195,12 @@ pub fn only_its_judge_marks<T: Copy + Owned + Equal>(
 pub fn cards_are_handed_in_full(before: State, after: State, user_id: Str) -> Bool {
   after.seats.all_changes(before.seats, (key, old_seat, new_seat) => {
     seat = new_seat else return true
-    if seat.has_handed_in == (old_seat?.has_handed_in else false) { return true }
+    if seat.has_handed_in_card == (old_seat?.has_handed_in_card else false) { return true }
     last = after.flight_count(key.0)
     key.1 == user_id
       and stage_of(after, key.0) == :tasting
       and before.progress(key).flight == last
-      and (is_scored(after, key, last) or not seat.has_handed_in)
+      and (is_scored(after, key, last) or not seat.has_handed_in_card)
   })
 }
 
@@ -233,13 +233,13 @@ pub fn flights_are_served_in_order(before: State, after: State) -> Bool {
         and now - 1 == was
         and now <= after.flight_count(id)
         and after.seats.count_under(id) >= min_judges
-        and after.awaited_for(id, was).is_empty())
+        and after.awaited_for_flight(id, was).is_empty())
   })
 }
 
 pub fn cards_are_kept(before: State, after: State) -> Bool {
   after.seats.all_changes(before.seats, (key, old_seat, new_seat) => {
-    old_seat?.has_handed_in != true or new_seat is not none or not after.contests.has(key.0)
+    old_seat?.has_handed_in_card != true or new_seat is not none or not after.contests.has(key.0)
   })
 }
 
@@ -247,7 +247,7 @@ pub fn closes_with_every_card(before: State, after: State) -> Bool {
   after.contests.all_changes(before.contests, (id, _, new_contest) => {
     if new_contest?.stage != :closed { return true }
     after.seats.count_under(id) >= min_judges
-      and after.awaited_judges(id).is_empty()
+      and after.awaited_for_card(id).is_empty()
       and after.rankings.has(id)
   })
 }

@@ -54,7 +54,7 @@ pub fn mark(edit db: State, judge_id: Str, code: Int, owner: Str? = none) {
 }
 
 pub fn hand_in(edit db: State, judge_id: Str) {
-  db.seats.put(("c", judge_id), Seat { has_handed_in: true })
+  db.seats.put(("c", judge_id), Seat { has_handed_in_card: true })
 }
 
 // Both judges have scored every glass, and Bechir has handed in.
@@ -97,7 +97,9 @@ pub fn closed_with(pours: [Pour], cards: [List<Score>]) -> State {
   for judge, card in cards {
     judge_id = ["ali", "bechir", "dorra"][judge]
     hand_in(edit db, judge_id)
-    for i, score in card { db.scores.put(("c", judge_id, 100 + i), Private(judge_id, score)) }
+    for i, score in card {
+      db.scores.put(("c", judge_id, 100 + i), Private(judge_id, score))
+    }
   }
 
   close(edit db, votes: sealed.panel_votes(db, "c"))

@@ -1,5 +1,6 @@
 // A judge's own card. Nothing here reads what's in the glasses, so no reply can give that away.
 import calls
+import json { Json }
 import server/backend { User }
 import server/private_rows { Private }
 import ../share/flavors { Flavor, with_note }
@@ -16,8 +17,11 @@ pub data Mark { key code: Code, score: Score?, flavors: List<Flavor> }
 pub data Flight { number: Int, count: Int, is_next_served: Bool }
 
 // `marks` is in the order of the codes, and is empty until the tasting opens. While there's a
-// `flight`, the rest is about just that one.
-pub data Scorecard { marks: List<Mark>, has_handed_in: Bool, flight: Flight? }
+// `flight`, the rest is about just that one. Otherwise the whole card counts as a single flight.
+pub data Scorecard { marks: List<Mark>, has_handed_in_flight: Bool, flight: Flight? }
+
+// Pages that are already open read it by this name.
+pub Scorecard is Json { has_handed_in_flight as "has_handed_in" }
 
 // This is none in one sitting, and unless the tasting is open.
 fn flight_for(db: State, user: User, contest_id: Str) -> Flight? {
@@ -38,7 +42,7 @@ export query card(user: User, db: State, contest_id: Text) -> Scorecard {
 
   Scorecard {
     marks,
-    has_handed_in: db.progress((contest_id, user.id)).has_handed_in,
+    has_handed_in_flight: db.progress((contest_id, user.id)).has_handed_in_flight,
     flight: flight_for(db, user, contest_id),
   }
 }
@@ -110,7 +114,7 @@ export mutation hand_in(
       and is_the_full_flight(old db, user, contest_id, number, shown))
 
   claim if succeeds and number == db.flight_count(contest_id) {
-    db.seats.row((contest_id, user.id))?.has_handed_in == true
+    db.seats.row((contest_id, user.id))?.has_handed_in_card == true
   }
 
   claim if succeeds and number != db.flight_count(contest_id) {
@@ -138,7 +142,7 @@ export mutation hand_in(
     }
   }
 
-  set_handed_in(edit db, user, contest_id, true)
+  set_flight_handed_in(edit db, user, contest_id, true)
 }
 
 // A screen that's behind mustn't act on another flight, or pass one for good without having asked.
@@ -149,13 +153,13 @@ fn check_is_at(db: State, user: User, contest_id: Str, shown: Flight?) {
   }
 }
 
-// Hands in the flight that the judge is at, or takes it back.
-fn set_handed_in(edit db: State, user: User, contest_id: Str, has_handed_in: Bool) {
+// Hands in the flight that the judge is at, or takes it back. The last one stands for the card.
+fn set_flight_handed_in(edit db: State, user: User, contest_id: Str, is_in: Bool) {
   number = db.progress((contest_id, user.id)).flight
   if number == db.flight_count(contest_id) {
-    db.seats.put((contest_id, user.id), Seat { has_handed_in })
+    db.seats.put((contest_id, user.id), Seat { has_handed_in_card: is_in })
   } else {
-    db.flights_in.put((contest_id, user.id), if has_handed_in { number } else { number - 1 })
+    db.flights_in.put((contest_id, user.id), if is_in { number } else { number - 1 })
   }
 }
 
@@ -200,7 +204,7 @@ export mutation take_back(user: User, edit db: State, contest_id: Text, flight: 
       and flight == flight_for(old db, user, contest_id))
 
   claim if succeeds and number == db.flight_count(contest_id) {
-    db.seats.row((contest_id, user.id))?.has_handed_in == false
+    db.seats.row((contest_id, user.id))?.has_handed_in_card == false
   }
 
   claim if succeeds and number != db.flight_count(contest_id) {
@@ -208,5 +212,5 @@ export mutation take_back(user: User, edit db: State, contest_id: Text, flight: 
   }
 
   check_is_at(db, user, contest_id, flight)
-  set_handed_in(edit db, user, contest_id, false)
+  set_flight_handed_in(edit db, user, contest_id, false)
 }

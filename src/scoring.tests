@@ -102,7 +102,7 @@ test "the steward can't throw out a card that's been handed in, or undo it by se
     expect prize.excuse(ali) fails e
       and e.message == "They've handed in their card, so it has to count."
     prize.steward.send(Server.panel.seat(prize.id, ali.id))
-    expect prize.card(ali.client).has_handed_in
+    expect prize.card(ali.client).has_handed_in_flight
   })
 }
 
@@ -113,14 +113,14 @@ test "a tasting that opened before there were flights is still one sitting" {
   saved = card(ali, db, "c")
   expect saved == Scorecard {
     marks: [100, 101, 102].map(code => Mark { code, score: 12, flavors: [] }),
-    has_handed_in: true,
+    has_handed_in_flight: true,
     flight: none,
   }
 
   take_back(ali, edit db, "c")
-  expect card(ali, db, "c") == Scorecard { ..saved, has_handed_in: false }
+  expect card(ali, db, "c") == Scorecard { ..saved, has_handed_in_flight: false }
   hand_in(ali, edit db, "c", saved.marks)
-  expect db.awaited_judges("c").is_empty()
+  expect db.awaited_for_card("c").is_empty()
   expect sealed.count(db, "c") == sealed.count(all_handed_in(), "c")
 }
 
@@ -155,13 +155,13 @@ test "a judge is sent one flight at a time, can mark only that, and sees them al
     prize.serve(2)
     expect prize.card(ali.client) == Scorecard {
       marks: flights[1].map(code => Mark { code, score: none, flavors: [] }),
-      has_handed_in: false,
+      has_handed_in_flight: false,
       flight: Flight { number: 2, count: 2, is_next_served: false },
     }
 
     prize.hand_in(ali, ali_card)
     ali.client.send(Server.scoring.take_back(prize.id, prize.card(ali.client).flight))
-    expect shown_codes(prize, ali) == flights[1] and not prize.card(ali.client).has_handed_in
+    expect shown_codes(prize, ali) == flights[1] and not prize.card(ali.client).has_handed_in_flight
     for judge in judges { prize.hand_in(judge, ali_card) }
     prize.close()
     expect shown_codes(prize, ali) == prize.codes()
@@ -345,11 +345,11 @@ test "a card isn't handed in without a correction that was on the screen" with t
     wait(15s)
     tab.set_network(:ok)
     wait(1m)
-    expect not prize.card(ali.client).has_handed_in
+    expect not prize.card(ali.client).has_handed_in_flight
     expect tab.has_text(css("body"), "Glass {prize.codes()[0]} isn't saved as you saw it.")
 
     tab.click("Hand in my card")
-    expect prize.card(ali.client).has_handed_in
+    expect prize.card(ali.client).has_handed_in_flight
   })
 }
 
@@ -366,7 +366,7 @@ test "a card is handed in with corrections that are only late" with test_tabs {
 
     wait(45s)
     card = prize.card(ali.client)
-    expect card.has_handed_in and card.marks[0].score == 17
+    expect card.has_handed_in_flight and card.marks[0].score == 17
     expect card.marks[0].flavors == [:rancid, :grass, :bitter]
   })
 }

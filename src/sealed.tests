@@ -16,7 +16,10 @@ fn given_by(person: Int, scores: GlassScores) -> Score {
 }
 
 fn add_contest(edit db: State, id: Str, samples: [Sample]) {
-  for judge_id in people[..3] { db.seats.put((id, judge_id), Seat { has_handed_in: true }) }
+  for judge_id in people[..3] {
+    db.seats.put((id, judge_id), Seat { has_handed_in_card: true })
+  }
+
   for i, sample in samples {
     // The second glasses count down, so that the lowest and the highest code are both used.
     pour = Pour { oil_id: "{i}", first: 100 + i, second: sample.second.map(_ => Code(999 - i)) }

@@ -144,7 +144,7 @@ pub spec fn keeps_earlier_flights(before: State, after: State) -> Bool {
 // The judge has handed in their card, or this glass's flight. This is spelled out apart from
 // `State.progress`, which scoring and its rule share.
 pub spec fn is_handed_in(db: State, key: MarkKey) -> Bool {
-  db.seats.row((key.0, key.1))?.has_handed_in == true
+  db.seats.row((key.0, key.1))?.has_handed_in_card == true
     or (Code.of(key.2) is some(code)
       and db.flights.row(key.0)?.by_glass.get(code) is some(number)
       and number <= (db.flights_in.row((key.0, key.1)) else 0))
@@ -167,7 +167,7 @@ pub spec fn keeps_what_is_handed_in(before: State, after: State, user_id: Str) -
 // A card that's been handed in has a score for every glass that was served.
 pub spec fn cards_are_full(db: State) -> Bool {
   every seat: SeatKey {
-    if db.seats.row(seat)?.has_handed_in == true {
+    if db.seats.row(seat)?.has_handed_in_card == true {
       db.contests.row(seat.0) is some(contest)
         and contest.stage is not :preparing
         and every code in contest.codes { db.scores.row((seat.0, seat.1, code)) is not none }
@@ -193,7 +193,7 @@ pub spec fn is_unused(pours: Pours, contest_id: Str, code: Code) -> Bool {
 
 // So the count never meets a card that lacks a score.
 pub proof fn a_card_that_is_in_covers_every_pour(db: State, seat: SeatKey, oil_id: Text) {
-  require is_sound(db), db.seats.row(seat)?.has_handed_in == true
+  require is_sound(db), db.seats.row(seat)?.has_handed_in_card == true
 
   claim if opened(db.pours.row((seat.0, oil_id))) is some(pour) {
     db.scores.row((seat.0, seat.1, pour.first)) is not none

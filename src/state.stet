@@ -74,7 +74,9 @@ pub OilIndexes is store.Indexes<OilKey, Oil> {
 }
 
 // A judge's place on a contest's panel. With flights, their card is in once the last one is.
-pub data Seat { has_handed_in: Bool = false }
+pub data Seat { has_handed_in_card: Bool = false }
+
+pub Seat is store.Row { has_handed_in_card as "has_handed_in" }
 
 // A contest's id and a judge's.
 pub type SeatKey = (Text, Text)
@@ -118,18 +120,18 @@ pub type State {
 pub State is store.Tables
 
 // The ids of the judges who still hold their cards.
-pub fn State.awaited_judges(self, contest_id: Str) -> List<Text> {
+pub fn State.awaited_for_card(self, contest_id: Str) -> List<Text> {
   // Closing and its rule both call this, so only this claim would notice a mistake in it.
   claim result.is_empty() == every key: SeatKey {
-    key.0 != contest_id or @seats.row(key)?.has_handed_in != false
+    key.0 != contest_id or @seats.row(key)?.has_handed_in_card != false
   }
 
   seats = @seats.all().under(contest_id).to_list()
-  seats.filter(((_, seat)) => not seat.has_handed_in).map(((key, _)) => key.1)
+  seats.filter(((_, seat)) => not seat.has_handed_in_card).map(((key, _)) => key.1)
 }
 
 // The ids of the judges who have yet to hand in this flight, which isn't the last.
-pub fn State.awaited_for(self, contest_id: Str, flight: FlightNumber) -> List<Text> {
+pub fn State.awaited_for_flight(self, contest_id: Str, flight: FlightNumber) -> List<Text> {
   // Serving and its rule both call this, so only this claim would notice a mistake in it.
   claim result.is_empty() == every key: SeatKey {
     key.0 != contest_id or @seats.row(key) is none or (@flights_in.row(key) else 0) >= flight
@@ -142,15 +144,16 @@ pub fn State.awaited_for(self, contest_id: Str, flight: FlightNumber) -> List<Te
 // One sitting counts as a single flight.
 pub fn State.flight_count(self, contest_id: Str) -> Int { @flights.get(contest_id)?.count else 1 }
 
-// The flight that a judge is at, and whether they've handed that one in.
-pub data Progress { flight: FlightNumber, has_handed_in: Bool }
+// The flight that a judge is at, and whether they've handed that one in. Their `Seat` says whether
+// the whole card is in.
+pub data Progress { flight: FlightNumber, has_handed_in_flight: Bool }
 
 pub fn State.progress(self, key: SeatKey) -> Progress {
   latest = @contests.get(key.0)?.latest_flight else 1
   handed_in = @flights_in.get(key) else 0
   Progress {
     flight: min(handed_in + 1, latest),
-    has_handed_in: handed_in >= latest or @seats.get(key)?.has_handed_in == true,
+    has_handed_in_flight: handed_in >= latest or @seats.get(key)?.has_handed_in_card == true,
   }
 }
 

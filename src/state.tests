@@ -383,7 +383,7 @@ test "a ranking counts every seated judge and every oil, and nothing else" {
   // Each of these counts the contest as if one row were different.
   var mistaken = copy before
   match each(0..5) {
-    0 => mistaken.seats.put(("c", "excused"), Seat { has_handed_in: true })
+    0 => mistaken.seats.put(("c", "excused"), Seat { has_handed_in_card: true })
     1 => mistaken.seats.remove(("c", "bechir"))
     2 => mistaken.pours.remove(("c", "b"))
     3 => add_oil(edit mistaken, new_pour(102))

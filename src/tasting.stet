@@ -191,7 +191,7 @@ export mutation serve(user: User, edit db: State, contest_id: Text, number: Int)
     fail calls.invalid("A flight needs at least two judges.")
   }
 
-  if db.awaited_for(contest_id, latest).first() is some(judge_id) {
+  if db.awaited_for_flight(contest_id, latest).first() is some(judge_id) {
     name = account.name_of(db, judge_id)
     fail calls.invalid("{name} hasn't handed in flight {latest}. Wait for it, or excuse them.")
   }

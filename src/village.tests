@@ -159,7 +159,9 @@ pub fn Prize.ranking_for(self, person: TestClient) -> Ranking {
 pub fn Prize.report(self, judge: TestClient) -> Report { judge.send(Server.consistency.mine(@id)) }
 
 // Each oil's name and the score that's shown for it, with the winner first.
-pub fn Prize.scores(self) -> List<(Text, Int?)> { @ranking().standings.map(it => (it.oil, it.score)) }
+pub fn Prize.scores(self) -> List<(Text, Int?)> {
+  @ranking().standings.map(it => (it.oil, it.score))
+}
 
 pub fn Prize.votes_of(self, judges: [Taster]) -> List<Int> {
   judges.map(judge => Int(@report(judge.client).votes))

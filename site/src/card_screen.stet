@@ -41,7 +41,7 @@ view CardScreen(id: Text) at "/contests/{id}/card" in ContestFrame {
       <HandIn
         contest_id={id}
         marks={@marks}
-        has_handed_in={@card.has_handed_in}
+        has_handed_in_flight={@card.has_handed_in_flight}
         flight={@card.flight}
       />
     } else {
@@ -56,16 +56,16 @@ view CardScreen(id: Text) at "/contests/{id}/card" in ContestFrame {
       key={@card.flight?.number else 0}
       contest_id={id}
       marks={@marks}
-      is_locked={@card.has_handed_in}
+      is_locked={@card.has_handed_in_flight}
     />
   }
 }
 
-view HandIn(contest_id: Text, marks: List<Mark>, has_handed_in: Bool, flight: Flight?) {
+view HandIn(contest_id: Text, marks: List<Mark>, has_handed_in_flight: Bool, flight: Flight?) {
   live scored = marks.count(mark => mark.score is not none)
 
   <div class="hand-in">
-    if has_handed_in {
+    if has_handed_in_flight {
       <p role="status">
         <strong>"Handed in."</strong>
         if flight is some(at) and at.number < at.count {

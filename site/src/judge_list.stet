@@ -35,7 +35,7 @@ pub view JudgeList(contest: Summary, judges: List<Judge>) {
           ></progress>
           <span class="progress muted">"{judge.scored} of {judge.glasses}"</span>
         }
-        if not judge.has_handed_in {
+        if not judge.has_handed_in_card {
           <ExcuseButton contest_id={contest.id} judge={judge} person={person}/>
         }
       </li>

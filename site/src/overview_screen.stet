@@ -45,9 +45,9 @@ view JudgeNotice(id: Text, card: Scorecard) {
       <p>
         if card.marks.is_empty() {
           "The steward is still getting the glasses ready."
-        } else if card.flight is some(at) and card.has_handed_in and at.number < at.count {
+        } else if card.flight is some(at) and card.has_handed_in_flight and at.number < at.count {
           "You've handed in flight {at.number} of {at.count}. Rest your palate until the next is served."
-        } else if card.has_handed_in {
+        } else if card.has_handed_in_flight {
           "Your card is in. The results will appear here when the steward closes the contest."
         } else if card.flight is some(at) and @left == 0 {
           "You've scored every glass in flight {at.number} of {at.count}. Hand it in when you're happy with it."
@@ -60,7 +60,7 @@ view JudgeNotice(id: Text, card: Scorecard) {
         }
       </p>
     </div>
-    if not card.marks.is_empty() and not card.has_handed_in {
+    if not card.marks.is_empty() and not card.has_handed_in_flight {
       <a class="button primary" href="/contests/{id}/card">"Go to my scorecard"</a>
     }
   </div>

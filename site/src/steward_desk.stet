@@ -118,7 +118,7 @@ fn serve(contest_id: Text, flight: Int) {
 
 // This is for one sitting, or for the last flight.
 pub view TastingProgress(contest: Summary, judges: List<Judge>, flight_count: Int? = none) {
-  live cards_in = judges.count(judge => judge.has_handed_in)
+  live cards_in = judges.count(judge => judge.has_handed_in_card)
   live tally = "{@cards_in} of {judges.size.with_noun("card", "cards")} handed in"
 
   <div class="card stack">
