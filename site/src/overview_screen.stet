@@ -7,7 +7,7 @@ import ./drawings { Glass, Sprig }
 import ./explainer { HowItWorks }
 import ./ranking { Results }
 import ./run_again { RunAgain }
-import ./steward_desk { Checklist, FlightProgress, TastingProgress }
+import ./steward_desk { Checklist, InFlights, OneSitting }
 
 view OverviewScreen(id: Text) at "/contests/{id}" in ContestFrame {
   live contest = await Server.contests.get(id)
@@ -15,12 +15,13 @@ view OverviewScreen(id: Text) at "/contests/{id}" in ContestFrame {
 
   match @overview {
     :preparing(lineup) => <Checklist lineup={lineup}/>
-    :running(judges) => <TastingProgress contest={@contest} judges={judges}/>
-    :serving(latest, count, judges) => if latest < count {
-      <FlightProgress contest={@contest} judges={judges} latest={latest} count={count}/>
-    } else {
-      <TastingProgress contest={@contest} judges={judges} flight_count={count}/>
-    }
+    :running(judges) => <OneSitting contest={@contest} judges={judges}/>
+    :serving(latest, count, judges) => <InFlights
+      contest={@contest}
+      judges={judges}
+      latest={latest}
+      count={count}
+    />
     :judging(card) => <JudgeNotice id={id} card={card}/>
     :waiting(own_oils) => <WaitingNotice
       own_oils={own_oils}

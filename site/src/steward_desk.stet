@@ -10,6 +10,8 @@ import ../../src/tasting { Lineup }
 import ./flight_form { FlightForm }
 import ./judge_list { JudgeList }
 
+// ## Before the tasting
+
 pub view Checklist(lineup: Lineup) {
   live id = lineup.contest_id
   live has_oils = lineup.oils >= min_oils
@@ -76,37 +78,51 @@ view Step(is_done: Bool, to: Href, label: Str, hint: Str = "", children: view())
   </li>
 }
 
-// This is for every flight but the last.
-pub view FlightProgress(contest: Summary, judges: List<Judge>, latest: Int, count: Int) {
-  live handed_in = judges.count(judge => judge.flight == latest and judge.has_handed_in_flight)
+// ## During the tasting
 
+pub view OneSitting(contest: Summary, judges: List<Judge>) {
+  <div class="card stack">
+    <h2>{card_tally(judges)}</h2>
+    <AwaitingCards contest={contest} judges={judges}/>
+  </div>
+}
+
+// Handing in the last flight hands in the card, so from then on the steward waits for cards.
+pub view InFlights(contest: Summary, judges: List<Judge>, latest: Int, count: Int) {
   <div class="card stack">
     <hgroup>
       <h2>"Flight {latest} of {count}"</h2>
-      <p>"Handed in by {@handed_in} of {judges.size.with_noun("judge", "judges")}"</p>
+      <p>
+        {if latest < count { flight_tally(judges, latest) } else { card_tally(judges) }}
+      </p>
     </hgroup>
-    <JudgeList contest={contest} judges={judges}/>
-    <p class="muted">
-      if judges.size < min_judges {
-        "A flight needs at least two judges, so "
-        <a href="/contests/{contest.id}/panel">"seat another"</a>
-        "."
-      } else if @handed_in < judges.size {
-        "You can serve the next flight once every judge has handed in this one. If a judge has to leave, excuse them, and none of their scores will count."
-      } else {
-        "Every judge has handed in. Serve the next flight once they've rested."
-      }
-    </p>
-    <div>
-      <button
-        class="primary"
-        disabled={judges.size < min_judges or @handed_in < judges.size}
-        on.click={await serve(contest.id, latest + 1)}
-      >
-        "Serve flight {latest + 1}"
-      </button>
-    </div>
+    if latest < count {
+      <AwaitingFlight contest={contest} judges={judges} flight={latest}/>
+    } else {
+      <AwaitingCards contest={contest} judges={judges}/>
+    }
   </div>
+}
+
+fn flights_in(judges: [Judge], flight: Int) -> Int {
+  judges.count(judge => judge.flight == flight and judge.has_handed_in_flight)
+}
+
+fn flight_tally(judges: [Judge], flight: Int) -> Text {
+  "Handed in by {flights_in(judges, flight)} of {judges.size.with_noun("judge", "judges")}"
+}
+
+view AwaitingFlight(contest: Summary, judges: List<Judge>, flight: Int) {
+  <NextStep
+    contest={contest}
+    judges={judges}
+    is_all_in={flights_in(judges, flight) == judges.size}
+    if_too_few="A flight needs at least two judges"
+    if_waiting="You can serve the next flight once every judge has handed in this one. If a judge has to leave, excuse them, and none of their scores will count."
+    if_ready="Every judge has handed in. Serve the next flight once they've rested."
+    label="Serve flight {flight + 1}"
+    on.press={await serve(contest.id, flight + 1)}
+  />
 }
 
 fn serve(contest_id: Text, flight: Int) {
@@ -116,42 +132,60 @@ fn serve(contest_id: Text, flight: Int) {
   }
 }
 
-// This is for one sitting, or for the last flight.
-pub view TastingProgress(contest: Summary, judges: List<Judge>, flight_count: Int? = none) {
-  live cards_in = judges.count(judge => judge.has_handed_in_card)
-  live tally = "{@cards_in} of {judges.size.with_noun("card", "cards")} handed in"
+fn cards_in(judges: [Judge]) -> Int { judges.count(judge => judge.has_handed_in_card) }
 
-  <div class="card stack">
-    if flight_count is some(count) {
-      <hgroup><h2>"Flight {count} of {count}"</h2><p>{@tally}</p></hgroup>
+fn card_tally(judges: [Judge]) -> Text {
+  "{cards_in(judges)} of {judges.size.with_noun("card", "cards")} handed in"
+}
+
+view AwaitingCards(contest: Summary, judges: List<Judge>) {
+  <NextStep
+    contest={contest}
+    judges={judges}
+    is_all_in={cards_in(judges) == judges.size}
+    if_too_few="A result needs at least two judges"
+    if_waiting="You can close once every card is in. If a judge has to leave, excuse them, and their scores won't count."
+    if_ready="Every card is in."
+    label="Close and publish"
+    on.press={await close(contest.id)}
+  />
+}
+
+fn close(contest_id: Text) {
+  detail = "Everyone will see the ranking and what was in each glass. It can't be undone."
+  if await dialog.confirm("Close the contest?", detail: detail, accept: "Close it") {
+    await Server.closing.close(contest_id)
+  }
+}
+
+// The panel, and the button that the steward can press once enough judges have all handed in.
+view NextStep(
+  contest: Summary,
+  judges: List<Judge>,
+  is_all_in: Bool,
+  if_too_few: Str,
+  if_waiting: Str,
+  if_ready: Str,
+  label: Text,
+  on.press,
+) {
+  live has_too_few = judges.size < min_judges
+
+  <JudgeList contest={contest} judges={judges}/>
+  <p class="muted">
+    if @has_too_few {
+      "{if_too_few}, so "
+      <a href="/contests/{contest.id}/panel">"seat another"</a>
+      "."
+    } else if is_all_in {
+      {if_ready}
     } else {
-      <h2>{@tally}</h2>
+      {if_waiting}
     }
-    <JudgeList contest={contest} judges={judges}/>
-    <p class="muted">
-      if judges.size < min_judges {
-        "A result needs at least two judges, so "
-        <a href="/contests/{contest.id}/panel">"seat another"</a>
-        "."
-      } else if @cards_in < judges.size {
-        "You can close once every card is in. If a judge has to leave, excuse them, and their scores won't count."
-      } else {
-        "Every card is in."
-      }
-    </p>
-    <div>
-      <button
-        class="primary"
-        disabled={judges.size < min_judges or @cards_in < judges.size}
-        on.click={
-          detail = "Everyone will see the ranking and what was in each glass. It can't be undone."
-          if await dialog.confirm("Close the contest?", detail: detail, accept: "Close it") {
-            await Server.closing.close(contest.id)
-          }
-        }
-      >
-        "Close and publish"
-      </button>
-    </div>
+  </p>
+  <div>
+    <button class="primary" disabled={@has_too_few or not is_all_in} on.click={await on.press()}>
+      {label}
+    </button>
   </div>
 }
