@@ -2,11 +2,10 @@
 import calls { Edit }
 import server/backend { Password, Session, User }
 import ../share/joining { anyone_may_join }
+import ../share/names { check_new_name, Name, NewName }
 import ./account_mail
 import ./roles { Role }
-import ./state { check_new_name, database, NewName, State }
-
-pub type UserName = state.Name
+import ./state { database, State }
 
 pub fn name_of(db: State, user_id: Str) -> Text {
   db.names.get(user_id) else "A withdrawn invitation"
@@ -16,12 +15,12 @@ pub fn check_exists(db: State, user_id: Str) {
   if not db.names.has(user_id) { fail calls.invalid("That account no longer exists.") }
 }
 
-export query my_name(user: User, db: State) -> UserName {
+export query my_name(user: User, db: State) -> Name {
   db.names.get(user.id) else panic("every account has a name")
 }
 
 // The first admin starts out as "Admin", and a steward may have misspelled an invitation.
-export mutation rename(user: User, edit db: State, name: Edit<UserName>) -> UserName {
+export mutation rename(user: User, edit db: State, name: Edit<Name>) -> Name {
   saved = my_name(user, db)
   new_name = name.over(saved)
   check_new_name(new_name, none, saved: saved)

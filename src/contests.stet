@@ -3,9 +3,10 @@
 import calls { Edit, Seen }
 import time
 import server/backend { Tx, User }
+import ../share/names { check_new_name, Name }
 import ./access { Part }
 import ./account
-import ./state { check_new_name, Contest, Name, Stage, State }
+import ./state { Contest, Stage, State }
 
 pub data Details { name: Name, press: Name, day: time.Date }
 

@@ -2,6 +2,7 @@
 import calls { Edit, Seen }
 import server/backend { After, Tx, User }
 import server/private_rows { Private }
+import ../share/names { check_new_name, Name }
 import ../share/varieties { Variety }
 import ./access
 import ./account
@@ -9,7 +10,7 @@ import ./glasses { Code, max_oils, Pour }
 import ./lots { Seed }
 import ./sealed
 import ./soundness
-import ./state { check_new_name, Name, Oil, OilKey, State }
+import ./state { Oil, OilKey, State }
 import ./tasting
 
 pub data Entry { name: Name, variety: Variety = :chemlali, grower: Name, grower_id: Text? }

@@ -3,7 +3,7 @@ import server/backend { After, Tx, User }
 import server/members { Members }
 import server/private_rows { Private }
 import server/store
-import ../share/names { visible }
+import ../share/names { Name, shows_something }
 import ../share/varieties { Variety }
 import ./access
 import ./account
@@ -13,7 +13,7 @@ import ./glasses
 import ./lots { Seed }
 import ./sealed
 import ./soundness
-import ./state { Name, Oil, OilIndexes, OilKey, Seat, SeatKey, State }
+import ./state { Oil, OilIndexes, OilKey, Seat, SeatKey, State }
 
 // The new contest's id, and the names of what couldn't be carried over.
 pub data Started {
@@ -31,8 +31,7 @@ data Rerun { contest_id: Text, details: Details, pour_seed: Seed, flight_seed: S
 
 Rerun is backend.Change {
   fn save(self, user: User, edit db: State, edit tx: Tx) -> Started {
-    spec has_names =
-      not visible(@details.name).is_empty() and not visible(@details.press).is_empty()
+    spec has_names = shows_something(@details.name) and shows_something(@details.press)
     claim succeeds == (access.is_running(old db, user, @contest_id, :closed) and has_names)
     claim if succeeds {
       (old db).contests.row(result.id) is none

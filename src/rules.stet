@@ -2,13 +2,13 @@
 // with the State after it, and reads only the rows that changed.
 import server/private_rows { Private }
 import server/store
-import ../share/names { visible }
+import ../share/names { Name, visible }
 import ../share/scale { min_judges, min_oils }
 import ./audit
 import ./flights
 import ./glasses
 import ./sealed
-import ./state { MarkKey, Name, OilKey, SeatKey, Stage, State }
+import ./state { MarkKey, OilKey, SeatKey, Stage, State }
 
 // A contest never changes hands, since two people would then know its glasses.
 pub fn only_its_steward_runs_it(before: State, after: State, user_id: Str) -> Bool {

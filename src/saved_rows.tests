@@ -2,11 +2,12 @@
 // rule, an earlier release's data, or hundreds of repeats. Each is the contest "c".
 import time
 import server/private_rows { Private }
+import ../share/names { Name }
 import ../share/scale { FlightLimit, Score, Votes }
 import ./flights { Flights }
 import ./glasses { Code, Pour }
 import ./sealed
-import ./state { Contest, Name, Oil, Seat, Stage, State }
+import ./state { Contest, Oil, Seat, Stage, State }
 
 pub fn contest_at(stage: Stage, steward_id: Str = "salma") -> Contest {
   day = time.Date.parse("2027-03-06") else panic("that's a date")

@@ -1,14 +1,12 @@
 // What the server saves, and the rules that it follows. Rows are held in memory, and each change is
 // synced to a log on disk before the reply is sent.
-import calls
 import time
-import unicode
 import server/members
 import server/private_rows { Private }
 import server/saved_state
 import server/store
 import ../share/flavors { Flavor }
-import ../share/names { visible }
+import ../share/names { Name, name_key }
 import ../share/scale { Score, Votes }
 import ../share/varieties { Variety }
 import ./feedback { Noticed }
@@ -18,20 +16,6 @@ import ./roles { Role }
 import ./rules
 import ./soundness
 import ./tally { Placing }
-
-// A form shows the message that follows each `where`.
-pub type Name = Text
-  where not it.is_blank() and it.char_count() <= 100, "Enter a name of up to 100 characters."
-
-// An earlier release saved names that show nothing, so `Name` has to allow them.
-pub type NewName = Name where not visible(it).is_empty(), "Enter a name of up to 100 characters."
-
-// This is for a form whose type also carries saved names. `saved` is the one that it had.
-pub fn check_new_name(name: Name, field: Str?, saved: Name? = none) {
-  if saved != name and NewName.of(name) is none {
-    fail calls.invalid("Enter a name of up to 100 characters.", field: field)
-  }
-}
 
 // A contest moves through these in order, and never goes back.
 pub type Stage = preparing | tasting | closed
@@ -53,10 +37,6 @@ pub data Oil { name: Name, variety: Variety, grower: Name, grower_id: Text? }
 pub fn Oil.identity(self) -> (Text, Variety, Text) {
   (name_key(@name), @variety, name_key(@grower))
 }
-
-// This ignores case, extra spaces and characters that show nothing. Those go first, since one could
-// keep an accent from joining its letter.
-fn name_key(name: Str) -> Text { unicode.name_key(visible(name)) }
 
 // A contest's id and an oil's.
 pub type OilKey = (Text, Text)

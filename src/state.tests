@@ -1,5 +1,6 @@
 // These tests break each rule in `State.rules` on purpose. The mutations never do, so nothing else
 // would notice if a rule were weakened or removed.
+import unicode
 import ./saved_rows {
   add_oil, all_handed_in, close, contest_at, flights_of, hand_in, mark, oil_of, scored_state,
   state_at,

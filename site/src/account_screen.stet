@@ -1,7 +1,8 @@
 // A user's own account.
 import editing { Draft }
 import widgets/toasts
-import ../../src/account { UserName }
+import ../../share/names { Name }
+import ../../src/account
 import ./layout { Field, Shell }
 
 view AccountScreen() at "/account" in Shell {
@@ -41,7 +42,7 @@ view AccountScreen() at "/account" in Shell {
   </form>
 }
 
-view NameForm(name: UserName) {
+view NameForm(name: Name) {
   var draft = Draft.of(name)
 
   <form

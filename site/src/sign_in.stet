@@ -1,8 +1,8 @@
 // Signing in and joining. Either one loads the page afresh, at the same address.
 import calls
 import ../../share/joining { anyone_may_join }
+import ../../share/names { NewName }
 import ../../src/account
-import ../../src/state { NewName }
 import ./layout { Field }
 
 pub view SignInForm() {
