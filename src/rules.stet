@@ -1,17 +1,39 @@
 // The tests that `State.rules` puts every change through. Each compares the State before the change
 // with the State after it, and reads only the rows that changed.
+//
+// A section lists its rules by name, and then spells them out in that order. `stet prove` shows
+// that no mutation can break one that's followed by `proved require`.
 import server/private_rows { Private }
+import server/saved_state { Tx }
 import server/store
 import ../share/names { Name, visible }
 import ../share/scale { min_judges, min_oils }
 import ./audit
 import ./flights
 import ./glasses
+import ./roles { Role }
 import ./sealed
 import ./state { MarkKey, OilKey, SeatKey, Stage, State }
 
+// ## Who may change what
+
+pub fn check_owners(before: State, after: State, edit tx: Tx) {
+  only_own_name =
+    after.names.all_changes(before.names, (member_id, _, _) => member_id == tx.user_id)
+  tx.guard_rule(
+    "only a steward can set someone else's name",
+    only_own_name or tx.role >= Role.steward.rank(),
+  )
+
+  kept_steward = tx.keeps_rule(
+    "only its steward runs a contest",
+    only_its_steward_runs_it(before, after, tx.user_id),
+  )
+  proved require kept_steward
+}
+
 // A contest never changes hands, since two people would then know its glasses.
-pub fn only_its_steward_runs_it(before: State, after: State, user_id: Str) -> Bool {
+fn only_its_steward_runs_it(before: State, after: State, user_id: Str) -> Bool {
   after.contests.all_changes(before.contests, (_, old_contest, new_contest) => {
     (old_contest is none or old_contest?.steward_id == user_id)
       and (new_contest is none or new_contest?.steward_id == user_id)
@@ -33,8 +55,28 @@ fn is_run_by(db: State, contest_id: Str, user_id: Str) -> Bool {
   db.contests.get(contest_id)?.steward_id == user_id
 }
 
+// ## Glasses and flights
+
+pub fn check_glasses(before: State, after: State, edit tx: Tx) {
+  kept_pours = tx.keeps_rule("every oil is poured, in secret", every_oil_is_poured(before, after))
+  proved require kept_pours
+
+  tx.guard_rule("no two glasses share a code", codes_are_distinct(before, after))
+
+  kept_flights = tx.keeps_rule(
+    "every glass is in a flight, apart from its twin",
+    flights_suit_the_pours(before, after),
+  )
+  proved require kept_flights
+
+  tx.guard_rule(
+    "flights are drawn again only for new glasses or a new limit",
+    draws_are_kept(before, after),
+  )
+}
+
 // A pour's owner is the only one who can read it, so that has to be the steward.
-pub fn every_oil_is_poured(before: State, after: State) -> Bool {
+fn every_oil_is_poured(before: State, after: State) -> Bool {
   after.oils.all_changes(before.oils, (key, old_oil, new_oil) => {
     (old_oil is none) == (new_oil is none) or is_paired(after, key)
   })
@@ -46,7 +88,7 @@ pub fn every_oil_is_poured(before: State, after: State) -> Bool {
 
 fn is_paired(db: State, key: OilKey) -> Bool { db.oils.has(key) == db.pours.has(key) }
 
-pub fn codes_are_distinct(before: State, after: State) -> Bool {
+fn codes_are_distinct(before: State, after: State) -> Bool {
   after.pours.all_changes(before.pours, (key, _, _) => {
     codes = glasses.serving_order(sealed.pours(after, key.0))
     Set.of(codes).size == codes.size
@@ -54,7 +96,7 @@ pub fn codes_are_distinct(before: State, after: State) -> Bool {
 }
 
 // This could be broken by a bad draw, or by pouring a glass and not drawing again.
-pub fn flights_suit_the_pours(before: State, after: State) -> Bool {
+fn flights_suit_the_pours(before: State, after: State) -> Bool {
   after.flights.all_changes(before.flights, (id, _, _) => has_suitable_flights(after, id))
     and after.pours.all_changes(before.pours, (key, _, _) => has_suitable_flights(after, key.0))
 }
@@ -65,7 +107,7 @@ fn has_suitable_flights(db: State, contest_id: Str) -> Bool {
 }
 
 // The steward may have printed the sheet, and poured from it.
-pub fn draws_are_kept(before: State, after: State) -> Bool {
+fn draws_are_kept(before: State, after: State) -> Bool {
   after.flights.all_changes(before.flights, (id, old_flights, new_flights) => {
     old_flights?.limit != new_flights?.limit
       or old_flights == new_flights
@@ -73,8 +115,18 @@ pub fn draws_are_kept(before: State, after: State) -> Bool {
   })
 }
 
+// ## Names
+
+pub fn check_names(before: State, after: State, edit tx: Tx) {
+  kept_oils_apart = tx.keeps_rule("no oil is entered twice", makes_no_new_match(before, after))
+  proved require kept_oils_apart
+
+  kept_names = tx.keeps_rule("a new name shows something", new_names_show_something(before, after))
+  proved require kept_names
+}
+
 // An earlier release let oils match. Those may stay, and be corrected in ways that leave them so.
-pub fn makes_no_new_match(before: State, after: State) -> Bool {
+fn makes_no_new_match(before: State, after: State) -> Bool {
   after.oils.all_changes(before.oils, (key, old_oil, new_oil) => {
     oil = new_oil else return true
     old_oil?.identity() == oil.identity() or not after.has_match(key, oil)
@@ -83,7 +135,7 @@ pub fn makes_no_new_match(before: State, after: State) -> Bool {
 
 // An earlier release saved names that show nothing. Those may stay, and a contest that's run again
 // gets its oils as they were, in the change that starts it.
-pub fn new_names_show_something(before: State, after: State) -> Bool {
+fn new_names_show_something(before: State, after: State) -> Bool {
   after.names.all_changes(before.names, (_, old_name, new_name) => is_fit(old_name, new_name))
     and after.contests.all_changes(before.contests, (_, old_contest, new_contest) => {
       is_fit(old_contest?.name, new_contest?.name)
@@ -100,14 +152,30 @@ fn is_fit(old_name: Name?, new_name: Name?) -> Bool {
   old_name == name or not visible(name).is_empty()
 }
 
-pub fn steward_is_not_seated(before: State, after: State) -> Bool {
+// ## The panel
+
+pub fn check_panel(before: State, after: State, edit tx: Tx) {
+  kept_steward_out = tx.keeps_rule("the steward can't judge", steward_is_not_seated(before, after))
+  proved require kept_steward_out
+
+  kept_growers_out = tx.keeps_rule("a grower can't judge", growers_are_not_seated(before, after))
+  proved require kept_growers_out
+
+  kept_accounts = tx.keeps_rule(
+    "judges and growers have accounts until closing",
+    accounts_are_kept(before, after),
+  )
+  proved require kept_accounts
+}
+
+fn steward_is_not_seated(before: State, after: State) -> Bool {
   after.seats.all_changes(before.seats, (key, old_seat, new_seat) => {
     old_seat is not none or new_seat is none or not is_run_by(after, key.0, key.1)
   })
 }
 
 // This could be broken by seating a grower, or by naming a judge on an oil.
-pub fn growers_are_not_seated(before: State, after: State) -> Bool {
+fn growers_are_not_seated(before: State, after: State) -> Bool {
   after.seats.all_changes(before.seats, (key, old_seat, new_seat) => {
     old_seat is not none or new_seat is none or not after.has_oil_in(key.0, key.1)
   })
@@ -118,7 +186,7 @@ pub fn growers_are_not_seated(before: State, after: State) -> Bool {
 }
 
 // This could be broken by naming an account that's gone, or by removing one that's named.
-pub fn accounts_are_kept(before: State, after: State) -> Bool {
+fn accounts_are_kept(before: State, after: State) -> Bool {
   after.seats.all_changes(before.seats, (key, old_seat, new_seat) => {
     old_seat is not none or new_seat is none or after.names.has(key.1)
   })
@@ -131,7 +199,23 @@ pub fn accounts_are_kept(before: State, after: State) -> Bool {
     })
 }
 
-pub fn stages_are_in_order(before: State, after: State) -> Bool {
+// ## Stages and opening
+
+pub fn check_opening(before: State, after: State, edit tx: Tx) {
+  kept_stages =
+    tx.keeps_rule("a contest goes through its stages in order", stages_are_in_order(before, after))
+  proved require kept_stages
+
+  kept_opening =
+    tx.keeps_rule("a tasting opens with all that it needs", opens_when_ready(before, after))
+  proved require kept_opening
+
+  kept_glasses =
+    tx.keeps_rule("the glasses are fixed once the tasting opens", glasses_are_fixed(before, after))
+  proved require kept_glasses
+}
+
+fn stages_are_in_order(before: State, after: State) -> Bool {
   after.contests.all_changes(before.contests, (_, old_contest, new_contest) => {
     match (old_contest?.stage, new_contest?.stage) {
       (none, some(:preparing))
@@ -145,7 +229,7 @@ pub fn stages_are_in_order(before: State, after: State) -> Bool {
 
 fn stage_of(db: State, contest_id: Str) -> Stage? { db.contests.get(contest_id)?.stage }
 
-pub fn opens_when_ready(before: State, after: State) -> Bool {
+fn opens_when_ready(before: State, after: State) -> Bool {
   after.contests.all_changes(before.contests, (id, old_contest, new_contest) => {
     if old_contest?.stage != :preparing or new_contest?.stage != :tasting { return true }
     pours = sealed.pours(after, id)
@@ -157,7 +241,7 @@ pub fn opens_when_ready(before: State, after: State) -> Bool {
 }
 
 // A pour's contest is gone if it's being canceled.
-pub fn glasses_are_fixed(before: State, after: State) -> Bool {
+fn glasses_are_fixed(before: State, after: State) -> Bool {
   after.pours.all_changes(before.pours, (key, _, _) => {
     stage_of(after, key.0) is none | some(:preparing)
   })
@@ -170,8 +254,41 @@ pub fn glasses_are_fixed(before: State, after: State) -> Bool {
     })
 }
 
+// ## The tasting
+
+pub fn check_tasting(before: State, after: State, edit tx: Tx) {
+  kept_own_scores = tx.keeps_rule(
+    "a judge marks only their own card, while they hold it",
+    only_its_judge_marks(before, after, tx.user_id, before.scores, after.scores)
+      and only_its_judge_marks(before, after, tx.user_id, before.flavors, after.flavors),
+  )
+  proved require kept_own_scores
+
+  kept_hand_ins = tx.keeps_rule(
+    "only its judge hands in a card, with every glass scored",
+    cards_are_handed_in_full(before, after, tx.user_id),
+  )
+  proved require kept_hand_ins
+
+  kept_flight_order = tx.keeps_rule(
+    "only its judge hands in a flight, in full and in order",
+    flights_are_handed_in_order(before, after, tx.user_id),
+  )
+  proved require kept_flight_order
+
+  kept_serving = tx.keeps_rule(
+    "a flight is served once the panel has handed in the one before",
+    flights_are_served_in_order(before, after),
+  )
+  proved require kept_serving
+
+  kept_cards =
+    tx.keeps_rule("a card that's been handed in isn't thrown out", cards_are_kept(before, after))
+  proved require kept_cards
+}
+
 // A mark is removed only along with its contest.
-pub fn only_its_judge_marks<T: Copy + Owned + Equal>(
+fn only_its_judge_marks<T: Copy + Owned + Equal>(
   before: State,
   after: State,
   user_id: Str,
@@ -192,7 +309,7 @@ pub fn only_its_judge_marks<T: Copy + Owned + Equal>(
 }
 
 // Each earlier flight was full when it was handed in, so soundness.stet can show that the card is.
-pub fn cards_are_handed_in_full(before: State, after: State, user_id: Str) -> Bool {
+fn cards_are_handed_in_full(before: State, after: State, user_id: Str) -> Bool {
   after.seats.all_changes(before.seats, (key, old_seat, new_seat) => {
     seat = new_seat else return true
     if seat.has_handed_in_card == (old_seat?.has_handed_in_card else false) { return true }
@@ -205,7 +322,7 @@ pub fn cards_are_handed_in_full(before: State, after: State, user_id: Str) -> Bo
 }
 
 // A judge hands in or takes back only the flight that they're at, so they never return to another.
-pub fn flights_are_handed_in_order(before: State, after: State, user_id: Str) -> Bool {
+fn flights_are_handed_in_order(before: State, after: State, user_id: Str) -> Bool {
   after.flights_in.all_changes(before.flights_in, (key, _, handed_in) => {
     stage = stage_of(after, key.0) else return handed_in is none
     flight = before.progress(key).flight
@@ -225,7 +342,7 @@ fn is_scored(db: State, seat: SeatKey, flight: Int) -> Bool {
   })
 }
 
-pub fn flights_are_served_in_order(before: State, after: State) -> Bool {
+fn flights_are_served_in_order(before: State, after: State) -> Bool {
   after.contests.all_changes(before.contests, (id, old_contest, new_contest) => {
     (was, now) = (old_contest?.latest_flight else 1, new_contest?.latest_flight else return true)
     now == was
@@ -237,13 +354,42 @@ pub fn flights_are_served_in_order(before: State, after: State) -> Bool {
   })
 }
 
-pub fn cards_are_kept(before: State, after: State) -> Bool {
+fn cards_are_kept(before: State, after: State) -> Bool {
   after.seats.all_changes(before.seats, (key, old_seat, new_seat) => {
     old_seat?.has_handed_in_card != true or new_seat is not none or not after.contests.has(key.0)
   })
 }
 
-pub fn closes_with_every_card(before: State, after: State) -> Bool {
+// ## Closing and canceling
+
+pub fn check_ending(before: State, after: State, edit tx: Tx) {
+  kept_closing =
+    tx.keeps_rule("a contest closes with every card in", closes_with_every_card(before, after))
+  proved require kept_closing
+
+  kept_results =
+    tx.keeps_rule("results are saved only at closing", results_come_at_closing(before, after))
+  proved require kept_results
+
+  kept_count =
+    tx.keeps_rule("a ranking is the count of the cards", ranking_is_the_count(before, after))
+  proved require kept_count
+
+  kept_votes = tx.keeps_rule(
+    "a judge's saved votes are those that were counted",
+    votes_are_as_counted(before, after),
+  )
+  proved require kept_votes
+
+  kept_closed = tx.keeps_rule("a closed contest never changes", closed_is_final(before, after))
+  proved require kept_closed
+
+  kept_canceling =
+    tx.keeps_rule("a canceled contest leaves nothing", canceling_leaves_nothing(before, after))
+  proved require kept_canceling
+}
+
+fn closes_with_every_card(before: State, after: State) -> Bool {
   after.contests.all_changes(before.contests, (id, _, new_contest) => {
     if new_contest?.stage != :closed { return true }
     after.seats.count_under(id) >= min_judges
@@ -252,7 +398,7 @@ pub fn closes_with_every_card(before: State, after: State) -> Bool {
   })
 }
 
-pub fn results_come_at_closing(before: State, after: State) -> Bool {
+fn results_come_at_closing(before: State, after: State) -> Bool {
   after.rankings.all_changes(before.rankings, (id, _, _) => is_closing(before, after, id))
     and after.feedback.all_changes(before.feedback, (id, _, _) => is_closing(before, after, id))
     and after.counted_votes.all_changes(
@@ -265,20 +411,20 @@ fn is_closing(before: State, after: State, id: Str) -> Bool {
   stage_of(before, id) == :tasting and stage_of(after, id) == :closed
 }
 
-pub fn ranking_is_the_count(before: State, after: State) -> Bool {
+fn ranking_is_the_count(before: State, after: State) -> Bool {
   after.rankings.all_changes(before.rankings, (id, _, ranking) => {
     stage_of(after, id) != :closed
       or (ranking is some(placings) and audit.is_the_count(after, id, placings))
   })
 }
 
-pub fn votes_are_as_counted(before: State, after: State) -> Bool {
+fn votes_are_as_counted(before: State, after: State) -> Bool {
   after.rankings.all_changes(before.rankings, (id, _, _) => {
     stage_of(after, id) != :closed or audit.has_counted_votes(after, id)
   })
 }
 
-pub fn closed_is_final(before: State, after: State) -> Bool {
+fn closed_is_final(before: State, after: State) -> Bool {
   after.contests.all_changes(before.contests, (id, _, _) => stage_of(before, id) != :closed)
     and after.oils.all_changes(before.oils, (key, _, _) => stage_of(before, key.0) != :closed)
     and after.seats.all_changes(before.seats, (key, _, _) => stage_of(before, key.0) != :closed)
@@ -298,7 +444,7 @@ pub fn closed_is_final(before: State, after: State) -> Bool {
     )
 }
 
-pub fn canceling_leaves_nothing(before: State, after: State) -> Bool {
+fn canceling_leaves_nothing(before: State, after: State) -> Bool {
   after.contests.all_changes(before.contests, (id, _, new_contest) => {
     new_contest is not none
       or (after.oils.count_under(id) == 0

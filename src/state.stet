@@ -1,5 +1,5 @@
-// What the server saves, and the rules that it follows. Rows are held in memory, and each change is
-// synced to a log on disk before the reply is sent.
+// What the server saves, and how it's looked up. Rows are held in memory, and each change is synced
+// to a log on disk before the reply is sent. rules.stet says how they may change.
 import time
 import server/members
 import server/private_rows { Private }
@@ -16,6 +16,8 @@ import ./roles { Role }
 import ./rules
 import ./soundness
 import ./tally { Placing }
+
+// ## The rows
 
 // A contest moves through these in order, and never goes back.
 pub type Stage = preparing | tasting | closed
@@ -99,6 +101,8 @@ pub type State {
 
 pub State is store.Tables
 
+// ## Lookups
+
 // The ids of the judges who still hold their cards.
 pub fn State.awaited_for_card(self, contest_id: Str) -> List<Text> {
   // Closing and its rule both call this, so only this claim would notice a mistake in it.
@@ -174,6 +178,8 @@ pub fn State.is_taking_part(self, user_id: Str) -> Bool {
   })
 }
 
+// ## The store
+
 pub const database = saved_state.Database<State>.new()
 
 // Users sign in with an email address that they've shown is theirs. Their session is in a cookie.
@@ -190,12 +196,11 @@ pub State is saved_state.Stored {
   keeps_jobs = true
   staff_role = Role.steward.rank()  // The lowest rank for an export that takes `Staff`.
 
-  // This runs after every change, and nothing is saved if a rule is broken. `stet prove` shows that
-  // no mutation can break one that's followed by `proved require`. rules.stet spells each one out.
+  // This runs after every change, and nothing is saved if a rule is broken.
   fn rules(before: State, after: State, edit tx: saved_state.Tx) {
     // A new table won't compile until it's listed here, as a reminder to give it rules.
     State {
-      names,
+      names: _,
       contests: _,
       oils: _,
       seats: _,
@@ -209,137 +214,13 @@ pub State is saved_state.Stored {
       counted_votes: _,
     } = after
 
-    only_own_name = names.all_changes(before.names, (member_id, _, _) => member_id == tx.user_id)
-    tx.guard_rule(
-      "only a steward can set someone else's name",
-      only_own_name or tx.role >= Role.steward.rank(),
-    )
-
-    kept_steward = tx.keeps_rule(
-      "only its steward runs a contest",
-      rules.only_its_steward_runs_it(before, after, tx.user_id),
-    )
-    proved require kept_steward
-
-    kept_pours =
-      tx.keeps_rule("every oil is poured, in secret", rules.every_oil_is_poured(before, after))
-    proved require kept_pours
-
-    tx.guard_rule("no two glasses share a code", rules.codes_are_distinct(before, after))
-
-    kept_flights = tx.keeps_rule(
-      "every glass is in a flight, apart from its twin",
-      rules.flights_suit_the_pours(before, after),
-    )
-    proved require kept_flights
-
-    tx.guard_rule(
-      "flights are drawn again only for new glasses or a new limit",
-      rules.draws_are_kept(before, after),
-    )
-
-    kept_oils_apart =
-      tx.keeps_rule("no oil is entered twice", rules.makes_no_new_match(before, after))
-    proved require kept_oils_apart
-
-    kept_names =
-      tx.keeps_rule("a new name shows something", rules.new_names_show_something(before, after))
-    proved require kept_names
-
-    kept_steward_out =
-      tx.keeps_rule("the steward can't judge", rules.steward_is_not_seated(before, after))
-    proved require kept_steward_out
-
-    kept_growers_out =
-      tx.keeps_rule("a grower can't judge", rules.growers_are_not_seated(before, after))
-    proved require kept_growers_out
-
-    kept_stages = tx.keeps_rule(
-      "a contest goes through its stages in order",
-      rules.stages_are_in_order(before, after),
-    )
-    proved require kept_stages
-
-    kept_opening =
-      tx.keeps_rule("a tasting opens with all that it needs", rules.opens_when_ready(before, after))
-    proved require kept_opening
-
-    kept_glasses = tx.keeps_rule(
-      "the glasses are fixed once the tasting opens",
-      rules.glasses_are_fixed(before, after),
-    )
-    proved require kept_glasses
-
-    kept_own_scores = tx.keeps_rule(
-      "a judge marks only their own card, while they hold it",
-      rules.only_its_judge_marks(before, after, tx.user_id, before.scores, after.scores)
-        and rules.only_its_judge_marks(before, after, tx.user_id, before.flavors, after.flavors),
-    )
-    proved require kept_own_scores
-
-    kept_hand_ins = tx.keeps_rule(
-      "only its judge hands in a card, with every glass scored",
-      rules.cards_are_handed_in_full(before, after, tx.user_id),
-    )
-    proved require kept_hand_ins
-
-    kept_flight_order = tx.keeps_rule(
-      "only its judge hands in a flight, in full and in order",
-      rules.flights_are_handed_in_order(before, after, tx.user_id),
-    )
-    proved require kept_flight_order
-
-    kept_serving = tx.keeps_rule(
-      "a flight is served once the panel has handed in the one before",
-      rules.flights_are_served_in_order(before, after),
-    )
-    proved require kept_serving
-
-    kept_cards = tx.keeps_rule(
-      "a card that's been handed in isn't thrown out",
-      rules.cards_are_kept(before, after),
-    )
-    proved require kept_cards
-
-    kept_closing = tx.keeps_rule(
-      "a contest closes with every card in",
-      rules.closes_with_every_card(before, after),
-    )
-    proved require kept_closing
-
-    kept_results = tx.keeps_rule(
-      "results are saved only at closing",
-      rules.results_come_at_closing(before, after),
-    )
-    proved require kept_results
-
-    kept_count = tx.keeps_rule(
-      "a ranking is the count of the cards",
-      rules.ranking_is_the_count(before, after),
-    )
-    proved require kept_count
-
-    kept_votes = tx.keeps_rule(
-      "a judge's saved votes are those that were counted",
-      rules.votes_are_as_counted(before, after),
-    )
-    proved require kept_votes
-
-    kept_closed =
-      tx.keeps_rule("a closed contest never changes", rules.closed_is_final(before, after))
-    proved require kept_closed
-
-    kept_canceling = tx.keeps_rule(
-      "a canceled contest leaves nothing",
-      rules.canceling_leaves_nothing(before, after),
-    )
-    proved require kept_canceling
-
-    kept_accounts = tx.keeps_rule(
-      "judges and growers have accounts until closing",
-      rules.accounts_are_kept(before, after),
-    )
-    proved require kept_accounts
+    rules.check_owners(before, after, edit tx)
+    rules.check_glasses(before, after, edit tx)
+    rules.check_names(before, after, edit tx)
+    rules.check_panel(before, after, edit tx)
+    rules.check_opening(before, after, edit tx)
+    rules.check_tasting(before, after, edit tx)
+    rules.check_ending(before, after, edit tx)
 
     // Only the tests that break a rule on purpose skip these.
     if not tx.skips_proof {
