@@ -12,6 +12,7 @@ import ./sealed
 import ./soundness
 import ./state { Oil, OilKey, State }
 import ./tasting
+import ./changes
 
 pub data Entry { name: Name, variety: Variety = :chemlali, grower: Name, grower_id: Text? }
 pub data Registered { key id: Text, entry: Entry, codes: List<Code> }
@@ -72,7 +73,7 @@ data Registration { contest_id: Text, entry: Entry, lot: Size, seed: Seed }
 Registration is backend.Change {
   fn save(self, user: User, edit db: State, edit tx: Tx) -> Text {
     claim if soundness.is_sound(old db) { soundness.glasses_are_apart(db.pours) }
-    claim if soundness.is_sound(old db) and succeeds { soundness.keeps_draws(old db, db) }
+    claim if soundness.is_sound(old db) and succeeds { changes.keeps_draws(old db, db) }
 
     _ = access.while_preparing(db, user, @contest_id)
     pours = access.pours(db, user, @contest_id)
@@ -115,7 +116,7 @@ data RepeatChoice { contest_id: Text, oil_id: Text, is_repeat: Bool, lot: Size, 
 RepeatChoice is backend.Change {
   fn save(self, user: User, edit db: State, edit _tx: Tx) {
     claim if soundness.is_sound(old db) { soundness.glasses_are_apart(db.pours) }
-    claim if soundness.is_sound(old db) and succeeds { soundness.keeps_draws(old db, db) }
+    claim if soundness.is_sound(old db) and succeeds { changes.keeps_draws(old db, db) }
 
     _ = access.while_preparing(db, user, @contest_id)
     if not db.oils.has((@contest_id, @oil_id)) { fail withdrawn() }
@@ -167,7 +168,7 @@ data Withdrawal { contest_id: Text, seen: Seen<Registered>, seed: Seed }
 
 Withdrawal is backend.Change {
   fn save(self, user: User, edit db: State, edit _tx: Tx) {
-    claim if soundness.is_sound(old db) and succeeds { soundness.keeps_draws(old db, db) }
+    claim if soundness.is_sound(old db) and succeeds { changes.keeps_draws(old db, db) }
 
     id = @seen.value.id
     _ = access.while_preparing(db, user, @contest_id)

@@ -14,6 +14,7 @@ import ./lots { Seed }
 import ./sealed
 import ./soundness
 import ./state { Oil, OilIndexes, OilKey, Seat, SeatKey, State }
+import ./changes
 
 // The new contest's id, and the names of what couldn't be carried over.
 pub data Started {
@@ -57,7 +58,7 @@ Rerun is backend.Change {
     claim if soundness.is_sound(old db) and succeeds { soundness.pours_are_filed(db) }
     claim if soundness.is_sound(old db) and succeeds { soundness.glasses_are_apart(db.pours) }
     claim if soundness.is_sound(old db) and succeeds { soundness.repeats_are_apart(db) }
-    claim if succeeds { soundness.keeps_draws(old db, db) }
+    claim if succeeds { changes.keeps_draws(old db, db) }
 
     last = access.once_closed(db, user, @contest_id)
     limit = access.all_flights(db, user, @contest_id)?.limit

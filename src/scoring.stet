@@ -10,6 +10,7 @@ import ./flights
 import ./glasses { Code }
 import ./soundness
 import ./state { Seat, State }
+import ./changes
 
 pub data Mark { key code: Code, score: Score?, flavors: List<Flavor> }
 
@@ -69,7 +70,7 @@ export mutation score(user: User, edit db: State, contest_id: Text, code: Code, 
   claim db.scores.differs_only_at((old db).scores, (contest_id, user.id, code))
 
   // A glass that's been handed in is refused, and marking another doesn't take it back.
-  claim if soundness.is_handed_in(old db, (contest_id, user.id, code)) { fails }
+  claim if changes.is_handed_in(old db, (contest_id, user.id, code)) { fails }
   claim identical(db.seats, (old db).seats) and identical(db.flights_in, (old db).flights_in)
 
   access.check_may_mark(db, user, contest_id, code)
@@ -84,7 +85,7 @@ export mutation note(
   flavor: Flavor,
   is_noticed: Bool,
 ) {
-  claim if soundness.is_handed_in(old db, (contest_id, user.id, code)) { fails }
+  claim if changes.is_handed_in(old db, (contest_id, user.id, code)) { fails }
   claim identical(db.seats, (old db).seats) and identical(db.flights_in, (old db).flights_in)
 
   access.check_may_mark(db, user, contest_id, code)
@@ -124,7 +125,7 @@ export mutation hand_in(
   // Every glass that the judge was shown is then locked.
   claim if succeeds {
     every code in access.own_glasses(old db, user, contest_id) {
-      soundness.is_handed_in(db, (contest_id, user.id, code))
+      changes.is_handed_in(db, (contest_id, user.id, code))
     }
   }
 

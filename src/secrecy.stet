@@ -25,6 +25,7 @@ import ./scoring
 import ./soundness
 import ./state { MarkKey, OilKey, SeatKey, State }
 import ./tasting
+import ./changes
 
 // Every query, with its path under /_calls. secrecy.tests fails if the server has one that isn't
 // here.
@@ -155,7 +156,7 @@ pub fn earlier_marks_are_hidden(
   claim result
 
   if db.contests.get(key.0)?.stage == :closed or not db.scores.has(key) { return proof_only(true) }
-  spec is_secret = soundness.is_left_behind(db, key)
+  spec is_secret = changes.is_left_behind(db, key)
   before = copy db
   db.scores.put(key, Private(key.1, other_score))
   db.flavors.put(key, Private(key.1, other_flavors))

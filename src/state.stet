@@ -16,6 +16,7 @@ import ./roles { Role }
 import ./rules
 import ./soundness
 import ./tally { Placing }
+import ./changes
 
 // ## The rows
 
@@ -232,9 +233,9 @@ pub State is saved_state.Stored {
       proved require if soundness.is_sound(before) { soundness.flights_are_full(after) }
       proved require if soundness.is_sound(before) { soundness.cards_are_full(after) }
       proved require if soundness.is_sound(before) { soundness.only_closed_are_ranked(after) }
-      proved require if soundness.is_sound(before) { soundness.keeps_draws(before, after) }
-      proved require soundness.keeps_earlier_flights(before, after)
-      proved require soundness.keeps_what_is_handed_in(before, after, tx.user_id)
+      proved require if soundness.is_sound(before) { changes.keeps_draws(before, after) }
+      proved require changes.keeps_earlier_flights(before, after)
+      proved require changes.keeps_what_is_handed_in(before, after, tx.user_id)
     }
   }
 }
