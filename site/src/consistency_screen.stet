@@ -5,6 +5,7 @@ import extra/data_table
 import ../../share/scale { Average, gap_for_three_votes, gap_for_two_votes, top_score, Votes }
 import ../../src/consistency { Report, ScoredGlass, TastedOil }
 import ./contest_frame { ContestFrame }
+import ./oil_parts { Origin }
 
 view ConsistencyScreen(id: Text) at "/contests/{id}/consistency" in ContestFrame {
   live report = await Server.consistency.mine(id)
@@ -58,7 +59,7 @@ view Repeat(oil: TastedOil) {
     <div class="row">
       <div>
         <h3><bdi>{oil.name}</bdi></h3>
-        <Origin oil={oil}/>
+        <OriginLine oil={oil}/>
       </div>
       <span class="end gap">
         if oil.gap == 0 {
@@ -83,8 +84,8 @@ view Repeat(oil: TastedOil) {
   </div>
 }
 
-view Origin(oil: TastedOil) {
-  <div class="muted origin"><bdi>{oil.grower}</bdi> " · {oil.variety.label}"</div>
+view OriginLine(oil: TastedOil) {
+  <div class="muted origin"><Origin grower={oil.grower} variety={oil.variety}/></div>
 }
 
 fn name_of(glass: ScoredGlass) -> Text {
@@ -123,7 +124,7 @@ view Comparison(oils: List<TastedOil>) {
     view cell(row, field) {
       oil = oils.first_where(it => it.id == row.id) else return
       if field == "oil" {
-        <div class="scored-oil"><strong><bdi>{oil.name}</bdi></strong><Origin oil={oil}/></div>
+        <div class="scored-oil"><strong><bdi>{oil.name}</bdi></strong><OriginLine oil={oil}/></div>
       } else {
         {@table.cell_text(row, field)}
       }

@@ -1,6 +1,7 @@
 // What the panel noticed in each oil. A grower is sent their own, and the steward all of them, to
 // pass on to growers who have no account.
 import ../../src/results { Ranking }
+import ./oil_parts { Origin }
 
 pub view FeedbackCards(ranking: Ranking) {
   if ranking.standings.all(standing => standing.noticed is none) { return }
@@ -15,7 +16,7 @@ pub view FeedbackCards(ranking: Ranking) {
         noticed = standing.noticed else continue
         <li class="card">
           <h3><bdi>{standing.oil}</bdi></h3>
-          <p class="muted"><bdi>{standing.grower}</bdi> " · {standing.variety.label}"</p>
+          <p class="muted"><Origin grower={standing.grower} variety={standing.variety}/></p>
           if noticed.is_empty() { <p class="muted">"The judges left no notes."</p> }
           for note in noticed {
             <div class="noticed" class.fault={note.flavor.is_fault}>

@@ -10,7 +10,7 @@ import ../../src/people
 import ../../src/state { Stage }
 import ./contest_frame { ContestFrame }
 import ./oil_dialogs { EditOilDialog, NewOilDialog }
-import ./pouring_screens { ReprintWarning }
+import ./oil_parts { ReprintWarning }
 
 data OilRow { name: Text, grower: Text, variety: Text, id: Text }
 OilRow is fields.Fields

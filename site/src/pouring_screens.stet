@@ -8,6 +8,7 @@ import ../../src/glasses { Code }
 import ../../src/tasting { Glass }
 import ./contest_frame { ContestFrame }
 import ./layout { PrintButton }
+import ./oil_parts { ReprintWarning }
 
 data SheetRow { code: Int, oil: Text, grower: Text, variety: Text, twin: Text }
 SheetRow is fields.Fields
@@ -63,15 +64,6 @@ view PouringScreen(id: Text) at "/contests/{id}/pouring" in ContestFrame {
   } else {
     <GlassTable label="Glasses" glasses={@sheet}/>
   }
-}
-
-pub view ReprintWarning(has_flights: Bool = false) {
-  <p class="alert warning">
-    "Until the tasting opens, changing the oils or the repeats means printing the pouring sheet and the labels again."
-    if has_flights {
-      " So does a new limit, since any change to the glasses or the limit will draw the flights again."
-    }
-  </p>
 }
 
 view GlassTable(label: Text, glasses: List<Glass>) {

@@ -6,6 +6,7 @@ import ../../share/scale { top_score }
 import ../../src/results { Ranking, Standing }
 import ./feedback_cards { FeedbackCards }
 import ./layout { PrintButton }
+import ./oil_parts { Origin }
 
 pub view Results(ranking: Ranking) {
   live has_scores = ranking.standings.any(it => it.score is not none)
@@ -41,7 +42,7 @@ view Prize(standing: Standing) {
   <li class="card place-{standing.place}">
     <p class="medal"><Icon name={icons.award}/>{prize_name(standing.place)}</p>
     <h2><bdi>{standing.oil}</bdi></h2>
-    <p class="muted"><bdi>{standing.grower}</bdi> " · {standing.variety.label}"</p>
+    <p class="muted"><Origin grower={standing.grower} variety={standing.variety}/></p>
     if standing.score is some(score) {
       <p class="given-score"><strong>"{score}"</strong> " / {top_score}"</p>
     }
@@ -80,7 +81,7 @@ view OilCell(standing: Standing) {
       <strong><bdi>{standing.oil}</bdi></strong>
       if standing.is_mine { " " <span class="badge warning mine">"Yours"</span> }
     </div>
-    <span class="muted"><bdi>{standing.grower}</bdi> " · {standing.variety.label}"</span>
+    <span class="muted"><Origin grower={standing.grower} variety={standing.variety}/></span>
     <span class="muted">
       match standing.codes {
         [first, second] => "Glasses {first} and {second}"
