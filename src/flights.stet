@@ -1,7 +1,7 @@
 // How the glasses are shared out among flights, with a repeat's two glasses apart.
 import ../share/scale { FlightLimit }
 import ./glasses { Code, Pour }
-import ./lots { Lots, Seed }
+import ./lots { Lots }
 
 pub type FlightNumber = Size where it >= 1
 
@@ -28,7 +28,7 @@ pub fn glasses_in(flights: Flights?, codes: [Code], number: Int) -> List<Code> {
 
 // This shuffles until no repeat shares a flight, so every draw that's allowed is equally likely. At
 // worst, with a limit of 12 and every oil poured twice, about one shuffle in 750 will do.
-pub fn draw(pours: [Pour], limit: FlightLimit, seed: Seed) -> Flights {
+pub fn draw(pours: [Pour], limit: FlightLimit, edit drawing: Lots) -> Flights {
   // There are as few flights as the limit allows, but at least two.
   spec total = glasses.serving_order(pours).size
   claim result.limit == limit and result.count * limit >= total
@@ -40,7 +40,6 @@ pub fn draw(pours: [Pour], limit: FlightLimit, seed: Seed) -> Flights {
 
   // Going round the flights gives any spare places to the first ones.
   var places = List.filled_by(codes.size, i => i % count + 1)
-  var drawing = Lots(seed)
   loop {
     drawing.shuffle(edit places)
     var by_glass = Map<Code, Int>()

@@ -11,7 +11,10 @@ fn poured(oils: Int, repeats: Int, lot: Int = 0) -> List<Pour> {
   })
 }
 
-fn seed_of(number: Int) -> Seed { Seed { bytes: "{number}.".into_bytes() } }
+fn drawn(pours: [Pour], limit: FlightLimit, lot: Int) -> Flights {
+  var drawing = lots.lots_of(lot)
+  draw(pours, limit, edit drawing)
+}
 
 // The oils in each flight, in the order that they're served.
 fn served(pours: [Pour], flights: Flights) -> List<List<Text>> {
@@ -26,7 +29,7 @@ fn served(pours: [Pour], flights: Flights) -> List<List<Text>> {
 
 fn sizes(oils: Int, repeats: Int, limit: FlightLimit) -> List<Int> {
   pours = poured(oils, repeats)
-  served(pours, draw(pours, limit, seed_of(0))).map(flight => Int(flight.size))
+  served(pours, drawn(pours, limit, 0)).map(flight => Int(flight.size))
 }
 
 test "there are as few flights as the limit allows, but at least two, with the larger first" {
@@ -41,10 +44,8 @@ test "there are as few flights as the limit allows, but at least two, with the l
 
 test "where only one way keeps the repeats apart, that's the draw" (lot: Int) {
   (four, three) = (poured(4, 4, lot), poured(3, 2, lot))
-  expect served(four, draw(four, 4, seed_of(lot))).map(it => it.sorted().join(""))
-    == ["0123", "0123"]
-  expect served(three, draw(three, 12, seed_of(lot))).map(it => it.sorted().join(""))
-    == ["012", "01"]
+  expect served(four, drawn(four, 4, lot)).map(it => it.sorted().join("")) == ["0123", "0123"]
+  expect served(three, drawn(three, 12, lot)).map(it => it.sorted().join("")) == ["012", "01"]
 }
 
 type Few = Int where 0 <= it <= 25
@@ -56,7 +57,7 @@ test "every glass is in one flight, which is within the limit and has no oil twi
   lot: Int,
 ) {
   (pours, total) = (poured(once + twice, twice, lot), once + 2 * twice)
-  flights = draw(pours, limit, seed_of(lot))
+  flights = drawn(pours, limit, lot)
   expect flights.by_glass.keys() == pours.flat_map(pour => pour.codes()).sorted()
 
   oils = served(pours, flights)
@@ -72,7 +73,7 @@ test "the draw favors no flight or position for a repeat" {
   var pairs = Map<(Int, Int), Int>(), positions = [0; 5]
   for lot in 0..1000 {
     pours = poured(12, 3, lot)
-    oils = served(pours, draw(pours, 6, seed_of(lot)))
+    oils = served(pours, drawn(pours, 6, lot))
     for repeat in ["0", "1", "2"] {
       numbers = [1, 2, 3].filter(number => oils[number - 1].has(repeat))
       pairs.get_or_insert((numbers[0], numbers[1]), 0) += 1
@@ -91,7 +92,7 @@ test "with the same glasses, every draw that's allowed is equally likely" {
   pours = poured(4, 1)
   var draws = Map<List<Int>, Int>()
   for lot in 0..3000 {
-    draws.get_or_insert(draw(pours, 3, seed_of(lot)).by_glass.values(), 0) += 1
+    draws.get_or_insert(drawn(pours, 3, lot).by_glass.values(), 0) += 1
   }
 
   expect draws.size == 6 and draws.all((_, times) => 420 <= times <= 580)

@@ -1,5 +1,5 @@
 // The coded glasses, and which oil goes into which.
-import ./lots { Lots, Seed }
+import ./lots { Lots }
 import ./soundness
 
 pub type Code = Int where 100 <= it <= 999
@@ -26,8 +26,8 @@ pub fn serving_order(pours: [Pour]) -> List<Code> {
   pours.flat_map(pour => pour.codes()).sorted()
 }
 
-// Picks one of the codes that aren't in use, by a random number.
-pub fn unused_code(pours: [Pour], lot: Size) -> Code {
+// Picks one of the codes that aren't in use, at random.
+pub fn unused_code(pours: [Pour], edit drawing: Lots) -> Code {
   claim every pour in pours { result != pour.first and result != pour.second }
 
   var unused = List<Code>()
@@ -35,15 +35,12 @@ pub fn unused_code(pours: [Pour], lot: Size) -> Code {
     if pours.all(pour => pour.first != code and pour.second != code) { unused.push(code) }
   }
 
-  unused[lot % unused.size]
+  unused[drawing.below(unused.size)]
 }
-
-// This is so much larger than the number of codes that each is as good as equally likely.
-pub fn draw_lot() -> Size { Random.below(1 << 50) }
 
 // Pours the oils into this many glasses, or else twice each if that is fewer. The codes and the
 // repeats are drawn at random. It's given only a number, so it can't echo an earlier pouring.
-pub fn pour_afresh(oil_ids: [Text], glass_count: Int, seed: Seed) -> List<Pour> {
+pub fn pour_afresh(oil_ids: [Text], glass_count: Int, edit drawing: Lots) -> List<Pour> {
   require oil_ids.size <= max_oils, oil_ids.size <= glass_count
 
   claim result.size == oil_ids.size and every i, pour in result { pour.oil_id == oil_ids[i] }
@@ -58,7 +55,6 @@ pub fn pour_afresh(oil_ids: [Text], glass_count: Int, seed: Seed) -> List<Pour> 
   repeats = min(glass_count - oil_ids.size, oil_ids.size)
   var is_repeat = List.filled(repeats, true) + List.filled(oil_ids.size - repeats, false)
   var codes = List.filled_by(2 * max_oils, i => Code(100 + i))
-  var drawing = Lots(seed)
   drawing.shuffle(edit is_repeat)
   drawing.shuffle(edit codes)
   pours = List.filled_by(oil_ids.size, i => Pour {

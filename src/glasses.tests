@@ -4,11 +4,17 @@ test "the most oils that a contest takes can all be poured twice" {
     pours.push(Pour { oil_id: "{i}", first: 99 + i, second: 1000 - i })
   }
 
-  expect [unused_code(pours, 0), unused_code(pours, 1), unused_code(pours, 2)] == [549, 550, 549]
+  var drawing = lots.lots_of(0), picks = Map<Code, Int>()
+  for _ in 0..100 {
+    picks.get_or_insert(unused_code(pours, edit drawing), 0) += 1
+  }
+
+  expect picks.keys().sorted() == [549, 550] and picks.all((_, times) => 30 <= times <= 70)
 }
 
 fn poured_afresh(oils: Int, glass_count: Int, lot: Int) -> List<Pour> {
-  pour_afresh(List.filled_by(oils, i => "{i}"), glass_count, Seed { bytes: "{lot}.".into_bytes() })
+  var drawing = lots.lots_of(lot)
+  pour_afresh(List.filled_by(oils, i => "{i}"), glass_count, edit drawing)
 }
 
 type Few = Int where 0 <= it <= 25

@@ -1,5 +1,7 @@
 // Random numbers for a transaction, which can't draw its own and may not know how many it will
-// need.
+// need. So its mutation draws one Seed, and it makes one Lots from that, and passes that to each of
+// its draws in turn. A second Lots from the same Seed would give the same numbers, so that a
+// glass's code could hint at the flights.
 import sha256
 
 pub data Seed { bytes: List<u8> }
@@ -12,11 +14,25 @@ pub type Lots { seed: Seed, used: Int = 0, hash: [u8; 32] = [0; 32] }
 
 pub fn Lots.new(seed: Seed) -> Lots { Lots { seed } }
 
-fn Lots.below(edit self, bound: Int) -> Int {
+const word_count = 1 << 32
+
+fn Lots.next_word(edit self) -> Int {
   at = @used % 8 * 4
   if at == 0 { @hash = sha256.sha256(concat([@seed.bytes, "{@used}"])) }
   @used += 1
-  Int(@hash.le32(at) else panic("a hash has eight of these")) % bound
+  Int(@hash.le32(at) else panic("a hash has eight of these"))
+}
+
+// Each number is equally likely, since the last few words, which would favor the lowest, are
+// skipped.
+pub fn Lots.below(edit self, bound: Int) -> Int {
+  require 0 < bound <= word_count
+
+  loop {
+    word = @next_word()
+    number = word % bound
+    if word - number + bound <= word_count { return number }
+  }
 }
 
 pub fn Lots.shuffle<T>(edit self, edit items: List<T>) {

@@ -7,7 +7,7 @@ import ../share/varieties { Variety }
 import ./access
 import ./account
 import ./glasses { Code, max_oils, Pour }
-import ./lots { Seed }
+import ./lots { Lots, Seed }
 import ./sealed
 import ./soundness
 import ./state { Oil, OilKey, State }
@@ -63,12 +63,12 @@ export query list(user: User, db: State, contest_id: Text) -> List<Registered> {
   access.pours(db, user, contest_id).map(pour => registered(db, contest_id, pour))
 }
 
-// A transaction can't draw random numbers, so this draws them and leaves the rest to `save`.
+// A transaction can't draw random numbers, so this draws a seed and leaves the rest to `save`.
 export mutation register(_user: User, contest_id: Text, entry: Entry) -> After<Registration, Text> {
-  After(Registration { contest_id, entry, lot: glasses.draw_lot(), seed: lots.new_seed() })
+  After(Registration { contest_id, entry, seed: lots.new_seed() })
 }
 
-data Registration { contest_id: Text, entry: Entry, lot: Size, seed: Seed }
+data Registration { contest_id: Text, entry: Entry, seed: Seed }
 
 Registration is backend.Change {
   fn save(self, user: User, edit db: State, edit tx: Tx) -> Text {
@@ -86,11 +86,12 @@ Registration is backend.Change {
 
     id = tx.new_id()
     check_no_new_match(db, (@contest_id, id), @entry.to_oil())
-    pour = Pour { oil_id: id, first: glasses.unused_code(pours, @lot), second: none }
+    var drawing = Lots(@seed)
+    pour = Pour { oil_id: id, first: glasses.unused_code(pours, edit drawing), second: none }
     prove soundness.is_unused(db.pours, @contest_id, pour.first)
     db.oils.insert((@contest_id, id), @entry.to_oil())
     db.pours.insert((@contest_id, id), Private(user.id, pour))
-    tasting.draw_again(user, edit db, @contest_id, @seed)
+    tasting.draw_again(user, edit db, @contest_id, edit drawing)
     id
   }
 }
@@ -102,16 +103,10 @@ export mutation set_repeat(
   oil_id: Text,
   is_repeat: Bool,
 ) -> After<RepeatChoice, ()> {
-  After(RepeatChoice {
-    contest_id,
-    oil_id,
-    is_repeat,
-    lot: glasses.draw_lot(),
-    seed: lots.new_seed(),
-  })
+  After(RepeatChoice { contest_id, oil_id, is_repeat, seed: lots.new_seed() })
 }
 
-data RepeatChoice { contest_id: Text, oil_id: Text, is_repeat: Bool, lot: Size, seed: Seed }
+data RepeatChoice { contest_id: Text, oil_id: Text, is_repeat: Bool, seed: Seed }
 
 RepeatChoice is backend.Change {
   fn save(self, user: User, edit db: State, edit _tx: Tx) {
@@ -127,14 +122,15 @@ RepeatChoice is backend.Change {
 
     // The glasses may be labeled already, so choosing the same again keeps the codes and flights.
     if @is_repeat == (pour.second is not none) { return }
-    second: Code? = if @is_repeat { glasses.unused_code(pours, @lot) } else { none }
+    var drawing = Lots(@seed)
+    second: Code? = if @is_repeat { glasses.unused_code(pours, edit drawing) } else { none }
     prove if second is some(code) { soundness.is_unused(db.pours, @contest_id, code) }
     db.pours.put((@contest_id, @oil_id), Private(user.id, Pour { ..pour, second }))
     prove if soundness.is_sound(old db) {
       db.pours.row((@contest_id, @oil_id)) != (old db).pours.row((@contest_id, @oil_id))
     }
 
-    tasting.draw_again(user, edit db, @contest_id, @seed)
+    tasting.draw_again(user, edit db, @contest_id, edit drawing)
   }
 }
 
@@ -178,6 +174,7 @@ Withdrawal is backend.Change {
     prove if soundness.is_sound(db) { db.pours.row((@contest_id, id)) is not none }
     db.oils.remove((@contest_id, id))
     db.pours.remove((@contest_id, id))
-    tasting.draw_again(user, edit db, @contest_id, @seed)
+    var drawing = Lots(@seed)
+    tasting.draw_again(user, edit db, @contest_id, edit drawing)
   }
 }

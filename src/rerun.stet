@@ -8,13 +8,13 @@ import ../share/varieties { Variety }
 import ./access
 import ./account
 import ./contests { Details }
-import ./flights
 import ./glasses
-import ./lots { Seed }
+import ./lots { Lots, Seed }
 import ./sealed
 import ./soundness
 import ./state { Oil, OilIndexes, OilKey, Seat, SeatKey, State }
 import ./changes
+import ./tasting
 
 // The new contest's id, and the names of what couldn't be carried over.
 pub data Started {
@@ -25,10 +25,10 @@ pub data Started {
 }
 
 export mutation start(_user: User, contest_id: Text, details: Details) -> After<Rerun, Started> {
-  After(Rerun { contest_id, details, pour_seed: lots.new_seed(), flight_seed: lots.new_seed() })
+  After(Rerun { contest_id, details, seed: lots.new_seed() })
 }
 
-data Rerun { contest_id: Text, details: Details, pour_seed: Seed, flight_seed: Seed }
+data Rerun { contest_id: Text, details: Details, seed: Seed }
 
 Rerun is backend.Change {
   fn save(self, user: User, edit db: State, edit tx: Tx) -> Started {
@@ -67,10 +67,9 @@ Rerun is backend.Change {
     entered = enter_oils(edit db.oils, db.names, edit tx, @contest_id, id)
 
     // The old ranking shows everyone its codes and its repeats, so only their number is kept.
-    pour_oils(edit db.pours, user.id, id, entered.ids, last.codes.size, @pour_seed)
-    if limit is some(most) {
-      db.flights.put(id, flights.draw(access.pours(db, user, id), most, @flight_seed))
-    }
+    var drawing = Lots(@seed)
+    pour_oils(edit db.pours, user.id, id, entered.ids, last.codes.size, edit drawing)
+    if limit is some(most) { tasting.draw_flights(user, edit db, id, most, edit drawing) }
 
     prove every key: OilKey {
       if key.0 == id
@@ -211,7 +210,7 @@ fn pour_oils(
   id: Text,
   oil_ids: [Text],
   glass_count: Int,
-  seed: Seed,
+  edit drawing: Lots,
 ) {
   proved require has_none_under(pours, id)
 
@@ -225,7 +224,7 @@ fn pour_oils(
 
   claim if soundness.glasses_are_apart(old pours) { soundness.glasses_are_apart(pours) }
 
-  poured = glasses.pour_afresh(oil_ids, glass_count, seed)
+  poured = glasses.pour_afresh(oil_ids, glass_count, edit drawing)
   insert_all(edit pours, id, oil_ids, poured.map(pour => Private(steward_id, pour)))
 }
 

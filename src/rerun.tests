@@ -207,7 +207,8 @@ test "oils that an earlier release let match are entered once, in as many glasse
   var db = copy before, tx = saved_state.fake_tx("salma", Moment.epoch())
   db.contests.put("new", contest_at(:preparing))
   entered = enter_oils(edit db.oils, db.names, edit tx, "last", "new")
-  pour_oils(edit db.pours, "salma", "new", entered.ids, glass_count, lots.new_seed())
+  var drawing = Lots(lots.new_seed())
+  pour_oils(edit db.pours, "salma", "new", entered.ids, glass_count, edit drawing)
   saved_state.run_rules(before, db, edit tx)
   pours = sealed.pours(db, "new")
   expect tx.broken_rule is none and entered.matching == [" AMBER"]

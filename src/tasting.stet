@@ -9,7 +9,7 @@ import ./access
 import ./account
 import ./flights
 import ./glasses { Code, Pour }
-import ./lots { Seed }
+import ./lots { Lots, Seed }
 import ./sealed
 import ./soundness
 import ./state { Contest, SeatKey, State }

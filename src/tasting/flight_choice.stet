@@ -22,7 +22,8 @@ FlightChoice is backend.Change {
     if chosen == saved { return saved }
 
     if chosen.limit is some(limit) {
-      db.flights.put(@contest_id, flights.draw(access.pours(db, user, @contest_id), limit, @seed))
+      var drawing = Lots(@seed)
+      draw_flights(user, edit db, @contest_id, limit, edit drawing)
     } else {
       db.flights.remove(@contest_id)
     }
@@ -31,8 +32,19 @@ FlightChoice is backend.Change {
   }
 }
 
-// Every change to a contest's glasses ends with this.
-pub fn draw_again(user: User, edit db: State, contest_id: Str, seed: Seed) {
+// This is the only place where flights are drawn and saved.
+pub fn draw_flights(
+  user: User,
+  edit db: State,
+  contest_id: Str,
+  limit: FlightLimit,
+  edit drawing: Lots,
+) {
+  db.flights.put(contest_id, flights.draw(access.pours(db, user, contest_id), limit, edit drawing))
+}
+
+// Call this after adding or removing a glass. The limit stays, and one sitting needs no draw.
+pub fn draw_again(user: User, edit db: State, contest_id: Str, edit drawing: Lots) {
   limit = access.all_flights(db, user, contest_id)?.limit else return
-  db.flights.put(contest_id, flights.draw(access.pours(db, user, contest_id), limit, seed))
+  draw_flights(user, edit db, contest_id, limit, edit drawing)
 }
