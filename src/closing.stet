@@ -8,6 +8,7 @@ import ./access
 import ./account
 import ./sealed
 import ./state { Contest, SeatKey, State }
+import ./tables
 
 // The ranking and the votes are saved and not worked out on demand, so no later release can change
 // who won, or what a judge is told that their card counted for.
@@ -38,15 +39,20 @@ export mutation close(user: User, edit db: State, id: Text) {
     fail calls.invalid("{name} hasn't handed in their card. Wait for it, or excuse them.")
   }
 
-  save_votes(edit db.counted_votes, db.seats.keys_in(:under(id)), sealed.panel_votes(db, id))
+  save_votes(edit db.counted_votes, id, db.seats.keys_in(:under(id)), sealed.panel_votes(db, id))
   db.rankings.put(id, sealed.count(db, id))
   db.feedback.put(id, sealed.feedback_by_oil(db, id))
   db.contests.put(id, Contest { ..contest, stage: :closed })
 }
 
 // `votes` has one for each of `seats`.
-fn save_votes(edit saved: store.Table<SeatKey, Private<Votes>>, seats: [SeatKey], votes: [Votes]) {
-  proved require seats.all_distinct(seat => seat)
+fn save_votes(
+  edit saved: store.Table<SeatKey, Private<Votes>>,
+  contest_id: Text,
+  seats: [SeatKey],
+  votes: [Votes],
+) {
+  proved require every seat in seats { seat.0 == contest_id }
 
   claim saved.has_same_origin(old saved)
   claim every i, seat in seats {
@@ -57,16 +63,6 @@ fn save_votes(edit saved: store.Table<SeatKey, Private<Votes>>, seats: [SeatKey]
     seats.has(key) or identical(saved.row(key), (old saved).row(key))
   }
 
-  for done, seat in seats {
-    invariant saved.has_same_origin(old saved)
-    invariant every i in 0..done {
-      saved.row(seats[i])?.owner == seats[i].1 and sealed.opened(saved.row(seats[i])) == votes[i]
-    }
-
-    invariant every key: SeatKey {
-      seats.has(key) or identical(saved.row(key), (old saved).row(key))
-    }
-
-    saved.put(seat, Private(seat.1, votes[done]))
-  }
+  rows = List.filled_by(seats.size, i => Private(seats[i].1, votes[i]))
+  tables.insert_all(edit saved, contest_id, seats.map(seat => seat.1), rows)
 }

@@ -2,8 +2,7 @@
 import server/backend { After, Tx, User }
 import server/members { Members }
 import server/private_rows { Private }
-import server/store
-import ../share/names { Name, shows_something }
+import ../share/names { shows_something }
 import ../share/varieties { Variety }
 import ./access
 import ./account
@@ -12,8 +11,9 @@ import ./glasses
 import ./lots { Lots, Seed }
 import ./sealed
 import ./soundness
-import ./state { Oil, OilIndexes, OilKey, Seat, SeatKey, State }
+import ./state { Oil, OilKey, Seat, SeatKey, State }
 import ./changes
+import ./tables { differs_only_under, has_none_under, insert_all, Names, Oils, Pours, Seats }
 import ./tasting
 
 // The new contest's id, and the names of what couldn't be carried over.
@@ -96,10 +96,6 @@ fn has_rows(db: State, id: Str) -> Bool {
     or db.seats.count_under(id) > 0
     or db.flights.has(id)
 }
-
-type Oils = store.Table<OilKey, Oil, store.InMemory, OilIndexes>
-type Names = store.Table<Text, Name>
-type Seats = store.Table<SeatKey, Seat>
 
 data Entered { ids: List<Text>, matching: List<Text>, unclaimed: List<Text> }
 
@@ -205,7 +201,7 @@ fn without_matches(oils: [Oil]) -> (List<Oil>, List<Text>) {
 }
 
 fn pour_oils(
-  edit pours: soundness.Pours,
+  edit pours: Pours,
   steward_id: Text,
   id: Text,
   oil_ids: [Text],
@@ -270,48 +266,7 @@ fn may_judge(db: State, steward_id: Text, seat: SeatKey) -> Bool {
   seat.1 != steward_id and db.names.has(seat.1) and not db.has_oil_in(seat.0, seat.1)
 }
 
-// `rows` has one for each of `ids`.
-fn insert_all<V: Copy + Owned, By: store.Indexes<(Text, Text), V>>(
-  edit saved: store.Table<(Text, Text), V, store.InMemory, By>,
-  contest_id: Text,
-  ids: [Text],
-  rows: [V],
-) {
-  claim saved.has_same_origin(old saved)
-  claim every i, id in ids { identical(saved.row((contest_id, id)), some(rows[i])) }
-  claim every key: (Text, Text) {
-    (key.0 == contest_id and ids.has(key.1)) or identical(saved.row(key), (old saved).row(key))
-  }
-
-  for done, id in ids {
-    invariant saved.has_same_origin(old saved)
-    invariant every i in 0..done { identical(saved.row((contest_id, ids[i])), some(rows[i])) }
-    invariant every key: (Text, Text) {
-      (key.0 == contest_id and ids.has(key.1)) or identical(saved.row(key), (old saved).row(key))
-    }
-
-    saved.insert((contest_id, id), rows[done])
-  }
-}
-
 // ## For the claims
-
-spec fn has_none_under<V: Copy + Owned, By: store.Indexes<(Text, Text), V>>(
-  saved: store.Table<(Text, Text), V, store.InMemory, By>,
-  contest_id: Str,
-) -> Bool {
-  every key: (Text, Text) { key.0 != contest_id or saved.row(key) is none }
-}
-
-spec fn differs_only_under<V: Copy + Owned, By: store.Indexes<(Text, Text), V>>(
-  after: store.Table<(Text, Text), V, store.InMemory, By>,
-  before: store.Table<(Text, Text), V, store.InMemory, By>,
-  contest_id: Str,
-) -> Bool {
-  every key: (Text, Text) {
-    key.0 == contest_id or identical(after.row(key), before.row(key))
-  }
-}
 
 // Each new oil is an old one. Each old one is there, or else one that matches it is.
 spec fn has_same_oils(oils: Oils, names: Names, last_id: Text, id: Text) -> Bool {

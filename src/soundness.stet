@@ -1,12 +1,9 @@
 // What's true of all the saved rows together. `State.rules` proves that every change keeps it so.
-import server/private_rows { Private }
-import server/store
 import ./flights { flight_of }
 import ./glasses { Code, Pour }
 import ./sealed { opened }
 import ./state { MarkKey, OilKey, SeatKey, State }
-
-pub type Pours = store.Table<OilKey, Private<Pour>>
+import ./tables { Pours }
 
 pub spec fn is_sound(db: State) -> Bool {
   pours_are_filed(db)
