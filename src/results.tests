@@ -58,6 +58,20 @@ test "a grower who is watching sees the results arrive, with their own oil shari
   })
 }
 
+test "the example in README.md gives the votes and the ranking that it says" {
+  play(() => {
+    (prize, ali, bechir) = ready_prize()
+    judges = [ali, bechir, prize.seat("Dorra")]
+    prize.open_tasting()
+    prize.hand_in(judges[0], [12, 13, 17, 12])
+    prize.hand_in(judges[1], [11, 13, 15, 14])
+    prize.hand_in(judges[2], [9, 15, 10, 19])
+    prize.close()
+    expect prize.votes_of(judges) == [3, 2, 1]
+    expect prize.scores() == [("Baraka", some(15)), ("Chams", some(14)), ("Amber", some(12))]
+  })
+}
+
 test "a tie for third makes four prizes, and the steward reads that no notes were left" {
   play(() => {
     (prize, judges) = four_oils(["Ali", "Bechir", "Dorra"])
