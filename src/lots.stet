@@ -9,16 +9,21 @@ pub data Seed { bytes: List<u8> }
 pub fn new_seed() -> Seed { Seed { bytes: Random.bytes(32) } }
 
 // What's drawn is a secret, so these are hashes, and not `random`'s numbers, which can be
-// predicted.
-pub type Lots { seed: Seed, used: Int = 0, hash: [u8; 32] = [0; 32] }
+// predicted. `input` is the seed, and then eight bytes that differ for each hash.
+pub type Lots { input: List<u8>, used: Int = 0, hash: [u8; 32] = [0; 32] }
 
-pub fn Lots.new(seed: Seed) -> Lots { Lots { seed } }
+pub fn Lots.new(seed: Seed) -> Lots { Lots { input: seed.bytes + [0; 8] } }
 
 const word_count = 1 << 32
 
 fn Lots.next_word(edit self) -> Int {
   at = @used % 8 * 4
-  if at == 0 { @hash = sha256.sha256(concat([@seed.bytes, "{@used}"])) }
+  if at == 0 {
+    @input.truncate(@input.size - 8)
+    @input.put_le64(u64(@used))
+    @hash = sha256.sha256(@input)
+  }
+
   @used += 1
   Int(@hash.le32(at) else panic("a hash has eight of these"))
 }
